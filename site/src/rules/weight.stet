@@ -1,0 +1,89 @@
+// Weights are whole numbers of micrograms, so that nothing is ever rounded.
+
+const micrograms_per_gram = 1_000_000
+const most_digits = 9
+
+pub type Places = Int where 0 <= it <= 6
+
+// A weight and its stated scale error. `places` is how many decimals of a gram were written, so
+// that 28.40 g is quoted back as 28.40 g.
+pub data Weight { micrograms: Int = 0, error: Int = 0, places: Places = 0 }
+
+pub fn Weight.least(self) -> Int { @micrograms - @error }
+pub fn Weight.most(self) -> Int { @micrograms + @error }
+
+// Scale errors add up, whether the weights are added or subtracted.
+pub fn Weight.plus(self, other: Weight) -> Weight {
+  Weight {
+    micrograms: @micrograms + other.micrograms,
+    error: @error + other.error,
+    places: max(@places, other.places),
+  }
+}
+
+pub fn Weight.minus(self, other: Weight) -> Weight {
+  @plus(Weight { ..other, micrograms: -other.micrograms })
+}
+
+// Whether this is the heavier even if both scales were as far off as they're stated to be.
+pub fn Weight.exceeds(self, other: Weight) -> Bool {
+  claim result == (@micrograms - other.micrograms > @error + other.error)
+
+  @least() > other.most()
+}
+
+pub fn total(weights: [Weight]) -> Weight {
+  claim result.least() == weights.sum(weight => weight.least())
+
+  var sum = Weight {}
+  for weight in weights { sum = sum.plus(weight) }
+  sum
+}
+
+pub fn Weight.text(self) -> Text { grams(@micrograms, @places) }
+pub fn Weight.error_text(self) -> Text { grams(@error, 0) }
+
+// Writes at least `places` decimals, and more if the number needs them.
+fn grams(micrograms: Int, places: Places) -> Text {
+  sign = if micrograms < 0 { "−" } else { "" }
+  whole = micrograms.abs() / micrograms_per_gram
+  var decimals = (micrograms.abs() % micrograms_per_gram).zero_pad(6)
+  while decimals.size > places and decimals.ends_with("0") { decimals.truncate(decimals.size - 1) }
+  if decimals.is_empty() { "{sign}{whole} g" } else { "{sign}{whole}.{decimals} g" }
+}
+
+// A weight and its scale error, just as they were copied from a receipt.
+pub data Written { amount: Text = "", error: Text = "" }
+
+// An error that's blank or unreadable counts as zero, since any other would be a guess.
+pub fn Written.weight(self) -> Weight? {
+  amount = try parse(@amount)
+  Weight { ..amount, error: @stated_error()?.micrograms else 0 }
+}
+
+pub fn Written.stated_error(self) -> Weight? {
+  error = @error.trim()
+  parse(error.strip_prefix("±") else error.strip_prefix("+/-") else error)
+}
+
+pub fn Written.is_unreadable(self) -> Bool { not @amount.is_blank() and @weight() is none }
+
+// Reads "28.40", "28.40 g", "350 mg" or "1.2 kg". A comma is refused, as "1,200" has two meanings.
+fn parse(text: Str) -> Weight? {
+  lower = text.trim().lower_ascii()
+  (number, unit_digits) = split_unit(lower)
+  (whole, rest) = number.trim().cut('.')
+  decimals = rest else ""
+  if decimals.size > unit_digits or whole.size + unit_digits - 6 > most_digits { return none }
+
+  digits = try "{whole}{decimals}".parse_digits(10)
+  zeros = unit_digits - decimals.size
+  Weight { micrograms: digits * 10.pow(zeros), places: max(0, 6 - zeros) }
+}
+
+// Returns the number, and the power of ten that turns its unit into micrograms.
+fn split_unit(text: Str) -> (Str, Int) {
+  if text.strip_suffix("mg") is some(number) { return (number, 3) }
+  if text.strip_suffix("kg") is some(number) { return (number, 9) }
+  (text.strip_suffix("g") else text, 6)
+}

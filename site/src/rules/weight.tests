@@ -1,0 +1,37 @@
+fn quoted(amount: Str) -> Text? { Written { amount }.weight()?.text() }
+
+test "a weight is quoted with the decimals that were written" {
+  expect quoted("28.40") == "28.40 g"
+  expect quoted(" 28 G ") == "28 g"
+  expect quoted(".5") == "0.5 g"
+  expect quoted("350 mg") == "0.350 g"
+  expect quoted("1.2kg") == "1200 g"
+  expect quoted("999999999.999999") == "999999999.999999 g"
+}
+
+test "anything else is unreadable, and isn't guessed at" {
+  amount = each("1,200", "-3", "1 oz", "about 5", ".", "g", "1.2.3", "0.0000001", "9999999999")
+  expect Written { amount }.is_unreadable()
+}
+
+expect not Written {}.is_unreadable() and Written {}.weight() is none
+
+test "a scale error that isn't stated is zero" {
+  expect Written { amount: "5", error: each("", "small", "-1") }.weight()?.error == 0
+  expect Written { amount: "5", error: each("0.02", "± 20 mg", "+/-.02") }.weight()?.error == 20_000
+}
+
+test "a difference of exactly the two scale errors isn't an excess" {
+  parent = Weight { micrograms: 100, error: 3 }
+  expect not Weight { micrograms: 105, error: 2 }.exceeds(parent)
+  expect Weight { micrograms: 106, error: 2 }.exceeds(parent)
+}
+
+test "any weight reads back" (micrograms: u32, places: Places) {
+  expect parse(grams(micrograms, places))?.micrograms == Int(micrograms)
+}
+
+test "no text gives a negative weight" (written: Written) {
+  weight = written.weight() else return
+  expect weight.micrograms >= 0 and weight.error >= 0
+}
