@@ -1,4 +1,5 @@
 // Weights are whole numbers of micrograms, so that nothing is ever rounded.
+import json { Json }
 
 const micrograms_per_gram = 1_000_000
 const most_digits = 9
@@ -33,10 +34,15 @@ pub fn Weight.exceeds(self, other: Weight) -> Bool {
 }
 
 pub fn total(weights: [Weight]) -> Weight {
-  claim result.least() == weights.sum(weight => weight.least())
+  claim result.micrograms - result.error == weights.sum(weight => weight.micrograms - weight.error)
 
   var sum = Weight {}
-  for weight in weights { sum = sum.plus(weight) }
+  for at, weight in weights {
+    invariant sum.micrograms - sum.error == weights[..at].sum(it => it.micrograms - it.error)
+
+    sum = sum.plus(weight)
+  }
+
   sum
 }
 
@@ -53,7 +59,7 @@ fn grams(micrograms: Int, places: Places) -> Text {
 }
 
 // A weight and its scale error, just as they were copied from a receipt.
-pub data Written { amount: Text = "", error: Text = "" }
+pub data Written is Json { amount: Text = "", error: Text = "" }
 
 // An error that's blank or unreadable counts as zero, since any other would be a guess.
 pub fn Written.weight(self) -> Weight? {

@@ -1,0 +1,162 @@
+// A case is a list of items, each with its own steps. A portion is an item that was taken from
+// another at a sampling.
+import json { Json }
+import ./step { Kind, Step }
+
+// The first step is a seizure or a portion, and `taken_at` is the id of a portion's sampling.
+pub data Item is Json {
+  label: Text = "",
+  description: Text = "",
+  taken_at: Int? = none,
+  steps: List<Step>,
+}
+
+// A portion always comes later in `items` than its parent, so nothing can descend from itself.
+pub data Case is Json { title: Text = "", items: List<Item> }
+
+// Where a step is: the index of its item, and its position among that item's steps.
+pub data Spot { item: Int, position: Int }
+
+pub fn Spot.next(self) -> Spot { Spot { item: @item, position: @position + 1 } }
+
+pub fn Case.has(self, spot: Spot) -> Bool {
+  0 <= spot.item < @items.size and 0 <= spot.position < @items[spot.item].steps.size
+}
+
+pub fn Case.step(self, spot: Spot) -> edit Step { @items[spot.item].steps[spot.position] }
+
+pub fn Case.spots(self) -> List<Spot> {
+  var spots = List<Spot>()
+  for item in 0..@items.size {
+    for position in 0..@items[item].steps.size { spots.push(Spot { item, position }) }
+  }
+
+  spots
+}
+
+pub fn Case.find(self, id: Int) -> Spot? {
+  claim if result is some(spot) { @has(spot) and @step(spot).id == id }
+
+  for item in 0..@items.size {
+    if @items[item].steps.find_where(step => step.id == id) is some(position) {
+      return Spot { item, position }
+    }
+  }
+
+  none
+}
+
+// The sampling that an item was taken at, or none if it was seized.
+pub fn Case.origin(self, item: Int) -> Spot? {
+  require 0 <= item < @items.size
+  claim if result is some(spot) {
+    @has(spot) and spot.item < item and @items[item].taken_at == @step(spot).id
+  }
+
+  spot = try @find(try @items[item].taken_at)
+  if spot.item < item { spot } else { none }
+}
+
+// The items that were taken at this step.
+pub fn Case.portions(self, spot: Spot) -> List<Int> {
+  claim every item in result { spot.item < item < @items.size }
+  claim every item in spot.item + 1..@items.size {
+    result.has(item) == (@items[item].taken_at == @step(spot).id)
+  }
+
+  id = @step(spot).id
+  var portions = List<Int>()
+  for item in spot.item + 1..@items.size {
+    if @items[item].taken_at == id { portions.push(item) }
+  }
+
+  portions
+}
+
+// The step that this one's arrow comes from.
+pub fn Case.previous(self, spot: Spot) -> Spot? {
+  if spot.position == 0 { return @origin(spot.item) }
+  Spot { ..spot, position: spot.position - 1 }
+}
+
+// The steps that led to this one, from the nearest back to the seizure.
+pub fn Case.history(self, spot: Spot) -> List<Spot> {
+  var history = List<Spot>(), at = spot
+  while @previous(at) is some(earlier) {
+    history.push(earlier)
+    at = earlier
+  }
+
+  history
+}
+
+// Each function that adds a step leaves it blank, and returns its id.
+pub fn Case.add_seizure(edit self) -> Int {
+  id = @unused_id()
+  @items.push(Item { steps: [Step { id, kind: :seizure }] })
+  id
+}
+
+pub fn Case.add_portion(edit self, sampling: Spot) -> Int {
+  require @step(sampling).kind == :sampling
+
+  id = @unused_id()
+  @items.push(Item { taken_at: @step(sampling).id, steps: [Step { id, kind: :portion }] })
+  id
+}
+
+pub fn Case.add_after(edit self, spot: Spot, kind: Kind) -> Int {
+  require @has(spot) and not kind.is_first
+
+  // Nothing is carried over from the step before, not even who had the item.
+  claim @step(spot.next()) == Step { id: result, kind }
+
+  id = @unused_id()
+  @items[spot.item].steps.insert(spot.position + 1, Step { id, kind })
+  id
+}
+
+fn Case.unused_id(self) -> Int { (@spots().map(spot => @step(spot).id).max() else 0) + 1 }
+
+// An item's first step has to stay first.
+pub fn Case.can_swap_with_next(self, spot: Spot) -> Bool { spot.position > 0 and @has(spot.next()) }
+
+pub fn Case.swap_with_next(edit self, spot: Spot) {
+  require @can_swap_with_next(spot)
+
+  @items[spot.item].steps.swap(spot.position, spot.position + 1)
+}
+
+// Removes a step, or a whole item if that's its first, and the portions that came of what's gone.
+pub fn Case.remove(edit self, spot: Spot) {
+  if spot.position == 0 {
+    _ = @items.remove(spot.item)
+  } else {
+    _ = @items[spot.item].steps.remove(spot.position)
+  }
+
+  var item = spot.item
+  while item < @items.size {
+    is_orphan = @items[item].taken_at is not none and @origin(item) is none
+    if is_orphan { _ = @items.remove(item) } else { item += 1 }
+  }
+}
+
+// Whether this has a shape that the functions above could have made, as a file may not.
+pub fn Case.is_well_formed(self) -> Bool {
+  var ids = Set<Int>()
+  for spot in @spots() {
+    step = @step(spot)
+    if u32.of(step.id) is none or not ids.add(step.id) { return false }
+    if step.kind.is_first != (spot.position == 0) { return false }
+  }
+
+  for index, item in @items {
+    first = item.steps.first() else return false
+    has_sampling = @origin(index) is some(spot) and @step(spot).kind == :sampling
+    is_rooted = if first.kind == :portion { has_sampling } else { item.taken_at is none }
+    if not is_rooted { return false }
+  }
+
+  true
+}

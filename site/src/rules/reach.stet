@@ -1,0 +1,63 @@
+// How far a gap's doubt spreads.
+import ./case { Case, Spot }
+
+// Whether a gap at one step puts another in doubt.
+pub fn reaches(case: Case, gap: Spot, target: Spot) -> Bool {
+  require case.has(target)
+
+  // On the item concerned, it reaches the gap's own step and the later ones.
+  claim if target.item == gap.item { result == (target.position >= gap.position) }
+
+  // Any other item is reached just if it's a portion taken from that item afterward.
+  claim if target.item != gap.item { result == is_taken_after(case, target.item, gap) }
+
+  if target.item == gap.item { return target.position >= gap.position }
+  sampling = case.origin(target.item) else return false
+  reaches(case, gap, sampling)
+}
+
+// Whether an item was taken from the gap's item at the gap or later, or from a portion that was.
+pub spec fn is_taken_after(case: Case, item: Int, gap: Spot) -> Bool {
+  require 0 <= item < case.items.size
+
+  parted_at(case, item, gap.item) is some(position) and position >= gap.position
+}
+
+// Where an item's material left `ancestor`, or none if it was never part of it.
+pub spec fn parted_at(case: Case, item: Int, ancestor: Int) -> Int? {
+  require 0 <= item < case.items.size
+  decreases item
+
+  sampling = case.origin(item) else return none
+  if sampling.item == ancestor { return sampling.position }
+  parted_at(case, sampling.item, ancestor)
+}
+
+// The seized item that an item's material came from.
+pub spec fn seized_as(case: Case, item: Int) -> Int {
+  require 0 <= item < case.items.size
+  decreases item
+
+  sampling = case.origin(item) else return item
+  seized_as(case, sampling.item)
+}
+
+// The harm would be a lawyer attacking a result with a gap that has nothing to do with it.
+pub proof fn never_reaches_another_seizure(case: Case, gap: Spot, target: Spot) {
+  require case.has(gap) and case.has(target)
+  claim if reaches(case, gap, target) { seized_as(case, target.item) == seized_as(case, gap.item) }
+  decreases target.item
+
+  if case.origin(target.item) is some(sampling) {
+    never_reaches_another_seizure(case, gap, sampling)
+  }
+}
+
+pub proof fn never_reaches_the_parent(case: Case, gap: Spot, target: Spot) {
+  require case.has(gap) and case.has(target)
+  require case.origin(gap.item) is some(parent) and target.item <= parent.item
+  claim not reaches(case, gap, target)
+  decreases target.item
+
+  if case.origin(target.item) is some(sampling) { never_reaches_the_parent(case, gap, sampling) }
+}

@@ -1,0 +1,81 @@
+// A step is one box of the diagram, and holds what one receipt says and no more.
+import json { Json }
+import time
+import unicode
+import ./weight { Written }
+
+pub table Kind | title: Str | keeper_label: Str | is_first: Bool | leaves_open: Bool
+    | uses_up: Bool {
+  seizure  | "Seizure"  | "Seized by"   | true  | true  | false
+  portion  | "Portion"  | "Taken by"    | true  | true  | false
+  transfer | "Transfer" | "Received by" | false | false | false
+  sampling | "Sampling" | "Sampled by"  | false | true  | true
+  lab_test | "Test"     | "Tested by"   | false | true  | true
+}
+
+pub Kind is Json
+
+pub data Signer is Json { name: Text = "", has_signed: Bool = false }
+
+// A receipt may give a date, a time of day, both or neither.
+pub data When is Json { date: time.Date? = none, clock: time.TimeOfDay? = none }
+
+// Every default stands for a blank on the receipt.
+pub data Step is Json {
+  key id: Int,
+  kind: Kind,
+  page: Text = "",
+  when: When = When {},
+  giver: Signer = Signer {},   // Who released the item, in a transfer.
+  keeper: Signer = Signer {},  // Who has the item once the step is over.
+  seal_found: Text = "",
+  is_seal_broken: Bool = false,
+  seal_applied: Text = "",
+  weighed: Written = Written {},  // The weight before anything was taken out.
+  used: Written = Written {},     // What a test used up.
+  left: Written = Written {},     // The weight after a sampling or a test.
+  method: Text = "",
+  outcome: Text = "",
+  notes: Text = "",
+}
+
+pub fn When.is_complete(self) -> Bool { @date is not none and @clock is not none }
+
+// Whether what's written settles that this came first.
+pub fn When.is_before(self, other: When) -> Bool {
+  date = @date else return false
+  other_date = other.date else return false
+  if date != other_date { return date < other_date }
+  clock = @clock else return false
+  other_clock = other.clock else return false
+  clock < other_clock
+}
+
+// No verdict on the order of two steps rests on a guess: it stands however the blanks are filled.
+pub proof fn order_needs_no_guess(a: When, b: When, full_a: When, full_b: When) {
+  require fills_in(full_a, a) and fills_in(full_b, b)
+  claim if a.is_before(b) { full_a.is_before(full_b) }
+}
+
+pub spec fn fills_in(full: When, part: When) -> Bool {
+  (part.date is none or part.date == full.date) and (part.clock is none or part.clock == full.clock)
+}
+
+// Names match whatever their case, spacing, periods and commas. Initials aren't matched with whole
+// names, since that would be a guess.
+pub fn name_key(name: Str) -> Text {
+  unicode.name_key(name).replace(".", "").replace(",", "").replace(" ", "")
+}
+
+pub fn Signer.is_named(self) -> Bool { not name_key(@name).is_empty() }
+
+// Two blanks are never taken for the same person.
+pub fn Signer.is_same_person(self, other: Signer) -> Bool {
+  @is_named() and name_key(@name) == name_key(other.name)
+}
+
+pub fn is_same_seal(a: Str, b: Str) -> Bool { seal_key(a) == seal_key(b) }
+
+fn seal_key(seal: Str) -> Text {
+  unicode.name_key(seal).replace("-", "").replace("#", "").replace(" ", "")
+}

@@ -1,0 +1,24 @@
+fn at(date: Str, clock: Str) -> When {
+  When { date: time.Date.parse(date), clock: time.TimeOfDay.parse(clock) }
+}
+
+test "two steps are only put in order by what's written" {
+  expect at("2026-03-01", "").is_before(at("2026-03-02", ""))
+  expect at("2026-03-01", "23:00").is_before(at("9999-12-31", "01:00"))
+  expect at("2026-03-01", "09:00").is_before(at("2026-03-01", "09:01"))
+  expect not at("2026-03-01", "09:00").is_before(at("2026-03-01", "09:00"))
+  expect not at("2026-03-01", "").is_before(at("2026-03-01", "23:59"))
+  expect not at("", "01:00").is_before(at("", "02:00"))
+}
+
+test "names match in spite of punctuation, but initials and blanks match nothing" {
+  reyes = Signer { name: "D. Reyes" }
+  expect reyes.is_same_person(Signer { name: " d reyes" })
+  expect not reyes.is_same_person(Signer { name: "Dana Reyes" })
+  expect not Signer {}.is_same_person(Signer {})
+}
+
+test "seal numbers match in spite of punctuation, but every digit counts" {
+  expect is_same_seal("A-0417", "#a 0417")
+  expect not is_same_seal("A-0417", each("A-0471", "A-417"))
+}
