@@ -73,6 +73,11 @@ pub fn Case.portions(self, spot: Spot) -> List<Int> {
   portions
 }
 
+// The step that has this one's date and signature, which for a portion is its sampling.
+pub fn Case.signed_at(self, spot: Spot) -> Spot {
+  if spot.position == 0 { @origin(spot.item) else spot } else { spot }
+}
+
 // The step that this one's arrow comes from.
 pub fn Case.previous(self, spot: Spot) -> Spot? {
   if spot.position == 0 { return @origin(spot.item) }

@@ -1,4 +1,8 @@
+import time
+import ./audit { audit }
 import ./case { Case, Spot }
+import ./finding { Problem }
+import ./step { Signer, When }
 
 pub fn spot(item: Int, position: Int) -> Spot { Spot { item, position } }
 
@@ -37,4 +41,29 @@ pub fn build(edits: [Edit]) -> Case {
 fn pick(case: Case, number: u8) -> Spot {
   spots = case.spots()
   spots[Int(number) % spots.size]
+}
+
+// The same case, with paperwork that has no gaps and no weights. Ann does everything, each step a
+// day after the one before it, and every seal is S1.
+pub fn build_signed(edits: [Edit]) -> Case {
+  var case = build(edits)
+  for at in case.spots() {
+    day = case.history(at).size
+    edit step = case.step(at)
+    if not step.kind.is_first { step.seal_found = "S1" }
+    if step.kind.leaves_open { step.seal_applied = "S1" }
+    if step.kind == :transfer { step.giver = signed("Ann") }
+    if step.kind != :portion {
+      step.keeper = signed("Ann")
+      step.when = When { date: time.Date.from_day_number(day), clock: time.TimeOfDay.of(9, 0, 0) }
+    }
+  }
+
+  case
+}
+
+pub fn signed(name: Str) -> Signer { Signer { name, has_signed: true } }
+
+pub fn problems_in(case: Case) -> List<(Spot, Problem)> {
+  audit(case).map(finding => (finding.at, finding.problem))
 }

@@ -39,6 +39,16 @@ pub data Step is Json {
   notes: Text = "",
 }
 
+// Who has the item as the step begins.
+pub fn Step.first_holder(self) -> Signer {
+  if @kind == :transfer { @giver } else { @keeper }
+}
+
+// The seal that's on the package once the step is over, which is blank if that isn't recorded.
+pub fn Step.final_seal(self) -> Str {
+  if @kind.leaves_open or not @seal_applied.is_blank() { @seal_applied } else { @seal_found }
+}
+
 pub fn When.is_complete(self) -> Bool { @date is not none and @clock is not none }
 
 // Whether what's written settles that this came first.

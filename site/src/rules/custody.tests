@@ -1,0 +1,42 @@
+import ./helpers { Edit, build_signed, problems_in, signed, spot }
+
+test "complete paperwork has no findings" (edits: List<Edit>) {
+  expect problems_in(build_signed(edits)) == []
+}
+
+test "a blank time or signature is flagged, though the steps around it are complete" {
+  var case = build_signed([:hand_over(0), :hand_over(1)])
+  at = spot(0, 1)
+  case.step(at).when.clock = none
+  case.step(at).giver.has_signed = false
+  case.step(at).keeper.name = " "
+  expect problems_in(case)
+    == [(at, :missing_time), (at, :missing_signature(:giver)), (at, :missing_signature(:keeper))]
+}
+
+test "an item that turns up in other hands lacks a handover, which is reported once" {
+  var case = build_signed([:run_test(0), :hand_over(1)])
+  case.step(spot(0, 1)).keeper = signed("Bo")
+  case.step(spot(0, 2)).giver = signed("Bo")
+  expect problems_in(case) == [(spot(0, 1), :missing_handover(spot(0, 0)))]
+}
+
+test "a portion starts in the hands of whoever took it" {
+  var case = build_signed([:sample(0), :run_test(2)])
+  case.step(spot(1, 1)).keeper = signed("Bo")
+  expect problems_in(case) == [(spot(1, 1), :missing_handover(spot(0, 1)))]
+}
+
+test "an unnamed analyst doesn't hide a missing handover" {
+  var case = build_signed([:run_test(0), :hand_over(1)])
+  case.step(spot(0, 1)).keeper.name = ""
+  case.step(spot(0, 2)).giver = signed("Bo")
+  expect problems_in(case).has((spot(0, 2), :missing_handover(spot(0, 0))))
+}
+
+test "an undated step doesn't hide dates that run backward" {
+  var case = build_signed([:hand_over(0), :hand_over(1), :hand_over(2)])
+  case.step(spot(0, 2)).when.date = none
+  case.step(spot(0, 3)).when = case.step(spot(0, 0)).when
+  expect problems_in(case) == [(spot(0, 2), :missing_time), (spot(0, 3), :out_of_order(spot(0, 1)))]
+}

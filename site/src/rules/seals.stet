@@ -1,0 +1,48 @@
+// Checks that an item's package stayed closed from one receipt to the next.
+import ./case { Case, Spot }
+import ./finding { Finding }
+import ./step { Step, is_same_seal }
+
+pub fn findings(case: Case, spot: Spot) -> List<Finding> {
+  step = case.step(spot)
+  var found = List<Finding>()
+  if step.is_seal_broken { found.push(Finding(spot, :broken_seal)) }
+  if last_sealed(case, spot) is some(last) {
+    if step.seal_found.is_blank() {
+      found.push(Finding(spot, :unrecorded_seal(last)))
+    } else if not is_same_seal(step.seal_found, case.step(last).final_seal()) {
+      found.push(Finding(spot, :changed_seal(last)))
+    }
+  }
+
+  // The doubt starts at the next step, since this one's result and portions came before the lapse.
+  if is_left_unsealed(case, spot) {
+    found.push(Finding { at: spot, problem: :left_unsealed, starts: [spot.next()] })
+  }
+
+  found
+}
+
+// The latest earlier step to give the number of the seal that should still be on the item.
+fn last_sealed(case: Case, spot: Spot) -> Spot? {
+  for position in reverse 0..spot.position {
+    earlier = Spot { ..spot, position }
+    if not case.step(earlier).final_seal().is_blank() { return earlier }
+    if case.step(earlier).kind.leaves_open { return none }
+  }
+
+  none
+}
+
+fn is_left_unsealed(case: Case, spot: Spot) -> Bool {
+  step = case.step(spot)
+  is_open = step.kind.leaves_open and step.seal_applied.is_blank()
+  if not is_open or not case.has(spot.next()) { return false }
+  not is_one_sitting(case.step(case.signed_at(spot)), case.step(spot.next()))
+}
+
+// Someone who goes on to sample or test an item on the same day needn't seal it in between.
+fn is_one_sitting(step: Step, next: Step) -> Bool {
+  is_same_day = step.when.date is not none and step.when.date == next.when.date
+  is_same_day and next.kind != :transfer and step.keeper.is_same_person(next.keeper)
+}

@@ -1,0 +1,39 @@
+import ./helpers { build_signed, problems_in, spot }
+
+test "a recorded resealing explains a new number, and nothing else does" {
+  var case = build_signed([:run_test(0), :hand_over(1), :hand_over(2)])
+  case.step(spot(0, 2)).seal_found = "S2"
+  case.step(spot(0, 3)).seal_found = "S2"
+  expect problems_in(case) == [(spot(0, 2), :changed_seal(spot(0, 1)))]
+  case.step(spot(0, 1)).seal_applied = "S2"
+  expect problems_in(case) == []
+}
+
+test "a receipt with no seal number doesn't hide a change" {
+  var case = build_signed([:hand_over(0), :hand_over(1)])
+  case.step(spot(0, 1)).seal_found = ""
+  case.step(spot(0, 2)).seal_found = "S2"
+  expect problems_in(case)
+    == [(spot(0, 1), :unrecorded_seal(spot(0, 0))), (spot(0, 2), :changed_seal(spot(0, 0)))]
+}
+
+test "a broken seal is flagged even if its number is right" {
+  var case = build_signed([:hand_over(0)])
+  case.step(spot(0, 1)).is_seal_broken = true
+  expect problems_in(case) == [(spot(0, 1), :broken_seal)]
+}
+
+test "a package may stay open between two tests on one day, but not overnight" {
+  var case = build_signed([:run_test(0), :run_test(1)])
+  (first, second) = (spot(0, 1), spot(0, 2))
+  case.step(first).seal_applied = ""
+  case.step(second).seal_found = ""
+  expect findings(case, first) == [Finding { at: first, problem: :left_unsealed, starts: [second] }]
+  case.step(second).when = case.step(first).when
+  expect problems_in(case) == []
+
+  // Two blank dates aren't taken to be the same day.
+  case.step(first).when.date = none
+  case.step(second).when.date = none
+  expect problems_in(case).has((first, :left_unsealed))
+}
