@@ -1,10 +1,18 @@
 // Runs every check on every step.
+import ./balance
 import ./case { Case, Spot }
 import ./custody
 import ./finding { Finding }
+import ./ledger { first_weights, ledger }
 import ./seals
 
-pub fn audit(case: Case) -> List<Finding> { case.spots().flat_map(spot => findings_at(case, spot)) }
+pub fn audit(case: Case) -> List<Finding> {
+  var found = case.spots().flat_map(spot => findings_at(case, spot))
+  recorded = first_weights(case)
+  for item in 0..case.items.size { found += balance.changes(ledger(case, item, recorded)) }
+  found.sort_by(finding => (finding.at.item, finding.at.position))
+  found
+}
 
 fn findings_at(case: Case, spot: Spot) -> List<Finding> {
   step = case.step(spot)
@@ -12,5 +20,7 @@ fn findings_at(case: Case, spot: Spot) -> List<Finding> {
 
   // A portion is dated and signed for on its sampling's receipt.
   if step.kind != :portion { problems += custody.blanks(step) }
-  problems.map(problem => Finding(spot, problem)) + seals.findings(case, spot)
+  problems.map(problem => Finding(spot, problem))
+    + seals.findings(case, spot)
+    + balance.blanks(case, spot)
 }

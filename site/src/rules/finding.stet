@@ -1,4 +1,6 @@
 import ./case { Spot }
+import ./ledger { Entry }
+import ./weight { Weight }
 
 pub type Role = giver | keeper
 
@@ -12,6 +14,20 @@ pub type Problem =
   | unrecorded_seal(last: Spot)
   | broken_seal
   | left_unsealed
+  | missing_weight
+  | unreadable_weight(written: Text)
+  | changed_weight(Change)
+
+// Two weighings of an item that disagree, and all that was taken out between them.
+pub data Change { before: Entry, taken: Weight, now: Entry }
+
+pub fn Change.expected(self) -> Weight { @before.weight.minus(@taken) }
+pub fn Change.is_gain(self) -> Bool { @now.weight.exceeds(@expected()) }
+
+// How much was gained or lost.
+pub fn Change.difference(self) -> Weight {
+  if @is_gain() { @now.weight.minus(@expected()) } else { @expected().minus(@now.weight) }
+}
 
 // A gap in the paperwork. It shows on the receipt `at`, and its doubt spreads from `starts`.
 pub data Finding { at: Spot, problem: Problem, starts: List<Spot> }

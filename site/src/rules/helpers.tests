@@ -3,6 +3,7 @@ import ./audit { audit }
 import ./case { Case, Spot }
 import ./finding { Problem }
 import ./step { Signer, When }
+import ./weight { Written }
 
 pub fn spot(item: Int, position: Int) -> Spot { Spot { item, position } }
 
@@ -67,3 +68,5 @@ pub fn signed(name: Str) -> Signer { Signer { name, has_signed: true } }
 pub fn problems_in(case: Case) -> List<(Spot, Problem)> {
   audit(case).map(finding => (finding.at, finding.problem))
 }
+
+pub fn grams(amount: Str, error: Str = "") -> Written { Written { amount, error } }

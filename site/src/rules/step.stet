@@ -49,6 +49,10 @@ pub fn Step.final_seal(self) -> Str {
   if @kind.leaves_open or not @seal_applied.is_blank() { @seal_applied } else { @seal_found }
 }
 
+pub fn Step.gives_a_weight(self) -> Bool {
+  [@weighed, @used, @left].any(written => not written.amount.is_blank())
+}
+
 pub fn When.is_complete(self) -> Bool { @date is not none and @clock is not none }
 
 // Whether what's written settles that this came first.

@@ -1,0 +1,63 @@
+// Checks that each weighing of an item agrees with the earlier ones, less what was taken out.
+import ./case { Case, Spot }
+import ./finding { Change, Finding }
+import ./ledger { Entry }
+import ./weight { total }
+
+pub fn changes(entries: [Entry]) -> List<Finding> {
+  var found = List<Finding>()
+
+  // A change is reported once, and the weighings after it are held to the new weight.
+  var since = 0
+  for index, entry in entries {
+    if entry.is_taken() { continue }
+    change = change_from(entries[since..index], entry) else continue
+    found.push(Finding(entry.at, :changed_weight(change)))
+    since = index
+  }
+
+  found
+}
+
+// Every earlier weighing is tried, since losses that are each within the error can add up.
+fn change_from(earlier: [Entry], now: Entry) -> Change? {
+  for index, before in reverse earlier {
+    if before.is_taken() { continue }
+    taken = total(earlier[index..].filter(entry => entry.is_taken()).map(entry => entry.weight))
+
+    // That's reported as an excess, and leaves no weight to expect.
+    if taken.exceeds(before.weight) { return none }
+
+    change = Change { before, taken, now }
+    if change.is_gain() or change.expected().exceeds(now.weight) { return change }
+  }
+
+  none
+}
+
+pub fn blanks(case: Case, spot: Spot) -> List<Finding> {
+  step = case.step(spot)
+  var found = List<Finding>()
+  for written in [step.weighed, step.used, step.left] {
+    if written.is_unreadable() {
+      found.push(Finding(spot, :unreadable_weight(written.amount.trim())))
+    }
+  }
+
+  if step.kind.is_first and step.weighed.amount.is_blank() and weight_matters(case, spot.item) {
+    found.push(Finding(spot, :missing_weight))
+  }
+
+  found
+}
+
+// A phone or a knife needs no weight. An item does if it, its parent or a portion was ever weighed.
+fn weight_matters(case: Case, item: Int) -> Bool {
+  var relatives: List<Int> = [item]
+  if case.origin(item) is some(sampling) { relatives.push(sampling.item) }
+  for position in 0..case.items[item].steps.size {
+    relatives += case.portions(Spot { item, position })
+  }
+
+  relatives.any(relative => case.items[relative].steps.any(step => step.gives_a_weight()))
+}

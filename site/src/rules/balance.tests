@@ -1,0 +1,47 @@
+import ./audit { audit }
+import ./helpers { build_signed, grams, problems_in, spot }
+
+fn differences(case: Case) -> List<(Spot, Text)> {
+  var found = List<(Spot, Text)>()
+  for finding in audit(case) {
+    if finding.problem is :changed_weight(change) {
+      found.push((finding.at, change.difference().text()))
+    }
+  }
+
+  found
+}
+
+fn weighed_as(amounts: [Str]) -> Case {
+  var case = build_signed([:hand_over(0), :hand_over(0), :hand_over(0)])
+  for position, amount in amounts { case.step(spot(0, position)).weighed = grams(amount, "0.1") }
+  case
+}
+
+test "a change is flagged once, and only beyond both scales' errors" {
+  expect differences(weighed_as(["10", "9.8"])) == []
+  expect differences(weighed_as(["10", "", "9.79", "9.79"])) == [(spot(0, 2), "0.21 g")]
+  expect differences(weighed_as(["10", "10.3"])) == [(spot(0, 1), "0.3 g")]
+}
+
+test "small losses add up" {
+  expect differences(weighed_as(["10", "9.9", "9.8", "9.7"])) == [(spot(0, 3), "0.3 g")]
+}
+
+test "portions and what a test used explain a loss, but only if they were weighed" {
+  var case = build_signed([:sample(0), :run_test(1)])
+  case.step(spot(0, 0)).weighed = grams("10")
+  case.step(spot(1, 0)).weighed = grams("3")
+  case.step(spot(0, 2)).used = grams("1")
+  case.step(spot(0, 2)).left = grams("6")
+  expect problems_in(case) == []
+
+  case.step(spot(1, 0)).weighed = grams("")
+  expect differences(case) == [(spot(0, 2), "3 g")]
+  expect problems_in(case).has((spot(1, 0), :missing_weight))
+}
+
+test "a seizure needs a weight once there's a later one to check" {
+  expect problems_in(weighed_as(["", "5"])) == [(spot(0, 0), :missing_weight)]
+  expect problems_in(weighed_as(["1 oz", "5"])) == [(spot(0, 0), :unreadable_weight("1 oz"))]
+}
