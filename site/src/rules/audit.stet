@@ -3,13 +3,11 @@ import ./balance
 import ./case { Case, Spot }
 import ./custody
 import ./finding { Finding }
-import ./ledger { first_weights, ledger }
 import ./seals
+import ./weighing
 
 pub fn audit(case: Case) -> List<Finding> {
-  var found = case.spots().flat_map(spot => findings_at(case, spot))
-  recorded = first_weights(case)
-  for item in 0..case.items.size { found += balance.changes(ledger(case, item, recorded)) }
+  var found = case.spots().flat_map(spot => findings_at(case, spot)) + weighing.findings(case)
   found.sort_by(finding => (finding.at.item, finding.at.position))
   found
 }

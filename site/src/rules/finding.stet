@@ -1,6 +1,6 @@
 import ./case { Spot }
 import ./ledger { Entry }
-import ./weight { Weight }
+import ./weight { Weight, total }
 
 pub type Role = giver | keeper
 
@@ -17,6 +17,22 @@ pub type Problem =
   | missing_weight
   | unreadable_weight(written: Text)
   | changed_weight(Change)
+  | overweight(Excess)
+  | overweight_later(Excess)  // It only shows once the portions' later weighings are counted.
+
+pub fn Problem.is_growth(self) -> Bool {
+  match self {
+    :changed_weight(change) => change.is_gain()
+    :overweight(_) | :overweight_later(_) => true
+    else => false
+  }
+}
+
+// A weighing, and the amounts taken out after it, which by the step `at` come to more.
+pub data Excess { at: Spot, parent: Entry, taken: List<Entry> }
+
+pub fn Excess.total(self) -> Weight { total(@taken.map(entry => entry.weight)) }
+pub fn Excess.difference(self) -> Weight { @total().minus(@parent.weight) }
 
 // Two weighings of an item that disagree, and all that was taken out between them.
 pub data Change { before: Entry, taken: Weight, now: Entry }

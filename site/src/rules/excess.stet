@@ -1,0 +1,99 @@
+// Checks that no more was taken out of an item than it weighed.
+import ./finding { Excess }
+import ./ledger { Entry }
+import ./weight { Weight }
+
+// Finds each step by which more has been taken out than some earlier weighing allows.
+pub fn excesses(entries: [Entry]) -> List<Excess> {
+  claim every last in 0..entries.size {
+    every first in 0..last {
+      if is_outweighed(entries, first, last) { result.any(excess => excess.at == entries[last].at) }
+    }
+  }
+
+  claim every excess in result {
+    any last in 0..entries.size {
+      excess.at == entries[last].at and any first in 0..last { is_outweighed(entries, first, last) }
+    }
+  }
+
+  var found = List<Excess>()
+
+  // Going backward, a sampling's one excess is found at its last portion, and so lists them all.
+  for last in reverse 0..entries.size {
+    at = entries[last].at
+    if found.any(excess => excess.at == at) { continue }
+    first = last_outweighed(entries, last) else continue
+    taken = entries[first..last + 1].filter(counts)
+    found.push(Excess { at, parent: entries[first], taken })
+  }
+
+  found
+}
+
+// Whether all that was taken after the weighing `first`, up to `last`, is more than was there, even
+// with every scale's error in the paperwork's favor.
+spec fn is_outweighed(entries: [Entry], first: Int, last: Int) -> Bool {
+  require 0 <= first < last < entries.size
+
+  parent = entries[first]
+  entries[last].is_taken()
+    and not parent.is_taken()
+    and entries[first + 1..last + 1].sum(surely_taken)
+      > parent.weight.micrograms + parent.weight.error
+}
+
+spec fn surely_taken(entry: Entry) -> Int {
+  if entry.is_taken() { max(0, entry.weight.micrograms - entry.weight.error) } else { 0 }
+}
+
+// The harm would be one impossible portion going unnoticed because of what else is in the ledger,
+// such as a later weighing, or another portion with a huge scale error.
+pub proof fn nothing_hides_a_heavy_portion(entries: [Entry], first: Int, last: Int) {
+  require 0 <= first < last < entries.size
+  require not entries[first].is_taken() and entries[last].is_taken()
+  require entries[last].weight.micrograms - entries[first].weight.micrograms
+    > entries[last].weight.error + entries[first].weight.error
+  claim excesses(entries).any(excess => excess.at == entries[last].at)
+
+  prove is_outweighed(entries, first, last)
+}
+
+fn last_outweighed(entries: [Entry], last: Int) -> Int? {
+  require 0 <= last < entries.size
+  claim match result {
+    some(first) => 0 <= first < last and is_outweighed(entries, first, last)
+    none => every first in 0..last { not is_outweighed(entries, first, last) }
+  }
+
+  if not entries[last].is_taken() { return none }
+  var taken = 0
+  for first in reverse 0..last + 1 {
+    invariant taken == entries[first..last + 1].sum(surely_taken)
+    invariant every later in first..last { not is_outweighed(entries, later, last) }
+
+    entry = entries[first]
+    if not entry.is_taken() and taken > entry.weight.most() { return first }
+    if counts(entry) { taken += entry.weight.least() }
+  }
+
+  none
+}
+
+// An amount that's smaller than its own error may be nothing, but it can't be less than that.
+fn counts(entry: Entry) -> Bool {
+  entry.is_taken() and entry.weight.micrograms > entry.weight.error
+}
+
+// The most that an item's ledger says it must have weighed at the start. That's some weighing plus
+// what had been taken by then, or else all that was ever taken.
+pub fn heaviest(entries: [Entry]) -> Weight {
+  var heaviest = Weight {}, taken = Weight {}
+  for entry in entries {
+    if counts(entry) { taken = taken.plus(entry.weight) }
+    needed = if entry.is_taken() { taken } else { taken.plus(entry.weight) }
+    if needed.least() > heaviest.least() { heaviest = needed }
+  }
+
+  heaviest
+}

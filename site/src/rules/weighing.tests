@@ -1,0 +1,99 @@
+import ./audit { audit }
+import ./helpers { Edit, build_signed, grams, spot }
+
+// Each excess, as the step that it's at, the weight taken and the parent's weight.
+fn flagged(case: Case) -> List<(Spot, Text)> {
+  var found = List<(Spot, Text)>()
+  for finding in audit(case) {
+    if finding.problem is :overweight(excess) | :overweight_later(excess) {
+      found.push((finding.at, "{excess.total().text()} of {excess.parent.weight.text()}"))
+    }
+  }
+
+  found
+}
+
+test "two portions are added up, and allowed all three scale errors and no more" {
+  var case = build_signed([:sample(0), :add_portion(2)])
+  case.step(spot(0, 0)).weighed = grams("10", "0.1")
+  case.step(spot(1, 0)).weighed = grams("5", "0.01")
+  case.step(spot(2, 0)).weighed = grams("5.12", "0.01")
+  expect flagged(case) == []
+  case.step(spot(2, 0)).weighed.amount = "5.120001"
+  expect flagged(case) == [(spot(0, 1), "10.120001 g of 10 g")]
+}
+
+test "portions from different samplings are added up, with what a test used" {
+  var case = build_signed([:sample(0), :run_test(1), :sample(2)])
+  case.step(spot(0, 0)).weighed = grams("10")
+  case.step(spot(1, 0)).weighed = grams("4")
+  case.step(spot(0, 2)).used = grams("3")
+  case.step(spot(2, 0)).weighed = grams("4")
+  expect flagged(case) == [(spot(0, 3), "11 g of 10 g")]
+}
+
+test "an unweighed portion doesn't hide a portion of it that outweighs the seizure" {
+  var case = build_signed([:sample(0), :sample(2)])
+  case.step(spot(0, 0)).weighed = grams("10")
+  case.step(spot(2, 0)).weighed = grams("20")
+  expect flagged(case) == [(spot(0, 1), "20 g of 10 g")]
+}
+
+test "a portion that outgrows its parent later is flagged, and casts no doubt on its twin" {
+  var case = build_signed([:sample(0), :add_portion(2), :run_test(2)])
+  case.step(spot(0, 0)).weighed = grams("10")
+  case.step(spot(1, 0)).weighed = grams("1")
+  case.step(spot(2, 0)).weighed = grams("1")
+  case.step(spot(1, 1)).weighed = grams("50")
+  expect flagged(case) == [(spot(0, 1), "51 g of 10 g")]
+  expect audit(case).all(finding => finding.starts == [spot(1, 1)])
+}
+
+data Reading { amount: u8, error: u8 }
+
+// The least that has to arrive at a step for every weighing from there on to be right. This works
+// backward along the arrows, and knows nothing of ledgers.
+fn needed(case: Case, at: Spot) -> Int {
+  if not case.has(at) { return 0 }
+  step = case.step(at)
+  staying = max(step.left.weight()?.least() else 0, needed(case, at.next()))
+  max(step.weighed.weight()?.least() else 0, leaving(case, at) + staying)
+}
+
+fn leaving(case: Case, at: Spot) -> Int {
+  used = max(0, case.step(at).used.weight()?.least() else 0)
+  used + case.portions(at).sum(item => needed(case, spot(item, 0)))
+}
+
+fn gives_out_too_much(case: Case, item: Int) -> Bool {
+  var later = 0
+  for position, step in reverse case.items[item].steps {
+    if step.left.weight() is some(left) and later > left.most() { return true }
+    later += leaving(case, spot(item, position))
+    if step.weighed.weight() is some(weighed) and later > weighed.most() { return true }
+  }
+
+  false
+}
+
+test "an item is flagged just if it gives out more than it had" (
+  edits: List<Edit>,
+  readings: List<Reading?>,
+) {
+  var case = build_signed([:sample(0), :sample(2)] + edits)
+  written = readings.map(it => if it is some(r) {
+    grams("{r.amount}", "{r.error % 8}")
+  } else {
+    grams("")
+  }) + [grams("")]
+
+  for index, at in case.spots() {
+    edit step = case.step(at)
+    step.weighed = written[index % written.size]
+    if step.kind.uses_up { step.left = written[(index * 3 + 1) % written.size] }
+    if step.kind == :lab_test { step.used = written[(index * 5 + 2) % written.size] }
+  }
+
+  items = flagged(case).map(((at, _)) => at.item)
+  for item in 0..case.items.size { expect items.has(item) == gives_out_too_much(case, item) }
+}
