@@ -2,17 +2,46 @@
 import ./balance
 import ./case { Case, Spot }
 import ./custody
-import ./finding { Finding }
+import ./excess { excesses }
+import ./finding { Finding, Problem }
+import ./ledger { first_weights, ledger }
 import ./seals
+import ./step { Step }
 import ./weighing
 
 pub fn audit(case: Case) -> List<Finding> {
+  // Whatever else the case holds, a blank on a receipt is in the list that the page shows.
+  claim every spot: Spot {
+    if case.has(spot) { flags_blanks(result, spot, case.step(spot)) }
+  }
+
+  // So is every excess in every item's ledger.
+  claim every item in 0..case.items.size {
+    weighing.flags_excesses(result, excesses(ledger(case, item, first_weights(case))))
+  }
+
   var found = case.spots().flat_map(spot => findings_at(case, spot)) + weighing.findings(case)
   found.sort_by(finding => (finding.at.item, finding.at.position))
   found
 }
 
+spec fn flags_blanks(found: [Finding], spot: Spot, step: Step) -> Bool {
+  if step.kind == :portion { return true }
+  (step.when.date is not none and step.when.clock is not none or flags(found, spot, :missing_time))
+    and (step.keeper.has_signed or flags(found, spot, :missing_signature(:keeper)))
+    and (step.giver.has_signed
+      or step.kind != :transfer
+      or flags(found, spot, :missing_signature(:giver)))
+}
+
+spec fn flags(found: [Finding], spot: Spot, problem: Problem) -> Bool {
+  any finding in found { finding.at == spot and finding.problem == problem }
+}
+
 fn findings_at(case: Case, spot: Spot) -> List<Finding> {
+  require case.has(spot)
+  claim flags_blanks(result, spot, case.step(spot))
+
   step = case.step(spot)
   var problems = custody.problems(case, spot)
 

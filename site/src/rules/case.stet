@@ -26,9 +26,19 @@ pub fn Case.has(self, spot: Spot) -> Bool {
 pub fn Case.step(self, spot: Spot) -> edit Step { @items[spot.item].steps[spot.position] }
 
 pub fn Case.spots(self) -> List<Spot> {
+  claim every spot: Spot { result.has(spot) == @has(spot) }
+
   var spots = List<Spot>()
   for item in 0..@items.size {
-    for position in 0..@items[item].steps.size { spots.push(Spot { item, position }) }
+    invariant every spot: Spot { spots.has(spot) == (@has(spot) and spot.item < item) }
+
+    for position in 0..@items[item].steps.size {
+      invariant every spot: Spot {
+        spots.has(spot) == (@has(spot) and (spot.item, spot.position) < (item, position))
+      }
+
+      spots.push(Spot { item, position })
+    }
   }
 
   spots

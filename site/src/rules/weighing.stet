@@ -9,11 +9,19 @@ import ./reach { reaches }
 // Portions are held against their parent twice: as they were recorded when they were taken, and as
 // heavy as any later weighing of them, or of their own portions, implies that they were.
 pub fn findings(case: Case) -> List<Finding> {
+  claim every item in 0..case.items.size {
+    flags_excesses(result, excesses(ledger(case, item, first_weights(case))))
+  }
+
   recorded = first_weights(case)
   var implied = copy recorded, found = List<Finding>()
 
   // Going backward, each portion's implied weight is known by the time its parent needs it.
   for item in reverse 0..case.items.size {
+    invariant every done in item..case.items.size {
+      flags_excesses(found, excesses(ledger(case, done, recorded)))
+    }
+
     as_recorded = ledger(case, item, recorded)
     found += changes(as_recorded)
     plain = excesses(as_recorded)
@@ -30,6 +38,14 @@ pub fn findings(case: Case) -> List<Finding> {
   }
 
   found
+}
+
+pub spec fn flags_excesses(found: [Finding], wanted: [Excess]) -> Bool {
+  every excess in wanted {
+    any finding in found {
+      finding.at == excess.at and finding.problem == :overweight(excess)
+    }
+  }
 }
 
 // Where an excess that only shows later began. If a portion grew after it was taken, the doubt
