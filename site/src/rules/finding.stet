@@ -1,8 +1,17 @@
 import ./case { Spot }
 import ./ledger { Entry }
+import ./step { Signer, Step }
 import ./weight { Weight, total }
 
 pub type Role = giver | keeper
+
+pub fn Role.signer(self, step: Step) -> Signer {
+  if self == :giver { step.giver } else { step.keeper }
+}
+
+pub fn Role.label(self, step: Step) -> Text {
+  if self == :giver { "Released by" } else { step.kind.keeper_label }
+}
 
 // `last` is the earlier step that this one disagrees with.
 pub type Problem =

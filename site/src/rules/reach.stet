@@ -16,6 +16,24 @@ pub fn reaches(case: Case, gap: Spot, target: Spot) -> Bool {
   reaches(case, gap, sampling)
 }
 
+// The tests that any of these steps puts in doubt.
+pub fn results_downstream(case: Case, starts: [Spot]) -> List<Spot> {
+  claim every spot in result { case.has(spot) }
+  claim every spot: Spot {
+    if case.has(spot) {
+      result.has(spot)
+        == (case.step(spot).kind == :lab_test
+          and any start in starts { reaches(case, start, spot) })
+    }
+  }
+
+  case.spots().filter(spot => case.step(spot).kind == :lab_test and any_reaches(case, starts, spot))
+}
+
+pub fn any_reaches(case: Case, starts: [Spot], target: Spot) -> Bool {
+  starts.any(start => reaches(case, start, target))
+}
+
 // Whether an item was taken from the gap's item at the gap or later, or from a portion that was.
 pub spec fn is_taken_after(case: Case, item: Int, gap: Spot) -> Bool {
   require 0 <= item < case.items.size

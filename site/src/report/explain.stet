@@ -1,0 +1,104 @@
+// Says what's wrong, in sentences that cite the receipts.
+import ../rules/case { Case }
+import ../rules/finding { Change, Excess, Finding, Problem, Role }
+import ../rules/ledger { Entry }
+import ../rules/step { Step, When }
+import ../rules/weight { Weight }
+import ./words { item_name, moment, page, person, receipt }
+
+pub fn title(problem: Problem) -> Text {
+  match problem {
+    :missing_time => "Missing time"
+    :out_of_order(_) => "Times out of order"
+    :missing_signature(_) => "Missing signature"
+    :missing_handover(_) => "Missing handover"
+    :changed_seal(_) => "Changed seal"
+    :unrecorded_seal(_) => "Seal not recorded"
+    :broken_seal => "Broken seal"
+    :left_unsealed => "No record of sealing"
+    :missing_weight => "Missing weight"
+    :unreadable_weight(_) => "Unreadable weight"
+    :changed_weight(change) => if change.is_gain() {
+      "Unexplained gain"
+    } else {
+      "Unexplained loss"
+    }
+    :overweight(_) | :overweight_later(_) => "Portions outweigh parent"
+  }
+}
+
+pub fn summary(case: Case, finding: Finding) -> Text {
+  step = case.step(finding.at)
+  (item, here) = (item_name(case.items[finding.at.item]), receipt(step))
+  match finding.problem {
+    :missing_time => "No {missing_part(step.when)} is recorded for {here}."
+    :out_of_order(last) => "{item} reaches {here} on {moment(step.when)}, but only after "
+      + "{receipt(case.step(last))}, which is dated {moment(case.step(last).when)}."
+    :missing_signature(role) => unsigned(step, role)
+    :missing_handover(last) => "{person(case.step(last).keeper)} had {item} after "
+      + "{receipt(case.step(last))}, but {person(step.first_holder())} has it at {here}. "
+      + "No receipt connects them."
+    :changed_seal(last) => "{item} bore seal {case.step(last).final_seal()} after "
+      + "{receipt(case.step(last))}, but {step.seal_found} at {here}. No resealing is recorded in between."
+    :unrecorded_seal(last) => "{item} bore seal {case.step(last).final_seal()} after "
+      + "{receipt(case.step(last))}, but {here} doesn't say what seal was found."
+    :broken_seal => "The seal on {item} was found broken at {here}."
+    :left_unsealed => "Nothing shows that {item} was sealed after {here}."
+    :missing_weight => "{item} has no starting weight ({page(step)})."
+    :unreadable_weight(written) =>
+      "“{written}” at {here} can't be read as a weight, so it wasn't checked."
+    :changed_weight(change) => changed_weight(case, change)
+    :overweight(excess) => overweight(case, excess)
+    :overweight_later(excess) =>
+      "Going by later weighings of the portions: {overweight(case, excess)}"
+  }
+}
+
+pub fn missing_part(when: When) -> Text {
+  if when.date is not none { return "time of day" }
+  if when.clock is none { "date or time" } else { "date" }
+}
+
+fn unsigned(step: Step, role: Role) -> Text {
+  signer = role.signer(step)
+  if signer.is_named() {
+    return "{person(signer)} is named on {receipt(step)}, but didn't sign."
+  }
+
+  "Nobody is named under “{role.label(step)}” on {receipt(step)}."
+}
+
+fn changed_weight(case: Case, change: Change) -> Text {
+  var text = "{item_name(case.items[change.now.at.item])} weighed {cited(case, change.before)}"
+  if change.taken.micrograms > 0 {
+    text += ". Less the {change.taken.text()} taken out, that leaves {change.expected().text()}"
+  }
+
+  difference = change.difference()
+  direction = if change.is_gain() { "more" } else { "less" }
+  "{text}, but it then weighed {cited(case, change.now)}. "
+    + "That's {difference.text()} {direction}, {allowance(difference)}."
+}
+
+fn overweight(case: Case, excess: Excess) -> Text {
+  difference = excess.difference()
+  "{item_name(case.items[excess.at.item])} weighed {cited(case, excess.parent)}, but "
+    + "{excess.total().text()} came out of it: {amounts_taken(case, excess)}. "
+    + "That's {difference.text()} too much, {allowance(difference)}."
+}
+
+pub fn amounts_taken(case: Case, excess: Excess) -> Text {
+  words.listed(excess.taken.map(entry => match entry.source {
+    :portion(item) => "{entry.weight.text()} as {item_name(case.items[item])}"
+    else => "{entry.weight.text()} used in {receipt(case.step(entry.at))}"
+  }))
+}
+
+pub fn cited(case: Case, entry: Entry) -> Text {
+  "{entry.weight.text()} ({page(case.step(entry.at))})"
+}
+
+fn allowance(difference: Weight) -> Text {
+  if difference.error == 0 { return "with no scale error to allow for" }
+  "where the stated scale errors allow {difference.error_text()}"
+}

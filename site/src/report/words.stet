@@ -1,0 +1,62 @@
+// The phrases that the page and the memo use for the parts of a case. A blank is always called one.
+import time
+import ../rules/case { Case, Item, Spot }
+import ../rules/step { Signer, Step, When }
+
+pub fn item_name(item: Item) -> Text {
+  label = item.label.trim()
+  if label.is_empty() {
+    return if item.taken_at is none { "[unlabeled item]" } else { "[unlabeled portion]" }
+  }
+
+  if label[0].is_digit() { "Item {label}" } else { label }
+}
+
+// A Bates number such as DEF-0042 is cited as it is.
+pub fn page(step: Step) -> Text {
+  written = step.page.trim()
+  if written.is_empty() { return "no page" }
+  if written[0].is_digit() { "p. {written}" } else { written }
+}
+
+// As in "the transfer (p. 7)".
+pub fn receipt(step: Step) -> Text { "the {step.kind.title.lower_ascii()} ({page(step)})" }
+
+pub fn person(signer: Signer) -> Text {
+  if signer.is_named() { signer.name.trim() } else { "[no name]" }
+}
+
+pub fn date(when: When) -> Text {
+  day = when.date else return "no date"
+  "{time.month_names[day.month - 1].first_bytes(3)} {day.day}, {day.year}"
+}
+
+pub fn clock(when: When) -> Text {
+  at = when.clock else return "no time"
+  "{at.hour.zero_pad(2)}:{at.minute.zero_pad(2)}"
+}
+
+pub fn moment(when: When) -> Text { "{date(when)}, {clock(when)}" }
+
+pub fn method(step: Step) -> Text { or_else(step.method, "Unnamed test") }
+pub fn outcome(step: Step) -> Text { or_else(step.outcome, "no result") }
+
+// As in "GC-MS of Item 1-B: Cocaine (p. 19)".
+pub fn test_result(case: Case, spot: Spot) -> Text {
+  step = case.step(spot)
+  "{method(step)} of {item_name(case.items[spot.item])}: {outcome(step)} ({page(step)})"
+}
+
+pub fn or_else(text: Str, if_blank: Str) -> Text {
+  if text.is_blank() { if_blank } else { text.trim() }
+}
+
+// As in "a, b and c".
+pub fn listed(parts: [Text]) -> Text {
+  if parts.size < 2 { return parts.join("") }
+  "{parts[..parts.size - 1].join(", ")} and {parts[parts.size - 1]}"
+}
+
+expect listed(["a"]) == "a" and listed(["a", "b", "c"]) == "a, b and c"
+expect page(Step { id: 1, kind: :seizure, page: "DEF-0042" }) == "DEF-0042"
+expect moment(When {}) == "no date, no time"
