@@ -44,6 +44,10 @@ pub fn Step.first_holder(self) -> Signer {
   if @kind == :transfer { @giver } else { @keeper }
 }
 
+pub fn Step.signers(self) -> List<Signer> {
+  if @kind == :transfer { [@giver, @keeper] } else { [@keeper] }
+}
+
 // The seal that's on the package once the step is over, which is blank if that isn't recorded.
 pub fn Step.final_seal(self) -> Str {
   if @kind.leaves_open or not @seal_applied.is_blank() { @seal_applied } else { @seal_found }

@@ -1,0 +1,32 @@
+import ../case_file { example }
+import ../rules/helpers { spot }
+import ./review { review }
+
+fn asked(case: Case) -> List<(Text, List<Int>)> {
+  witnesses(case, review(case))
+    .map(witness => (witness.name, witness.lines.flat_map(line => line.gaps)))
+}
+
+test "each witness is asked about the gaps on either side of them" {
+  expect asked(example()) == [
+    ("Tom Whitlock", [1, 3]),
+    ("Det. Luis Ortega", [1]),
+    ("Ofc. Dana Reyes", [2, 5]),
+    ("Priya Nair", [2, 3, 5, 6]),
+    ("Dr. Sam Okafor", [4, 4, 6]),
+  ]
+}
+
+test "a witness whose name is typed two ways is listed once" {
+  var case = example()
+  case.step(spot(0, 5)).keeper.name = "TOM  WHITLOCK"
+  expect asked(case) == asked(example())
+}
+
+test "nobody is picked to answer for a receipt that has no name" {
+  var case = example()
+  case.step(spot(5, 2)).keeper.name = ""
+  text = "For Item 2-B, nobody is named under “Tested by” on the test (p. 22). Who was it, and what record shows that?"
+  expect witnesses(case, review(case)).last()
+    == Witness { name: stand_in, lines: [Line { text, gaps: [7] }] }
+}
