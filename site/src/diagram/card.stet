@@ -1,0 +1,52 @@
+// What a box shows of its receipt.
+import icons { Icon }
+import ../kinds { KindIcon }
+import ../report/words
+import ../rules/case { Item }
+import ../rules/step { Signer, Step }
+import ../rules/weight { Written }
+
+pub view Card(item: Item, step: Step) {
+  <span class="heading">
+    <KindIcon kind={step.kind}/>
+    <strong>{heading(item, step)}</strong>
+    <span class="page">{words.page(step)}</span>
+  </span>
+  if step.kind.is_first and not item.description.is_blank() {
+    <span class="line lead">{item.description}</span>
+  }
+  if step.kind == :lab_test {
+    <span class="line lead">"{words.method(step)}: {words.outcome(step)}"</span>
+  }
+  if step.kind != :portion {
+    <span class="line">
+      if step.kind == :transfer { <Name signer={step.giver}/> " → " }
+      <Name signer={step.keeper}/>
+    </span>
+    <span class="line muted">
+      <span class.blank={step.when.date is none}>{words.date(step.when)}</span>
+      ", "
+      <span class.blank={step.when.clock is none}>{words.clock(step.when)}</span>
+    </span>
+  }
+  <span class="facts muted" class.stacked={step.kind == :sampling}>
+    <Fact icon={icons.lock} before={step.seal_found} after={step.seal_applied}/>
+    <Fact icon={icons.scale} before={weight_text(step.weighed)} after={weight_text(step.left)}/>
+  </span>
+}
+
+fn heading(item: Item, step: Step) -> Text {
+  if step.kind.is_first { "{words.item_name(item)} · {step.kind.title}" } else { step.kind.title }
+}
+
+fn weight_text(written: Written) -> Text { written.weight()?.text() else written.amount }
+
+view Name(signer: Signer) {
+  <span class.blank={not signer.has_signed or not signer.is_named()}>{words.person(signer)}</span>
+}
+
+view Fact(icon: icons.Drawing, before: Str, after: Str) {
+  text = [before, after].filter(part => not part.is_blank()).join(" → ")
+
+  if not text.is_empty() { <span class="line"><Icon name={icon}/>{text}</span> }
+}

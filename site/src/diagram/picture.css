@@ -1,0 +1,44 @@
+.picture { position: relative }
+.arrows { position: absolute; max-width: none }
+
+.arrow { color: var(--input) }
+.arrow.in-doubt { color: var(--warning-mark) }
+.arrow.broken { color: var(--destructive); stroke-dasharray: 3 4 }
+.shaft { fill: none; stroke: currentColor; stroke-width: 2 }
+.head { fill: currentColor }
+
+.node { position: absolute }
+
+.box {
+  display: flex;
+  flex-direction: column;
+  align-items: stretch;
+  justify-content: start;
+  gap: 0;
+  width: 100%;
+  height: 100%;
+  padding: 0 10px;
+  overflow: hidden;
+  border: 1px solid var(--edge);
+  border-radius: 7px;
+  background: var(--card);
+  box-shadow: 0 1px 3px #0002;
+  font-size: 12.5px;
+  line-height: 18px;
+  text-align: start;
+}
+
+.in-doubt > .box { border-color: var(--warning-mark); box-shadow: 0 0 0 3px var(--doubt-halo) }
+.box.flagged { border-color: var(--destructive); box-shadow: 0 0 0 3px var(--gap-halo) }
+
+.flags { position: absolute; right: 6px; bottom: 100%; display: flex; gap: 2px }
+
+.flag {
+  padding: 1px 7px;
+  border-radius: 6px 6px 0 0;
+  background: var(--destructive-fill);
+  color: var(--destructive-foreground);
+  font-size: 12px;
+  line-height: 20px;
+  white-space: nowrap;
+}

@@ -1,0 +1,61 @@
+// The boxes, the arrows between them and the flags on them.
+import ../desk
+import ../report/review { Gap }
+import ../report/words
+import ../rules/case { Spot }
+import ../rules/reach { any_reaches }
+import ./card { Card }
+import ./geometry
+import ./layout { Layout }
+import ./scene { Node, scene }
+
+live grid = Layout(desk.case)
+live nodes = scene(desk.case, @grid, desk.gaps, desk.gaps)
+
+pub view Picture() {
+  (width, height) = (geometry.width(@grid), geometry.height(@grid))
+
+  <div class="picture" style.width="{width}px" style.height="{height}px">
+    <svg class="arrows" width={width} height={height} aria-hidden="true">
+      for node in @nodes { <Arrow node={node}/> }
+    </svg>
+    for node in @nodes { <StepBox node={node}/> }
+  </div>
+}
+
+view Arrow(node: Node) {
+  from = node.from else return
+
+  <g
+    id="arrow-{node.id}"
+    class="arrow"
+    class.in-doubt={node.is_in_doubt}
+    class.broken={node.lacks_handover()}
+  >
+    <path class="shaft" d={geometry.arrow(from, node.cell)}/>
+    <path class="head" d={geometry.arrowhead(node.cell)}/>
+  </g>
+}
+
+view StepBox(node: Node) {
+  <div
+    class="node kind-{node.step.kind.name}"
+    class.in-doubt={node.is_in_doubt}
+    style.left="{geometry.left(node.cell)}px"
+    style.top="{geometry.top(node.cell)}px"
+    style.width="{geometry.box_width}px"
+    style.height="{geometry.box_height}px"
+  >
+    <div class="flags">
+      for gap in node.gaps {
+        <span class="flag" data-tip={gap.title}>
+          <b>"{gap.number}"</b>
+          if node.gaps.size == 1 { " {gap.title}" }
+        </span>
+      }
+    </div>
+    <div id="box-{node.id}" class="box" class.flagged={not node.gaps.is_empty()}>
+      <Card item={node.item} step={node.step}/>
+    </div>
+  </div>
+}

@@ -1,0 +1,37 @@
+// All that the picture needs to know about each box.
+import ../report/review { Gap }
+import ../rules/case { Case, Item }
+import ../rules/reach { any_reaches }
+import ../rules/step { Step }
+import ./layout { Cell, Layout }
+
+pub data Node {
+  key id: Int,
+  item: Item,  // Its steps are left out, so that a box isn't drawn again when another is edited.
+  step: Step,
+  cell: Cell,
+  from: Cell?,
+  gaps: List<Gap>,
+  is_in_doubt: Bool,
+}
+
+pub fn Node.lacks_handover(self) -> Bool {
+  @gaps.any(gap => gap.finding.problem is :missing_handover(_))
+}
+
+// Each of `gaps` gets a flag, and the boxes downstream of those in `traced` are marked as in doubt.
+pub fn scene(case: Case, layout: Layout, gaps: [Gap], traced: [Gap]) -> List<Node> {
+  starts = traced.flat_map(gap => gap.finding.starts)
+  case.spots().map(spot => {
+    item = case.items[spot.item]
+    Node {
+      id: case.step(spot).id,
+      item: Item { ..item, steps: [] },
+      step: case.step(spot),
+      cell: layout.cell(spot),
+      from: case.previous(spot).map(previous => layout.cell(previous)),
+      gaps: gaps.filter(gap => gap.finding.at == spot),
+      is_in_doubt: any_reaches(case, starts, spot),
+    }
+  })
+}
