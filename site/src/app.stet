@@ -1,14 +1,13 @@
 import icons { Icon }
 import widgets/tooltips
-import ./desk
-import ./diagram/picture { Picture }
+import ./diagram/board { Board }
 
 view Page() {
   <div class="app">
     <header class="top-bar">
       <h1><Icon name={icons.workflow}/><span>"Evidence Custody Diagram"</span></h1>
     </header>
-    <main><Picture/></main>
+    <main><Board/></main>
     <tooltips.Tooltips/>
   </div>
 }

@@ -1,19 +1,13 @@
 // The boxes, the arrows between them and the flags on them.
 import ../desk
-import ../report/review { Gap }
-import ../report/words
-import ../rules/case { Spot }
-import ../rules/reach { any_reaches }
 import ./card { Card }
 import ./geometry
-import ./layout { Layout }
 import ./scene { Node, scene }
 
-live grid = Layout(desk.case)
-live nodes = scene(desk.case, @grid, desk.gaps, desk.gaps)
+live nodes = scene(desk.case, desk.grid, desk.gaps, desk.gaps)
 
 pub view Picture() {
-  (width, height) = (geometry.width(@grid), geometry.height(@grid))
+  (width, height) = (geometry.width(desk.grid), geometry.height(desk.grid))
 
   <div class="picture" style.width="{width}px" style.height="{height}px">
     <svg class="arrows" width={width} height={height} aria-hidden="true">
