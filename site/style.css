@@ -22,3 +22,18 @@
 
 .top-bar { display: flex; align-items: center; gap: 0.5rem; padding: 0.5rem 1rem }
 .top-bar h1 { display: flex; align-items: center; gap: 0.5rem; margin: 0; color: var(--primary-text); font-size: 1.15rem; white-space: nowrap }
+
+.details { height: 100%; overflow-y: auto; background: var(--card) }
+
+.gap-number {
+  display: inline-grid;
+  flex: none;
+  place-items: center;
+  min-width: 1.35rem;
+  height: 1.35rem;
+  padding: 0 0.3rem;
+  border-radius: 1rem;
+  background: var(--destructive-fill);
+  color: var(--destructive-foreground);
+  font: 700 0.75rem var(--font-sans);
+}

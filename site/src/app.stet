@@ -1,13 +1,13 @@
 import icons { Icon }
 import widgets/tooltips
-import ./diagram/board { Board }
+import ./workbench { Workbench }
 
 view Page() {
   <div class="app">
     <header class="top-bar">
       <h1><Icon name={icons.workflow}/><span>"Evidence Custody Diagram"</span></h1>
     </header>
-    <main><Board/></main>
+    <main><Workbench/></main>
     <tooltips.Tooltips/>
   </div>
 }

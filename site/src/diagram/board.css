@@ -1,4 +1,4 @@
-.board { position: relative; flex: 1; min-height: 0 }
+.board { position: relative; height: 100% }
 
 /* With `hidden` in place of `clip`, the browser would scroll this to a focused box. */
 #frame {

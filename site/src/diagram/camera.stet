@@ -2,6 +2,7 @@
 import page { Rect }
 import extra/gestures { Motion, Placement }
 import ../desk
+import ../rules/case { Spot }
 import ./geometry
 import ./viewport { Extent, Viewport, largest_scale }
 
@@ -43,4 +44,11 @@ pub fn press(event: KeyEvent) {
   motion = gestures.key(event, @frame.width, @frame.height) else return
   event.prevent_default()
   follow(motion)
+}
+
+// Brings boxes into view. If they don't all fit, the last ones win.
+pub fn show(spots: [Spot]) {
+  for spot in spots {
+    @chosen = @bounds.showing(@place, geometry.surroundings(desk.grid.cell(spot)))
+  }
 }

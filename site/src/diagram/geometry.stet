@@ -1,4 +1,5 @@
 // Turns the layout's cells into pixels.
+import page { Rect }
 import ./layout { Cell, Layout }
 
 pub const box_width = 228
@@ -27,3 +28,13 @@ pub fn arrow(from: Cell, to: Cell) -> Text {
 }
 
 pub fn arrowhead(to: Cell) -> Text { "M{left(to) + arrow_inset} {top(to)}l-5 -8h10z" }
+
+// A box, with room for its flags and its arrows.
+pub fn surroundings(cell: Cell) -> Rect {
+  Rect {
+    x: F64(left(cell) - margin),
+    y: F64(top(cell) - margin),
+    width: F64(box_width + 2 * margin),
+    height: F64(row_pitch + 2 * margin),
+  }
+}

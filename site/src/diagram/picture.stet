@@ -1,15 +1,22 @@
 // The boxes, the arrows between them and the flags on them.
 import ../desk
+import ../navigate
 import ./card { Card }
 import ./geometry
 import ./scene { Node, scene }
 
-live nodes = scene(desk.case, desk.grid, desk.gaps, desk.gaps)
+live traced = if desk.traced_gap is some(gap) { [gap] } else { desk.gaps }
+live nodes = scene(desk.case, desk.grid, desk.gaps, @traced)
 
 pub view Picture() {
   (width, height) = (geometry.width(desk.grid), geometry.height(desk.grid))
 
-  <div class="picture" style.width="{width}px" style.height="{height}px">
+  <div
+    class="picture"
+    class.tracing={desk.traced_gap is not none}
+    style.width="{width}px"
+    style.height="{height}px"
+  >
     <svg class="arrows" width={width} height={height} aria-hidden="true">
       for node in @nodes { <Arrow node={node}/> }
     </svg>
@@ -42,10 +49,16 @@ view StepBox(node: Node) {
   >
     <div class="flags">
       for gap in node.gaps {
-        <span class="flag" data-tip={gap.title}>
+        <button
+          class="plain flag"
+          class.traced={desk.selection == :gap(gap.number)}
+          aria-label="Gap {gap.number}: {gap.title}"
+          data-tip={gap.summary}
+          on.click={navigate.to_gap(gap.number)}
+        >
           <b>"{gap.number}"</b>
           if node.gaps.size == 1 { " {gap.title}" }
-        </span>
+        </button>
       }
     </div>
     <div id="box-{node.id}" class="box" class.flagged={not node.gaps.is_empty()}>

@@ -1,4 +1,5 @@
 // Where the picture sits in its frame.
+import page { Rect }
 import extra/gestures { Placement }
 
 pub const largest_scale = 2.0
@@ -28,3 +29,13 @@ pub fn Viewport.confine(self, place: Placement) -> Placement {
 }
 
 fn confine_offset(offset: F64, spare: F64) -> F64 { offset.clamp(min(spare, 0.0), max(spare, 0.0)) }
+
+// Moves the picture as little as will bring a part of it into the frame.
+pub fn Viewport.showing(self, place: Placement, part: Rect) -> Placement {
+  scale = place.scale
+  Placement {
+    x: max(-part.x * scale, min(place.x, @frame.width - (part.x + part.width) * scale)),
+    y: max(-part.y * scale, min(place.y, @frame.height - (part.y + part.height) * scale)),
+    scale,
+  }
+}

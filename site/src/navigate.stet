@@ -1,0 +1,10 @@
+// Going to a gap or a box, from anywhere on the page.
+import ./desk
+import ./diagram/camera
+
+pub fn to_gap(number: Int) {
+  desk.select(:gap(number))
+  gap = desk.traced_gap else return
+  camera.show(gap.results + [gap.finding.at])
+  Window.scroll_into_view("gap-{number}")
+}

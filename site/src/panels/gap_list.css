@@ -1,0 +1,26 @@
+header { padding: 1rem }
+header h2 { font-size: 1.25rem }
+h2, h3, p, ul { margin: 0 }
+
+.gap {
+  position: relative;
+  display: grid;
+  gap: 0.4rem;
+  padding: 0.8rem 1rem;
+  border-top: 1px solid var(--border);
+  overflow-wrap: anywhere;
+}
+
+.gap:hover { background: var(--muted) }
+.gap.traced { background: var(--warning-soft); box-shadow: inset 3px 0 var(--warning-mark) }
+
+h3 { display: flex; align-items: center; justify-content: space-between; gap: 0.5rem; font-family: inherit }
+h3 small { font-weight: 400 }
+h3 button { position: static; display: flex; align-items: center; gap: 0.5rem; font-weight: 600 }
+
+/* The heading's button covers its whole row. */
+h3 button::after { content: ""; position: absolute; inset: 0 }
+
+ul { display: flex; flex-wrap: wrap; gap: 0.25rem; padding: 0; list-style: none; font-size: 0.8rem }
+li { display: flex; align-items: center; gap: 0.35rem; padding: 0.1rem 0.5rem; border-radius: 5px; background: var(--kind-tint); color: var(--kind-ink) }
+li.none { padding: 0; color: var(--muted-foreground) }

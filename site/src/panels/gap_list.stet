@@ -1,0 +1,56 @@
+// The gaps, each with the test results that depend on it.
+import icons { Icon }
+import ../desk
+import ../navigate
+import ../report/review { Gap }
+import ../report/words
+
+pub view GapList() {
+  <div class="gap-list">
+    <header>
+      <h2>
+        if desk.gaps.is_empty() {
+          "No gaps found"
+        } else {
+          "{desk.gaps.size.with_noun("gap", "gaps")} in the paperwork"
+        }
+      </h2>
+      <p class="muted">
+        if desk.gaps.is_empty() {
+          "Missing handovers, changed seals and unexplained weight will be listed here as you add receipts."
+        } else {
+          "Choose a gap to trace what depends on it."
+        }
+      </p>
+    </header>
+    for gap in desk.gaps { <GapRow gap={gap}/> }
+  </div>
+}
+
+view GapRow(gap: Gap) {
+  live is_traced = desk.selection == :gap(gap.number)
+
+  <article id="gap-{gap.number}" class="gap" class.traced={@is_traced}>
+    <h3>
+      <button
+        class="plain"
+        aria-label="Trace gap {gap.number}: {gap.title}"
+        aria-pressed={@is_traced}
+        on.click={if @is_traced { desk.select(:nothing) } else { navigate.to_gap(gap.number) }}
+      >
+        <span class="gap-number">"{gap.number}"</span>
+        {gap.title}
+      </button>
+      <small class="muted">{words.item_name(desk.case.items[gap.finding.at.item])}</small>
+    </h3>
+    <p>{gap.summary}</p>
+    <ul aria-label="Test results downstream">
+      for spot in gap.results key (spot.item, spot.position) {
+        <li class="kind-lab_test">
+          <Icon name={icons.flask_conical}/>{words.test_result(desk.case, spot)}
+        </li>
+      }
+      if gap.results.is_empty() { <li class="none">"No test result is downstream."</li> }
+    </ul>
+  </article>
+}
