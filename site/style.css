@@ -37,3 +37,10 @@
   color: var(--destructive-foreground);
   font: 700 0.75rem var(--font-sans);
 }
+
+/* Rows of fields. */
+.pair { display: grid; grid-template-columns: repeat(2, minmax(0, 1fr)); gap: 0.25rem 0.75rem }
+.pair > small { grid-column: 1 / -1 }
+.with-tick { display: flex; align-items: end; gap: 0.75rem }
+.with-tick > label { flex: 1; min-width: 0 }
+.with-tick > label:has([type="checkbox"]) { flex: none; padding-bottom: 0.45rem }

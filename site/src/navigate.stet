@@ -8,3 +8,8 @@ pub fn to_gap(number: Int) {
   camera.show(gap.results + [gap.finding.at])
   Window.scroll_into_view("gap-{number}")
 }
+
+pub fn to_step(id: Int) {
+  desk.select(:step(id))
+  camera.show([desk.selected_spot else return])
+}

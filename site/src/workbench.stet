@@ -1,6 +1,8 @@
 // The diagram, with a panel beside it, or under it on a phone.
 import extra/panes { Pane, Panes }
+import ./desk
 import ./diagram/board { Board }
+import ./panels/editor { Editor }
 import ./panels/gap_list { GapList }
 
 const narrow_window = "(max-width: 760px)"
@@ -31,7 +33,18 @@ pub view Workbench() {
     is_stacked={@is_narrow}
   >
     view pane(index) {
-      if index == 0 { <Board/> } else { <aside class="details"><GapList/></aside> }
+      if index == 0 { <Board/> } else { <Details/> }
     }
   </Panes>
+}
+
+view Details() {
+  <aside class="details">
+    if desk.selected_spot is some(spot) {
+      step = desk.case.step(spot)
+      <Editor key={step.id} spot={spot} item={desk.case.items[spot.item]} step={step}/>
+    } else {
+      <GapList/>
+    }
+  </aside>
 }

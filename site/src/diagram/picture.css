@@ -30,6 +30,8 @@
 
 .in-doubt > .box { border-color: var(--warning-mark); box-shadow: 0 0 0 3px var(--doubt-halo) }
 .box.flagged { border-color: var(--destructive); box-shadow: 0 0 0 3px var(--gap-halo) }
+.box:hover { outline: 2px solid var(--input) }
+.box[aria-current="true"] { outline: 3px solid var(--ring); outline-offset: 2px }
 
 .flags { position: absolute; right: 6px; bottom: 100%; display: flex; gap: 2px }
 

@@ -61,8 +61,14 @@ view StepBox(node: Node) {
         </button>
       }
     </div>
-    <div id="box-{node.id}" class="box" class.flagged={not node.gaps.is_empty()}>
+    <button
+      id="box-{node.id}"
+      class="plain box"
+      class.flagged={not node.gaps.is_empty()}
+      aria-current={desk.selection == :step(node.id)}
+      on.click={navigate.to_step(node.id)}
+    >
       <Card item={node.item} step={node.step}/>
-    </div>
+    </button>
   </div>
 }

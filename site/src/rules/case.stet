@@ -44,6 +44,17 @@ pub fn Case.spots(self) -> List<Spot> {
   spots
 }
 
+// Each name on the receipts, as it's spelled there.
+pub fn Case.names(self) -> List<Text> {
+  signers = @items.flat_map(item => item.steps.flat_map(step => step.signers()))
+  var names = List<Text>()
+  for signer in signers {
+    if signer.is_named() and not names.has(signer.name.trim()) { names.push(signer.name.trim()) }
+  }
+
+  names
+}
+
 pub fn Case.find(self, id: Int) -> Spot? {
   claim if result is some(spot) { @has(spot) and @step(spot).id == id }
 

@@ -1,0 +1,10 @@
+.editor { display: flex; flex-direction: column; height: 100% }
+
+header { display: flex; align-items: center; gap: 0.5rem; padding: 0.6rem 1rem; background: var(--kind-tint); color: var(--kind-ink) }
+h2 { flex: 1; margin: 0; outline: none; color: inherit; font-size: 1.1rem; overflow-wrap: anywhere }
+
+.fields { display: grid; flex: 1; align-content: start; gap: 0.7rem; padding: 0.75rem 1rem; overflow-y: auto }
+p { margin: 0 }
+textarea { min-height: 2.4rem }
+
+.problem { display: flex; gap: 0.5rem; padding: 0.6rem; border-radius: 6px; background: var(--destructive-soft); overflow-wrap: anywhere }

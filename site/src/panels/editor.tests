@@ -1,0 +1,66 @@
+import test_tabs { css, open_tab, role }
+
+with test_tabs
+
+test "correcting a seal number closes its gap at once, and outlasts a reload" {
+  tab = open_tab("/")
+  tab.click("Trace gap 4: Changed seal")
+  tab.click(css("#box-11"))
+  expect tab.count(css(".problem")) == 1
+  tab.type("Seal found", "L-2208")
+  expect tab.count(css(".problem")) == 0
+  tab.reload()
+  expect tab.is_visible("5 gaps in the paperwork")
+}
+
+test "going straight to another box keeps what was typed, and carries none of it over" {
+  tab = open_tab("/")
+  tab.click(css("#box-3"))
+  tab.type("Weight", "a pinch")
+  expect tab.is_visible("This weight can't be checked. Write it like 28.4, 350 mg or 1.2 kg.")
+  tab.click(css("#box-13"))
+  expect tab.value("Weight") == "" and tab.value("Received by") == "Priya Nair"
+  tab.click("Done")
+  expect tab.is_focused(css("#box-13"))
+  expect tab.texts(css("#gap-1 p"))
+    == ["“a pinch” at the transfer (p. 7) can't be read as a weight, so it wasn't checked."]
+}
+
+test "a date that's cleared and a signature that's unticked become gaps" {
+  tab = open_tab("/")
+  tab.click(css("#box-3"))
+  tab.type("Date", "")
+  tab.click("Released by: signed")
+  expect tab.texts(css(".problem > :last-child")) == [
+    "No date is recorded for the transfer (p. 7).",
+    "Ofc. Dana Reyes is named on the transfer (p. 7), but didn't sign.",
+  ]
+}
+
+test "one part of a date can be erased and typed again" {
+  tab = open_tab("/")
+  tab.click(css("#box-3"))
+  tab.press_in("Date", "backspace")
+  expect tab.has_text(css("#box-3"), "no date")
+  for key in ["0", "4", "0", "5", "2", "0", "2", "5"] { tab.press(key) }
+  expect tab.has_text(css("#box-3"), "Apr 5, 2025, 23:55")
+}
+
+test "a name is offered, and only filled in when it's picked" {
+  tab = open_tab("/")
+  tab.click(css("#box-3"))
+  tab.type("Received by", "orte")
+  expect tab.texts(role(:option)) == ["Det. Luis Ortega"] and tab.value("Received by") == "orte"
+  tab.click(role(:option))
+  expect tab.value("Received by") == "Det. Luis Ortega"
+  expect tab.count(css(".arrow.broken")) == 0
+}
+
+test "dragging the diagram by a box doesn't open that box" {
+  tab = open_tab("/")
+  tab.point_at(css("#box-3"), 50, 50)
+  tab.pointer_down()
+  tab.point_at(css("#box-3"), 50, 10)
+  tab.pointer_up()
+  expect tab.is_visible("6 gaps in the paperwork")
+}
