@@ -1,4 +1,5 @@
 import icons { Icon }
+import widgets/dialog
 import widgets/tooltips
 import ./workbench { Workbench }
 
@@ -8,6 +9,7 @@ view Page() {
       <h1><Icon name={icons.workflow}/><span>"Evidence Custody Diagram"</span></h1>
     </header>
     <main><Workbench/></main>
+    <dialog.ConfirmDialog/>
     <tooltips.Tooltips/>
   </div>
 }

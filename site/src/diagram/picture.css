@@ -49,3 +49,20 @@
 .node, .arrow { transition: opacity 0.2s }
 .tracing .node:not(.in-doubt, :has(.traced)), .tracing .arrow:not(.in-doubt) { opacity: 0.3 }
 .tracing .flag:not(.traced) { background: var(--muted-foreground); color: var(--background) }
+
+.add {
+  position: absolute;
+  top: calc(100% - 3px);
+  left: 11px;
+  display: grid;
+  place-content: center;
+  width: 22px;
+  height: 22px;
+  min-height: 0;
+  border: 1px solid var(--input);
+  border-radius: 50%;
+  background: var(--card);
+  color: var(--muted-foreground);
+}
+
+.add:hover, .add[aria-expanded="true"] { background: var(--primary); color: var(--primary-foreground) }

@@ -1,6 +1,12 @@
 // The boxes, the arrows between them and the flags on them.
+import icons { Icon }
+import widgets/menus
 import ../desk
+import ../drawing
+import ../kinds { KindIcon }
 import ../navigate
+import ../report/words
+import ../rules/step { Step }
 import ./card { Card }
 import ./geometry
 import ./scene { Node, scene }
@@ -70,5 +76,21 @@ view StepBox(node: Node) {
     >
       <Card item={node.item} step={node.step}/>
     </button>
+    <AddMenu step={node.step}/>
   </div>
+}
+
+view AddMenu(step: Step) {
+  <menus.Menu
+    id="add-{step.id}"
+    class="plain add"
+    aria-label="Add a box after {words.receipt(step)}"
+  >
+    view label() { <Icon name={icons.plus}/> }
+    for kind in step.kind.followers() {
+      <menus.MenuItem on.click={drawing.add_after(step.id, kind)}>
+        <KindIcon kind={kind}/>{kind.title}
+      </menus.MenuItem>
+    }
+  </menus.Menu>
 }

@@ -5,6 +5,7 @@ import ../kinds { KindIcon }
 import ../report/words
 import ../rules/case { Item, Spot }
 import ../rules/step { Step }
+import ./editor_footer { EditorFooter }
 import ./fields { SignerFields, TextField, WeightFields, WhenFields }
 
 pub view Editor(spot: Spot, item: Item, step: Step) {
@@ -38,6 +39,7 @@ pub view Editor(spot: Spot, item: Item, step: Step) {
         </p>
       }
     </div>
+    <EditorFooter spot={spot} step={step}/>
   </section>
 }
 

@@ -168,6 +168,13 @@ pub fn Case.remove(edit self, spot: Spot) {
   }
 }
 
+// How many other steps would be removed with this one.
+pub fn Case.dependent_count(self, spot: Spot) -> Int {
+  var rest = copy self
+  rest.remove(spot)
+  @spots().size - rest.spots().size - 1
+}
+
 // Whether this has a shape that the functions above could have made, as a file may not.
 pub fn Case.is_well_formed(self) -> Bool {
   var ids = Set<Int>()

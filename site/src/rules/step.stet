@@ -15,6 +15,11 @@ pub table Kind | title: Str | keeper_label: Str | is_first: Bool | leaves_open: 
 
 pub Kind is Json
 
+// The kinds of box that can be added after this one.
+pub fn Kind.followers(self) -> List<Kind> {
+  Kind.all.filter(kind => not kind.is_first or kind == :portion and self == :sampling)
+}
+
 pub data Signer is Json { name: Text = "", has_signed: Bool = false }
 
 // A receipt may give a date, a time of day, both or neither.
