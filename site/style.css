@@ -20,9 +20,6 @@
 .app { display: flex; flex-direction: column; height: 100dvh }
 .app > main { display: flex; flex: 1; flex-direction: column; min-height: 0 }
 
-.top-bar { display: flex; align-items: center; gap: 0.5rem; padding: 0.5rem 1rem }
-.top-bar h1 { display: flex; align-items: center; gap: 0.5rem; margin: 0; color: var(--primary-text); font-size: 1.15rem; white-space: nowrap }
-
 .details { height: 100%; overflow-y: auto; background: var(--card) }
 
 .gap-number {

@@ -1,13 +1,13 @@
-import icons { Icon }
 import widgets/dialog
 import widgets/tooltips
+import ./commands
+import ./desk
+import ./top_bar { TopBar }
 import ./workbench { Workbench }
 
 view Page() {
-  <div class="app">
-    <header class="top-bar">
-      <h1><Icon name={icons.workflow}/><span>"Evidence Custody Diagram"</span></h1>
-    </header>
+  <div class="app" on.keydown={commands.press(event)} on.focusin={desk.leave_field()}>
+    <TopBar/>
     <main><Workbench/></main>
     <dialog.ConfirmDialog/>
     <tooltips.Tooltips/>

@@ -1,5 +1,6 @@
 // The case that's open, and all that's worked out from it.
 import storage
+import extra/undo { History }
 import ./case_file
 import ./diagram/layout { Layout }
 import ./report/review { Gap, review }
@@ -9,12 +10,16 @@ import ./rules/step { Step }
 pub type Selection = nothing | gap(number: Int) | step(id: Int)
 
 pub var selection = Selection.nothing
+var history = History<Case>.new(max_steps: 200)
+
+// All that's typed in one visit to a field is one step for Undo.
+var is_typing = false
 
 live saved = storage.slot(
   "case",
   case_file.example(),
   from_text: case_file.read,
-  on.outside_change: drop_stale_selection(),
+  on.outside_change: follow_other_tab(),
 )
 
 pub live case = @saved.value
@@ -22,24 +27,60 @@ pub live gaps = review(@case)
 pub live grid = Layout(@case)
 pub live traced_gap: Gap? = @gaps.first_where(gap => @selection == :gap(gap.number))
 pub live selected_spot: Spot? = if @selection is :step(id) { @case.find(id) } else { none }
+pub live can_undo = @history.can_undo()
+pub live can_redo = @history.can_redo()
 
 pub fn select(chosen: Selection) { @selection = chosen }
 
 pub fn edit_step(id: Int, make_change: fn(edit Step)) {
   spot = @case.find(id) else return
-  change(draft => make_change(edit draft.step(spot)))
+  type_in(draft => make_change(edit draft.step(spot)))
 }
 
 pub fn edit_item(step_id: Int, make_change: fn(edit Item)) {
   spot = @case.find(step_id) else return
-  change(draft => make_change(edit draft.items[spot.item]))
+  type_in(draft => make_change(edit draft.items[spot.item]))
+}
+
+pub fn rename(title: Str) { type_in(draft => draft.title = title) }
+
+pub fn leave_field() { @is_typing = false }
+
+fn type_in(make_change: fn(edit Case)) {
+  var draft = copy @case
+  make_change(edit draft)
+  if draft == @case { return }
+  if not @is_typing { @history.record(@case) }
+  save(draft)
+  @is_typing = true
 }
 
 pub fn change(make_change: fn(edit Case)) {
   var draft = copy @case
-  make_change(edit draft)
-  if draft == @case { return }
+  @history.change(edit draft, make_change)
+  save(draft)
+}
+
+pub fn undo() {
+  var draft = copy @case
+  if @history.undo(edit draft) { save(draft) }
+}
+
+pub fn redo() {
+  var draft = copy @case
+  if @history.redo(edit draft) { save(draft) }
+}
+
+fn save(draft: Case) {
   @saved.set(draft)
+  @is_typing = false
+  drop_stale_selection()
+}
+
+// An Undo here would now erase the other tab's work.
+fn follow_other_tab() {
+  @history.clear()
+  @is_typing = false
   drop_stale_selection()
 }
 

@@ -13,3 +13,8 @@ pub fn to_step(id: Int) {
   desk.select(:step(id))
   camera.show([desk.selected_spot else return])
 }
+
+pub fn deselect() {
+  if desk.selection is :step(id) { Window.focus("box-{id}") }
+  desk.select(:nothing)
+}

@@ -2,6 +2,7 @@
 import icons { Icon }
 import ../desk
 import ../kinds { KindIcon }
+import ../navigate
 import ../report/words
 import ../rules/case { Item, Spot }
 import ../rules/step { Step }
@@ -9,16 +10,11 @@ import ./editor_footer { EditorFooter }
 import ./fields { SignerFields, TextField, WeightFields, WhenFields }
 
 pub view Editor(spot: Spot, item: Item, step: Step) {
-  fn close() {
-    Window.focus("box-{step.id}")
-    desk.select(:nothing)
-  }
-
   <section class="editor kind-{step.kind.name}" aria-label="Receipt">
     <header>
       <KindIcon kind={step.kind}/>
       <h2 tabindex="-1" autofocus>"{step.kind.title} · {words.item_name(item)}"</h2>
-      <button class="small" on.click={close()}><Icon name={icons.check}/>"Done"</button>
+      <button class="small" on.click={navigate.deselect()}><Icon name={icons.check}/>"Done"</button>
     </header>
     <div class="fields">
       <p class="muted">"Copy just what the receipt says. Leave its blanks blank."</p>
