@@ -41,3 +41,11 @@
 .with-tick { display: flex; align-items: end; gap: 0.75rem }
 .with-tick > label { flex: 1; min-width: 0 }
 .with-tick > label:has([type="checkbox"]) { flex: none; padding-bottom: 0.45rem }
+
+[role="tablist"] { flex: none; padding-inline: 1rem }
+[role="tabpanel"] { flex: 1; min-height: 0; margin: 0; padding: 0; overflow-y: auto; background: var(--desk) }
+
+/* A tab that's read from top to bottom. */
+.screen { display: grid; grid-template-columns: minmax(0, 1fr); gap: 1rem; max-width: 68rem; margin-inline: auto; padding: 1.75rem 1rem 3rem }
+.screen h2 { font: 600 1.6rem var(--font-heading) }
+.links { display: flex; flex-wrap: wrap; gap: 0.25rem }

@@ -1,15 +1,36 @@
 import widgets/dialog
+import widgets/tabs
+import widgets/toasts
 import widgets/tooltips
 import ./commands
 import ./desk
+import ./navigate { Screen }
+import ./screens/witness_list { WitnessList }
 import ./top_bar { TopBar }
 import ./workbench { Workbench }
 
 view Page() {
   <div class="app" on.keydown={commands.press(event)} on.focusin={desk.leave_field()}>
     <TopBar/>
-    <main><Workbench/></main>
+    <main>
+      <tabs.Tabs
+        id="views"
+        aria-label="Views"
+        items={Screen.all}
+        selected={navigate.screen}
+        on.select={navigate.to_screen(value)}
+      >
+        view label(screen) { {screen.title} }
+      </tabs.Tabs>
+      <tabs.Panel id="views">
+        match navigate.screen {
+          :diagram => <Workbench/>
+          :questions => <WitnessList/>
+        }
+      </tabs.Panel>
+    </main>
     <dialog.ConfirmDialog/>
+    <toasts.ToastList/>
     <tooltips.Tooltips/>
   </div>
 }

@@ -4,6 +4,7 @@ import extra/undo { History }
 import ./case_file
 import ./diagram/layout { Layout }
 import ./report/review { Gap, review }
+import ./report/witnesses { witnesses }
 import ./rules/case { Case, Item, Spot }
 import ./rules/step { Step }
 
@@ -24,6 +25,7 @@ live saved = storage.slot(
 
 pub live case = @saved.value
 pub live gaps = review(@case)
+pub live witness_list = witnesses(@case, @gaps)
 pub live grid = Layout(@case)
 pub live traced_gap: Gap? = @gaps.first_where(gap => @selection == :gap(gap.number))
 pub live selected_spot: Spot? = if @selection is :step(id) { @case.find(id) } else { none }

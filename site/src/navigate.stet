@@ -1,8 +1,18 @@
-// Going to a gap or a box, from anywhere on the page.
+// Going to a tab, a gap or a box, from anywhere on the page.
 import ./desk
 import ./diagram/camera
 
+pub table Screen | title: Str {
+  diagram        | "Diagram"
+  questions      | "Questions"
+}
+
+pub var screen = Screen.diagram
+
+pub fn to_screen(chosen: Screen) { @screen = chosen }
+
 pub fn to_gap(number: Int) {
+  @screen = :diagram
   desk.select(:gap(number))
   gap = desk.traced_gap else return
   camera.show(gap.results + [gap.finding.at])
@@ -10,6 +20,7 @@ pub fn to_gap(number: Int) {
 }
 
 pub fn to_step(id: Int) {
+  @screen = :diagram
   desk.select(:step(id))
   camera.show([desk.selected_spot else return])
 }

@@ -24,6 +24,12 @@ pub fn witnesses(case: Case, gaps: [Gap]) -> List<Witness> {
   by_name.values()
 }
 
+pub fn Witness.text(self) -> Text {
+  var text = @name
+  for index, line in @lines { text += "\n{index + 1}. {line.text}" }
+  text
+}
+
 fn Witness.add(edit self, text: Str, gap: Int) {
   for edit line in @lines {
     if line.text != text { continue }
