@@ -5,6 +5,8 @@ import widgets/tooltips
 import ./commands
 import ./desk
 import ./navigate { Screen }
+import ./screens/receipts { Receipts }
+import ./screens/results { Results }
 import ./screens/witness_list { WitnessList }
 import ./top_bar { TopBar }
 import ./workbench { Workbench }
@@ -26,6 +28,8 @@ view Page() {
         match navigate.screen {
           :diagram => <Workbench/>
           :questions => <WitnessList/>
+          :results => <Results/>
+          :receipts => <Receipts/>
         }
       </tabs.Panel>
     </main>

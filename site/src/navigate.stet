@@ -5,6 +5,8 @@ import ./diagram/camera
 pub table Screen | title: Str {
   diagram        | "Diagram"
   questions      | "Questions"
+  results        | "Test results"
+  receipts       | "Receipts"
 }
 
 pub var screen = Screen.diagram

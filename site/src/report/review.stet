@@ -21,3 +21,8 @@ pub fn review(case: Case) -> List<Gap> {
 
   gaps
 }
+
+// The numbers of the gaps that a test's result depends on.
+pub fn upstream_of(gaps: [Gap], result: Spot) -> List<Int> {
+  gaps.filter(gap => gap.results.has(result)).map(gap => gap.number)
+}

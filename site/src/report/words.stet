@@ -2,6 +2,7 @@
 import time
 import ../rules/case { Case, Item, Spot }
 import ../rules/step { Signer, Step, When }
+import ../rules/weight { Written }
 
 pub fn item_name(item: Item) -> Text {
   label = item.label.trim()
@@ -37,6 +38,40 @@ pub fn clock(when: When) -> Text {
 }
 
 pub fn moment(when: When) -> Text { "{date(when)}, {clock(when)}" }
+
+pub fn sortable_moment(when: When) -> Text {
+  day = when.date else return moment(when)
+  "{day}, {clock(when)}"
+}
+
+pub fn signers(step: Step) -> Text {
+  step.signers()
+    .map(it => if it.has_signed { person(it) } else { "{person(it)} (unsigned)" })
+    .join(" → ")
+}
+
+pub fn seals(step: Step) -> Text {
+  found = if step.is_seal_broken { "{step.seal_found} broken" } else { step.seal_found }
+  labeled([("found ", found), ("sealed ", step.seal_applied)])
+}
+
+pub fn weights(step: Step) -> Text {
+  labeled([("", weight(step.weighed)), ("used ", weight(step.used)), ("left ", weight(step.left))])
+}
+
+fn weight(written: Written) -> Text {
+  known = written.weight() else return written.amount
+  error = written.stated_error() else return known.text()
+  "{known.text()} ± {error.text()}"
+}
+
+// Lists the values that aren't blank, each after its label.
+fn labeled(parts: [(Str, Text)]) -> Text {
+  parts
+    .filter(part => not part.1.is_blank())
+    .map(((label, text)) => "{label}{text.trim()}")
+    .join(", ")
+}
 
 pub fn method(step: Step) -> Text { or_else(step.method, "Unnamed test") }
 pub fn outcome(step: Step) -> Text { or_else(step.outcome, "no result") }

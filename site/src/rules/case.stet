@@ -44,6 +44,8 @@ pub fn Case.spots(self) -> List<Spot> {
   spots
 }
 
+pub fn Case.tests(self) -> List<Spot> { @spots().filter(spot => @step(spot).kind == :lab_test) }
+
 // Each name on the receipts, as it's spelled there.
 pub fn Case.names(self) -> List<Text> {
   signers = @items.flat_map(item => item.steps.flat_map(step => step.signers()))

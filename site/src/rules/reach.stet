@@ -27,7 +27,7 @@ pub fn results_downstream(case: Case, starts: [Spot]) -> List<Spot> {
     }
   }
 
-  case.spots().filter(spot => case.step(spot).kind == :lab_test and any_reaches(case, starts, spot))
+  case.tests().filter(spot => any_reaches(case, starts, spot))
 }
 
 pub fn any_reaches(case: Case, starts: [Spot], target: Spot) -> Bool {
