@@ -15,5 +15,15 @@ pub fn read(text: Str) -> Case? {
 
 pub fn write(case: Case) -> Text { json.pretty(json.encode(case)) }
 
+// A name that's safe for a file, as in "state-v-hale".
+pub fn base_name(case: Case) -> Text {
+  var plain = ""
+  for letter in case.title.lower_ascii().first_bytes(80).bytes {
+    plain.push(if letter is 'a'..='z' | '0'..='9' { letter } else { ' ' })
+  }
+
+  if plain.is_blank() { "case" } else { plain.words().list().join("-") }
+}
+
 expect read(write(example())) == example()
 expect read(each("", "[]", `{}`, `{"items":[{"steps":[]}]}`)) is none

@@ -20,10 +20,13 @@ live saved = storage.slot(
   "case",
   case_file.example(),
   from_text: case_file.read,
+  area: :unsent,
   on.outside_change: follow_other_tab(),
 )
 
 pub live case = @saved.value
+pub live is_example = @case == case_file.example()
+pub live is_unreadable = @saved.is_unreadable
 pub live gaps = review(@case)
 pub live witness_list = witnesses(@case, @gaps)
 pub live grid = Layout(@case)

@@ -11,7 +11,10 @@ pub table Screen | title: Str {
 
 pub var screen = Screen.diagram
 
-pub fn to_screen(chosen: Screen) { @screen = chosen }
+pub fn to_screen(chosen: Screen) {
+  @screen = chosen
+  desk.select(:nothing)
+}
 
 pub fn to_gap(number: Int) {
   @screen = :diagram
@@ -30,4 +33,9 @@ pub fn to_step(id: Int) {
 pub fn deselect() {
   if desk.selection is :step(id) { Window.focus("box-{id}") }
   desk.select(:nothing)
+}
+
+pub fn to_start() {
+  to_screen(:diagram)
+  camera.reset()
 }

@@ -3,3 +3,13 @@ h1 { display: flex; align-items: center; gap: 0.5rem; margin: 0 0.5rem 0 0; colo
 
 input { flex: 1; width: 0; font-weight: 600; text-overflow: ellipsis }
 input:not(:hover, :focus) { border-color: transparent; background: none; box-shadow: none }
+
+@media (max-width: 760px) {
+  .top-bar { gap: 0; padding-inline: 0.5rem }
+  h1 { margin: 0 }
+  .top-bar :global(button) { padding-inline: 0.6rem }
+}
+
+@media (max-width: 900px) {
+  .words { display: none }
+}

@@ -1,9 +1,14 @@
 import icons { Icon }
+import uploads { FileButton }
 import ./desk
+import ./files
+import ./rules/case { Case }
 
 pub view TopBar() {
   <header class="top-bar">
-    <h1><Icon name={icons.workflow}/><span class="wide-only">"Evidence Custody Diagram"</span></h1>
+    <h1 aria-label="Evidence Custody Diagram">
+      <Icon name={icons.workflow}/><span class="words">"Evidence Custody Diagram"</span>
+    </h1>
     <input
       aria-label="Case name"
       placeholder="Name this case"
@@ -22,7 +27,27 @@ pub view TopBar() {
       disabled={not desk.can_redo}
       on.click={desk.redo()}
     />
+    <button class="ghost" aria-label="New case" on.click={files.start(Case { items: [] })}>
+      <Icon name={icons.file_plus}/><span class="words">"New case"</span>
+    </button>
+    <FileButton
+      class="ghost"
+      aria-label="Open file"
+      accept=".json"
+      multiple={false}
+      on.files={for file in value { files.open(file) }}
+    >
+      <Icon name={icons.folder_open}/><span class="words">"Open file"</span>
+    </FileButton>
+    <button class="ghost" aria-label="Save file" on.click={files.save()}>
+      <Icon name={icons.download}/><span class="words">"Save file"</span>
+    </button>
   </header>
+  if desk.is_unreadable {
+    <p class="alert danger" role="alert">
+      "The case kept in this browser couldn't be read, so this is the example. Open your latest file to go on."
+    </p>
+  }
 }
 
 view IconButton(label: Str, icon: icons.Drawing, ...button) {

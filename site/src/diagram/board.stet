@@ -3,8 +3,10 @@ import icons { Icon }
 import page
 import extra/gestures
 import extra/zoomable/buttons { Buttons }
+import ../case_file
 import ../desk
 import ../drawing
+import ../files
 import ./camera
 import ./picture { Picture }
 
@@ -66,5 +68,6 @@ view Welcome() {
       "Draw a box for each receipt, and copy in its times, signers, seals and weights. The gaps appear as you go. Nothing leaves this browser."
     </p>
     <button class="primary" on.click={drawing.add_seizure()}>"Draw the first seizure"</button>
+    <button class="link" on.click={files.start(case_file.example())}>"Open the example"</button>
   </div>
 }

@@ -30,6 +30,8 @@ pub fn resize(rect: Rect) {
   }
 }
 
+pub fn reset() { @chosen = none }
+
 pub fn follow(motion: Motion) {
   var moved = @place
   moved.follow(motion, min_scale: @bounds.smallest_scale(), max_scale: largest_scale)

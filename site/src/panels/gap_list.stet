@@ -20,6 +20,9 @@ pub view GapList() {
           "Missing handovers, changed seals and unexplained weight will be listed here as you add receipts."
         } else {
           "Choose a gap to trace what depends on it."
+          if desk.is_example {
+            " This case is an example. To draw your own, choose New case."
+          }
         }
       </p>
     </header>

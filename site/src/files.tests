@@ -1,0 +1,60 @@
+import test_tabs { css, open_tab }
+
+with test_tabs
+
+test "a new case is empty on every tab, and can be drawn from nothing" {
+  tab = open_tab("/")
+  tab.click("New case")
+  tab.click("Questions")
+  expect tab.is_visible("There are no gaps, so there's nothing to ask yet.")
+  tab.click("Test results")
+  expect tab.is_visible("No test has been drawn yet.")
+  tab.click("Receipts")
+  expect tab.is_visible("No box has been drawn yet.")
+  tab.click("Diagram")
+  tab.click("Draw the first seizure")
+  tab.click("Add a test")
+  tab.click("Test results")
+  expect tab.is_visible("Downstream of a gap: 1 of 1.") and tab.count(css(".gap-link")) == 5
+}
+
+test "a saved file brings a case back, and work isn't replaced without asking" {
+  tab = open_tab("/")
+  tab.type("Case name", "State v. Roe")
+  tab.click("Save file")
+  saved = tab.downloads()[0]
+  expect saved.name == "state-v-roe.json"
+  tab.click("New case")
+  tab.press("escape")
+  expect tab.count(css(".box")) == 19
+  tab.click("New case")
+  tab.click("Replace")
+  expect tab.count(css(".box")) == 0
+
+  tab.add_file(saved.name, "application/json", saved.body)
+  tab.type(css("[type=file]"), saved.name)
+  expect tab.value("Case name") == "State v. Roe" and tab.is_visible("6 gaps in the paperwork")
+}
+
+test "a file that isn't a case changes nothing" {
+  tab = open_tab("/")
+  tab.add_file("other.json", "application/json", `{"title": "Shopping"}`.bytes)
+  tab.type(css("[type=file]"), "other.json")
+  expect tab.is_visible("That isn't a case file from this page, so nothing was changed.")
+  expect tab.count(css(".box")) == 19
+}
+
+test "the example can be brought back" {
+  tab = open_tab("/")
+  tab.click("New case")
+  tab.click("Open the example")
+  expect tab.count(css(".box")) == 19
+}
+
+test "a stored case that can't be read is reported" {
+  tab = open_tab("/")
+  expect tab.count(css(".alert")) == 0
+  tab.store(:unsent, "case", "damaged")
+  tab.reload()
+  expect tab.has_text(css(".alert"), "couldn't be read")
+}
