@@ -49,3 +49,9 @@
 .screen { display: grid; grid-template-columns: minmax(0, 1fr); gap: 1rem; max-width: 68rem; margin-inline: auto; padding: 1.75rem 1rem 3rem }
 .screen h2 { font: 600 1.6rem var(--font-heading) }
 .links { display: flex; flex-wrap: wrap; gap: 0.25rem }
+
+@media print {
+  .app, .app > main { display: block; height: auto }
+  .app > header.top-bar, [role="tablist"] { display: none }
+  [role="tabpanel"] { overflow: visible; background: none }
+}

@@ -5,6 +5,7 @@ import widgets/tooltips
 import ./commands
 import ./desk
 import ./navigate { Screen }
+import ./screens/memo_page { MemoPage }
 import ./screens/receipts { Receipts }
 import ./screens/results { Results }
 import ./screens/witness_list { WitnessList }
@@ -30,6 +31,7 @@ view Page() {
           :questions => <WitnessList/>
           :results => <Results/>
           :receipts => <Receipts/>
+          :memo => <MemoPage/>
         }
       </tabs.Panel>
     </main>

@@ -7,6 +7,7 @@ pub table Screen | title: Str {
   questions      | "Questions"
   results        | "Test results"
   receipts       | "Receipts"
+  memo           | "Memo"
 }
 
 pub var screen = Screen.diagram

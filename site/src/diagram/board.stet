@@ -38,7 +38,7 @@ view Frame() {
         class="sheet"
         style.transform="translate({camera.place.x}px, {camera.place.y}px) scale({camera.place.scale})"
       >
-        <Picture/>
+        <Picture layout={desk.grid}/>
       </div>
     </div>
     <Buttons

@@ -3,20 +3,21 @@ import ../rules/case { Case, Spot }
 
 pub data Cell { column: Int = 0, row: Int = 0 }
 
-// `heads` has the cell of each item's first box.
-pub data Layout { heads: List<Cell>, columns: Int = 0, rows: Int = 0 }
+// `heads` has the cell of the first box of each item that's drawn.
+pub data Layout { heads: Map<Int, Cell> = Map(), columns: Int = 0, rows: Int = 0 }
 
 pub fn Layout.cell(self, spot: Spot) -> Cell {
-  head = @heads[spot.item]
+  head = @heads.get(spot.item) else panic("only a step that's drawn has a cell")
   Cell { ..head, row: head.row + spot.position }
 }
 
-pub fn Layout.new(case: Case) -> Layout {
-  var layout = Layout { heads: List.filled(case.items.size, Cell {}) }
-  for index, item in case.items {
-    if item.taken_at is not none { continue }
-    layout.columns = layout.place(case, index, Cell { column: layout.columns })
-    layout.rows = max(layout.rows, height(case, index))
+pub fn Layout.new(case: Case) -> Layout { Layout.of_seizures(case, case.seizures()) }
+
+pub fn Layout.of_seizures(case: Case, seizures: [Int]) -> Layout {
+  var layout = Layout {}
+  for item in seizures {
+    layout.columns = layout.place(case, item, Cell { column: layout.columns })
+    layout.rows = max(layout.rows, height(case, item))
   }
 
   layout

@@ -3,7 +3,8 @@ import ../rules/helpers { Edit, build }
 
 test "portions share a column when there's room for both" {
   layout = Layout(example())
-  expect layout.heads.map(cell => (cell.column, cell.row))
+  heads = List.filled_by(6, item => layout.cell(Spot { item, position: 0 }))
+  expect heads.map(cell => (cell.column, cell.row))
     == [(0, 0), (1, 2), (1, 5), (2, 0), (3, 3), (4, 3)]
   expect (layout.columns, layout.rows) == (5, 8)
 }

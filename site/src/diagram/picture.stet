@@ -9,13 +9,15 @@ import ../report/words
 import ../rules/step { Step }
 import ./card { Card }
 import ./geometry
+import ./layout { Layout }
 import ./scene { Node, scene }
 
 live traced = if desk.traced_gap is some(gap) { [gap] } else { desk.gaps }
-live nodes = scene(desk.case, desk.grid, desk.gaps, @traced)
 
-pub view Picture() {
-  (width, height) = (geometry.width(desk.grid), geometry.height(desk.grid))
+pub view Picture(layout: Layout) {
+  live nodes = scene(desk.case, layout, desk.gaps, @traced)
+
+  (width, height) = (geometry.width(layout), geometry.height(layout))
 
   <div
     class="picture"

@@ -22,7 +22,8 @@ pub fn Node.lacks_handover(self) -> Bool {
 // Each of `gaps` gets a flag, and the boxes downstream of those in `traced` are marked as in doubt.
 pub fn scene(case: Case, layout: Layout, gaps: [Gap], traced: [Gap]) -> List<Node> {
   starts = traced.flat_map(gap => gap.finding.starts)
-  case.spots().map(spot => {
+  drawn = case.spots().filter(spot => layout.heads.has(spot.item))
+  drawn.map(spot => {
     item = case.items[spot.item]
     Node {
       id: case.step(spot).id,

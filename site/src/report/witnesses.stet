@@ -24,11 +24,11 @@ pub fn witnesses(case: Case, gaps: [Gap]) -> List<Witness> {
   by_name.values()
 }
 
-pub fn Witness.text(self) -> Text {
-  var text = @name
-  for index, line in @lines { text += "\n{index + 1}. {line.text}" }
-  text
+pub fn Witness.numbered(self) -> List<Text> {
+  List.filled_by(@lines.size, index => "{index + 1}. {@lines[index].text}")
 }
+
+pub fn Witness.text(self) -> Text { "{@name}\n{@numbered().join("\n")}" }
 
 fn Witness.add(edit self, text: Str, gap: Int) {
   for edit line in @lines {

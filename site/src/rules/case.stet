@@ -44,6 +44,10 @@ pub fn Case.spots(self) -> List<Spot> {
   spots
 }
 
+pub fn Case.seizures(self) -> List<Int> {
+  @spots().filter(spot => @step(spot).kind == :seizure).map(spot => spot.item)
+}
+
 pub fn Case.tests(self) -> List<Spot> { @spots().filter(spot => @step(spot).kind == :lab_test) }
 
 // Each name on the receipts, as it's spelled there.

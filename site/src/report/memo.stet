@@ -1,0 +1,53 @@
+// The whole review as a document, for the attorney.
+import ../rules/case { Case, Spot }
+import ./review { Gap, upstream_of }
+import ./witnesses { witnesses }
+import ./words
+
+pub const caveat = "This rests only on the receipts as they were copied in. A gap is something that the paperwork doesn't account for, and isn't proof of what happened."
+
+pub data Passage { heading: Text, lines: List<Text> }
+pub data Section { key heading: Text, passages: List<Passage> }
+
+pub fn title(case: Case) -> Text {
+  "Chain of custody: {words.or_else(case.title, "unnamed case")}"
+}
+
+pub fn sections(case: Case, gaps: [Gap]) -> List<Section> {
+  questions = witnesses(case, gaps).map(it => Passage { heading: it.name, lines: it.numbered() })
+  [
+    Section { heading: "Gaps in the paperwork", passages: gaps.map(gap => about_gap(case, gap)) },
+    Section {
+      heading: "Test results",
+      passages: case.tests().map(at => about_test(case, gaps, at)),
+    },
+    Section { heading: "Questions for each witness", passages: questions },
+  ]
+}
+
+fn about_gap(case: Case, gap: Gap) -> Passage {
+  results = gap.results.map(spot => words.test_result(case, spot)).join("; ")
+  Passage {
+    heading: "{gap.number}. {gap.title}, {words.item_name(case.items[gap.finding.at.item])}",
+    lines: [gap.summary, "Results downstream: {words.or_else(results, "none")}."],
+  }
+}
+
+fn about_test(case: Case, gaps: [Gap], spot: Spot) -> Passage {
+  numbers = words.listed(upstream_of(gaps, spot).map(number => "no. {number}"))
+  Passage {
+    heading: words.test_result(case, spot),
+    lines: ["Gaps upstream: {words.or_else(numbers, "none found")}."],
+  }
+}
+
+pub fn text(case: Case, gaps: [Gap]) -> Text {
+  var text = "{title(case)}\n\n{caveat}\n"
+  for section in sections(case, gaps) {
+    text += "\n{section.heading.upper_ascii()}\n"
+    if section.passages.is_empty() { text += "\nNone.\n" }
+    for passage in section.passages { text += "\n{passage.heading}\n{passage.lines.join("\n")}\n" }
+  }
+
+  text
+}

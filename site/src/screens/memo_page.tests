@@ -1,0 +1,31 @@
+import test_tabs { css, open_tab }
+
+with test_tabs
+
+test "the memo has the gaps, the results, the questions and each seizure's diagram" {
+  tab = open_tab("/")
+  tab.click("Trace gap 3: Missing time")
+  tab.click("Memo")
+  expect tab.count(css(".passage")) == 6 + 4 + 5
+  expect tab.count(css("figure:first-of-type .box")) == 11
+    and tab.count(css("figure:last-of-type .box")) == 8
+  expect tab.count(css(".node.in-doubt")) == 12
+
+  tab.click("Download as text")
+  text = tab.downloads()[0].text()
+  expect tab.texts(css(".passage > *")).all(line => text.contains(line))
+  expect text.contains("""
+    6. Missing signature, Item 2-B
+    Dr. Sam Okafor is named on the transfer (p. 18), but didn't sign.
+    Results downstream: LC-MS of Item 2-B: Oxycodone (p. 22).
+    """)
+  expect text.contains("Inconclusive (p. 5)\nGaps upstream: none found.")
+  expect text.contains("Cocaine (p. 19)\nGaps upstream: no. 1, no. 2 and no. 4.")
+}
+
+test "an empty case's memo says that there's nothing" {
+  tab = open_tab("/")
+  tab.click("New case")
+  tab.click("Memo")
+  expect tab.texts(css(".paper h3 + p")) == ["None.", "None.", "None."]
+}
