@@ -23,6 +23,7 @@ pub fn title(problem: Problem) -> Text {
     } else {
       "Unexplained loss"
     }
+    :overweight(excess) if excess.taken.all(entry => entry.source == :used) => "Too much used up"
     :overweight(_) | :overweight_later(_) => "Portions outweigh parent"
   }
 }

@@ -1,5 +1,5 @@
 import ../case_file { example }
-import ../rules/helpers { spot }
+import ../rules/helpers { Edit, Scribble, build_signed, scribble_on, spot }
 import ./review { review }
 
 fn asked(case: Case) -> List<(Text, List<Int>)> {
@@ -29,4 +29,15 @@ test "nobody is picked to answer for a receipt that has no name" {
   text = "For Item 2-B, nobody is named under “Tested by” on the test (p. 22). Who was it, and what record shows that?"
   expect witnesses(case, review(case)).last()
     == Witness { name: stand_in, lines: [Line { text, gaps: [7] }] }
+}
+
+test "every gap raises a question, and only people on the receipts are asked" (
+  edits: List<Edit>,
+  scribbles: List<Scribble>,
+) {
+  var case = build_signed(edits + [:sample(0)])
+  for scribble in scribbles { _ = scribble_on(edit case, scribble) }
+  found = asked(case)
+  expect Set.of(found.flat_map(((_, numbers)) => numbers)).size == review(case).size
+  expect found.all(((name, _)) => name is "Ann" | "Bo" or name == stand_in)
 }

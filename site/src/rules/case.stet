@@ -148,7 +148,12 @@ pub fn Case.add_after(edit self, spot: Spot, kind: Kind) -> Int {
   id
 }
 
-fn Case.unused_id(self) -> Int { (@spots().map(spot => @step(spot).id).max() else 0) + 1 }
+fn Case.unused_id(self) -> Int {
+  used = Set.of(@spots().map(spot => @step(spot).id))
+  var id = 1
+  while used.has(id) { id += 1 }
+  id
+}
 
 // An item's first step has to stay first.
 pub fn Case.can_swap_with_next(self, spot: Spot) -> Bool { spot.position > 0 and @has(spot.next()) }
@@ -186,7 +191,7 @@ pub fn Case.is_well_formed(self) -> Bool {
   var ids = Set<Int>()
   for spot in @spots() {
     step = @step(spot)
-    if u32.of(step.id) is none or not ids.add(step.id) { return false }
+    if not ids.add(step.id) or step != step.own_fields() { return false }
     if step.kind.is_first != (spot.position == 0) { return false }
   }
 

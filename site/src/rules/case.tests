@@ -25,11 +25,12 @@ test "any edits leave a case well formed" (edits: List<Edit>) {
 
 test "a shape that no edits could make isn't well formed" {
   var case = build([:sample(0), :hand_over(2)])
-  match each(0..5) {
+  match each(0..6) {
     0 => case.items[1].steps.clear()
     1 => case.items[1].steps[1].id = 1
     2 => case.items[1].taken_at = each(1, 3, 99)
     3 => case.items[0].steps.reverse()
+    4 => case.items[1].steps[0].keeper.name = "Hidden"
     else => case.items.reverse()
   }
 

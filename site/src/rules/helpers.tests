@@ -70,3 +70,35 @@ pub fn problems_in(case: Case) -> List<(Spot, Problem)> {
 }
 
 pub fn grams(amount: Str, error: Str = "") -> Written { Written { amount, error } }
+
+// A receipt that's drawn from few enough names, seals, days and weights that some of them match.
+pub data Scribble {
+  step: u8,
+  giver: u8,
+  keeper: u8,
+  found: u8,
+  applied: u8,
+  day: u8?,
+  weighed: u8,
+  left: u8,
+  is_careless: Bool,
+}
+
+// Overwrites one step's receipt, and returns where that step is.
+pub fn scribble_on(edit case: Case, scribble: Scribble) -> Spot {
+  names = ["Ann", "Bo", "", "illegible"]
+  seals = ["S1", "S2", "", "?"]
+  amounts = ["", "1", "5", "9", "lots"]
+  at = pick(case, scribble.step)
+  edit step = case.step(at)
+  step.giver = signed(names[scribble.giver % 4])
+  step.keeper = Signer { name: names[scribble.keeper % 4], has_signed: not scribble.is_careless }
+  step.seal_found = seals[scribble.found % 4]
+  step.seal_applied = seals[scribble.applied % 4]
+  step.is_seal_broken = scribble.is_careless
+  step.when.date = scribble.day.map(day => time.Date.from_day_number(day % 8))
+  step.weighed = grams(amounts[scribble.weighed % 5])
+  step.left = grams(amounts[scribble.left % 5])
+  step = step.own_fields()
+  at
+}

@@ -1,14 +1,14 @@
 // Checks that an item's package stayed closed from one receipt to the next.
 import ./case { Case, Spot }
 import ./finding { Finding }
-import ./step { Step, is_same_seal }
+import ./step { Step, is_filled_in, is_same_seal }
 
 pub fn findings(case: Case, spot: Spot) -> List<Finding> {
   step = case.step(spot)
   var found = List<Finding>()
   if step.is_seal_broken { found.push(Finding(spot, :broken_seal)) }
   if last_sealed(case, spot) is some(last) {
-    if step.seal_found.is_blank() {
+    if not is_filled_in(step.seal_found) {
       found.push(Finding(spot, :unrecorded_seal(last)))
     } else if not is_same_seal(step.seal_found, case.step(last).final_seal()) {
       found.push(Finding(spot, :changed_seal(last)))
@@ -27,7 +27,7 @@ pub fn findings(case: Case, spot: Spot) -> List<Finding> {
 fn last_sealed(case: Case, spot: Spot) -> Spot? {
   for position in reverse 0..spot.position {
     earlier = Spot { ..spot, position }
-    if not case.step(earlier).final_seal().is_blank() { return earlier }
+    if is_filled_in(case.step(earlier).final_seal()) { return earlier }
     if case.step(earlier).kind.leaves_open { return none }
   }
 
@@ -36,7 +36,7 @@ fn last_sealed(case: Case, spot: Spot) -> Spot? {
 
 fn is_left_unsealed(case: Case, spot: Spot) -> Bool {
   step = case.step(spot)
-  is_open = step.kind.leaves_open and step.seal_applied.is_blank()
+  is_open = step.kind.leaves_open and not is_filled_in(step.seal_applied)
   if not is_open or not case.has(spot.next()) { return false }
   not is_one_sitting(case.step(case.signed_at(spot)), case.step(spot.next()))
 }

@@ -37,3 +37,10 @@ test "a package may stay open between two tests on one day, but not overnight" {
   case.step(second).when.date = none
   expect problems_in(case).has((first, :left_unsealed))
 }
+
+test "a dash on two receipts isn't a matching seal" {
+  var case = build_signed([:hand_over(0)])
+  case.step(spot(0, 0)).seal_applied = "-"
+  case.step(spot(0, 1)).seal_found = "-"
+  expect problems_in(case) == [(spot(0, 0), :left_unsealed)]
+}

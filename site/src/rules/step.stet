@@ -4,6 +4,8 @@ import time
 import unicode
 import ./weight { Written }
 
+// A kind that `is_first` begins an item, one that `leaves_open` needs a new seal afterward, and one
+// that `uses_up` can leave the item lighter.
 pub table Kind | title: Str | keeper_label: Str | is_first: Bool | leaves_open: Bool
     | uses_up: Bool {
   seizure  | "Seizure"  | "Seized by"   | true  | true  | false
@@ -44,6 +46,17 @@ pub data Step is Json {
   notes: Text = "",
 }
 
+// The same step, without anything that its kind has no field for.
+pub fn Step.own_fields(self) -> Step {
+  var own = copy self
+  if @kind == :portion { (own.when, own.keeper) = (When {}, Signer {}) }
+  if @kind != :transfer { own.giver = Signer {} }
+  if @kind != :lab_test { (own.used, own.method, own.outcome) = (Written {}, "", "") }
+  if @kind.is_first { (own.seal_found, own.is_seal_broken) = ("", false) }
+  if not @kind.uses_up { own.left = Written {} }
+  own
+}
+
 // Who has the item as the step begins.
 pub fn Step.first_holder(self) -> Signer {
   if @kind == :transfer { @giver } else { @keeper }
@@ -55,7 +68,7 @@ pub fn Step.signers(self) -> List<Signer> {
 
 // The seal that's on the package once the step is over, which is blank if that isn't recorded.
 pub fn Step.final_seal(self) -> Str {
-  if @kind.leaves_open or not @seal_applied.is_blank() { @seal_applied } else { @seal_found }
+  if @kind.leaves_open or is_filled_in(@seal_applied) { @seal_applied } else { @seal_found }
 }
 
 pub fn Step.gives_a_weight(self) -> Bool {
@@ -90,7 +103,20 @@ pub fn name_key(name: Str) -> Text {
   unicode.name_key(name).replace(".", "").replace(",", "").replace(" ", "")
 }
 
-pub fn Signer.is_named(self) -> Bool { not name_key(@name).is_empty() }
+const filler = " .,-–—_?#/()[]"
+
+// A dash or a word such as "illegible" stands for a blank, so two of them never make a match.
+pub fn is_filled_in(text: Str) -> Bool {
+  var letters = ""
+  for letter in unicode.name_key(text).chars {
+    if not filler.chars.has(letter) { letters.push_char(letter) }
+  }
+
+  letters is not "" | "illegible" | "unknown" | "none"
+    and not text.trim().equals_no_case_ascii("n/a")
+}
+
+pub fn Signer.is_named(self) -> Bool { is_filled_in(@name) }
 
 // Two blanks are never taken for the same person.
 pub fn Signer.is_same_person(self, other: Signer) -> Bool {

@@ -22,3 +22,8 @@ test "seal numbers match in spite of punctuation, but every digit counts" {
   expect is_same_seal("A-0417", "#a 0417")
   expect not is_same_seal("A-0417", each("A-0471", "A-417"))
 }
+
+test "a note that a name can't be read isn't a name" {
+  unread = Signer { name: each("illegible", "[Illegible]", "Unknown", "N/A", "???", "—") }
+  expect not unread.is_named() and not unread.is_same_person(unread)
+}
