@@ -21,7 +21,7 @@ pub fn to_gap(number: Int) {
   @screen = :diagram
   desk.select(:gap(number))
   gap = desk.traced_gap else return
-  camera.show(gap.results + [gap.finding.at])
+  camera.show(gap.results + gap.finding.receipts())
   Window.scroll_into_view("gap-{number}")
 }
 

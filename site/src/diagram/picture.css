@@ -47,7 +47,7 @@
 
 /* While one gap is traced, all that it doesn't reach fades. */
 .node, .arrow { transition: opacity 0.2s }
-.tracing .node:not(.in-doubt, :has(.traced)), .tracing .arrow:not(.in-doubt) { opacity: 0.3 }
+.tracing .node:not(.in-doubt, .cited), .tracing .arrow:not(.in-doubt) { opacity: 0.3 }
 .tracing .flag:not(.traced) { background: var(--muted-foreground); color: var(--background) }
 
 .add {

@@ -50,6 +50,7 @@ view StepBox(node: Node) {
   <div
     class="node kind-{node.step.kind.name}"
     class.in-doubt={node.is_in_doubt}
+    class.cited={node.is_cited}
     style.left="{geometry.left(node.cell)}px"
     style.top="{geometry.top(node.cell)}px"
     style.width="{geometry.box_width}px"

@@ -13,6 +13,7 @@ pub data Node {
   from: Cell?,
   gaps: List<Gap>,
   is_in_doubt: Bool,
+  is_cited: Bool,  // Whether it's one of the receipts that show a traced gap.
 }
 
 pub fn Node.lacks_handover(self) -> Bool {
@@ -22,6 +23,7 @@ pub fn Node.lacks_handover(self) -> Bool {
 // Each of `gaps` gets a flag, and the boxes downstream of those in `traced` are marked as in doubt.
 pub fn scene(case: Case, layout: Layout, gaps: [Gap], traced: [Gap]) -> List<Node> {
   starts = traced.flat_map(gap => gap.finding.starts)
+  cited = Set.of(traced.flat_map(gap => gap.finding.receipts()))
   drawn = case.spots().filter(spot => layout.heads.has(spot.item))
   drawn.map(spot => {
     item = case.items[spot.item]
@@ -33,6 +35,7 @@ pub fn scene(case: Case, layout: Layout, gaps: [Gap], traced: [Gap]) -> List<Nod
       from: case.previous(spot).map(previous => layout.cell(previous)),
       gaps: gaps.filter(gap => gap.finding.at == spot),
       is_in_doubt: any_reaches(case, starts, spot),
+      is_cited: cited.has(spot),
     }
   })
 }

@@ -4,6 +4,7 @@ import ../desk
 import ../navigate
 import ../report/review { Gap }
 import ../report/words
+import ./gap_detail { GapDetail }
 
 pub view GapList() {
   <div class="gap-list">
@@ -55,5 +56,6 @@ view GapRow(gap: Gap) {
       }
       if gap.results.is_empty() { <li class="none">"No test result is downstream."</li> }
     </ul>
+    if @is_traced { <GapDetail gap={gap}/> }
   </article>
 }

@@ -60,3 +60,16 @@ pub data Finding { at: Spot, problem: Problem, starts: List<Spot> }
 pub fn Finding.new(at: Spot, take problem: Problem) -> Finding {
   Finding { at, problem, starts: [at] }
 }
+
+// The receipts to lay side by side to see the gap, earliest first.
+pub fn Finding.receipts(self) -> List<Spot> {
+  earlier = match @problem {
+    :out_of_order(last) | :missing_handover(last) => last
+    :changed_seal(last) | :unrecorded_seal(last) => last
+    :changed_weight(change) => change.before.at
+    :overweight(excess) | :overweight_later(excess) => excess.parent.at
+    else => @at
+  }
+
+  if earlier == @at { [@at] } else { [earlier, @at] }
+}

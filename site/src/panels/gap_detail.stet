@@ -1,0 +1,51 @@
+// What a gap shows once it's traced: its weights to scale, its questions and its receipts.
+import ../desk
+import ../navigate
+import ../report/review { Gap }
+import ../report/witnesses { witnesses }
+import ../report/words
+import ../rules/weight { Weight }
+
+pub view GapDetail(gap: Gap) {
+  <div class="detail">
+    match gap.finding.problem {
+      :changed_weight(change) => <Bars
+        bars={[("Expected", change.expected()), ("Weighed", change.now.weight)]}
+      />
+      :overweight(excess) | :overweight_later(excess) => <Bars
+        bars={[("Parent", excess.parent.weight), ("Taken out", excess.total())]}
+      />
+      else => {}
+    }
+    for witness in witnesses(desk.case, [gap]) {
+      <p class="question">
+        <b>"Ask {witness.name}: "</b>{witness.lines.map(line => line.text).join(" ")}
+      </p>
+    }
+    <div class="links">
+      for step in gap.finding.receipts().map(spot => copy desk.case.step(spot)) {
+        <button class="small" on.click={navigate.to_step(step.id)}>
+          "Open {words.receipt(step)}"
+        </button>
+      }
+    </div>
+  </div>
+}
+
+// The part by which one bar is longer is marked.
+view Bars(bars: List<(Text, Weight)>) {
+  amounts = bars.map(bar => F64(max(0, bar.1.micrograms)))
+  longer = max(1.0, max(amounts[0], amounts[1]))
+  shared = min(amounts[0], amounts[1])
+
+  <div class="bars">
+    for index, (label, weight) in bars key index {
+      <span class="muted">{label}</span>
+      <span class="bar">
+        <span class="shared" style.width="{100.0 * shared / longer}%"></span>
+        <span class="extra" style.width="{100.0 * (amounts[index] - shared) / longer}%"></span>
+      </span>
+      <b>{weight.text()}</b>
+    }
+  </div>
+}
