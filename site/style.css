@@ -39,6 +39,7 @@
 .pair { display: grid; grid-template-columns: repeat(2, minmax(0, 1fr)); gap: 0.25rem 0.75rem }
 .pair > small { grid-column: 1 / -1 }
 .with-tick { display: flex; align-items: end; gap: 0.75rem }
+.with-tick > label:has([role="combobox"]) { margin-bottom: -6px }
 .with-tick > label { flex: 1; min-width: 0 }
 .with-tick > label:has([type="checkbox"]) { flex: none; padding-bottom: 0.45rem }
 
@@ -48,7 +49,14 @@
 /* A tab that's read from top to bottom. */
 .screen { display: grid; grid-template-columns: minmax(0, 1fr); gap: 1rem; max-width: 68rem; margin-inline: auto; padding: 1.75rem 1rem 3rem }
 .screen h2 { font: 600 1.6rem var(--font-heading) }
+.table-card { --background: var(--card); display: grid; grid-template-columns: minmax(0, 1fr); gap: 0.5rem; padding: 1rem 1.25rem; border: 1px solid var(--edge); border-radius: 8px; background: var(--card) }
+.table-card td.lines { white-space: pre }
 .links { display: flex; flex-wrap: wrap; gap: 0.25rem }
+
+@media (max-width: 760px) {
+  [role="tablist"] { justify-content: space-between; gap: 0; padding-inline: 0.6rem }
+  [role="tab"] { font-size: 0.85rem }
+}
 
 @media print {
   .app, .app > main { display: block; height: auto }

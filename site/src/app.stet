@@ -25,7 +25,7 @@ view Page() {
       >
         view label(screen) { {screen.title} }
       </tabs.Tabs>
-      <tabs.Panel id="views">
+      <tabs.Panel id="views" key={navigate.screen}>
         match navigate.screen {
           :diagram => <Workbench/>
           :questions => <WitnessList/>

@@ -35,3 +35,14 @@ test "nothing that's clicked or typed makes the page panic" {
   set_time_limit(120s)
   open_tab("/").run_random_steps(120)
 }
+
+test "every tab fits a phone" {
+  tab = open_tab("/")
+  tab.resize(390, 800)
+  for name in ["Questions", "Test results", "Receipts", "Memo", "Diagram"] {
+    tab.click(name)
+    for part in ["html", "[role=tablist]", "[role=tabpanel]"] {
+      expect not tab.overflows_horizontally(css(part))
+    }
+  }
+}

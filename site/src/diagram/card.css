@@ -9,10 +9,10 @@
 }
 
 .heading strong, .line, .page { overflow: hidden; text-overflow: ellipsis; white-space: nowrap }
-.page { flex: none; max-width: 45%; margin-left: auto; font-size: 11.5px }
+.page { flex: none; max-width: 45%; margin-left: auto; font-size: 12.5px }
 .line { display: block }
 .lead { font-weight: 600 }
 .blank { color: var(--destructive); font-style: italic; text-decoration: underline dotted }
-.facts { display: flex; column-gap: 10px }
+.facts { display: flex; font-size: 13px; column-gap: 10px }
 .facts.stacked { flex-direction: column }
 .facts :global(svg) { display: inline; width: 11px; height: 11px; margin-right: 4px; vertical-align: -1px }

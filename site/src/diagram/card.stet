@@ -19,8 +19,9 @@ pub view Card(item: Item, step: Step) {
     <span class="line lead">"{words.method(step)}: {words.outcome(step)}"</span>
   }
   if step.kind != :portion {
+    if step.kind == :transfer { <span class="line"><Name signer={step.giver}/></span> }
     <span class="line">
-      if step.kind == :transfer { <Name signer={step.giver}/> " → " }
+      if step.kind == :transfer { "→ " }
       <Name signer={step.keeper}/>
     </span>
     <span class="line muted">
@@ -30,13 +31,28 @@ pub view Card(item: Item, step: Step) {
     </span>
   }
   <span class="facts muted" class.stacked={step.kind == :sampling}>
-    <Fact icon={icons.lock} before={step.seal_found} after={step.seal_applied}/>
-    <Fact icon={icons.scale} before={weight_text(step.weighed)} after={weight_text(step.left)}/>
+    <Fact
+      icon={if step.is_seal_broken { icons.lock_open } else { icons.lock }}
+      text={seal_text(step)}
+    />
+    <Fact icon={icons.scale} text={change_text(weight_text(step.weighed), weight_text(step.left))}/>
   </span>
 }
 
 fn heading(item: Item, step: Step) -> Text {
   if step.kind.is_first { "{words.item_name(item)} · {step.kind.title}" } else { step.kind.title }
+}
+
+fn seal_text(step: Step) -> Text {
+  if step.kind.is_first {
+    step.seal_applied
+  } else {
+    change_text(step.seal_found, step.seal_applied)
+  }
+}
+
+fn change_text(before: Str, after: Str) -> Text {
+  if after.is_blank() { before } else { "{before} → {after}" }
 }
 
 fn weight_text(written: Written) -> Text { written.weight()?.text() else written.amount }
@@ -45,8 +61,6 @@ view Name(signer: Signer) {
   <span class.blank={not signer.has_signed or not signer.is_named()}>{words.person(signer)}</span>
 }
 
-view Fact(icon: icons.Drawing, before: Str, after: Str) {
-  text = [before, after].filter(part => not part.is_blank()).join(" → ")
-
-  if not text.is_empty() { <span class="line"><Icon name={icon}/>{text}</span> }
+view Fact(icon: icons.Drawing, text: Str) {
+  if not text.is_blank() { <span class="line"><Icon name={icon}/>{text}</span> }
 }

@@ -3,7 +3,7 @@ import page { Rect }
 import ./layout { Cell, Layout }
 
 pub const box_width = 228
-pub const box_height = 110
+pub const box_height = 114
 const column_pitch = box_width + 24
 const row_pitch = box_height + 40
 const margin = 36

@@ -23,8 +23,8 @@
   border-radius: 7px;
   background: var(--card);
   box-shadow: 0 1px 3px #0002;
-  font-size: 12.5px;
-  line-height: 18px;
+  font-size: 14px;
+  line-height: 19px;
   text-align: start;
 }
 
@@ -40,7 +40,7 @@
   border-radius: 6px 6px 0 0;
   background: var(--destructive-fill);
   color: var(--destructive-foreground);
-  font-size: 12px;
+  font-size: 13px;
   line-height: 20px;
   white-space: nowrap;
 }
@@ -52,7 +52,7 @@
 
 .add {
   position: absolute;
-  top: calc(100% - 3px);
+  top: calc(100% + 4px);
   left: 11px;
   display: grid;
   place-content: center;
@@ -64,5 +64,8 @@
   background: var(--card);
   color: var(--muted-foreground);
 }
+
+/* A button that would cover an arrow shows only while its box is pointed at or in use. */
+.node:not(.last, :hover, :focus-within, :has([aria-current="true"])) .add { opacity: 0 }
 
 .add:hover, .add[aria-expanded="true"] { background: var(--primary); color: var(--primary-foreground) }

@@ -50,6 +50,7 @@ view StepBox(node: Node) {
   <div
     class="node kind-{node.step.kind.name}"
     class.in-doubt={node.is_in_doubt}
+    class.last={node.is_last}
     class.cited={node.is_cited}
     style.left="{geometry.left(node.cell)}px"
     style.top="{geometry.top(node.cell)}px"
@@ -84,11 +85,7 @@ view StepBox(node: Node) {
 }
 
 view AddMenu(step: Step) {
-  <menus.Menu
-    id="add-{step.id}"
-    class="plain add"
-    aria-label="Add a box after {words.receipt(step)}"
-  >
+  <menus.Menu class="plain add" aria-label="Add a box after {words.receipt(step)}">
     view label() { <Icon name={icons.plus}/> }
     for kind in step.kind.followers() {
       <menus.MenuItem on.click={drawing.add_after(step.id, kind)}>

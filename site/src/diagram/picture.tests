@@ -8,7 +8,7 @@ test "a box shows what its receipt says, and calls a blank a blank" {
   expect tab.texts(css("#box-5 .line"))
     == ["Priya Nair", "Mar 11, 2026, 09:05", "A-1042 → L-2207", "26.95 g → 25.95 g"]
   expect tab.texts(css("#box-6 .line"))
-    == ["Priya Nair → Tom Whitlock", "Mar 20, 2026, no time", "L-2207"]
+    == ["Priya Nair", "→ Tom Whitlock", "Mar 20, 2026, no time", "L-2207"]
   expect tab.texts(css(".box .blank")) == ["no time", "Dr. Sam Okafor"]
 }
 
@@ -22,6 +22,6 @@ test "only the boxes at or after a gap are in doubt" {
 
 test "a portion's arrow comes from its sampling, and a missing handover's is broken" {
   tab = open_tab("/")
-  expect tab.attribute(css("#arrow-7 .shaft"), "d") == "M264 241H298q12 0 12 12V330"
+  expect tab.attribute(css("#arrow-7 .shaft"), "d") == "M264 247H298q12 0 12 12V338"
   expect tab.attribute(css(".arrow.broken"), "id") == "arrow-4"
 }

@@ -12,6 +12,7 @@ pub data Node {
   cell: Cell,
   from: Cell?,
   gaps: List<Gap>,
+  is_last: Bool,
   is_in_doubt: Bool,
   is_cited: Bool,  // Whether it's one of the receipts that show a traced gap.
 }
@@ -34,6 +35,7 @@ pub fn scene(case: Case, layout: Layout, gaps: [Gap], traced: [Gap]) -> List<Nod
       cell: layout.cell(spot),
       from: case.previous(spot).map(previous => layout.cell(previous)),
       gaps: gaps.filter(gap => gap.finding.at == spot),
+      is_last: not case.has(spot.next()),
       is_in_doubt: any_reaches(case, starts, spot),
       is_cited: cited.has(spot),
     }

@@ -17,7 +17,6 @@ pub view Editor(spot: Spot, item: Item, step: Step) {
       <button class="small" on.click={navigate.deselect()}><Icon name={icons.check}/>"Done"</button>
     </header>
     <div class="fields">
-      <p class="muted">"Copy just what the receipt says. Leave its blanks blank."</p>
       <Naming item={item} step={step}/>
       if step.kind != :portion { <Signing step={step}/> }
       <Sealing step={step}/>
@@ -53,6 +52,8 @@ view Naming(item: Item, step: Step) {
         text={item.label}
         on.change={desk.edit_item(step.id, it => it.label = value)}
       />
+    } else {
+      <p class="hint muted">"Copy only what's written. Leave blanks blank."</p>
     }
   </div>
   if step.kind.is_first {

@@ -65,12 +65,12 @@ fn weight(written: Written) -> Text {
   "{known.text()} ± {error.text()}"
 }
 
-// Lists the values that aren't blank, each after its label.
+// Lists the values that aren't blank, each on a line with its label.
 fn labeled(parts: [(Str, Text)]) -> Text {
   parts
     .filter(part => not part.1.is_blank())
     .map(((label, text)) => "{label}{text.trim()}")
-    .join(", ")
+    .join(",\n")
 }
 
 pub fn method(step: Step) -> Text { or_else(step.method, "Unnamed test") }

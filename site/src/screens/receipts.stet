@@ -41,8 +41,8 @@ pub view Receipts() {
     column("item", "Item"),
     column("when", "When"),
     column("signers", "Signers", cell_class: "wrap", also_shows: ["notes"]),
-    column("seals", "Seals", sortable: false, cell_class: "wrap"),
-    column("weights", "Weights", sortable: false, cell_class: "wrap"),
+    column("seals", "Seals", sortable: false, cell_class: "lines"),
+    column("weights", "Weights", sortable: false, cell_class: "lines"),
   ]
   live table = data_table.table(@rows, row => "{row.id}", @columns, default_sort: "page")
 
@@ -51,16 +51,18 @@ pub view Receipts() {
       <h2>"Receipts"</h2>
       <p>"What's been copied in, page by page, to check against the originals."</p>
     </hgroup>
-    <data_table.Search table={@table} label="Search the receipts"/>
-    <data_table.Table table={@table} label="Receipts" empty="No box has been drawn yet.">
-      view cell(row, field) {
-        match field {
-          "kind" => <button class="link" on.click={navigate.to_step(row.id)}>{row.kind}</button>
-          "signers" => <div>{row.signers}<div class="muted">{row.notes}</div></div>
-          else => "{@table.cell_text(row, field)}"
+    <div class="table-card">
+      <data_table.Search table={@table} label="Search the receipts"/>
+      <data_table.Table table={@table} label="Receipts" empty="No box has been drawn yet.">
+        view cell(row, field) {
+          match field {
+            "kind" => <button class="link" on.click={navigate.to_step(row.id)}>{row.kind}</button>
+            "signers" => <div>{row.signers}<div class="muted">{row.notes}</div></div>
+            else => "{@table.cell_text(row, field)}"
+          }
         }
-      }
-    </data_table.Table>
-    <data_table.Footer table={@table}/>
+      </data_table.Table>
+      <data_table.Footer table={@table}/>
+    </div>
   </div>
 }

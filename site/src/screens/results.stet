@@ -36,7 +36,7 @@ pub view Results() {
     column("item", "Item"),
     column("outcome", "Result", cell_class: "wrap"),
     column("page", "Page"),
-    column("gaps", "Gaps upstream", numeric: false, cell_class: "wrap"),
+    column("gaps", "Gaps upstream", width: 340, numeric: false, cell_class: "wrap"),
   ]
   live table = data_table.table(@rows, row => "{row.id}", @columns, is_paged: false)
 
@@ -45,20 +45,22 @@ pub view Results() {
       <h2>"Test results"</h2>
       <p>"Downstream of a gap: {@rows.count(row => not row.gaps.is_empty())} of {@rows.size}."</p>
     </hgroup>
-    <data_table.Table table={@table} label="Test results" empty="No test has been drawn yet.">
-      view cell(row, field) {
-        match field {
-          "method" => <div>
-            <button class="link" on.click={navigate.to_step(row.id)}>{row.method}</button>
-            <div class="muted">{row.analyst}</div>
-          </div>
-          "gaps" => <span class="links">
-            for number in row.gaps { <GapLink number={number}/> }
-            if row.gaps.is_empty() { <span class="status success">"None found"</span> }
-          </span>
-          else => "{@table.cell_text(row, field)}"
+    <div class="table-card">
+      <data_table.Table table={@table} label="Test results" empty="No test has been drawn yet.">
+        view cell(row, field) {
+          match field {
+            "method" => <div>
+              <button class="link" on.click={navigate.to_step(row.id)}>{row.method}</button>
+              <div class="muted">{row.analyst}</div>
+            </div>
+            "gaps" => <span class="links">
+              for number in row.gaps { <GapLink number={number}/> }
+              if row.gaps.is_empty() { <span class="status success">"None found"</span> }
+            </span>
+            else => "{@table.cell_text(row, field)}"
+          }
         }
-      }
-    </data_table.Table>
+      </data_table.Table>
+    </div>
   </div>
 }
