@@ -1,5 +1,5 @@
 // Says what's wrong, in sentences that cite the receipts.
-import ../rules/case { Case }
+import ../rules/case { Case, Spot }
 import ../rules/finding { Change, Excess, Finding, Problem, Role }
 import ../rules/ledger { Entry }
 import ../rules/step { Step, When }
@@ -78,7 +78,19 @@ fn changed_weight(case: Case, change: Change) -> Text {
   difference = change.difference()
   direction = if change.is_gain() { "more" } else { "less" }
   "{text}, but it then weighed {cited(case, change.now)}. "
-    + "That's {difference.text()} {direction}, {allowance(difference)}."
+    + "That's {difference.text()} {direction}, {allowance(difference)}.{caution(case, change)}"
+}
+
+// An attorney should know of the likely answer before asking where the weight went.
+fn caution(case: Case, change: Change) -> Text {
+  if change.is_gain() { return "" }
+  spot = change.span().first_where(it => takes_unweighed(case, it)) else return ""
+  " What was taken at {receipt(case.step(spot))} has no recorded weight, so it isn't counted."
+}
+
+fn takes_unweighed(case: Case, spot: Spot) -> Bool {
+  if case.step(spot).kind == :lab_test { return case.step(spot).used.weight() is none }
+  case.portions(spot).any(item => case.items[item].steps[0].weighed.weight() is none)
 }
 
 fn overweight(case: Case, excess: Excess) -> Text {

@@ -1,5 +1,6 @@
 import ../case_file { example }
-import ../rules/helpers { spot }
+import ../rules/helpers { build_signed, grams, spot }
+import ./questions { questions }
 
 test "the example's six gaps are explained, with the results that depend on each" {
   case = example()
@@ -22,4 +23,47 @@ test "a parent that's left unsealed casts no doubt on the portion that was just 
   gap = review(case)[0]
   expect gap.summary == "Nothing shows that Item 1 was sealed after the sampling (p. 4)."
   expect gap.results == [spot(2, 2)]
+}
+
+// Item 7 is seized, tested and handed over, on pages 1 to 3.
+fn short_case() -> Case {
+  var case = build_signed([:run_test(0), :hand_over(1)])
+  case.items[0].label = "7"
+  for edit step in case.items[0].steps { step.page = "{step.id}" }
+  case
+}
+
+test "a loss across a test says so if the amount used wasn't recorded" {
+  var case = short_case()
+  case.step(spot(0, 0)).weighed = grams("10")
+  case.step(spot(0, 2)).weighed = grams("9")
+  expect review(case)[0].summary
+    == "Item 7 weighed 10 g (p. 1), but it then weighed 9 g (p. 3). "
+      + "That's 1 g less, with no scale error to allow for. "
+      + "What was taken at the test (p. 2) has no recorded weight, so it isn't counted."
+
+  // Once the item is weighed after the test, the loss can't be the test's.
+  case.step(spot(0, 1)).left = grams("10")
+  expect review(case)[0].summary.ends_with("with no scale error to allow for.")
+}
+
+test "a gain is called a gain" {
+  var case = short_case()
+  case.step(spot(0, 0)).weighed = grams("10")
+  case.step(spot(0, 2)).weighed = grams("12.5")
+  gap = review(case)[0]
+  expect gap.title == "Unexplained gain" and gap.summary.contains("2.5 g more")
+  expect questions(case, gap.finding)[1].text.ends_with("Where did the extra 2.5 g come from?")
+}
+
+test "dates out of order and lapses in the seal cite the right receipts" {
+  var case = short_case()
+  case.step(spot(0, 2)).when = case.step(spot(0, 0)).when
+  case.step(spot(0, 2)).seal_found = ""
+  case.step(spot(0, 2)).is_seal_broken = true
+  expect review(case).map(gap => gap.summary) == [
+    "Item 7 reaches the transfer (p. 3) on Jan 1, 1970, 09:00, but only after the test (p. 2), which is dated Jan 2, 1970, 09:00.",
+    "The seal on Item 7 was found broken at the transfer (p. 3).",
+    "Item 7 bore seal S1 after the test (p. 2), but the transfer (p. 3) doesn't say what seal was found.",
+  ]
 }

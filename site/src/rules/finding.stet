@@ -49,6 +49,13 @@ pub data Change { before: Entry, taken: Weight, now: Entry }
 pub fn Change.expected(self) -> Weight { @before.weight.minus(@taken) }
 pub fn Change.is_gain(self) -> Bool { @now.weight.exceeds(@expected()) }
 
+// The steps at which something could have been taken out between the two weighings.
+pub fn Change.span(self) -> List<Spot> {
+  first = @before.at.position + (if @before.source == :left { 1 } else { 0 })
+  end = @now.at.position + (if @now.source == :left { 1 } else { 0 })
+  List.filled_by(end - first, offset => Spot { ..@now.at, position: first + offset })
+}
+
 // How much was gained or lost.
 pub fn Change.difference(self) -> Weight {
   if @is_gain() { @now.weight.minus(@expected()) } else { @expected().minus(@now.weight) }
