@@ -28,8 +28,10 @@ pub fn to_gap(number: Int) {
 pub fn to_step(id: Int) {
   @screen = :diagram
   desk.select(:step(id))
-  camera.show([desk.selected_spot else return])
+  bring_into_view(id)
 }
+
+pub fn bring_into_view(id: Int) { camera.show([desk.case.find(id) else return]) }
 
 pub fn deselect() {
   if desk.selection is :step(id) { Window.focus("box-{id}") }

@@ -22,3 +22,12 @@ test "zooming all the way out shows every box" {
   expect last.y + last.height < frame.y + frame.height
   expect tab.bounding_box(css("#box-1")).y > frame.y
 }
+
+test "a box that's reached with the Tab key comes into view" {
+  tab = open_tab("/")
+  tab.focus("Add a box after the transfer (p. 17)")
+  tab.press("tab")
+  tab.press("tab")
+  (frame, box) = (tab.bounding_box(css("#frame")), tab.bounding_box(css("#box-11")))
+  expect tab.is_focused(css("#box-11")) and box.y + box.height < frame.y + frame.height
+}

@@ -56,6 +56,7 @@ view StepBox(node: Node) {
     style.top="{geometry.top(node.cell)}px"
     style.width="{geometry.box_width}px"
     style.height="{geometry.box_height}px"
+    on.keyup={if event.key == "Tab" { navigate.bring_into_view(node.id) }}
   >
     <div class="flags">
       for gap in node.gaps {
