@@ -64,3 +64,29 @@ test "dragging the diagram by a box doesn't open that box" {
   tab.pointer_up()
   expect tab.is_visible("6 gaps in the paperwork")
 }
+
+test "each of a test's fields goes to its own place" {
+  tab = open_tab("/")
+  tab.click(css("#box-8"))
+  entries = [
+    ("Method", "Scott"),
+    ("Result", "Negative"),
+    ("Seal found", "X1"),
+    ("Resealed as", "X2"),
+    ("Weight before", "9"),
+    ("Used up", "2"),
+    ("Weight left", "7"),
+    ("Weight left: scale error", "0.5"),
+    ("Notes", "Smudged"),
+  ]
+  for (label, text) in entries { tab.type(label, text) }
+  tab.click("Broken")
+  expect tab.texts(css("#box-8 .lead, #box-8 .facts .line"))
+    == ["Scott: Negative", "X1 → X2", "9 g → 7 g"]
+
+  tab.click("Receipts")
+  tab.type("Search the receipts", "Smudged")
+  tab.press("enter")
+  expect tab.texts(css("td.lines"))
+    == ["found X1 broken, sealed X2", "9 g, used 2 g, left 7 g ± 0.5 g"]
+}
