@@ -12,10 +12,26 @@
 
 /* Red and amber are kept for gaps and what's downstream of them. */
 .kind-seizure { --kind-tint: light-dark(#27496d, #35608e); --kind-ink: #fff }
-.kind-portion { --kind-tint: light-dark(#d5e4f4, #24384e); --kind-ink: light-dark(#1d3d60, #c5dcf5) }
-.kind-transfer { --kind-tint: light-dark(#edeae2, #33312c); --kind-ink: light-dark(#48443b, #dbd6ca) }
-.kind-sampling { --kind-tint: light-dark(#d8eeea, #1e3b37); --kind-ink: light-dark(#14544b, #b0e3da) }
-.kind-lab_test { --kind-tint: light-dark(#e8e0f6, #382d50); --kind-ink: light-dark(#4b3282, #d8c9f6) }
+
+.kind-portion {
+  --kind-tint: light-dark(#d5e4f4, #24384e);
+  --kind-ink: light-dark(#1d3d60, #c5dcf5);
+}
+
+.kind-transfer {
+  --kind-tint: light-dark(#edeae2, #33312c);
+  --kind-ink: light-dark(#48443b, #dbd6ca);
+}
+
+.kind-sampling {
+  --kind-tint: light-dark(#d8eeea, #1e3b37);
+  --kind-ink: light-dark(#14544b, #b0e3da);
+}
+
+.kind-lab_test {
+  --kind-tint: light-dark(#e8e0f6, #382d50);
+  --kind-ink: light-dark(#4b3282, #d8c9f6);
+}
 
 .app { display: flex; flex-direction: column; height: 100dvh }
 .app > main { display: flex; flex: 1; flex-direction: column; min-height: 0 }
@@ -44,12 +60,38 @@
 .with-tick > label:has([type="checkbox"]) { flex: none; padding-bottom: 0.45rem }
 
 [role="tablist"] { flex: none; padding-inline: 1rem }
-[role="tabpanel"] { flex: 1; min-height: 0; margin: 0; padding: 0; overflow-y: auto; background: var(--desk) }
+
+[role="tabpanel"] {
+  flex: 1;
+  min-height: 0;
+  margin: 0;
+  padding: 0;
+  overflow-y: auto;
+  background: var(--desk);
+}
 
 /* A tab that's read from top to bottom. */
-.screen { display: grid; grid-template-columns: minmax(0, 1fr); gap: 1rem; max-width: 68rem; margin-inline: auto; padding: 1.75rem 1rem 3rem }
+.screen {
+  display: grid;
+  grid-template-columns: minmax(0, 1fr);
+  gap: 1rem;
+  max-width: 68rem;
+  margin-inline: auto;
+  padding: 1.75rem 1rem 3rem;
+}
+
 .screen h2 { font: 600 1.6rem var(--font-heading) }
-.table-card { --background: var(--card); display: grid; grid-template-columns: minmax(0, 1fr); gap: 0.5rem; padding: 1rem 1.25rem; border: 1px solid var(--edge); border-radius: 8px; background: var(--card) }
+
+.table-card {
+  display: grid;
+  grid-template-columns: minmax(0, 1fr);
+  gap: 0.5rem;
+  padding: 1rem 1.25rem;
+  border: 1px solid var(--edge);
+  border-radius: 8px;
+  background: var(--background);
+}
+
 .table-card td.lines { white-space: pre }
 .links { display: flex; flex-wrap: wrap; gap: 0.25rem }
 
@@ -59,7 +101,7 @@
 }
 
 @media print {
-  .app, .app > main { display: block; height: auto }
+  .app:has(.screen), .app > main:has(.screen) { display: block; height: auto }
   .app > header.top-bar, [role="tablist"] { display: none }
   [role="tabpanel"] { overflow: visible; background: none }
 }

@@ -15,14 +15,35 @@
 
 .sheet { position: absolute; transform-origin: 0 0 }
 
-.legend { display: flex; align-items: center; gap: 1rem; padding: 0.45rem 1rem; border-top: 1px solid var(--border); color: var(--muted-foreground); font-size: 0.8rem; white-space: nowrap }
+.legend {
+  display: flex;
+  align-items: center;
+  gap: 1rem;
+  padding: 0.45rem 1rem;
+  border-top: 1px solid var(--border);
+  color: var(--muted-foreground);
+  font-size: 0.8rem;
+  white-space: nowrap;
+}
+
 .hint { margin-left: auto; overflow: hidden; text-overflow: ellipsis }
 .key { display: flex; align-items: center; gap: 0.4rem }
 .key::before { content: ""; width: 0.9rem; height: 0.65rem; border: 1px solid; border-radius: 3px }
 .key.gap::before { color: var(--destructive); box-shadow: 0 0 0 2px var(--gap-halo) }
 .key.doubt::before { color: var(--warning-mark); box-shadow: 0 0 0 2px var(--doubt-halo) }
 
-.welcome { position: absolute; inset: 0; display: grid; place-content: center; justify-items: center; gap: 0.8rem; padding: 1rem; background: var(--desk); text-align: center }
+.welcome {
+  position: absolute;
+  inset: 0;
+  display: grid;
+  place-content: center;
+  justify-items: center;
+  gap: 0.8rem;
+  padding: 1rem;
+  background: var(--desk);
+  text-align: center;
+}
+
 .welcome h2 { font: 600 1.7rem var(--font-heading) }
 .welcome p { max-width: 28rem }
 

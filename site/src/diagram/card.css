@@ -15,4 +15,11 @@
 .blank { color: var(--destructive); font-style: italic; text-decoration: underline dotted }
 .facts { display: flex; font-size: 13px; column-gap: 10px }
 .facts.stacked { flex-direction: column }
-.facts :global(svg) { display: inline; width: 11px; height: 11px; margin-right: 4px; vertical-align: -1px }
+
+.facts :global(svg) {
+  display: inline;
+  width: 11px;
+  height: 11px;
+  margin-right: 4px;
+  vertical-align: -1px;
+}

@@ -68,4 +68,7 @@
 /* A button that would cover an arrow shows only while its box is pointed at or in use. */
 .node:not(.last, :hover, :focus-within, :has([aria-current="true"])) .add { opacity: 0 }
 
-.add:hover, .add[aria-expanded="true"] { background: var(--primary); color: var(--primary-foreground) }
+.add:hover, .add[aria-expanded="true"] {
+  background: var(--primary);
+  color: var(--primary-foreground);
+}

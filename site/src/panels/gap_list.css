@@ -14,7 +14,14 @@ h2, h3, p, ul { margin: 0 }
 .gap:hover { background: var(--muted) }
 .gap.traced { background: var(--warning-soft); box-shadow: inset 3px 0 var(--warning-mark) }
 
-h3 { display: flex; align-items: center; justify-content: space-between; gap: 0.5rem; font-family: inherit }
+h3 {
+  display: flex;
+  align-items: center;
+  justify-content: space-between;
+  gap: 0.5rem;
+  font-family: inherit;
+}
+
 h3 small { font-weight: 400 }
 h3 button { position: static; display: flex; align-items: center; gap: 0.5rem; font-weight: 600 }
 
@@ -22,5 +29,15 @@ h3 button { position: static; display: flex; align-items: center; gap: 0.5rem; f
 h3 button::after { content: ""; position: absolute; inset: 0 }
 
 ul { display: flex; flex-wrap: wrap; gap: 0.25rem; padding: 0; list-style: none; font-size: 0.8rem }
-li { display: flex; align-items: center; gap: 0.35rem; padding: 0.1rem 0.5rem; border-radius: 5px; background: var(--kind-tint); color: var(--kind-ink) }
+
+li {
+  display: flex;
+  align-items: center;
+  gap: 0.35rem;
+  padding: 0.1rem 0.5rem;
+  border-radius: 5px;
+  background: var(--kind-tint);
+  color: var(--kind-ink);
+}
+
 li.none { padding: 0; color: var(--muted-foreground) }
