@@ -26,3 +26,15 @@ test "tracing a gap brings its box into view" {
   (frame, box) = (tab.bounding_box(css("#frame")), tab.bounding_box(css("#box-11")))
   expect frame.y < box.y and box.y + box.height < frame.y + frame.height
 }
+
+test "an item that's left unsealed is traced past the portion that had just been taken" {
+  tab = open_tab("/")
+  tab.click(css("#box-5"))
+  tab.type("Resealed as", "")
+  tab.click("Gap 2: No record of sealing")
+  expect tab.texts(css(".in-doubt .page")) == ["p. 24"]
+
+  // After this, number 2 is another gap, which nobody asked to trace.
+  tab.click("Undo")
+  expect tab.count(css(".gap.traced")) == 0
+}

@@ -40,3 +40,10 @@ test "an undated step doesn't hide dates that run backward" {
   case.step(spot(0, 3)).when = case.step(spot(0, 0)).when
   expect problems_in(case) == [(spot(0, 2), :missing_time), (spot(0, 3), :out_of_order(spot(0, 1)))]
 }
+
+test "a transfer to an unnamed person lacks a signature, and not a handover" {
+  var case = build_signed([:hand_over(0), :run_test(1)])
+  case.step(spot(0, 1)).keeper.name = ""
+  case.step(spot(0, 2)).keeper = signed("Bo")
+  expect problems_in(case) == [(spot(0, 1), :missing_signature(:keeper))]
+}

@@ -44,3 +44,18 @@ test "a dash on two receipts isn't a matching seal" {
   case.step(spot(0, 1)).seal_found = "-"
   expect problems_in(case) == [(spot(0, 0), :left_unsealed)]
 }
+
+test "an open package can't be passed on, even on the same day" {
+  var case = build_signed([:run_test(0), each(:hand_over(1), :run_test(1))])
+  (first, second) = (spot(0, 1), spot(0, 2))
+  case.step(first).seal_applied = ""
+  case.step(second).when = case.step(first).when
+  if case.step(second).kind == :lab_test { case.step(second).keeper.name = "Bo" }
+  expect problems_in(case).has((first, :left_unsealed))
+}
+
+test "a package that's resealed at a transfer is held to its new seal" {
+  var case = build_signed([:hand_over(0), :hand_over(1)])
+  case.step(spot(0, 1)).seal_applied = "S2"
+  expect problems_in(case) == [(spot(0, 2), :changed_seal(spot(0, 1)))]
+}
