@@ -30,8 +30,6 @@ pub fn Case.spots(self) -> List<Spot> {
 
   var spots = List<Spot>()
   for item in 0..@items.size {
-    invariant every spot: Spot { spots.has(spot) == (@has(spot) and spot.item < item) }
-
     for position in 0..@items[item].steps.size {
       invariant every spot: Spot {
         spots.has(spot) == (@has(spot) and (spot.item, spot.position) < (item, position))

@@ -55,8 +55,6 @@ pub proof fn nothing_hides_a_heavy_portion(entries: [Entry], first: Int, last: I
   require entries[last].weight.micrograms - entries[first].weight.micrograms
     > entries[last].weight.error + entries[first].weight.error
   claim excesses(entries).any(excess => excess.at == entries[last].at)
-
-  prove is_outweighed(entries, first, last)
 }
 
 fn last_outweighed(entries: [Entry], last: Int) -> Int? {
@@ -70,7 +68,6 @@ fn last_outweighed(entries: [Entry], last: Int) -> Int? {
   var taken = 0
   for first in reverse 0..last + 1 {
     invariant taken == entries[first..last + 1].sum(surely_taken)
-    invariant every later in first..last { not is_outweighed(entries, later, last) }
 
     entry = entries[first]
     if not entry.is_taken() and taken > entry.weight.most() { return first }

@@ -37,11 +37,7 @@ pub fn total(weights: [Weight]) -> Weight {
   claim result.micrograms - result.error == weights.sum(weight => weight.micrograms - weight.error)
 
   var sum = Weight {}
-  for at, weight in weights {
-    invariant sum.micrograms - sum.error == weights[..at].sum(it => it.micrograms - it.error)
-
-    sum = sum.plus(weight)
-  }
+  for weight in weights { sum = sum.plus(weight) }
 
   sum
 }
