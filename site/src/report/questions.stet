@@ -63,7 +63,7 @@ pub fn questions(case: Case, finding: Finding) -> List<Question> {
       ),
     ]
     :changed_weight(change) => about_change(case, item, change)
-    :overweight(excess) | :overweight_later(excess) => about_excess(case, item, excess)
+    :overweight(excess) | :overweight_later(excess) => about_excess(case, item, keeper, excess)
   }
 }
 
@@ -126,11 +126,11 @@ fn about_change(case: Case, item: Str, change: Change) -> List<Question> {
   ]
 }
 
-fn about_excess(case: Case, item: Str, excess: Excess) -> List<Question> {
+fn about_excess(case: Case, item: Str, sampler: Signer, excess: Excess) -> List<Question> {
   [
     about_scale(case, item, excess.parent),
     ask(
-      case.step(excess.at).keeper,
+      sampler,
       "{item} weighed {cited(case, excess.parent)}, yet the records have "
         + "{amounts_taken(case, excess)} coming out of it. Where did the extra {excess.difference().text()} come from?",
     ),

@@ -30,8 +30,8 @@ pub fn findings(case: Case) -> List<Finding> {
     as_implied = ledger(case, item, implied)
     for excess in excesses(as_implied) {
       if plain.any(other => other.at == excess.at) { continue }
-      starts = causes(case, excess, found)
-      found.push(Finding { at: excess.at, problem: :overweight_later(excess), starts })
+      late = late_finding(case, excess, found)
+      if not found.any(other => repeats(late, other)) { found.push(late) }
     }
 
     implied[item] = heaviest(as_implied)
@@ -48,20 +48,28 @@ pub spec fn flags_excesses(found: [Finding], wanted: [Excess]) -> Bool {
   }
 }
 
-// Where an excess that only shows later began. If a portion grew after it was taken, the doubt
-// starts there, and spares its parent and the other portions. Otherwise it starts at the sampling.
-fn causes(case: Case, excess: Excess, found: [Finding]) -> List<Spot> {
-  var starts = List<Spot>()
-  for entry in excess.taken {
+// Places an excess that only shows later. If portions grew after they were taken, it's flagged
+// where the first of them was taken, and its doubt starts where they grew. That spares their parent
+// and the other portions. Otherwise it's flagged like any other excess.
+fn late_finding(case: Case, excess: Excess, found: [Finding]) -> Finding {
+  usual = Finding(excess.at, :overweight_later(excess))
+  var at = excess.at, starts = List<Spot>()
+  for entry in reverse excess.taken {
     :portion(item) = entry.source else continue
     portion = Spot { item, position: 0 }
-    if case.step(portion).weighed.weight() is none { return [excess.at] }
+    if case.step(portion).weighed.weight() is none { return usual }
     for finding in found {
       if finding.problem.is_growth() and reaches(case, portion, finding.at) {
+        at = entry.at
         starts += finding.starts
       }
     }
   }
 
-  if starts.is_empty() { [excess.at] } else { starts }
+  if starts.is_empty() { usual } else { Finding { ..usual, at, starts } }
+}
+
+// One portion's growth would otherwise be flagged again for each later sampling.
+fn repeats(late: Finding, other: Finding) -> Bool {
+  other.problem is :overweight_later(_) and other.at == late.at and other.starts == late.starts
 }

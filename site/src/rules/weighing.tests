@@ -49,6 +49,19 @@ test "a portion that outgrows its parent later is flagged, and casts no doubt on
   expect audit(case).all(finding => finding.starts == [spot(1, 1)])
 }
 
+test "a portion that grew is flagged where it was taken, and not at a later sampling" {
+  var case = build_signed([:sample(0), :sample(1), :run_test(3)])
+  case.step(spot(0, 0)).weighed = grams("10")
+  case.step(spot(1, 0)).weighed = grams("1")
+  case.step(spot(2, 0)).weighed = grams("2")
+
+  // At 9 g it's only too heavy with the later portion, and at 50 g it is by itself.
+  grown = each(9, 50)
+  case.step(spot(1, 1)).weighed = grams("{grown}")
+  expect flagged(case) == [(spot(0, 1), "{grown + 2} g of 10 g")]
+  expect audit(case).all(finding => finding.starts == [spot(1, 1)])
+}
+
 data Reading { amount: u8, error: u8 }
 
 // The least that has to arrive at a step for every weighing from there on to be right. This works
