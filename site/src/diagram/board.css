@@ -48,5 +48,7 @@
 .welcome p { max-width: 28rem }
 
 @media (max-width: 760px) {
+  .welcome { gap: 0.5rem; font-size: 0.85rem }
+  .welcome h2 { margin: 0; font-size: 1.3rem }
   .legend { gap: 0.6rem; padding-inline: 0.5rem; overflow: hidden; font-size: 0.72rem }
 }
