@@ -67,9 +67,10 @@ wording, the layout, saving, Undo and all that's on the screen are only tested.
 
 ## Where the brief was silent
 
-- A scale error that isn't stated counts as zero, and stated ones are added together.
-- Weights are in g, mg or kg, and are compared as they're written. Gross and net aren't told apart,
-  so a witness is asked whether any packaging was on the scale.
+- A scale error with no unit is in its weight's unit, so "1" beside "100 mg" is 1 mg. The form shows
+  which. One that isn't stated, or can't be read, counts as zero. Stated ones are added together.
+- Weights are in g, mg or kg, or in g if they have no unit, and are compared as they're written.
+  Gross and net aren't told apart, so a witness is asked whether any packaging was on the scale.
 - A gap starts at the box where it first shows. If weight is lost somewhere between two weighings, a
   portion taken between them isn't listed, since when it was lost would be a guess.
 - An item left unsealed is in doubt from its next box. A portion that outgrows its parent only after

@@ -30,7 +30,7 @@ test "a new portion is counted against its parent" {
   tab.click("Add a portion")
   tab.type("Item number", "2-C")
   tab.type("Weight", "250 mg")
-  tab.type("Weight: scale error", "0.01")
+  tab.type("Weight: scale error", "10")
   tab.click("Done")
   expect tab.texts(css("#gap-5 p")) == [
     "Item 2 weighed 4.1 g (p. 3), but 5.000 g came out of it: 2.60 g as Item 2-A, 2.15 g as Item 2-B and 0.250 g as Item 2-C. That's 0.900 g too much, where the stated scale errors allow 0.15 g.",

@@ -90,3 +90,14 @@ test "each of a test's fields goes to its own place" {
   expect tab.texts(css("td.lines"))
     == ["found X1 broken, sealed X2", "9 g, used 2 g, left 7 g ± 0.5 g"]
 }
+
+test "the form keeps saying which unit a scale error is read in" {
+  tab = open_tab("/")
+  tab.click(css("#box-3"))
+  expect tab.is_visible("Scale error (g)")
+  tab.type("Weight", "28200 mg")
+  tab.type("Weight: scale error", "1")
+  expect tab.is_visible("Scale error (mg)")
+  tab.type("Weight: scale error", "0.001 kg")
+  expect tab.is_visible("Scale error (kg)")
+}

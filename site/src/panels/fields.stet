@@ -70,10 +70,10 @@ pub view WeightFields(label: Str, written: Written, on.change: Written) {
       on.change={on.change(Written { ..written, amount: value })}
     />
     <TextField
-      label="Scale error"
+      label="Scale error ({written.error_unit().name})"
       aria-label="{label}: scale error"
       text={written.error}
-      placeholder="± grams"
+      placeholder="±"
       on.change={on.change(Written { ..written, error: value })}
     />
     if written.is_unreadable() {

@@ -24,6 +24,15 @@ test "a change is flagged once, and only beyond both scales' errors" {
   expect differences(weighed_as(["10", "10.3"])) == [(spot(0, 1), "0.3 g")]
 }
 
+test "a bare scale error beside kilograms allows for that many kilograms" {
+  var case = build_signed([:hand_over(0)])
+  case.step(spot(0, 0)).weighed = grams("1.20 kg", "0.01")
+  case.step(spot(0, 1)).weighed = grams(each("1.195 kg", "1.18 kg"), "0.01")
+  expect problems_in(case) == []
+  case.step(spot(0, 1)).weighed.amount = "1.179 kg"
+  expect differences(case) == [(spot(0, 1), "21 g")]
+}
+
 test "small losses add up" {
   expect differences(weighed_as(["10", "9.9", "9.8", "9.7"])) == [(spot(0, 3), "0.3 g")]
 }

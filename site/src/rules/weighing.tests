@@ -23,6 +23,13 @@ test "two portions are added up, and allowed all three scale errors and no more"
   expect flagged(case) == [(spot(0, 1), "10.120001 g of 10 g")]
 }
 
+test "a bare scale error beside milligrams doesn't hide a heavy portion" {
+  var case = build_signed([:sample(0)])
+  case.step(spot(0, 0)).weighed = grams("100 mg", "1")
+  case.step(spot(1, 0)).weighed = grams("350 mg", "1")
+  expect flagged(case) == [(spot(0, 1), "0.350 g of 0.100 g")]
+}
+
 test "portions from different samplings are added up, with what a test used" {
   var case = build_signed([:sample(0), :run_test(1), :sample(2)])
   case.step(spot(0, 0)).weighed = grams("10")

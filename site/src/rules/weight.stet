@@ -4,6 +4,13 @@ import json { Json }
 const micrograms_per_gram = 1_000_000
 const most_digits = 9
 
+// `digits` is the power of ten that turns the unit into micrograms.
+pub table Unit | digits: Int {
+  mg           | 3
+  g            | 6
+  kg           | 9
+}
+
 pub type Places = Int where 0 <= it <= 6
 
 // A weight and its stated scale error. `places` is how many decimals of a gram were written, so
@@ -59,21 +66,25 @@ pub data Written is Json { amount: Text = "", error: Text = "" }
 
 // An error that's blank or unreadable counts as zero, since any other would be a guess.
 pub fn Written.weight(self) -> Weight? {
-  amount = try parse(@amount)
+  amount = try parse(@amount, :g)
   Weight { ..amount, error: @stated_error()?.micrograms else 0 }
 }
 
 pub fn Written.stated_error(self) -> Weight? {
   error = @error.trim()
-  parse(error.strip_prefix("±") else error.strip_prefix("+/-") else error)
+  parse(error.strip_prefix("±") else error.strip_prefix("+/-") else error, @error_unit())
 }
+
+// An error that has no unit of its own is in its weight's.
+pub fn Written.error_unit(self) -> Unit { unit_of(@error) else unit_of(@amount) else :g }
 
 pub fn Written.is_unreadable(self) -> Bool { not @amount.is_blank() and @weight() is none }
 
 // Reads "28.40", "28.40 g", "350 mg" or "1.2 kg". A comma is refused, as "1,200" has two meanings.
-fn parse(text: Str) -> Weight? {
+fn parse(text: Str, if_bare: Unit) -> Weight? {
   lower = text.trim().lower_ascii()
-  (number, unit_digits) = split_unit(lower)
+  (number, unit) = split_unit(lower)
+  unit_digits = (unit else if_bare).digits
   (whole, rest) = number.trim().cut('.')
   decimals = rest else ""
   if decimals.size > unit_digits or whole.size + unit_digits - 6 > most_digits { return none }
@@ -83,9 +94,11 @@ fn parse(text: Str) -> Weight? {
   Weight { micrograms: digits * 10.pow(zeros), places: max(0, 6 - zeros) }
 }
 
-// Returns the number, and the power of ten that turns its unit into micrograms.
-fn split_unit(text: Str) -> (Str, Int) {
-  if text.strip_suffix("mg") is some(number) { return (number, 3) }
-  if text.strip_suffix("kg") is some(number) { return (number, 9) }
-  (text.strip_suffix("g") else text, 6)
+fn unit_of(text: Str) -> Unit? { split_unit(text.trim().lower_ascii()).1 }
+
+fn split_unit(text: Str) -> (Str, Unit?) {
+  if text.strip_suffix("mg") is some(number) { return (number, :mg) }
+  if text.strip_suffix("kg") is some(number) { return (number, :kg) }
+  if text.strip_suffix("g") is some(number) { return (number, :g) }
+  (text, none)
 }

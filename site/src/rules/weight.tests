@@ -21,6 +21,31 @@ test "a scale error that isn't stated is zero" {
   expect Written { amount: "5", error: each("0.02", "± 20 mg", "+/-.02") }.weight()?.error == 20_000
 }
 
+fn error_of(amount: Str, error: Str) -> Int? { Written { amount, error }.weight()?.error }
+
+test error_of {
+  "100 mg", "1"        => 1_000
+  "100MG ", "± 0.5"    => 500
+  "1.20 kg", "+/-0.01" => 10_000_000
+  "5 g", "1"           => 1_000_000
+  "100 mg", "0.02 g"   => 20_000
+  "1.2 kg", "5 G"      => 5_000_000
+  "1.2 kg", "20 mg"    => 20_000
+  "100 mg", "0.0001"   => 0
+}
+
+test "a weight and its bare error are both read in the weight's unit" (
+  amount: u16,
+  error: u16,
+  thousandths: u8,
+) {
+  (unit, micrograms) = each(("", 1_000), (" g", 1_000), (" mg", 1), ("kg", 1_000_000))
+  decimals = Int(thousandths).zero_pad(3)
+  written = Written { amount: "{amount}.{decimals}{unit}", error: "{error}.{decimals}" }
+  expect written.weight()?.micrograms == (Int(amount) * 1_000 + thousandths) * micrograms
+  expect written.weight()?.error == (Int(error) * 1_000 + thousandths) * micrograms
+}
+
 test "a difference of exactly the two scale errors isn't an excess" {
   parent = Weight { micrograms: 100, error: 3 }
   expect not Weight { micrograms: 105, error: 2 }.exceeds(parent)
@@ -28,7 +53,7 @@ test "a difference of exactly the two scale errors isn't an excess" {
 }
 
 test "any weight reads back" (micrograms: u32, places: Places) {
-  expect parse(grams(micrograms, places))?.micrograms == Int(micrograms)
+  expect parse(grams(micrograms, places), :g)?.micrograms == Int(micrograms)
 }
 
 test "no text gives a negative weight" (written: Written) {
