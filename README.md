@@ -76,8 +76,12 @@ wording, the layout, saving, Undo and all that's on the screen are only tested.
 - An item left unsealed is in doubt from its next box. A portion that outgrows its parent only after
   it's taken is in doubt from where it grew, and its parent isn't.
 - Names match whatever their case, spaces, periods and commas, but "D. Reyes" isn't "Dana Reyes".
-  Seals match whatever their case, spaces, hyphens and #. A dash, "?", "N/A", "none", "unknown" or
-  "illegible" is a blank.
+  Seals match whatever their case, spaces, hyphens and #.
+- A name or a seal is blank if it has no letter or digit, or is only a note such as "N/A", "NA",
+  "unk", "none", "not recorded" or "illegible", in any case or punctuation. The list is in
+  site/src/rules/step.stet, and any other wording passes for a name. For someone who is really called
+  Na or Blank, add an initial or a title.
+- A weight is only blank if its field is empty. A dash or "N/A" there is reported as unreadable.
 - Times are compared as they're written, with no time zones.
 - Questions about a receipt that names nobody go to the "Custodian of records".
 - A gap can't be dismissed, and items can't be merged.

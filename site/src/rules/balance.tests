@@ -54,3 +54,8 @@ test "a seizure needs a weight once there's a later one to check" {
   expect problems_in(weighed_as(["", "5"])) == [(spot(0, 0), :missing_weight)]
   expect problems_in(weighed_as(["1 oz", "5"])) == [(spot(0, 0), :unreadable_weight("1 oz"))]
 }
+
+test "a note in place of a weight is quoted as unreadable, and isn't passed over as a blank" {
+  note = each("-", "N/A", "illegible")
+  expect problems_in(weighed_as(["5", note])) == [(spot(0, 1), :unreadable_weight(note))]
+}

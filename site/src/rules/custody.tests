@@ -47,3 +47,13 @@ test "a transfer to an unnamed person lacks a signature, and not a handover" {
   case.step(spot(0, 2)).keeper = signed("Bo")
   expect problems_in(case) == [(spot(0, 1), :missing_signature(:keeper))]
 }
+
+test "two notes that a name is missing make neither a signature nor a handover" {
+  var case = build_signed([:hand_over(0), :hand_over(1)])
+  (first, second) = (spot(0, 1), spot(0, 2))
+  nobody = signed(each("Not recorded", "unk", "NA"))
+  case.step(first).keeper = nobody
+  case.step(second).giver = nobody
+  expect problems_in(case)
+    == [(first, :missing_signature(:keeper)), (second, :missing_signature(:giver))]
+}

@@ -103,24 +103,34 @@ pub fn name_key(name: Str) -> Text {
   unicode.name_key(name).replace(".", "").replace(",", "").replace(" ", "")
 }
 
-const filler = " .,-–—_?#/()[]"
+// What people write for a blank, in lower case and without spaces or punctuation.
+const notes_for_a_blank = """
+  na unk unkn unknown notknown none nil nobody noone noname noseal nonumber blank leftblank empty
+  missing tbd illegible notlegible unreadable notreadable redacted unsigned notsigned nosignature
+  unsealed notsealed unrecorded notrecorded nonerecorded norecord notgiven nonegiven notstated
+  notlisted nonelisted notnoted notshown notprovided notspecified unspecified notavailable
+  unavailable notapplicable unnamed notnamed unidentified
+  """
 
-// A dash or a word such as "illegible" stands for a blank, so two of them never make a match.
+const blanks: List<Text> = notes_for_a_blank.words().list().map(word => Text(word))
+
+// A dash or a note such as "illegible" stands for a blank, so two of them never make a match.
 pub fn is_filled_in(text: Str) -> Bool {
   var letters = ""
   for letter in unicode.name_key(text).chars {
-    if not filler.chars.has(letter) { letters.push_char(letter) }
+    if unicode.is_letter(letter) or unicode.is_digit(letter) { letters.push_char(letter) }
   }
 
-  letters is not "" | "illegible" | "unknown" | "none"
-    and not text.trim().equals_no_case_ascii("n/a")
+  not letters.is_empty() and not blanks.has(letters)
 }
 
 pub fn Signer.is_named(self) -> Bool { is_filled_in(@name) }
 
 // Two blanks are never taken for the same person.
 pub fn Signer.is_same_person(self, other: Signer) -> Bool {
-  @is_named() and name_key(@name) == name_key(other.name)
+  claim if result { @is_named() and other.is_named() }
+
+  @is_named() and other.is_named() and name_key(@name) == name_key(other.name)
 }
 
 pub fn is_same_seal(a: Str, b: Str) -> Bool { seal_key(a) == seal_key(b) }

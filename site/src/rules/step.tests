@@ -27,3 +27,12 @@ test "a note that a name can't be read isn't a name" {
   unread = Signer { name: each("illegible", "[Illegible]", "Unknown", "N/A", "???", "—") }
   expect not unread.is_named() and not unread.is_same_person(unread)
 }
+
+test "nor is a note that there's no name, however it's punctuated" {
+  expect not is_filled_in(each("Not recorded", "unk", "UNK.", "NA", "n.a.", "(n / a)", "<none>"))
+  expect not is_filled_in(each("not-given", "“Unreadable”", "no signature", "***", "…", "\u{a0}"))
+}
+
+test "a name or a seal that only looks like such a note is kept" {
+  expect is_filled_in(each("Ofc. Na", "Nair", "Unkel", "N. Abbott", "NA-17", "0", "李", "Ó"))
+}
