@@ -8,6 +8,13 @@ import ./explain
 pub data Gap { key number: Int, finding: Finding, title: Text, summary: Text, results: List<Spot> }
 
 pub fn review(case: Case) -> List<Gap> {
+  // Every finding is shown, once, and nothing else is.
+  claim result.map(gap => gap.finding) == audit(case)
+  claim every index, gap in result { gap.number == index + 1 }
+
+  // Each gap lists the results of its own starts.
+  claim every gap in result { gap.results == results_downstream(case, gap.finding.starts) }
+
   var gaps = List<Gap>()
   for index, finding in audit(case) {
     gaps.push(Gap {
@@ -23,6 +30,10 @@ pub fn review(case: Case) -> List<Gap> {
 }
 
 // The numbers of the gaps that a test's result depends on.
-pub fn upstream_of(gaps: [Gap], result: Spot) -> List<Int> {
-  gaps.filter(gap => gap.results.has(result)).map(gap => gap.number)
+pub fn upstream_of(gaps: [Gap], tested: Spot) -> List<Int> {
+  claim every number: Int {
+    result.has(number) == any gap in gaps { gap.number == number and gap.results.has(tested) }
+  }
+
+  gaps.filter(gap => gap.results.has(tested)).map(gap => gap.number)
 }

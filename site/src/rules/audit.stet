@@ -6,7 +6,7 @@ import ./excess { excesses }
 import ./finding { Finding, Problem }
 import ./ledger { first_weights, ledger }
 import ./seals
-import ./step { Step }
+import ./step { Signer, Step, is_filled_in }
 import ./weighing
 
 pub fn audit(case: Case) -> List<Finding> {
@@ -28,11 +28,14 @@ pub fn audit(case: Case) -> List<Finding> {
 spec fn flags_blanks(found: [Finding], spot: Spot, step: Step) -> Bool {
   if step.kind == :portion { return true }
   (step.when.date is not none and step.when.clock is not none or flags(found, spot, :missing_time))
-    and (step.keeper.has_signed or flags(found, spot, :missing_signature(:keeper)))
-    and (step.giver.has_signed
+    and (is_signature(step.keeper) or flags(found, spot, :missing_signature(:keeper)))
+    and (is_signature(step.giver)
       or step.kind != :transfer
       or flags(found, spot, :missing_signature(:giver)))
 }
+
+// A tick with no name beside it is nobody's signature.
+spec fn is_signature(signer: Signer) -> Bool { signer.has_signed and is_filled_in(signer.name) }
 
 spec fn flags(found: [Finding], spot: Spot, problem: Problem) -> Bool {
   any finding in found { finding.at == spot and finding.problem == problem }

@@ -116,6 +116,8 @@ const blanks: List<Text> = notes_for_a_blank.words().list().map(word => Text(wor
 
 // A dash or a note such as "illegible" stands for a blank, so two of them never make a match.
 pub fn is_filled_in(text: Str) -> Bool {
+  claim if text.is_empty() { not result }
+
   var letters = ""
   for letter in unicode.name_key(text).chars {
     if unicode.is_letter(letter) or unicode.is_digit(letter) { letters.push_char(letter) }
