@@ -84,6 +84,8 @@ pub fn Case.origin(self, item: Int) -> Spot? {
 
 // The items that were taken at this step.
 pub fn Case.portions(self, spot: Spot) -> List<Int> {
+  claim result == range_list(spot.item + 1, @items.size)
+    .filter(item => @items[item].taken_at == @step(spot).id)
   claim every item in result { spot.item < item < @items.size }
   claim every item in spot.item + 1..@items.size {
     result.has(item) == (@items[item].taken_at == @step(spot).id)

@@ -1,6 +1,6 @@
 // Checks that no more was taken out of an item than it weighed.
 import ./finding { Excess }
-import ./ledger { Entry }
+import ./ledger { Entry, surely_taken }
 import ./weight { Weight }
 
 // Finds each step by which more has been taken out than some earlier weighing allows.
@@ -41,10 +41,6 @@ spec fn is_outweighed(entries: [Entry], first: Int, last: Int) -> Bool {
     and not parent.is_taken()
     and entries[first + 1..last + 1].sum(surely_taken)
       > parent.weight.micrograms + parent.weight.error
-}
-
-spec fn surely_taken(entry: Entry) -> Int {
-  if entry.is_taken() { max(0, entry.weight.micrograms - entry.weight.error) } else { 0 }
 }
 
 // The harm would be one impossible portion going unnoticed because of what else is in the ledger,

@@ -1,34 +1,164 @@
 // An item's ledger lists, in order, each time it was weighed and each amount that was taken out.
+import ./amounts { portions_of, portions_taken, surely, taken_at, taken_before }
 import ./case { Case, Spot }
 import ./weight { Weight }
+
+part proofs/ledger
 
 pub type Source = weighed | left | portion(item: Int) | used
 pub data Entry { at: Spot, source: Source, weight: Weight }
 
 pub fn Entry.is_taken(self) -> Bool { @source is :portion(_) | :used }
 
+pub spec fn surely_taken(entry: Entry) -> Int {
+  if entry.is_taken() { max(0, entry.weight.micrograms - entry.weight.error) } else { 0 }
+}
+
 // Each item's weight on its first receipt.
 pub fn first_weights(case: Case) -> List<Weight?> {
+  claim result.size == case.items.size
+  claim every index, item in case.items {
+    item.steps.size > 0 and result[index] == item.steps[0].weighed.weight()
+  }
+
   case.items.map(item => item.steps[0].weighed.weight())
 }
 
 // `portion_weights` has what to count each item as, where it's taken from its parent.
 pub fn ledger(case: Case, item: Int, portion_weights: [Weight?]) -> List<Entry> {
-  var entries = List<Entry>()
-  for position, step in case.items[item].steps {
-    at = Spot { item, position }
-    enter(edit entries, at, :weighed, step.weighed.weight())
-    for portion in case.portions(at) {
-      enter(edit entries, at, :portion(portion), portion_weights[portion])
-    }
+  require 0 <= item < case.items.size and portion_weights.size == case.items.size
+  claim is_ledger(result, case, item, case.items[item].steps.size, portion_weights)
 
-    enter(edit entries, at, :used, step.used.weight())
-    enter(edit entries, at, :left, step.left.weight())
+  var entries = List<Entry>()
+  for position in 0..case.items[item].steps.size {
+    invariant is_ledger(entries, case, item, position, portion_weights)
+
+    page = entries_at(case, Spot { item, position }, portion_weights)
+    proof grows_by_a_step(entries, page, case, Spot { item, position }, portion_weights)
+    entries += page
   }
 
   entries
 }
 
-fn enter(edit entries: List<Entry>, at: Spot, source: Source, known: Weight?) {
-  if known is some(weight) { entries.push(Entry { at, source, weight }) }
+fn entries_at(case: Case, at: Spot, portion_weights: [Weight?]) -> List<Entry> {
+  require case.has(at) and portion_weights.size == case.items.size
+  claim are_entries_at(result, case, at, portion_weights)
+
+  step = case.step(at)
+  before = entry_for(at, :weighed, step.weighed.weight())
+  taken = portions_at(case, at, portion_weights) + entry_for(at, :used, step.used.weight())
+  after = entry_for(at, :left, step.left.weight())
+  proof makes_a_step(before, taken, after, case, at, portion_weights)
+  before + taken + after
+}
+
+fn portions_at(case: Case, at: Spot, weights: [Weight?]) -> List<Entry> {
+  require case.has(at) and weights.size == case.items.size
+  claim every entry in result {
+    entry.at == at and entry.is_taken() and is_on_receipt(entry, case, weights)
+  }
+
+  claim result.sum(surely_taken) == portions_taken(case, at, weights)
+  claim lists_portions(result, case, at, weights)
+
+  portions = case.portions(at)
+  var entries = List<Entry>()
+  for index, item in portions {
+    invariant entries.sum(surely_taken) == portions[..index].sum(it => surely(weights[it]))
+
+    entries += entry_for(at, :portion(item), weights[item])
+  }
+
+  entries
+}
+
+fn entry_for(at: Spot, source: Source, known: Weight?) -> List<Entry> {
+  if known is some(weight) { [Entry { at, source, weight }] } else { [] }
+}
+
+// Whether this is the whole ledger of an item's steps before `end`, with nothing made up.
+pub spec fn is_ledger(
+  entries: [Entry],
+  case: Case,
+  item: Int,
+  end: Int,
+  weights: [Weight?],
+) -> Bool {
+  require 0 <= item < case.items.size and weights.size == case.items.size
+  require 0 <= end <= case.items[item].steps.size
+
+  entries.sum(surely_taken) == taken_before(case, item, end, weights)
+    and (every entry in entries {
+      entry.at.item == item and entry.at.position < end and is_on_receipt(entry, case, weights)
+    })
+    and (every later in 0..entries.size {
+      every earlier in 0..later { entries[earlier].at.position <= entries[later].at.position }
+    })
+    and every position in 0..end {
+      lists_step(
+        entries,
+        case,
+        Spot { item, position },
+        taken_before(case, item, position, weights),
+        weights,
+      )
+    }
+}
+
+pub spec fn is_on_receipt(entry: Entry, case: Case, weights: [Weight?]) -> Bool {
+  require weights.size == case.items.size
+
+  if not case.has(entry.at) { return false }
+  step = case.step(entry.at)
+  match entry.source {
+    :weighed => step.weighed.weight() == entry.weight
+    :left => step.left.weight() == entry.weight
+    :used => step.used.weight() == entry.weight
+    :portion(item) => entry.at.item < item < case.items.size
+      and case.items[item].taken_at == step.id
+      and weights[item] == entry.weight
+  }
+}
+
+// Whether a step's weighings are listed, with all that it took out between them. `earlier` is how
+// much the steps before it took.
+pub spec fn lists_step(
+  entries: [Entry],
+  case: Case,
+  at: Spot,
+  earlier: Int,
+  weights: [Weight?],
+) -> Bool {
+  require case.has(at) and weights.size == case.items.size
+
+  taken = taken_at(case, at, weights)
+  lists_weighing(entries, at, case.step(at).weighed.weight(), earlier)
+    and lists_weighing(entries, at, case.step(at).left.weight(), earlier + taken)
+    and (taken == 0 or lists_taking(entries, at, earlier + taken))
+    and lists_portions(entries, case, at, weights)
+}
+
+pub spec fn lists_portions(entries: [Entry], case: Case, at: Spot, weights: [Weight?]) -> Bool {
+  require case.has(at) and weights.size == case.items.size
+
+  every item in portions_of(case, at) {
+    if weights[item] is some(weight) { entries.has(Entry { at, source: :portion(item), weight }) }
+  }
+}
+
+pub spec fn lists_weighing(entries: [Entry], at: Spot, known: Weight?, taken: Int) -> Bool {
+  weight = known else return true
+  any index, entry in entries {
+    entry.at == at
+      and not entry.is_taken()
+      and entry.weight == weight
+      and entries[..index].sum(surely_taken) == taken
+  }
+}
+
+pub spec fn lists_taking(entries: [Entry], at: Spot, taken: Int) -> Bool {
+  any index, entry in entries {
+    entry.at == at and entry.is_taken() and entries[..index + 1].sum(surely_taken) == taken
+  }
 }

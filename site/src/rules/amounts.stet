@@ -1,0 +1,46 @@
+// What the receipts say came out of an item. These define the rules about weight straight from the
+// boxes, and know nothing of ledgers.
+import ./case { Case, Spot }
+import ./weight { Weight }
+
+// The least that a weight can stand for, which is nothing if it isn't known.
+pub spec fn surely(known: Weight?) -> Int {
+  claim result >= 0
+
+  if known is some(weight) { max(0, weight.micrograms - weight.error) } else { 0 }
+}
+
+// What a step surely took out, as portions or in a test, if each item weighs as in `weights`.
+pub spec fn taken_at(case: Case, at: Spot, weights: [Weight?]) -> Int {
+  require case.has(at) and weights.size == case.items.size
+  claim result >= 0
+
+  portions_taken(case, at, weights) + surely(case.step(at).used.weight())
+}
+
+pub spec fn portions_taken(case: Case, at: Spot, weights: [Weight?]) -> Int {
+  require case.has(at) and weights.size == case.items.size
+  claim result >= 0
+
+  portions_of(case, at).sum(item => surely(weights[item]))
+}
+
+// The items that name this step as the one they were taken at.
+pub spec fn portions_of(case: Case, at: Spot) -> [Int] {
+  require case.has(at)
+  claim every item in result { at.item < item < case.items.size }
+
+  range_list(at.item + 1, case.items.size)
+    .filter(item => case.items[item].taken_at == case.step(at).id)
+}
+
+// What an item's steps before the position `end` surely took out.
+pub spec fn taken_before(case: Case, item: Int, end: Int, weights: [Weight?]) -> Int {
+  require 0 <= item < case.items.size and weights.size == case.items.size
+  require 0 <= end <= case.items[item].steps.size
+  decreases end
+
+  if end == 0 { return 0 }
+  taken_before(case, item, end - 1, weights)
+    + taken_at(case, Spot { item, position: end - 1 }, weights)
+}
