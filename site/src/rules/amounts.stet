@@ -29,9 +29,13 @@ pub spec fn portions_taken(case: Case, at: Spot, weights: [Weight?]) -> Int {
 pub spec fn portions_of(case: Case, at: Spot) -> [Int] {
   require case.has(at)
   claim every item in result { at.item < item < case.items.size }
+  claim every item in at.item + 1..case.items.size {
+    result.has(item) == (case.items[item].taken_at == case.step(at).id)
+  }
 
-  range_list(at.item + 1, case.items.size)
-    .filter(item => case.items[item].taken_at == case.step(at).id)
+  later = range_list(at.item + 1, case.items.size)
+  prove every item in at.item + 1..case.items.size { later[item - at.item - 1] == item }
+  later.filter(item => case.items[item].taken_at == case.step(at).id)
 }
 
 // What an item's steps before the position `end` surely took out.
@@ -43,4 +47,35 @@ pub spec fn taken_before(case: Case, item: Int, end: Int, weights: [Weight?]) ->
   if end == 0 { return 0 }
   taken_before(case, item, end - 1, weights)
     + taken_at(case, Spot { item, position: end - 1 }, weights)
+}
+
+pub spec fn takes_an_amount(case: Case, at: Spot, weights: [Weight?]) -> Bool {
+  require case.has(at) and weights.size == case.items.size
+
+  case.step(at).used.weight() is not none
+    or any item in portions_of(case, at) { weights[item] is not none }
+}
+
+// Whether a step takes something out, and all that's been taken since some weighing of the item is
+// then more than was there, even with every scale's error in the paperwork's favor.
+pub spec fn overdraws(case: Case, at: Spot, weights: [Weight?]) -> Bool {
+  opaque
+
+  require case.has(at) and weights.size == case.items.size
+
+  takes_an_amount(case, at, weights)
+    and any from in 0..=at.position { is_overdrawn_since(case, from, at, weights) }
+}
+
+pub spec fn is_overdrawn_since(case: Case, from: Int, at: Spot, weights: [Weight?]) -> Bool {
+  require case.has(at) and weights.size == case.items.size and 0 <= from <= at.position
+
+  step = case.items[at.item].steps[from]
+  so_far = taken_before(case, at.item, at.position + 1, weights)
+  is_more(so_far - taken_before(case, at.item, from, weights), step.weighed.weight())
+    or is_more(so_far - taken_before(case, at.item, from + 1, weights), step.left.weight())
+}
+
+pub spec fn is_more(taken: Int, known: Weight?) -> Bool {
+  known is some(weight) and taken > weight.micrograms + weight.error
 }

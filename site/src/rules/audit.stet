@@ -1,10 +1,10 @@
 // Runs every check on every step.
+import ./amounts { overdraws }
 import ./balance
 import ./case { Case, Spot }
 import ./custody
-import ./excess { excesses }
 import ./finding { Finding, Problem }
-import ./ledger { first_weights, ledger }
+import ./ledger { first_weights }
 import ./seals
 import ./step { Signer, Step, is_filled_in }
 import ./weighing
@@ -15,14 +15,42 @@ pub fn audit(case: Case) -> List<Finding> {
     if case.has(spot) { flags_blanks(result, spot, case.step(spot)) }
   }
 
-  // So is every excess in every item's ledger.
-  claim every item in 0..case.items.size {
-    weighing.flags_excesses(result, excesses(ledger(case, item, first_weights(case))))
+  // A box is flagged as overweight just if, by the receipts, it takes out more than was there.
+  claim every spot: Spot {
+    (any finding in result { finding.at == spot and finding.problem is :overweight(_) })
+      == (case.has(spot) and overdraws(case, spot, first_weights(case)))
   }
 
-  var found = case.spots().flat_map(spot => findings_at(case, spot)) + weighing.findings(case)
+  by_box = findings_by_box(case)
+  by_weight = weighing.findings(case)
+  found = in_order(by_box, by_weight)
+  prove every spot: Spot {
+    weighing.is_overweight(found, spot) == weighing.is_overweight(by_weight, spot)
+  }
+
+  found
+}
+
+fn in_order(some_found: [Finding], others: [Finding]) -> List<Finding> {
+  claim every finding in some_found { result.has(finding) }
+  claim every finding in others { result.has(finding) }
+  claim every finding in result { some_found.has(finding) or others.has(finding) }
+
+  var found = List<Finding>()
+  found.extend(some_found)
+  found.extend(others)
   found.sort_by(finding => (finding.at.item, finding.at.position))
   found
+}
+
+fn findings_by_box(case: Case) -> List<Finding> {
+  claim every spot: Spot {
+    if case.has(spot) { flags_blanks(result, spot, case.step(spot)) }
+  }
+
+  claim every finding in result { finding.problem is not :overweight(_) }
+
+  case.spots().flat_map(spot => findings_at(case, spot))
 }
 
 spec fn flags_blanks(found: [Finding], spot: Spot, step: Step) -> Bool {
@@ -44,6 +72,7 @@ spec fn flags(found: [Finding], spot: Spot, problem: Problem) -> Bool {
 fn findings_at(case: Case, spot: Spot) -> List<Finding> {
   require case.has(spot)
   claim flags_blanks(result, spot, case.step(spot))
+  claim every finding in result { finding.problem is not :overweight(_) }
 
   step = case.step(spot)
   var problems = custody.problems(case, spot)

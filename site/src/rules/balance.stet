@@ -5,6 +5,8 @@ import ./ledger { Entry }
 import ./weight { total }
 
 pub fn changes(entries: [Entry]) -> List<Finding> {
+  claim every finding in result { finding.problem is :changed_weight(_) }
+
   var found = List<Finding>()
 
   // A change is reported once, and the weighings after it are held to the new weight.

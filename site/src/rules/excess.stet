@@ -1,7 +1,16 @@
 // Checks that no more was taken out of an item than it weighed.
+import ./amounts {
+  is_more, is_overdrawn_since, overdraws, portions_of, taken_before, takes_an_amount,
+}
+import ./case { Case, Spot }
 import ./finding { Excess }
-import ./ledger { Entry, surely_taken }
+import ./ledger {
+  Entry, is_in_place, is_ledger, is_on_receipt, lists_step, lists_taking, lists_weighing,
+  surely_taken,
+}
 import ./weight { Weight }
+
+part proofs/excess
 
 // Finds each step by which more has been taken out than some earlier weighing allows.
 pub fn excesses(entries: [Entry]) -> List<Excess> {
@@ -89,4 +98,18 @@ pub fn heaviest(entries: [Entry]) -> Weight {
   }
 
   heaviest
+}
+
+// Whether `found` has an excess at each of an item's steps that overdraws it, and at no step
+// before.
+pub spec fn are_excesses_of(found: [Excess], case: Case, item: Int, weights: [Weight?]) -> Bool {
+  require 0 <= item < case.items.size and weights.size == case.items.size
+
+  (every position in 0..case.items[item].steps.size {
+    at = Spot { item, position }
+    if overdraws(case, at, weights) { found.any(excess => excess.at == at) }
+  })
+    and every excess in found {
+      excess.at.item == item and case.has(excess.at) and overdraws(case, excess.at, weights)
+    }
 }

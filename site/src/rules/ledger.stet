@@ -1,5 +1,5 @@
 // An item's ledger lists, in order, each time it was weighed and each amount that was taken out.
-import ./amounts { portions_of, portions_taken, surely, taken_at, taken_before }
+import ./amounts { portions_of, portions_taken, surely, taken_at, taken_before, takes_an_amount }
 import ./case { Case, Spot }
 import ./weight { Weight }
 
@@ -95,6 +95,7 @@ pub spec fn is_ledger(
     and (every later in 0..entries.size {
       every earlier in 0..later { entries[earlier].at.position <= entries[later].at.position }
     })
+    and (every index in 0..entries.size { is_in_place(entries, index, case, weights) })
     and every position in 0..end {
       lists_step(
         entries,
@@ -121,6 +122,32 @@ pub spec fn is_on_receipt(entry: Entry, case: Case, weights: [Weight?]) -> Bool 
   }
 }
 
+// Whether a weighing comes after just what had been taken by then, and an amount no earlier or
+// later than its step.
+pub spec fn is_in_place(entries: [Entry], index: Int, case: Case, weights: [Weight?]) -> Bool {
+  require 0 <= index < entries.size and weights.size == case.items.size
+
+  at = entries[index].at
+  case.has(at)
+    and fits_step(
+      entries,
+      index,
+      taken_before(case, at.item, at.position, weights),
+      taken_at(case, at, weights),
+    )
+}
+
+pub spec fn fits_step(entries: [Entry], index: Int, earlier: Int, taken: Int) -> Bool {
+  require 0 <= index < entries.size
+
+  so_far = entries[..index + 1].sum(surely_taken)
+  match entries[index].source {
+    :weighed => so_far == earlier
+    :left => so_far == earlier + taken
+    else => so_far <= earlier + taken
+  }
+}
+
 // Whether a step's weighings are listed, with all that it took out between them. `earlier` is how
 // much the steps before it took.
 pub spec fn lists_step(
@@ -135,7 +162,7 @@ pub spec fn lists_step(
   taken = taken_at(case, at, weights)
   lists_weighing(entries, at, case.step(at).weighed.weight(), earlier)
     and lists_weighing(entries, at, case.step(at).left.weight(), earlier + taken)
-    and (taken == 0 or lists_taking(entries, at, earlier + taken))
+    and (not takes_an_amount(case, at, weights) or lists_taking(entries, at, earlier + taken))
     and lists_portions(entries, case, at, weights)
 }
 

@@ -1,16 +1,18 @@
 // Runs the checks of weight over a whole case.
+import ./amounts { overdraws }
 import ./balance { changes }
 import ./case { Case, Spot }
-import ./excess { excesses, heaviest }
+import ./excess { excesses, heaviest, ledger_shows_excesses }
 import ./finding { Excess, Finding }
 import ./ledger { first_weights, ledger }
 import ./reach { reaches }
+import ./weight { Weight }
 
 // Portions are held against their parent twice: as they were recorded when they were taken, and as
 // heavy as any later weighing of them, or of their own portions, implies that they were.
 pub fn findings(case: Case) -> List<Finding> {
-  claim every item in 0..case.items.size {
-    flags_excesses(result, excesses(ledger(case, item, first_weights(case))))
+  claim every spot: Spot {
+    is_overweight(result, spot) == (case.has(spot) and overdraws(case, spot, first_weights(case)))
   }
 
   recorded = first_weights(case)
@@ -18,33 +20,64 @@ pub fn findings(case: Case) -> List<Finding> {
 
   // Going backward, each portion's implied weight is known by the time its parent needs it.
   for item in reverse 0..case.items.size {
-    invariant every done in item..case.items.size {
-      flags_excesses(found, excesses(ledger(case, done, recorded)))
+    invariant implied.size == case.items.size
+    invariant every spot: Spot {
+      is_overweight(found, spot)
+        == (spot.item >= item and case.has(spot) and overdraws(case, spot, recorded))
     }
 
-    as_recorded = ledger(case, item, recorded)
-    found += changes(as_recorded)
-    plain = excesses(as_recorded)
-    found += plain.map(excess => Finding(excess.at, :overweight(excess)))
+    plain = plain_findings(case, item, recorded)
+    proof is_overweight_in_either(found, plain)
+    found += plain
 
     as_implied = ledger(case, item, implied)
-    for excess in excesses(as_implied) {
-      if plain.any(other => other.at == excess.at) { continue }
-      late = late_finding(case, excess, found)
-      if not found.any(other => repeats(late, other)) { found.push(late) }
-    }
-
+    add_late_findings(edit found, case, excesses(as_implied))
     implied[item] = heaviest(as_implied)
   }
 
   found
 }
 
-pub spec fn flags_excesses(found: [Finding], wanted: [Excess]) -> Bool {
-  every excess in wanted {
-    any finding in found {
-      finding.at == excess.at and finding.problem == :overweight(excess)
-    }
+fn plain_findings(case: Case, item: Int, recorded: [Weight?]) -> List<Finding> {
+  require 0 <= item < case.items.size and recorded.size == case.items.size
+  claim every spot: Spot {
+    is_overweight(result, spot)
+      == (spot.item == item and case.has(spot) and overdraws(case, spot, recorded))
+  }
+
+  entries = ledger(case, item, recorded)
+  found = excesses(entries)
+  proof ledger_shows_excesses(entries, found, case, item, recorded)
+  changed = changes(entries)
+  heavy = found.map(excess => Finding(excess.at, :overweight(excess)))
+  prove every spot: Spot {
+    is_overweight(heavy, spot) == found.any(excess => excess.at == spot)
+  }
+
+  proof is_overweight_in_either(changed, heavy)
+  changed + heavy
+}
+
+fn add_late_findings(edit found: List<Finding>, case: Case, implied: [Excess]) {
+  claim every spot: Spot { is_overweight(found, spot) == is_overweight(old found, spot) }
+
+  for excess in implied {
+    invariant every spot: Spot { is_overweight(found, spot) == is_overweight(old found, spot) }
+
+    if found.any(other => other.at == excess.at and other.problem is :overweight(_)) { continue }
+    late = late_finding(case, excess, found)
+    proof is_overweight_in_either(found, [late])
+    if not found.any(other => repeats(late, other)) { found.push(late) }
+  }
+}
+
+pub spec fn is_overweight(found: [Finding], at: Spot) -> Bool {
+  any finding in found { finding.at == at and finding.problem is :overweight(_) }
+}
+
+proof fn is_overweight_in_either(a: [Finding], b: [Finding]) {
+  claim every spot: Spot {
+    is_overweight(a + b, spot) == (is_overweight(a, spot) or is_overweight(b, spot))
   }
 }
 
@@ -52,6 +85,8 @@ pub spec fn flags_excesses(found: [Finding], wanted: [Excess]) -> Bool {
 // where the first of them was taken, and its doubt starts where they grew. That spares their parent
 // and the other portions. Otherwise it's flagged like any other excess.
 fn late_finding(case: Case, excess: Excess, found: [Finding]) -> Finding {
+  claim result.problem == :overweight_later(excess)
+
   usual = Finding(excess.at, :overweight_later(excess))
   var at = excess.at, starts = List<Spot>()
   for entry in reverse excess.taken {

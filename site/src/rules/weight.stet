@@ -66,6 +66,8 @@ pub data Written is Json { amount: Text = "", error: Text = "" }
 
 // An error that's blank or unreadable counts as zero, since any other would be a guess.
 pub fn Written.weight(self) -> Weight? {
+  claim if result is some(weight) { weight.micrograms >= 0 and weight.error >= 0 }
+
   amount = try parse(@amount, :g)
   Weight { ..amount, error: @stated_error()?.micrograms else 0 }
 }
@@ -82,6 +84,8 @@ pub fn Written.is_unreadable(self) -> Bool { not @amount.is_blank() and @weight(
 
 // Reads "28.40", "28.40 g", "350 mg" or "1.2 kg". A comma is refused, as "1,200" has two meanings.
 fn parse(text: Str, if_bare: Unit) -> Weight? {
+  claim if result is some(weight) { weight.micrograms >= 0 }
+
   lower = text.trim().lower_ascii()
   (number, unit) = split_unit(lower)
   unit_digits = (unit else if_bare).digits

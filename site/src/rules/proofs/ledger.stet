@@ -6,6 +6,9 @@ spec fn are_entries_at(entries: [Entry], case: Case, at: Spot, weights: [Weight?
 
   entries.sum(surely_taken) == taken_at(case, at, weights)
     and (every entry in entries { entry.at == at and is_on_receipt(entry, case, weights) })
+    and (every index in 0..entries.size {
+      fits_step(entries, index, 0, taken_at(case, at, weights))
+    })
     and lists_step(entries, case, at, 0, weights)
 }
 
@@ -42,6 +45,16 @@ proof fn grows_by_a_step(
   }
 
   stays_listed(entries, more, [], case, at, 0, weights)
+  all = entries + more
+  prove every index in 0..all.size { is_in_place(all, index, case, weights) } by {
+    if index < entries.size {
+      prove all[..index + 1] == entries[..index + 1]
+      prove is_in_place(entries, index, case, weights)
+    } else {
+      prove all[..index + 1] == entries + more[..index - entries.size + 1]
+      prove fits_step(more, index - entries.size, 0, taken_at(case, at, weights))
+    }
+  }
 }
 
 // A step is still listed once other entries are put before and after its own.
@@ -61,7 +74,7 @@ proof fn stays_listed(
   taken = taken_at(case, at, weights)
   weighing_stays(head, own, tail, at, case.step(at).weighed.weight(), earlier)
   weighing_stays(head, own, tail, at, case.step(at).left.weight(), earlier + taken)
-  if taken > 0 { taking_stays(head, own, tail, at, earlier + taken) }
+  if takes_an_amount(case, at, weights) { taking_stays(head, own, tail, at, earlier + taken) }
 }
 
 proof fn weighing_stays(
@@ -107,6 +120,7 @@ proof fn makes_a_step(
   }
 
   require lists_portions(taken, case, at, weights)
+  require if takes_an_amount(case, at, weights) { taken.size > 0 }
   require taken.sum(surely_taken) == taken_at(case, at, weights)
   claim are_entries_at(before + taken + after, case, at, weights)
 
@@ -116,4 +130,7 @@ proof fn makes_a_step(
   prove if taken.size > 0 { all[before.size + taken.size - 1].is_taken() }
   prove if after.size > 0 { all[before.size + taken.size] == after[0] }
   prove if before.size > 0 { all[0] == before[0] }
+  prove every index in 0..all.size { fits_step(all, index, 0, taken_at(case, at, weights)) } by {
+    prove all[..index + 1].sum(surely_taken) <= all.sum(surely_taken)
+  }
 }

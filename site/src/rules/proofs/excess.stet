@@ -1,0 +1,146 @@
+// The lemmas that carry an excess in a ledger over to the boxes, and back.
+part of excess
+
+pub proof fn ledger_shows_excesses(
+  entries: [Entry],
+  found: [Excess],
+  case: Case,
+  item: Int,
+  weights: [Weight?],
+) {
+  require 0 <= item < case.items.size and weights.size == case.items.size
+  require is_ledger(entries, case, item, case.items[item].steps.size, weights)
+  require every last in 0..entries.size {
+    every first in 0..last {
+      if is_outweighed(entries, first, last) { found.any(excess => excess.at == entries[last].at) }
+    }
+  }
+
+  require every excess in found {
+    any last in 0..entries.size {
+      excess.at == entries[last].at and any first in 0..last { is_outweighed(entries, first, last) }
+    }
+  }
+
+  claim are_excesses_of(found, case, item, weights)
+
+  prove every position in 0..case.items[item].steps.size {
+    at = Spot { item, position }
+    if is_outweighed_at(entries, at) { found.any(excess => excess.at == at) }
+  }
+
+  prove every position in 0..case.items[item].steps.size {
+    at = Spot { item, position }
+    if overdraws(case, at, weights) { is_outweighed_at(entries, at) }
+  } by {
+    prove every from in 0..=position {
+      at = Spot { item, position }
+      if takes_an_amount(case, at, weights) and is_overdrawn_since(case, from, at, weights) {
+        is_outweighed_at(entries, at)
+      }
+    } by {
+      if takes_an_amount(case, Spot { item, position }, weights)
+          and is_overdrawn_since(case, from, Spot { item, position }, weights) {
+        overdrawn_is_outweighed(entries, case, from, Spot { item, position }, weights)
+      }
+    }
+  }
+
+  prove every last in 0..entries.size {
+    every first in 0..last {
+      if is_outweighed(entries, first, last) { overdraws(case, entries[last].at, weights) }
+    }
+  } by {
+    outweighed_overdraws(entries, first, last, case, item, weights)
+  }
+}
+
+proof fn overdrawn_is_outweighed(
+  entries: [Entry],
+  case: Case,
+  from: Int,
+  at: Spot,
+  weights: [Weight?],
+) {
+  require case.has(at) and weights.size == case.items.size and 0 <= from <= at.position
+  require is_ledger(entries, case, at.item, case.items[at.item].steps.size, weights)
+  require takes_an_amount(case, at, weights) and is_overdrawn_since(case, from, at, weights)
+  claim is_outweighed_at(entries, at)
+
+  start = Spot { ..at, position: from }
+  so_far = taken_before(case, at.item, at.position + 1, weights)
+  prove lists_step(entries, case, start, taken_before(case, at.item, from, weights), weights)
+  prove lists_step(entries, case, at, taken_before(case, at.item, at.position, weights), weights)
+  outweighs_weighing(
+    entries,
+    start,
+    case.step(start).weighed.weight(),
+    taken_before(case, at.item, from, weights),
+    at,
+    so_far,
+  )
+  outweighs_weighing(
+    entries,
+    start,
+    case.step(start).left.weight(),
+    taken_before(case, at.item, from + 1, weights),
+    at,
+    so_far,
+  )
+}
+
+spec fn is_outweighed_at(entries: [Entry], at: Spot) -> Bool {
+  any last in 0..entries.size {
+    entries[last].at == at and any first in 0..last { is_outweighed(entries, first, last) }
+  }
+}
+
+proof fn outweighs_weighing(
+  entries: [Entry],
+  start: Spot,
+  known: Weight?,
+  earlier: Int,
+  at: Spot,
+  so_far: Int,
+) {
+  require lists_weighing(entries, start, known, earlier) and lists_taking(entries, at, so_far)
+  require if known is some(weight) { weight.micrograms + weight.error >= 0 }
+  claim if is_more(so_far - earlier, known) { is_outweighed_at(entries, at) }
+
+  prove every first in 0..entries.size {
+    every last in 0..entries.size {
+      if not entries[first].is_taken()
+          and entries[last].is_taken()
+          and entries[..last + 1].sum(surely_taken) > entries[..first].sum(surely_taken) {
+        first < last
+          and entries[first + 1..last + 1].sum(surely_taken)
+            == entries[..last + 1].sum(surely_taken) - entries[..first].sum(surely_taken)
+      }
+    }
+  }
+}
+
+proof fn outweighed_overdraws(
+  entries: [Entry],
+  first: Int,
+  last: Int,
+  case: Case,
+  item: Int,
+  weights: [Weight?],
+) {
+  require 0 <= item < case.items.size and weights.size == case.items.size
+  require is_ledger(entries, case, item, case.items[item].steps.size, weights)
+  require 0 <= first < last < entries.size and is_outweighed(entries, first, last)
+  claim overdraws(case, entries[last].at, weights)
+
+  prove is_in_place(entries, first, case, weights) and is_in_place(entries, last, case, weights)
+  prove is_on_receipt(entries[first], case, weights) and is_on_receipt(entries[last], case, weights)
+  prove if entries[last].source is :portion(taken) {
+    portions_of(case, entries[last].at).has(taken)
+  }
+
+  prove takes_an_amount(case, entries[last].at, weights)
+  prove entries[..last + 1].sum(surely_taken)
+    == entries[..first + 1].sum(surely_taken) + entries[first + 1..last + 1].sum(surely_taken)
+  prove is_overdrawn_since(case, entries[first].at.position, entries[last].at, weights)
+}
