@@ -1,6 +1,7 @@
 // Cases as JSON, for files and for the browser's storage.
 import json
 import ./rules/case { Case }
+import ./rules/shape { is_sound }
 
 const example_json: [u8] = embed "example.json"
 
@@ -9,6 +10,8 @@ pub fn example() -> Case {
 }
 
 pub fn read(text: Str) -> Case? {
+  claim if result is some(opened) { is_sound(opened.items) }
+
   case = try json.try_decode<Case>(text)
   if case.is_well_formed() { case } else { none }
 }

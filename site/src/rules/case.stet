@@ -1,6 +1,10 @@
 // A case is a list of items, each with its own steps. A portion is an item that was taken from
 // another at a sampling.
 import json { Json }
+import ./shape {
+  has_arrow, has_source, has_unique_ids, holds, is_consistent, is_sound, links_back,
+  starts_properly,
+}
 import ./step { Kind, Step }
 
 // The first step is a seizure or a portion, and `taken_at` is the id of a portion's sampling.
@@ -61,6 +65,9 @@ pub fn Case.names(self) -> List<Text> {
 
 pub fn Case.find(self, id: Int) -> Spot? {
   claim if result is some(spot) { @has(spot) and @step(spot).id == id }
+  claim if result is none {
+    every item in @items { not holds(item, id) }
+  }
 
   for item in 0..@items.size {
     if @items[item].steps.find_where(step => step.id == id) is some(position) {
@@ -76,6 +83,18 @@ pub fn Case.origin(self, item: Int) -> Spot? {
   require 0 <= item < @items.size
   claim if result is some(spot) {
     @has(spot) and spot.item < item and @items[item].taken_at == @step(spot).id
+  }
+
+  // Every portion's sampling is found.
+  claim if is_sound(@items) {
+    match result {
+      some(spot) => @step(spot).kind == :sampling
+      none => @items[item].steps[0].kind == :seizure and @items[item].taken_at is none
+    }
+  }
+
+  claim if is_consistent(@items) {
+    has_source(@items, item) == (result is not none or @items[item].taken_at is none)
   }
 
   spot = try @find(try @items[item].taken_at)
@@ -188,19 +207,64 @@ pub fn Case.dependent_count(self, spot: Spot) -> Int {
 
 // Whether this has a shape that the functions above could have made, as a file may not.
 pub fn Case.is_well_formed(self) -> Bool {
-  var ids = Set<Int>()
-  for spot in @spots() {
-    step = @step(spot)
-    if not ids.add(step.id) or step != step.own_fields() { return false }
-    if step.kind.is_first != (spot.position == 0) { return false }
-  }
+  claim if result { is_sound(@items) }
 
-  for index, item in @items {
-    first = item.steps.first() else return false
-    has_sampling = @origin(index) is some(spot) and @step(spot).kind == :sampling
-    is_rooted = if first.kind == :portion { has_sampling } else { item.taken_at is none }
-    if not is_rooted { return false }
+  if not @has_proper_steps() { return false }
+  for index in 0..@items.size {
+    invariant every done in 0..index { is_rooted(@items, done) }
+
+    if not @has_proper_start(index) { return false }
   }
 
   true
+}
+
+fn Case.has_proper_steps(self) -> Bool {
+  claim if result { has_unique_ids(@items) }
+  claim if result {
+    every item in @items {
+      every position, step in item.steps { step.kind.is_first == (position == 0) }
+    }
+  }
+
+  var ids = Map<Int, Spot>()
+  for item in 0..@items.size {
+    invariant every done in 0..item { are_listed(@items[done].steps, done, ids) }
+
+    for position, step in @items[item].steps {
+      invariant every done in 0..item { are_listed(@items[done].steps, done, ids) }
+      invariant are_listed(@items[item].steps[..position], item, ids)
+
+      if ids.has(step.id) or step != step.own_fields() { return false }
+      if step.kind.is_first != (position == 0) { return false }
+      ids[step.id] = Spot { item, position }
+    }
+  }
+
+  true
+}
+
+spec fn are_listed(steps: [Step], item: Int, ids: Map<Int, Spot>) -> Bool {
+  every position, step in steps {
+    ids.get(step.id) == Spot { item, position } and step.kind.is_first == (position == 0)
+  }
+}
+
+fn Case.has_proper_start(self, item: Int) -> Bool {
+  require 0 <= item < @items.size
+  claim if result and has_unique_ids(@items) { is_rooted(@items, item) }
+
+  first = @items[item].steps.first() else return false
+  if first.kind != :portion { return @items[item].taken_at is none }
+  @origin(item) is some(spot) and @step(spot).kind == :sampling
+}
+
+spec fn is_rooted(items: [Item], index: Int) -> Bool {
+  require 0 <= index < items.size
+
+  item = items[index]
+  item.steps.size > 0
+    and (item.steps[0].kind == :portion) == (item.taken_at is not none)
+    and has_source(items, index)
+    and links_back(items, index)
 }

@@ -1,5 +1,6 @@
 // How far a gap's doubt spreads.
 import ./case { Case, Spot }
+import ./shape { has_arrow, is_sound }
 
 // Whether a gap at one step puts another in doubt.
 pub fn reaches(case: Case, gap: Spot, target: Spot) -> Bool {
@@ -10,6 +11,11 @@ pub fn reaches(case: Case, gap: Spot, target: Spot) -> Bool {
 
   // Any other item is reached just if it's a portion taken from that item afterward.
   claim if target.item != gap.item { result == is_taken_after(case, target.item, gap) }
+
+  claim if result { gap.item <= target.item }
+  claim never panics except ["deep recursion"]
+  claim terminates
+  decreases target.item
 
   if target.item == gap.item { return target.position >= gap.position }
   sampling = case.origin(target.item) else return false
@@ -58,6 +64,24 @@ pub spec fn seized_as(case: Case, item: Int) -> Int {
 
   sampling = case.origin(item) else return item
   seized_as(case, sampling.item)
+}
+
+// A gap reaches its own box, and each box that an arrow leads to from one that it reaches. This
+// takes nothing on trust from `origin`.
+pub proof fn follows_the_arrows(case: Case, gap: Spot, target: Spot) {
+  require is_sound(case.items) and case.has(gap) and case.has(target)
+  claim reaches(case, gap, target)
+    == (target == gap
+      or any from: Spot { has_arrow(case, from, target) and reaches(case, gap, from) })
+
+  if case.previous(target) is some(from) {
+    prove has_arrow(case, from, target)
+    prove every other: Spot {
+      if has_arrow(case, other, target) { other == from }
+    }
+
+    prove reaches(case, gap, target) == (target == gap or reaches(case, gap, from))
+  }
 }
 
 // The harm would be a lawyer attacking a result with a gap that has nothing to do with it.
