@@ -35,6 +35,9 @@ pub live selected_spot: Spot? = if @selection is :step(id) { @case.find(id) } el
 pub live can_undo = @history.can_undo()
 pub live can_redo = @history.can_redo()
 
+// The case's own edits are proved to keep its shape. This covers the forms, which edit it directly.
+tested claim @case.is_well_formed()
+
 pub fn select(chosen: Selection) { @selection = chosen }
 
 pub fn edit_step(id: Int, make_change: fn(edit Step)) {

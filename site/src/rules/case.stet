@@ -143,13 +143,21 @@ pub fn Case.history(self, spot: Spot) -> List<Spot> {
 
 // Each function that adds a step leaves it blank, and returns its id.
 pub fn Case.add_seizure(edit self) -> Int {
+  claim if is_sound(old @items) { is_sound(@items) }
+  claim @items == old @items + [Item { steps: [Step { id: result, kind: :seizure }] }]
+
   id = @unused_id()
   @items.push(Item { steps: [Step { id, kind: :seizure }] })
   id
 }
 
 pub fn Case.add_portion(edit self, sampling: Spot) -> Int {
-  require @step(sampling).kind == :sampling
+  require @has(sampling) and @step(sampling).kind == :sampling
+  claim if is_sound(old @items) { is_sound(@items) }
+  claim @items
+    == old @items + [
+      Item { taken_at: (old self).step(sampling).id, steps: [Step { id: result, kind: :portion }] },
+    ]
 
   id = @unused_id()
   @items.push(Item { taken_at: @step(sampling).id, steps: [Step { id, kind: :portion }] })
@@ -158,6 +166,7 @@ pub fn Case.add_portion(edit self, sampling: Spot) -> Int {
 
 pub fn Case.add_after(edit self, spot: Spot, kind: Kind) -> Int {
   require @has(spot) and not kind.is_first
+  claim if is_sound(old @items) { is_sound(@items) }
 
   // Nothing is carried over from the step before, not even who had the item.
   claim @step(spot.next()) == Step { id: result, kind }
@@ -168,9 +177,17 @@ pub fn Case.add_after(edit self, spot: Spot, kind: Kind) -> Int {
 }
 
 fn Case.unused_id(self) -> Int {
+  claim every item in @items { not holds(item, result) }
+
   used = Set.of(@spots().map(spot => @step(spot).id))
   var id = 1
   while used.has(id) { id += 1 }
+  prove every item in 0..@items.size {
+    every position in 0..@items[item].steps.size {
+      @spots().has(Spot { item, position }) and used.has(@step(Spot { item, position }).id)
+    }
+  }
+
   id
 }
 
@@ -179,12 +196,16 @@ pub fn Case.can_swap_with_next(self, spot: Spot) -> Bool { spot.position > 0 and
 
 pub fn Case.swap_with_next(edit self, spot: Spot) {
   require @can_swap_with_next(spot)
+  claim if is_sound(old @items) { is_sound(@items) }
 
   @items[spot.item].steps.swap(spot.position, spot.position + 1)
 }
 
 // Removes a step, or a whole item if that's its first, and the portions that came of what's gone.
 pub fn Case.remove(edit self, spot: Spot) {
+  require @has(spot)
+  claim if is_sound(old @items) { is_sound(@items) }
+
   if spot.position == 0 {
     _ = @items.remove(spot.item)
   } else {
@@ -193,6 +214,11 @@ pub fn Case.remove(edit self, spot: Spot) {
 
   var item = spot.item
   while item < @items.size {
+    invariant 0 <= item <= @items.size
+    invariant if is_sound(old @items) {
+      is_consistent(@items) and every done in 0..item { has_source(@items, done) }
+    }
+
     is_orphan = @items[item].taken_at is not none and @origin(item) is none
     if is_orphan { _ = @items.remove(item) } else { item += 1 }
   }
