@@ -1,8 +1,9 @@
 // A case's findings, numbered and put into words, with the test results that depend on each.
 import ../rules/audit { audit }
 import ../rules/case { Case, Spot }
-import ../rules/finding { Finding }
-import ../rules/reach { results_downstream }
+import ../rules/finding { Finding, is_placed }
+import ../rules/reach { reach_carries_on, reaches, results_downstream }
+import ../rules/shape { is_sound }
 import ./explain
 
 pub data Gap { key number: Int, finding: Finding, title: Text, summary: Text, results: List<Spot> }
@@ -15,8 +16,17 @@ pub fn review(case: Case) -> List<Gap> {
   // Each gap lists the results of its own starts.
   claim every gap in result { gap.results == results_downstream(case, gap.finding.starts) }
 
+  // The harm would be a result listed that's neither on the gap's item from the gap on, nor on a
+  // portion taken from it afterward.
+  claim if is_sound(case.items) {
+    every gap in result {
+      every tested in gap.results { case.has(tested) and reaches(case, gap.finding.at, tested) }
+    }
+  }
+
   var gaps = List<Gap>()
   for index, finding in audit(case) {
+    proof stays_downstream(case, finding)
     gaps.push(Gap {
       number: index + 1,
       finding,
@@ -36,4 +46,16 @@ pub fn upstream_of(gaps: [Gap], tested: Spot) -> List<Int> {
   }
 
   gaps.filter(gap => gap.results.has(tested)).map(gap => gap.number)
+}
+
+proof fn stays_downstream(case: Case, finding: Finding) {
+  claim every tested: Spot {
+    every start in finding.starts {
+      if is_placed(finding, case) and case.has(tested) and reaches(case, start, tested) {
+        reaches(case, finding.at, tested)
+      }
+    }
+  } by {
+    if case.has(start) and case.has(tested) { reach_carries_on(case, finding.at, start, tested) }
+  }
 }

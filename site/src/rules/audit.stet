@@ -3,9 +3,10 @@ import ./amounts { overdraws }
 import ./balance
 import ./case { Case, Spot }
 import ./custody
-import ./finding { Finding, Problem }
+import ./finding { Finding, Problem, is_placed }
 import ./ledger { first_weights }
 import ./seals
+import ./shape { is_sound }
 import ./step { Signer, Step, is_filled_in }
 import ./weighing
 
@@ -19,6 +20,11 @@ pub fn audit(case: Case) -> List<Finding> {
   claim every spot: Spot {
     (any finding in result { finding.at == spot and finding.problem is :overweight(_) })
       == (case.has(spot) and overdraws(case, spot, first_weights(case)))
+  }
+
+  // Each gap's doubt starts at its own box, or in the two special cases further along its arrows.
+  claim if is_sound(case.items) {
+    every finding in result { is_placed(finding, case) }
   }
 
   by_box = findings_by_box(case)
@@ -48,7 +54,9 @@ fn findings_by_box(case: Case) -> List<Finding> {
     if case.has(spot) { flags_blanks(result, spot, case.step(spot)) }
   }
 
-  claim every finding in result { finding.problem is not :overweight(_) }
+  claim every finding in result {
+    finding.problem is not :overweight(_) and is_placed(finding, case)
+  }
 
   case.spots().flat_map(spot => findings_at(case, spot))
 }
@@ -72,7 +80,9 @@ spec fn flags(found: [Finding], spot: Spot, problem: Problem) -> Bool {
 fn findings_at(case: Case, spot: Spot) -> List<Finding> {
   require case.has(spot)
   claim flags_blanks(result, spot, case.step(spot))
-  claim every finding in result { finding.problem is not :overweight(_) }
+  claim every finding in result {
+    finding.problem is not :overweight(_) and is_placed(finding, case)
+  }
 
   step = case.step(spot)
   var problems = custody.problems(case, spot)

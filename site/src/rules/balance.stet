@@ -5,7 +5,12 @@ import ./ledger { Entry }
 import ./weight { total }
 
 pub fn changes(entries: [Entry]) -> List<Finding> {
-  claim every finding in result { finding.problem is :changed_weight(_) }
+  claim every finding in result {
+    finding.problem is :changed_weight(change)
+      and entries.has(change.now)
+      and finding.at == change.now.at
+      and finding.starts == [finding.at]
+  }
 
   var found = List<Finding>()
 
@@ -23,6 +28,8 @@ pub fn changes(entries: [Entry]) -> List<Finding> {
 
 // Every earlier weighing is tried, since losses that are each within the error can add up.
 fn change_from(earlier: [Entry], now: Entry) -> Change? {
+  claim if result is some(change) { change.now == now }
+
   for index, before in reverse earlier {
     if before.is_taken() { continue }
     taken = total(earlier[index..].filter(entry => entry.is_taken()).map(entry => entry.weight))
@@ -38,6 +45,12 @@ fn change_from(earlier: [Entry], now: Entry) -> Change? {
 }
 
 pub fn blanks(case: Case, spot: Spot) -> List<Finding> {
+  claim every finding in result {
+    finding.at == spot
+      and finding.starts == [spot]
+      and finding.problem is :unreadable_weight(_) | :missing_weight
+  }
+
   step = case.step(spot)
   var found = List<Finding>()
   for written in [step.weighed, step.used, step.left] {

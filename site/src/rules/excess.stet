@@ -26,6 +26,10 @@ pub fn excesses(entries: [Entry]) -> List<Excess> {
     }
   }
 
+  claim every excess in result {
+    every entry in excess.taken { entries.has(entry) }
+  }
+
   var found = List<Excess>()
 
   // Going backward, a sampling's one excess is found at its last portion, and so lists them all.

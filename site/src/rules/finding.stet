@@ -1,5 +1,6 @@
-import ./case { Spot }
+import ./case { Case, Spot }
 import ./ledger { Entry }
+import ./reach { reaches }
 import ./step { Signer, Step }
 import ./weight { Weight, total }
 
@@ -79,4 +80,24 @@ pub fn Finding.receipts(self) -> List<Spot> {
   }
 
   if earlier == @at { [@at] } else { [earlier, @at] }
+}
+
+// Whether a finding is at the box where it shows, and its doubt starts where it should.
+pub spec fn is_placed(finding: Finding, case: Case) -> Bool {
+  at = finding.at
+  case.has(at) and match finding.problem {
+    :left_unsealed => finding.starts == [at.next()] and case.has(at.next())
+    :changed_weight(change) => finding.starts == [at] and at == change.now.at
+    :overweight(excess) => finding.starts == [at] and at == excess.at
+    :overweight_later(excess) => finding.starts == [at] and at == excess.at
+      or finding.starts.size > 0
+        and at.item == excess.at.item
+        and at.position <= excess.at.position
+        and every start in finding.starts { is_in_later_portion(case, at, start) }
+    else => finding.starts == [at]
+  }
+}
+
+pub spec fn is_in_later_portion(case: Case, at: Spot, start: Spot) -> Bool {
+  case.has(start) and start.item > at.item and reaches(case, at, start)
 }

@@ -84,6 +84,17 @@ pub proof fn follows_the_arrows(case: Case, gap: Spot, target: Spot) {
   }
 }
 
+pub proof fn reach_carries_on(case: Case, gap: Spot, middle: Spot, target: Spot) {
+  require case.has(middle) and case.has(target)
+  claim if reaches(case, gap, middle) and reaches(case, middle, target) {
+    reaches(case, gap, target)
+  }
+
+  decreases target.item
+
+  if case.origin(target.item) is some(sampling) { reach_carries_on(case, gap, middle, sampling) }
+}
+
 // The harm would be a lawyer attacking a result with a gap that has nothing to do with it.
 pub proof fn never_reaches_another_seizure(case: Case, gap: Spot, target: Spot) {
   require case.has(gap) and case.has(target)

@@ -1,9 +1,16 @@
 // Checks that an item's package stayed closed from one receipt to the next.
 import ./case { Case, Spot }
-import ./finding { Finding }
+import ./finding { Finding, is_placed }
 import ./step { Step, is_filled_in, is_same_seal }
 
 pub fn findings(case: Case, spot: Spot) -> List<Finding> {
+  require case.has(spot)
+  claim every finding in result {
+    finding.at == spot
+      and is_placed(finding, case)
+      and finding.problem is :broken_seal | :unrecorded_seal(_) | :changed_seal(_) | :left_unsealed
+  }
+
   step = case.step(spot)
   var found = List<Finding>()
   if step.is_seal_broken { found.push(Finding(spot, :broken_seal)) }

@@ -3,9 +3,10 @@ import ./amounts { overdraws }
 import ./balance { changes }
 import ./case { Case, Spot }
 import ./excess { excesses, heaviest, ledger_shows_excesses }
-import ./finding { Excess, Finding }
+import ./finding { Excess, Finding, is_in_later_portion, is_placed }
 import ./ledger { first_weights, ledger }
-import ./reach { reaches }
+import ./reach { reach_carries_on, reaches }
+import ./shape { is_sound }
 import ./weight { Weight }
 
 // Portions are held against their parent twice: as they were recorded when they were taken, and as
@@ -15,12 +16,15 @@ pub fn findings(case: Case) -> List<Finding> {
     is_overweight(result, spot) == (case.has(spot) and overdraws(case, spot, first_weights(case)))
   }
 
+  claim if is_sound(case.items) { are_placed(result, case) }
+
   recorded = first_weights(case)
   var implied = copy recorded, found = List<Finding>()
 
   // Going backward, each portion's implied weight is known by the time its parent needs it.
   for item in reverse 0..case.items.size {
     invariant implied.size == case.items.size
+    invariant if is_sound(case.items) { are_placed(found, case) }
     invariant every spot: Spot {
       is_overweight(found, spot)
         == (spot.item >= item and case.has(spot) and overdraws(case, spot, recorded))
@@ -45,6 +49,8 @@ fn plain_findings(case: Case, item: Int, recorded: [Weight?]) -> List<Finding> {
       == (spot.item == item and case.has(spot) and overdraws(case, spot, recorded))
   }
 
+  claim are_placed(result, case)
+
   entries = ledger(case, item, recorded)
   found = excesses(entries)
   proof ledger_shows_excesses(entries, found, case, item, recorded)
@@ -59,9 +65,12 @@ fn plain_findings(case: Case, item: Int, recorded: [Weight?]) -> List<Finding> {
 }
 
 fn add_late_findings(edit found: List<Finding>, case: Case, implied: [Excess]) {
+  proved require every excess in implied { is_from_case(excess, case) }
+  claim if is_sound(case.items) and are_placed(old found, case) { are_placed(found, case) }
   claim every spot: Spot { is_overweight(found, spot) == is_overweight(old found, spot) }
 
   for excess in implied {
+    invariant if is_sound(case.items) and are_placed(old found, case) { are_placed(found, case) }
     invariant every spot: Spot { is_overweight(found, spot) == is_overweight(old found, spot) }
 
     if found.any(other => other.at == excess.at and other.problem is :overweight(_)) { continue }
@@ -85,23 +94,80 @@ proof fn is_overweight_in_either(a: [Finding], b: [Finding]) {
 // where the first of them was taken, and its doubt starts where they grew. That spares their parent
 // and the other portions. Otherwise it's flagged like any other excess.
 fn late_finding(case: Case, excess: Excess, found: [Finding]) -> Finding {
-  claim result.problem == :overweight_later(excess)
+  proved require is_from_case(excess, case)
+  claim result.problem == :overweight_later(excess) and result.at.item == excess.at.item
+  claim if is_sound(case.items) and are_placed(found, case) { is_placed(result, case) }
 
   usual = Finding(excess.at, :overweight_later(excess))
   var at = excess.at, starts = List<Spot>()
   for entry in reverse excess.taken {
+    invariant case.has(at) and at.item == excess.at.item and at.position <= excess.at.position
+    invariant if is_sound(case.items) and are_placed(found, case) {
+      every start in starts { is_in_later_portion(case, at, start) }
+    }
+
     :portion(item) = entry.source else continue
     portion = Spot { item, position: 0 }
     if case.step(portion).weighed.weight() is none { return usual }
-    for finding in found {
-      if finding.problem.is_growth() and reaches(case, portion, finding.at) {
-        at = entry.at
-        starts += finding.starts
-      }
+    grown = growth_in(case, portion, found)
+    if grown.is_empty() { continue }
+    spec before = at
+    if entry.at.position < at.position { at = entry.at }
+    prove every start in starts {
+      if is_in_later_portion(case, before, start) { is_in_later_portion(case, at, start) }
+    } by {
+      if case.has(start) { reach_carries_on(case, at, before, start) }
     }
+
+    prove if is_sound(case.items) { case.origin(item) == entry.at and reaches(case, at, portion) }
+    prove every start in grown {
+      if is_sound(case.items) and are_placed(found, case) { is_in_later_portion(case, at, start) }
+    } by {
+      if case.has(start) { reach_carries_on(case, at, portion, start) }
+    }
+
+    starts += grown
   }
 
   if starts.is_empty() { usual } else { Finding { ..usual, at, starts } }
+}
+
+// Where a portion, or one of its own, grew.
+fn growth_in(case: Case, portion: Spot, found: [Finding]) -> List<Spot> {
+  claim if are_placed(found, case) {
+    every start in result { case.has(start) and reaches(case, portion, start) }
+  }
+
+  var starts = List<Spot>()
+  for finding in found {
+    if finding.problem.is_growth() and reaches(case, portion, finding.at) {
+      prove every start in finding.starts {
+        if is_placed(finding, case) { case.has(start) and reaches(case, portion, start) }
+      } by {
+        if case.has(start) { reach_carries_on(case, portion, finding.at, start) }
+      }
+
+      starts += finding.starts
+    }
+  }
+
+  starts
+}
+
+pub spec fn are_placed(found: [Finding], case: Case) -> Bool {
+  every finding in found { is_placed(finding, case) }
+}
+
+// Whether an excess is at a box, and its portions were taken from that box's item.
+spec fn is_from_case(excess: Excess, case: Case) -> Bool {
+  case.has(excess.at) and every entry in excess.taken {
+    case.has(entry.at)
+      and entry.at.item == excess.at.item
+      and if entry.source is :portion(item) {
+        entry.at.item < item < case.items.size
+          and case.items[item].taken_at == case.step(entry.at).id
+      }
+  }
 }
 
 // One portion's growth would otherwise be flagged again for each later sampling.
