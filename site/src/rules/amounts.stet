@@ -79,3 +79,54 @@ pub spec fn is_overdrawn_since(case: Case, from: Int, at: Spot, weights: [Weight
 pub spec fn is_more(taken: Int, known: Weight?) -> Bool {
   known is some(weight) and taken > weight.micrograms + weight.error
 }
+
+// The least that has to arrive at a step, for every weighing from there on to be right, including
+// those of its portions and theirs.
+pub spec fn needed(case: Case, item: Int, position: Int) -> Int {
+  require 0 <= item < case.items.size and 0 <= position <= case.items[item].steps.size
+  claim result >= 0
+  decreases (case.items.size - item, case.items[item].steps.size - position, 1)
+
+  if position == case.items[item].steps.size { return 0 }
+  step = case.items[item].steps[position]
+  staying = max(surely(step.left.weight()), needed(case, item, position + 1))
+  max(surely(step.weighed.weight()), leaving(case, Spot { item, position }) + staying)
+}
+
+// The least that has to leave an item at a step.
+pub spec fn leaving(case: Case, at: Spot) -> Int {
+  require case.has(at)
+  decreases (case.items.size - at.item, case.items[at.item].steps.size - at.position, 0)
+
+  surely(case.step(at).used.weight()) + needed_by(case, at.item, portions_of(case, at))
+}
+
+// What's needed by some portions of `parent` together.
+pub spec fn needed_by(case: Case, parent: Int, portions: [Int]) -> Int {
+  require 0 <= parent < case.items.size
+    and every item in portions { parent < item < case.items.size }
+  decreases (case.items.size - parent, 0, portions.size)
+
+  last = portions.last() else return 0
+  needed_by(case, parent, portions[..portions.size - 1]) + needed(case, last, 0)
+}
+
+pub spec fn leaving_from(case: Case, item: Int, position: Int) -> Int {
+  require 0 <= item < case.items.size and 0 <= position <= case.items[item].steps.size
+  decreases case.items[item].steps.size - position
+
+  if position == case.items[item].steps.size { return 0 }
+  leaving(case, Spot { item, position }) + leaving_from(case, item, position + 1)
+}
+
+// Whether more has to leave an item after one of its weighings than that weighing allows.
+pub spec fn gives_out_too_much(case: Case, item: Int) -> Bool {
+  opaque
+
+  require 0 <= item < case.items.size
+
+  any position, step in case.items[item].steps {
+    is_more(leaving_from(case, item, position), step.weighed.weight())
+      or is_more(leaving_from(case, item, position + 1), step.left.weight())
+  }
+}

@@ -1,5 +1,5 @@
 // Runs every check on every step.
-import ./amounts { overdraws }
+import ./amounts { gives_out_too_much, overdraws }
 import ./balance
 import ./case { Case, Spot }
 import ./custody
@@ -20,6 +20,11 @@ pub fn audit(case: Case) -> List<Finding> {
   claim every spot: Spot {
     (any finding in result { finding.at == spot and finding.problem is :overweight(_) })
       == (case.has(spot) and overdraws(case, spot, first_weights(case)))
+  }
+
+  // An item is also flagged if that only shows in its portions' later weighings, or their portions.
+  claim every item in 0..case.items.size {
+    if gives_out_too_much(case, item) { weighing.has_excess(result, item) }
   }
 
   // Each gap's doubt starts at its own box, or in the two special cases further along its arrows.

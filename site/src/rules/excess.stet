@@ -94,14 +94,26 @@ fn counts(entry: Entry) -> Bool {
 // The most that an item's ledger says it must have weighed at the start. That's some weighing plus
 // what had been taken by then, or else all that was ever taken.
 pub fn heaviest(entries: [Entry]) -> Weight {
+  claim accounts_for(result.micrograms - result.error, entries)
+
   var heaviest = Weight {}, taken = Weight {}
-  for entry in entries {
+  for index, entry in entries {
+    invariant taken.micrograms - taken.error == entries[..index].sum(surely_taken)
+    invariant accounts_for(heaviest.micrograms - heaviest.error, entries[..index])
+
     if counts(entry) { taken = taken.plus(entry.weight) }
     needed = if entry.is_taken() { taken } else { taken.plus(entry.weight) }
     if needed.least() > heaviest.least() { heaviest = needed }
   }
 
   heaviest
+}
+
+pub spec fn accounts_for(least: Int, entries: [Entry]) -> Bool {
+  least >= entries.sum(surely_taken) and every index, entry in entries {
+    entry.is_taken()
+      or least >= entries[..index].sum(surely_taken) + entry.weight.micrograms - entry.weight.error
+  }
 }
 
 // Whether `found` has an excess at each of an item's steps that overdraws it, and at no step

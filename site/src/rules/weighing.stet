@@ -1,19 +1,28 @@
 // Runs the checks of weight over a whole case.
-import ./amounts { overdraws }
+import ./amounts {
+  is_more, is_overdrawn_since, leaving_from, overdraws, surely, taken_at, taken_before,
+  takes_an_amount,
+}
 import ./balance { changes }
 import ./case { Case, Spot }
-import ./excess { excesses, heaviest, ledger_shows_excesses }
+import ./excess { accounts_for, excesses, heaviest, ledger_shows_excesses }
 import ./finding { Excess, Finding, is_in_later_portion, is_placed }
-import ./ledger { first_weights, ledger }
+import ./ledger { Entry, first_weights, is_ledger, ledger, lists_step, lists_weighing }
 import ./reach { reach_carries_on, reaches }
 import ./shape { is_sound }
 import ./weight { Weight }
+
+part proofs/weighing
 
 // Portions are held against their parent twice: as they were recorded when they were taken, and as
 // heavy as any later weighing of them, or of their own portions, implies that they were.
 pub fn findings(case: Case) -> List<Finding> {
   claim every spot: Spot {
     is_overweight(result, spot) == (case.has(spot) and overdraws(case, spot, first_weights(case)))
+  }
+
+  claim every item in 0..case.items.size {
+    if amounts.gives_out_too_much(case, item) { has_excess(result, item) }
   }
 
   claim if is_sound(case.items) { are_placed(result, case) }
@@ -23,7 +32,11 @@ pub fn findings(case: Case) -> List<Finding> {
 
   // Going backward, each portion's implied weight is known by the time its parent needs it.
   for item in reverse 0..case.items.size {
-    invariant implied.size == case.items.size
+    invariant implied.size == case.items.size and are_enough(implied, case, item)
+    invariant every done in item..case.items.size {
+      if amounts.gives_out_too_much(case, done) { has_excess(found, done) }
+    }
+
     invariant if is_sound(case.items) { are_placed(found, case) }
     invariant every spot: Spot {
       is_overweight(found, spot)
@@ -34,12 +47,40 @@ pub fn findings(case: Case) -> List<Finding> {
     proof is_overweight_in_either(found, plain)
     found += plain
 
-    as_implied = ledger(case, item, implied)
-    add_late_findings(edit found, case, excesses(as_implied))
-    implied[item] = heaviest(as_implied)
+    implied[item] = check_implied(edit found, case, item, implied)
   }
 
   found
+}
+
+// Holds an item against its portions' implied weights, and returns its own.
+fn check_implied(edit found: List<Finding>, case: Case, item: Int, implied: [Weight?]) -> Weight {
+  require 0 <= item < case.items.size and implied.size == case.items.size
+  proved require are_enough(implied, case, item + 1)
+  claim result.micrograms - result.error >= amounts.needed(case, item, 0)
+  claim if amounts.gives_out_too_much(case, item) { has_excess(found, item) }
+  claim adds_late_findings(found, old found, case)
+
+  entries = ledger(case, item, implied)
+  late = excesses(entries)
+  proof ledger_shows_excesses(entries, late, case, item, implied)
+  proof too_much_overdraws(case, item, implied)
+  add_late_findings(edit found, case, late)
+  weight = heaviest(entries)
+  proof heaviest_is_enough(entries, weight.micrograms - weight.error, case, item, 0, implied)
+  weight
+}
+
+spec fn adds_late_findings(found: [Finding], before: [Finding], case: Case) -> Bool {
+  (every finding in before { found.has(finding) })
+    and (every spot: Spot { is_overweight(found, spot) == is_overweight(before, spot) })
+    and if is_sound(case.items) and are_placed(before, case) { are_placed(found, case) }
+}
+
+pub spec fn has_excess(found: [Finding], item: Int) -> Bool {
+  any finding in found {
+    finding.at.item == item and finding.problem is :overweight(_) | :overweight_later(_)
+  }
 }
 
 fn plain_findings(case: Case, item: Int, recorded: [Weight?]) -> List<Finding> {
@@ -66,10 +107,12 @@ fn plain_findings(case: Case, item: Int, recorded: [Weight?]) -> List<Finding> {
 
 fn add_late_findings(edit found: List<Finding>, case: Case, implied: [Excess]) {
   proved require every excess in implied { is_from_case(excess, case) }
-  claim if is_sound(case.items) and are_placed(old found, case) { are_placed(found, case) }
-  claim every spot: Spot { is_overweight(found, spot) == is_overweight(old found, spot) }
+  claim adds_late_findings(found, old found, case)
+  claim every excess in implied { has_excess(found, excess.at.item) }
 
-  for excess in implied {
+  for index, excess in implied {
+    invariant every finding in old found { found.has(finding) }
+    invariant every done in implied[..index] { has_excess(found, done.at.item) }
     invariant if is_sound(case.items) and are_placed(old found, case) { are_placed(found, case) }
     invariant every spot: Spot { is_overweight(found, spot) == is_overweight(old found, spot) }
 

@@ -67,6 +67,7 @@ pub data Written is Json { amount: Text = "", error: Text = "" }
 // An error that's blank or unreadable counts as zero, since any other would be a guess.
 pub fn Written.weight(self) -> Weight? {
   claim if result is some(weight) { weight.micrograms >= 0 and weight.error >= 0 }
+  claim never panics
 
   amount = try parse(@amount, :g)
   Weight { ..amount, error: @stated_error()?.micrograms else 0 }
@@ -95,7 +96,7 @@ fn parse(text: Str, if_bare: Unit) -> Weight? {
 
   digits = try "{whole}{decimals}".parse_digits(10)
   zeros = unit_digits - decimals.size
-  Weight { micrograms: digits * 10.pow(zeros), places: max(0, 6 - zeros) }
+  Weight { micrograms: try digits.checked_mul(10.pow(zeros)), places: max(0, 6 - zeros) }
 }
 
 fn unit_of(text: Str) -> Unit? { split_unit(text.trim().lower_ascii()).1 }

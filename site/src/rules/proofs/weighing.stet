@@ -1,0 +1,131 @@
+// The lemmas by which the weights that are implied for an item's portions lead to its own.
+part of weighing
+
+// Whether each item from `first` on is counted as at least what it has to have weighed.
+spec fn are_enough(weights: [Weight?], case: Case, first: Int) -> Bool {
+  require 0 <= first and weights.size == case.items.size
+
+  every item in first..case.items.size { surely(weights[item]) >= amounts.needed(case, item, 0) }
+}
+
+proof fn takes_all_that_leaves(case: Case, at: Spot, weights: [Weight?]) {
+  require case.has(at)
+    and weights.size == case.items.size
+    and are_enough(weights, case, at.item + 1)
+  claim amounts.leaving(case, at) <= taken_at(case, at, weights)
+
+  portions_are_enough(case, at.item, amounts.portions_of(case, at), weights)
+}
+
+proof fn portions_are_enough(case: Case, parent: Int, portions: [Int], weights: [Weight?]) {
+  require 0 <= parent < case.items.size
+    and every item in portions { parent < item < case.items.size }
+  require weights.size == case.items.size and are_enough(weights, case, parent + 1)
+  claim amounts.needed_by(case, parent, portions) <= portions.sum(item => surely(weights[item]))
+
+  if portions.size > 0 {
+    portions_are_enough(case, parent, portions[..portions.size - 1], weights)
+  }
+}
+
+proof fn leaving_is_taken(case: Case, item: Int, position: Int, weights: [Weight?]) {
+  require 0 <= item < case.items.size and 0 <= position <= case.items[item].steps.size
+  require weights.size == case.items.size and are_enough(weights, case, item + 1)
+
+  spec all = taken_before(case, item, case.items[item].steps.size, weights)
+  claim leaving_from(case, item, position) <= all - taken_before(case, item, position, weights)
+  claim taken_before(case, item, position, weights) <= all
+
+  decreases case.items[item].steps.size - position
+
+  if position < case.items[item].steps.size {
+    takes_all_that_leaves(case, Spot { item, position }, weights)
+    leaving_is_taken(case, item, position + 1, weights)
+  }
+}
+
+proof fn heaviest_is_enough(
+  entries: [Entry],
+  least: Int,
+  case: Case,
+  item: Int,
+  position: Int,
+  weights: [Weight?],
+) {
+  require 0 <= item < case.items.size and 0 <= position <= case.items[item].steps.size
+  require weights.size == case.items.size and are_enough(weights, case, item + 1)
+  require is_ledger(entries, case, item, case.items[item].steps.size, weights)
+  require accounts_for(least, entries)
+  claim taken_before(case, item, position, weights) + amounts.needed(case, item, position) <= least
+  decreases case.items[item].steps.size - position
+
+  if position < case.items[item].steps.size {
+    at = Spot { item, position }
+    earlier = taken_before(case, item, position, weights)
+    prove lists_step(entries, case, at, earlier, weights)
+    accounts_for_weighing(least, entries, at, case.step(at).weighed.weight(), earlier)
+    accounts_for_weighing(
+      least,
+      entries,
+      at,
+      case.step(at).left.weight(),
+      earlier + taken_at(case, at, weights),
+    )
+    takes_all_that_leaves(case, at, weights)
+    heaviest_is_enough(entries, least, case, item, position + 1, weights)
+  }
+}
+
+proof fn accounts_for_weighing(least: Int, entries: [Entry], at: Spot, known: Weight?, taken: Int) {
+  require accounts_for(least, entries) and lists_weighing(entries, at, known, taken)
+  claim if known is some(weight) { taken + weight.micrograms - weight.error <= least }
+}
+
+spec fn is_ever_overdrawn(case: Case, item: Int, weights: [Weight?]) -> Bool {
+  require 0 <= item < case.items.size and weights.size == case.items.size
+
+  any position in 0..case.items[item].steps.size {
+    overdraws(case, Spot { item, position }, weights)
+  }
+}
+
+// Going back from `at`, the last step to take anything out is one that overdraws the item.
+proof fn some_step_overdraws(case: Case, from: Int, at: Spot, weights: [Weight?]) {
+  require case.has(at) and weights.size == case.items.size and 0 <= from <= at.position
+  require is_overdrawn_since(case, from, at, weights)
+  claim is_ever_overdrawn(case, at.item, weights)
+  decreases at.position
+
+  if takes_an_amount(case, at, weights) {
+    prove overdraws(case, at, weights)
+  } else {
+    prove taken_at(case, at, weights) == 0
+    prove taken_before(case, at.item, at.position + 1, weights)
+      == taken_before(case, at.item, at.position, weights)
+    prove not is_more(0, case.items[at.item].steps[from].weighed.weight())
+    prove not is_more(0, case.items[at.item].steps[from].left.weight())
+    some_step_overdraws(case, from, Spot { ..at, position: at.position - 1 }, weights)
+  }
+}
+
+proof fn too_much_overdraws(case: Case, item: Int, weights: [Weight?]) {
+  require 0 <= item < case.items.size
+  require weights.size == case.items.size and are_enough(weights, case, item + 1)
+  claim if amounts.gives_out_too_much(case, item) { is_ever_overdrawn(case, item, weights) }
+
+  prove every position, step in case.items[item].steps {
+    if is_more(leaving_from(case, item, position), step.weighed.weight())
+        or is_more(leaving_from(case, item, position + 1), step.left.weight()) {
+      is_ever_overdrawn(case, item, weights)
+    }
+  } by {
+    leaving_is_taken(case, item, position, weights)
+    leaving_is_taken(case, item, position + 1, weights)
+    some_step_overdraws(
+      case,
+      position,
+      Spot { item, position: case.items[item].steps.size - 1 },
+      weights,
+    )
+  }
+}
