@@ -10,6 +10,11 @@ pub spec fn surely(known: Weight?) -> Int {
   if known is some(weight) { max(0, weight.micrograms - weight.error) } else { 0 }
 }
 
+// Each item's weight on its first receipt.
+pub spec fn as_recorded(case: Case) -> [Weight?] {
+  case.items.map(item => if item.steps.size > 0 { item.steps[0].weighed.weight() } else { none })
+}
+
 // What a step surely took out, as portions or in a test, if each item weighs as in `weights`.
 pub spec fn taken_at(case: Case, at: Spot, weights: [Weight?]) -> Int {
   require case.has(at) and weights.size == case.items.size
@@ -129,4 +134,10 @@ pub spec fn gives_out_too_much(case: Case, item: Int) -> Bool {
     is_more(leaving_from(case, item, position), step.weighed.weight())
       or is_more(leaving_from(case, item, position + 1), step.left.weight())
   }
+}
+
+pub proof fn taken_only_grows(case: Case, item: Int, from: Int, to: Int, weights: [Weight?]) {
+  require 0 <= item < case.items.size and weights.size == case.items.size
+  require 0 <= from <= to <= case.items[item].steps.size
+  claim taken_before(case, item, from, weights) <= taken_before(case, item, to, weights)
 }

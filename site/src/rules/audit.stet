@@ -1,10 +1,9 @@
 // Runs every check on every step.
-import ./amounts { gives_out_too_much, overdraws }
+import ./amounts { as_recorded, gives_out_too_much, overdraws }
 import ./balance
 import ./case { Case, Spot }
 import ./custody
 import ./finding { Finding, Problem, is_placed }
-import ./ledger { first_weights }
 import ./seals
 import ./shape { is_sound }
 import ./step { Signer, Step, is_filled_in }
@@ -19,7 +18,7 @@ pub fn audit(case: Case) -> List<Finding> {
   // A box is flagged as overweight just if, by the receipts, it takes out more than was there.
   claim every spot: Spot {
     (any finding in result { finding.at == spot and finding.problem is :overweight(_) })
-      == (case.has(spot) and overdraws(case, spot, first_weights(case)))
+      == (case.has(spot) and overdraws(case, spot, as_recorded(case)))
   }
 
   // An item is also flagged if that only shows in its portions' later weighings, or their portions.
@@ -40,6 +39,26 @@ pub fn audit(case: Case) -> List<Finding> {
   }
 
   found
+}
+
+// The harm would be one impossible portion going unnoticed because of what's on the other receipts.
+pub proof fn nothing_hides_a_portion(case: Case, weighed_at: Spot, sampling: Spot, portion: Int) {
+  require case.has(weighed_at)
+    and case.has(sampling)
+    and case.has(Spot { item: portion, position: 0 })
+  require weighed_at.item == sampling.item < portion and weighed_at.position <= sampling.position
+  require case.items[portion].taken_at == case.step(sampling).id
+  require case.step(weighed_at).weighed.weight() is some(whole)
+    and case.items[portion].steps[0].weighed.weight() is some(piece)
+    and piece.micrograms - whole.micrograms > piece.error + whole.error
+  claim if audit(case) returns found { weighing.is_overweight(found, sampling) }
+
+  weights = as_recorded(case)
+  amounts.taken_only_grows(case, sampling.item, weighed_at.position, sampling.position, weights)
+  prove amounts.portions_of(case, sampling).has(portion)
+  prove amounts.portions_taken(case, sampling, weights) >= amounts.surely(weights[portion])
+  prove amounts.is_overdrawn_since(case, weighed_at.position, sampling, weights)
+  prove overdraws(case, sampling, weights)
 }
 
 fn in_order(some_found: [Finding], others: [Finding]) -> List<Finding> {

@@ -16,10 +16,7 @@ pub spec fn surely_taken(entry: Entry) -> Int {
 
 // Each item's weight on its first receipt.
 pub fn first_weights(case: Case) -> List<Weight?> {
-  claim result.size == case.items.size
-  claim every index, item in case.items {
-    item.steps.size > 0 and result[index] == item.steps[0].weighed.weight()
-  }
+  claim result == amounts.as_recorded(case)
 
   case.items.map(item => item.steps[0].weighed.weight())
 }

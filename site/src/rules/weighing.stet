@@ -18,7 +18,8 @@ part proofs/weighing
 // heavy as any later weighing of them, or of their own portions, implies that they were.
 pub fn findings(case: Case) -> List<Finding> {
   claim every spot: Spot {
-    is_overweight(result, spot) == (case.has(spot) and overdraws(case, spot, first_weights(case)))
+    is_overweight(result, spot)
+      == (case.has(spot) and overdraws(case, spot, amounts.as_recorded(case)))
   }
 
   claim every item in 0..case.items.size {

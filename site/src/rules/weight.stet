@@ -107,3 +107,17 @@ fn split_unit(text: Str) -> (Str, Unit?) {
   if text.strip_suffix("g") is some(number) { return (number, :g) }
   (text, none)
 }
+
+// The harm would be a scale error that's read as a thousand times what was meant.
+pub proof fn a_bare_error_is_in_its_weights_unit(
+  amount: u16,
+  error: u16,
+  written: Written,
+  unit: Unit,
+) {
+  require written.amount == "{amount} {unit.name}" and written.error == "{error}"
+
+  claim written.weight() is some(weight)
+    and weight.micrograms == Int(amount) * 10.power(unit.digits)
+    and weight.error == Int(error) * 10.power(unit.digits)
+}
