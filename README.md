@@ -30,7 +30,7 @@ box. The browser keeps one case at a time, unencrypted. **Save file** and **Open
 |-|-|
 | Missing handover | An item is released, sampled or tested by someone other than whoever last had it. |
 | Missing time, missing signature | A date, time of day, name or signature is blank. |
-| Times out of order | A box is dated before one that leads to it. |
+| Times out of order | A box is dated before one that leads to it, unless a box between them is dated earlier still. So with a seizure on March 10, a transfer on March 5 and a test on March 7, just the transfer is flagged, and the test is downstream of it. |
 | Changed, broken or unrecorded seal | The seal that's found isn't the last one recorded, is broken, or isn't given. |
 | No record of sealing | An item goes on with no new seal after it's seized, split off, sampled or tested, unless the same person samples or tests it that day. |
 | Unexplained loss or gain | A weighing differs from an earlier one, less what was taken out, by more than their scale errors together. Small changes add up. |

@@ -4,6 +4,7 @@ import ./balance
 import ./case { Case, Spot }
 import ./custody
 import ./finding { Finding, Problem, is_placed }
+import ./reach { reach_carries_on, reaches }
 import ./seals
 import ./shape { is_sound }
 import ./step { Signer, Step, is_filled_in }
@@ -26,6 +27,15 @@ pub fn audit(case: Case) -> List<Finding> {
     if gives_out_too_much(case, item) { weighing.has_excess(result, item) }
   }
 
+  // A box that's dated before one that leads to it is flagged, or else one between them is.
+  claim every to: Spot {
+    every from: Spot {
+      if case.has(to) and custody.runs_backward(case, from, to) {
+        flags_order_between(result, case, from, to)
+      }
+    }
+  }
+
   // Each gap's doubt starts at its own box, or in the two special cases further along its arrows.
   claim if is_sound(case.items) {
     every finding in result { is_placed(finding, case) }
@@ -36,6 +46,20 @@ pub fn audit(case: Case) -> List<Finding> {
   found = in_order(by_box, by_weight)
   prove every spot: Spot {
     weighing.is_overweight(found, spot) == weighing.is_overweight(by_weight, spot)
+  }
+
+  prove every spot: Spot {
+    if case.has(spot) { flags_order(found, case, spot) }
+  }
+
+  prove every to: Spot {
+    every from: Spot {
+      if case.has(to) and custody.runs_backward(case, from, to) {
+        flags_order_between(found, case, from, to)
+      }
+    }
+  } by {
+    order_is_flagged_on_the_way(found, case, from, to)
   }
 
   found
@@ -78,6 +102,10 @@ fn findings_by_box(case: Case) -> List<Finding> {
     if case.has(spot) { flags_blanks(result, spot, case.step(spot)) }
   }
 
+  claim every spot: Spot {
+    if case.has(spot) { flags_order(result, case, spot) }
+  }
+
   claim every finding in result {
     finding.problem is not :overweight(_) and is_placed(finding, case)
   }
@@ -104,6 +132,7 @@ spec fn flags(found: [Finding], spot: Spot, problem: Problem) -> Bool {
 fn findings_at(case: Case, spot: Spot) -> List<Finding> {
   require case.has(spot)
   claim flags_blanks(result, spot, case.step(spot))
+  claim flags_order(result, case, spot)
   claim every finding in result {
     finding.problem is not :overweight(_) and is_placed(finding, case)
   }
@@ -116,4 +145,49 @@ fn findings_at(case: Case, spot: Spot) -> List<Finding> {
   problems.map(problem => Finding(spot, problem))
     + seals.findings(case, spot)
     + balance.blanks(case, spot)
+}
+
+spec fn flags_order_between(found: [Finding], case: Case, from: Spot, to: Spot) -> Bool {
+  require case.has(to)
+
+  any finding in found {
+    finding.problem is :out_of_order(_)
+      and case.has(finding.at)
+      and reaches(case, from, finding.at)
+      and reaches(case, finding.at, to)
+  }
+}
+
+spec fn flags_order(found: [Finding], case: Case, spot: Spot) -> Bool {
+  require case.has(spot)
+
+  custody.is_reported_earlier(case, spot)
+    or any finding in found { finding.at == spot and finding.problem is :out_of_order(_) }
+}
+
+proof fn order_is_flagged_on_the_way(found: [Finding], case: Case, from: Spot, to: Spot) {
+  require every spot: Spot {
+    if case.has(spot) { flags_order(found, case, spot) }
+  }
+
+  require case.has(to) and custody.runs_backward(case, from, to)
+  claim flags_order_between(found, case, from, to)
+  decreases (to.item, to.position)
+
+  prove flags_order(found, case, to)
+  prove every middle: Spot {
+    if case.has(middle)
+        and middle != to
+        and reaches(case, middle, to)
+        and custody.runs_backward(case, from, middle) {
+      flags_order_between(found, case, from, to)
+    }
+  } by {
+    order_is_flagged_on_the_way(found, case, from, middle)
+    prove every finding in found {
+      if reaches(case, finding.at, middle) { reaches(case, finding.at, to) }
+    } by {
+      reach_carries_on(case, finding.at, middle, to)
+    }
+  }
 }

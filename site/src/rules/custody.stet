@@ -1,9 +1,17 @@
 // Checks of who had an item, and when.
 import ./case { Case, Spot }
 import ./finding { Problem }
+import ./reach { reach_carries_on, reaches }
 import ./step { Signer, Step }
 
 pub fn problems(case: Case, spot: Spot) -> List<Problem> {
+  require case.has(spot)
+  claim result.any(problem => problem is :out_of_order(_)) or is_reported_earlier(case, spot)
+  claim every problem in result {
+    problem is :missing_handover(_)
+      or problem is :out_of_order(last) and runs_backward(case, last, spot)
+  }
+
   var found = List<Problem>()
   if other_keeper(case, spot) is some(last) { found.push(:missing_handover(last)) }
   if later_predecessor(case, spot) is some(last) { found.push(:out_of_order(last)) }
@@ -43,15 +51,64 @@ fn other_keeper(case: Case, spot: Spot) -> Spot? {
   none
 }
 
-// The nearest step that comes first in the diagram, though its receipt is dated later.
+// The nearest step that comes first in the diagram, though its receipt is dated later. The search
+// ends at a step that's dated earlier, since any fault behind that one has been reported already.
 fn later_predecessor(case: Case, spot: Spot) -> Spot? {
-  claim if result is some(last) { case.step(spot).when.is_before(case.step(last).when) }
+  require case.has(spot)
+  claim match result {
+    some(last) => runs_backward(case, last, spot)
+    none => is_reported_earlier(case, spot)
+  }
 
   when = case.step(spot).when
-  for earlier in case.history(spot) {
+  var at = spot
+  while case.previous(at) is some(earlier) {
+    invariant case.has(at) and reaches(case, at, spot)
+    invariant every from: Spot {
+      if runs_backward(case, from, spot) { from != at and reaches(case, from, at) }
+    }
+
+    proof steps_back(case, earlier, at, spot)
     if when.is_before(case.step(earlier).when) { return earlier }
     if case.step(earlier).when.is_before(when) { return none }
+    at = earlier
   }
 
   none
+}
+
+// Whether one step leads to another that's dated before it.
+pub spec fn runs_backward(case: Case, from: Spot, to: Spot) -> Bool {
+  require case.has(to)
+
+  case.has(from) and reaches(case, from, to) and case.step(to).when.is_before(case.step(from).when)
+}
+
+// Whether any dates that run backward to this step already do so to one on the way.
+pub spec fn is_reported_earlier(case: Case, to: Spot) -> Bool {
+  require case.has(to)
+
+  every from: Spot {
+    if runs_backward(case, from, to) {
+      any middle: Spot {
+        case.has(middle)
+          and middle != to
+          and reaches(case, middle, to)
+          and runs_backward(case, from, middle)
+      }
+    }
+  }
+}
+
+proof fn steps_back(case: Case, earlier: Spot, at: Spot, spot: Spot) {
+  require case.has(at)
+    and case.has(spot)
+    and case.previous(at) == earlier
+    and reaches(case, at, spot)
+  claim case.has(earlier) and earlier != spot and reaches(case, earlier, spot)
+  claim every from: Spot {
+    if case.has(from) and from != at and reaches(case, from, at) { reaches(case, from, earlier) }
+  }
+
+  reach_carries_on(case, earlier, at, spot)
 }

@@ -1,3 +1,5 @@
+import time
+import ../report/review { review }
 import ./helpers { Edit, build_signed, problems_in, signed, spot }
 
 test "complete paperwork has no findings" (edits: List<Edit>) {
@@ -56,4 +58,20 @@ test "two notes that a name is missing make neither a signature nor a handover" 
   case.step(second).giver = nobody
   expect problems_in(case)
     == [(first, :missing_signature(:keeper)), (second, :missing_signature(:giver))]
+}
+
+test "after a date that goes back, a box is held to the nearer date, and is in doubt all the same" {
+  var case = build_signed([:hand_over(0), :run_test(1)])
+  for position, date in ["2026-03-10", "2026-03-05", "2026-03-07"] {
+    case.step(spot(0, position)).when.date = time.Date.parse(date)
+  }
+
+  expect problems_in(case) == [(spot(0, 1), :out_of_order(spot(0, 0)))]
+  expect review(case)[0].results == [spot(0, 2)]
+}
+
+test "a portion can't be tested before it was taken" {
+  var case = build_signed([:sample(0), :run_test(2)])
+  case.step(spot(1, 1)).when = case.step(spot(0, 0)).when
+  expect problems_in(case) == [(spot(1, 1), :out_of_order(spot(0, 1)))]
 }

@@ -1,4 +1,5 @@
 import ./case { Case, Spot }
+import ./custody { runs_backward }
 import ./ledger { Entry }
 import ./reach { reaches }
 import ./step { Signer, Step }
@@ -94,6 +95,7 @@ pub spec fn is_placed(finding: Finding, case: Case) -> Bool {
         and at.item == excess.at.item
         and at.position <= excess.at.position
         and every start in finding.starts { is_in_later_portion(case, at, start) }
+    :out_of_order(last) => finding.starts == [at] and runs_backward(case, last, at)
     else => finding.starts == [at]
   }
 }

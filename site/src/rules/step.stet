@@ -79,6 +79,14 @@ pub fn When.is_complete(self) -> Bool { @date is not none and @clock is not none
 
 // Whether what's written settles that this came first.
 pub fn When.is_before(self, other: When) -> Bool {
+  claim if @date is some(a) and other.date is some(b) and a < b { result }
+  claim if @date is not none
+      and @date == other.date
+      and @clock is some(a)
+      and other.clock is some(b) {
+    result == (a < b)
+  }
+
   date = @date else return false
   other_date = other.date else return false
   if date != other_date { return date < other_date }
