@@ -1,5 +1,5 @@
 import ./audit { audit }
-import ./helpers { build_signed, grams, problems_in, spot }
+import ./helpers { Edit, Scribble, build_signed, grams, scribbled, problems_in, spot }
 
 fn differences(case: Case) -> List<(Spot, Text)> {
   var found = List<(Spot, Text)>()
@@ -58,4 +58,50 @@ test "a seizure needs a weight once there's a later one to check" {
 test "a note in place of a weight is quoted as unreadable, and isn't passed over as a blank" {
   note = each("-", "N/A", "illegible")
   expect problems_in(weighed_as(["5", note])) == [(spot(0, 1), :unreadable_weight(note))]
+}
+
+// Follows an item forward, with the range that it can still weigh by each earlier weighing, and
+// lists each weighing that's outside one of them. All the errors are 1 g.
+fn unexplained(case: Case, item: Int) -> List<Spot> {
+  var ranges = List<(Int, Int)>(), found = List<Spot>()
+  for position, step in case.items[item].steps {
+    at = spot(item, position)
+    if not agrees(edit ranges, step.weighed.amount) { found.push(at) }
+    portions = case.portions(at).map(portion => case.items[portion].steps[0].weighed.amount)
+    for taken in (portions + [step.used.amount]).filter_map(amount => amount.to_int()) {
+      for edit range in ranges { range = (range.0 - taken - 1, range.1 - taken + 1) }
+    }
+
+    if not agrees(edit ranges, step.left.amount) { found.push(at) }
+  }
+
+  found
+}
+
+fn agrees(edit ranges: List<(Int, Int)>, amount: Str) -> Bool {
+  weight = amount.to_int() else return true
+
+  // Once more has come out than a weighing allows, it and those before it say nothing more.
+  usable = ranges[(ranges.find_last_where(range => range.1 < 0) else -1) + 1..]
+  is_possible = usable.all(((low, high)) => low <= weight + 1 and weight - 1 <= high)
+  if not is_possible { ranges.clear() }
+  ranges.push((weight - 1, weight + 1))
+  is_possible
+}
+
+test "weight is unexplained just where following each item forward says" (
+  edits: List<Edit>,
+  scribbles: List<Scribble>,
+) {
+  var case = scribbled(edits, scribbles)
+  for index, at in case.spots() {
+    edit step = case.step(at)
+    step.weighed.error = "1"
+    if step.kind.uses_up { step.left.error = "1" }
+    if step.kind == :lab_test { step.used = grams(["", "1", "4"][index % 3], "1") }
+  }
+
+  var expected = List<Spot>()
+  for item in 0..case.items.size { expected += unexplained(case, item) }
+  expect differences(case).map(((at, _)) => at) == expected
 }

@@ -1,6 +1,6 @@
 import time
 import ../report/review { review }
-import ./helpers { Edit, build_signed, problems_in, signed, spot }
+import ./helpers { Edit, Scribble, build_signed, problems_in, scribbled, signed, spot }
 
 test "complete paperwork has no findings" (edits: List<Edit>) {
   expect problems_in(build_signed(edits)) == []
@@ -74,4 +74,37 @@ test "a portion can't be tested before it was taken" {
   var case = build_signed([:sample(0), :run_test(2)])
   case.step(spot(1, 1)).when = case.step(spot(0, 0)).when
   expect problems_in(case) == [(spot(1, 1), :out_of_order(spot(0, 1)))]
+}
+
+// Follows an item forward, with the step that last named who has it, and lists each step that
+// begins in other hands.
+fn unexplained_hands(case: Case, item: Int, first_named: Spot?) -> List<(Spot, Problem)> {
+  var named = first_named, found = List<(Spot, Problem)>()
+  for position, step in case.items[item].steps {
+    at = spot(item, position)
+    holder = if step.kind == :transfer { step.giver.name } else { step.keeper.name }
+    if named is some(last) and holder is "Ann" | "Bo" and holder != case.step(last).keeper.name {
+      found.push((at, :missing_handover(last)))
+    }
+
+    if step.keeper.name is "Ann" | "Bo" {
+      named = at
+    } else if step.kind == :transfer {
+      named = none
+    }
+
+    for portion in case.portions(at) { found += unexplained_hands(case, portion, named) }
+  }
+
+  found
+}
+
+test "handovers are missed just where following each item forward says" (
+  edits: List<Edit>,
+  scribbles: List<Scribble>,
+) {
+  case = scribbled(edits, scribbles)
+  expected = case.seizures().flat_map(item => unexplained_hands(case, item, none))
+  expect problems_in(case).filter(((_, problem)) => problem is :missing_handover(_))
+    == expected.sorted_by(((at, _)) => (at.item, at.position))
 }

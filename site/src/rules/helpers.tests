@@ -102,3 +102,19 @@ pub fn scribble_on(edit case: Case, scribble: Scribble) -> Spot {
   step = step.own_fields()
   at
 }
+
+// A case with portions of portions, in which the scribbles are used in turn until every receipt has
+// been overwritten, apart from those whose scribble has a `step` that's a multiple of four.
+pub fn scribbled(edits: [Edit], scribbles: [Scribble]) -> Case {
+  var case =
+    build_signed([:sample(0), :hand_over(1), :sample(3), :run_test(5), :hand_over(0)] + edits)
+  if scribbles.is_empty() { return case }
+  for index in 0..case.spots().size {
+    scribble = scribbles[index % scribbles.size]
+    if scribble.step % 4 != 0 {
+      _ = scribble_on(edit case, Scribble { ..scribble, step: u8.wrap(index) })
+    }
+  }
+
+  case
+}

@@ -1,4 +1,5 @@
-import ./helpers { build_signed, problems_in, spot }
+import ./helpers { Edit, Scribble, build_signed, problems_in, scribbled, spot }
+import ./finding { Problem }
 
 test "a recorded resealing explains a new number, and nothing else does" {
   var case = build_signed([:run_test(0), :hand_over(1), :hand_over(2)])
@@ -58,4 +59,38 @@ test "a package that's resealed at a transfer is held to its new seal" {
   var case = build_signed([:hand_over(0), :hand_over(1)])
   case.step(spot(0, 1)).seal_applied = "S2"
   expect problems_in(case) == [(spot(0, 2), :changed_seal(spot(0, 1)))]
+}
+
+// Follows an item forward, with the seal that should be on it and the step that gave its number.
+fn seal_lapses(case: Case, item: Int) -> List<(Spot, Problem)> {
+  var sealed: (Spot, Text)? = none, found = List<(Spot, Problem)>()
+  for position, step in case.items[item].steps {
+    at = spot(item, position)
+    has_number = step.seal_found is "S1" | "S2"
+    if sealed is some((last, number)) and step.seal_found != number {
+      found.push((at, if has_number { :changed_seal(last) } else { :unrecorded_seal(last) }))
+    }
+
+    if step.seal_applied is "S1" | "S2" {
+      sealed = (at, step.seal_applied)
+    } else if step.kind != :transfer {
+      sealed = none
+    } else if has_number {
+      sealed = (at, step.seal_found)
+    }
+  }
+
+  found
+}
+
+test "seals differ just where following each item forward says" (
+  edits: List<Edit>,
+  scribbles: List<Scribble>,
+) {
+  case = scribbled(edits, scribbles)
+  var expected = List<(Spot, Problem)>()
+  for item in 0..case.items.size { expected += seal_lapses(case, item) }
+  expect problems_in(case)
+      .filter(((_, problem)) => problem is :changed_seal(_) | :unrecorded_seal(_))
+    == expected
 }
