@@ -22,6 +22,11 @@ pub fn audit(case: Case) -> List<Finding> {
       == (case.has(spot) and overdraws(case, spot, as_recorded(case)))
   }
 
+  // A weight that those checks can't use is reported, unless its field is empty.
+  claim every spot: Spot {
+    if case.has(spot) { flags_unreadable(result, spot, case.step(spot)) }
+  }
+
   // An item is also flagged if that only shows in its portions' later weighings, or their portions.
   claim every item in 0..case.items.size {
     if gives_out_too_much(case, item) { weighing.has_excess(result, item) }
@@ -103,6 +108,10 @@ fn findings_by_box(case: Case) -> List<Finding> {
   }
 
   claim every spot: Spot {
+    if case.has(spot) { flags_unreadable(result, spot, case.step(spot)) }
+  }
+
+  claim every spot: Spot {
     if case.has(spot) { flags_order(result, case, spot) }
   }
 
@@ -125,6 +134,14 @@ spec fn flags_blanks(found: [Finding], spot: Spot, step: Step) -> Bool {
 // A tick with no name beside it is nobody's signature.
 spec fn is_signature(signer: Signer) -> Bool { signer.has_signed and is_filled_in(signer.name) }
 
+spec fn flags_unreadable(found: [Finding], spot: Spot, step: Step) -> Bool {
+  every written in [step.weighed, step.used, step.left] {
+    written.amount.is_blank() or written.weight() is not none or any finding in found {
+      finding.at == spot and finding.problem is :unreadable_weight(_)
+    }
+  }
+}
+
 spec fn flags(found: [Finding], spot: Spot, problem: Problem) -> Bool {
   any finding in found { finding.at == spot and finding.problem == problem }
 }
@@ -132,6 +149,7 @@ spec fn flags(found: [Finding], spot: Spot, problem: Problem) -> Bool {
 fn findings_at(case: Case, spot: Spot) -> List<Finding> {
   require case.has(spot)
   claim flags_blanks(result, spot, case.step(spot))
+  claim flags_unreadable(result, spot, case.step(spot))
   claim flags_order(result, case, spot)
   claim every finding in result {
     finding.problem is not :overweight(_) and is_placed(finding, case)

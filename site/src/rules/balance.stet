@@ -51,6 +51,12 @@ pub fn blanks(case: Case, spot: Spot) -> List<Finding> {
       and finding.problem is :unreadable_weight(_) | :missing_weight
   }
 
+  claim every written in [case.step(spot).weighed, case.step(spot).used, case.step(spot).left] {
+    if written.is_unreadable() {
+      result.any(finding => finding.problem is :unreadable_weight(_))
+    }
+  }
+
   step = case.step(spot)
   var found = List<Finding>()
   for written in [step.weighed, step.used, step.left] {

@@ -1,4 +1,5 @@
 import ./audit { audit }
+import ./finding { Problem }
 import ./helpers { Edit, Scribble, build_signed, grams, scribbled, problems_in, spot }
 
 fn differences(case: Case) -> List<(Spot, Text)> {
@@ -104,4 +105,26 @@ test "weight is unexplained just where following each item forward says" (
   var expected = List<Spot>()
   for item in 0..case.items.size { expected += unexplained(case, item) }
   expect differences(case).map(((at, _)) => at) == expected
+}
+
+test "each of a test's three weights is reported if it can't be read, and calls for a first weight" {
+  var case = build_signed([:run_test(0)])
+  at = spot(0, 1)
+  amount = each("1", "trace")
+  match each(0..3) {
+    0 => case.step(at).weighed = grams(amount)
+    1 => case.step(at).used = grams(amount)
+    else => case.step(at).left = grams(amount)
+  }
+
+  var expected: List<(Spot, Problem)> = [(spot(0, 0), :missing_weight)]
+  if amount == "trace" { expected.push((at, :unreadable_weight("trace"))) }
+  expect problems_in(case) == expected
+}
+
+test "a portion and its parent each need a weight if the other has one" {
+  var case = build_signed([:sample(0), :seize])
+  weighed = each(0, 1)
+  case.step(spot(weighed, 0)).weighed = grams("5")
+  expect problems_in(case) == [(spot(1 - weighed, 0), :missing_weight)]
 }
