@@ -1,5 +1,5 @@
 import ../case_file { example }
-import ../rules/helpers { Edit, Scribble, build_signed, scribble_on, spot }
+import ../rules/helpers { Edit, Scribble, build_signed, grams, scribble_on, signed, spot }
 import ./review { review }
 
 fn asked(case: Case) -> List<(Text, List<Int>)> {
@@ -40,4 +40,33 @@ test "every gap raises a question, and only people on the receipts are asked" (
   found = asked(case)
   expect Set.of(found.flat_map(((_, numbers)) => numbers)).size == review(case).size
   expect found.all(((name, _)) => name is "Ann" | "Bo" or name == stand_in)
+}
+
+// Ann takes a portion, and hands it to Bo, who tests it.
+fn portion_for_bo() -> Case {
+  var case = build_signed([:sample(0), :hand_over(2), :run_test(3)])
+  case.step(spot(1, 1)).keeper = signed("Bo")
+  case.step(spot(1, 2)).keeper = signed("Bo")
+  case
+}
+
+test "whoever took a portion answers for what its box says" {
+  var case = portion_for_bo()
+  case.step(spot(1, 0)).seal_applied = "S2"
+  expect asked(case) == [("Ann", [1]), ("Bo", [1])]
+
+  case.step(spot(1, 0)).seal_applied = ""
+  expect asked(case) == [("Ann", [1])]
+
+  case = portion_for_bo()
+  case.step(spot(0, 0)).weighed = grams("10")
+  case.step(spot(1, 0)).weighed = grams("2")
+  case.step(spot(1, 2)).weighed = grams("1")
+  expect asked(case) == [("Ann", [1]), ("Bo", [1])]
+}
+
+test "both receipts' keepers are asked about dates that are out of order" {
+  var case = portion_for_bo()
+  case.step(spot(1, 1)).when = case.step(spot(0, 0)).when
+  expect asked(case) == [("Ann", [1]), ("Bo", [1])]
 }

@@ -176,7 +176,8 @@ fn late_finding(case: Case, excess: Excess, found: [Finding]) -> Finding {
   if starts.is_empty() { usual } else { Finding { ..usual, at, starts } }
 }
 
-// Where a portion, or one of its own, grew.
+// Where a portion, or one of its own, grew. Each place is listed once, or the list would double
+// with each portion of a portion.
 fn growth_in(case: Case, portion: Spot, found: [Finding]) -> List<Spot> {
   claim if are_placed(found, case) {
     every start in result { case.has(start) and reaches(case, portion, start) }
@@ -191,7 +192,7 @@ fn growth_in(case: Case, portion: Spot, found: [Finding]) -> List<Spot> {
         if case.has(start) { reach_carries_on(case, portion, finding.at, start) }
       }
 
-      starts += finding.starts
+      starts += finding.starts.filter(start => not starts.has(start))
     }
   }
 

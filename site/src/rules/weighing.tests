@@ -69,6 +69,80 @@ test "a portion that grew is flagged where it was taken, and not at a later samp
   expect audit(case).all(finding => finding.starts == [spot(1, 1)])
 }
 
+// A seizure of 10 g, with a portion of 1 g from each of two samplings. Each portion is tested
+// twice.
+fn two_portions() -> Case {
+  var case =
+    build_signed([:sample(0), :sample(1), :run_test(4), :run_test(5), :run_test(3), :run_test(4)])
+  case.step(spot(0, 0)).weighed = grams("10")
+  case.step(spot(1, 0)).weighed = grams("1")
+  case.step(spot(2, 0)).weighed = grams("1")
+  case
+}
+
+// Where each excess that only shows later is flagged, and where its doubt starts.
+fn late_doubts(case: Case) -> List<(Spot, List<Spot>)> {
+  audit(case)
+    .filter(finding => finding.problem is :overweight_later(_))
+    .map(finding => (finding.at, finding.starts.sorted_by(start => start.item)))
+}
+
+test "two portions that only outgrow their parent together are both in doubt from where they grew" {
+  var case = two_portions()
+  case.step(spot(1, 1)).weighed = grams("6")
+  case.step(spot(2, 2)).weighed = grams("6")
+  expect late_doubts(case) == [(spot(0, 1), [spot(1, 1), spot(2, 2)])]
+}
+
+test "a portion that outgrew its parent by itself doesn't hide another that grew" {
+  var case = two_portions()
+  case.step(spot(1, 1)).weighed = grams("50")
+  case.step(spot(2, 2)).weighed = grams("6")
+  expect late_doubts(case).sorted_by(((_, starts)) => starts.size)
+    == [(spot(0, 1), [spot(1, 1)]), (spot(0, 1), [spot(1, 1), spot(2, 2)])]
+}
+
+test "a portion that lost weight isn't blamed for another's growth" {
+  var case = two_portions()
+  case.step(spot(1, 1)).weighed = grams("0.5")
+  case.step(spot(2, 2)).weighed = grams("50")
+  expect late_doubts(case) == [(spot(0, 2), [spot(2, 2)])]
+}
+
+test "a portion that wasn't weighed when it was taken is in doubt from its sampling" {
+  var case = two_portions()
+  case.step(spot(2, 0)).weighed = grams("")
+  case.step(spot(2, 1)).weighed = grams("20")
+  case.step(spot(2, 2)).weighed = grams("50")
+  expect late_doubts(case) == [(spot(0, 2), [spot(0, 2)])]
+}
+
+test "an excess in a portion's own portion spares the seizure" {
+  // Item 1 is 1 g of a seizure of 10 g, and item 2 is taken from item 1 and tested.
+  var case = build_signed([:sample(0), :sample(2), :run_test(4)])
+  case.step(spot(0, 0)).weighed = grams("10")
+  case.step(spot(1, 0)).weighed = grams("1")
+  (seizures_sampling, portions_sampling, tested) = (spot(0, 1), spot(1, 1), spot(2, 1))
+
+  case.step(spot(2, 0)).weighed = grams("50")
+  expect late_doubts(case) == [(seizures_sampling, [portions_sampling])]
+
+  case.step(spot(2, 0)).weighed = grams("")
+  case.step(tested).weighed = grams("50")
+  expect late_doubts(case)
+    == [(seizures_sampling, [portions_sampling]), (portions_sampling, [portions_sampling])]
+
+  case.step(spot(2, 0)).weighed = grams("0.5")
+  expect late_doubts(case) == [(seizures_sampling, [tested]), (portions_sampling, [tested])]
+}
+
+test "a portion that's within its own scale error isn't quoted as part of an excess" {
+  var case = two_portions()
+  case.step(spot(1, 0)).weighed = grams("1", "99")
+  case.step(spot(2, 0)).weighed = grams("11")
+  expect flagged(case) == [(spot(0, 2), "11 g of 10 g")]
+}
+
 data Reading { amount: u8, error: u8 }
 
 // The least that has to arrive at a step for every weighing from there on to be right. This works

@@ -19,3 +19,14 @@ test "the receipts are in the order of their pages, and can be searched" {
     "0.99 g ± 0.02 g, used 0.10 g ± 0.02 g",
   ]
 }
+
+test "a receipt's row doesn't pass off a blank as a name or a signature" {
+  tab = open_tab("/")
+  tab.click(css("#box-3"))
+  tab.click("Released by: signed")
+  tab.type("Received by", "unk")
+  tab.type("Notes", "Smudged")
+  expect tab.texts(css("#box-3 .blank")) == ["Ofc. Dana Reyes", "[no name]"]
+  tab.click("Receipts")
+  expect tab.has_text(css("tr", showing: "Smudged"), "Ofc. Dana Reyes (unsigned) → [no name]")
+}
