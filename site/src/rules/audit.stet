@@ -10,6 +10,8 @@ import ./shape { is_sound }
 import ./step { Signer, Step, is_filled_in }
 import ./weighing
 
+part proofs/audit
+
 pub fn audit(case: Case) -> List<Finding> {
   // Whatever else the case holds, a blank on a receipt is in the list that the page shows.
   claim every spot: Spot {
@@ -22,12 +24,12 @@ pub fn audit(case: Case) -> List<Finding> {
       == (case.has(spot) and overdraws(case, spot, as_recorded(case)))
   }
 
-  // A weight that those checks can't use is reported, unless its field is empty.
+  // A weight that can't be checked is reported, unless its field is empty.
   claim every spot: Spot {
     if case.has(spot) { flags_unreadable(result, spot, case.step(spot)) }
   }
 
-  // An item is also flagged if that only shows in its portions' later weighings, or their portions.
+  // An item is flagged even if its excess only shows in its portions' later weighings, or theirs.
   claim every item in 0..case.items.size {
     if gives_out_too_much(case, item) { weighing.has_excess(result, item) }
   }
@@ -41,7 +43,7 @@ pub fn audit(case: Case) -> List<Finding> {
     }
   }
 
-  // Each gap's doubt starts at its own box, or in the two special cases further along its arrows.
+  // Each gap's doubt starts at its own box, or else at the later ones that `is_placed` allows.
   claim if is_sound(case.items) {
     every finding in result { is_placed(finding, case) }
   }
@@ -49,13 +51,6 @@ pub fn audit(case: Case) -> List<Finding> {
   by_box = findings_by_box(case)
   by_weight = weighing.findings(case)
   found = in_order(by_box, by_weight)
-  prove every spot: Spot {
-    weighing.is_overweight(found, spot) == weighing.is_overweight(by_weight, spot)
-  }
-
-  prove every spot: Spot {
-    if case.has(spot) { flags_order(found, case, spot) }
-  }
 
   prove every to: Spot {
     every from: Spot {
@@ -87,7 +82,6 @@ pub proof fn nothing_hides_a_portion(case: Case, weighed_at: Spot, sampling: Spo
   prove amounts.portions_of(case, sampling).has(portion)
   prove amounts.portions_taken(case, sampling, weights) >= amounts.surely(weights[portion])
   prove amounts.is_overdrawn_since(case, weighed_at.position, sampling, weights)
-  prove overdraws(case, sampling, weights)
 }
 
 fn in_order(some_found: [Finding], others: [Finding]) -> List<Finding> {
@@ -173,39 +167,5 @@ spec fn flags_order_between(found: [Finding], case: Case, from: Spot, to: Spot) 
       and case.has(finding.at)
       and reaches(case, from, finding.at)
       and reaches(case, finding.at, to)
-  }
-}
-
-spec fn flags_order(found: [Finding], case: Case, spot: Spot) -> Bool {
-  require case.has(spot)
-
-  custody.is_reported_earlier(case, spot)
-    or any finding in found { finding.at == spot and finding.problem is :out_of_order(_) }
-}
-
-proof fn order_is_flagged_on_the_way(found: [Finding], case: Case, from: Spot, to: Spot) {
-  require every spot: Spot {
-    if case.has(spot) { flags_order(found, case, spot) }
-  }
-
-  require case.has(to) and custody.runs_backward(case, from, to)
-  claim flags_order_between(found, case, from, to)
-  decreases (to.item, to.position)
-
-  prove flags_order(found, case, to)
-  prove every middle: Spot {
-    if case.has(middle)
-        and middle != to
-        and reaches(case, middle, to)
-        and custody.runs_backward(case, from, middle) {
-      flags_order_between(found, case, from, to)
-    }
-  } by {
-    order_is_flagged_on_the_way(found, case, from, middle)
-    prove every finding in found {
-      if reaches(case, finding.at, middle) { reaches(case, finding.at, to) }
-    } by {
-      reach_carries_on(case, finding.at, middle, to)
-    }
   }
 }

@@ -214,7 +214,6 @@ pub fn Case.remove(edit self, spot: Spot) {
 
   var item = spot.item
   while item < @items.size {
-    invariant 0 <= item <= @items.size
     invariant if is_sound(old @items) {
       is_consistent(@items) and every done in 0..item { has_source(@items, done) }
     }
@@ -237,8 +236,6 @@ pub fn Case.is_well_formed(self) -> Bool {
 
   if not @has_proper_steps() { return false }
   for index in 0..@items.size {
-    invariant every done in 0..index { is_rooted(@items, done) }
-
     if not @has_proper_start(index) { return false }
   }
 
@@ -255,8 +252,6 @@ fn Case.has_proper_steps(self) -> Bool {
 
   var ids = Map<Int, Spot>()
   for item in 0..@items.size {
-    invariant every done in 0..item { are_listed(@items[done].steps, done, ids) }
-
     for position, step in @items[item].steps {
       invariant every done in 0..item { are_listed(@items[done].steps, done, ids) }
       invariant are_listed(@items[item].steps[..position], item, ids)

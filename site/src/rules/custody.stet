@@ -63,7 +63,6 @@ fn later_predecessor(case: Case, spot: Spot) -> Spot? {
   when = case.step(spot).when
   var at = spot
   while case.previous(at) is some(earlier) {
-    invariant case.has(at) and reaches(case, at, spot)
     invariant every from: Spot {
       if runs_backward(case, from, spot) { from != at and reaches(case, from, at) }
     }

@@ -4,10 +4,7 @@ import ./amounts {
 }
 import ./case { Case, Spot }
 import ./finding { Excess }
-import ./ledger {
-  Entry, is_in_place, is_ledger, is_on_receipt, lists_step, lists_taking, lists_weighing,
-  surely_taken,
-}
+import ./ledger { Entry, is_ledger, lists_taking, lists_weighing, surely_taken }
 import ./weight { Weight }
 
 part proofs/excess
@@ -99,7 +96,6 @@ pub fn heaviest(entries: [Entry]) -> Weight {
   var heaviest = Weight {}, taken = Weight {}
   for index, entry in entries {
     invariant taken.micrograms - taken.error == entries[..index].sum(surely_taken)
-    invariant accounts_for(heaviest.micrograms - heaviest.error, entries[..index])
 
     if counts(entry) { taken = taken.plus(entry.weight) }
     needed = if entry.is_taken() { taken } else { taken.plus(entry.weight) }

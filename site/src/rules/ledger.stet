@@ -28,11 +28,12 @@ pub fn ledger(case: Case, item: Int, portion_weights: [Weight?]) -> List<Entry> 
 
   var entries = List<Entry>()
   for position in 0..case.items[item].steps.size {
+    // This is the ledger of the steps so far.
     invariant is_ledger(entries, case, item, position, portion_weights)
 
-    page = entries_at(case, Spot { item, position }, portion_weights)
-    proof grows_by_a_step(entries, page, case, Spot { item, position }, portion_weights)
-    entries += page
+    more = entries_at(case, Spot { item, position }, portion_weights)
+    proof grows_by_a_step(entries, more, case, Spot { item, position }, portion_weights)
+    entries += more
   }
 
   entries

@@ -7,7 +7,7 @@ import ./balance { changes }
 import ./case { Case, Spot }
 import ./excess { accounts_for, excesses, heaviest, ledger_shows_excesses }
 import ./finding { Excess, Finding, is_in_later_portion, is_placed }
-import ./ledger { Entry, first_weights, is_ledger, ledger, lists_step, lists_weighing }
+import ./ledger { Entry, first_weights, is_ledger, ledger }
 import ./reach { reach_carries_on, reaches }
 import ./shape { is_sound }
 import ./weight { Weight }
@@ -33,21 +33,15 @@ pub fn findings(case: Case) -> List<Finding> {
 
   // Going backward, each portion's implied weight is known by the time its parent needs it.
   for item in reverse 0..case.items.size {
-    invariant implied.size == case.items.size and are_enough(implied, case, item)
-    invariant every done in item..case.items.size {
-      if amounts.gives_out_too_much(case, done) { has_excess(found, done) }
-    }
-
-    invariant if is_sound(case.items) { are_placed(found, case) }
     invariant every spot: Spot {
       is_overweight(found, spot)
         == (spot.item >= item and case.has(spot) and overdraws(case, spot, recorded))
     }
 
-    plain = plain_findings(case, item, recorded)
-    proof is_overweight_in_either(found, plain)
-    found += plain
+    // Each item that's done is counted as no less than it has to have weighed.
+    invariant implied.size == case.items.size and are_enough(implied, case, item)
 
+    found += plain_findings(case, item, recorded)
     implied[item] = check_implied(edit found, case, item, implied)
   }
 
@@ -96,14 +90,7 @@ fn plain_findings(case: Case, item: Int, recorded: [Weight?]) -> List<Finding> {
   entries = ledger(case, item, recorded)
   found = excesses(entries)
   proof ledger_shows_excesses(entries, found, case, item, recorded)
-  changed = changes(entries)
-  heavy = found.map(excess => Finding(excess.at, :overweight(excess)))
-  prove every spot: Spot {
-    is_overweight(heavy, spot) == found.any(excess => excess.at == spot)
-  }
-
-  proof is_overweight_in_either(changed, heavy)
-  changed + heavy
+  changes(entries) + found.map(excess => Finding(excess.at, :overweight(excess)))
 }
 
 fn add_late_findings(edit found: List<Finding>, case: Case, implied: [Excess]) {
@@ -111,27 +98,15 @@ fn add_late_findings(edit found: List<Finding>, case: Case, implied: [Excess]) {
   claim adds_late_findings(found, old found, case)
   claim every excess in implied { has_excess(found, excess.at.item) }
 
-  for index, excess in implied {
-    invariant every finding in old found { found.has(finding) }
-    invariant every done in implied[..index] { has_excess(found, done.at.item) }
-    invariant if is_sound(case.items) and are_placed(old found, case) { are_placed(found, case) }
-    invariant every spot: Spot { is_overweight(found, spot) == is_overweight(old found, spot) }
-
+  for excess in implied {
     if found.any(other => other.at == excess.at and other.problem is :overweight(_)) { continue }
     late = late_finding(case, excess, found)
-    proof is_overweight_in_either(found, [late])
     if not found.any(other => repeats(late, other)) { found.push(late) }
   }
 }
 
 pub spec fn is_overweight(found: [Finding], at: Spot) -> Bool {
   any finding in found { finding.at == at and finding.problem is :overweight(_) }
-}
-
-proof fn is_overweight_in_either(a: [Finding], b: [Finding]) {
-  claim every spot: Spot {
-    is_overweight(a + b, spot) == (is_overweight(a, spot) or is_overweight(b, spot))
-  }
 }
 
 // Places an excess that only shows later. If portions grew after they were taken, it's flagged
@@ -166,8 +141,6 @@ fn late_finding(case: Case, excess: Excess, found: [Finding]) -> Finding {
     prove if is_sound(case.items) { case.origin(item) == entry.at and reaches(case, at, portion) }
     prove every start in grown {
       if is_sound(case.items) and are_placed(found, case) { is_in_later_portion(case, at, start) }
-    } by {
-      if case.has(start) { reach_carries_on(case, at, portion, start) }
     }
 
     starts += grown

@@ -26,11 +26,6 @@ pub proof fn ledger_shows_excesses(
 
   prove every position in 0..case.items[item].steps.size {
     at = Spot { item, position }
-    if is_outweighed_at(entries, at) { found.any(excess => excess.at == at) }
-  }
-
-  prove every position in 0..case.items[item].steps.size {
-    at = Spot { item, position }
     if overdraws(case, at, weights) { is_outweighed_at(entries, at) }
   } by {
     prove every from in 0..=position {
@@ -51,7 +46,7 @@ pub proof fn ledger_shows_excesses(
       if is_outweighed(entries, first, last) { overdraws(case, entries[last].at, weights) }
     }
   } by {
-    outweighed_overdraws(entries, first, last, case, item, weights)
+    outweighed_is_overdrawn(entries, first, last, case, item, weights)
   }
 }
 
@@ -69,8 +64,6 @@ proof fn overdrawn_is_outweighed(
 
   start = Spot { ..at, position: from }
   so_far = taken_before(case, at.item, at.position + 1, weights)
-  prove lists_step(entries, case, start, taken_before(case, at.item, from, weights), weights)
-  prove lists_step(entries, case, at, taken_before(case, at.item, at.position, weights), weights)
   outweighs_weighing(
     entries,
     start,
@@ -106,21 +99,9 @@ proof fn outweighs_weighing(
   require lists_weighing(entries, start, known, earlier) and lists_taking(entries, at, so_far)
   require if known is some(weight) { weight.micrograms + weight.error >= 0 }
   claim if is_more(so_far - earlier, known) { is_outweighed_at(entries, at) }
-
-  prove every first in 0..entries.size {
-    every last in 0..entries.size {
-      if not entries[first].is_taken()
-          and entries[last].is_taken()
-          and entries[..last + 1].sum(surely_taken) > entries[..first].sum(surely_taken) {
-        first < last
-          and entries[first + 1..last + 1].sum(surely_taken)
-            == entries[..last + 1].sum(surely_taken) - entries[..first].sum(surely_taken)
-      }
-    }
-  }
 }
 
-proof fn outweighed_overdraws(
+proof fn outweighed_is_overdrawn(
   entries: [Entry],
   first: Int,
   last: Int,
@@ -133,14 +114,9 @@ proof fn outweighed_overdraws(
   require 0 <= first < last < entries.size and is_outweighed(entries, first, last)
   claim overdraws(case, entries[last].at, weights)
 
-  prove is_in_place(entries, first, case, weights) and is_in_place(entries, last, case, weights)
-  prove is_on_receipt(entries[first], case, weights) and is_on_receipt(entries[last], case, weights)
   prove if entries[last].source is :portion(taken) {
     portions_of(case, entries[last].at).has(taken)
   }
 
-  prove takes_an_amount(case, entries[last].at, weights)
-  prove entries[..last + 1].sum(surely_taken)
-    == entries[..first + 1].sum(surely_taken) + entries[first + 1..last + 1].sum(surely_taken)
   prove is_overdrawn_since(case, entries[first].at.position, entries[last].at, weights)
 }

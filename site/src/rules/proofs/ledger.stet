@@ -45,16 +45,6 @@ proof fn grows_by_a_step(
   }
 
   stays_listed(entries, more, [], case, at, 0, weights)
-  all = entries + more
-  prove every index in 0..all.size { is_in_place(all, index, case, weights) } by {
-    if index < entries.size {
-      prove all[..index + 1] == entries[..index + 1]
-      prove is_in_place(entries, index, case, weights)
-    } else {
-      prove all[..index + 1] == entries + more[..index - entries.size + 1]
-      prove fits_step(more, index - entries.size, 0, taken_at(case, at, weights))
-    }
-  }
 }
 
 // A step is still listed once other entries are put before and after its own.
@@ -74,7 +64,6 @@ proof fn stays_listed(
   taken = taken_at(case, at, weights)
   weighing_stays(head, own, tail, at, case.step(at).weighed.weight(), earlier)
   weighing_stays(head, own, tail, at, case.step(at).left.weight(), earlier + taken)
-  if takes_an_amount(case, at, weights) { taking_stays(head, own, tail, at, earlier + taken) }
 }
 
 proof fn weighing_stays(
@@ -87,21 +76,6 @@ proof fn weighing_stays(
 ) {
   require lists_weighing(own, at, known, taken)
   claim lists_weighing(head + own + tail, at, known, head.sum(surely_taken) + taken)
-
-  all = head + own + tail
-  prove every index, entry in own {
-    all[head.size + index] == entry and all[..head.size + index] == head + own[..index]
-  }
-}
-
-proof fn taking_stays(head: [Entry], own: [Entry], tail: [Entry], at: Spot, taken: Int) {
-  require lists_taking(own, at, taken)
-  claim lists_taking(head + own + tail, at, head.sum(surely_taken) + taken)
-
-  all = head + own + tail
-  prove every index, entry in own {
-    all[head.size + index] == entry and all[..head.size + index + 1] == head + own[..index + 1]
-  }
 }
 
 proof fn makes_a_step(
@@ -126,9 +100,7 @@ proof fn makes_a_step(
 
   all = before + taken + after
   prove all[..before.size + taken.size] == before + taken
-  prove all[..before.size + taken.size].sum(surely_taken) == taken_at(case, at, weights)
   prove if taken.size > 0 { all[before.size + taken.size - 1].is_taken() }
-  prove if after.size > 0 { all[before.size + taken.size] == after[0] }
   prove if before.size > 0 { all[0] == before[0] }
   prove every index in 0..all.size { fits_step(all, index, 0, taken_at(case, at, weights)) } by {
     prove all[..index + 1].sum(surely_taken) <= all.sum(surely_taken)

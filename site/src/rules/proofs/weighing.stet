@@ -13,19 +13,6 @@ proof fn takes_all_that_leaves(case: Case, at: Spot, weights: [Weight?]) {
     and weights.size == case.items.size
     and are_enough(weights, case, at.item + 1)
   claim amounts.leaving(case, at) <= taken_at(case, at, weights)
-
-  portions_are_enough(case, at.item, amounts.portions_of(case, at), weights)
-}
-
-proof fn portions_are_enough(case: Case, parent: Int, portions: [Int], weights: [Weight?]) {
-  require 0 <= parent < case.items.size
-    and every item in portions { parent < item < case.items.size }
-  require weights.size == case.items.size and are_enough(weights, case, parent + 1)
-  claim amounts.needed_by(case, parent, portions) <= portions.sum(item => surely(weights[item]))
-
-  if portions.size > 0 {
-    portions_are_enough(case, parent, portions[..portions.size - 1], weights)
-  }
 }
 
 proof fn leaving_is_taken(case: Case, item: Int, position: Int, weights: [Weight?]) {
@@ -60,25 +47,9 @@ proof fn heaviest_is_enough(
   decreases case.items[item].steps.size - position
 
   if position < case.items[item].steps.size {
-    at = Spot { item, position }
-    earlier = taken_before(case, item, position, weights)
-    prove lists_step(entries, case, at, earlier, weights)
-    accounts_for_weighing(least, entries, at, case.step(at).weighed.weight(), earlier)
-    accounts_for_weighing(
-      least,
-      entries,
-      at,
-      case.step(at).left.weight(),
-      earlier + taken_at(case, at, weights),
-    )
-    takes_all_that_leaves(case, at, weights)
+    takes_all_that_leaves(case, Spot { item, position }, weights)
     heaviest_is_enough(entries, least, case, item, position + 1, weights)
   }
-}
-
-proof fn accounts_for_weighing(least: Int, entries: [Entry], at: Spot, known: Weight?, taken: Int) {
-  require accounts_for(least, entries) and lists_weighing(entries, at, known, taken)
-  claim if known is some(weight) { taken + weight.micrograms - weight.error <= least }
 }
 
 spec fn is_ever_overdrawn(case: Case, item: Int, weights: [Weight?]) -> Bool {
@@ -96,14 +67,8 @@ proof fn some_step_overdraws(case: Case, from: Int, at: Spot, weights: [Weight?]
   claim is_ever_overdrawn(case, at.item, weights)
   decreases at.position
 
-  if takes_an_amount(case, at, weights) {
-    prove overdraws(case, at, weights)
-  } else {
+  if not takes_an_amount(case, at, weights) {
     prove taken_at(case, at, weights) == 0
-    prove taken_before(case, at.item, at.position + 1, weights)
-      == taken_before(case, at.item, at.position, weights)
-    prove not is_more(0, case.items[at.item].steps[from].weighed.weight())
-    prove not is_more(0, case.items[at.item].steps[from].left.weight())
     some_step_overdraws(case, from, Spot { ..at, position: at.position - 1 }, weights)
   }
 }
@@ -119,7 +84,6 @@ proof fn too_much_overdraws(case: Case, item: Int, weights: [Weight?]) {
       is_ever_overdrawn(case, item, weights)
     }
   } by {
-    leaving_is_taken(case, item, position, weights)
     leaving_is_taken(case, item, position + 1, weights)
     some_step_overdraws(
       case,
