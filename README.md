@@ -39,31 +39,44 @@ box. The browser keeps one case at a time, unencrypted. **Save file** and **Open
 
 ## The rules it keeps
 
-The proofs are in site/src/rules. They cover calls that return, and say nothing of a panic.
+The proofs run from the boxes to the list of gaps that the page draws, which is proved to hold every
+finding. Start reading at the claims of `audit` and `review`. They cover calls that return, and say
+nothing of a panic, or of what's on the screen.
 
 **A missing time or signature is never filled in by guesswork.**
-- Proved: every blank date or time, and every signature that isn't ticked, is among the findings,
+- Proved: every blank date or time is a gap, and so is every signature that lacks a tick or a name,
   whatever the other receipts say. (A portion is dated and signed for on its sampling's box.) A new
-  transfer, sampling or test starts blank. Times are only called out of order if they would be
-  however their blanks were filled.
-- Only tested: that a tick with no name is no signature, and that the form fills nothing in.
+  box starts blank. Two blank names are never the same person. Times are only called out of order if
+  they would be however their blanks were filled. If a box is dated before one that leads to it,
+  then it or a box between them is flagged.
+- Only tested: which notes, such as "unk", stand for a blank name, and that the form fills nothing in.
 
 **Portions that outweigh their parent, beyond the stated scale error, are always flagged.**
-- Proved: given an item's list of weighings and amounts taken out, every box at which the amounts
-  since any earlier weighing exceed it, beyond all their errors, is among the findings. No other
-  weighing or portion in the list can hide a portion that's too heavy by itself.
-- Only tested: reading the typed weights, making that list from the boxes, and an excess that only
-  shows in a portion's later weighings or its own portions. The last two are compared with a
-  separate model on generated cases.
+- Proved: a box that takes an amount out is flagged if the amounts since any earlier weighing of its
+  item then exceed that weighing, beyond all their errors. No other box is flagged on the portions'
+  recorded weights. Nothing on another receipt can hide a portion that's too heavy by itself. If an
+  excess only shows in a portion's later weighings or its own portions, the parent is flagged too.
+  A weight that can't be read is a gap.
+- Reading a typed weight is proved never to panic or give a negative number, and to read a bare error
+  in its weight's unit for whole numbers up to 65,535 written as in "100 mg".
+- Only tested: the rest of reading a weight, which all of those proofs rely on; that an excess which
+  only shows later is never a false alarm, and which box it's flagged at; and the figures in a gap's
+  sentence.
 
 **A gap affects only the item concerned and portions taken from it afterward.**
-- Proved: the results listed for a gap are exactly the tests on that item from the box where its
-  doubt starts, and on portions, or portions of portions, taken there or later. It never reaches the
-  item's parent or another seizure.
-- Only tested: which box each gap's doubt starts at, and that each portion's sampling is found.
+- Proved: a gap's results are exactly the tests that the arrows lead to from where its doubt starts.
+  That's its own box, or the next one for an item that's left unsealed. For an excess that only shows
+  later, it may instead be in portions taken there or afterward. So a gap never reaches an earlier
+  box, the item's parent or another seizure.
+- That rests on the case's shape, in which each portion's sampling is proved to be found. Any case
+  that's read from a file or from storage is proved to have that shape, and adding, moving or deleting
+  a box to keep it.
+- Only tested: that an excess which only shows later starts just where portions grew, and that the
+  forms leave the shape alone.
 
-The checks of handovers, seals and lost or gained weight, finding times that are out of order, the
-wording, the layout, saving, Undo and all that's on the screen are only tested.
+Handovers, changed or unrecorded seals, and lost or gained weight are only tested, by examples and
+against separate models on generated cases. Broken seals, unsealed items, missing weights, the
+wording, the questions, the layout, saving, Undo and all that's on the screen are only tested too.
 
 ## Where the brief was silent
 
@@ -80,7 +93,7 @@ wording, the layout, saving, Undo and all that's on the screen are only tested.
 - A name or a seal is blank if it has no letter or digit, or is only a note such as "N/A", "NA",
   "unk", "none", "not recorded" or "illegible", in any case or punctuation. The list is in
   site/src/rules/step.stet, and any other wording passes for a name. For someone who is really called
-  Na or Blank, add an initial or a title.
+  Na or Blank, add a first name or a title.
 - A weight is only blank if its field is empty. A dash or "N/A" there is reported as unreadable.
 - Times are compared as they're written, with no time zones.
 - Questions about a receipt that names nobody go to the "Custodian of records".
@@ -100,4 +113,5 @@ dialog, toasts, tabs, menus, tooltips, shortcuts and combobox. These might have 
 ## The code
 
 In site/src, rules/ has the case and its checks, and report/ puts their findings into words. Neither
-has any state. desk.stet holds the open case, and diagram/, panels/ and screens/ draw it.
+has any state. desk.stet holds the open case, and diagram/, panels/ and screens/ draw it. In rules/,
+amounts.stet and shape.stet only define what the claims mean, and proofs/ has the longer lemmas.
