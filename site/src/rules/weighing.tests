@@ -143,6 +143,13 @@ test "a portion that's within its own scale error isn't quoted as part of an exc
   expect flagged(case) == [(spot(0, 2), "11 g of 10 g")]
 }
 
+test "an excess isn't flagged again at a sampling whose portion was never weighed" {
+  var case = two_portions()
+  case.step(spot(1, 0)).weighed = grams("11")
+  case.step(spot(2, 0)).weighed = grams("")
+  expect flagged(case) == [(spot(0, 1), "11 g of 10 g")]
+}
+
 data Reading { amount: u8, error: u8 }
 
 // The least that has to arrive at a step for every weighing from there on to be right. This works
