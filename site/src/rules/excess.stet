@@ -1,6 +1,6 @@
 // Checks that no more was taken out of an item than it weighed.
 import ./amounts {
-  is_more, is_overdrawn_since, overdraws, portions_of, taken_before, takes_an_amount,
+  is_more, is_overdrawn_since, overdraws, portions_of, surely, taken_before, takes_an_amount,
 }
 import ./case { Case, Spot }
 import ./finding { Excess }
@@ -89,9 +89,9 @@ fn counts(entry: Entry) -> Bool {
 }
 
 // The most that an item's ledger says it must have weighed at the start. That's some weighing plus
-// what had been taken by then, or else all that was ever taken.
-pub fn heaviest(entries: [Entry]) -> Weight {
-  claim accounts_for(result.micrograms - result.error, entries)
+// what had been taken by then, or else all that was ever taken. It's none if that could be nothing.
+pub fn heaviest(entries: [Entry]) -> Weight? {
+  claim accounts_for(surely(result), entries)
 
   var heaviest = Weight {}, taken = Weight {}
   for index, entry in entries {
@@ -102,7 +102,7 @@ pub fn heaviest(entries: [Entry]) -> Weight {
     if needed.least() > heaviest.least() { heaviest = needed }
   }
 
-  heaviest
+  if heaviest.least() > 0 { heaviest } else { none }
 }
 
 pub spec fn accounts_for(least: Int, entries: [Entry]) -> Bool {

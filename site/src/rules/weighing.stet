@@ -49,10 +49,10 @@ pub fn findings(case: Case) -> List<Finding> {
 }
 
 // Holds an item against its portions' implied weights, and returns its own.
-fn check_implied(edit found: List<Finding>, case: Case, item: Int, implied: [Weight?]) -> Weight {
+fn check_implied(edit found: List<Finding>, case: Case, item: Int, implied: [Weight?]) -> Weight? {
   require 0 <= item < case.items.size and implied.size == case.items.size
   proved require are_enough(implied, case, item + 1)
-  claim result.micrograms - result.error >= amounts.needed(case, item, 0)
+  claim surely(result) >= amounts.needed(case, item, 0)
   claim if amounts.gives_out_too_much(case, item) { has_excess(found, item) }
   claim adds_late_findings(found, old found, case)
 
@@ -62,7 +62,7 @@ fn check_implied(edit found: List<Finding>, case: Case, item: Int, implied: [Wei
   proof too_much_overdraws(case, item, implied)
   add_late_findings(edit found, case, late)
   weight = heaviest(entries)
-  proof heaviest_is_enough(entries, weight.micrograms - weight.error, case, item, 0, implied)
+  proof heaviest_is_enough(entries, surely(weight), case, item, 0, implied)
   weight
 }
 
