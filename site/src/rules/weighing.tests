@@ -152,6 +152,24 @@ test "an excess isn't flagged again at a sampling whose portion was never weighe
   expect flagged(case) == [(spot(0, 1), "11 g of 10 g")]
 }
 
+test "a twin's small gain doesn't clear a portion that outweighs its parent" {
+  var case = build_signed([:sample(0), :add_portion(2), :run_test(3), :run_test(2)])
+  case.step(spot(0, 0)).weighed = grams("10")
+  case.step(spot(1, 0)).weighed = grams("9", "2")
+  case.step(spot(1, 1)).weighed = grams("10.5")
+  case.step(spot(2, 0)).weighed = grams("0.1")
+  case.step(spot(2, 1)).weighed = grams("0.2")
+  expect late_doubts(case) == [(spot(0, 1), [spot(0, 1)])]
+}
+
+test "a portion's growth spares its parent even if another portion was only weighed later" {
+  var case = two_portions()
+  case.step(spot(1, 1)).weighed = grams("50")
+  case.step(spot(2, 0)).weighed = grams("")
+  case.step(spot(2, 1)).weighed = grams("1")
+  expect late_doubts(case) == [(spot(0, 1), [spot(1, 1)])]
+}
+
 data Reading { amount: u8, error: u8 }
 
 // The least that has to arrive at a step for every weighing from there on to be right. This works
