@@ -258,3 +258,36 @@ test "an excess is only found at a box where something with a weight came out" (
     }
   }
 }
+
+// The case without the weights on any box that a gain or an excess among `found` puts in doubt.
+fn without_doubted(case: Case, found: [Finding]) -> Case {
+  starts = found.filter(finding => finding.problem.is_growth()).flat_map(finding => finding.starts)
+  var rest = copy case
+  for at in case.spots() {
+    if not starts.any(start => start == at or case.history(at).has(start)) { continue }
+    edit step = rest.step(at)
+    (step.weighed, step.used, step.left) = (Written {}, Written {}, Written {})
+  }
+
+  rest
+}
+
+test "no item gives out too much on the boxes that are left in the clear" (seed: u32) {
+  for case in closely_weighed(seed) {
+    rest = without_doubted(case, audit(case))
+    for item in 0..case.items.size { expect not gives_out_too_much(rest, item) }
+  }
+}
+
+test "a parent is only in doubt for an excess that's there without its portions' growth" (
+  seed: u32,
+) {
+  for case in closely_weighed(seed) {
+    found = audit(case)
+    for finding in found {
+      if finding.problem is not :overweight_later(_) or finding.starts != [finding.at] { continue }
+      rest = without_doubted(case, found.filter(other => other.at.item > finding.at.item))
+      expect gives_out_too_much(rest, finding.at.item)
+    }
+  }
+}
