@@ -14,8 +14,9 @@ import ./weight { Weight }
 
 part proofs/weighing
 
-// Portions are held against their parent twice: as they were recorded when they were taken, and as
-// heavy as any later weighing of them, or of their own portions, implies that they were.
+// Portions are held against their parent as they were recorded when they were taken, and as heavy
+// as any later weighing of them, or of their own portions, implies that they were. `ungrown` is
+// what's implied by the weighings from before each one grew, which shows if growth is to blame.
 pub fn findings(case: Case) -> List<Finding> {
   claim every spot: Spot {
     is_overweight(result, spot)
@@ -29,7 +30,7 @@ pub fn findings(case: Case) -> List<Finding> {
   claim if is_sound(case.items) { are_placed(result, case) }
 
   recorded = first_weights(case)
-  var implied = copy recorded, found = List<Finding>()
+  var implied = copy recorded, ungrown = copy recorded, found = List<Finding>()
 
   // Going backward, each portion's implied weight is known by the time its parent needs it.
   for item in reverse 0..case.items.size {
@@ -40,16 +41,34 @@ pub fn findings(case: Case) -> List<Finding> {
 
     // Each item that's done is counted as no less than it has to have weighed.
     invariant implied.size == case.items.size and are_enough(implied, case, item)
+    invariant ungrown.size == case.items.size
 
     found += plain_findings(case, item, recorded)
-    implied[item] = check_implied(edit found, case, item, implied)
+    entries = ledger(case, item, ungrown)
+    implied[item] = check_implied(edit found, case, item, implied, excesses(entries))
+    ungrown[item] = heaviest(entries.filter(entry => not has_grown_by(entry.at, found)))
   }
 
   found
 }
 
-// Holds an item against its portions' implied weights, and returns its own.
-fn check_implied(edit found: List<Finding>, case: Case, item: Int, implied: [Weight?]) -> Weight? {
+// Whether an item has gained weight, or given out too much, at this step or an earlier one.
+fn has_grown_by(at: Spot, found: [Finding]) -> Bool {
+  found.any(
+    finding => finding.problem.is_growth()
+      and finding.starts.any(start => start.item == at.item and start.position <= at.position)
+  )
+}
+
+// Holds an item against its portions' implied weights, and returns its own. `lasting` has the
+// excesses that would be there even if no portion had grown.
+fn check_implied(
+  edit found: List<Finding>,
+  case: Case,
+  item: Int,
+  implied: [Weight?],
+  lasting: [Excess],
+) -> Weight? {
   require 0 <= item < case.items.size and implied.size == case.items.size
   proved require are_enough(implied, case, item + 1)
   claim surely(result) >= amounts.needed(case, item, 0)
@@ -60,7 +79,7 @@ fn check_implied(edit found: List<Finding>, case: Case, item: Int, implied: [Wei
   late = excesses(entries)
   proof ledger_shows_excesses(entries, late, case, item, implied)
   proof too_much_overdraws(case, item, implied)
-  add_late_findings(edit found, case, late)
+  add_late_findings(edit found, case, late, lasting)
   weight = heaviest(entries)
   proof heaviest_is_enough(entries, surely(weight), case, item, 0, implied)
   weight
@@ -93,14 +112,19 @@ fn plain_findings(case: Case, item: Int, recorded: [Weight?]) -> List<Finding> {
   changes(entries) + found.map(excess => Finding(excess.at, :overweight(excess)))
 }
 
-fn add_late_findings(edit found: List<Finding>, case: Case, implied: [Excess]) {
+fn add_late_findings(edit found: List<Finding>, case: Case, implied: [Excess], lasting: [Excess]) {
   proved require every excess in implied { is_from_case(excess, case) }
   claim adds_late_findings(found, old found, case)
   claim every excess in implied { has_excess(found, excess.at.item) }
 
   for excess in implied {
     if found.any(other => other.at == excess.at and other.problem is :overweight(_)) { continue }
-    late = late_finding(case, excess, found)
+    late = if lasting.any(other => other.at == excess.at) {
+      Finding(excess.at, :overweight_later(excess))
+    } else {
+      traced_to_growth(case, excess, found)
+    }
+
     if not found.any(other => repeats(late, other)) { found.push(late) }
   }
 }
@@ -109,15 +133,14 @@ pub spec fn is_overweight(found: [Finding], at: Spot) -> Bool {
   any finding in found { finding.at == at and finding.problem is :overweight(_) }
 }
 
-// Places an excess that only shows later. If portions grew after they were taken, it's flagged
+// Places an excess that's only there because portions grew after they were taken. It's flagged
 // where the first of them was taken, and its doubt starts where they grew. That spares their parent
-// and the other portions. Otherwise it's flagged like any other excess.
-fn late_finding(case: Case, excess: Excess, found: [Finding]) -> Finding {
+// and the other portions.
+fn traced_to_growth(case: Case, excess: Excess, found: [Finding]) -> Finding {
   proved require is_from_case(excess, case)
   claim result.problem == :overweight_later(excess) and result.at.item == excess.at.item
   claim if is_sound(case.items) and are_placed(found, case) { is_placed(result, case) }
 
-  usual = Finding(excess.at, :overweight_later(excess))
   var at = excess.at, starts = List<Spot>()
   for entry in reverse excess.taken {
     invariant case.has(at) and at.item == excess.at.item and at.position <= excess.at.position
@@ -127,7 +150,6 @@ fn late_finding(case: Case, excess: Excess, found: [Finding]) -> Finding {
 
     :portion(item) = entry.source else continue
     portion = Spot { item, position: 0 }
-    if case.step(portion).weighed.weight() is none { return usual }
     grown = growth_in(case, portion, found)
     if grown.is_empty() { continue }
     spec before = at
@@ -146,7 +168,11 @@ fn late_finding(case: Case, excess: Excess, found: [Finding]) -> Finding {
     starts += grown
   }
 
-  if starts.is_empty() { usual } else { Finding { ..usual, at, starts } }
+  if starts.is_empty() {
+    panic("only growth makes an implied weight more than an ungrown one")
+  }
+
+  Finding { at, problem: :overweight_later(excess), starts }
 }
 
 // Where a portion, or one of its own, grew. Each place is listed once, or the list would double
