@@ -51,6 +51,18 @@ test "portions and what a test used explain a loss, but only if they were weighe
   expect problems_in(case).has((spot(1, 0), :missing_weight))
 }
 
+test "a sample that was weighed on a rough scale doesn't hide a gain" {
+  var case = build_signed([:sample(0), :run_test(1)])
+  case.step(spot(0, 0)).weighed = grams("28.00", "0.01")
+  case.step(spot(1, 0)).weighed = grams("0.1", "1")
+  case.step(spot(0, 2)).weighed = grams("28.90", "0.01")
+  expect differences(case) == [(spot(0, 2), "0.90 g")]
+
+  // It can still explain a loss.
+  case.step(spot(0, 2)).weighed.amount = "26.90"
+  expect differences(case) == []
+}
+
 test "a seizure needs a weight once there's a later one to check" {
   expect problems_in(weighed_as(["", "5"])) == [(spot(0, 0), :missing_weight)]
   expect problems_in(weighed_as(["1 oz", "5"])) == [(spot(0, 0), :unreadable_weight("1 oz"))]
