@@ -1,6 +1,9 @@
 import ./audit { audit }
 import ./finding { Problem }
-import ./helpers { Edit, Scribble, build_signed, grams, scribbled, problems_in, spot }
+import ./helpers {
+  Edit, Scribble, build_signed, closely_weighed, grams, scribbled, problems_in, spot,
+}
+import ./weight { Weight }
 
 fn differences(case: Case) -> List<(Spot, Text)> {
   var found = List<(Spot, Text)>()
@@ -117,6 +120,27 @@ test "weight is unexplained just where following each item forward says" (
   var expected = List<Spot>()
   for item in 0..case.items.size { expected += unexplained(case, item) }
   expect differences(case).map(((at, _)) => at) == expected
+}
+
+// Nothing is ever put into an item, so nothing that's taken out of it can excuse this.
+test "an item that's heavier than it once was is in doubt for its weight" (seed: u32) {
+  for case in closely_weighed(seed) {
+    starts = audit(case)
+      .filter(finding => finding.problem is :changed_weight(_) | :overweight(_))
+      .flat_map(finding => finding.starts)
+    for index, item in case.items {
+      var earlier = List<Weight>()
+      for position, step in item.steps {
+        for weight in [step.weighed, step.left].filter_map(written => written.weight()) {
+          if earlier.any(before => weight.exceeds(before)) {
+            expect starts.any(start => start.item == index and start.position <= position)
+          }
+
+          earlier.push(weight)
+        }
+      }
+    }
+  }
 }
 
 test "each of a test's three weights is reported if it can't be read, and calls for a first weight" {

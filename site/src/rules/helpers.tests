@@ -1,3 +1,4 @@
+import random
 import time
 import ./audit { audit }
 import ./case { Case, Spot }
@@ -117,4 +118,35 @@ pub fn scribbled(edits: [Edit], scribbles: [Scribble]) -> Case {
   }
 
   case
+}
+
+// Cases in which a seizure of 12 g has three portions, and one of those a portion of its own. The
+// other weights are often blank, and close enough together that their scale errors matter.
+pub fn closely_weighed(seed: u32) -> List<Case> {
+  var case = build_signed([:sample(0), :add_portion(2), :sample(1), :sample(5)])
+  for item in 0..case.items.size {
+    for _ in 0..2 {
+      _ = case.add_after(spot(item, case.items[item].steps.size - 1), :lab_test)
+    }
+  }
+
+  var rng = random.new(seed), cases = List<Case>()
+  for _ in 0..5 {
+    for at in case.spots() {
+      edit step = case.step(at)
+      step.weighed = close_weight(edit rng, if at.item == 0 { 6 } else { 2 })
+      if step.kind.uses_up { step.left = close_weight(edit rng, 8) }
+      if step.kind == :lab_test { step.used = close_weight(edit rng, 8) }
+    }
+
+    case.step(spot(0, 0)).weighed = grams("12")
+    cases.push(case)
+  }
+
+  cases
+}
+
+fn close_weight(edit rng: random.Rng, one_in: Int) -> Written {
+  if rng.below(one_in) > 0 { return grams("") }
+  grams("{rng.below(9)}", "{rng.below(2) * rng.below(5)}")
 }
