@@ -1,5 +1,6 @@
 // Checks that each weighing of an item agrees with the earlier ones, less what was taken out.
 import ./case { Case, Spot }
+import ./excess { counts }
 import ./finding { Change, Finding }
 import ./ledger { Entry }
 import ./weight { total }
@@ -32,13 +33,17 @@ fn change_from(earlier: [Entry], now: Entry) -> Change? {
 
   for index, before in reverse earlier {
     if before.is_taken() { continue }
-    taken = total(earlier[index..].filter(entry => entry.is_taken()).map(entry => entry.weight))
+    amounts = earlier[index..].filter(entry => entry.is_taken())
+    sure = total(amounts.filter(counts).map(entry => entry.weight))
 
     // That's reported as an excess, and leaves no weight to expect.
-    if taken.exceeds(before.weight) { return none }
+    if sure.exceeds(before.weight) { return none }
 
-    change = Change { before, taken, now }
-    if change.is_gain() or change.expected().exceeds(now.weight) { return change }
+    // An amount that may have been nothing can explain a loss, but its error can't explain a gain.
+    gain = Change { before, taken: sure, now }
+    if gain.is_gain() { return gain }
+    loss = Change { before, taken: total(amounts.map(entry => entry.weight)), now }
+    if loss.expected().exceeds(now.weight) { return loss }
   }
 
   none

@@ -84,7 +84,7 @@ fn last_outweighed(entries: [Entry], last: Int) -> Int? {
 }
 
 // An amount that's smaller than its own error may be nothing, but it can't be less than that.
-fn counts(entry: Entry) -> Bool {
+pub fn counts(entry: Entry) -> Bool {
   entry.is_taken() and entry.weight.micrograms > entry.weight.error
 }
 
