@@ -47,6 +47,15 @@ test "a loss across a test says so if the amount used wasn't recorded" {
   expect review(case)[0].summary.ends_with("with no scale error to allow for.")
 }
 
+test "a loss across a sampling says so if no portion of it is drawn" {
+  var case = short_case()
+  case.step(spot(0, 1)).kind = :sampling
+  case.step(spot(0, 0)).weighed = grams("10")
+  case.step(spot(0, 2)).weighed = grams("9")
+  expect review(case)[0].summary
+    .ends_with("What was taken at the sampling (p. 2) has no recorded weight, so it isn't counted.")
+}
+
 test "a gain is called a gain" {
   var case = short_case()
   case.step(spot(0, 0)).weighed = grams("10")
