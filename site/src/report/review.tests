@@ -1,5 +1,6 @@
 import ../case_file { example }
 import ../rules/helpers { build_signed, grams, spot }
+import ../rules/step { Kind }
 import ./questions { questions }
 
 test "the example's six gaps are explained, with the results that depend on each" {
@@ -54,6 +55,15 @@ test "a loss across a sampling says so if no portion of it is drawn" {
   case.step(spot(0, 2)).weighed = grams("9")
   expect review(case)[0].summary
     .ends_with("What was taken at the sampling (p. 2) has no recorded weight, so it isn't counted.")
+}
+
+test "a loss is warned about across just the kinds of box that can take something out" {
+  kind = each(Kind.seizure.followers())
+  var case = build_signed([:hand_over(0)])
+  _ = case.add_after(spot(0, 0), kind)
+  case.step(spot(0, 0)).weighed = grams("10")
+  case.step(spot(0, 2)).weighed = grams("9")
+  expect review(case).any(gap => gap.summary.contains("has no recorded weight")) == kind.uses_up
 }
 
 test "a gain is called a gain" {
