@@ -89,8 +89,10 @@ fn caution(case: Case, change: Change) -> Text {
 }
 
 fn takes_unweighed(case: Case, spot: Spot) -> Bool {
-  if case.step(spot).kind == :lab_test { return case.step(spot).used.weight() is none }
-  case.portions(spot).any(item => case.items[item].steps[0].weighed.weight() is none)
+  step = case.step(spot)
+  if step.kind != :sampling { return step.kind.uses_up and step.used.weight() is none }
+  portions = case.portions(spot)
+  portions.is_empty() or portions.any(item => case.items[item].steps[0].weighed.weight() is none)
 }
 
 fn overweight(case: Case, excess: Excess) -> Text {
