@@ -2,6 +2,7 @@ import ../case_file { example }
 import ../rules/helpers { build_signed, grams, spot }
 import ../rules/step { Kind }
 import ./questions { questions }
+import ./words
 
 test "the example's six gaps are explained, with the results that depend on each" {
   case = example()
@@ -64,6 +65,19 @@ test "a loss is warned about across just the kinds of box that can take somethin
   case.step(spot(0, 0)).weighed = grams("10")
   case.step(spot(0, 2)).weighed = grams("9")
   expect review(case).any(gap => gap.summary.contains("has no recorded weight")) == kind.uses_up
+}
+
+test "a scale error that can't be read isn't passed off as none" {
+  var case = short_case()
+  case.step(spot(0, 0)).weighed = grams("10", "0.5 grams")
+  case.step(spot(0, 1)).weighed = grams("9.9")
+  expect review(case)[0].summary
+    .ends_with("That's 0.1 g less, not counting a scale error that can't be read.")
+  expect words.weights(case.step(spot(0, 0))) == "10 g ± “0.5 grams”"
+
+  case.step(spot(0, 1)).weighed.error = "0.02"
+  expect review(case)[0].summary
+    .ends_with("the stated scale errors allow 0.02 g, not counting one that can't be read.")
 }
 
 test "a gain is called a gain" {
