@@ -1,6 +1,7 @@
 import ../case_file { example }
-import ../rules/helpers { build_signed, grams, spot }
-import ../rules/step { Kind }
+import ../rules/helpers { build_signed, closely_weighed, grams, spot }
+import ../rules/step { Kind, Step }
+import ../rules/weight { Written }
 import ./questions { questions }
 import ./words
 
@@ -78,6 +79,26 @@ test "a scale error that can't be read isn't passed off as none" {
   case.step(spot(0, 1)).weighed.error = "0.02"
   expect review(case)[0].summary
     .ends_with("the stated scale errors allow 0.02 g, not counting one that can't be read.")
+}
+
+test "a gap in weight says so whenever its scale errors couldn't be read" (seed: u32) {
+  error = each("1%", "")
+  var case = copy closely_weighed(seed)[0]
+  for at in case.spots() {
+    edit step = case.step(at)
+    (step.weighed.error, step.used.error, step.left.error) = (error, error, error)
+  }
+
+  for gap in review(case) {
+    if gap.finding.problem is :changed_weight(_) | :overweight(_) | :overweight_later(_) {
+      expect gap.summary.contains("can't be read") == (error == "1%")
+    }
+  }
+}
+
+test "a receipt's weights show any scale error that was typed" (written: Written) {
+  shown = words.weights(Step { id: 1, kind: :seizure, weighed: written })
+  expect written.error.is_blank() or shown.contains("±")
 }
 
 test "a gain is called a gain" {
