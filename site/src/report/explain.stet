@@ -114,6 +114,11 @@ pub fn cited(case: Case, entry: Entry) -> Text {
 }
 
 fn allowance(difference: Weight) -> Text {
-  if difference.error == 0 { return "with no scale error to allow for" }
-  "where the stated scale errors allow {difference.error_text()}"
+  allowed = "where the stated scale errors allow {difference.error_text()}"
+  match (difference.error > 0, difference.lacks_an_error) {
+    (true, false) => allowed
+    (true, true) => "{allowed}, not counting one that can't be read"
+    (false, true) => "not counting a scale error that can't be read"
+    (false, false) => "with no scale error to allow for"
+  }
 }

@@ -60,9 +60,12 @@ pub fn weights(step: Step) -> Text {
 }
 
 fn weight(written: Written) -> Text {
-  known = written.weight() else return written.amount
-  error = written.stated_error() else return known.text()
-  "{known.text()} ± {error.text()}"
+  if written.weight() is some(known) and written.stated_error() is some(error) {
+    return "{known.text()} ± {error.text()}"
+  }
+
+  amount = written.weight()?.text() else written.amount
+  if written.error.is_blank() { amount } else { "{amount} ± “{written.error.trim()}”" }
 }
 
 // Lists the values that aren't blank, each on a line with its label.

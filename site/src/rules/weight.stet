@@ -14,8 +14,13 @@ pub table Unit | digits: Int {
 pub type Places = Int where 0 <= it <= 6
 
 // A weight and its stated scale error. `places` is how many decimals of a gram were written, so
-// that 28.40 g is quoted back as 28.40 g.
-pub data Weight { micrograms: Int = 0, error: Int = 0, places: Places = 0 }
+// that 28.40 g is quoted back as 28.40 g. It `lacks_an_error` if one was stated but can't be read.
+pub data Weight {
+  micrograms: Int = 0,
+  error: Int = 0,
+  places: Places = 0,
+  lacks_an_error: Bool = false,
+}
 
 pub fn Weight.least(self) -> Int { @micrograms - @error }
 pub fn Weight.most(self) -> Int { @micrograms + @error }
@@ -26,6 +31,7 @@ pub fn Weight.plus(self, other: Weight) -> Weight {
     micrograms: @micrograms + other.micrograms,
     error: @error + other.error,
     places: max(@places, other.places),
+    lacks_an_error: @lacks_an_error or other.lacks_an_error,
   }
 }
 
@@ -70,7 +76,8 @@ pub fn Written.weight(self) -> Weight? {
   claim never panics
 
   amount = try parse(@amount, :g)
-  Weight { ..amount, error: @stated_error()?.micrograms else 0 }
+  error = @stated_error() else return Weight { ..amount, lacks_an_error: not @error.is_blank() }
+  Weight { ..amount, error: error.micrograms }
 }
 
 pub fn Written.stated_error(self) -> Weight? {
