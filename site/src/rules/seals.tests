@@ -39,6 +39,27 @@ test "a package may stay open between two tests on one day, but not overnight" {
   expect problems_in(case).has((first, :left_unsealed))
 }
 
+test "a seal that nobody put on is a gap, even between two tests on one day" {
+  var case = build_signed([:run_test(0), :run_test(1)])
+  (first, second) = (spot(0, 1), spot(0, 2))
+  case.step(first).seal_applied = ""
+  case.step(second).when = case.step(first).when
+  case.step(second).seal_found = "S2"
+  expect problems_in(case) == [(first, :left_unsealed)]
+}
+
+test "a portion that's tested at once may cite either of its sampling's seals, and no other" {
+  var case = build_signed([:sample(0), :run_test(2)])
+  (sampling, portion, tested) = (spot(0, 1), spot(1, 0), spot(1, 1))
+  case.step(sampling).seal_applied = "S2"
+  case.step(portion).seal_applied = ""
+  case.step(tested).when = case.step(sampling).when
+  case.step(tested).seal_found = each("S1", "S2")
+  expect problems_in(case) == []
+  case.step(tested).seal_found = "S3"
+  expect problems_in(case) == [(portion, :left_unsealed)]
+}
+
 test "a dash on two receipts isn't a matching seal" {
   var case = build_signed([:hand_over(0)])
   case.step(spot(0, 0)).seal_applied = "-"
