@@ -1,3 +1,4 @@
+import ./audit { audit }
 import ./helpers { Edit, Scribble, build_signed, problems_in, scribbled, spot }
 import ./finding { Problem }
 
@@ -114,4 +115,23 @@ test "seals differ just where following each item forward says" (
   expect problems_in(case)
       .filter(((_, problem)) => problem is :changed_seal(_) | :unrecorded_seal(_))
     == expected
+}
+
+// Ann does everything, and on one day or two, so that a package is often left open.
+test "a seal number that appears from nowhere is always in doubt for its seal" (
+  edits: List<Edit>,
+  scribbles: List<Scribble>,
+) {
+  by_ann = scribbles.map(it => Scribble { ..it, giver: 0, keeper: 0, day: it.weighed % 2 })
+  case = scribbled(edits, by_ann)
+  starts = audit(case)
+    .filter(finding => finding.problem is :changed_seal(_) | :left_unsealed)
+    .flat_map(finding => finding.starts)
+  for at in case.spots() {
+    (number, earlier) = (case.step(at).seal_found, case.history(at))
+    known = earlier.flat_map(it => [case.step(it).seal_found, case.step(it).seal_applied])
+    if number is "S1" | "S2" and not known.has(number) {
+      expect starts.any(start => start == at or earlier.has(start))
+    }
+  }
 }
