@@ -46,6 +46,21 @@ fn is_left_unsealed(case: Case, spot: Spot) -> Bool {
   is_open = step.kind.leaves_open and not is_filled_in(step.seal_applied)
   if not is_open or not case.has(spot.next()) { return false }
   not is_one_sitting(case.step(case.signed_at(spot)), case.step(spot.next()))
+    or finds_a_new_seal(case, spot.next())
+}
+
+// Each worksheet of one sitting may repeat a seal from the last receipt to give one. Any other
+// number was put on with no record.
+fn finds_a_new_seal(case: Case, spot: Spot) -> Bool {
+  found = case.step(spot).seal_found
+  if not is_filled_in(found) { return false }
+  for earlier in case.history(spot) {
+    step = case.step(earlier)
+    seals = [step.seal_found, step.seal_applied].filter(seal => is_filled_in(seal))
+    if not seals.is_empty() { return not seals.any(seal => is_same_seal(seal, found)) }
+  }
+
+  true
 }
 
 // Someone who goes on to sample or test an item on the same day needn't seal it in between.
