@@ -60,6 +60,19 @@ test "two notes that a name is missing make neither a signature nor a handover" 
     == [(first, :missing_signature(:keeper)), (second, :missing_signature(:giver))]
 }
 
+test "a name that's partly unread makes neither a signature nor a handover" {
+  var case = build_signed([:hand_over(0), :hand_over(1)])
+  (first, second) = (spot(0, 1), spot(0, 2))
+  somebody =
+    signed(each("Ofc. [illegible]", "signature not legible", "unknown officer", "Det. ???"))
+  case.step(first).keeper = somebody
+  case.step(second).giver = somebody
+  expect problems_in(case)
+    == [(first, :missing_signature(:keeper)), (second, :missing_signature(:giver))]
+  expect review(case)[0].summary
+    == "“{somebody.name}” under “Received by” on the transfer (no page) can't be taken for a name."
+}
+
 test "after a date that goes back, a box is held to the nearer date, and is in doubt all the same" {
   var case = build_signed([:hand_over(0), :run_test(1)])
   for position, date in ["2026-03-10", "2026-03-05", "2026-03-07"] {
