@@ -36,3 +36,14 @@ test "nor is a note that there's no name, however it's punctuated" {
 test "a name or a seal that only looks like such a note is kept" {
   expect is_filled_in(each("Ofc. Na", "Nair", "Unkel", "N. Abbott", "NA-17", "0", "李", "Ó"))
 }
+
+test "no other words can make a name of a note that it wasn't read" (before: Text, after: Text) {
+  note = each("illegible", "[Unknown]", "UNK.", "not recorded", "(no name)", "redacted", "?")
+  expect not is_filled_in("{before} {note} {after}")
+}
+
+test "a name or a seal with no such note in it is kept" (picks: List<u8>) {
+  parts = ["Ofc.", "Blank", "Na", "Noone", "Nil", "Unkel", "Knott", "TBD-7", "O'Neil", "李"]
+  name = picks.map(pick => parts[pick % 10]).join(" ")
+  expect is_filled_in("{name} Reyes") and is_filled_in("Dana {name}")
+}
