@@ -66,7 +66,9 @@ fn unsigned(step: Step, role: Role) -> Text {
     return "{person(signer)} is named on {receipt(step)}, but didn't sign."
   }
 
-  "Nobody is named under “{role.label(step)}” on {receipt(step)}."
+  place = "under “{role.label(step)}” on {receipt(step)}"
+  if signer.name.is_blank() { return "Nobody is named {place}." }
+  "“{signer.name.trim()}” {place} can't be taken for a name."
 }
 
 fn changed_weight(case: Case, change: Change) -> Text {

@@ -111,27 +111,45 @@ pub fn name_key(name: Str) -> Text {
   unicode.name_key(name).replace(".", "").replace(",", "").replace(" ", "")
 }
 
-// What people write for a blank, in lower case and without spaces or punctuation.
+// What people write for a blank, in lower case and with the space left out of two words.
 const notes_for_a_blank = """
-  na unk unkn unknown notknown none nil nobody noone noname noseal nonumber blank leftblank empty
-  missing tbd illegible notlegible unreadable notreadable redacted unsigned notsigned nosignature
-  unsealed notsealed unrecorded notrecorded nonerecorded norecord notgiven nonegiven notstated
-  notlisted nonelisted notnoted notshown notprovided notspecified unspecified notavailable
-  unavailable notapplicable unnamed notnamed unidentified
+  unk unkn unknown notknown none nobody noname noseal nonumber leftblank empty missing illegible
+  notlegible unreadable notreadable redacted unsigned notsigned nosignature unsealed notsealed
+  unrecorded notrecorded nonerecorded norecord notgiven nonegiven notstated notlisted nonelisted
+  notnoted notshown notprovided notspecified unspecified notavailable unavailable notapplicable
+  unnamed notnamed unidentified
   """
 
-const blanks: List<Text> = notes_for_a_blank.words().list().map(word => Text(word))
+const notes: Set<Text> = Set.of(notes_for_a_blank.words().list().map(word => Text(word)))
 
-// A dash or a note such as "illegible" stands for a blank, so two of them never make a match.
+// These could be part of a real name or seal, so they only stand for a blank by themselves.
+const lone_notes: List<Text> = ["na", "nil", "noone", "blank", "tbd"]
+
+// A dash stands for a blank, and so does anything with a question mark or a note such as
+// "illegible" in it. So two of them never make a match.
 pub fn is_filled_in(text: Str) -> Bool {
   claim if text.is_empty() { not result }
 
-  var letters = ""
-  for letter in unicode.name_key(text).chars {
-    if unicode.is_letter(letter) or unicode.is_digit(letter) { letters.push_char(letter) }
+  if text.is_empty() or text.has('?') { return false }
+  words = plain_words(text)
+  for index, word in words {
+    if notes.has(word) or index > 0 and notes.has(words[index - 1] + word) { return false }
   }
 
-  not letters.is_empty() and not blanks.has(letters)
+  whole = words.join("")
+  not whole.is_empty() and not notes.has(whole) and not lone_notes.has(whole)
+}
+
+// Each run of letters and digits, in lower case.
+fn plain_words(text: Str) -> List<Text> {
+  var plain = ""
+  for letter in unicode.name_key(text).chars {
+    plain.push_char(
+      if unicode.is_letter(letter) or unicode.is_digit(letter) { letter } else { ' ' }
+    )
+  }
+
+  plain.words().list().map(word => Text(word))
 }
 
 pub fn Signer.is_named(self) -> Bool { is_filled_in(@name) }
