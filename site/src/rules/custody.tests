@@ -23,6 +23,13 @@ test "an item that turns up in other hands lacks a handover, which is reported o
   expect problems_in(case) == [(spot(0, 1), :missing_handover(spot(0, 0)))]
 }
 
+test "a middle initial doesn't turn one person into another" {
+  var case = build_signed([:run_test(0)])
+  case.step(spot(0, 0)).keeper = signed("Paul A. Smith")
+  case.step(spot(0, 1)).keeper = signed("Paula Smith")
+  expect problems_in(case) == [(spot(0, 1), :missing_handover(spot(0, 0)))]
+}
+
 test "a portion starts in the hands of whoever took it" {
   var case = build_signed([:sample(0), :run_test(2)])
   case.step(spot(1, 1)).keeper = signed("Bo")
