@@ -47,3 +47,19 @@ test "a name or a seal with no such note in it is kept" (picks: List<u8>) {
   name = picks.map(pick => parts[pick % 10]).join(" ")
   expect is_filled_in("{name} Reyes") and is_filled_in("Dana {name}")
 }
+
+test "two names match just if they have the same words" (
+  one: List<u8>,
+  other: List<u8>,
+  dividers: (u8, u8),
+) {
+  (words, between) = (["Dan", "A", "Dana"], [" ", ". ", ".", ",  "])
+  (first, second) = (one.map(pick => words[pick % 3]), other.map(pick => words[pick % 3]))
+  for size in 1..=min(first.size, 2) {
+    for other_size in 1..=min(second.size, 2) {
+      a = Signer { name: first[..size].join(between[dividers.0 % 4]) }
+      b = Signer { name: second[..other_size].join(between[dividers.1 % 4]).upper_ascii() + ". " }
+      expect a.is_same_person(b) == (first[..size] == second[..other_size])
+    }
+  }
+}
