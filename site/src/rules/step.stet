@@ -105,10 +105,10 @@ pub spec fn fills_in(full: When, part: When) -> Bool {
   (part.date is none or part.date == full.date) and (part.clock is none or part.clock == full.clock)
 }
 
-// Names match whatever their case, spacing, periods and commas. Initials aren't matched with whole
-// names, since that would be a guess.
+// Names match if their words do, whatever their case and the spaces, periods and commas between
+// them. Initials aren't matched with whole names or run into them, since that would be a guess.
 pub fn name_key(name: Str) -> Text {
-  unicode.name_key(name).replace(".", "").replace(",", "").replace(" ", "")
+  unicode.name_key(name).replace(".", " ").replace(",", " ").words().list().join(" ")
 }
 
 // What people write for a blank, in lower case and with the space left out of two words.
