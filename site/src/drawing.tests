@@ -65,3 +65,14 @@ test "deleting a sampling asks before it takes the portions too" {
   tab.click("Delete all")
   expect tab.count(css(".box")) == 13 and tab.is_visible("4 gaps in the paperwork")
 }
+
+test "a Delete that's confirmed late doesn't take a box that another tab drew meanwhile" {
+  (tab, other) = (open_tab("/"), open_tab("/"))
+  tab.click(css("#box-1"))
+  tab.click("Delete")
+  other.click("New case")
+  other.click("Draw the first seizure")
+  tab.click("Delete all")
+  expect other.count(css(".box")) == 1
+  expect tab.is_visible("Another tab has changed the case, so nothing was removed.")
+}
