@@ -42,3 +42,16 @@ test "two tabs keep each other's work, and neither can undo the other's" {
   second.click("Delete")
   expect first.count(css(".editor")) == 0 and first.count(css(".box")) == 18
 }
+
+test "no answer to a question removes work that another tab did while it was open" {
+  set_time_limit(120s)
+  (button, answer) = each(("Delete", "Delete all"), ("New case", "Replace"))
+  (tab, other) = (open_tab("/"), open_tab("/"))
+  tab.type("Case name", "State v. Roe")
+  tab.click(css("#box-2"))
+  tab.click(button)
+  other.click(css("#box-7"))
+  other.click("Add a test")
+  tab.click(answer)
+  expect other.count(css(".box")) == 20
+}
