@@ -1,5 +1,5 @@
 // Adding, moving and deleting boxes.
-import widgets/dialog
+import ./consent
 import ./desk
 import ./navigate
 import ./rules/case { Case, Spot }
@@ -29,12 +29,12 @@ pub fn swap_with_next(spot: Spot) {
 pub action delete(id: Int) {
   skip if running
 
-  others = desk.case.dependent_count(desk.case.find(id) else return)
+  spot = desk.case.find(id) else return
+  others = desk.case.dependent_count(spot)
   if others > 0 {
     question = "Delete this box and {others.with_noun("other", "others")} that came from it?"
-    if not await dialog.confirm(question, accept: "Delete all", is_destructive: true) { return }
+    if not await consent.to_remove(question, "Delete all") { return }
   }
 
-  spot = desk.case.find(id) else return
   desk.change(case => case.remove(spot))
 }

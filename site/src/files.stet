@@ -1,8 +1,8 @@
 // Starting a case, and saving or opening one as a file.
 import browser
-import widgets/dialog
 import widgets/toasts
 import ./case_file
+import ./consent
 import ./desk
 import ./navigate
 import ./rules/case { Case }
@@ -33,13 +33,7 @@ fn replace_case(case: Case) {
   has_work = not desk.case.items.is_empty() and not desk.is_example and desk.case != case
   detail =
     "This browser keeps one case at a time. To come back to this one, save it as a file first."
-  if has_work
-      and not await dialog.confirm(
-        "Replace the open case?",
-        detail: detail,
-        accept: "Replace",
-        is_destructive: true,
-      ) {
+  if has_work and not await consent.to_remove("Replace the open case?", "Replace", detail: detail) {
     return
   }
 
