@@ -165,6 +165,7 @@ spec fn flags_order_between(found: [Finding], case: Case, from: Spot, to: Spot) 
   any finding in found {
     finding.problem is :out_of_order(_)
       and case.has(finding.at)
+      and finding.at != from
       and reaches(case, from, finding.at)
       and reaches(case, finding.at, to)
   }

@@ -19,6 +19,24 @@ test "removing a sampling removes its portions and theirs, and nothing else" {
   expect case.origin(2) == spot(0, 1)
 }
 
+test "deleting a box takes just what came from it, and changes no other" (
+  edits: List<Edit>,
+  pick: u8,
+) {
+  case = build(edits + [:sample(0), :sample(pick)])
+  gone = case.spots()[Int(pick) % case.spots().size]
+  kept = case.spots().filter(
+    at => at != gone
+      and not (case.history(at) + [at]).any(
+        it => it.position == 0 and (it == gone or case.origin(it.item) == gone)
+      )
+  )
+
+  var rest = copy case
+  rest.remove(gone)
+  expect rest.spots().map(at => copy rest.step(at)) == kept.map(at => copy case.step(at))
+}
+
 test "any edits leave a case well formed" (edits: List<Edit>) {
   expect build(edits).is_well_formed()
 }

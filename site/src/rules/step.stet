@@ -46,6 +46,13 @@ pub data Step is Json {
   notes: Text = "",
 }
 
+// The claims that a new box is blank rest on those defaults.
+pub proof fn defaults_fill_nothing_in(id: Int, kind: Kind) {
+  spec step = Step { id, kind }
+  claim step.when.date is none and step.when.clock is none
+  claim every signer in [step.giver, step.keeper] { signer.name == "" and not signer.has_signed }
+}
+
 // The same step, without anything that its kind has no field for.
 pub fn Step.own_fields(self) -> Step {
   var own = copy self
