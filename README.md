@@ -11,6 +11,22 @@ It's written in Stet, whose pages are experimental. This one has only been tried
     stet prove
     stet release        # writes the site to site/dist
 
+## Questions for the owner
+
+1. **Should what's left of an item be added to its portions' later weighings?** Today it's only added
+   to their first ones. So if 10 g is sampled and 10 g is left, and the portion is first weighed at
+   the lab as 8 g, the only gap is the portion's missing weight. If the portion was first put down
+   as 4 g ± 4 g, there's none. Calling that a gain would put the parent in doubt for what may have
+   happened to the portion alone.
+2. **Should a portion that's taken between two weighings that disagree be in doubt?** Today it isn't,
+   so its result can show "None found" though the item may have been changed before it was taken.
+3. **Should a seal have to have a digit, and a name more than a rank?** Today "tape" on two receipts
+   is one seal, and "Officer" is one person. Requiring more would flag seals that are only initialed.
+4. **Should a scale error that's larger than its weight be a gap?** Today it's believed, so a bare
+   "5" beside "1.2 kg" is 5 kg, and hides a portion of 6 kg.
+5. **Should the page offer a stored case that it can't read as a download?** Today it says so and
+   opens the example. The text stays in the browser's storage, as "case.unread" after the next change.
+
 ## Using it
 
 The page opens on a made-up case with six gaps. Choose one to trace what depends on it.
@@ -32,9 +48,9 @@ box. The browser keeps one case at a time, unencrypted. **Save file** and **Open
 | Missing time, missing signature | A date, time of day, name or signature is blank. |
 | Times out of order | A box is dated before one that leads to it, unless a box between them is dated earlier still. So with a seizure on March 10, a transfer on March 5 and a test on March 7, just the transfer is flagged, and the test is downstream of it. |
 | Changed, broken or unrecorded seal | The seal that's found isn't the last one recorded, is broken, or isn't given. |
-| No record of sealing | An item goes on with no new seal after it's seized, split off, sampled or tested, unless the same person samples or tests it that day. |
-| Unexplained loss or gain | A weighing differs from an earlier one, less what was taken out, by more than their scale errors together. Small changes add up. |
-| Portions outweigh parent | The portions, and what tests used, come to more than an earlier weighing. Their later weighings, and portions of portions, count too. |
+| No record of sealing | An item goes on with no new seal after it's seized, split off, sampled or tested, unless the same person samples or tests it that day and finds no new seal number on it. |
+| Unexplained loss or gain | A weighing differs from an earlier one, less what was taken out, by more than their scale errors together. Small changes add up. An amount that's within its own error doesn't count toward a gain. |
+| Portions outweigh parent, too much used up | The portions, and what tests used, come to more than an earlier weighing. Their later weighings, and portions of portions, count too. |
 | Missing or unreadable weight | A weight can't be read, or an item has no starting weight though it, its parent or a portion is weighed elsewhere. |
 
 ## The rules it keeps
@@ -46,7 +62,7 @@ nothing of a panic, or of what's on the screen.
 **A missing time or signature is never filled in by guesswork.**
 - Proved: every blank date or time is a gap, and so is every signature that lacks a tick or a name,
   whatever the other receipts say. (A portion is dated and signed for on its sampling's box.) A new
-  box starts blank. Two blank names are never the same person. Times are only called out of order if
+  box starts with no date, time, name or tick. Two blank names are never the same person. Times are only called out of order if
   they would be however their blanks were filled. If a box is dated before one that leads to it,
   then it or a box between them is flagged.
 - Only tested: which notes, such as "unk", stand for a blank name, and that the form fills nothing in.
@@ -71,8 +87,9 @@ nothing of a panic, or of what's on the screen.
 - That rests on the case's shape, in which each portion's sampling is proved to be found. Any case
   that's read from a file or from storage is proved to have that shape, and adding, moving or deleting
   a box to keep it.
-- Only tested: that an excess which only shows later starts just where portions grew, and that the
-  forms leave the shape alone.
+- Only tested: that an excess which only shows later spares the parent just when its portions' growth
+  explains it, that a Delete takes only what came from its box, and that the forms leave the shape
+  alone.
 
 Handovers, changed or unrecorded seals, and lost or gained weight are only tested, by examples and
 against separate models on generated cases. Broken seals, unsealed items, missing weights, the
@@ -81,22 +98,26 @@ wording, the questions, the layout, saving, Undo and all that's on the screen ar
 ## Where the brief was silent
 
 - A scale error with no unit is in its weight's unit, so "1" beside "100 mg" is 1 mg. The form shows
-  which. One that isn't stated, or can't be read, counts as zero. Stated ones are added together.
+  which. One that isn't stated counts as zero. So does one that can't be read, and the gap then says
+  so. Stated ones are added together.
 - Weights are in g, mg or kg, or in g if they have no unit, and are compared as they're written.
   Gross and net aren't told apart, so a witness is asked whether any packaging was on the scale.
 - A gap starts at the box where it first shows. If weight is lost somewhere between two weighings, a
   portion taken between them isn't listed, since when it was lost would be a guess.
 - An item left unsealed is in doubt from its next box. A portion that outgrows its parent only after
-  it's taken is in doubt from where it grew, and its parent isn't.
-- Names match whatever their case, spaces, periods and commas, but "D. Reyes" isn't "Dana Reyes".
-  Seals match whatever their case, spaces, hyphens and #.
-- A name or a seal is blank if it has no letter or digit, or is only a note such as "N/A", "NA",
-  "unk", "none", "not recorded" or "illegible", in any case or punctuation. The list is in
-  site/src/rules/step.stet, and any other wording passes for a name. For someone who is really called
-  Na or Blank, add a first name or a title.
+  it's taken is in doubt from where it grew, and its parent isn't. If there would be an excess without
+  that growth, the doubt starts at the parent's box.
+- Names match word by word, whatever their case, periods and commas. So "D. Reyes" isn't "Dana
+  Reyes", and "Paul A. Smith" isn't "Paula Smith". Seals match whatever their case, spaces, hyphens
+  and #.
+- A name or a seal is blank if it has no letter or digit, or has a question mark or a note such as
+  "unk", "none", "not recorded" or "illegible" anywhere in it. "N/A", "nil", "no one", "blank" and
+  "TBD" only count by themselves, so for someone who is really called Na or Blank, add a first name
+  or a title. The lists are in site/src/rules/step.stet, and any other wording passes for a name.
 - A weight is only blank if its field is empty. A dash or "N/A" there is reported as unreadable.
 - Times are compared as they're written, with no time zones.
 - Questions about a receipt that names nobody go to the "Custodian of records".
+- If another tab changes the case while Delete or Replace is asking, nothing is removed.
 - A gap can't be dismissed, and items can't be merged.
 
 ## Stet's parts
