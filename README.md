@@ -26,6 +26,8 @@ It's written in Stet, whose pages are experimental. This one has only been tried
    "5" beside "1.2 kg" is 5 kg, and hides a portion of 6 kg.
 5. **Should the page offer a stored case that it can't read as a download?** Today it says so and
    opens the example. The text stays in the browser's storage, as "case.unread" after the next change.
+6. **Should a transfer's new seal be a gap if it's only half read, as in "A-20??"?** Today it's a blank
+   like "N/A", so the item counts as not resealed, and the next box is held to the old number.
 
 ## Using it
 
