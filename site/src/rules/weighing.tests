@@ -169,6 +169,14 @@ test "a portion's growth spares its parent even if another portion was only weig
   expect late_doubts(case) == [(spot(0, 1), [spot(1, 1)])]
 }
 
+test "a gain during a test doesn't clear the parent of what the portion weighed before it" {
+  var case = two_portions()
+  case.step(spot(1, 0)).weighed = grams("")
+  case.step(spot(1, 1)).weighed = grams("20")
+  case.step(spot(1, 1)).left = grams("21")
+  expect late_doubts(case) == [(spot(0, 1), [spot(0, 1)]), (spot(0, 2), [spot(0, 2)])]
+}
+
 data Reading { amount: u8, error: u8 }
 
 // The least that has to arrive at a step for every weighing from there on to be right. This works
