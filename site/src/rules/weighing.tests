@@ -235,14 +235,23 @@ test "an excess is only found at a box where something with a weight came out" (
   }
 }
 
-// The case without the weights on any box that a gain or an excess among `found` puts in doubt.
+// The case without the weights that were taken once a gain or an excess among `found` had shown. On
+// one box, the weight before comes first, then what's taken out, and then the weight left.
 fn without_doubted(case: Case, found: [Finding]) -> Case {
-  starts = found.filter(finding => finding.problem.is_growth()).flat_map(finding => finding.starts)
   var rest = copy case
-  for at in case.spots() {
-    if not starts.any(start => start == at or case.history(at).has(start)) { continue }
-    edit step = rest.step(at)
-    (step.weighed, step.used, step.left) = (Written {}, Written {}, Written {})
+  for finding in found {
+    if not finding.problem.is_growth() or finding.starts != [finding.at] { continue }
+    source = if finding.problem is :changed_weight(change) { change.now.source } else { :used }
+    if source == :weighed { rest.step(finding.at).weighed = Written {} }
+    if source != :left { rest.step(finding.at).used = Written {} }
+    rest.step(finding.at).left = Written {}
+
+    from = if source == :left { finding.at.next() } else { finding.at }
+    for at in case.spots() {
+      if at != finding.at.next() and not case.history(at).has(from) { continue }
+      edit step = rest.step(at)
+      (step.weighed, step.used, step.left) = (Written {}, Written {}, Written {})
+    }
   }
 
   rest
