@@ -70,6 +70,15 @@ pub fn Finding.new(at: Spot, take problem: Problem) -> Finding {
   Finding { at, problem, starts: [at] }
 }
 
+// Whether this is a gain or an excess that puts the item in doubt from that entry of its ledger.
+pub fn Finding.is_growth_at(self, entry: Entry) -> Bool {
+  match @problem {
+    :changed_weight(change) => change.now == entry and change.is_gain()
+    :overweight(_) | :overweight_later(_) => entry.is_taken() and @starts == [entry.at]
+    else => false
+  }
+}
+
 // The receipts to lay side by side to see the gap, earliest first.
 pub fn Finding.receipts(self) -> List<Spot> {
   earlier = match @problem {

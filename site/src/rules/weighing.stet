@@ -46,18 +46,15 @@ pub fn findings(case: Case) -> List<Finding> {
     found += plain_findings(case, item, recorded)
     entries = ledger(case, item, ungrown)
     implied[item] = check_implied(edit found, case, item, implied, excesses(entries))
-    ungrown[item] = heaviest(entries.filter(entry => not has_grown_by(entry.at, found)))
+    ungrown[item] = heaviest(before_growth(entries, found))
   }
 
   found
 }
 
-// Whether an item has gained weight, or given out too much, at this step or an earlier one.
-fn has_grown_by(at: Spot, found: [Finding]) -> Bool {
-  found.any(
-    finding => finding.problem.is_growth()
-      and finding.starts.any(start => start.item == at.item and start.position <= at.position)
-  )
+// An item's ledger, up to where it first gained weight or gave out too much.
+fn before_growth(entries: [Entry], found: [Finding]) -> [Entry] {
+  entries[..entries.find_where(entry => found.any(it => it.is_growth_at(entry))) else entries.size]
 }
 
 // Holds an item against its portions' implied weights, and returns its own. `lasting` has the
