@@ -110,6 +110,49 @@ test "a gain is called a gain" {
   expect questions(case, gap.finding)[1].text.ends_with("Where did the extra 2.5 g come from?")
 }
 
+// Each gap, with its box and the results downstream of it.
+fn outline(case: Case) -> List<(Text, Spot, List<Spot>)> {
+  review(case).map(gap => (gap.title, gap.finding.at, gap.results))
+}
+
+// Item 1 is seized at 10 g (p. 1), sampled (p. 2) and tested. Its portion 1-A is put down as
+// `first`, and weighs 8 g at its own test (p. 5).
+fn sampled_case(first: Written, left: Str) -> Case {
+  var case = build_signed([:sample(0), :run_test(1), :run_test(3)])
+  (case.items[0].label, case.items[1].label) = ("1", "1-A")
+  for index, at in case.spots() { case.step(at).page = "{index + 1}" }
+  case.step(spot(0, 0)).weighed = grams("10")
+  case.step(spot(0, 1)).left = grams(left)
+  case.step(spot(1, 0)).weighed = first
+  case.step(spot(1, 1)).weighed = grams("8")
+  case
+}
+
+test "a portion that's first weighed at the lab is added to what was left" {
+  case = sampled_case(grams(""), "10")
+  expect outline(case) == [
+    ("Unexplained gain", spot(0, 1), [spot(0, 2), spot(1, 1)]),
+    ("Missing weight", spot(1, 0), [spot(1, 1)]),
+  ]
+  expect review(case)[0].summary
+    == "Item 1 weighed 10 g (p. 1). Less the 8 g taken out, that leaves 2 g, but it then weighed "
+      + "10 g (p. 2). That's 8 g more, with no scale error to allow for. "
+      + "What was taken out goes by later receipts: Item 1-A weighed 8 g (p. 5)."
+}
+
+test "a rough first weight doesn't hide what a portion turned out to weigh" {
+  case = sampled_case(grams("4", "4"), "2.1")
+  expect outline(case) == [("Unexplained gain", spot(0, 1), [spot(0, 2), spot(1, 1)])]
+  expect review(case)[0].summary.contains("That's 0.1 g more")
+  expect outline(sampled_case(grams("4", "4"), "2")) == []
+}
+
+test "a gain that's flagged on the portion leaves its parent clear" {
+  case = sampled_case(grams("1"), "9")
+  expect outline(case) == [("Unexplained gain", spot(1, 1), [spot(1, 1)])]
+  expect review(case)[0].summary.contains("That's 7 g more")
+}
+
 test "dates out of order and lapses in the seal cite the right receipts" {
   var case = short_case()
   case.step(spot(0, 2)).when = case.step(spot(0, 0)).when
