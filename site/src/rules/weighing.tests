@@ -276,3 +276,18 @@ test "a parent is only in doubt for an excess that's there without its portions'
     }
   }
 }
+
+fn comes_to_more(case: Case, at: Spot) -> Bool {
+  step = case.step(at)
+  step.weighed.weight() is some(weighed) and needed(case, at) > weighed.most()
+    or step.left.weight() is some(left) and needed(case, at.next()) > left.most()
+}
+
+test "what's left in the clear of an item and its portions is never more than it once weighed" (
+  seed: u32,
+) {
+  for case in closely_weighed(seed) {
+    rest = without_doubted(case, audit(case))
+    for at in case.spots() { expect not comes_to_more(rest, at) }
+  }
+}
