@@ -13,11 +13,6 @@ It's written in Stet, whose pages are experimental. This one has only been tried
 
 ## Questions for the owner
 
-1. **Should what's left of an item be added to its portions' later weighings?** Today it's only added
-   to their first ones. So if 10 g is sampled and 10 g is left, and the portion is first weighed at
-   the lab as 8 g, the only gap is the portion's missing weight. If the portion was first put down
-   as 4 g ± 4 g, there's none. Calling that a gain would put the parent in doubt for what may have
-   happened to the portion alone.
 2. **Should a portion that's taken between two weighings that disagree be in doubt?** Today it isn't,
    so its result can show "None found" though the item may have been changed before it was taken.
 3. **Should a seal have to have a digit, and a name more than a rank?** Today "tape" on two receipts
@@ -51,7 +46,7 @@ box. The browser keeps one case at a time, unencrypted. **Save file** and **Open
 | Times out of order | A box is dated before one that leads to it, unless a box between them is dated earlier still. So with a seizure on March 10, a transfer on March 5 and a test on March 7, just the transfer is flagged, and the test is downstream of it. |
 | Changed, broken or unrecorded seal | The seal that's found isn't the last one recorded, is broken, or isn't given. |
 | No record of sealing | An item goes on with no new seal after it's seized, split off, sampled or tested, unless the same person samples or tests it that day and finds no new seal number on it. |
-| Unexplained loss or gain | A weighing differs from an earlier one, less what was taken out, by more than their scale errors together. Small changes add up. An amount that's within its own error doesn't count toward a gain. |
+| Unexplained loss or gain | A weighing differs from an earlier one, less what was taken out, by more than their scale errors together. Small changes add up. An amount that's within its own error doesn't count toward a gain. For a gain, a portion counts as the least that its weighings, its tests and its own portions show it weighed. For a loss, it counts as its first weight. |
 | Portions outweigh parent, too much used up | The portions, and what tests used, come to more than an earlier weighing. Their later weighings, and portions of portions, count too. |
 | Missing or unreadable weight | A weight can't be read, or an item has no starting weight though it, its parent or a portion is weighed elsewhere. |
 
@@ -109,6 +104,10 @@ wording, the questions, the layout, saving, Undo and all that's on the screen ar
 - An item left unsealed is in doubt from its next box. A portion that outgrows its parent only after
   it's taken is in doubt from where it grew, and its parent isn't. If there would be an excess without
   that growth, the doubt starts at the parent's box.
+- A gain that only shows in a portion's later weights isn't reported if a gain or an excess is
+  flagged on the parent since the earlier weighing. It leaves out what the portion weighed once it
+  had a gain or an excess of its own, so one that's 8 g and then 50 g counts as 8 g. The same
+  weighing can be a loss by the portions' first weights and a gain by their later ones.
 - Names match word by word, whatever their case, periods and commas. So "D. Reyes" isn't "Dana
   Reyes", and "Paul A. Smith" isn't "Paula Smith". Seals match whatever their case, spaces, hyphens
   and #.

@@ -80,7 +80,22 @@ fn changed_weight(case: Case, change: Change) -> Text {
   difference = change.difference()
   direction = if change.is_gain() { "more" } else { "less" }
   "{text}, but it then weighed {cited(case, change.now)}. "
-    + "That's {difference.text()} {direction}, {allowance(difference)}.{caution(case, change)}"
+    + "That's {difference.text()} {direction}, {allowance(difference)}."
+    + "{caution(case, change)}{later_receipts(case, change)}"
+}
+
+fn later_receipts(case: Case, change: Change) -> Text {
+  if change.later.is_empty() { return "" }
+  weights = change.later.map(entry => {
+    item = item_name(case.items[entry.at.item])
+    if entry.source == :used {
+      "a test of {item} used {cited(case, entry)}"
+    } else {
+      "{item} weighed {cited(case, entry)}"
+    }
+  })
+
+  " What was taken out goes by later receipts: {words.listed(weights)}."
 }
 
 // An attorney should know of the likely answer before asking where the weight went.

@@ -116,11 +116,12 @@ fn about_change(case: Case, item: Str, change: Change) -> List<Question> {
     "Where is the other {difference}?"
   }
 
+  records = if change.later.is_empty() { "earlier" } else { "other" }
   [
     about_scale(case, item, change.before),
     ask(
       case.step(change.now.at).keeper,
-      "{item} is recorded at {cited(case, change.now)} in your hands, where the earlier "
+      "{item} is recorded at {cited(case, change.now)} in your hands, where the {records} "
         + "records leave {change.expected().text()}. {closing}",
     ),
   ]

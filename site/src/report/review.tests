@@ -153,6 +153,52 @@ test "a gain that's flagged on the portion leaves its parent clear" {
   expect review(case)[0].summary.contains("That's 7 g more")
 }
 
+test "a gain that shows later is reported once, and not where another gap covers it" {
+  var case = sampled_case(grams("4", "4"), "10")
+  case.step(spot(0, 2)).weighed = grams("10")
+  expect outline(case) == [("Unexplained gain", spot(0, 1), [spot(0, 2), spot(1, 1)])]
+
+  case = sampled_case(grams("4", "4"), "11")
+  expect review(case).size == 1 and review(case)[0].summary.contains("That's 1 g more")
+
+  case = sampled_case(grams("6", "6"), "10")
+  case.step(spot(1, 1)).weighed = grams("11")
+  expect outline(case) == [("Portions outweigh parent", spot(0, 1), [spot(0, 2), spot(1, 1)])]
+}
+
+test "a portion's own gain doesn't excuse the one that was there before it" {
+  var case = sampled_case(grams(""), "10")
+  case.step(spot(1, 1)).left = grams(each("9", "50"))
+  gains = review(case).filter(gap => gap.title == "Unexplained gain")
+  expect gains.map(gap => gap.finding.at) == [spot(0, 1), spot(1, 1)]
+  expect gains[0].summary.contains("That's 8 g more")
+}
+
+test "a loss is still judged by the portions' first weights" {
+  gaps = review(sampled_case(grams(""), "2"))
+  expect gaps.map(gap => gap.title) == ["Unexplained loss", "Missing weight"]
+  expect gaps[0].summary.contains("That's 8 g less")
+}
+
+test "a gain cites each later receipt that its portion is counted by" {
+  var case = sampled_case(grams(""), "10")
+  (case.step(spot(1, 1)).weighed, case.step(spot(1, 1)).used) = (grams(""), grams("1"))
+  _ = case.add_after(spot(1, 1), :sampling)
+  _ = case.add_portion(spot(1, 2))
+  case.items[2].label = "1-A-1"
+  (case.step(spot(1, 2)).page, case.step(spot(1, 2)).left) = ("6", grams("4", "0.5"))
+  (case.step(spot(2, 0)).page, case.step(spot(2, 0)).weighed) = ("7", grams("2"))
+  gap = review(case)[0]
+  expect gap.summary.ends_with(
+    "That's 7 g more, where the stated scale errors allow 0.5 g. What was taken out goes by later "
+      + "receipts: a test of Item 1-A used 1 g (p. 5), Item 1-A-1 weighed 2 g (p. 7) and "
+      + "Item 1-A weighed 4 g (p. 6)."
+  )
+  expect gap.finding.receipts().map(at => case.step(at).page).join(" ") == "1 2 5 7 6"
+  expect questions(case, gap.finding)[1].text
+    .ends_with("where the other records leave 3 g. Where did the extra 7 g come from?")
+}
+
 test "dates out of order and lapses in the seal cite the right receipts" {
   var case = short_case()
   case.step(spot(0, 2)).when = case.step(spot(0, 0)).when

@@ -3,7 +3,7 @@ import ./case { Case, Spot }
 import ./excess { counts }
 import ./finding { Change, Finding }
 import ./ledger { Entry }
-import ./weight { total }
+import ./weight { Weight, total }
 
 pub fn changes(entries: [Entry]) -> List<Finding> {
   claim every finding in result {
@@ -47,6 +47,42 @@ fn change_from(earlier: [Entry], now: Entry) -> Change? {
   }
 
   none
+}
+
+// Finds the gains that only show once each portion is counted as its `grounds` say, as it is in
+// `entries`. A gain or an excess that's `found` already covers the weighings that came before it.
+pub fn late_gains(entries: [Entry], grounds: [List<Entry>], found: [Finding]) -> List<Finding> {
+  var gains = List<Finding>(), since = 0
+  for index, entry in entries {
+    if found.any(finding => finding.is_growth_at(entry)) {
+      since = index
+    } else if not entry.is_taken()
+        and gain_from(entries[since..index], entry, grounds) is some(gain) {
+      gains.push(Finding(entry.at, :changed_weight(gain)))
+      since = index
+    }
+  }
+
+  gains
+}
+
+fn gain_from(earlier: [Entry], now: Entry, grounds: [List<Entry>]) -> Change? {
+  var taken = Weight {}
+  for index, before in reverse earlier {
+    if counts(before) { taken = taken.plus(before.weight) }
+    if not before.is_taken() and now.weight.exceeds(before.weight.minus(taken)) {
+      later = earlier[index..].flat_map(entry => later_weights(entry, grounds))
+      return Change { before, taken, now, later }
+    }
+  }
+
+  none
+}
+
+// The weights that a portion is counted by, unless that's just its first.
+fn later_weights(entry: Entry, grounds: [List<Entry>]) -> List<Entry> {
+  :portion(item) = entry.source else return []
+  grounds[item].filter(ground => ground.at != Spot { item, position: 0 })
 }
 
 pub fn blanks(case: Case, spot: Spot) -> List<Finding> {

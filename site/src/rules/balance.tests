@@ -5,10 +5,11 @@ import ./helpers {
 }
 import ./weight { Weight }
 
+// Each loss or gain by the portions' first weights. weighing.tests has those that only show later.
 fn differences(case: Case) -> List<(Spot, Text)> {
   var found = List<(Spot, Text)>()
   for finding in audit(case) {
-    if finding.problem is :changed_weight(change) {
+    if finding.problem is :changed_weight(change) and change.later.is_empty() {
       found.push((finding.at, change.difference().text()))
     }
   }

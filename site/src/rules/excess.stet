@@ -5,7 +5,7 @@ import ./amounts {
 import ./case { Case, Spot }
 import ./finding { Excess }
 import ./ledger { Entry, is_ledger, lists_taking, lists_weighing, surely_taken }
-import ./weight { Weight }
+import ./weight { Weight, total }
 
 part proofs/excess
 
@@ -88,21 +88,30 @@ pub fn counts(entry: Entry) -> Bool {
   entry.is_taken() and entry.weight.micrograms > entry.weight.error
 }
 
-// The most that an item's ledger says it must have weighed at the start. That's some weighing plus
-// what had been taken by then, or else all that was ever taken. It's none if that could be nothing.
+// The most that an item's ledger says it must have weighed at the start. It's none if that could be
+// nothing.
 pub fn heaviest(entries: [Entry]) -> Weight? {
   claim accounts_for(surely(result), entries)
 
-  var heaviest = Weight {}, taken = Weight {}
-  for index, entry in entries {
-    invariant taken.micrograms - taken.error == entries[..index].sum(surely_taken)
+  weight = total(heaviest_parts(entries).map(entry => entry.weight))
+  if weight.least() > 0 { weight } else { none }
+}
 
-    if counts(entry) { taken = taken.plus(entry.weight) }
-    needed = if entry.is_taken() { taken } else { taken.plus(entry.weight) }
-    if needed.least() > heaviest.least() { heaviest = needed }
+// The entries that add up to that. They're some weighing and what had been taken by then, or else
+// all that was ever taken.
+pub fn heaviest_parts(entries: [Entry]) -> List<Entry> {
+  claim accounts_for(result.sum(entry => entry.weight.micrograms - entry.weight.error), entries)
+
+  var parts = List<Entry>(), most = 0, taken = 0
+  for index, entry in entries {
+    invariant taken == entries[..index].sum(surely_taken)
+
+    if counts(entry) { taken += entry.weight.least() }
+    needed = if entry.is_taken() { taken } else { taken + entry.weight.least() }
+    if needed > most { (parts, most) = (entries[..index].filter(counts) + [entry], needed) }
   }
 
-  if heaviest.least() > 0 { heaviest } else { none }
+  parts
 }
 
 pub spec fn accounts_for(least: Int, entries: [Entry]) -> Bool {

@@ -45,8 +45,9 @@ pub data Excess { at: Spot, parent: Entry, taken: List<Entry> }
 pub fn Excess.total(self) -> Weight { total(@taken.map(entry => entry.weight)) }
 pub fn Excess.difference(self) -> Weight { @total().minus(@parent.weight) }
 
-// Two weighings of an item that disagree, and all that was taken out between them.
-pub data Change { before: Entry, taken: Weight, now: Entry }
+// Two weighings of an item that disagree, and all that was taken out between them. If that counts a
+// portion as more than its first weight, `later` has the weights that show how heavy it was.
+pub data Change { before: Entry, taken: Weight, now: Entry, later: List<Entry> = [] }
 
 pub fn Change.expected(self) -> Weight { @before.weight.minus(@taken) }
 pub fn Change.is_gain(self) -> Bool { @now.weight.exceeds(@expected()) }
@@ -89,7 +90,14 @@ pub fn Finding.receipts(self) -> List<Spot> {
     else => @at
   }
 
-  if earlier == @at { [@at] } else { [earlier, @at] }
+  var receipts: List<Spot> = if earlier == @at { [@at] } else { [earlier, @at] }
+  if @problem is :changed_weight(change) {
+    for entry in change.later {
+      if not receipts.has(entry.at) { receipts.push(entry.at) }
+    }
+  }
+
+  receipts
 }
 
 // Whether a finding is at the box where it shows, and its doubt starts where it should.

@@ -3,9 +3,9 @@ import ./amounts {
   is_more, is_overdrawn_since, leaving_from, overdraws, surely, taken_at, taken_before,
   takes_an_amount,
 }
-import ./balance { changes }
+import ./balance { changes, late_gains }
 import ./case { Case, Spot }
-import ./excess { accounts_for, excesses, heaviest, ledger_shows_excesses }
+import ./excess { accounts_for, excesses, heaviest, heaviest_parts, ledger_shows_excesses }
 import ./finding { Excess, Finding, is_in_later_portion, is_placed }
 import ./ledger { Entry, first_weights, is_ledger, ledger }
 import ./reach { reach_carries_on, reaches }
@@ -16,7 +16,8 @@ part proofs/weighing
 
 // Portions are held against their parent as they were recorded when they were taken, and as heavy
 // as any later weighing of them, or of their own portions, implies that they were. `ungrown` is
-// what's implied by the weighings from before each one grew, which shows if growth is to blame.
+// what's implied by the weighings from before each one grew, which shows if growth is to blame,
+// and `grounds` has the weights on the receipts that add up to that.
 pub fn findings(case: Case) -> List<Finding> {
   claim every spot: Spot {
     is_overweight(result, spot)
@@ -31,6 +32,7 @@ pub fn findings(case: Case) -> List<Finding> {
 
   recorded = first_weights(case)
   var implied = copy recorded, ungrown = copy recorded, found = List<Finding>()
+  var grounds = List.filled(case.items.size, List<Entry>())
 
   // Going backward, each portion's implied weight is known by the time its parent needs it.
   for item in reverse 0..case.items.size {
@@ -46,7 +48,12 @@ pub fn findings(case: Case) -> List<Finding> {
     found += plain_findings(case, item, recorded)
     entries = ledger(case, item, ungrown)
     implied[item] = check_implied(edit found, case, item, implied, excesses(entries))
-    ungrown[item] = heaviest(before_growth(entries, found))
+    found += late_gains(entries, grounds, found)
+
+    trusted = before_growth(entries, found)
+    ungrown[item] = heaviest(trusted)
+    grounds[item] = heaviest_parts(trusted)
+      .flat_map(entry => if entry.source is :portion(portion) { grounds[portion] } else { [entry] })
   }
 
   found

@@ -1,5 +1,6 @@
 import ./audit { audit }
 import ./helpers { Edit, build_signed, closely_weighed, grams, spot }
+import ./ledger { Source }
 import ./weight { Written }
 
 // Each excess, as the step that it's at, the weight taken and the parent's weight.
@@ -289,5 +290,56 @@ test "what's left in the clear of an item and its portions is never more than it
   for case in closely_weighed(seed) {
     rest = without_doubted(case, audit(case))
     for at in case.spots() { expect not comes_to_more(rest, at) }
+  }
+}
+
+// Follows an item forward, with the most that it can still weigh, and lists each weighing that's
+// over that with no other gap to cover it. A portion counts as what it needs without its growth.
+fn gains_going_forward(case: Case, item: Int, found: [Finding]) -> List<(Spot, Source)> {
+  rest = without_doubted(case, found.filter(finding => finding.at.item > item))
+
+  // `room` starts afresh at each gain, and `stock` goes by every earlier weighing.
+  var room: Int? = none, stock: Int? = none, gains = List<(Spot, Source)>()
+  for position, step in case.items[item].steps {
+    at = spot(item, position)
+    for (source, written) in [(Source.weighed, step.weighed), (Source.left, step.left)] {
+      taken = if source == :left { leaving(rest, at) } else { 0 }
+      (room, stock) = (room.map(most => most - taken), stock.map(most => most - taken))
+
+      // From here on, every box that takes anything out is flagged for an excess.
+      if stock is some(most) and most < 0 { return gains }
+      weight = written.weight() else continue
+      stock = min(stock else weight.most(), weight.most())
+      is_covered = found.any(
+        finding => finding.problem is :changed_weight(change)
+          and change.is_gain()
+          and change.later.is_empty()
+          and change.now == Entry { at, source, weight }
+      )
+      if room is some(most) and weight.least() <= most and not is_covered {
+        room = min(most, weight.most())
+        continue
+      }
+
+      if room is not none and not is_covered { gains.push((at, source)) }
+      room = weight.most()
+    }
+  }
+
+  gains
+}
+
+test "a gain shows later just where following each item forward says" (seed: u32) {
+  for case in closely_weighed(seed) {
+    found = audit(case)
+    var expected = List<(Spot, Source)>(), gains = List<(Spot, Source)>()
+    for item in 0..case.items.size { expected += gains_going_forward(case, item, found) }
+    for finding in found {
+      if finding.problem is :changed_weight(change) and not change.later.is_empty() {
+        gains.push((finding.at, change.now.source))
+      }
+    }
+
+    expect gains == expected
   }
 }
