@@ -72,6 +72,18 @@ pub fn problems_in(case: Case) -> List<(Spot, Problem)> {
 
 pub fn grams(amount: Str, error: Str = "") -> Written { Written { amount, error } }
 
+// Item 1 is seized at 10 g, sampled, tested, handed over and tested again, on pages 1 to 5. Its
+// portion 1-A starts at 1 g, and is tested (p. 7).
+pub fn tested_on_the_way() -> Case {
+  var case = build_signed([:sample(0), :run_test(1), :hand_over(2), :run_test(3), :run_test(5)])
+  (case.items[0].label, case.items[1].label) = ("1", "1-A")
+  for index, at in case.spots() { case.step(at).page = "{index + 1}" }
+  for index, at in case.tests() { case.step(at).method = ["Field test", "GC-MS", "FTIR"][index] }
+  case.step(spot(0, 0)).weighed = grams("10")
+  case.step(spot(1, 0)).weighed = grams("1")
+  case
+}
+
 // A receipt that's drawn from few enough names, seals, days and weights that some of them match.
 pub data Scribble {
   step: u8,

@@ -1,4 +1,7 @@
-import test_tabs { css, open_tab }
+import test_tabs { BrowserTab, css, open_tab }
+import ../case_file
+import ../rules/case { Case }
+import ../rules/helpers { grams, spot, tested_on_the_way }
 
 with test_tabs
 
@@ -10,4 +13,75 @@ test "each result lists the gaps upstream, and a sample taken before them has no
     == "Field color test None found GC-MS 1 2 4 FTIR 5 LC-MS 5 6"
   tab.click("FTIR")
   expect tab.value("Page") == "21"
+}
+
+fn open_results(case: Case) -> BrowserTab {
+  tab = open_tab("/")
+  tab.store(:unsent, "case", case_file.write(case))
+  tab.click("Test results")
+  tab
+}
+
+test "a result between two weighings that disagree isn't cleared, on screen or in the memo" {
+  var case = tested_on_the_way()
+  case.step(spot(0, 3)).weighed = grams("50")
+  tab = open_results(case)
+  expect tab.texts(css("td .link, td .gap-number, td .status")).join(" ")
+    == "Field test Not cleared 1 GC-MS 1 FTIR Not cleared 1"
+  expect tab.is_visible("Downstream of a gap: 1 of 3.")
+  expect tab.is_visible("Not cleared by a gap: 2 of 3.")
+
+  weighings = "between the weighings at the seizure (p. 1) and the transfer (p. 4), which "
+    + "disagree. The receipts don't say when the weight changed."
+  (tested, taken) = ("Item 1 was tested {weighings}", "What was tested left Item 1 {weighings}")
+  expect tab.texts(css("td .reason")) == [tested, taken]
+
+  tab.click(css("tbody tr:first-child .gap-link"))
+  expect tab.is_visible("1 gap in the paperwork")
+  expect tab.has_text(css("#gap-1"), "That's 41 g more")
+  expect tab.texts(css("#gap-1 li")) == ["GC-MS of Item 1: no result (p. 5)"]
+  expect tab.texts(css("#gap-1 .not-cleared p")) == [
+    "Not cleared by gap 1: Field test of Item 1: no result (p. 3). {tested}",
+    "Not cleared by gap 1: FTIR of Item 1-A: no result (p. 7). {taken}",
+  ]
+
+  tab.click("Memo")
+  tab.click("Download as text")
+  text = tab.downloads()[0].text()
+  expect tab.texts(css(".passage > *")).all(line => text.contains(line))
+  expect text.contains("""
+    Results downstream: GC-MS of Item 1: no result (p. 5).
+    Not cleared: Field test of Item 1: no result (p. 3); FTIR of Item 1-A: no result (p. 7).
+
+    TEST RESULTS
+
+    Field test of Item 1: no result (p. 3)
+    Not cleared by gap no. 1. {tested}
+
+    GC-MS of Item 1: no result (p. 5)
+    Gaps upstream: no. 1.
+
+    FTIR of Item 1-A: no result (p. 7)
+    Not cleared by gap no. 1. {taken}
+
+    QUESTIONS
+    """)
+}
+
+test "a result is clear if no box lies between the two weighings" {
+  var case = tested_on_the_way()
+  case.remove(spot(0, 4))
+  case.step(spot(0, 1)).left = grams("9")
+  case.step(spot(0, 2)).weighed = grams("9")
+  case.step(spot(0, 3)).weighed = grams("5")
+  tab = open_results(case)
+  expect tab.texts(css("td .link, td .gap-number, td .status")).join(" ")
+    == "Field test None found FTIR None found"
+  expect not tab.screen().contains("Not cleared")
+
+  tab.click("Memo")
+  expect tab.texts(css(".passage h4"))[0] == "1. Unexplained loss, Item 1"
+  expect tab.count(css(".passage p", text: "Gaps upstream: none found.")) == 2
+  tab.click("Diagram")
+  expect tab.is_visible("1 gap in the paperwork") and tab.has_text(css("#gap-1"), "That's 4 g less")
 }
