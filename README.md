@@ -13,8 +13,6 @@ It's written in Stet, whose pages are experimental. This one has only been tried
 
 ## Questions for the owner
 
-2. **Should a portion that's taken between two weighings that disagree be in doubt?** Today it isn't,
-   so its result can show "None found" though the item may have been changed before it was taken.
 3. **Should a seal have to have a digit, and a name more than a rank?** Today "tape" on two receipts
    is one seal, and "Officer" is one person. Requiring more would flag seals that are only initialed.
 4. **Should a scale error that's larger than its weight be a gap?** Today it's believed, so a bare
@@ -49,6 +47,11 @@ box. The browser keeps one case at a time, unencrypted. **Save file** and **Open
 | Unexplained loss or gain | A weighing differs from an earlier one, less what was taken out, by more than their scale errors together. Small changes add up. An amount that's within its own error doesn't count toward a gain. For a gain, a portion counts as the least that its weighings, its tests and its own portions show it weighed. For a loss, it counts as its first weight. |
 | Portions outweigh parent, too much used up | The portions, and what tests used, come to more than an earlier weighing. Their later weighings, and portions of portions, count too. |
 | Missing or unreadable weight | A weight can't be read, or an item has no starting weight though it, its parent or a portion is weighed elsewhere. |
+
+A result is **downstream** of a gap if the arrows lead to it from there. It's **not cleared** by a loss
+or gain if it's from a box strictly between the boxes of the two weighings, or from anything that came
+of a portion taken at one, since the receipts don't say when the weight changed. It only shows "None
+found" if it's neither.
 
 ## The rules it keeps
 
@@ -99,8 +102,8 @@ wording, the questions, the layout, saving, Undo and all that's on the screen ar
   so. Stated ones are added together.
 - Weights are in g, mg or kg, or in g if they have no unit, and are compared as they're written.
   Gross and net aren't told apart, so a witness is asked whether any packaging was on the scale.
-- A gap starts at the box where it first shows. If weight is lost somewhere between two weighings, a
-  portion taken between them isn't listed, since when it was lost would be a guess.
+- A gap starts at the box where it first shows. A loss or gain is compared with the nearest earlier
+  weighing that it disagrees with. The diagram only marks what's downstream.
 - An item left unsealed is in doubt from its next box. A portion that outgrows its parent only after
   it's taken is in doubt from where it grew, and its parent isn't. If there would be an excess without
   that growth, the doubt starts at the parent's box.

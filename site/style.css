@@ -51,6 +51,15 @@
   font: 700 0.75rem var(--font-sans);
 }
 
+/* A result that a gap doesn't clear has a dashed outline, which nothing downstream has. */
+.not-cleared {
+  display: grid;
+  gap: 0.25rem;
+  padding: 0.4rem 0.6rem;
+  border: 1px dashed var(--muted-foreground);
+  border-radius: 6px;
+}
+
 /* Rows of fields. */
 .pair { display: grid; grid-template-columns: repeat(2, minmax(0, 1fr)); gap: 0.25rem 0.75rem }
 .pair > small { grid-column: 1 / -1 }

@@ -1,6 +1,8 @@
-// What a gap shows once it's traced: its weights to scale, its questions and its receipts.
+// What a gap shows once it's traced: its weights to scale, the results that it doesn't clear, its
+// questions and its receipts.
 import ../desk
 import ../navigate
+import ../report/explain { why_not_cleared }
 import ../report/review { Gap }
 import ../report/witnesses { witnesses }
 import ../report/words
@@ -16,6 +18,14 @@ pub view GapDetail(gap: Gap) {
         bars={[("Parent", excess.parent.weight), ("Taken out", excess.total())]}
       />
       else => {}
+    }
+    for spot in gap.not_cleared key (spot.item, spot.position) {
+      <div class="not-cleared">
+        <p>
+          <b>"Not cleared by gap {gap.number}: "</b>
+          "{words.test_result(desk.case, spot)}. {why_not_cleared(desk.case, gap.finding, spot)}"
+        </p>
+      </div>
     }
     for witness in witnesses(desk.case, [gap]) {
       <p class="question">

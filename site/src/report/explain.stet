@@ -55,6 +55,15 @@ pub fn summary(case: Case, finding: Finding) -> Text {
   }
 }
 
+pub fn why_not_cleared(case: Case, finding: Finding, tested: Spot) -> Text {
+  :changed_weight(change) = finding.problem else panic("only a loss or a gain has two weighings")
+  item = item_name(case.items[finding.at.item])
+  event = if tested.item == finding.at.item { "{item} was tested" } else { "It came from a portion of {item} taken" }
+  "{event} between the weighings at {receipt(case.step(change.before.at))} and "
+    + "{receipt(case.step(change.now.at))}, which disagree. "
+    + "The receipts don't say when the weight changed."
+}
+
 pub fn missing_part(when: When) -> Text {
   if when.date is not none { return "time of day" }
   if when.clock is none { "date or time" } else { "date" }

@@ -1,6 +1,7 @@
 // The whole review as a document, for the attorney.
 import ../rules/case { Case, Spot }
-import ./review { Gap, upstream_of }
+import ./explain { why_not_cleared }
+import ./review { Gap, is_clear, not_cleared_by, upstream_of }
 import ./witnesses { witnesses }
 import ./words
 
@@ -26,19 +27,32 @@ pub fn sections(case: Case, gaps: [Gap]) -> List<Section> {
 }
 
 fn about_gap(case: Case, gap: Gap) -> Passage {
-  results = gap.results.map(spot => words.test_result(case, spot)).join("; ")
+  results = test_results(case, gap.results)
+  var lines: List<Text> = [gap.summary, "Results downstream: {words.or_else(results, "none")}."]
+  if not gap.not_cleared.is_empty() {
+    lines.push("Not cleared: {test_results(case, gap.not_cleared)}.")
+  }
+
   Passage {
     heading: "{gap.number}. {gap.title}, {words.item_name(case.items[gap.finding.at.item])}",
-    lines: [gap.summary, "Results downstream: {words.or_else(results, "none")}."],
+    lines,
   }
 }
 
+fn test_results(case: Case, tests: [Spot]) -> Text {
+  tests.map(spot => words.test_result(case, spot)).join("; ")
+}
+
 fn about_test(case: Case, gaps: [Gap], spot: Spot) -> Passage {
-  numbers = words.listed(upstream_of(gaps, spot).map(number => "no. {number}"))
-  Passage {
-    heading: words.test_result(case, spot),
-    lines: ["Gaps upstream: {words.or_else(numbers, "none found")}."],
+  var lines = List<Text>()
+  if is_clear(gaps, spot) { lines.push("Gaps upstream: none found.") }
+  numbers = upstream_of(gaps, spot).map(number => "no. {number}")
+  if not numbers.is_empty() { lines.push("Gaps upstream: {words.listed(numbers)}.") }
+  for gap in not_cleared_by(gaps, spot) {
+    lines.push("Not cleared by gap no. {gap.number}. {why_not_cleared(case, gap.finding, spot)}")
   }
+
+  Passage { heading: words.test_result(case, spot), lines }
 }
 
 pub fn text(case: Case, gaps: [Gap]) -> Text {

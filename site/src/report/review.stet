@@ -2,11 +2,18 @@
 import ../rules/audit { audit }
 import ../rules/case { Case, Spot }
 import ../rules/finding { Finding, is_placed }
-import ../rules/reach { reach_carries_on, reaches, results_downstream }
+import ../rules/reach { reach_carries_on, reaches, results_between, results_downstream }
 import ../rules/shape { is_sound }
 import ./explain
 
-pub data Gap { key number: Int, finding: Finding, title: Text, summary: Text, results: List<Spot> }
+pub data Gap {
+  key number: Int,
+  finding: Finding,
+  title: Text,
+  summary: Text,
+  results: List<Spot>,      // The tests that are downstream of it.
+  not_cleared: List<Spot>,  // The tests that may have come before a loss or gain, or after it.
+}
 
 pub fn review(case: Case) -> List<Gap> {
   // Every finding is shown, once, and nothing else is.
@@ -33,10 +40,16 @@ pub fn review(case: Case) -> List<Gap> {
       title: explain.title(finding.problem),
       summary: explain.summary(case, finding),
       results: results_downstream(case, finding.starts),
+      not_cleared: not_cleared(case, finding),
     })
   }
 
   gaps
+}
+
+fn not_cleared(case: Case, finding: Finding) -> List<Spot> {
+  :changed_weight(change) = finding.problem else return []
+  results_between(case, change.before.at, change.now.at)
 }
 
 // The numbers of the gaps that a test's result depends on.
@@ -46,6 +59,15 @@ pub fn upstream_of(gaps: [Gap], tested: Spot) -> List<Int> {
   }
 
   gaps.filter(gap => gap.results.has(tested)).map(gap => gap.number)
+}
+
+pub fn not_cleared_by(gaps: [Gap], tested: Spot) -> List<Gap> {
+  gaps.filter(gap => gap.not_cleared.has(tested))
+}
+
+// Whether a result may be shown as "None found".
+pub fn is_clear(gaps: [Gap], tested: Spot) -> Bool {
+  upstream_of(gaps, tested).is_empty() and not_cleared_by(gaps, tested).is_empty()
 }
 
 proof fn stays_downstream(case: Case, finding: Finding) {

@@ -19,7 +19,9 @@ test "the memo has the gaps, the results, the questions and each seizure's diagr
     Dr. Sam Okafor is named on the transfer (p. 18), but didn't sign.
     Results downstream: LC-MS of Item 2-B: Oxycodone (p. 22).
     """)
-  expect text.contains("Inconclusive (p. 5)\nGaps upstream: none found.")
+  expect text.contains(
+    "Inconclusive (p. 5)\nNot cleared by gap no. 2. It came from a portion of Item 1 taken"
+  )
   expect text.contains("Cocaine (p. 19)\nGaps upstream: no. 1, no. 2 and no. 4.")
 }
 

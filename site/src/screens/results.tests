@@ -1,16 +1,16 @@
-import test_tabs { BrowserTab, css, open_tab }
+import test_tabs { BrowserTab, css, in_row, open_tab }
 import ../case_file
 import ../rules/case { Case }
 import ../rules/helpers { grams, spot, tested_on_the_way }
 
 with test_tabs
 
-test "each result lists the gaps upstream, and a sample taken before them has none" {
+test "each result lists the gaps upstream, and a sample taken before the loss showed isn't cleared" {
   tab = open_tab("/")
   tab.click("Test results")
   expect tab.is_visible("Downstream of a gap: 3 of 4.")
   expect tab.texts(css("td .link, td .gap-number, td .status")).join(" ")
-    == "Field color test None found GC-MS 1 2 4 FTIR 5 LC-MS 5 6"
+    == "Field color test Not cleared 2 GC-MS 1 2 4 FTIR 5 LC-MS 5 6"
   tab.click("FTIR")
   expect tab.value("Page") == "21"
 }
@@ -33,10 +33,11 @@ test "a result between two weighings that disagree isn't cleared, on screen or i
 
   weighings = "between the weighings at the seizure (p. 1) and the transfer (p. 4), which "
     + "disagree. The receipts don't say when the weight changed."
-  (tested, taken) = ("Item 1 was tested {weighings}", "What was tested left Item 1 {weighings}")
+  (tested, taken) =
+    ("Item 1 was tested {weighings}", "It came from a portion of Item 1 taken {weighings}")
   expect tab.texts(css("td .reason")) == [tested, taken]
 
-  tab.click(css("tbody tr:first-child .gap-link"))
+  tab.click(in_row("FTIR", "Show gap 1: Unexplained gain"))
   expect tab.is_visible("1 gap in the paperwork")
   expect tab.has_text(css("#gap-1"), "That's 41 g more")
   expect tab.texts(css("#gap-1 li")) == ["GC-MS of Item 1: no result (p. 5)"]
@@ -84,4 +85,16 @@ test "a result is clear if no box lies between the two weighings" {
   expect tab.count(css(".passage p", text: "Gaps upstream: none found.")) == 2
   tab.click("Diagram")
   expect tab.is_visible("1 gap in the paperwork") and tab.has_text(css("#gap-1"), "That's 4 g less")
+}
+
+test "a result can be downstream of one gap and not cleared by another" {
+  var case = tested_on_the_way()
+  case.step(spot(0, 1)).is_seal_broken = true
+  case.step(spot(0, 3)).weighed = grams("5")
+  tab = open_results(case)
+  expect tab.texts(css("td .link, td .gap-number, td .status")).join(" ")
+    == "Field test 1 Not cleared 2 GC-MS 1 2 FTIR 1 Not cleared 2"
+  expect tab.texts(css(".not-cleared .gap-number")) == ["2", "2"]
+  tab.click("Memo")
+  expect tab.screen().contains("Gaps upstream: no. 1.") and tab.screen().contains("by gap no. 2.")
 }
