@@ -210,3 +210,34 @@ test "dates out of order and lapses in the seal cite the right receipts" {
     "Item 7 bore seal S1 after the test (p. 2), but the transfer (p. 3) doesn't say what seal was found.",
   ]
 }
+
+// Item 7 is sealed as A-1001, resealed as Ann hands it to Bo (p. 2), and then tested.
+fn resealed_case(new_seal: Str, found_at_test: Str) -> Case {
+  var case = build_signed([:hand_over(0), :run_test(1)])
+  case.items[0].label = "7"
+  case.step(spot(0, 0)).seal_applied = "A-1001"
+  edit transfer = case.step(spot(0, 1))
+  (transfer.page, transfer.keeper.name) = ("2", "Bo")
+  (transfer.seal_found, transfer.seal_applied) = ("A-1001", new_seal)
+  edit tested = case.step(spot(0, 2))
+  (tested.keeper.name, tested.seal_found) = ("Bo", found_at_test)
+  case
+}
+
+test "a new seal that's half read is a gap at its transfer, whatever the next box finds" {
+  case = resealed_case("A-20??", each("A-1001", "A-2044", ""))
+  expect outline(case) == [("Unreadable seal", spot(0, 1), [spot(0, 2)])]
+  gap = review(case)[0]
+  expect gap.summary
+    == "Item 7 was resealed as “A-20??” at the transfer (p. 2), which can't be read as a seal number."
+
+  text = "Item 7 is recorded as resealed at the transfer (p. 2), as “A-20??”. "
+    + "Who resealed it, why, and under what number?"
+  expect questions(case, gap.finding).map(it => (it.witness.name, it.text))
+    == [("Ann", text), ("Bo", text)]
+}
+
+test "any other blank means that the item wasn't resealed" {
+  expect outline(resealed_case("N/A", "A-1001")) == []
+  expect outline(resealed_case("N/A", "A-2044")) == [("Changed seal", spot(0, 2), [spot(0, 2)])]
+}
