@@ -135,3 +135,13 @@ test "a seal number that appears from nowhere is always in doubt for its seal" (
     }
   }
 }
+
+test "whatever hints at a transfer's new seal puts the old one in doubt" (
+  before: Text,
+  after: Text,
+) {
+  hint = each("?", "Illegible", "[unreadable]", "REDACTED", "unk 7", "٧ none")
+  var case = build_signed([:hand_over(0), :run_test(1)])
+  case.step(spot(0, 1)).seal_applied = "{before} {hint} {after}"
+  expect audit(case).map(finding => finding.starts) == [[spot(0, 1)]]
+}
