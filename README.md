@@ -19,8 +19,6 @@ It's written in Stet, whose pages are experimental. This one has only been tried
    "5" beside "1.2 kg" is 5 kg, and hides a portion of 6 kg.
 5. **Should the page offer a stored case that it can't read as a download?** Today it says so and
    opens the example. The text stays in the browser's storage, as "case.unread" after the next change.
-6. **Should a transfer's new seal be a gap if it's only half read, as in "A-20??"?** Today it's a blank
-   like "N/A", so the item counts as not resealed, and the next box is held to the old number.
 
 ## Using it
 
@@ -43,6 +41,7 @@ box. The browser keeps one case at a time, unencrypted. **Save file** and **Open
 | Missing time, missing signature | A date, time of day, name or signature is blank. |
 | Times out of order | A box is dated before one that leads to it, unless a box between them is dated earlier still. So with a seizure on March 10, a transfer on March 5 and a test on March 7, just the transfer is flagged, and the test is downstream of it. |
 | Changed, broken or unrecorded seal | The seal that's found isn't the last one recorded, is broken, or isn't given. |
+| Unreadable seal | A transfer's new seal counts as blank, but has a digit, a question mark, "illegible", "unreadable" or "redacted" in it. The next box isn't held to any earlier number, and isn't flagged if it gives none. Any other blank there, such as "N/A" or "not legible", means that the item wasn't resealed. |
 | No record of sealing | An item goes on with no new seal after it's seized, split off, sampled or tested, unless the same person samples or tests it that day and finds no new seal number on it. |
 | Unexplained loss or gain | A weighing differs from an earlier one, less what was taken out, by more than their scale errors together. Small changes add up. An amount that's within its own error doesn't count toward a gain. For a gain, a portion counts as the least that its weighings, its tests and its own portions show it weighed. For a loss, it counts as its first weight. |
 | Portions outweigh parent, too much used up | The portions, and what tests used, come to more than an earlier weighing. Their later weighings, and portions of portions, count too. |

@@ -15,6 +15,7 @@ pub fn title(problem: Problem) -> Text {
     :changed_seal(_) => "Changed seal"
     :unrecorded_seal(_) => "Seal not recorded"
     :broken_seal => "Broken seal"
+    :unreadable_seal => "Unreadable seal"
     :left_unsealed => "No record of sealing"
     :missing_weight => "Missing weight"
     :unreadable_weight(_) => "Unreadable weight"
@@ -44,6 +45,8 @@ pub fn summary(case: Case, finding: Finding) -> Text {
     :unrecorded_seal(last) => "{item} bore seal {case.step(last).final_seal()} after "
       + "{receipt(case.step(last))}, but {here} doesn't say what seal was found."
     :broken_seal => "The seal on {item} was found broken at {here}."
+    :unreadable_seal => "{item} was resealed as “{step.seal_applied.trim()}” at {here}, "
+      + "which can't be read as a seal number."
     :left_unsealed => "Nothing shows that {item} was sealed after {here}."
     :missing_weight => "{item} has no starting weight ({page(step)})."
     :unreadable_weight(written) =>

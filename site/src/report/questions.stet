@@ -47,6 +47,13 @@ pub fn questions(case: Case, finding: Finding) -> List<Question> {
         "The seal on {item} is recorded as broken at {here}. Do you know who broke it, or when?",
       )
     )
+    :unreadable_seal => step.signers().map(
+      signer => ask(
+        signer,
+        "{item} is recorded as resealed at {here}, as “{step.seal_applied.trim()}”. "
+          + "Who resealed it, why, and under what number?",
+      )
+    )
     :left_unsealed => [
       ask(
         keeper,

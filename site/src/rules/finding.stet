@@ -24,6 +24,7 @@ pub type Problem =
   | changed_seal(last: Spot)
   | unrecorded_seal(last: Spot)
   | broken_seal
+  | unreadable_seal
   | left_unsealed
   | missing_weight
   | unreadable_weight(written: Text)

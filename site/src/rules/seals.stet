@@ -8,7 +8,11 @@ pub fn findings(case: Case, spot: Spot) -> List<Finding> {
   claim every finding in result {
     finding.at == spot
       and is_placed(finding, case)
-      and finding.problem is :broken_seal | :unrecorded_seal(_) | :changed_seal(_) | :left_unsealed
+      and finding.problem is :broken_seal
+        | :unrecorded_seal(_)
+        | :changed_seal(_)
+        | :unreadable_seal
+        | :left_unsealed
   }
 
   step = case.step(spot)
@@ -21,6 +25,8 @@ pub fn findings(case: Case, spot: Spot) -> List<Finding> {
       found.push(Finding(spot, :changed_seal(last)))
     }
   }
+
+  if step.has_unreadable_seal() { found.push(Finding(spot, :unreadable_seal)) }
 
   // The doubt starts at the next step, since this one's result and portions came before the lapse.
   if is_left_unsealed(case, spot) {
@@ -35,7 +41,7 @@ fn last_sealed(case: Case, spot: Spot) -> Spot? {
   for position in reverse 0..spot.position {
     earlier = Spot { ..spot, position }
     if is_filled_in(case.step(earlier).final_seal()) { return earlier }
-    if case.step(earlier).kind.leaves_open { return none }
+    if case.step(earlier).ends_old_seal() { return none }
   }
 
   none
@@ -50,12 +56,13 @@ fn is_left_unsealed(case: Case, spot: Spot) -> Bool {
 }
 
 // Each worksheet of one sitting may repeat a seal from the last receipt to give one. Any other
-// number was put on with no record.
+// number was put on with no record, unless it may be a new seal that couldn't be read.
 fn finds_a_new_seal(case: Case, spot: Spot) -> Bool {
   found = case.step(spot).seal_found
   if not is_filled_in(found) { return false }
   for earlier in case.history(spot) {
     step = case.step(earlier)
+    if step.has_unreadable_seal() { return false }
     seals = [step.seal_found, step.seal_applied].filter(seal => is_filled_in(seal))
     if not seals.is_empty() { return not seals.any(seal => is_same_seal(seal, found)) }
   }

@@ -95,7 +95,7 @@ fn seal_lapses(case: Case, item: Int) -> List<(Spot, Problem)> {
 
     if step.seal_applied is "S1" | "S2" {
       sealed = (at, step.seal_applied)
-    } else if step.kind != :transfer {
+    } else if step.kind != :transfer or step.seal_applied == "?" {
       sealed = none
     } else if has_number {
       sealed = (at, step.seal_found)
@@ -125,7 +125,7 @@ test "a seal number that appears from nowhere is always in doubt for its seal" (
   by_ann = scribbles.map(it => Scribble { ..it, giver: 0, keeper: 0, day: it.weighed % 2 })
   case = scribbled(edits, by_ann)
   starts = audit(case)
-    .filter(finding => finding.problem is :changed_seal(_) | :left_unsealed)
+    .filter(finding => finding.problem is :changed_seal(_) | :unreadable_seal | :left_unsealed)
     .flat_map(finding => finding.starts)
   for at in case.spots() {
     (number, earlier) = (case.step(at).seal_found, case.history(at))
@@ -144,4 +144,30 @@ test "whatever hints at a transfer's new seal puts the old one in doubt" (
   var case = build_signed([:hand_over(0), :run_test(1)])
   case.step(spot(0, 1)).seal_applied = "{before} {hint} {after}"
   expect audit(case).map(finding => finding.starts) == [[spot(0, 1)]]
+}
+
+test "a blank with no such hint, or one that isn't a transfer's new seal, isn't an unreadable seal" {
+  var case = build_signed([:hand_over(0), :run_test(1), :hand_over(2)])
+  case.step(spot(0, 1)).seal_applied = each("", "-", "N/A", "none", "unknown", "not recorded")
+  case.step(spot(0, 2)).seal_applied = "A-20??"
+  expect problems_in(case) == [(spot(0, 2), :left_unsealed)]
+}
+
+test "after an unreadable seal, an item is held to the first number that's found on it" {
+  var case = build_signed([:hand_over(0), :hand_over(1), :hand_over(2), :run_test(3)])
+  case.step(spot(0, 1)).seal_applied = "S?"
+  case.step(spot(0, 2)).seal_found = ""
+  case.step(spot(0, 3)).seal_found = "S2"
+  expect problems_in(case)
+    == [(spot(0, 1), :unreadable_seal), (spot(0, 4), :changed_seal(spot(0, 3)))]
+}
+
+test "a day's work after an unreadable seal isn't held to the old number either" {
+  var case = build_signed([:hand_over(0), :run_test(1), :run_test(2)])
+  (first, second) = (spot(0, 2), spot(0, 3))
+  case.step(spot(0, 1)).seal_applied = "S?"
+  (case.step(first).seal_found, case.step(first).seal_applied) = ("", "")
+  case.step(second).when = case.step(first).when
+  case.step(second).seal_found = "S2"
+  expect problems_in(case) == [(spot(0, 1), :unreadable_seal)]
 }

@@ -75,7 +75,23 @@ pub fn Step.signers(self) -> List<Signer> {
 
 // The seal that's on the package once the step is over, which is blank if that isn't recorded.
 pub fn Step.final_seal(self) -> Str {
-  if @kind.leaves_open or is_filled_in(@seal_applied) { @seal_applied } else { @seal_found }
+  if @ends_old_seal() { @seal_applied } else { @seal_found }
+}
+
+// Whether the item was opened or resealed here, so that no earlier number should still be on it.
+pub fn Step.ends_old_seal(self) -> Bool {
+  @kind.leaves_open or is_filled_in(@seal_applied) or @has_unreadable_seal()
+}
+
+// Whether a transfer's new seal counts as blank, but shows that there was one.
+pub fn Step.has_unreadable_seal(self) -> Bool {
+  if @kind != :transfer or is_filled_in(@seal_applied) { return false }
+  text = unicode.name_key(@seal_applied)
+  for letter in text.chars {
+    if letter == '?' or unicode.is_digit(letter) { return true }
+  }
+
+  ["illegible", "unreadable", "redacted"].any(note => text.contains(note))
 }
 
 pub fn Step.gives_a_weight(self) -> Bool {
