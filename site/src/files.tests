@@ -1,4 +1,5 @@
-import test_tabs { css, open_tab }
+import test_tabs { BrowserTab, css, open_tab }
+import ./case_file
 
 with test_tabs
 
@@ -57,4 +58,28 @@ test "a stored case that can't be read is reported" {
   tab.store(:unsent, "case", "damaged")
   tab.reload()
   expect tab.has_text(css(".alert"), "couldn't be read")
+}
+
+test "a stored case that can't be read is offered as it was, until it's discarded" {
+  set_time_limit(120s)
+  whole = case_file.write(case_file.example()).replace("Hale", "Ñúñez")
+  cut_off = whole.first_bytes(whole.size / 2)
+  tab = open_tab("/")
+  tab.store(:unsent, "case", cut_off)
+  tab.reload()
+  expect tab.value("Case name") == "State v. Hale (a made-up example)"
+  expect tab.is_visible("Download unreadable case 1")
+
+  tab.type("Case name", "State v. Roe")
+  tab.reload()
+  tab.click("Discard unreadable case 1")
+  tab.press("escape")
+  tab.click("Download unreadable case 1")
+  expect tab.downloads().map(file => (file.name, file.text()))
+    == [("unreadable-case.json", cut_off)]
+
+  tab.click("Discard unreadable case 1")
+  tab.click("Discard for good")
+  tab.reload()
+  expect tab.count(css(".alert")) == 0 and tab.value("Case name") == "State v. Roe"
 }
