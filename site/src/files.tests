@@ -83,3 +83,42 @@ test "a stored case that can't be read is offered as it was, until it's discarde
   tab.reload()
   expect tab.count(css(".alert")) == 0 and tab.value("Case name") == "State v. Roe"
 }
+
+type Mishap = damage(u8) | rename | reload | discard_first
+type Mishaps = List<Mishap> where it.size <= 4
+
+// Downloads all that's on offer.
+fn offered(tab: BrowserTab) -> List<Text> {
+  earlier = tab.downloads().size
+  for number in 1..=tab.count(css(".alert")) { tab.click("Download unreadable case {number}") }
+  tab.downloads()[earlier..].map(file => file.text())
+}
+
+test "whatever happens, each text that couldn't be read is on offer until it's discarded" (
+  mishaps: Mishaps,
+) {
+  set_time_limit(120s)
+  tab = open_tab("/")
+  tab.click("Questions")
+  var kept = List<Text>()
+  for index, mishap in [Mishap.damage(0)] + mishaps {
+    match mishap {
+      :damage(pick) => {
+        // A text is only overwritten by a save, which is what the page has to guard against.
+        tab.type("Case name", "Before {index}")
+        text = [`{"items": [`, "", " \u{feff}李\r\n", `{"items": [{"steps": []}]}`][pick % 4]
+        tab.store(:unsent, "case", text)
+        if not kept.has(text) { kept.push(text) }
+      }
+      :rename => tab.type("Case name", "Edit {index}")
+      :reload => tab.reload()
+      :discard_first => if offered(tab).first() is some(first) {
+        tab.click("Discard unreadable case 1")
+        tab.click("Discard for good")
+        kept.retain(text => text != first)
+      }
+    }
+
+    expect offered(tab).sorted() == kept.sorted()
+  }
+}
