@@ -17,8 +17,6 @@ It's written in Stet, whose pages are experimental. This one has only been tried
    is one seal, and "Officer" is one person. Requiring more would flag seals that are only initialed.
 4. **Should a scale error that's larger than its weight be a gap?** Today it's believed, so a bare
    "5" beside "1.2 kg" is 5 kg, and hides a portion of 6 kg.
-5. **Should the page offer a stored case that it can't read as a download?** Today it says so and
-   opens the example. The text stays in the browser's storage, as "case.unread" after the next change.
 
 ## Using it
 
@@ -32,6 +30,8 @@ The page opens on a made-up case with six gaps. Choose one to trace what depends
 
 Drag or scroll to move around, and pinch or hold Ctrl to zoom. Ctrl+Z undoes, and Escape closes a
 box. The browser keeps one case at a time, unencrypted. **Save file** and **Open file** keep others.
+If a stored case can't be read, the page opens the example and offers the stored text as a download.
+Each such text stays on offer until you discard it.
 
 ## What counts as a gap
 

@@ -8,6 +8,8 @@ import ./report/witnesses { witnesses }
 import ./rules/case { Case, Item, Spot }
 import ./rules/step { Step }
 
+pub const storage_key = "case"
+
 pub type Selection = nothing | gap(number: Int) | step(id: Int)
 
 pub var selection = Selection.nothing
@@ -17,7 +19,7 @@ var history = History<Case>.new(max_steps: 200)
 var is_typing = false
 
 live saved = storage.slot(
-  "case",
+  storage_key,
   case_file.example(),
   from_text: case_file.read,
   area: :unsent,
@@ -79,7 +81,7 @@ pub fn redo() {
   if @history.redo(edit draft) { save(draft) }
 }
 
-fn save(draft: Case) {
+pub fn save(draft: Case) {
   @saved.set(draft)
   @is_typing = false
   drop_stale_selection()

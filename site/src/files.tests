@@ -1,4 +1,4 @@
-import test_tabs { BrowserTab, css, open_tab }
+import test_tabs { BrowserTab, css, open_tab, wait }
 import ./case_file
 
 with test_tabs
@@ -84,35 +84,38 @@ test "a stored case that can't be read is offered as it was, until it's discarde
   expect tab.count(css(".alert")) == 0 and tab.value("Case name") == "State v. Roe"
 }
 
-type Mishap = damage(u8) | rename | reload | discard_first
-type Mishaps = List<Mishap> where it.size <= 4
+type Mishap = damage(Int) | rename | reload | discard
 
-// Downloads all that's on offer.
+// Each kind follows each kind somewhere in this.
+const mishaps: List<Mishap> = [
+  :damage(0), :damage(1), :rename, :damage(2), :reload, :damage(0), :discard, :rename, :rename,
+  :reload, :rename, :discard, :reload, :reload, :discard, :discard, :damage(3), :discard,
+]
+
+// Downloads all that's on offer. Chromium allows ten downloads in a second.
 fn offered(tab: BrowserTab) -> List<Text> {
+  wait(2s)
   earlier = tab.downloads().size
   for number in 1..=tab.count(css(".alert")) { tab.click("Download unreadable case {number}") }
   tab.downloads()[earlier..].map(file => file.text())
 }
 
-test "whatever happens, each text that couldn't be read is on offer until it's discarded" (
-  mishaps: Mishaps,
-) {
+test "whatever happens, each text that couldn't be read is on offer until it's discarded" {
   set_time_limit(120s)
   tab = open_tab("/")
-  tab.click("Questions")
   var kept = List<Text>()
-  for index, mishap in [Mishap.damage(0)] + mishaps {
+  for index, mishap in mishaps {
     match mishap {
       :damage(pick) => {
         // A text is only overwritten by a save, which is what the page has to guard against.
         tab.type("Case name", "Before {index}")
-        text = [`{"items": [`, "", " \u{feff}李\r\n", `{"items": [{"steps": []}]}`][pick % 4]
+        text = [`{"items": [`, "", " \u{feff}李\r\n", `{"items": [{"steps": []}]}`][pick]
         tab.store(:unsent, "case", text)
         if not kept.has(text) { kept.push(text) }
       }
       :rename => tab.type("Case name", "Edit {index}")
       :reload => tab.reload()
-      :discard_first => if offered(tab).first() is some(first) {
+      :discard => if offered(tab).first() is some(first) {
         tab.click("Discard unreadable case 1")
         tab.click("Discard for good")
         kept.retain(text => text != first)
@@ -121,4 +124,33 @@ test "whatever happens, each text that couldn't be read is on offer until it's d
 
     expect offered(tab).sorted() == kept.sorted()
   }
+}
+
+test "a late answer discards just the text that it was asked about, in every tab" {
+  set_time_limit(120s)
+  (tab, other) = (open_tab("/"), open_tab("/"))
+  tab.store(:unsent, "case", "damaged")
+  other.reload()
+  tab.click("Discard unreadable case 1")
+  other.type("Case name", "State v. Roe")
+  expect other.count(css(".alert")) == 1
+  tab.click("Discard for good")
+  expect other.count(css(".alert")) == 0
+  tab.reload()
+  expect tab.count(css(".alert")) == 0 and tab.value("Case name") == "State v. Roe"
+}
+
+test "a full storage loses neither the unreadable case nor the edits that couldn't be saved" {
+  set_time_limit(120s)
+  tab = open_tab("/")
+  tab.store(:unsent, "case", "damaged")
+  tab.set_storage_full(true)
+  tab.type("Case name", "State v. Roe")
+  expect offered(tab) == ["damaged"]
+  tab.set_storage_full(false)
+  tab.click("Discard unreadable case 1")
+  tab.click("Discard for good")
+  expect offered(tab) == [] and tab.value("Case name") == "State v. Roe"
+  tab.reload()
+  expect offered(tab) == [] and tab.value("Case name") == "State v. Roe"
 }

@@ -3,6 +3,7 @@ import uploads { FileButton }
 import ./desk
 import ./files
 import ./rules/case { Case }
+import ./salvage
 
 pub view TopBar() {
   <header class="top-bar">
@@ -43,11 +44,30 @@ pub view TopBar() {
       <Icon name={icons.download}/><span class="words">"Save file"</span>
     </button>
   </header>
-  if desk.is_unreadable {
-    <p class="alert danger" role="alert">
-      "The case kept in this browser couldn't be read, so this is the example. Open your latest file to go on."
+  for index, text in salvage.texts key text { <Unreadable number={index + 1} text={text}/> }
+}
+
+view Unreadable(number: Int, text: Str) {
+  <div class="alert danger" role="alert">
+    <p>
+      "A case kept in this browser couldn't be read. You can download it just as it was stored."
+      if desk.is_unreadable { " This is the example. Open your latest file to go on." }
     </p>
-  }
+    <button
+      class="small"
+      aria-label="Download unreadable case {number}"
+      on.click={salvage.download(text)}
+    >
+      "Download"
+    </button>
+    <button
+      class="small"
+      aria-label="Discard unreadable case {number}"
+      on.click={salvage.discard(text)}
+    >
+      "Discard"
+    </button>
+  </div>
 }
 
 view IconButton(label: Str, icon: icons.Drawing, ...button) {
