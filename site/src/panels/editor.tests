@@ -101,3 +101,21 @@ test "the form keeps saying which unit a scale error is read in" {
   tab.type("Weight: scale error", "0.001 kg")
   expect tab.is_visible("Scale error (kg)")
 }
+
+test "a scale error that's larger than its weight gets a warning, and is still believed" {
+  set_time_limit(120s)
+  tab = open_tab("/")
+  tab.click(css("#box-12"))
+  tab.type("Weight", "1.2 kg")
+  tab.type("Weight: scale error", "5")
+  expect tab.texts(css(".pair small"))
+    == ["A scale error of 5 kg is more than the weight of 1.2 kg. Check it against the receipt."]
+  expect tab.count(css(".problem")) == 0
+  tab.type("Weight: scale error", "5 g")
+  expect tab.count(css(".pair small")) == 0
+
+  tab.click(css("#box-14"))
+  tab.type("Weight left", "0")
+  tab.type("Weight left: scale error", "0.01")
+  expect tab.count(css(".pair small")) == 0
+}
