@@ -119,3 +119,23 @@ test "a scale error that's larger than its weight gets a warning, and is still b
   tab.type("Weight left: scale error", "0.01")
   expect tab.count(css(".pair small")) == 0
 }
+
+test "each weight's field warns just if its error is the larger, whatever their units" {
+  set_time_limit(120s)
+  field = each("Weight before", "Used up", "Weight left")
+  amounts = [("0", 0, "0 g"), ("900MG", 900, "900 mg"), ("2", 2_000, "2 g")]
+  errors = [
+    ("± 0.9 g", 900, "0.9 g"), ("2001 mg", 2_001, "2001 mg"), ("0.001kg", 1_000, "0.001 kg"),
+  ]
+  tab = open_tab("/")
+  tab.click(css("#box-8"))
+  for (amount, milligrams, amount_shown) in amounts {
+    tab.type(field, amount)
+    for (error, error_milligrams, error_shown) in errors {
+      tab.type("{field}: scale error", error)
+      warning = "{error_shown} is more than the weight of {amount_shown}."
+      expect tab.texts(css(".pair small")).map(text => text.contains(warning))
+        == if 0 < milligrams < error_milligrams { [true] } else { [] }
+    }
+  }
+}
