@@ -15,8 +15,6 @@ It's written in Stet, whose pages are experimental. This one has only been tried
 
 3. **Should a seal have to have a digit, and a name more than a rank?** Today "tape" on two receipts
    is one seal, and "Officer" is one person. Requiring more would flag seals that are only initialed.
-4. **Should a scale error that's larger than its weight be a gap?** Today it's believed, so a bare
-   "5" beside "1.2 kg" is 5 kg, and hides a portion of 6 kg.
 
 ## Using it
 
@@ -98,7 +96,8 @@ wording, the questions, the layout, saving, Undo and all that's on the screen ar
 
 - A scale error with no unit is in its weight's unit, so "1" beside "100 mg" is 1 mg. The form shows
   which. One that isn't stated counts as zero. So does one that can't be read, and the gap then says
-  so. Stated ones are added together.
+  so. Stated ones are added together. One that's larger than its weight is believed, and isn't a gap,
+  but the form warns of it unless the weight is zero.
 - Weights are in g, mg or kg, or in g if they have no unit, and are compared as they're written.
   Gross and net aren't told apart, so a witness is asked whether any packaging was on the scale.
 - A gap starts at the box where it first shows. A loss or gain is compared with the nearest earlier

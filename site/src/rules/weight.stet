@@ -80,15 +80,32 @@ pub fn Written.weight(self) -> Weight? {
   Weight { ..amount, error: error.micrograms }
 }
 
-pub fn Written.stated_error(self) -> Weight? {
+pub fn Written.stated_error(self) -> Weight? { parse(@unsigned_error(), @error_unit()) }
+
+fn Written.unsigned_error(self) -> Str {
   error = @error.trim()
-  parse(error.strip_prefix("±") else error.strip_prefix("+/-") else error, @error_unit())
+  error.strip_prefix("±") else error.strip_prefix("+/-") else error
 }
 
 // An error that has no unit of its own is in its weight's.
 pub fn Written.error_unit(self) -> Unit { unit_of(@error) else unit_of(@amount) else :g }
 
 pub fn Written.is_unreadable(self) -> Bool { not @amount.is_blank() and @weight() is none }
+
+// Such an error is believed, but may be a slip. An empty bag can rightly weigh 0 g ± 0.01 g.
+pub fn Written.has_outsize_error(self) -> Bool {
+  @weight() is some(weight) and 0 < weight.micrograms < weight.error
+}
+
+// These give the numbers as they were typed, each with the unit that it's read in.
+pub fn Written.amount_with_unit(self) -> Text { with_unit(@amount, :g) }
+pub fn Written.error_with_unit(self) -> Text { with_unit(@unsigned_error(), @error_unit()) }
+
+fn with_unit(text: Str, if_bare: Unit) -> Text {
+  lower = text.trim().lower_ascii()
+  (number, unit) = split_unit(lower)
+  "{number.trim()} {(unit else if_bare).name}"
+}
 
 // Reads "28.40", "28.40 g", "350 mg" or "1.2 kg". A comma is refused, as "1,200" has two meanings.
 fn parse(text: Str, if_bare: Unit) -> Weight? {
