@@ -11,10 +11,13 @@ It's written in Stet, whose pages are experimental. This one has only been tried
     stet prove
     stet release        # writes the site to site/dist
 
-## Questions for the owner
+## Limits
 
-3. **Should a seal have to have a digit, and a name more than a rank?** Today "tape" on two receipts
-   is one seal, and "Officer" is one person. Requiring more would flag seals that are only initialed.
+- "tape" passes for a seal, and "Officer" for a person. So "tape" on two receipts is one seal.
+- A scale error that isn't stated is zero. One with no unit is in its weight's unit, so a bare "5"
+  beside "1.2 kg" is 5 kg, and can hide a gap. The form shows which unit it takes.
+- Initials are never matched by guess, so "D. Reyes" isn't "Dana Reyes".
+- Someone called Na needs a first name or a title, or the name counts as blank.
 
 ## Using it
 
@@ -94,10 +97,9 @@ wording, the questions, the layout, saving, Undo and all that's on the screen ar
 
 ## Where the brief was silent
 
-- A scale error with no unit is in its weight's unit, so "1" beside "100 mg" is 1 mg. The form shows
-  which. One that isn't stated counts as zero. So does one that can't be read, and the gap then says
-  so. Stated ones are added together. One that's larger than its weight is believed, and isn't a gap,
-  but the form warns of it unless the weight is zero.
+- A scale error that can't be read counts as zero, and the gap then says so. Stated ones are added
+  together. One that's larger than its weight is believed, and isn't a gap, but the form warns of it
+  unless the weight is zero.
 - Weights are in g, mg or kg, or in g if they have no unit, and are compared as they're written.
   Gross and net aren't told apart, so a witness is asked whether any packaging was on the scale.
 - A gap starts at the box where it first shows. A loss or gain is compared with the nearest earlier
@@ -109,13 +111,12 @@ wording, the questions, the layout, saving, Undo and all that's on the screen ar
   flagged on the parent since the earlier weighing. It leaves out what the portion weighed once it
   had a gain or an excess of its own, so one that's 8 g and then 50 g counts as 8 g. The same
   weighing can be a loss by the portions' first weights and a gain by their later ones.
-- Names match word by word, whatever their case, periods and commas. So "D. Reyes" isn't "Dana
-  Reyes", and "Paul A. Smith" isn't "Paula Smith". Seals match whatever their case, spaces, hyphens
-  and #.
+- Names match word by word, whatever their case, periods and commas. So "Paul A. Smith" isn't "Paula
+  Smith". Seals match whatever their case, spaces, hyphens and #.
 - A name or a seal is blank if it has no letter or digit, or has a question mark or a note such as
   "unk", "none", "not recorded" or "illegible" anywhere in it. "N/A", "nil", "no one", "blank" and
-  "TBD" only count by themselves, so for someone who is really called Na or Blank, add a first name
-  or a title. The lists are in site/src/rules/step.stet, and any other wording passes for a name.
+  "TBD" only count by themselves. The lists are in site/src/rules/step.stet, and any other wording
+  passes for a name.
 - A weight is only blank if its field is empty. A dash or "N/A" there is reported as unreadable.
 - Times are compared as they're written, with no time zones.
 - Questions about a receipt that names nobody go to the "Custodian of records".

@@ -37,6 +37,11 @@ test "a name or a seal that only looks like such a note is kept" {
   expect is_filled_in(each("Ofc. Na", "Nair", "Unkel", "N. Abbott", "NA-17", "0", "李", "Ó"))
 }
 
+test "a seal needs no digit, and a name no more than a rank" {
+  expect is_filled_in("tape") and is_same_seal("tape", "Tape")
+  expect Signer { name: "Officer" }.is_same_person(Signer { name: "officer" })
+}
+
 test "no other words can make a name of a note that it wasn't read" (before: Text, after: Text) {
   note = each("illegible", "[Unknown]", "UNK.", "not recorded", "(no name)", "redacted", "?")
   expect not is_filled_in("{before} {note} {after}")
