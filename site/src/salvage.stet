@@ -36,7 +36,12 @@ pub action discard(text: Text) {
 
   question = "Discard the case that couldn't be read?"
   detail = "This can't be undone. To keep a copy, download it first."
-  if not await dialog.confirm(question, detail: detail, accept: "Discard for good", is_destructive: true) {
+  if not await dialog.confirm(
+    question,
+    detail: detail,
+    accept: "Discard for good",
+    is_destructive: true,
+  ) {
     return
   }
 

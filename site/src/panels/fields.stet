@@ -82,10 +82,9 @@ pub view WeightFields(label: Str, written: Written, on.change: Written) {
       </small>
     } else if not written.error.is_blank() and written.stated_error() is none {
       <small class="danger">"This scale error can't be read, so it counts as zero."</small>
-    } else if written.has_outsize_error() {
+    } else if written.outsize_error() is some((error, weight)) {
       <small class="warning">
-        "A scale error of {written.error_with_unit()} is more than the weight of "
-        "{written.amount_with_unit()}. Check it against the receipt."
+        "A scale error of {error} is more than the weight of {weight}. Check it against the receipt."
       </small>
     }
   </div>

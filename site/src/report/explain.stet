@@ -61,7 +61,12 @@ pub fn summary(case: Case, finding: Finding) -> Text {
 pub fn why_not_cleared(case: Case, finding: Finding, tested: Spot) -> Text {
   :changed_weight(change) = finding.problem else panic("only a loss or a gain has two weighings")
   item = item_name(case.items[finding.at.item])
-  event = if tested.item == finding.at.item { "{item} was tested" } else { "It came from a portion of {item} taken" }
+  event = if tested.item == finding.at.item {
+    "{item} was tested"
+  } else {
+    "It came from a portion of {item} taken"
+  }
+
   "{event} between the weighings at {receipt(case.step(change.before.at))} and "
     + "{receipt(case.step(change.now.at))}, which disagree. "
     + "The receipts don't say when the weight changed."

@@ -6,12 +6,7 @@ import ./ledger { Entry }
 import ./weight { Weight, total }
 
 pub fn changes(entries: [Entry]) -> List<Finding> {
-  claim every finding in result {
-    finding.problem is :changed_weight(change)
-      and entries.has(change.now)
-      and finding.at == change.now.at
-      and finding.starts == [finding.at]
-  }
+  claim every finding in result { is_change_in(finding, entries) }
 
   var found = List<Finding>()
 
@@ -27,9 +22,19 @@ pub fn changes(entries: [Entry]) -> List<Finding> {
   found
 }
 
+// Whether a finding is a loss or gain since an earlier entry, with its doubt starting at the later.
+pub spec fn is_change_in(finding: Finding, entries: [Entry]) -> Bool {
+  finding.problem is :changed_weight(change)
+    and finding.at == change.now.at
+    and finding.starts == [finding.at]
+    and any last in 0..entries.size {
+      entries[last] == change.now and any first in 0..last { entries[first] == change.before }
+    }
+}
+
 // Every earlier weighing is tried, since losses that are each within the error can add up.
 fn change_from(earlier: [Entry], now: Entry) -> Change? {
-  claim if result is some(change) { change.now == now }
+  claim if result is some(change) { change.now == now and earlier.has(change.before) }
 
   for index, before in reverse earlier {
     if before.is_taken() { continue }
@@ -52,6 +57,8 @@ fn change_from(earlier: [Entry], now: Entry) -> Change? {
 // Finds the gains that only show once each portion is counted as its `grounds` say, as it is in
 // `entries`. A gain or an excess that's `found` already covers the weighings that came before it.
 pub fn late_gains(entries: [Entry], grounds: [List<Entry>], found: [Finding]) -> List<Finding> {
+  claim every finding in result { is_change_in(finding, entries) }
+
   var gains = List<Finding>(), since = 0
   for index, entry in entries {
     if found.any(finding => finding.is_growth_at(entry)) {
@@ -67,6 +74,8 @@ pub fn late_gains(entries: [Entry], grounds: [List<Entry>], found: [Finding]) ->
 }
 
 fn gain_from(earlier: [Entry], now: Entry, grounds: [List<Entry>]) -> Change? {
+  claim if result is some(change) { change.now == now and earlier.has(change.before) }
+
   var taken = Weight {}
   for index, before in reverse earlier {
     if counts(before) { taken = taken.plus(before.weight) }

@@ -105,10 +105,13 @@ pub fn heaviest_parts(entries: [Entry]) -> List<Entry> {
   var parts = List<Entry>(), most = 0, taken = 0
   for index, entry in entries {
     invariant taken == entries[..index].sum(surely_taken)
+    invariant most == parts.sum(part => part.weight.micrograms - part.weight.error)
 
     if counts(entry) { taken += entry.weight.least() }
     needed = if entry.is_taken() { taken } else { taken + entry.weight.least() }
-    if needed > most { (parts, most) = (entries[..index].filter(counts) + [entry], needed) }
+    if needed > most {
+      (parts, most) = (entries[..index].filter(counts) + [entry], needed)
+    }
   }
 
   parts

@@ -106,7 +106,10 @@ pub spec fn is_placed(finding: Finding, case: Case) -> Bool {
   at = finding.at
   case.has(at) and match finding.problem {
     :left_unsealed => finding.starts == [at.next()] and case.has(at.next())
-    :changed_weight(change) => finding.starts == [at] and at == change.now.at
+    :changed_weight(change) => finding.starts == [at]
+      and at == change.now.at
+      and change.before.at.item == at.item
+      and change.before.at.position <= at.position
     :overweight(excess) => finding.starts == [at] and at == excess.at
     :overweight_later(excess) => finding.starts == [at] and at == excess.at
       or finding.starts.size > 0

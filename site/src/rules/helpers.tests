@@ -78,7 +78,10 @@ pub fn tested_on_the_way() -> Case {
   var case = build_signed([:sample(0), :run_test(1), :hand_over(2), :run_test(3), :run_test(5)])
   (case.items[0].label, case.items[1].label) = ("1", "1-A")
   for index, at in case.spots() { case.step(at).page = "{index + 1}" }
-  for index, at in case.tests() { case.step(at).method = ["Field test", "GC-MS", "FTIR"][index] }
+  for index, at in case.tests() {
+    case.step(at).method = ["Field test", "GC-MS", "FTIR"][index]
+  }
+
   case.step(spot(0, 0)).weighed = grams("10")
   case.step(spot(1, 0)).weighed = grams("1")
   case

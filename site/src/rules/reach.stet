@@ -36,7 +36,8 @@ pub fn results_downstream(case: Case, starts: [Spot]) -> List<Spot> {
   case.tests().filter(spot => any_reaches(case, starts, spot))
 }
 
-// The tests at an item's boxes strictly between two of them, or on what came of a portion taken there.
+// The tests at an item's boxes strictly between two of them, or on what came of a portion taken
+// there.
 pub fn results_between(case: Case, first: Spot, last: Spot) -> List<Spot> {
   results_downstream(case, [first.next()]).filter(spot => not reaches(case, last, spot))
 }

@@ -1,7 +1,6 @@
 // Weights are whole numbers of micrograms, so that nothing is ever rounded.
 import json { Json }
 
-const micrograms_per_gram = 1_000_000
 const most_digits = 9
 
 // `digits` is the power of ten that turns the unit into micrograms.
@@ -58,13 +57,19 @@ pub fn total(weights: [Weight]) -> Weight {
 pub fn Weight.text(self) -> Text { grams(@micrograms, @places) }
 pub fn Weight.error_text(self) -> Text { grams(@error, 0) }
 
+fn grams(micrograms: Int, places: Places) -> Text { in_unit(micrograms, places, :g) }
+
 // Writes at least `places` decimals, and more if the number needs them.
-fn grams(micrograms: Int, places: Places) -> Text {
+fn in_unit(micrograms: Int, places: Places, unit: Unit) -> Text {
   sign = if micrograms < 0 { "−" } else { "" }
-  whole = micrograms.abs() / micrograms_per_gram
-  var decimals = (micrograms.abs() % micrograms_per_gram).zero_pad(6)
+  whole = micrograms.abs() / 10.pow(unit.digits)
+  var decimals = (micrograms.abs() % 10.pow(unit.digits)).zero_pad(unit.digits)
   while decimals.size > places and decimals.ends_with("0") { decimals.truncate(decimals.size - 1) }
-  if decimals.is_empty() { "{sign}{whole} g" } else { "{sign}{whole}.{decimals} g" }
+  if decimals.is_empty() {
+    "{sign}{whole} {unit.name}"
+  } else {
+    "{sign}{whole}.{decimals} {unit.name}"
+  }
 }
 
 // A weight and its scale error, just as they were copied from a receipt.
@@ -80,11 +85,9 @@ pub fn Written.weight(self) -> Weight? {
   Weight { ..amount, error: error.micrograms }
 }
 
-pub fn Written.stated_error(self) -> Weight? { parse(@unsigned_error(), @error_unit()) }
-
-fn Written.unsigned_error(self) -> Str {
+pub fn Written.stated_error(self) -> Weight? {
   error = @error.trim()
-  error.strip_prefix("±") else error.strip_prefix("+/-") else error
+  parse(error.strip_prefix("±") else error.strip_prefix("+/-") else error, @error_unit())
 }
 
 // An error that has no unit of its own is in its weight's.
@@ -92,19 +95,12 @@ pub fn Written.error_unit(self) -> Unit { unit_of(@error) else unit_of(@amount) 
 
 pub fn Written.is_unreadable(self) -> Bool { not @amount.is_blank() and @weight() is none }
 
-// Such an error is believed, but may be a slip. An empty bag can rightly weigh 0 g ± 0.01 g.
-pub fn Written.has_outsize_error(self) -> Bool {
-  @weight() is some(weight) and 0 < weight.micrograms < weight.error
-}
-
-// These give the numbers as they were typed, each with the unit that it's read in.
-pub fn Written.amount_with_unit(self) -> Text { with_unit(@amount, :g) }
-pub fn Written.error_with_unit(self) -> Text { with_unit(@unsigned_error(), @error_unit()) }
-
-fn with_unit(text: Str, if_bare: Unit) -> Text {
-  lower = text.trim().lower_ascii()
-  (number, unit) = split_unit(lower)
-  "{number.trim()} {(unit else if_bare).name}"
+// The error and the weight, each in the unit that it's read in, if the error is the larger. That's
+// believed, but may be a slip. An empty bag can rightly weigh 0 g ± 0.01 g.
+pub fn Written.outsize_error(self) -> (Text, Text)? {
+  weight = try @weight()
+  if not (0 < weight.micrograms < weight.error) { return none }
+  (in_unit(weight.error, 0, @error_unit()), in_unit(weight.micrograms, 0, unit_of(@amount) else :g))
 }
 
 // Reads "28.40", "28.40 g", "350 mg" or "1.2 kg". A comma is refused, as "1,200" has two meanings.
