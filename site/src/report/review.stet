@@ -2,7 +2,7 @@
 import ../rules/audit { audit }
 import ../rules/case { Case, Spot }
 import ../rules/finding { Finding, is_placed }
-import ../rules/reach { reach_carries_on, reaches, results_between, results_downstream }
+import ../rules/reach { is_between, reach_carries_on, reaches, results_between, results_downstream }
 import ../rules/shape { is_sound }
 import ./explain
 
@@ -31,6 +31,30 @@ pub fn review(case: Case) -> List<Gap> {
     }
   }
 
+  // The results that aren't cleared are just those between the weighings of a loss or gain.
+  claim if is_sound(case.items) {
+    every gap in result {
+      every tested: Spot {
+        gap.not_cleared.has(tested) == is_not_cleared(case, gap.finding, tested)
+      }
+    }
+  }
+
+  // The harm would be a loss or gain that touched another item, or a portion that was taken before
+  // its earlier weighing, or that listed one result both ways.
+  claim if is_sound(case.items) {
+    every gap in result {
+      if gap.finding.problem is :changed_weight(change) {
+        change.before.at.item == gap.finding.at.item
+          and every tested in gap.results + gap.not_cleared {
+            case.has(tested)
+              and reaches(case, change.before.at, tested)
+              and gap.results.has(tested) != gap.not_cleared.has(tested)
+          }
+      }
+    }
+  }
+
   var gaps = List<Gap>()
   for index, finding in audit(case) {
     proof stays_downstream(case, finding)
@@ -45,6 +69,13 @@ pub fn review(case: Case) -> List<Gap> {
   }
 
   gaps
+}
+
+spec fn is_not_cleared(case: Case, finding: Finding, tested: Spot) -> Bool {
+  finding.problem is :changed_weight(change)
+    and case.has(tested)
+    and case.step(tested).kind == :lab_test
+    and is_between(case, change.before.at, change.now.at, tested)
 }
 
 fn not_cleared(case: Case, finding: Finding) -> List<Spot> {
@@ -67,6 +98,10 @@ pub fn not_cleared_by(gaps: [Gap], tested: Spot) -> List<Gap> {
 
 // Whether a result may be shown as "None found".
 pub fn is_clear(gaps: [Gap], tested: Spot) -> Bool {
+  claim result == every gap in gaps {
+    not gap.results.has(tested) and not gap.not_cleared.has(tested)
+  }
+
   upstream_of(gaps, tested).is_empty() and not_cleared_by(gaps, tested).is_empty()
 }
 

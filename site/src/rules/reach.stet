@@ -39,6 +39,15 @@ pub fn results_downstream(case: Case, starts: [Spot]) -> List<Spot> {
 // The tests at an item's boxes strictly between two of them, or on what came of a portion taken
 // there.
 pub fn results_between(case: Case, first: Spot, last: Spot) -> List<Spot> {
+  claim if first.item == last.item {
+    every spot: Spot {
+      result.has(spot)
+        == (case.has(spot)
+          and case.step(spot).kind == :lab_test
+          and is_between(case, first, last, spot))
+    }
+  }
+
   results_downstream(case, [first.next()]).filter(spot => not reaches(case, last, spot))
 }
 
@@ -51,6 +60,20 @@ pub spec fn is_taken_after(case: Case, item: Int, gap: Spot) -> Bool {
   require 0 <= item < case.items.size
 
   parted_at(case, item, gap.item) is some(position) and position >= gap.position
+}
+
+// Whether a box is on an item strictly between two of its boxes, or its material left the item
+// there.
+pub spec fn is_between(case: Case, first: Spot, last: Spot, target: Spot) -> Bool {
+  require case.has(target)
+
+  parted = if target.item == first.item {
+    some(target.position)
+  } else {
+    parted_at(case, target.item, first.item)
+  }
+
+  parted is some(position) and first.position < position < last.position
 }
 
 // Where an item's material left `ancestor`, or none if it was never part of it.
