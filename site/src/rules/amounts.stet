@@ -136,6 +136,19 @@ pub spec fn gives_out_too_much(case: Case, item: Int) -> Bool {
   }
 }
 
+// Whether an item and the portions that leave it after one of its weighings have to come to more
+// than that weighing allows.
+pub spec fn comes_to_more(case: Case, item: Int) -> Bool {
+  opaque
+
+  require 0 <= item < case.items.size
+
+  any position, step in case.items[item].steps {
+    is_more(needed(case, item, position), step.weighed.weight())
+      or is_more(needed(case, item, position + 1), step.left.weight())
+  }
+}
+
 pub proof fn taken_only_grows(case: Case, item: Int, from: Int, to: Int, weights: [Weight?]) {
   require 0 <= item < case.items.size and weights.size == case.items.size
   require 0 <= from <= to <= case.items[item].steps.size

@@ -1,5 +1,5 @@
 // Runs every check on every step.
-import ./amounts { as_recorded, gives_out_too_much, overdraws }
+import ./amounts { as_recorded, comes_to_more, gives_out_too_much, overdraws }
 import ./balance
 import ./case { Case, Spot }
 import ./custody
@@ -32,6 +32,13 @@ pub fn audit(case: Case) -> List<Finding> {
   // An item is flagged even if its excess only shows in its portions' later weighings, or theirs.
   claim every item in 0..case.items.size {
     if gives_out_too_much(case, item) { weighing.has_excess(result, item) }
+  }
+
+  // An item and its portions never come to more than it once weighed, with no gap for that.
+  claim if is_sound(case.items) {
+    every item in 0..case.items.size {
+      if comes_to_more(case, item) { weighing.has_growth(result, case, item) }
+    }
   }
 
   // A box that's dated before one that leads to it is flagged, or else one between them is.

@@ -1,8 +1,8 @@
 // Checks that each weighing of an item agrees with the earlier ones, less what was taken out.
 import ./case { Case, Spot }
 import ./excess { counts }
-import ./finding { Change, Finding }
-import ./ledger { Entry }
+import ./finding { Change, Finding, grows_at, is_gain_or_excess }
+import ./ledger { Entry, surely_taken }
 import ./weight { Weight, total }
 
 pub fn changes(entries: [Entry]) -> List<Finding> {
@@ -58,9 +58,14 @@ fn change_from(earlier: [Entry], now: Entry) -> Change? {
 // `entries`. A gain or an excess that's `found` already covers the weighings that came before it.
 pub fn late_gains(entries: [Entry], grounds: [List<Entry>], found: [Finding]) -> List<Finding> {
   claim every finding in result { is_change_in(finding, entries) }
+  claim never_gains(entries) or shows_growth(entries, found) or shows_growth(entries, result)
 
   var gains = List<Finding>(), since = 0
   for index, entry in entries {
+    invariant if not shows_growth(entries, gains) and not shows_growth(entries, found) {
+      since == 0 and every last in 0..index { holds_steady(entries, last) }
+    }
+
     if found.any(finding => finding.is_growth_at(entry)) {
       since = index
     } else if not entry.is_taken()
@@ -73,11 +78,44 @@ pub fn late_gains(entries: [Entry], grounds: [List<Entry>], found: [Finding]) ->
   gains
 }
 
+pub spec fn shows_growth(entries: [Entry], found: [Finding]) -> Bool {
+  any entry in entries {
+    any finding in found { grows_at(finding, entry) }
+  }
+}
+
+pub spec fn never_gains(entries: [Entry]) -> Bool {
+  every last in 0..entries.size { holds_steady(entries, last) }
+}
+
+pub spec fn holds_steady(entries: [Entry], last: Int) -> Bool {
+  require 0 <= last < entries.size
+
+  entries[last].is_taken() or every first in 0..last {
+    not is_gain(entries[first], entries[first..last].sum(surely_taken), entries[last])
+  }
+}
+
+pub spec fn is_gain(before: Entry, taken: Int, now: Entry) -> Bool {
+  not before.is_taken()
+    and taken + now.weight.micrograms - now.weight.error
+      > before.weight.micrograms + before.weight.error
+}
+
 fn gain_from(earlier: [Entry], now: Entry, grounds: [List<Entry>]) -> Change? {
-  claim if result is some(change) { change.now == now and earlier.has(change.before) }
+  claim match result {
+    some(change) => change.now == now
+      and earlier.has(change.before)
+      and is_gain_or_excess(:changed_weight(change))
+    none => every first, before in earlier {
+      not is_gain(before, earlier[first..].sum(surely_taken), now)
+    }
+  }
 
   var taken = Weight {}
   for index, before in reverse earlier {
+    invariant taken.micrograms - taken.error == earlier[index..].sum(surely_taken)
+
     if counts(before) { taken = taken.plus(before.weight) }
     if not before.is_taken() and now.weight.exceeds(before.weight.minus(taken)) {
       later = earlier[index..].flat_map(entry => later_weights(entry, grounds))

@@ -74,6 +74,8 @@ pub fn Finding.new(at: Spot, take problem: Problem) -> Finding {
 
 // Whether this is a gain or an excess that puts the item in doubt from that entry of its ledger.
 pub fn Finding.is_growth_at(self, entry: Entry) -> Bool {
+  claim result == grows_at(self, entry)
+
   match @problem {
     :changed_weight(change) => change.now == entry and change.is_gain()
     :overweight(_) | :overweight_later(_) => entry.is_taken() and @starts == [entry.at]
@@ -99,6 +101,22 @@ pub fn Finding.receipts(self) -> List<Spot> {
   }
 
   receipts
+}
+
+// These two say for a claim what `is_growth` and `is_growth_at` do, with sums that can't overflow.
+pub spec fn is_gain_or_excess(problem: Problem) -> Bool {
+  :changed_weight(change) = problem else return problem is :overweight(_) | :overweight_later(_)
+  (before, taken, now) = (change.before.weight, change.taken, change.now.weight)
+  now.micrograms + taken.micrograms - before.micrograms > now.error + taken.error + before.error
+}
+
+pub spec fn grows_at(finding: Finding, entry: Entry) -> Bool {
+  is_gain_or_excess(finding.problem)
+    and if finding.problem is :changed_weight(change) {
+      change.now == entry
+    } else {
+      entry.is_taken() and finding.starts == [entry.at]
+    }
 }
 
 // Whether a finding is at the box where it shows, and its doubt starts where it should.

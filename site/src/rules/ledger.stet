@@ -90,9 +90,7 @@ pub spec fn is_ledger(
     and (every entry in entries {
       entry.at.item == item and entry.at.position < end and is_on_receipt(entry, case, weights)
     })
-    and (every later in 0..entries.size {
-      every earlier in 0..later { entries[earlier].at.position <= entries[later].at.position }
-    })
+    and is_in_order(entries)
     and (every index in 0..entries.size { is_in_place(entries, index, case, weights) })
     and every position in 0..end {
       lists_step(
@@ -103,6 +101,17 @@ pub spec fn is_ledger(
         weights,
       )
     }
+}
+
+// The entries go step by step, and a step's weight before comes ahead of its weight left.
+pub spec fn is_in_order(entries: [Entry]) -> Bool {
+  every last, later in entries {
+    every first in 0..last {
+      entries[first].at.position <= later.at.position
+        and (entries[first].at != later.at
+          or later.source != :weighed and entries[first].source != :left)
+    }
+  }
 }
 
 pub spec fn is_on_receipt(entry: Entry, case: Case, weights: [Weight?]) -> Bool {

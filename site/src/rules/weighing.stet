@@ -3,15 +3,16 @@ import ./amounts {
   is_more, is_overdrawn_since, leaving_from, overdraws, surely, taken_at, taken_before,
   takes_an_amount,
 }
-import ./balance { changes, late_gains }
+import ./balance { changes, late_gains, never_gains, shows_growth }
 import ./case { Case, Spot }
 import ./excess { accounts_for, excesses, heaviest, heaviest_parts, ledger_shows_excesses }
-import ./finding { Excess, Finding, is_in_later_portion, is_placed }
-import ./ledger { Entry, first_weights, is_ledger, ledger }
+import ./finding { Excess, Finding, is_gain_or_excess, is_in_later_portion, is_placed }
+import ./ledger { Entry, first_weights, is_ledger, ledger, surely_taken }
 import ./reach { reach_carries_on, reaches }
-import ./shape { is_sound }
+import ./shape { holds, is_sound }
 import ./weight { Weight }
 
+part proofs/growth
 part proofs/weighing
 
 // Portions are held against their parent as they were recorded when they were taken, and as heavy
@@ -29,6 +30,11 @@ pub fn findings(case: Case) -> List<Finding> {
   }
 
   claim if is_sound(case.items) { are_placed(result, case) }
+  claim if is_sound(case.items) {
+    every item in 0..case.items.size {
+      if amounts.comes_to_more(case, item) { has_growth(result, case, item) }
+    }
+  }
 
   recorded = first_weights(case)
   var implied = copy recorded, ungrown = copy recorded, found = List<Finding>()
@@ -44,6 +50,9 @@ pub fn findings(case: Case) -> List<Finding> {
     // Each item that's done is counted as no less than it has to have weighed.
     invariant implied.size == case.items.size and are_enough(implied, case, item)
     invariant ungrown.size == case.items.size
+    invariant if is_sound(case.items) {
+      every done in item..case.items.size { is_settled(found, case, done, ungrown[done]) }
+    }
 
     found += plain_findings(case, item, recorded)
     entries = ledger(case, item, ungrown)
@@ -51,7 +60,12 @@ pub fn findings(case: Case) -> List<Finding> {
     found += late_gains(entries, grounds, found)
 
     trusted = before_growth(entries, found)
-    ungrown[item] = heaviest(trusted)
+    least = heaviest(trusted)
+    prove if is_sound(case.items) { is_settled(found, case, item, least) } by {
+      if is_sound(case.items) { settles(found, entries, least, case, item, ungrown) }
+    }
+
+    ungrown[item] = least
     grounds[item] = heaviest_parts(trusted)
       .flat_map(entry => if entry.source is :portion(portion) { grounds[portion] } else { [entry] })
   }
@@ -98,6 +112,15 @@ spec fn adds_late_findings(found: [Finding], before: [Finding], case: Case) -> B
 pub spec fn has_excess(found: [Finding], item: Int) -> Bool {
   any finding in found {
     finding.at.item == item and finding.problem is :overweight(_) | :overweight_later(_)
+  }
+}
+
+// Whether a gain or an excess puts in doubt an item, or something that came from it.
+pub spec fn has_growth(found: [Finding], case: Case, item: Int) -> Bool {
+  any finding in found {
+    is_gain_or_excess(finding.problem) and any start in finding.starts {
+      case.has(start) and reaches(case, Spot { item, position: 0 }, start)
+    }
   }
 }
 

@@ -6,6 +6,7 @@ spec fn are_entries_at(entries: [Entry], case: Case, at: Spot, weights: [Weight?
 
   entries.sum(surely_taken) == taken_at(case, at, weights)
     and (every entry in entries { entry.at == at and is_on_receipt(entry, case, weights) })
+    and is_in_order(entries)
     and (every index in 0..entries.size {
       fits_step(entries, index, 0, taken_at(case, at, weights))
     })

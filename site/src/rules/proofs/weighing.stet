@@ -8,10 +8,21 @@ spec fn are_enough(weights: [Weight?], case: Case, first: Int) -> Bool {
   every item in first..case.items.size { surely(weights[item]) >= amounts.needed(case, item, 0) }
 }
 
+// The same, of just one item's portions.
+spec fn are_enough_for(weights: [Weight?], case: Case, item: Int) -> Bool {
+  require 0 <= item < case.items.size and weights.size == case.items.size
+
+  every portion in item + 1..case.items.size {
+    if case.items[portion].taken_at is some(id) and holds(case.items[item], id) {
+      surely(weights[portion]) >= amounts.needed(case, portion, 0)
+    }
+  }
+}
+
 proof fn takes_all_that_leaves(case: Case, at: Spot, weights: [Weight?]) {
   require case.has(at)
     and weights.size == case.items.size
-    and are_enough(weights, case, at.item + 1)
+    and are_enough_for(weights, case, at.item)
   claim amounts.leaving(case, at) <= taken_at(case, at, weights)
 }
 
@@ -40,7 +51,7 @@ proof fn heaviest_is_enough(
   weights: [Weight?],
 ) {
   require 0 <= item < case.items.size and 0 <= position <= case.items[item].steps.size
-  require weights.size == case.items.size and are_enough(weights, case, item + 1)
+  require weights.size == case.items.size and are_enough_for(weights, case, item)
   require is_ledger(entries, case, item, case.items[item].steps.size, weights)
   require accounts_for(least, entries)
   claim taken_before(case, item, position, weights) + amounts.needed(case, item, position) <= least
