@@ -188,9 +188,6 @@ fn traced_to_growth(case: Case, excess: Excess, found: [Finding]) -> Finding {
     }
 
     prove if is_sound(case.items) { case.origin(item) == entry.at and reaches(case, at, portion) }
-    prove every start in grown {
-      if is_sound(case.items) and are_placed(found, case) { is_in_later_portion(case, at, start) }
-    }
 
     starts += grown
   }

@@ -58,7 +58,6 @@ proof fn growth_is_inherited(found: [Finding], case: Case, item: Int, portion: I
   if case.items[portion].taken_at is some(id) and holds(case.items[item], id) {
     (first, taken) = (Spot { item, position: 0 }, Spot { item: portion, position: 0 })
     prove case.origin(portion) is some(sampling) and sampling.item == item
-    prove reaches(case, first, taken)
     prove every start: Spot {
       if case.has(start) and reaches(case, taken, start) { reaches(case, first, start) }
     } by {
@@ -71,17 +70,6 @@ proof fn own_growth_counts(found: [Finding], entries: [Entry], case: Case, item:
   require 0 <= item < case.items.size and are_placed(found, case)
   require every entry in entries { entry.at.item == item and case.has(entry.at) }
   claim if has_excess(found, item) or shows_growth(entries, found) { has_growth(found, case, item) }
-
-  first = Spot { item, position: 0 }
-  prove every finding in found {
-    if finding.at.item == item {
-      finding.starts.size > 0
-        and case.has(finding.starts[0])
-        and reaches(case, first, finding.starts[0])
-    }
-  } by {
-    if finding.at.item == item { reach_carries_on(case, first, finding.at, finding.starts[0]) }
-  }
 }
 
 proof fn never_comes_to_more(entries: [Entry], case: Case, item: Int, weights: [Weight?]) {

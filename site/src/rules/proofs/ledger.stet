@@ -62,6 +62,7 @@ proof fn stays_listed(
   require lists_step(own, case, at, earlier, weights)
   claim lists_step(head + own + tail, case, at, head.sum(surely_taken) + earlier, weights)
 
+  // Each of the step's two weighings stays in its place.
   taken = taken_at(case, at, weights)
   weighing_stays(head, own, tail, at, case.step(at).weighed.weight(), earlier)
   weighing_stays(head, own, tail, at, case.step(at).left.weight(), earlier + taken)
@@ -100,9 +101,7 @@ proof fn makes_a_step(
   claim are_entries_at(before + taken + after, case, at, weights)
 
   all = before + taken + after
-  prove all[..before.size + taken.size] == before + taken
   prove if taken.size > 0 { all[before.size + taken.size - 1].is_taken() }
-  prove if before.size > 0 { all[0] == before[0] }
   prove every index in 0..all.size { fits_step(all, index, 0, taken_at(case, at, weights)) } by {
     prove all[..index + 1].sum(surely_taken) <= all.sum(surely_taken)
   }
