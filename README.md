@@ -79,11 +79,26 @@ nothing of a panic, or of what's on the screen.
   only shows later is never a false alarm, and which box it's flagged at; and the figures in a gap's
   sentence.
 
+**An item and its portions never come to more than it once weighed, beyond the scale errors, without
+a gap.**
+- Proved: if what stays in an item and what leaves it after a weighing must come to more than that
+  weighing, going by every later receipt, then a gain or an excess puts in doubt the item or something
+  that came from it.
+- Only tested: which box that's flagged at, that it's flagged once and is never a false alarm, when
+  the parent stays clear, and the weights and pages in its sentence.
+
+**A result that's downstream of a gap, or not cleared by one, never shows "None found".**
+- Proved: a loss or gain fails to clear exactly the tests between its two weighings, as defined above,
+  and no other gap fails to clear any. A result is judged clear just if no gap lists it either way.
+- Only tested: that Test results and the memo show that judgment.
+
 **A gap affects only the item concerned and portions taken from it afterward.**
-- Proved: a gap's results are exactly the tests that the arrows lead to from where its doubt starts.
-  That's its own box, or the next one for an item that's left unsealed. For an excess that only shows
-  later, it may instead be in portions taken there or afterward. So a gap never reaches an earlier
-  box, the item's parent or another seizure.
+- Proved: the results downstream of a gap are exactly the tests that the arrows lead to from where its
+  doubt starts. That's its own box, or the next one for an item that's left unsealed. For an excess
+  that only shows later, it may instead be in portions taken there or afterward. So nothing on an
+  earlier box, the item's parent or another seizure is downstream.
+- Proved: a loss or gain only touches its own item from the box of the earlier weighing on, and
+  portions taken there or later. It never lists a result as both downstream and not cleared.
 - That rests on the case's shape, in which each portion's sampling is proved to be found. Any case
   that's read from a file or from storage is proved to have that shape, and adding, moving or deleting
   a box to keep it.
@@ -91,9 +106,10 @@ nothing of a panic, or of what's on the screen.
   explains it, that a Delete takes only what came from its box, and that the forms leave the shape
   alone.
 
-Handovers, changed or unrecorded seals, and lost or gained weight are only tested, by examples and
-against separate models on generated cases. Broken seals, unsealed items, missing weights, the
-wording, the questions, the layout, saving, Undo and all that's on the screen are only tested too.
+Handovers, changed or unrecorded seals, losses, and where a gain is flagged are only tested, by examples
+and against separate models on generated cases. Broken and unreadable seals, unsealed items, missing
+weights, the wording, the questions, the layout, saving, getting back a case that can't be read, Undo
+and all that's on the screen are only tested too.
 
 ## Where the brief was silent
 
@@ -102,8 +118,8 @@ wording, the questions, the layout, saving, Undo and all that's on the screen ar
   unless the weight is zero.
 - Weights are in g, mg or kg, or in g if they have no unit, and are compared as they're written.
   Gross and net aren't told apart, so a witness is asked whether any packaging was on the scale.
-- A gap starts at the box where it first shows. A loss or gain is compared with the nearest earlier
-  weighing that it disagrees with. The diagram only marks what's downstream.
+- A gap starts at the box where it first shows. A loss or gain compares a weighing with the nearest
+  earlier one that it disagrees with. The diagram marks what's downstream, and not what isn't cleared.
 - An item left unsealed is in doubt from its next box. A portion that outgrows its parent only after
   it's taken is in doubt from where it grew, and its parent isn't. If there would be an excess without
   that growth, the doubt starts at the parent's box.
@@ -137,5 +153,6 @@ dialog, toasts, tabs, menus, tooltips, shortcuts and combobox. These might have 
 ## The code
 
 In site/src, rules/ has the case and its checks, and report/ puts their findings into words. Neither
-has any state. desk.stet holds the open case, and diagram/, panels/ and screens/ draw it. In rules/,
-amounts.stet and shape.stet only define what the claims mean, and proofs/ has the longer lemmas.
+has any state. desk.stet holds the open case, and diagram/, panels/ and screens/ draw it.
+salvage.stet has the stored cases that can't be read. In rules/, amounts.stet and shape.stet only define
+what the claims mean, and proofs/ has the longer lemmas.
