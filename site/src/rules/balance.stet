@@ -54,8 +54,9 @@ fn change_from(earlier: [Entry], now: Entry) -> Change? {
   none
 }
 
-// Finds the gains that only show once each portion is counted as its `grounds` say, as it is in
-// `entries`. A gain or an excess that's `found` already covers the weighings that came before it.
+// Finds the gains that only show in portions' later weights. `entries` counts each portion as the
+// sum of its `grounds`. No weighing is held to one from before a gain or an excess, which covers
+// it.
 pub fn late_gains(entries: [Entry], grounds: [List<Entry>], found: [Finding]) -> List<Finding> {
   claim every finding in result { is_change_in(finding, entries) }
   claim never_gains(entries) or shows_growth(entries, found) or shows_growth(entries, result)
@@ -76,30 +77,6 @@ pub fn late_gains(entries: [Entry], grounds: [List<Entry>], found: [Finding]) ->
   }
 
   gains
-}
-
-pub spec fn shows_growth(entries: [Entry], found: [Finding]) -> Bool {
-  any entry in entries {
-    any finding in found { grows_at(finding, entry) }
-  }
-}
-
-pub spec fn never_gains(entries: [Entry]) -> Bool {
-  every last in 0..entries.size { holds_steady(entries, last) }
-}
-
-pub spec fn holds_steady(entries: [Entry], last: Int) -> Bool {
-  require 0 <= last < entries.size
-
-  entries[last].is_taken() or every first in 0..last {
-    not is_gain(entries[first], entries[first..last].sum(surely_taken), entries[last])
-  }
-}
-
-pub spec fn is_gain(before: Entry, taken: Int, now: Entry) -> Bool {
-  not before.is_taken()
-    and taken + now.weight.micrograms - now.weight.error
-      > before.weight.micrograms + before.weight.error
 }
 
 fn gain_from(earlier: [Entry], now: Entry, grounds: [List<Entry>]) -> Change? {
@@ -130,6 +107,32 @@ fn gain_from(earlier: [Entry], now: Entry, grounds: [List<Entry>]) -> Change? {
 fn later_weights(entry: Entry, grounds: [List<Entry>]) -> List<Entry> {
   :portion(item) = entry.source else return []
   grounds[item].filter(ground => ground.at != Spot { item, position: 0 })
+}
+
+// Whether a gain or an excess is flagged at any of the entries.
+pub spec fn shows_growth(entries: [Entry], found: [Finding]) -> Bool {
+  any entry in entries {
+    any finding in found { grows_at(finding, entry) }
+  }
+}
+
+// Whether no weighing, with what had been taken since an earlier one, is more than that allows.
+pub spec fn never_gains(entries: [Entry]) -> Bool {
+  every last in 0..entries.size { holds_steady(entries, last) }
+}
+
+spec fn holds_steady(entries: [Entry], last: Int) -> Bool {
+  require 0 <= last < entries.size
+
+  entries[last].is_taken() or every first in 0..last {
+    not is_gain(entries[first], entries[first..last].sum(surely_taken), entries[last])
+  }
+}
+
+spec fn is_gain(before: Entry, taken: Int, now: Entry) -> Bool {
+  not before.is_taken()
+    and taken + now.weight.micrograms - now.weight.error
+      > before.weight.micrograms + before.weight.error
 }
 
 pub fn blanks(case: Case, spot: Spot) -> List<Finding> {

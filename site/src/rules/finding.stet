@@ -83,7 +83,7 @@ pub fn Finding.is_growth_at(self, entry: Entry) -> Bool {
   }
 }
 
-// The receipts to lay side by side to see the gap, earliest first.
+// The receipts to lay side by side to see the gap, earliest first, and then any of its portions'.
 pub fn Finding.receipts(self) -> List<Spot> {
   earlier = match @problem {
     :out_of_order(last) | :missing_handover(last) => last
