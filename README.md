@@ -16,7 +16,7 @@ It's written in Stet, whose pages are experimental. This one has only been tried
 - "tape" passes for a seal, and "Officer" for a person. So "tape" on two receipts is one seal.
 - A scale error that isn't stated is zero. One with no unit is in its weight's unit, so a bare "5"
   beside "1.2 kg" is 5 kg, and can hide a gap. The form shows which unit it takes.
-- Initials are never matched by guess, so "D. Reyes" isn't "Dana Reyes".
+- Initials are never matched by guess, so "D. Reyes" isn't "Dana Reyes" until you join them.
 - Someone called Na needs a first name or a title, or the name counts as blank.
 
 ## Using it
@@ -27,7 +27,8 @@ The page opens on a made-up case with six gaps. Choose one to trace what depends
 2. Copy in what the receipt says, and leave its blanks blank. Changes are kept as you type.
 3. Add the next box with the **+** under a box, or from its form. A sampling also offers
    **Portion**, which starts a column of its own.
-4. Proofread under **Receipts**, read the **Questions** and **Test results**, and print the **Memo**.
+4. Tick **Gross** beside a weight that includes packaging, and join one person's names under **People**.
+5. Proofread under **Receipts**, read the **Questions** and **Test results**, and print the **Memo**.
 
 Drag or scroll to move around, and pinch or hold Ctrl to zoom. Ctrl+Z undoes, and Escape closes a
 box. The browser keeps one case at a time, unencrypted. **Save file** and **Open file** keep others.
@@ -42,16 +43,42 @@ Each such text stays on offer until you discard it.
 | Missing time, missing signature | A date, time of day, name or signature is blank. |
 | Times out of order | A box is dated before one that leads to it, unless a box between them is dated earlier still. So with a seizure on March 10, a transfer on March 5 and a test on March 7, just the transfer is flagged, and the test is downstream of it. |
 | Changed, broken or unrecorded seal | The seal that's found isn't the last one recorded, is broken, or isn't given. |
-| Unreadable seal | A transfer's new seal counts as blank, but has a digit, a question mark, "illegible", "unreadable" or "redacted" in it. The next box isn't held to any earlier number, and isn't flagged if it gives none. Any other blank there, such as "N/A" or "not legible", means that the item wasn't resealed. |
+| Unreadable seal | A transfer's new seal counts as blank, but has a digit, a question mark, "illegible", "not legible", "unreadable", "not readable" or "redacted" in it. The next box isn't held to any earlier number, and isn't flagged if it gives none. Any other blank there, such as "N/A", means that the item wasn't resealed. |
 | No record of sealing | An item goes on with no new seal after it's seized, split off, sampled or tested, unless the same person samples or tests it that day and finds no new seal number on it. |
 | Unexplained loss or gain | A weighing differs from an earlier one, less what was taken out, by more than their scale errors together. Small changes add up. An amount that's within its own error doesn't count toward a gain. For a gain, a portion counts as the least that its weighings, its tests and its own portions show it weighed. For a loss, it counts as its first weight. |
 | Portions outweigh parent, too much used up | The portions, and what tests used, come to more than an earlier weighing. Their later weighings, and portions of portions, count too. |
-| Missing or unreadable weight | A weight can't be read, or an item has no starting weight though it, its parent or a portion is weighed elsewhere. |
+| Missing or unreadable weight | A weight can't be read, a packaging weight is more than its gross weight, or an item has no starting weight though it, its parent or a portion is weighed elsewhere. |
 
 A result is **downstream** of a gap if the arrows lead to it from there. It's **not cleared** by a loss
 or gain if it's from a box strictly between the boxes of the two weighings, or from anything that came
 of a portion taken at one, since the receipts don't say when the weight changed. It only shows "None
 found" if it's neither.
+
+## People, packaging and assumptions
+
+**Joined names** are one person in every check, and their questions go under one heading, which gives
+the other spellings. Join them under People or from a Missing handover. Joining A to B, and B to C,
+joins all three. The page never joins names itself, and a name that counts as blank can't be joined.
+Boxes, receipts and sentences keep what was typed. A join belongs to the spelling, so it doesn't follow
+a name that's retyped as another.
+
+**Any weight but "Used up" can be marked gross.** An unmarked one is the contents alone.
+- With a packaging weight, every check uses the difference, with both errors added. One that can't be
+  read, or is more than the gross weight, is a gap, and counts as not given.
+- Without one, the contents could be anything from nothing up to the gross weight plus its error. A
+  loss, gain or excess is flagged just when it holds throughout that range, as "at least" so much. Such
+  a weight still counts as a starting weight.
+- Two gross weighings of an item that wasn't sampled, tested or resealed between them are of one
+  package. They're also compared as they stand, unless both give a packaging weight. A transfer's
+  weighing comes before its resealing. Each change is reported once.
+
+**An assumption** is a gap that the case would have if no names were joined and each gross weight with no
+packaging weight were unmarked, where no gap of its kind is left at that box and weighing. Assumptions
+are lettered, listed beside the diagram and in the memo, and not counted as gaps. A result that the gap
+would have put downstream, or not cleared, cites the assumption, even beside "None found". Whoever
+recorded each gross weight involved is asked what the packaging weighed.
+
+Joins and marks are saved with the case, and Undo covers them. Older cases open with neither.
 
 ## The rules it keeps
 
@@ -117,7 +144,7 @@ and all that's on the screen are only tested too.
   together. One that's larger than its weight is believed, and isn't a gap, but the form warns of it
   unless the weight is zero.
 - Weights are in g, mg or kg, or in g if they have no unit, and are compared as they're written.
-  Gross and net aren't told apart, so a witness is asked whether any packaging was on the scale.
+  A witness is asked whether any packaging was on the scale for a weight that isn't marked gross.
 - A gap starts at the box where it first shows. A loss or gain compares a weighing with the nearest
   earlier one that it disagrees with. The diagram marks what's downstream, and not what isn't cleared.
 - An item left unsealed is in doubt from its next box. A portion that outgrows its parent only after
