@@ -146,6 +146,13 @@ test "whatever hints at a transfer's new seal puts the old one in doubt" (
   expect audit(case).map(finding => finding.starts) == [[spot(0, 1)]]
 }
 
+test "a new seal that's not legible or not readable is an unreadable seal" {
+  var case = build_signed([:hand_over(0), :run_test(1)])
+  case.step(spot(0, 1)).seal_applied =
+    each("not legible", "Not readable", "[NOT  LEGIBLE]", "seal not-readable")
+  expect problems_in(case) == [(spot(0, 1), :unreadable_seal)]
+}
+
 test "a blank with no such hint, or one that isn't a transfer's new seal, isn't an unreadable seal" {
   var case = build_signed([:hand_over(0), :run_test(1), :hand_over(2)])
   case.step(spot(0, 1)).seal_applied = each("", "-", "N/A", "none", "unknown", "not recorded")

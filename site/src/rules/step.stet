@@ -91,7 +91,9 @@ pub fn Step.has_unreadable_seal(self) -> Bool {
     if letter == '?' or unicode.is_digit(letter) { return true }
   }
 
+  run_together = plain_words(text).join("")
   ["illegible", "unreadable", "redacted"].any(note => text.contains(note))
+    or ["notlegible", "notreadable"].any(note => run_together.contains(note))
 }
 
 pub fn Step.gives_a_weight(self) -> Bool {
