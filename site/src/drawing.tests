@@ -4,7 +4,7 @@ with test_tabs
 
 test "a receipt that turns up starts blank, and closes the gap once it's copied in" {
   tab = open_tab("/")
-  tab.click("Add a box after the transfer (p. 7)")
+  tab.click("Add a box after the transfer (p.\u{a0}7)")
   tab.click(role(:menuitem, "Transfer"))
   expect tab.is_focused("Page")
   for field in ["Date", "Time", "Released by", "Received by", "Seal found"] {

@@ -25,7 +25,7 @@ test "zooming all the way out shows every box" {
 
 test "a box that's reached with the Tab key comes into view" {
   tab = open_tab("/")
-  tab.focus("Add a box after the transfer (p. 17)")
+  tab.focus("Add a box after the transfer (p.\u{a0}17)")
   tab.press("tab")
   tab.press("tab")
   (frame, box) = (tab.bounding_box(css("#frame")), tab.bounding_box(css("#box-11")))

@@ -19,6 +19,6 @@ test "a traced gap leads to both of its receipts" {
   tab.click("Trace gap 1: Missing handover")
   expect tab.texts(css(".question b")) == ["Ask Tom Whitlock:", "Ask Det. Luis Ortega:"]
   expect tab.texts(css(".cited .page")) == ["p. 7", "p. 12"]
-  tab.click("Open the transfer (p. 7)")
+  tab.click("Open the transfer (p.\u{a0}7)")
   expect tab.value("Received by") == "Tom Whitlock"
 }

@@ -9,12 +9,12 @@ test "the example's six gaps are explained, with the results that depend on each
   case = example()
   gaps = review(case)
   expect gaps.map(gap => gap.summary) == [
-    "Tom Whitlock had Item 1 after the transfer (p. 7), but Det. Luis Ortega has it at the transfer (p. 12). No receipt connects them.",
-    "Item 1 weighed 28.4 g (p. 3). Less the 0.2 g taken out, that leaves 28.2 g, but it then weighed 26.95 g (p. 15). That's 1.25 g less, where the stated scale errors allow 0.22 g.",
-    "No time of day is recorded for the transfer (p. 24).",
-    "Item 1-B bore seal L-2208 after the transfer (p. 17), but L-2280 at the test (p. 19). No resealing is recorded in between.",
-    "Item 2 weighed 4.1 g (p. 3), but 4.75 g came out of it: 2.60 g as Item 2-A and 2.15 g as Item 2-B. That's 0.65 g too much, where the stated scale errors allow 0.14 g.",
-    "Dr. Sam Okafor is named on the transfer (p. 18), but didn't sign.",
+    "Tom Whitlock had Item 1 after the transfer (p.\u{a0}7), but Det. Luis Ortega has it at the transfer (p.\u{a0}12). No receipt connects them.",
+    "Item 1 weighed 28.4 g (p.\u{a0}3). Less the 0.2 g taken out, that leaves 28.2 g, but it then weighed 26.95 g (p.\u{a0}15). That's 1.25 g less, where the stated scale errors allow 0.22 g.",
+    "No time of day is recorded for the transfer (p.\u{a0}24).",
+    "Item 1-B bore seal L-2208 after the transfer (p.\u{a0}17), but L-2280 at the test (p.\u{a0}19). No resealing is recorded in between.",
+    "Item 2 weighed 4.1 g (p.\u{a0}3), but 4.75 g came out of it: 2.60 g as Item 2-A and 2.15 g as Item 2-B. That's 0.65 g too much, where the stated scale errors allow 0.14 g.",
+    "Dr. Sam Okafor is named on the transfer (p.\u{a0}18), but didn't sign.",
   ]
   methods = gaps.map(gap => gap.results.map(at => case.step(at).method).join(" "))
   expect methods == ["GC-MS", "GC-MS", "", "GC-MS", "FTIR LC-MS", "LC-MS"]
@@ -24,7 +24,7 @@ test "a parent that's left unsealed casts no doubt on the portion that was just 
   var case = example()
   case.step(spot(0, 1)).seal_applied = ""
   gap = review(case)[0]
-  expect gap.summary == "Nothing shows that Item 1 was sealed after the sampling (p. 4)."
+  expect gap.summary == "Nothing shows that Item 1 was sealed after the sampling (p.\u{a0}4)."
   expect gap.results == [spot(2, 2)]
 }
 
@@ -41,9 +41,9 @@ test "a loss across a test says so if the amount used wasn't recorded" {
   case.step(spot(0, 0)).weighed = grams("10")
   case.step(spot(0, 2)).weighed = grams("9")
   expect review(case)[0].summary
-    == "Item 7 weighed 10 g (p. 1), but it then weighed 9 g (p. 3). "
+    == "Item 7 weighed 10 g (p.\u{a0}1), but it then weighed 9 g (p.\u{a0}3). "
       + "That's 1 g less, with no scale error to allow for. "
-      + "What was taken at the test (p. 2) has no recorded weight, so it isn't counted."
+      + "What was taken at the test (p.\u{a0}2) has no recorded weight, so it isn't counted."
 
   // Once the item is weighed after the test, the loss can't be the test's.
   case.step(spot(0, 1)).left = grams("10")
@@ -55,8 +55,9 @@ test "a loss across a sampling says so if no portion of it is drawn" {
   case.step(spot(0, 1)).kind = :sampling
   case.step(spot(0, 0)).weighed = grams("10")
   case.step(spot(0, 2)).weighed = grams("9")
-  expect review(case)[0].summary
-    .ends_with("What was taken at the sampling (p. 2) has no recorded weight, so it isn't counted.")
+  expect review(case)[0].summary.ends_with(
+    "What was taken at the sampling (p.\u{a0}2) has no recorded weight, so it isn't counted."
+  )
 }
 
 test "a loss is warned about across just the kinds of box that can take something out" {
@@ -115,8 +116,8 @@ fn outline(case: Case) -> List<(Text, Spot, List<Spot>)> {
   review(case).map(gap => (gap.title, gap.finding.at, gap.results))
 }
 
-// Item 1 is seized at 10 g (p. 1), sampled (p. 2) and tested. Its portion 1-A is put down as
-// `first`, and weighs 8 g at its own test (p. 5).
+// Item 1 is seized at 10 g (p.\u{a0}1), sampled (p.\u{a0}2) and tested. Its portion 1-A is put down
+// as `first`, and weighs 8 g at its own test (p.\u{a0}5).
 fn sampled_case(first: Written, left: Str) -> Case {
   var case = build_signed([:sample(0), :run_test(1), :run_test(3)])
   (case.items[0].label, case.items[1].label) = ("1", "1-A")
@@ -135,9 +136,9 @@ test "a portion that's first weighed at the lab is added to what was left" {
     ("Missing weight", spot(1, 0), [spot(1, 1)]),
   ]
   expect review(case)[0].summary
-    == "Item 1 weighed 10 g (p. 1). Less the 8 g taken out, that leaves 2 g, but it then weighed "
-      + "10 g (p. 2). That's 8 g more, with no scale error to allow for. "
-      + "What was taken out goes by later receipts: Item 1-A weighed 8 g (p. 5)."
+    == "Item 1 weighed 10 g (p.\u{a0}1). Less the 8 g taken out, that leaves 2 g, but it then weighed "
+      + "10 g (p.\u{a0}2). That's 8 g more, with no scale error to allow for. "
+      + "What was taken out goes by later receipts: Item 1-A weighed 8 g (p.\u{a0}5)."
 }
 
 test "a rough first weight doesn't hide what a portion turned out to weigh" {
@@ -191,8 +192,8 @@ test "a gain cites each later receipt that its portion is counted by" {
   gap = review(case)[0]
   expect gap.summary.ends_with(
     "That's 7 g more, where the stated scale errors allow 0.5 g. What was taken out goes by later "
-      + "receipts: a test of Item 1-A used 1 g (p. 5), Item 1-A-1 weighed 2 g (p. 7) and "
-      + "Item 1-A weighed 4 g (p. 6)."
+      + "receipts: a test of Item 1-A used 1 g (p.\u{a0}5), Item 1-A-1 weighed 2 g (p.\u{a0}7) and "
+      + "Item 1-A weighed 4 g (p.\u{a0}6)."
   )
   expect gap.finding.receipts().map(at => case.step(at).page).join(" ") == "1 2 5 7 6"
   expect questions(case, gap.finding)[1].text
@@ -205,13 +206,13 @@ test "dates out of order and lapses in the seal cite the right receipts" {
   case.step(spot(0, 2)).seal_found = ""
   case.step(spot(0, 2)).is_seal_broken = true
   expect review(case).map(gap => gap.summary) == [
-    "Item 7 reaches the transfer (p. 3) on Jan 1, 1970, 09:00, but only after the test (p. 2), which is dated Jan 2, 1970, 09:00.",
-    "The seal on Item 7 was found broken at the transfer (p. 3).",
-    "Item 7 bore seal S1 after the test (p. 2), but the transfer (p. 3) doesn't say what seal was found.",
+    "Item 7 reaches the transfer (p.\u{a0}3) on Jan 1, 1970, 09:00, but only after the test (p.\u{a0}2), which is dated Jan 2, 1970, 09:00.",
+    "The seal on Item 7 was found broken at the transfer (p.\u{a0}3).",
+    "Item 7 bore seal S1 after the test (p.\u{a0}2), but the transfer (p.\u{a0}3) doesn't say what seal was found.",
   ]
 }
 
-// Item 7 is sealed as A-1001, resealed as Ann hands it to Bo (p. 2), and then tested.
+// Item 7 is sealed as A-1001, resealed as Ann hands it to Bo (p.\u{a0}2), and then tested.
 fn resealed_case(new_seal: Str, found_at_test: Str) -> Case {
   var case = build_signed([:hand_over(0), :run_test(1)])
   case.items[0].label = "7"
@@ -229,9 +230,9 @@ test "a new seal that's half read is a gap at its transfer, whatever the next bo
   expect outline(case) == [("Unreadable seal", spot(0, 1), [spot(0, 2)])]
   gap = review(case)[0]
   expect gap.summary
-    == "Item 7 was resealed as “A-20??” at the transfer (p. 2), which can't be read as a seal number."
+    == "Item 7 was resealed as “A-20??” at the transfer (p.\u{a0}2), which can't be read as a seal number."
 
-  text = "Item 7 is recorded as resealed at the transfer (p. 2), as “A-20??”. "
+  text = "Item 7 is recorded as resealed at the transfer (p.\u{a0}2), as “A-20??”. "
     + "Who resealed it, why, and under what number?"
   expect questions(case, gap.finding).map(it => (it.witness.name, it.text))
     == [("Ann", text), ("Bo", text)]

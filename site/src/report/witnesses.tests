@@ -26,7 +26,7 @@ test "a witness whose name is typed two ways is listed once" {
 test "nobody is picked to answer for a receipt that has no name" {
   var case = example()
   case.step(spot(5, 2)).keeper.name = ""
-  text = "For Item 2-B, nobody is named under “Tested by” on the test (p. 22). Who was it, and what record shows that?"
+  text = "For Item 2-B, nobody is named under “Tested by” on the test (p.\u{a0}22). Who was it, and what record shows that?"
   expect witnesses(case, review(case)).last()
     == Witness { name: stand_in, lines: [Line { text, gaps: [7] }] }
 }

@@ -13,11 +13,11 @@ pub fn item_name(item: Item) -> Text {
   if label[0].is_digit() { "Item {label}" } else { label }
 }
 
-// A Bates number such as DEF-0042 is cited as it is.
+// A Bates number such as DEF-0042 is cited as it is. A line can't break at the space in "p. 15".
 pub fn page(step: Step) -> Text {
   written = step.page.trim()
   if written.is_empty() { return "no page" }
-  if written[0].is_digit() { "p. {written}" } else { written }
+  if written[0].is_digit() { "p.\u{a0}{written}" } else { written.replace(". ", ".\u{a0}") }
 }
 
 // As in "the transfer (p. 7)".
@@ -97,4 +97,5 @@ pub fn listed(parts: [Text]) -> Text {
 
 expect listed(["a"]) == "a" and listed(["a", "b", "c"]) == "a, b and c"
 expect page(Step { id: 1, kind: :seizure, page: "DEF-0042" }) == "DEF-0042"
+expect page(Step { id: 1, kind: :seizure, page: each("15", "p. 15") }) == "p.\u{a0}15"
 expect moment(When {}) == "no date, no time"

@@ -12,7 +12,9 @@ test "the memo has the gaps, the results, the questions and each seizure's diagr
   expect tab.count(css(".node.in-doubt")) == 12
 
   tab.click("Download as text")
-  text = tab.downloads()[0].text()
+
+  // `texts` reads a no-break space as a plain one.
+  text = tab.downloads()[0].text().replace("\u{a0}", " ")
   expect tab.texts(css(".passage > *")).all(line => text.contains(line))
   expect text.contains("""
     6. Missing signature, Item 2-B

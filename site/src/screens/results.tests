@@ -48,7 +48,9 @@ test "a result between two weighings that disagree isn't cleared, on screen or i
 
   tab.click("Memo")
   tab.click("Download as text")
-  text = tab.downloads()[0].text()
+
+  // `texts` reads a no-break space as a plain one.
+  text = tab.downloads()[0].text().replace("\u{a0}", " ")
   expect tab.texts(css(".passage > *")).all(line => text.contains(line))
   expect text.contains("""
     Results downstream: GC-MS of Item 1: no result (p. 5).

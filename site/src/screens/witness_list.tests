@@ -22,5 +22,5 @@ test "one witness's questions can be copied" {
   tab.click("Questions")
   tab.click("Copy the questions for Det. Luis Ortega")
   expect tab.copied()
-    == "Det. Luis Ortega\n1. You had Item 1 at the transfer (p. 12). Who gave it to you, when, and where is the receipt?"
+    == "Det. Luis Ortega\n1. You had Item 1 at the transfer (p.\u{a0}12). Who gave it to you, when, and where is the receipt?"
 }
