@@ -24,7 +24,7 @@ pub fn questions(case: Case, finding: Finding) -> List<Question> {
       )
     )
     :out_of_order(last) => about_order(item, case.step(last), step)
-    :missing_signature(role) => about_signature(item, step, role)
+    :missing_signature(role) => about_signature(case, item, step, role)
     :missing_handover(last) => about_handover(item, case.step(last), step)
     :changed_seal(last) => [
       ask(
@@ -81,14 +81,14 @@ fn about_order(item: Str, last: Step, step: Step) -> List<Question> {
   [ask(last.keeper, text), ask(step.keeper, text)]
 }
 
-fn about_signature(item: Str, step: Step, role: Role) -> List<Question> {
+fn about_signature(case: Case, item: Str, step: Step, role: Role) -> List<Question> {
   signer = role.signer(step)
   if not signer.is_named() {
     text = "For {item}, nobody is named under “{role.label(step)}” on {receipt(step)}. Who was it, and what record shows that?"
     return step.signers().map(witness => ask(witness, text))
   }
 
-  step.signers().map(witness => if witness.is_same_person(signer) {
+  step.signers().map(witness => if case.people.are_one(witness, signer) {
     ask(
       witness,
       "For {item}, you're named under “{role.label(step)}” on {receipt(step)}. You didn't sign there, did you?",

@@ -1,6 +1,7 @@
 // A case is a list of items, each with its own steps. A portion is an item that was taken from
 // another at a sampling.
 import json { Json }
+import ./people { People }
 import ./shape {
   has_arrow, has_source, has_unique_ids, holds, is_consistent, is_sound, links_back,
   starts_properly,
@@ -16,7 +17,7 @@ pub data Item is Json {
 }
 
 // A portion always comes later in `items` than its parent, so nothing can descend from itself.
-pub data Case is Json { title: Text = "", items: List<Item> }
+pub data Case is Json { title: Text = "", items: List<Item>, people: People = People {} }
 
 // Where a step is: the index of its item, and its position among that item's steps.
 pub data Spot { item: Int, position: Int }

@@ -41,7 +41,7 @@ fn other_keeper(case: Case, spot: Spot) -> Spot? {
 
   for earlier in case.history(spot) {
     step = case.step(earlier)
-    if step.keeper.is_same_person(holder) { return none }
+    if case.people.are_one(step.keeper, holder) { return none }
     if step.keeper.is_named() { return earlier }
 
     // A transfer to nobody in particular has its own finding, and may have been to this holder.

@@ -1,6 +1,7 @@
 // Checks that an item's package stayed closed from one receipt to the next.
 import ./case { Case, Spot }
 import ./finding { Finding, is_placed }
+import ./people { People }
 import ./step { Step, is_filled_in, is_same_seal }
 
 pub fn findings(case: Case, spot: Spot) -> List<Finding> {
@@ -51,7 +52,7 @@ fn is_left_unsealed(case: Case, spot: Spot) -> Bool {
   step = case.step(spot)
   is_open = step.kind.leaves_open and not is_filled_in(step.seal_applied)
   if not is_open or not case.has(spot.next()) { return false }
-  not is_one_sitting(case.step(case.signed_at(spot)), case.step(spot.next()))
+  not is_one_sitting(case.people, case.step(case.signed_at(spot)), case.step(spot.next()))
     or finds_a_new_seal(case, spot.next())
 }
 
@@ -71,7 +72,7 @@ fn finds_a_new_seal(case: Case, spot: Spot) -> Bool {
 }
 
 // Someone who goes on to sample or test an item on the same day needn't seal it in between.
-fn is_one_sitting(step: Step, next: Step) -> Bool {
+fn is_one_sitting(people: People, step: Step, next: Step) -> Bool {
   is_same_day = step.when.date is not none and step.when.date == next.when.date
-  is_same_day and next.kind != :transfer and step.keeper.is_same_person(next.keeper)
+  is_same_day and next.kind != :transfer and people.are_one(step.keeper, next.keeper)
 }

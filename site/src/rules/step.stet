@@ -179,8 +179,8 @@ fn plain_words(text: Str) -> List<Text> {
 
 pub fn Signer.is_named(self) -> Bool { is_filled_in(@name) }
 
-// Two blanks are never taken for the same person.
-pub fn Signer.is_same_person(self, other: Signer) -> Bool {
+// Two blanks never match.
+pub fn Signer.has_same_name(self, other: Signer) -> Bool {
   claim if result { @is_named() and other.is_named() }
 
   @is_named() and other.is_named() and name_key(@name) == name_key(other.name)

@@ -13,9 +13,9 @@ test "two steps are only put in order by what's written" {
 
 test "names match in spite of punctuation, but initials and blanks match nothing" {
   reyes = Signer { name: "D. Reyes" }
-  expect reyes.is_same_person(Signer { name: " d reyes" })
-  expect not reyes.is_same_person(Signer { name: "Dana Reyes" })
-  expect not Signer {}.is_same_person(Signer {})
+  expect reyes.has_same_name(Signer { name: " d reyes" })
+  expect not reyes.has_same_name(Signer { name: "Dana Reyes" })
+  expect not Signer {}.has_same_name(Signer {})
 }
 
 test "seal numbers match in spite of punctuation, but every digit counts" {
@@ -25,7 +25,7 @@ test "seal numbers match in spite of punctuation, but every digit counts" {
 
 test "a note that a name can't be read isn't a name" {
   unread = Signer { name: each("illegible", "[Illegible]", "Unknown", "N/A", "???", "—") }
-  expect not unread.is_named() and not unread.is_same_person(unread)
+  expect not unread.is_named() and not unread.has_same_name(unread)
 }
 
 test "nor is a note that there's no name, however it's punctuated" {
@@ -39,7 +39,7 @@ test "a name or a seal that only looks like such a note is kept" {
 
 test "a seal needs no digit, and a name no more than a rank" {
   expect is_filled_in("tape") and is_same_seal("tape", "Tape")
-  expect Signer { name: "Officer" }.is_same_person(Signer { name: "officer" })
+  expect Signer { name: "Officer" }.has_same_name(Signer { name: "officer" })
 }
 
 test "no other words can make a name of a note that it wasn't read" (before: Text, after: Text) {
@@ -64,7 +64,7 @@ test "two names match just if they have the same words" (
     for other_size in 1..=min(second.size, 2) {
       a = Signer { name: first[..size].join(between[dividers.0 % 4]) }
       b = Signer { name: second[..other_size].join(between[dividers.1 % 4]).upper_ascii() + ". " }
-      expect a.is_same_person(b) == (first[..size] == second[..other_size])
+      expect a.has_same_name(b) == (first[..size] == second[..other_size])
     }
   }
 }
