@@ -15,7 +15,7 @@ pub fn title(case: Case) -> Text {
 }
 
 pub fn sections(case: Case, gaps: [Gap]) -> List<Section> {
-  questions = witnesses(case, gaps).map(it => Passage { heading: it.name, lines: it.numbered() })
+  questions = witnesses(case, gaps).map(it => Passage { heading: it.heading(), lines: it.numbered() })
   [
     Section { heading: "Gaps in the paperwork", passages: gaps.map(gap => about_gap(case, gap)) },
     Section {

@@ -23,6 +23,16 @@ test "a witness whose name is typed two ways is listed once" {
   expect asked(case) == asked(example())
 }
 
+test "joined names share a heading, which only gives names that are on the receipts" {
+  var case = example()
+  case.step(spot(0, 5)).keeper.name = "Whitlock"
+  case.people.join("T. Whitlock", "Whitlock")
+  case.people.join("Whitlock", "Tom Whitlock")
+  first = witnesses(case, review(case))[0]
+  expect first.heading() == "Whitlock (also written “Tom Whitlock”)"
+  expect first.lines.flat_map(line => line.gaps) == [1, 3] and asked(case).size == 5
+}
+
 test "nobody is picked to answer for a receipt that has no name" {
   var case = example()
   case.step(spot(5, 2)).keeper.name = ""

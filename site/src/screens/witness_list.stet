@@ -22,7 +22,7 @@ view WitnessCard(witness: Witness) {
   <article class="witness">
     <header>
       <Icon name={icons.user_round}/>
-      <h3>{witness.name}</h3>
+      <h3>{witness.heading()}</h3>
       <button
         class="small ghost"
         aria-label="Copy the questions for {witness.name}"
