@@ -6,6 +6,7 @@ import ./commands
 import ./desk
 import ./navigate { Screen }
 import ./screens/memo_page { MemoPage }
+import ./screens/people_list { PeopleList }
 import ./screens/receipts { Receipts }
 import ./screens/results { Results }
 import ./screens/witness_list { WitnessList }
@@ -31,6 +32,7 @@ view Page() {
           :questions => <WitnessList/>
           :results => <Results/>
           :receipts => <Receipts/>
+          :people => <PeopleList/>
           :memo => <MemoPage/>
         }
       </tabs.Panel>

@@ -39,7 +39,7 @@ test "nothing that's clicked or typed makes the page panic" {
 test "every tab fits a phone" {
   tab = open_tab("/")
   tab.resize(390, 800)
-  for name in ["Questions", "Test results", "Receipts", "Memo", "Diagram"] {
+  for name in ["Questions", "Test results", "Receipts", "People", "Memo", "Diagram"] {
     tab.click(name)
     for part in ["html", "[role=tablist]", "[role=tabpanel]"] {
       expect not tab.overflows_horizontally(css(part))

@@ -7,6 +7,7 @@ pub table Screen | title: Str {
   questions      | "Questions"
   results        | "Test results"
   receipts       | "Receipts"
+  people         | "People"
   memo           | "Memo"
 }
 

@@ -27,6 +27,7 @@ h3 button { position: static; display: flex; align-items: center; gap: 0.5rem; f
 
 /* The heading's button covers its whole row. */
 h3 button::after { content: ""; position: absolute; inset: 0 }
+.join { position: relative; justify-self: start; font-size: 0.8rem; text-align: start; white-space: normal }
 
 ul { display: flex; flex-wrap: wrap; gap: 0.25rem; padding: 0; list-style: none; font-size: 0.8rem }
 

@@ -56,6 +56,18 @@ view GapRow(gap: Gap) {
       }
       if gap.results.is_empty() { <li class="none">"No test result is downstream."</li> }
     </ul>
+    if gap.finding.problem is :missing_handover(last) {
+      <JoinButton
+        earlier={words.person(desk.case.step(last).keeper)}
+        later={words.person(desk.case.step(gap.finding.at).first_holder())}
+      />
+    }
     if @is_traced { <GapDetail gap={gap}/> }
   </article>
+}
+
+view JoinButton(earlier: Str, later: Str) {
+  <button class="link join" on.click={desk.change(case => case.people.join(earlier, later))}>
+    "Join “{earlier}” and “{later}” as one person"
+  </button>
 }

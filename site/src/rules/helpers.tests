@@ -87,6 +87,21 @@ pub fn tested_on_the_way() -> Case {
   case
 }
 
+// Item 1 is seized, handed over twice and tested, on pages 1 to 4. Whoever releases it is spelled
+// otherwise on the receipt before.
+pub fn misspelled() -> Case {
+  var case = build_signed([:hand_over(0), :hand_over(1), :run_test(2)])
+  case.items[0].label = "1"
+  givers = ["", "Reyes", "Tom Whitlock", ""]
+  keepers = ["Ofc. D. Reyes #4471", "T. Whitlock", "Priya Nair", "Priya Nair"]
+  for index, at in case.spots() {
+    edit step = case.step(at)
+    (step.page, step.giver.name, step.keeper.name) = ("{index + 1}", givers[index], keepers[index])
+  }
+
+  case
+}
+
 // A receipt that's drawn from few enough names, seals, days and weights that some of them match.
 pub data Scribble {
   step: u8,
