@@ -38,7 +38,7 @@
 
 .details { height: 100%; overflow-y: auto; background: var(--card) }
 
-.gap-number {
+.gap-number, .assumption-letter {
   display: inline-grid;
   flex: none;
   place-items: center;
@@ -50,6 +50,9 @@
   color: var(--destructive-foreground);
   font: 700 0.75rem var(--font-sans);
 }
+
+/* An assumption isn't a gap, so it isn't red. */
+.assumption-letter { background: var(--primary); color: var(--primary-foreground) }
 
 /* A result that a gap doesn't clear has a dashed outline, which nothing downstream has. */
 .not-cleared {

@@ -3,6 +3,7 @@ import storage
 import extra/undo { History }
 import ./case_file
 import ./diagram/layout { Layout }
+import ./report/assumptions { assumptions }
 import ./report/review { Gap, review }
 import ./report/witnesses { witnesses }
 import ./rules/case { Case, Item, Spot }
@@ -10,7 +11,7 @@ import ./rules/step { Step }
 
 pub const storage_key = "case"
 
-pub type Selection = nothing | gap(number: Int) | step(id: Int)
+pub type Selection = nothing | gap(number: Int) | assumption(letter: Text) | step(id: Int)
 
 pub var selection = Selection.nothing
 var history = History<Case>.new(max_steps: 200)
@@ -30,6 +31,7 @@ pub live case = @saved.value
 pub live is_example = @case == case_file.example()
 pub live is_unreadable = @saved.is_unreadable
 pub live gaps = review(@case)
+pub live assumption_list = assumptions(@case)
 pub live witness_list = witnesses(@case, @gaps)
 pub live grid = Layout(@case)
 pub live traced_gap: Gap? = @gaps.first_where(gap => @selection == :gap(gap.number))

@@ -1,4 +1,4 @@
-// Going to a tab, a gap or a box, from anywhere on the page.
+// Going to a tab, a gap, an assumption or a box, from anywhere on the page.
 import ./desk
 import ./diagram/camera
 
@@ -24,6 +24,14 @@ pub fn to_gap(number: Int) {
   gap = desk.traced_gap else return
   camera.show(gap.results + gap.finding.receipts())
   Window.scroll_into_view("gap-{number}")
+}
+
+pub fn to_assumption(letter: Str) {
+  @screen = :diagram
+  desk.select(:assumption(letter))
+  assumption = desk.assumption_list.first_where(it => it.letter == letter) else return
+  camera.show(assumption.finding.receipts())
+  Window.scroll_into_view("assumption-{letter}")
 }
 
 pub fn to_step(id: Int) {

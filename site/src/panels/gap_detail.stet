@@ -6,6 +6,7 @@ import ../report/explain { why_not_cleared }
 import ../report/review { Gap }
 import ../report/witnesses { witnesses }
 import ../report/words
+import ../rules/finding { Finding }
 import ../rules/weight { Weight }
 
 pub view GapDetail(gap: Gap) {
@@ -32,13 +33,17 @@ pub view GapDetail(gap: Gap) {
         <b>"Ask {witness.name}: "</b>{witness.lines.map(line => line.text).join(" ")}
       </p>
     }
-    <div class="links">
-      for step in gap.finding.receipts().map(spot => copy desk.case.step(spot)) {
-        <button class="small" on.click={navigate.to_step(step.id)}>
-          "Open {words.receipt(step)}"
-        </button>
-      }
-    </div>
+    <ReceiptButtons finding={gap.finding}/>
+  </div>
+}
+
+pub view ReceiptButtons(finding: Finding) {
+  <div class="links">
+    for step in finding.receipts().map(spot => copy desk.case.step(spot)) {
+      <button class="small" on.click={navigate.to_step(step.id)}>
+        "Open {words.receipt(step)}"
+      </button>
+    }
   </div>
 }
 

@@ -2,7 +2,9 @@ header { padding: 1rem }
 header h2 { font-size: 1.25rem }
 h2, h3, p, ul { margin: 0 }
 
-.gap {
+section { border-top: 1px solid var(--edge) }
+
+.gap, .assumption {
   position: relative;
   display: grid;
   gap: 0.4rem;
@@ -13,6 +15,8 @@ h2, h3, p, ul { margin: 0 }
 
 .gap:hover { background: var(--muted) }
 .gap.traced { background: var(--warning-soft); box-shadow: inset 3px 0 var(--warning-mark) }
+.assumption.chosen { background: var(--muted); box-shadow: inset 3px 0 var(--primary) }
+.assumed { flex: 1; font-size: 0.95rem; font-weight: 600 }
 
 h3 {
   display: flex;
@@ -41,4 +45,5 @@ li {
   color: var(--kind-ink);
 }
 
+ul:empty { display: none }
 li.none { padding: 0; color: var(--muted-foreground) }

@@ -1,10 +1,12 @@
-// The gaps, each with the test results that depend on it.
+// The gaps and the assumptions, each with the test results that depend on it.
 import icons { Icon }
 import ../desk
 import ../navigate
+import ../report/assumptions { Assumption }
 import ../report/review { Gap }
 import ../report/words
-import ./gap_detail { GapDetail }
+import ../rules/case { Spot }
+import ./gap_detail { GapDetail, ReceiptButtons }
 
 pub view GapList() {
   <div class="gap-list">
@@ -28,6 +30,7 @@ pub view GapList() {
       </p>
     </header>
     for gap in desk.gaps { <GapRow gap={gap}/> }
+    if not desk.assumption_list.is_empty() { <AssumptionList/> }
   </div>
 }
 
@@ -49,11 +52,7 @@ view GapRow(gap: Gap) {
     </h3>
     <p>{gap.summary}</p>
     <ul aria-label="Test results downstream">
-      for spot in gap.results key (spot.item, spot.position) {
-        <li class="kind-lab_test">
-          <Icon name={icons.flask_conical}/>{words.test_result(desk.case, spot)}
-        </li>
-      }
+      <ResultItems results={gap.results}/>
       if gap.results.is_empty() { <li class="none">"No test result is downstream."</li> }
     </ul>
     if gap.finding.problem is :missing_handover(last) {
@@ -70,4 +69,40 @@ view JoinButton(earlier: Str, later: Str) {
   <button class="link join" on.click={desk.change(case => case.people.join(earlier, later))}>
     "Join “{earlier}” and “{later}” as one person"
   </button>
+}
+
+view AssumptionList() {
+  <section aria-label="Assumptions">
+    <header>
+      <h2>{desk.assumption_list.size.with_noun("assumption", "assumptions")}</h2>
+      <p class="muted">"Each would be a gap, but for what's assumed."</p>
+    </header>
+    for assumption in desk.assumption_list { <AssumptionRow assumption={assumption}/> }
+  </section>
+}
+
+view AssumptionRow(assumption: Assumption) {
+  <article
+    id="assumption-{assumption.letter}"
+    class="assumption"
+    class.chosen={desk.selection == :assumption(assumption.letter)}
+  >
+    <h3>
+      <span class="assumption-letter">{assumption.letter}</span>
+      <span class="assumed">{assumption.assumed}</span>
+    </h3>
+    <p><b>"Otherwise, {assumption.title}: "</b>{assumption.summary}</p>
+    <ul aria-label="Test results that rest on it">
+      <ResultItems results={assumption.results}/>
+    </ul>
+    <ReceiptButtons finding={assumption.finding}/>
+  </article>
+}
+
+view ResultItems(results: [Spot]) {
+  for spot in results key (spot.item, spot.position) {
+    <li class="kind-lab_test">
+      <Icon name={icons.flask_conical}/>{words.test_result(desk.case, spot)}
+    </li>
+  }
 }

@@ -1,5 +1,6 @@
 // The whole review as a document, for the attorney.
 import ../rules/case { Case, Spot }
+import ./assumptions { Assumption, cited_by }
 import ./explain { why_not_cleared }
 import ./review { Gap, is_clear, not_cleared_by, upstream_of }
 import ./witnesses { witnesses }
@@ -14,16 +15,23 @@ pub fn title(case: Case) -> Text {
   "Chain of custody: {words.or_else(case.title, "unnamed case")}"
 }
 
-pub fn sections(case: Case, gaps: [Gap]) -> List<Section> {
-  questions = witnesses(case, gaps).map(it => Passage { heading: it.heading(), lines: it.numbered() })
-  [
+pub fn sections(case: Case, gaps: [Gap], assumed: [Assumption]) -> List<Section> {
+  questions =
+    witnesses(case, gaps).map(it => Passage { heading: it.heading(), lines: it.numbered() })
+  var all: List<Section> = [
     Section { heading: "Gaps in the paperwork", passages: gaps.map(gap => about_gap(case, gap)) },
     Section {
       heading: "Test results",
-      passages: case.tests().map(at => about_test(case, gaps, at)),
+      passages: case.tests().map(at => about_test(case, gaps, assumed, at)),
     },
     Section { heading: "Questions for each witness", passages: questions },
   ]
+  if not assumed.is_empty() {
+    passages = assumed.map(assumption => about_assumption(case, assumption))
+    all.insert(1, Section { heading: "Assumptions", passages })
+  }
+
+  all
 }
 
 fn about_gap(case: Case, gap: Gap) -> Passage {
@@ -39,11 +47,21 @@ fn about_gap(case: Case, gap: Gap) -> Passage {
   }
 }
 
+fn about_assumption(case: Case, assumption: Assumption) -> Passage {
+  Passage {
+    heading: "{assumption.letter}. {assumption.assumed}",
+    lines: [
+      "Otherwise, {assumption.title}: {assumption.summary}",
+      "Results that rest on it: {words.or_else(test_results(case, assumption.results), "none")}.",
+    ],
+  }
+}
+
 fn test_results(case: Case, tests: [Spot]) -> Text {
   tests.map(spot => words.test_result(case, spot)).join("; ")
 }
 
-fn about_test(case: Case, gaps: [Gap], spot: Spot) -> Passage {
+fn about_test(case: Case, gaps: [Gap], assumed: [Assumption], spot: Spot) -> Passage {
   var lines = List<Text>()
   if is_clear(gaps, spot) { lines.push("Gaps upstream: none found.") }
   numbers = upstream_of(gaps, spot).map(number => "no. {number}")
@@ -52,12 +70,16 @@ fn about_test(case: Case, gaps: [Gap], spot: Spot) -> Passage {
     lines.push("Not cleared by gap no. {gap.number}. {why_not_cleared(case, gap.finding, spot)}")
   }
 
+  for assumption in cited_by(assumed, spot) {
+    lines.push("Rests on assumption {assumption.letter}. {assumption.assumed}")
+  }
+
   Passage { heading: words.test_result(case, spot), lines }
 }
 
-pub fn text(case: Case, gaps: [Gap]) -> Text {
+pub fn text(case: Case, gaps: [Gap], assumed: [Assumption]) -> Text {
   var text = "{title(case)}\n\n{caveat}\n"
-  for section in sections(case, gaps) {
+  for section in sections(case, gaps, assumed) {
     text += "\n{section.heading.upper_ascii()}\n"
     if section.passages.is_empty() { text += "\nNone.\n" }
     for passage in section.passages { text += "\n{passage.heading}\n{passage.lines.join("\n")}\n" }

@@ -17,7 +17,7 @@ test "the memo names each gap that doesn't clear a result, and only says none if
 
   // The drawn tests' receipts are blank, and those gaps would leave no result clear.
   gaps = review(case).filter(gap => gap.finding.problem is :changed_weight(_))
-  passages = sections(case, gaps)[1].passages
+  passages = sections(case, gaps, [])[1].passages
   for index, tested in case.tests() {
     text = passages[index].lines.join(" ")
     var is_clear = true

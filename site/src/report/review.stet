@@ -78,7 +78,7 @@ spec fn is_not_cleared(case: Case, finding: Finding, tested: Spot) -> Bool {
     and is_between(case, change.before.at, change.now.at, tested)
 }
 
-fn not_cleared(case: Case, finding: Finding) -> List<Spot> {
+pub fn not_cleared(case: Case, finding: Finding) -> List<Spot> {
   :changed_weight(change) = finding.problem else return []
   results_between(case, change.before.at, change.now.at)
 }

@@ -1,4 +1,4 @@
-.gap-link {
+.gap-link, .assumption-link {
   display: inline-flex;
   align-items: center;
   gap: 0.35rem;
@@ -11,4 +11,5 @@
   white-space: nowrap;
 }
 
-.gap-link:hover { text-decoration: underline }
+.assumption-link { background: var(--muted); color: var(--primary-text) }
+.gap-link:hover, .assumption-link:hover { text-decoration: underline }

@@ -14,3 +14,17 @@ pub view GapLink(number: Int) {
     {gap.title}
   </button>
 }
+
+pub view AssumptionLink(letter: Str) {
+  assumption = desk.assumption_list.first_where(it => it.letter == letter) else return
+
+  <button
+    class="plain assumption-link"
+    aria-label="Show assumption {letter}"
+    data-tip={assumption.assumed}
+    on.click={navigate.to_assumption(letter)}
+  >
+    <span class="assumption-letter">{letter}</span>
+    "Assumption"
+  </button>
+}

@@ -13,7 +13,9 @@ const printed_width = 660.0
 pub view MemoPage() {
   <div class="screen">
     <div class="row buttons">
-      <button on.click={files.download(memo.text(desk.case, desk.gaps), "txt")}>
+      <button
+        on.click={files.download(memo.text(desk.case, desk.gaps, desk.assumption_list), "txt")}
+      >
         "Download as text"
       </button>
       <button class="primary" on.click={Window.print()}><Icon name={icons.printer}/>"Print"</button>
@@ -21,7 +23,9 @@ pub view MemoPage() {
     <article class="paper light">
       <h2>{memo.title(desk.case)}</h2>
       <p class="muted">{memo.caveat}</p>
-      for section in memo.sections(desk.case, desk.gaps) { <MemoSection section={section}/> }
+      for section in memo.sections(desk.case, desk.gaps, desk.assumption_list) {
+        <MemoSection section={section}/>
+      }
       for item in desk.case.seizures() { <Figure item={item}/> }
     </article>
   </div>

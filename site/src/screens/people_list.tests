@@ -1,7 +1,7 @@
 import test_tabs { BrowserTab, css, open_tab }
 import ../case_file
 import ../rules/case { Case }
-import ../rules/helpers { misspelled, spot }
+import ../rules/helpers { build_signed, misspelled, spot }
 
 with test_tabs
 
@@ -31,6 +31,79 @@ test "each name is listed once with its pages, and none starts out joined" {
   tab.click("Replace")
   tab.click("People")
   expect tab.is_visible("No receipt names anyone yet.")
+}
+
+fn rests_on_both_joins(tab: BrowserTab) {
+  (first, second) = (
+    "“Ofc. D. Reyes #4471” and “Reyes” are taken to be one person.",
+    "“T. Whitlock” and “Tom Whitlock” are taken to be one person.",
+  )
+  tab.click("Test results")
+  expect tab.texts(css("td .status, td .assumption-letter")) == ["None found", "A", "B"]
+  tab.click("Show assumption B")
+  expect tab.attribute(css(".chosen"), "id") == "assumption-B"
+  expect tab.texts(css(".gap-list h2")) == ["No gaps found", "2 assumptions"]
+  expect tab.texts(css(".assumed")) == [first, second]
+  expect tab.texts(css("#box-2 .line"))[..2] == ["Reyes", "→ T. Whitlock"]
+
+  tab.click("Memo")
+  lines = tab.texts(css(".paper > h3, .passage > *"))
+  expect lines[1..5] == [
+    "Assumptions",
+    "A. {first}",
+    "Otherwise, Missing handover: Ofc. D. Reyes #4471 had Item 1 after the seizure (p. 1), but Reyes has it at the transfer (p. 2). No receipt connects them.",
+    "Results that rest on it: Unnamed test of Item 1: no result (p. 4).",
+  ]
+  expect lines[10..13] == [
+    "Gaps upstream: none found.",
+    "Rests on assumption A. {first}",
+    "Rests on assumption B. {second}",
+  ]
+}
+
+test "joins turn missing handovers into assumptions, which are kept with the case" {
+  set_time_limit(120s)
+  tab = open_case(misspelled())
+  expect tab.texts(css(".gap h3 button")) == ["1 Missing handover", "2 Missing handover"]
+  tab.click("Join “Ofc. D. Reyes #4471” and “Reyes” as one person")
+  join(tab, ["T. Whitlock", "Tom Whitlock"])
+  rests_on_both_joins(tab)
+  tab.reload()
+  rests_on_both_joins(tab)
+
+  tab.click("Save file")
+  saved = tab.downloads()[0]
+  other = open_tab("/", browser: "other")
+  other.add_file(saved.name, "application/json", saved.body)
+  other.type(css("[type=file]"), saved.name)
+  rests_on_both_joins(other)
+
+  tab.click("People")
+  tab.click("Take out Reyes")
+  tab.click("Diagram")
+  expect tab.texts(css(".gap-list h2")) == ["1 gap in the paperwork", "1 assumption"]
+  expect tab.has_text(css("#gap-1"), "but Reyes has it")
+}
+
+test "one join can close a gap in sealing too, and one Undo brings both back" {
+  var case = build_signed([:sample(0), :run_test(2)])
+  (sampling, tested) = (spot(0, 1), spot(1, 1))
+  for at in [spot(0, 0), sampling] { case.step(at).keeper.name = "P. Nair" }
+  case.step(spot(1, 0)).seal_applied = ""
+  (case.step(tested).keeper.name, case.step(tested).seal_found) = ("Priya Nair", "")
+  case.step(tested).when.date = case.step(sampling).when.date
+  tab = open_case(case)
+  gaps: List<Text> = ["1 No record of sealing", "2 Missing handover"]
+  expect tab.texts(css(".gap h3 button")) == gaps
+
+  tab.click("Join “P. Nair” and “Priya Nair” as one person")
+  expect tab.count(css("article.gap")) == 0
+  expect tab.texts(css(".assumption p b"))
+    == ["Otherwise, No record of sealing:", "Otherwise, Missing handover:"]
+  expect tab.texts(css(".assumed"))
+    == List.filled(2, "“P. Nair” and “Priya Nair” are taken to be one person.")
+  tab.click("Undo")
+  expect tab.texts(css(".gap h3 button")) == gaps and tab.count(css(".assumption")) == 0
 }
 
 test "joined names supply no time or signature, and are asked under the name that's chosen" {

@@ -1,12 +1,14 @@
-// Every test result, with the gaps upstream of it and those that don't clear it.
+// Every test result, with the gaps upstream of it, those that don't clear it, and the assumptions
+// that it rests on.
 import fields { Fields }
 import extra/data_table { column }
 import ../desk
 import ../navigate
+import ../report/assumptions { cited_by }
 import ../report/explain { why_not_cleared }
 import ../report/review { is_clear, not_cleared_by, upstream_of }
 import ../report/words
-import ./gap_link { GapLink }
+import ./gap_link { AssumptionLink, GapLink }
 
 data Row is Fields {
   id: Int,
@@ -19,6 +21,7 @@ data Row is Fields {
   not_cleared_by: List<Int>,
   reasons: List<Text>,  // There's one for each gap that doesn't clear it.
   is_clear: Bool,
+  assumptions: List<Text>,
 }
 
 pub view Results() {
@@ -36,6 +39,7 @@ pub view Results() {
       not_cleared_by: doubts.map(gap => gap.number),
       reasons: doubts.map(gap => why_not_cleared(desk.case, gap.finding, spot)),
       is_clear: is_clear(desk.gaps, spot),
+      assumptions: cited_by(desk.assumption_list, spot).map(assumption => assumption.letter),
     }
   })
 
@@ -90,6 +94,12 @@ view Standing(row: Row) {
         </span>
         <small class="reason">{row.reasons[index]}</small>
       </div>
+    }
+    if not row.assumptions.is_empty() {
+      <span class="links">
+        <span class="muted">"Rests on"</span>
+        for letter in row.assumptions { <AssumptionLink letter={letter}/> }
+      </span>
     }
   </div>
 }
