@@ -66,6 +66,9 @@
 /* Rows of fields. */
 .pair { display: grid; grid-template-columns: repeat(2, minmax(0, 1fr)); gap: 0.25rem 0.75rem }
 .pair > small { grid-column: 1 / -1 }
+.pair.weight { grid-template-columns: repeat(2, minmax(0, 1fr)) 4.2rem }
+.pair > .tick { align-self: end; padding-bottom: 0.45rem }
+.packaging { padding-left: 0.75rem; border-left: 2px solid var(--edge) }
 .with-tick { display: flex; align-items: end; gap: 0.75rem }
 .with-tick > label:has([role="combobox"]) { margin-bottom: -6px }
 .with-tick > label { flex: 1; min-width: 0 }

@@ -51,6 +51,7 @@ pub fn press(event: KeyEvent) {
 // Brings boxes into view. If they don't all fit, the last ones win.
 pub fn show(spots: [Spot]) {
   for spot in spots {
-    @chosen = @bounds.showing(@place, geometry.surroundings(desk.grid.cell(spot)))
+    around = geometry.surroundings(desk.grid.cell(spot), geometry.box_height(desk.grid))
+    @chosen = @bounds.showing(@place, around)
   }
 }

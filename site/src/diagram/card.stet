@@ -30,12 +30,18 @@ pub view Card(item: Item, step: Step) {
       <span class.blank={step.when.clock is none}>{words.clock(step.when)}</span>
     </span>
   }
-  <span class="facts muted" class.stacked={step.kind == :sampling}>
+  <span class="facts muted" class.stacked={step.kind == :sampling or step.is_weighed_gross()}>
     <Fact
       icon={if step.is_seal_broken { icons.lock_open } else { icons.lock }}
       text={seal_text(step)}
     />
-    <Fact icon={icons.scale} text={change_text(weight_text(step.weighed), weight_text(step.left))}/>
+    (before, after) = (weight_text(step.weighed), weight_text(step.left))
+    if step.is_weighed_gross() {
+      <Fact icon={icons.scale} text={before}/>
+      if not after.is_blank() { <span class="line">"→ {after}"</span> }
+    } else {
+      <Fact icon={icons.scale} text={change_text(before, after)}/>
+    }
   </span>
 }
 
@@ -55,7 +61,7 @@ fn change_text(before: Str, after: Str) -> Text {
   if after.is_blank() { before } else { "{before} → {after}" }
 }
 
-fn weight_text(written: Written) -> Text { written.weight()?.text() else written.amount }
+fn weight_text(written: Written) -> Text { words.with_packaging(written, "pkg.", words.amount) }
 
 view Name(signer: Signer) {
   <span class.blank={not signer.has_signed or not signer.is_named()}>{words.person(signer)}</span>

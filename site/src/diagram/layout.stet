@@ -3,8 +3,14 @@ import ../rules/case { Case, Spot }
 
 pub data Cell { column: Int = 0, row: Int = 0 }
 
-// `heads` has the cell of the first box of each item that's drawn.
-pub data Layout { heads: Map<Int, Cell> = Map(), columns: Int = 0, rows: Int = 0 }
+// `heads` has the cell of the first box of each item that's drawn. Every box has room for
+// `extra_lines`, since one with a gross weight gives each of its weights a line.
+pub data Layout {
+  heads: Map<Int, Cell> = Map(),
+  columns: Int = 0,
+  rows: Int = 0,
+  extra_lines: Int = 0,
+}
 
 pub fn Layout.cell(self, spot: Spot) -> Cell {
   head = @heads.get(spot.item) else panic("only a step that's drawn has a cell")
@@ -18,6 +24,13 @@ pub fn Layout.of_seizures(case: Case, seizures: [Int]) -> Layout {
   for item in seizures {
     layout.columns = layout.place(case, item, Cell { column: layout.columns })
     layout.rows = max(layout.rows, height(case, item))
+  }
+
+  for item, _ in layout.heads {
+    for step in case.items[item].steps {
+      if not step.is_weighed_gross() { continue }
+      layout.extra_lines = max(layout.extra_lines, if step.kind == :lab_test { 2 } else { 1 })
+    }
   }
 
   layout

@@ -18,6 +18,7 @@ pub view Picture(layout: Layout) {
   live nodes = scene(desk.case, layout, desk.gaps, @traced)
 
   (width, height) = (geometry.width(layout), geometry.height(layout))
+  box_height = geometry.box_height(layout)
 
   <div
     class="picture"
@@ -26,13 +27,13 @@ pub view Picture(layout: Layout) {
     style.height="{height}px"
   >
     <svg class="arrows" width={width} height={height} aria-hidden="true">
-      for node in @nodes { <Arrow node={node}/> }
+      for node in @nodes { <Arrow node={node} box_height={box_height}/> }
     </svg>
-    for node in @nodes { <StepBox node={node}/> }
+    for node in @nodes { <StepBox node={node} box_height={box_height}/> }
   </div>
 }
 
-view Arrow(node: Node) {
+view Arrow(node: Node, box_height: Int) {
   from = node.from else return
 
   <g
@@ -41,21 +42,21 @@ view Arrow(node: Node) {
     class.in-doubt={node.is_in_doubt}
     class.broken={node.lacks_handover()}
   >
-    <path class="shaft" d={geometry.arrow(from, node.cell)}/>
-    <path class="head" d={geometry.arrowhead(node.cell)}/>
+    <path class="shaft" d={geometry.arrow(from, node.cell, box_height)}/>
+    <path class="head" d={geometry.arrowhead(node.cell, box_height)}/>
   </g>
 }
 
-view StepBox(node: Node) {
+view StepBox(node: Node, box_height: Int) {
   <div
     class="node kind-{node.step.kind.name}"
     class.in-doubt={node.is_in_doubt}
     class.last={node.is_last}
     class.cited={node.is_cited}
     style.left="{geometry.left(node.cell)}px"
-    style.top="{geometry.top(node.cell)}px"
+    style.top="{geometry.top(node.cell, box_height)}px"
     style.width="{geometry.box_width}px"
-    style.height="{geometry.box_height}px"
+    style.height="{box_height}px"
     on.keyup={if event.key == "Tab" { navigate.bring_into_view(node.id) }}
   >
     <div class="flags">

@@ -7,7 +7,7 @@ import ../report/words
 import ../rules/case { Item, Spot }
 import ../rules/step { Step }
 import ./editor_footer { EditorFooter }
-import ./fields { SignerFields, TextField, WeightFields, WhenFields }
+import ./fields { SignerFields, TextField, WeighingFields, WeightFields, WhenFields }
 
 pub view Editor(spot: Spot, item: Item, step: Step) {
   <section class="editor kind-{step.kind.name}" aria-label="Receipt">
@@ -127,7 +127,7 @@ view Sealing(step: Step) {
 }
 
 view Weighing(step: Step) {
-  <WeightFields
+  <WeighingFields
     label={if step.kind.uses_up { "Weight before" } else { "Weight" }}
     written={step.weighed}
     on.change={desk.edit_step(step.id, it => it.weighed = value)}
@@ -140,7 +140,7 @@ view Weighing(step: Step) {
     />
   }
   if step.kind.uses_up {
-    <WeightFields
+    <WeighingFields
       label="Weight left"
       written={step.left}
       on.change={desk.edit_step(step.id, it => it.left = value)}

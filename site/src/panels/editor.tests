@@ -139,3 +139,46 @@ test "each weight's field warns just if its error is the larger, whatever their 
     }
   }
 }
+
+test "a gross weight and its packaging show on the box and under Receipts, and are kept" {
+  set_time_limit(120s)
+  tab = open_tab("/")
+  tab.click("Trace gap 4: Changed seal")
+  tab.click(css("#box-11"))
+  expect not tab.is_visible("Used up: gross") and not tab.is_visible("Packaging")
+  tab.click("Weight before: gross")
+  tab.type("Weight before: packaging", "0.01")
+  tab.type("Weight before: packaging: scale error", "5 mg")
+  tab.type("Weight left", "1.5")
+  tab.click("Weight left: gross")
+  tab.reload()
+  expect tab.texts(css("#box-11 .facts .line"))
+    == ["L-2280", "0.99 g gross, pkg. 0.01 g", "→ 1.5 g gross"]
+  (box, last) = (tab.bounding_box(css("#box-11")), tab.bounding_box(css("#box-11 .facts")))
+  expect last.y + last.height < box.y + box.height
+
+  tab.click("Receipts")
+  expect tab.texts(css("td.lines")).has(
+    "0.99 g ± 0.02 g gross, packaging 0.01 g ± 0.005 g, used 0.10 g ± 0.02 g, left 1.5 g gross"
+  )
+}
+
+test "packaging that outweighs its gross weight is a gap, and Undo covers the mark" {
+  tab = open_tab("/")
+  tab.click(css("#box-1"))
+  tab.click("Weight: gross")
+  tab.type("Weight: packaging", "40")
+  expect tab.is_visible("This is more than the gross weight, so it counts as not given.")
+  expect tab.texts(css(".problem > :last-child")) == [
+    "The packaging weight “40” at the seizure (p. 3) is more than the gross weight of 28.4 g, so it counts as not given.",
+  ]
+  tab.type("Weight: packaging", "a bag")
+  expect tab.texts(css(".problem > :last-child")) == [
+    "The packaging weight “a bag” at the seizure (p. 3) can't be read, so it counts as not given.",
+  ]
+
+  tab.click("Weight: gross")
+  expect tab.count(css(".problem")) == 0
+  tab.click("Undo")
+  expect tab.is_checked("Weight: gross") and tab.value("Weight: packaging") == "a bag"
+}

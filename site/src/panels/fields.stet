@@ -2,7 +2,7 @@
 import widgets/combobox { Combobox }
 import ../desk
 import ../rules/step { Signer, When, name_key }
-import ../rules/weight { Written }
+import ../rules/weight { Gross, Written }
 
 pub view TextField(label: Str, text: Str, on.change: Text, ...input) {
   <label>{label}<input autocomplete="off" value={text} on.input={on.change(value)} .../></label>
@@ -61,21 +61,62 @@ pub view SignerFields(label: Str, signer: Signer, on.change: Signer) {
   </div>
 }
 
-pub view WeightFields(label: Str, written: Written, on.change: Written) {
-  <div class="pair">
+// A weighing of an item, which may be marked gross.
+pub view WeighingFields(label: Str, written: Written, on.change: Written) {
+  <WeightFields label={label} written={written} on.change={on.change(value)}>
+    <label class="tick">
+      <input
+        type="checkbox"
+        aria-label="{label}: gross"
+        checked={written.gross is not none}
+        on.change={on.change(Written { ..written, gross: if checked { Gross {} } else { none } })}
+      />
+      "Gross"
+    </label>
+  </WeightFields>
+
+  gross = written.gross else return
+
+  <div class="packaging">
+    <WeightFields
+      label="Packaging"
+      name="{label}: packaging"
+      written={gross.written()}
+      on.change={on.change(Written {
+        ..written,
+        gross: Gross { packaging: value.amount, error: value.error },
+      })}
+    />
+    if written.has_unreadable_packaging() and not gross.written().is_unreadable() {
+      <small class="danger">"This is more than the gross weight, so it counts as not given."</small>
+    }
+  </div>
+}
+
+// `name` tells the fields apart, where a form has `label` twice.
+pub view WeightFields(
+  label: Str,
+  name: Str? = none,
+  written: Written,
+  on.change: Written,
+  children: view(),
+) {
+  <div class="pair weight">
     <TextField
       label={label}
+      aria-label={name}
       text={written.amount}
       placeholder="grams"
       on.change={on.change(Written { ..written, amount: value })}
     />
     <TextField
       label="Scale error ({written.error_unit().name})"
-      aria-label="{label}: scale error"
+      aria-label="{name else label}: scale error"
       text={written.error}
       placeholder="±"
       on.change={on.change(Written { ..written, error: value })}
     />
+    children()
     if written.is_unreadable() {
       <small class="danger">
         "This weight can't be checked. Write it like 28.4, 350 mg or 1.2 kg."

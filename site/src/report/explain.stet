@@ -3,7 +3,7 @@ import ../rules/case { Case, Spot }
 import ../rules/finding { Change, Excess, Finding, Problem, Role }
 import ../rules/ledger { Entry }
 import ../rules/step { Step, When }
-import ../rules/weight { Weight }
+import ../rules/weight { Weight, Written }
 import ./words { item_name, moment, page, person, receipt }
 
 pub fn title(problem: Problem) -> Text {
@@ -18,7 +18,7 @@ pub fn title(problem: Problem) -> Text {
     :unreadable_seal => "Unreadable seal"
     :left_unsealed => "No record of sealing"
     :missing_weight => "Missing weight"
-    :unreadable_weight(_) => "Unreadable weight"
+    :unreadable_weight(_) | :unreadable_packaging(_) => "Unreadable weight"
     :changed_weight(change) => if change.is_gain() {
       "Unexplained gain"
     } else {
@@ -51,6 +51,7 @@ pub fn summary(case: Case, finding: Finding) -> Text {
     :missing_weight => "{item} has no starting weight ({page(step)})."
     :unreadable_weight(written) =>
       "“{written}” at {here} can't be read as a weight, so it wasn't checked."
+    :unreadable_packaging(written) => unreadable_packaging(written, here)
     :changed_weight(change) => changed_weight(case, change)
     :overweight(excess) => overweight(case, excess)
     :overweight_later(excess) =>
@@ -86,6 +87,17 @@ fn unsigned(step: Step, role: Role) -> Text {
   place = "under “{role.label(step)}” on {receipt(step)}"
   if signer.name.is_blank() { return "Nobody is named {place}." }
   "“{signer.name.trim()}” {place} can't be taken for a name."
+}
+
+fn unreadable_packaging(written: Written, here: Str) -> Text {
+  gross = written.gross else panic("only a gross weight has packaging")
+  fault = if gross.written().reading() is not none and written.reading() is some(whole) {
+    "is more than the gross weight of {whole.text()}"
+  } else {
+    "can't be read"
+  }
+
+  "The packaging weight “{gross.packaging.trim()}” at {here} {fault}, so it counts as not given."
 }
 
 fn changed_weight(case: Case, change: Change) -> Text {

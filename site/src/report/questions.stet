@@ -69,6 +69,13 @@ pub fn questions(case: Case, finding: Finding) -> List<Question> {
         "A weight for {item} is given as “{written}” ({page(step)}). What was it in grams?",
       ),
     ]
+    :unreadable_packaging(written) => [
+      ask(
+        keeper,
+        "The packaging of {item} is given as “{written.gross?.packaging.trim() else ""}” "
+          + "({page(step)}). What was it in grams?",
+      ),
+    ]
     :changed_weight(change) => about_change(case, item, change)
     :overweight(excess) | :overweight_later(excess) => about_excess(case, item, keeper, excess)
   }

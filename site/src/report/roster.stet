@@ -26,5 +26,5 @@ pub fn Roster.new(case: Case) -> Roster {
 
 // The names that the receipts have for whoever has this one, starting with the one to call them by.
 pub fn Roster.spellings(self, name: Str) -> List<Text> {
-  @people.names_of(name).filter_map(own => @names.get(name_key(own)).map(it => copy it.typed[0]))
+  @people.names_of(name).filter_map(own => copy @names.get(name_key(own))?.typed[0])
 }

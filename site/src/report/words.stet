@@ -56,16 +56,27 @@ pub fn seals(step: Step) -> Text {
 }
 
 pub fn weights(step: Step) -> Text {
-  labeled([("", weight(step.weighed)), ("used ", weight(step.used)), ("left ", weight(step.left))])
+  parts = [("", step.weighed), ("used ", step.used), ("left ", step.left)]
+  labeled(parts.map(((label, written)) => (label, with_packaging(written, "packaging", amount_and_error))))
 }
 
-fn weight(written: Written) -> Text {
-  if written.weight() is some(known) and written.stated_error() is some(error) {
+// As in "31.2 g gross, packaging 2.0 g", where `quote` writes each of the figures.
+pub fn with_packaging(written: Written, label: Str, quote: fn(Written) -> Text) -> Text {
+  gross = written.gross else return quote(written)
+  packaging = quote(gross.written())
+  "{quote(written)} gross".trim()
+    + if packaging.is_blank() { "" } else { ", {label} {packaging}" }
+}
+
+pub fn amount(written: Written) -> Text { written.reading()?.text() else written.amount }
+
+fn amount_and_error(written: Written) -> Text {
+  if written.reading() is some(known) and written.stated_error() is some(error) {
     return "{known.text()} ± {error.text()}"
   }
 
-  amount = written.weight()?.text() else written.amount
-  if written.error.is_blank() { amount } else { "{amount} ± “{written.error.trim()}”" }
+  if written.error.is_blank() { return amount(written) }
+  "{amount(written)} ± “{written.error.trim()}”"
 }
 
 // Lists the values that aren't blank, each on a line with its label.

@@ -139,7 +139,7 @@ pub fn blanks(case: Case, spot: Spot) -> List<Finding> {
   claim every finding in result {
     finding.at == spot
       and finding.starts == [spot]
-      and finding.problem is :unreadable_weight(_) | :missing_weight
+      and finding.problem is :unreadable_weight(_) | :unreadable_packaging(_) | :missing_weight
   }
 
   claim every written in [case.step(spot).weighed, case.step(spot).used, case.step(spot).left] {
@@ -153,6 +153,10 @@ pub fn blanks(case: Case, spot: Spot) -> List<Finding> {
   for written in [step.weighed, step.used, step.left] {
     if written.is_unreadable() {
       found.push(Finding(spot, :unreadable_weight(written.amount.trim())))
+    }
+
+    if written.has_unreadable_packaging() {
+      found.push(Finding(spot, :unreadable_packaging(written)))
     }
   }
 

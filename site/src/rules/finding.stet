@@ -3,7 +3,7 @@ import ./custody { runs_backward }
 import ./ledger { Entry }
 import ./reach { reaches }
 import ./step { Signer, Step }
-import ./weight { Weight, total }
+import ./weight { Weight, Written, total }
 
 pub type Role = giver | keeper
 
@@ -28,6 +28,7 @@ pub type Problem =
   | left_unsealed
   | missing_weight
   | unreadable_weight(written: Text)
+  | unreadable_packaging(Written)
   | changed_weight(Change)
   | overweight(Excess)
   | overweight_later(Excess)  // It only shows once the portions' later weighings are counted.

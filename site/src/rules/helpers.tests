@@ -4,7 +4,7 @@ import ./audit { audit }
 import ./case { Case, Spot }
 import ./finding { Problem }
 import ./step { Signer, When }
-import ./weight { Written }
+import ./weight { Gross, Written }
 
 pub fn spot(item: Int, position: Int) -> Spot { Spot { item, position } }
 
@@ -71,6 +71,10 @@ pub fn problems_in(case: Case) -> List<(Spot, Problem)> {
 }
 
 pub fn grams(amount: Str, error: Str = "") -> Written { Written { amount, error } }
+
+pub fn gross(amount: Str, error: Str = "", packaging: Written = Written {}) -> Written {
+  Written { amount, error, gross: Gross { packaging: packaging.amount, error: packaging.error } }
+}
 
 // Item 1 is seized at 10 g, sampled, tested, handed over and tested again, on pages 1 to 5. Its
 // portion 1-A starts at 1 g, and is tested (p. 7).

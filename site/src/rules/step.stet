@@ -58,6 +58,7 @@ pub fn Step.own_fields(self) -> Step {
   var own = copy self
   if @kind == :portion { (own.when, own.keeper) = (When {}, Signer {}) }
   if @kind != :transfer { own.giver = Signer {} }
+  own.used.gross = none
   if @kind != :lab_test { (own.used, own.method, own.outcome) = (Written {}, "", "") }
   if @kind.is_first { (own.seal_found, own.is_seal_broken) = ("", false) }
   if not @kind.uses_up { own.left = Written {} }
@@ -99,6 +100,8 @@ pub fn Step.has_unreadable_seal(self) -> Bool {
 pub fn Step.gives_a_weight(self) -> Bool {
   [@weighed, @used, @left].any(written => not written.amount.is_blank())
 }
+
+pub fn Step.is_weighed_gross(self) -> Bool { @weighed.gross is not none or @left.gross is not none }
 
 pub fn When.is_complete(self) -> Bool { @date is not none and @clock is not none }
 

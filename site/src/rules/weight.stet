@@ -72,11 +72,36 @@ fn in_unit(micrograms: Int, places: Places, unit: Unit) -> Text {
   }
 }
 
-// A weight and its scale error, just as they were copied from a receipt.
-pub data Written is Json { amount: Text = "", error: Text = "" }
+// A weight and its scale error, just as they were copied from a receipt. It's marked gross by
+// having a `gross`, whose packaging weight may be blank.
+pub data Written is Json { amount: Text = "", error: Text = "", gross: Gross? = none }
+pub data Gross is Json { packaging: Text = "", error: Text = "" }
 
-// An error that's blank or unreadable counts as zero, since any other would be a guess.
+pub fn Gross.written(self) -> Written { Written { amount: @packaging, error: @error } }
+
+// The weight of the contents, which is what the checks go by.
 pub fn Written.weight(self) -> Weight? {
+  claim if result is some(weight) { weight.micrograms >= 0 and weight.error >= 0 }
+  claim if @gross is none { result == @reading() }
+
+  reading = try @reading()
+  reading.minus(@packaging() else return reading)
+}
+
+// A packaging weight that can't be read, or is more than the gross weight, counts as not given.
+pub fn Written.packaging(self) -> Weight? {
+  packaging = try @gross?.written().reading()
+  if @reading() is some(whole) and packaging.micrograms > whole.micrograms { return none }
+  packaging
+}
+
+pub fn Written.has_unreadable_packaging(self) -> Bool {
+  @gross is some(gross) and not gross.packaging.is_blank() and @packaging() is none
+}
+
+// What the scale showed. An error that's blank or unreadable counts as zero, since any other would
+// be a guess.
+pub fn Written.reading(self) -> Weight? {
   claim if result is some(weight) { weight.micrograms >= 0 and weight.error >= 0 }
   claim never panics
 
@@ -93,12 +118,12 @@ pub fn Written.stated_error(self) -> Weight? {
 // An error that has no unit of its own is in its weight's.
 pub fn Written.error_unit(self) -> Unit { unit_of(@error) else unit_of(@amount) else :g }
 
-pub fn Written.is_unreadable(self) -> Bool { not @amount.is_blank() and @weight() is none }
+pub fn Written.is_unreadable(self) -> Bool { not @amount.is_blank() and @reading() is none }
 
 // The error and the weight, each in the unit that it's read in, if the error is the larger. That's
 // believed, but may be a slip. An empty bag can rightly weigh 0 g ± 0.01 g.
 pub fn Written.outsize_error(self) -> (Text, Text)? {
-  weight = try @weight()
+  weight = try @reading()
   if not (0 < weight.micrograms < weight.error) { return none }
   (in_unit(weight.error, 0, @error_unit()), in_unit(weight.micrograms, 0, unit_of(@amount) else :g))
 }
@@ -137,7 +162,7 @@ pub proof fn a_bare_error_is_in_its_weights_unit(
 ) {
   require written.amount == "{amount} {unit.name}" and written.error == "{error}"
 
-  claim written.weight() is some(weight)
+  claim written.reading() is some(weight)
     and weight.micrograms == Int(amount) * 10.power(unit.digits)
     and weight.error == Int(error) * 10.power(unit.digits)
 }

@@ -60,3 +60,19 @@ test "no text gives a negative weight" (written: Written) {
   weight = written.weight() else return
   expect weight.micrograms >= 0 and weight.error >= 0
 }
+
+fn packed(packaging: Str, error: Str = "") -> Written {
+  Written { amount: "31.2", error: "0.1", gross: Gross { packaging, error } }
+}
+
+test "a packaging weight is taken off, and both errors are added" {
+  contents = packed("2000 mg", "50").weight()
+  expect contents?.micrograms == 29_200_000 and contents?.error == 150_000
+  expect packed("31.2").weight()?.micrograms == 0 and not packed("31.2").has_unreadable_packaging()
+}
+
+test "a packaging weight that can't be read, or is more than the gross, counts as not given" {
+  written = packed(each("a bag", "-", "31.200001"), "5")
+  expect written.has_unreadable_packaging() and written.weight() == packed("").weight()
+  expect not packed(" ").has_unreadable_packaging()
+}
