@@ -2,22 +2,18 @@
 // questions and its receipts.
 import ../desk
 import ../navigate
-import ../report/explain { why_not_cleared }
+import ../report/explain { expected, so_much, why_not_cleared }
 import ../report/review { Gap }
 import ../report/witnesses { witnesses }
 import ../report/words
-import ../rules/finding { Finding }
+import ../rules/finding { Change, Excess, Finding }
 import ../rules/weight { Weight }
 
 pub view GapDetail(gap: Gap) {
   <div class="detail">
     match gap.finding.problem {
-      :changed_weight(change) => <Bars
-        bars={[("Expected", change.expected()), ("Weighed", change.now.weight)]}
-      />
-      :overweight(excess) | :overweight_later(excess) => <Bars
-        bars={[("Parent", excess.parent.weight), ("Taken out", excess.total())]}
-      />
+      :changed_weight(change) => <Bars bars={bars_of_change(change)}/>
+      :overweight(excess) | :overweight_later(excess) => <Bars bars={bars_of_excess(excess)}/>
       else => {}
     }
     for spot in gap.not_cleared key (spot.item, spot.position) {
@@ -47,20 +43,39 @@ pub view ReceiptButtons(finding: Finding) {
   </div>
 }
 
+data Bar { label: Text, weight: Weight, figure: Text }
+
+fn Bar.new(label: Str, weight: Weight) -> Bar {
+  figure = if weight.includes_packaging { "{weight.text()} gross" } else { weight.text() }
+  Bar { label, weight, figure }
+}
+
+fn bars_of_change(change: Change) -> List<Bar> {
+  [
+    Bar { label: "Expected", weight: change.expected(), figure: expected(change) },
+    Bar("Weighed", change.now.weight),
+  ]
+}
+
+fn bars_of_excess(excess: Excess) -> List<Bar> {
+  figure = so_much(excess.total(), excess.is_at_least)
+  [Bar("Parent", excess.parent.weight), Bar { label: "Taken out", weight: excess.total(), figure }]
+}
+
 // The part by which one bar is longer is marked.
-view Bars(bars: List<(Text, Weight)>) {
-  amounts = bars.map(bar => F64(max(0, bar.1.micrograms)))
+view Bars(bars: List<Bar>) {
+  amounts = bars.map(bar => F64(max(0, bar.weight.micrograms)))
   longer = max(1.0, max(amounts[0], amounts[1]))
   shared = min(amounts[0], amounts[1])
 
   <div class="bars">
-    for index, (label, weight) in bars key index {
-      <span class="muted">{label}</span>
+    for index, bar in bars key index {
+      <span class="muted">{bar.label}</span>
       <span class="bar">
         <span class="shared" style.width="{100.0 * shared / longer}%"></span>
         <span class="extra" style.width="{100.0 * (amounts[index] - shared) / longer}%"></span>
       </span>
-      <b>{weight.text()}</b>
+      <b>{bar.figure}</b>
     }
   </div>
 }

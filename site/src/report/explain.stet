@@ -103,14 +103,39 @@ fn unreadable_packaging(written: Written, here: Str) -> Text {
 fn changed_weight(case: Case, change: Change) -> Text {
   var text = "{item_name(case.items[change.now.at.item])} weighed {cited(case, change.before)}"
   if change.taken.micrograms > 0 {
-    text += ". Less the {change.taken.text()} taken out, that leaves {change.expected().text()}"
+    taken = if change.taken.includes_packaging { "gross " } else { "" }
+    text += ". Less the {change.taken.text()} {taken}taken out, that leaves {expected(change)}"
   }
 
   difference = change.difference()
   direction = if change.is_gain() { "more" } else { "less" }
   "{text}, but it then weighed {cited(case, change.now)}. "
-    + "That's {difference.text()} {direction}, {allowance(difference)}."
-    + "{caution(case, change)}{later_receipts(case, change)}"
+    + "That's {so_much(difference, change.basis == :at_least)} {direction}, {allowance(difference)}."
+    + "{caution(case, change)}{gross_starts(case, change.portions(case))}"
+    + later_receipts(case, change)
+}
+
+// What the later weighing should have been.
+pub fn expected(change: Change) -> Text {
+  figure = change.expected().text()
+  if change.is_gain() and change.basis == :at_least { return "at most {figure}" }
+  so_much(change.expected(), change.taken.includes_packaging)
+}
+
+pub fn so_much(weight: Weight, is_at_least: Bool) -> Text {
+  if is_at_least { "at least {weight.text()}" } else { weight.text() }
+}
+
+// Quotes the gross weights of portions, which a total would hide.
+fn gross_starts(case: Case, portions: [Int]) -> Text {
+  var text = ""
+  for item in portions {
+    first = case.items[item].steps[0]
+    if first.weighed.gross is none or first.weighed.weight() is none { continue }
+    text += " {item_name(case.items[item])} started at {quoted(first.weighed)} ({page(first)})."
+  }
+
+  text
 }
 
 fn later_receipts(case: Case, change: Change) -> Text {
@@ -143,20 +168,41 @@ fn takes_unweighed(case: Case, spot: Spot) -> Bool {
 
 fn overweight(case: Case, excess: Excess) -> Text {
   difference = excess.difference()
+  uncounted =
+    excess.portions(case).filter(item => not excess.taken.any(it => it.source == :portion(item)))
   "{item_name(case.items[excess.at.item])} weighed {cited(case, excess.parent)}, but "
     + "{excess.total().text()} came out of it: {amounts_taken(case, excess)}. "
-    + "That's {difference.text()} too much, {allowance(difference)}."
+    + "That's {so_much(difference, excess.is_at_least)} too much, {allowance(difference)}."
+    + gross_starts(case, uncounted)
 }
 
 pub fn amounts_taken(case: Case, excess: Excess) -> Text {
   words.listed(excess.taken.map(entry => match entry.source {
-    :portion(item) => "{entry.weight.text()} as {item_name(case.items[item])}"
+    :portion(item) => "{counted_as(case, item, entry.weight)} as {item_name(case.items[item])}"
     else => "{entry.weight.text()} used in {receipt(case.step(entry.at))}"
   }))
 }
 
+// A portion's weight as one of its receipts has it, unless that's the sum of several.
+fn counted_as(case: Case, item: Int, weight: Weight) -> Text {
+  weighings = case.items[item].steps.flat_map(step => [step.weighed, step.left])
+  written = weighings.first_where(it => it.weight() == weight)
+    else weighings.first_where(it => it.reading() == weight)
+  if written is some(found) and found.gross is not none { quoted(found) } else { weight.text() }
+}
+
 pub fn cited(case: Case, entry: Entry) -> Text {
-  "{entry.weight.text()} ({page(case.step(entry.at))})"
+  "{quoted(entry.written(case))} ({page(case.step(entry.at))})"
+}
+
+// As in "31.2 g gross less 2.0 g of packaging, or 29.2 g".
+fn quoted(written: Written) -> Text {
+  amount = words.amount(written)
+  if written.gross is none { return amount }
+  (some(packaging), some(contents)) =
+    (written.packaging(), written.weight()) else return "{amount} gross"
+
+  "{amount} gross less {packaging.text()} of packaging, or {contents.text()}"
 }
 
 fn allowance(difference: Weight) -> Text {

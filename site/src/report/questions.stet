@@ -4,7 +4,8 @@ import ../rules/case { Case }
 import ../rules/finding { Change, Excess, Finding, Role }
 import ../rules/ledger { Entry }
 import ../rules/step { Signer, Step }
-import ./explain { amounts_taken, cited, missing_part }
+import ../rules/weight { Weight }
+import ./explain { amounts_taken, cited, expected, missing_part }
 import ./words { item_name, moment, page, person, receipt }
 
 // The witness has no name if the receipt gives none.
@@ -123,11 +124,13 @@ fn about_handover(item: Str, last: Step, step: Step) -> List<Question> {
 }
 
 fn about_change(case: Case, item: Str, change: Change) -> List<Question> {
-  difference = change.difference().text()
+  (difference, is_at_least) = (change.difference(), change.basis == :at_least)
   closing = if change.is_gain() {
-    "Where did the extra {difference} come from?"
+    about_extra(difference, is_at_least)
+  } else if is_at_least {
+    "Where is the rest, at least {difference.text()}?"
   } else {
-    "Where is the other {difference}?"
+    "Where is the other {difference.text()}?"
   }
 
   records = if change.later.is_empty() { "earlier" } else { "other" }
@@ -136,7 +139,7 @@ fn about_change(case: Case, item: Str, change: Change) -> List<Question> {
     ask(
       case.step(change.now.at).keeper,
       "{item} is recorded at {cited(case, change.now)} in your hands, where the {records} "
-        + "records leave {change.expected().text()}. {closing}",
+        + "records leave {expected(change)}. {closing}",
     ),
   ]
 }
@@ -147,15 +150,30 @@ fn about_excess(case: Case, item: Str, sampler: Signer, excess: Excess) -> List<
     ask(
       sampler,
       "{item} weighed {cited(case, excess.parent)}, yet the records have "
-        + "{amounts_taken(case, excess)} coming out of it. Where did the extra {excess.difference().text()} come from?",
+        + "{amounts_taken(case, excess)} coming out of it. "
+        + about_extra(excess.difference(), excess.is_at_least),
     ),
   ]
 }
 
+fn about_extra(extra: Weight, is_at_least: Bool) -> Text {
+  if is_at_least {
+    return "Where did the extra weight, at least {extra.text()}, come from?"
+  }
+
+  "Where did the extra {extra.text()} come from?"
+}
+
 fn about_scale(case: Case, item: Str, weighing: Entry) -> Question {
+  packaging = if weighing.written(case).gross is none {
+    "was any packaging on it"
+  } else {
+    "what did the packaging weigh"
+  }
+
   ask(
     case.step(case.signed_at(weighing.at)).keeper,
     "{item} is recorded at {cited(case, weighing)} in your hands. Which scale was "
-      + "used, when was it last calibrated, and was any packaging on it?",
+      + "used, when was it last calibrated, and {packaging}?",
   )
 }

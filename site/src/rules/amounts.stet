@@ -7,7 +7,12 @@ import ./weight { Weight }
 pub spec fn surely(known: Weight?) -> Int {
   claim result >= 0
 
-  if known is some(weight) { max(0, weight.micrograms - weight.error) } else { 0 }
+  if known is some(weight) { max(0, at_least(weight)) } else { 0 }
+}
+
+// A gross weight with no packaging weight could be all packaging.
+pub spec fn at_least(weight: Weight) -> Int {
+  if weight.includes_packaging { 0 } else { weight.micrograms - weight.error }
 }
 
 // Each item's weight on its first receipt.

@@ -81,6 +81,7 @@ pub proof fn nothing_hides_a_portion(case: Case, weighed_at: Spot, sampling: Spo
   require case.items[portion].taken_at == case.step(sampling).id
   require case.step(weighed_at).weighed.weight() is some(whole)
     and case.items[portion].steps[0].weighed.weight() is some(piece)
+    and not piece.includes_packaging
     and piece.micrograms - whole.micrograms > piece.error + whole.error
   claim if audit(case) returns found { weighing.is_overweight(found, sampling) }
 

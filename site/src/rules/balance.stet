@@ -1,7 +1,8 @@
 // Checks that each weighing of an item agrees with the earlier ones, less what was taken out.
+import ./amounts { at_least }
 import ./case { Case, Spot }
-import ./excess { counts }
-import ./finding { Change, Finding, grows_at, is_gain_or_excess }
+import ./excess { counts, takes_packaging }
+import ./finding { Basis, Change, Finding, grows_at, is_gain_or_excess }
 import ./ledger { Entry, surely_taken }
 import ./weight { Weight, total }
 
@@ -45,13 +46,20 @@ fn change_from(earlier: [Entry], now: Entry) -> Change? {
     if sure.exceeds(before.weight) { return none }
 
     // An amount that may have been nothing can explain a loss, but its error can't explain a gain.
-    gain = Change { before, taken: sure, now }
+    basis = basis_of(earlier[index..], now)
+    gain = Change { before, taken: sure, now, basis }
     if gain.is_gain() { return gain }
-    loss = Change { before, taken: total(amounts.map(entry => entry.weight)), now }
-    if loss.expected().exceeds(now.weight) { return loss }
+    loss = Change { ..gain, taken: total(amounts.map(entry => entry.weight)) }
+    if before.weight.exceeds(now.weight.plus(loss.taken)) { return loss }
   }
 
   none
+}
+
+// `since` starts with the earlier weighing.
+fn basis_of(since: [Entry], now: Entry) -> Basis {
+  is_gross = since[0].weight.includes_packaging or now.weight.includes_packaging
+  if is_gross or takes_packaging(since) { :at_least } else { :contents }
 }
 
 // Finds the gains that only show in portions' later weights. `entries` counts each portion as the
@@ -96,7 +104,7 @@ fn gain_from(earlier: [Entry], now: Entry, grounds: [List<Entry>]) -> Change? {
     if counts(before) { taken = taken.plus(before.weight) }
     if not before.is_taken() and now.weight.exceeds(before.weight.minus(taken)) {
       later = earlier[index..].flat_map(entry => later_weights(entry, grounds))
-      return Change { before, taken, now, later }
+      return Change { before, taken, now, basis: basis_of(earlier[index..], now), later }
     }
   }
 
@@ -131,8 +139,7 @@ spec fn holds_steady(entries: [Entry], last: Int) -> Bool {
 
 spec fn is_gain(before: Entry, taken: Int, now: Entry) -> Bool {
   not before.is_taken()
-    and taken + now.weight.micrograms - now.weight.error
-      > before.weight.micrograms + before.weight.error
+    and taken + at_least(now.weight) > before.weight.micrograms + before.weight.error
 }
 
 pub fn blanks(case: Case, spot: Spot) -> List<Finding> {

@@ -1,6 +1,7 @@
 // Checks that no more was taken out of an item than it weighed.
 import ./amounts {
-  is_more, is_overdrawn_since, overdraws, portions_of, surely, taken_before, takes_an_amount,
+  at_least, is_more, is_overdrawn_since, overdraws, portions_of, surely, taken_before,
+  takes_an_amount,
 }
 import ./case { Case, Spot }
 import ./finding { Excess }
@@ -35,7 +36,9 @@ pub fn excesses(entries: [Entry]) -> List<Excess> {
     if found.any(excess => excess.at == at) { continue }
     first = last_outweighed(entries, last) else continue
     taken = entries[first..last + 1].filter(counts)
-    found.push(Excess { at, parent: entries[first], taken })
+    is_at_least =
+      entries[first].weight.includes_packaging or takes_packaging(entries[first..last + 1])
+    found.push(Excess { at, parent: entries[first], taken, is_at_least })
   }
 
   found
@@ -58,8 +61,8 @@ spec fn is_outweighed(entries: [Entry], first: Int, last: Int) -> Bool {
 pub proof fn nothing_hides_a_heavy_portion(entries: [Entry], first: Int, last: Int) {
   require 0 <= first < last < entries.size
   require not entries[first].is_taken() and entries[last].is_taken()
-  require entries[last].weight.micrograms - entries[first].weight.micrograms
-    > entries[last].weight.error + entries[first].weight.error
+  require at_least(entries[last].weight)
+    > entries[first].weight.micrograms + entries[first].weight.error
   claim excesses(entries).any(excess => excess.at == entries[last].at)
 }
 
@@ -83,24 +86,34 @@ fn last_outweighed(entries: [Entry], last: Int) -> Int? {
   none
 }
 
-// An amount that's smaller than its own error may be nothing, but it can't be less than that.
+// An amount that's smaller than its own error, or includes packaging, may be nothing, but it can't
+// be less than that.
 pub fn counts(entry: Entry) -> Bool {
-  entry.is_taken() and entry.weight.micrograms > entry.weight.error
+  entry.is_taken()
+    and not entry.weight.includes_packaging
+    and entry.weight.micrograms > entry.weight.error
 }
 
-// The most that an item's ledger says it must have weighed at the start. It's none if that could be
-// nothing.
+pub fn takes_packaging(entries: [Entry]) -> Bool {
+  entries.any(entry => entry.is_taken() and entry.weight.includes_packaging)
+}
+
+// The most that an item's ledger says it must have weighed at the start. If that could be nothing,
+// it's the gross weight that the item starts with, or else none.
 pub fn heaviest(entries: [Entry]) -> Weight? {
   claim accounts_for(surely(result), entries)
 
   weight = total(heaviest_parts(entries).map(entry => entry.weight))
-  if weight.least() > 0 { weight } else { none }
+  if weight.least() > 0 { return weight }
+  first = try entries.first()
+  if first.weight.includes_packaging { first.weight } else { none }
 }
 
 // The entries that add up to that. They're some weighing and what had been taken by then, or else
 // all that was ever taken.
 pub fn heaviest_parts(entries: [Entry]) -> List<Entry> {
   claim accounts_for(result.sum(entry => entry.weight.micrograms - entry.weight.error), entries)
+  claim every part in result { not part.weight.includes_packaging }
 
   var parts = List<Entry>(), most = 0, taken = 0
   for index, entry in entries {
@@ -119,8 +132,7 @@ pub fn heaviest_parts(entries: [Entry]) -> List<Entry> {
 
 pub spec fn accounts_for(least: Int, entries: [Entry]) -> Bool {
   least >= entries.sum(surely_taken) and every index, entry in entries {
-    entry.is_taken()
-      or least >= entries[..index].sum(surely_taken) + entry.weight.micrograms - entry.weight.error
+    entry.is_taken() or least >= entries[..index].sum(surely_taken) + at_least(entry.weight)
   }
 }
 

@@ -1,3 +1,4 @@
+import ./amounts { at_least }
 import ./case { Case, Spot }
 import ./custody { runs_backward }
 import ./ledger { Entry }
@@ -41,24 +42,39 @@ pub fn Problem.is_growth(self) -> Bool {
   }
 }
 
-// A weighing, and the amounts taken out after it, which by the step `at` come to more.
-pub data Excess { at: Spot, parent: Entry, taken: List<Entry> }
+// A weighing, and the amounts taken out after it, which by the step `at` come to more. The
+// difference `is_at_least` so much if packaging that nobody weighed could make it larger.
+pub data Excess { at: Spot, parent: Entry, taken: List<Entry>, is_at_least: Bool }
 
 pub fn Excess.total(self) -> Weight { total(@taken.map(entry => entry.weight)) }
 pub fn Excess.difference(self) -> Weight { @total().minus(@parent.weight) }
 
+// The portions that were taken after the weighing, whether or not they count for anything.
+pub fn Excess.portions(self, case: Case) -> List<Int> {
+  steps_after(@parent, @at.position + 1).flat_map(spot => case.portions(spot))
+}
+
 // Two weighings of an item that disagree, and all that was taken out between them. If that counts a
 // portion as more than its first weight, `later` has the weights that show how heavy it was.
-pub data Change { before: Entry, taken: Weight, now: Entry, later: List<Entry> = [] }
+pub data Change { before: Entry, taken: Weight, now: Entry, basis: Basis, later: List<Entry> = [] }
+
+// A change is `at_least` so much if packaging that nobody weighed could make it larger.
+pub type Basis = contents | at_least
 
 pub fn Change.expected(self) -> Weight { @before.weight.minus(@taken) }
 pub fn Change.is_gain(self) -> Bool { @now.weight.exceeds(@expected()) }
 
 // The steps at which something could have been taken out between the two weighings.
-pub fn Change.span(self) -> List<Spot> {
-  first = @before.at.position + (if @before.source == :left { 1 } else { 0 })
-  end = @now.at.position + (if @now.source == :left { 1 } else { 0 })
-  List.filled_by(end - first, offset => Spot { ..@now.at, position: first + offset })
+pub fn Change.span(self) -> List<Spot> { steps_after(@before, @now.next_step()) }
+
+// The portions that were taken between the two weighings.
+pub fn Change.portions(self, case: Case) -> List<Int> {
+  @span().flat_map(spot => case.portions(spot))
+}
+
+fn steps_after(weighing: Entry, end: Int) -> List<Spot> {
+  first = weighing.next_step()
+  List.filled_by(end - first, offset => Spot { ..weighing.at, position: first + offset })
 }
 
 // How much was gained or lost.
@@ -108,7 +124,7 @@ pub fn Finding.receipts(self) -> List<Spot> {
 pub spec fn is_gain_or_excess(problem: Problem) -> Bool {
   :changed_weight(change) = problem else return problem is :overweight(_) | :overweight_later(_)
   (before, taken, now) = (change.before.weight, change.taken, change.now.weight)
-  now.micrograms + taken.micrograms - before.micrograms > now.error + taken.error + before.error
+  at_least(now) + taken.micrograms - before.micrograms > taken.error + before.error
 }
 
 pub spec fn grows_at(finding: Finding, entry: Entry) -> Bool {

@@ -3,7 +3,7 @@ import time
 import ./audit { audit }
 import ./case { Case, Spot }
 import ./finding { Problem }
-import ./step { Signer, When }
+import ./step { Kind, Signer, When }
 import ./weight { Gross, Written }
 
 pub fn spot(item: Int, position: Int) -> Spot { Spot { item, position } }
@@ -74,6 +74,26 @@ pub fn grams(amount: Str, error: Str = "") -> Written { Written { amount, error 
 
 pub fn gross(amount: Str, error: Str = "", packaging: Written = Written {}) -> Written {
   Written { amount, error, gross: Gross { packaging: packaging.amount, error: packaging.error } }
+}
+
+// The same case, with its items and its pages numbered from 1.
+pub fn numbered(take case: Case) -> Case {
+  for item in 0..case.items.size { case.items[item].label = "{item + 1}" }
+  for index, at in case.spots() { case.step(at).page = "{index + 1}" }
+  case
+}
+
+// Item 1 is seized, and then goes through transfers and tests that each weigh it as given.
+pub fn weighed_along(seized: Written, steps: [(Kind, Written)]) -> Case {
+  var edits = List<Edit>()
+  for index, (kind, _) in steps {
+    edits.push(if kind == :transfer { :hand_over(u8(index)) } else { :run_test(u8(index)) })
+  }
+
+  var case = numbered(build_signed(edits))
+  case.step(spot(0, 0)).weighed = seized
+  for index, (_, written) in steps { case.step(spot(0, index + 1)).weighed = written }
+  case
 }
 
 // Item 1 is seized at 10 g, sampled, tested, handed over and tested again, on pages 1 to 5. Its

@@ -1,7 +1,7 @@
 // An item's ledger lists, in order, each time it was weighed and each amount that was taken out.
 import ./amounts { portions_of, portions_taken, surely, taken_at, taken_before, takes_an_amount }
 import ./case { Case, Spot }
-import ./weight { Weight }
+import ./weight { Weight, Written }
 
 part proofs/ledger
 
@@ -10,8 +10,23 @@ pub data Entry { at: Spot, source: Source, weight: Weight }
 
 pub fn Entry.is_taken(self) -> Bool { @source is :portion(_) | :used }
 
+// The position of the first step that can take anything out after this weighing.
+pub fn Entry.next_step(self) -> Int {
+  @at.position + (if @source == :left { 1 } else { 0 })
+}
+
+// The field of the receipt that it was copied from, which for a portion is its first weight.
+pub fn Entry.written(self, case: Case) -> Written {
+  match @source {
+    :weighed => case.step(@at).weighed
+    :left => case.step(@at).left
+    :used => case.step(@at).used
+    :portion(item) => case.items[item].steps[0].weighed
+  }
+}
+
 pub spec fn surely_taken(entry: Entry) -> Int {
-  if entry.is_taken() { max(0, entry.weight.micrograms - entry.weight.error) } else { 0 }
+  if entry.is_taken() { surely(entry.weight) } else { 0 }
 }
 
 // Each item's weight on its first receipt.

@@ -14,14 +14,20 @@ pub type Places = Int where 0 <= it <= 6
 
 // A weight and its stated scale error. `places` is how many decimals of a gram were written, so
 // that 28.40 g is quoted back as 28.40 g. It `lacks_an_error` if one was stated but can't be read.
+// If it `includes_packaging` that nobody weighed, the contents could be anything from nothing up to
+// it.
 pub data Weight {
   micrograms: Int = 0,
   error: Int = 0,
   places: Places = 0,
   lacks_an_error: Bool = false,
+  includes_packaging: Bool = false,
 }
 
-pub fn Weight.least(self) -> Int { @micrograms - @error }
+pub fn Weight.least(self) -> Int {
+  if @includes_packaging { 0 } else { @micrograms - @error }
+}
+
 pub fn Weight.most(self) -> Int { @micrograms + @error }
 
 // Scale errors add up, whether the weights are added or subtracted.
@@ -31,6 +37,7 @@ pub fn Weight.plus(self, other: Weight) -> Weight {
     error: @error + other.error,
     places: max(@places, other.places),
     lacks_an_error: @lacks_an_error or other.lacks_an_error,
+    includes_packaging: @includes_packaging or other.includes_packaging,
   }
 }
 
@@ -38,15 +45,21 @@ pub fn Weight.minus(self, other: Weight) -> Weight {
   @plus(Weight { ..other, micrograms: -other.micrograms })
 }
 
-// Whether this is the heavier even if both scales were as far off as they're stated to be.
+// Whether this is the heavier even if both scales were as far off as they're stated to be, and
+// whatever any packaging came to.
 pub fn Weight.exceeds(self, other: Weight) -> Bool {
-  claim result == (@micrograms - other.micrograms > @error + other.error)
+  claim if not @includes_packaging {
+    result == (@micrograms - other.micrograms > @error + other.error)
+  }
+
+  claim if @includes_packaging and other.micrograms + other.error >= 0 { not result }
 
   @least() > other.most()
 }
 
 pub fn total(weights: [Weight]) -> Weight {
   claim result.micrograms - result.error == weights.sum(weight => weight.micrograms - weight.error)
+  claim result.includes_packaging == weights.any(weight => weight.includes_packaging)
 
   var sum = Weight {}
   for weight in weights { sum = sum.plus(weight) }
@@ -83,9 +96,11 @@ pub fn Gross.written(self) -> Written { Written { amount: @packaging, error: @er
 pub fn Written.weight(self) -> Weight? {
   claim if result is some(weight) { weight.micrograms >= 0 and weight.error >= 0 }
   claim if @gross is none { result == @reading() }
+  claim if result is some(weight) { weight.includes_packaging == @has_unweighed_packaging() }
 
   reading = try @reading()
-  reading.minus(@packaging() else return reading)
+  if @packaging() is some(packaging) { return reading.minus(packaging) }
+  Weight { ..reading, includes_packaging: @gross is not none }
 }
 
 // A packaging weight that can't be read, or is more than the gross weight, counts as not given.
@@ -95,6 +110,8 @@ pub fn Written.packaging(self) -> Weight? {
   packaging
 }
 
+pub fn Written.has_unweighed_packaging(self) -> Bool { @gross is not none and @packaging() is none }
+
 pub fn Written.has_unreadable_packaging(self) -> Bool {
   @gross is some(gross) and not gross.packaging.is_blank() and @packaging() is none
 }
@@ -103,6 +120,7 @@ pub fn Written.has_unreadable_packaging(self) -> Bool {
 // be a guess.
 pub fn Written.reading(self) -> Weight? {
   claim if result is some(weight) { weight.micrograms >= 0 and weight.error >= 0 }
+  claim if result is some(weight) { not weight.includes_packaging }
   claim never panics
 
   amount = try parse(@amount, :g)

@@ -134,7 +134,7 @@ proof fn needs_no_more(
     needs_no_more(entries, first, case, item, position + 1, weights)
     prove every last, now in entries {
       if now.at.position == position and not now.is_taken() {
-        entries[..last].sum(surely_taken) + now.weight.micrograms - now.weight.error <= limit
+        entries[..last].sum(surely_taken) + amounts.at_least(now.weight) <= limit
       }
     }
   }

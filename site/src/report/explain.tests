@@ -1,0 +1,76 @@
+import ../rules/helpers { build_signed, grams, gross, numbered, spot, weighed_along }
+import ./questions { questions }
+import ./review { review }
+
+// Each gap's title and sentence, with plain spaces.
+fn told(case: Case) -> List<Text> {
+  review(case).map(gap => "{gap.title}: {gap.summary}".replace("\u{a0}", " "))
+}
+
+fn asked(case: Case) -> List<Text> {
+  questions(case, review(case)[0].finding).map(question => question.text.replace("\u{a0}", " "))
+}
+
+test "a gross weight with no packaging weight can show a gain, but no loss" {
+  expect told(weighed_along(gross("31.2"), [(:lab_test, grams("27.9"))])) == []
+  case = weighed_along(gross("31.2"), [(:lab_test, grams("32"))])
+  expect told(case) == [
+    "Unexplained gain: Item 1 weighed 31.2 g gross (p. 1), but it then weighed 32 g (p. 2). That's at least 0.8 g more, with no scale error to allow for.",
+  ]
+  expect asked(case) == [
+    "Item 1 is recorded at 31.2 g gross (p. 1) in your hands. Which scale was used, when was it last calibrated, and what did the packaging weigh?",
+    "Item 1 is recorded at 32 g (p. 2) in your hands, where the earlier records leave at most 31.2 g. Where did the extra weight, at least 0.8 g, come from?",
+  ]
+}
+
+test "with a packaging weight, the contents are checked with both errors" {
+  seized = gross("31.2", "0.1", packaging: grams("2.0", "0.1"))
+  expect told(weighed_along(seized, [(:lab_test, grams("29.0"))])) == []
+  expect told(weighed_along(seized, [(:lab_test, grams("28.9"))])) == [
+    "Unexplained loss: Item 1 weighed 31.2 g gross less 2.0 g of packaging, or 29.2 g (p. 1), but it then weighed 28.9 g (p. 2). That's 0.3 g less, where the stated scale errors allow 0.2 g.",
+  ]
+}
+
+test "a later gross weight can show a loss, which doesn't clear a test on the way" {
+  case = weighed_along(grams("27.9"), [(:lab_test, grams("")), (:transfer, gross("25"))])
+  gaps = review(case)
+  expect gaps.size == 1 and gaps[0].not_cleared == [spot(0, 1)]
+  expect gaps[0].summary.contains("That's at least 2.9 g less")
+  expect asked(case)[1].ends_with("leave 27.9 g. Where is the rest, at least 2.9 g?")
+}
+
+// Item 1 is seized at 10 g and sampled, and its portions 2 and 3 start as given.
+fn sampled(first: Written, second: Written, left: Str) -> Case {
+  var case = numbered(build_signed([:sample(0), :add_portion(2)]))
+  (case.step(spot(0, 0)).weighed, case.step(spot(0, 1)).left) = (grams("10"), grams(left))
+  (case.step(spot(1, 0)).weighed, case.step(spot(2, 0)).weighed) = (first, second)
+  case
+}
+
+test "a gross portion counts as nothing for a gain or an excess, and in full for a loss" {
+  started = "with no scale error to allow for. Item 2 started at 3 g gross (p. 3)."
+  expect told(sampled(gross("3"), grams("1"), each("6", "9"))) == []
+  expect told(sampled(gross("3"), grams("1"), "5")) == [
+    "Unexplained loss: Item 1 weighed 10 g (p. 1). Less the 4 g gross taken out, that leaves at least 6 g, but it then weighed 5 g (p. 2). That's at least 1 g less, {started}",
+  ]
+  expect told(sampled(gross("3"), grams("1"), "11")) == [
+    "Unexplained gain: Item 1 weighed 10 g (p. 1). Less the 1 g taken out, that leaves at most 9 g, but it then weighed 11 g (p. 2). That's at least 2 g more, {started}",
+  ]
+  expect told(sampled(gross("3"), gross("13", packaging: grams("2")), "")) == [
+    "Portions outweigh parent: Item 1 weighed 10 g (p. 1), but 11 g came out of it: 13 g gross less 2 g of packaging, or 11 g as Item 3. That's at least 1 g too much, {started}",
+  ]
+}
+
+test "an excess that shows later is at least so much if another portion was only weighed gross" {
+  var case = sampled(gross("3"), gross("12"), "")
+  _ = case.add_after(spot(2, 0), :lab_test)
+  case.step(spot(2, 1)).weighed = grams("11")
+  expect told(case)[0].contains("11 g as Item 3. That's at least 1 g too much")
+}
+
+test "portions can outweigh a gross parent" {
+  var case = sampled(grams("6"), grams("6"), "")
+  case.step(spot(0, 0)).weighed = gross("10", "0.5")
+  expect told(case).size == 1
+    and told(case)[0].ends_with("at least 2 g too much, where the stated scale errors allow 0.5 g.")
+}
