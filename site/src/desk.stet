@@ -32,7 +32,7 @@ pub live is_example = @case == case_file.example()
 pub live is_unreadable = @saved.is_unreadable
 pub live gaps = review(@case)
 pub live assumption_list = assumptions(@case)
-pub live witness_list = witnesses(@case, @gaps)
+pub live witness_list = witnesses(@case, @gaps, @assumption_list)
 pub live grid = Layout(@case)
 pub live traced_gap: Gap? = @gaps.first_where(gap => @selection == :gap(gap.number))
 pub live selected_spot: Spot? = if @selection is :step(id) { @case.find(id) } else { none }

@@ -4,6 +4,7 @@ import ../rules/case { Case, Spot }
 import ../rules/finding { Finding }
 import ../rules/reach { results_downstream }
 import ../rules/step { Signer }
+import ../rules/weight { Weight }
 import ./explain
 import ./review { not_cleared }
 import ./words { person }
@@ -49,9 +50,13 @@ fn what_is_assumed(case: Case, finding: Finding) -> Text {
   match finding.problem {
     :missing_handover(last) => one_person(case.step(last).keeper, case.step(at).first_holder())
     :left_unsealed => one_person(case.step(case.signed_at(at)).keeper, case.step(at.next()).keeper)
-    else => panic("no other check goes by who's who")
+    :changed_weight(change) => packaging(change.difference())
+    :overweight(excess) | :overweight_later(excess) => packaging(excess.difference())
+    else => panic("no other check goes by joined names or by packaging")
   }
 }
+
+fn packaging(difference: Weight) -> Text { "{difference.text()} is put down to packaging." }
 
 fn one_person(a: Signer, b: Signer) -> Text {
   "“{person(a)}” and “{person(b)}” are taken to be one person."

@@ -1,5 +1,6 @@
 // The questions that a gap raises. Each says what the paper shows, and never what must have
 // happened.
+import ../rules/assumed { unweighed_in }
 import ../rules/case { Case }
 import ../rules/finding { Change, Excess, Finding, Role }
 import ../rules/ledger { Entry }
@@ -80,6 +81,15 @@ pub fn questions(case: Case, finding: Finding) -> List<Question> {
     :changed_weight(change) => about_change(case, item, change)
     :overweight(excess) | :overweight_later(excess) => about_excess(case, item, keeper, excess)
   }
+}
+
+// The questions for a gap that's closed by an assumption. Joined names raise none.
+pub fn about_packaging(case: Case, closed: Finding) -> List<Question> {
+  unweighed_in(case, closed).map(weighing => ask(
+    case.step(case.signed_at(weighing.at)).keeper,
+    "{item_name(case.items[weighing.at.item])} is recorded at {cited(case, weighing)} in your "
+      + "hands. What did the packaging weigh?",
+  ))
 }
 
 fn about_order(item: Str, last: Step, step: Step) -> List<Question> {

@@ -1,11 +1,26 @@
 // Finds the gaps that are only closed by what someone has assumed.
 import ./audit { audit }
-import ./case { Case }
+import ./case { Case, Item, Spot }
 import ./finding { Finding }
+import ./ledger { Entry, entry_for }
 import ./people { People }
+import ./step { Step }
+import ./weight { Written }
 
-// The case as it would be if no names were joined.
-pub fn at_face_value(case: Case) -> Case { Case { ..case, people: People {} } }
+// The case as it would be if no names were joined, and each gross weight with no packaging weight
+// were unmarked.
+pub fn at_face_value(case: Case) -> Case {
+  items = case.items.map(item => Item { ..item, steps: item.steps.map(step => unmarked_step(step)) })
+  Case { ..case, items, people: People {} }
+}
+
+fn unmarked_step(step: Step) -> Step {
+  Step { ..step, weighed: unmarked(step.weighed), left: unmarked(step.left) }
+}
+
+fn unmarked(written: Written) -> Written {
+  if written.has_unweighed_packaging() { Written { ..written, gross: none } } else { written }
+}
 
 // The gaps that the case would have at face value, where it has none of their kind.
 pub fn closed_gaps(case: Case) -> List<Finding> {
@@ -15,7 +30,47 @@ pub fn closed_gaps(case: Case) -> List<Finding> {
   audit(plain).filter(finding => not left.any(other => are_alike(finding, other)))
 }
 
-// Whether two gaps are of one kind, at one box and weighing.
+// Whether two gaps are of one kind, at one box and weighing. Every excess is of one kind.
 fn are_alike(one: Finding, other: Finding) -> Bool {
-  one.at == other.at and one.problem == other.problem
+  one.at == other.at and match one.problem {
+    :changed_weight(change) => other.problem is :changed_weight(twin)
+      and twin.now.source == change.now.source
+      and twin.is_gain() == change.is_gain()
+    :overweight(_) | :overweight_later(_) => other.problem is :overweight(_) | :overweight_later(_)
+    else => one.problem == other.problem
+  }
+}
+
+// The gross weights with no packaging weight that a closed gap involves.
+pub fn unweighed_in(case: Case, finding: Finding) -> List<Entry> {
+  all = weighings_from(case, finding.at.item).filter(entry => entry.weight.includes_packaging)
+  compared = match finding.problem {
+    :changed_weight(change) => [change.before, change.now] + change.later
+      + first_weighings(all, change.portions(case))
+    :overweight(excess) => [excess.parent] + first_weighings(all, excess.portions(case))
+    :overweight_later(excess) => [excess.parent]
+      + excess.portions(case).flat_map(item => weighings_from(case, item))
+    else => return []
+  }
+
+  // A gross weight can also close a gap between other weights, by changing which are compared.
+  involved = all.filter(entry => compared.any(other => other.is_same_field(entry)))
+  if involved.is_empty() { all } else { involved }
+}
+
+fn first_weighings(weighings: [Entry], items: [Int]) -> List<Entry> {
+  weighings.filter(entry => entry.at.position == 0 and items.has(entry.at.item))
+}
+
+// Each weighing of an item, and of all that came from it.
+fn weighings_from(case: Case, item: Int) -> List<Entry> {
+  var found = List<Entry>()
+  for position, step in case.items[item].steps {
+    at = Spot { item, position }
+    found += entry_for(at, :weighed, step.weighed.weight())
+    for portion in case.portions(at) { found += weighings_from(case, portion) }
+    found += entry_for(at, :left, step.left.weight())
+  }
+
+  found
 }

@@ -10,6 +10,8 @@ pub data Entry { at: Spot, source: Source, weight: Weight }
 
 pub fn Entry.is_taken(self) -> Bool { @source is :portion(_) | :used }
 
+pub fn Entry.is_same_field(self, other: Entry) -> Bool { @at == other.at and @source == other.source }
+
 // The position of the first step that can take anything out after this weighing.
 pub fn Entry.next_step(self) -> Int {
   @at.position + (if @source == :left { 1 } else { 0 })
@@ -86,7 +88,7 @@ fn portions_at(case: Case, at: Spot, weights: [Weight?]) -> List<Entry> {
   entries
 }
 
-fn entry_for(at: Spot, source: Source, known: Weight?) -> List<Entry> {
+pub fn entry_for(at: Spot, source: Source, known: Weight?) -> List<Entry> {
   if known is some(weight) { [Entry { at, source, weight }] } else { [] }
 }
 

@@ -1,7 +1,7 @@
 import test_tabs { BrowserTab, css, in_row, open_tab }
 import ../case_file
 import ../rules/case { Case }
-import ../rules/helpers { grams, spot, tested_on_the_way }
+import ../rules/helpers { grams, gross, spot, tested_on_the_way, weighed_along }
 
 with test_tabs
 
@@ -99,4 +99,31 @@ test "a result can be downstream of one gap and not cleared by another" {
   expect tab.texts(css(".not-cleared .gap-number")) == ["2", "2"]
   tab.click("Memo")
   expect tab.screen().contains("Gaps upstream: no. 1.") and tab.screen().contains("by gap no. 2.")
+}
+
+test "a result cites what's put down to packaging, and the seizing officer is asked about it" {
+  tab = open_results(weighed_along(gross("31.2"), [(:lab_test, grams("27.9"))]))
+  expect tab.texts(css("td .status, td .assumption-letter")) == ["None found", "A"]
+  tab.click("Questions")
+  question =
+    "Item 1 is recorded at 31.2 g gross (p. 1) in your hands. What did the packaging weigh?"
+  expect tab.texts(css(".witness h3, .witness p")) == ["Ann", question]
+  tab.click("Show assumption A")
+  expect tab.texts(css(".gap-list h2")) == ["No gaps found", "1 assumption"]
+  expect tab.texts(css(".chosen p")) == [
+    "Otherwise, Unexplained loss: Item 1 weighed 31.2 g gross (p. 1), but it then weighed 27.9 g (p. 2). That's 3.3 g less, with no scale error to allow for.",
+  ]
+
+  tab.click("Memo")
+  tab.click("Download as text")
+  expect tab.downloads()[0].text().replace("\u{a0}", " ").ends_with("""
+    Gaps upstream: none found.
+    Rests on assumption A. 3.3 g is put down to packaging.
+
+    QUESTIONS FOR EACH WITNESS
+
+    Ann
+    1. {question}
+
+    """)
 }

@@ -3,7 +3,7 @@ import icons { Icon }
 import widgets/toasts
 import ../desk
 import ../report/witnesses { Witness }
-import ./gap_link { GapLink }
+import ./gap_link { AssumptionLink, GapLink }
 
 pub view WitnessList() {
   <div class="screen">
@@ -38,6 +38,7 @@ view WitnessCard(witness: Witness) {
             <p>{line.text}</p>
             <span class="links">
               for number in line.gaps { <GapLink number={number}/> }
+              for letter in line.assumptions { <AssumptionLink letter={letter}/> }
             </span>
           </div>
         </li>
