@@ -45,21 +45,27 @@ pub view ReceiptButtons(finding: Finding) {
 
 data Bar { label: Text, weight: Weight, figure: Text }
 
-fn Bar.new(label: Str, weight: Weight) -> Bar {
-  figure = if weight.includes_packaging { "{weight.text()} gross" } else { weight.text() }
-  Bar { label, weight, figure }
+fn Bar.new(label: Str, weight: Weight, is_gross: Bool) -> Bar {
+  Bar { label, weight, figure: if is_gross { "{weight.text()} gross" } else { weight.text() } }
 }
 
 fn bars_of_change(change: Change) -> List<Bar> {
   [
     Bar { label: "Expected", weight: change.expected(), figure: expected(change) },
-    Bar("Weighed", change.now.weight),
+    Bar(
+      "Weighed",
+      change.now.weight,
+      change.now.weight.includes_packaging or change.basis == :one_package,
+    ),
   ]
 }
 
 fn bars_of_excess(excess: Excess) -> List<Bar> {
   figure = so_much(excess.total(), excess.is_at_least)
-  [Bar("Parent", excess.parent.weight), Bar { label: "Taken out", weight: excess.total(), figure }]
+  [
+    Bar("Parent", excess.parent.weight, excess.parent.weight.includes_packaging),
+    Bar { label: "Taken out", weight: excess.total(), figure },
+  ]
 }
 
 // The part by which one bar is longer is marked.

@@ -22,3 +22,17 @@ test "a traced gap leads to both of its receipts" {
   tab.click("Open the transfer (p.\u{a0}7)")
   expect tab.value("Received by") == "Tom Whitlock"
 }
+
+test "the bars say which weights are gross" {
+  tab = open_tab("/")
+  tab.click(css("#box-1"))
+  tab.click("Weight: gross")
+  tab.click(css("#box-2"))
+  tab.type("Weight before", "30")
+  tab.click("Gap 1: Unexplained gain")
+  expect tab.texts(css(".bars b")) == ["at most 28.4 g", "30 g"]
+  tab.click(css("#box-2"))
+  tab.click("Weight before: gross")
+  tab.click("Gap 1: Unexplained gain")
+  expect tab.texts(css(".bars b")) == ["28.4 g gross", "30 g gross"]
+}

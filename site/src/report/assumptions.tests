@@ -29,6 +29,21 @@ test "packaging that was weighed is no assumption, unless its weight counts as n
   expect assumed_in(case) == [("Unexplained loss", spot(0, 1), "2.2 g is put down to packaging.")]
 }
 
+test "a loss from one package is a gap, and only an assumption once it's been resealed" {
+  var case = weighed_along(gross("31.2"), [(:transfer, grams("")), (:transfer, gross("28"))])
+  (first, second) = (spot(0, 1), spot(0, 2))
+  case.step(second).seal_applied = each("", "S2")
+  expect gaps_in(case) == [("Unexplained loss", second)] and assumed_in(case) == []
+  expect review(case)[0].summary.contains("That's 3.2 g less")
+
+  (case.step(first).seal_applied, case.step(second).seal_found) = ("S3", "S3")
+  expect gaps_in(case) == []
+  expect assumed_in(case) == [("Unexplained loss", second, "3.2 g is put down to packaging.")]
+  case.step(first).seal_applied = "not legible"
+  expect gaps_in(case) == [("Unreadable seal", first)]
+  expect assumed_in(case) == [("Unexplained loss", second, "3.2 g is put down to packaging.")]
+}
+
 test "a result that the gap wouldn't have cleared cites the assumption" {
   case = weighed_along(grams("27.9"), [(:lab_test, grams("")), (:transfer, gross("36"))])
   expect gaps_in(case) == []

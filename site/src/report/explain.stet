@@ -102,9 +102,8 @@ fn unreadable_packaging(written: Written, here: Str) -> Text {
 
 fn changed_weight(case: Case, change: Change) -> Text {
   var text = "{item_name(case.items[change.now.at.item])} weighed {cited(case, change.before)}"
-  if change.taken.micrograms > 0 {
-    taken = if change.taken.includes_packaging { "gross " } else { "" }
-    text += ". Less the {change.taken.text()} {taken}taken out, that leaves {expected(change)}"
+  if change.taken.micrograms > 0 or change.reported.micrograms > 0 {
+    text += ". {allowed_for(change)}, that leaves {expected(change)}"
   }
 
   difference = change.difference()
@@ -113,11 +112,24 @@ fn changed_weight(case: Case, change: Change) -> Text {
     + "That's {so_much(difference, change.basis == :at_least)} {direction}, {allowance(difference)}."
     + "{caution(case, change)}{gross_starts(case, change.portions(case))}"
     + later_receipts(case, change)
+    + if change.basis == :one_package { one_package } else { "" }
+}
+
+const one_package = " No opening or resealing is recorded in between, so the gross weights are compared as they stand."
+
+fn allowed_for(change: Change) -> Text {
+  mark = if change.taken.includes_packaging { " gross" } else { "" }
+  taken = "Less the {change.taken.text()}{mark} taken out"
+  if change.reported.micrograms == 0 { return taken }
+  direction = if change.is_gain() { "gain" } else { "loss" }
+  reported = "the {direction} of {change.reported.text()} that's flagged earlier"
+  if change.taken.micrograms > 0 { "{taken}, and with {reported}" } else { "With {reported}" }
 }
 
 // What the later weighing should have been.
 pub fn expected(change: Change) -> Text {
   figure = change.expected().text()
+  if change.basis == :one_package { return "{figure} gross" }
   if change.is_gain() and change.basis == :at_least { return "at most {figure}" }
   so_much(change.expected(), change.taken.includes_packaging)
 }

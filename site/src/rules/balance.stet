@@ -4,23 +4,37 @@ import ./case { Case, Spot }
 import ./excess { counts, takes_packaging }
 import ./finding { Basis, Change, Finding, grows_at, is_gain_or_excess }
 import ./ledger { Entry, surely_taken }
+import ./one_package { package_change }
 import ./weight { Weight, total }
 
-pub fn changes(entries: [Entry]) -> List<Finding> {
+pub fn changes(case: Case, entries: [Entry]) -> List<Finding> {
   claim every finding in result { is_change_in(finding, entries) }
 
-  var found = List<Finding>()
+  var found = List<Change>()
 
-  // A change is reported once, and the weighings after it are held to the new weight.
+  // A change is reported once, and the weighings after it are held to the new weight. A change in a
+  // package gives no new weight for its contents, so they're held to the old one and that change.
   var since = 0
   for index, entry in entries {
     if entry.is_taken() { continue }
-    change = change_from(entries[since..index], entry) else continue
-    found.push(Finding(entry.at, :changed_weight(change)))
+    (of_package, of_contents) =
+      once(package_change(case, entry, found), change_from(entries[since..index], entry, found))
+    if of_package is some(change) { found.push(change) }
+    found.push(of_contents else continue)
     since = index
   }
 
-  found
+  found.map(change => Finding(change.now.at, :changed_weight(change)))
+}
+
+// Two losses or two gains at one weighing are the same change, and the larger shows all of it.
+fn once(of_package: Change?, of_contents: Change?) -> (Change?, Change?) {
+  if of_package is some(one) and of_contents is some(other) and one.is_gain() == other.is_gain() {
+    if other.difference().micrograms > one.difference().micrograms { return (none, other) }
+    return (one, none)
+  }
+
+  (of_package, of_contents)
 }
 
 // Whether a finding is a loss or gain since an earlier entry, with its doubt starting at the later.
@@ -34,7 +48,7 @@ pub spec fn is_change_in(finding: Finding, entries: [Entry]) -> Bool {
 }
 
 // Every earlier weighing is tried, since losses that are each within the error can add up.
-fn change_from(earlier: [Entry], now: Entry) -> Change? {
+fn change_from(earlier: [Entry], now: Entry, reported: [Change]) -> Change? {
   claim if result is some(change) { change.now == now and earlier.has(change.before) }
 
   for index, before in reverse earlier {
@@ -48,9 +62,11 @@ fn change_from(earlier: [Entry], now: Entry) -> Change? {
     // An amount that may have been nothing can explain a loss, but its error can't explain a gain.
     basis = basis_of(earlier[index..], now)
     gain = Change { before, taken: sure, now, basis }
-    if gain.is_gain() { return gain }
+    if gain.is_gain() and gain.beyond(reported) is some(rest) { return rest }
     loss = Change { ..gain, taken: total(amounts.map(entry => entry.weight)) }
-    if before.weight.exceeds(now.weight.plus(loss.taken)) { return loss }
+    if before.weight.exceeds(now.weight.plus(loss.taken)) and loss.beyond(reported) is some(rest) {
+      return rest
+    }
   }
 
   none

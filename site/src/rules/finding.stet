@@ -56,13 +56,37 @@ pub fn Excess.portions(self, case: Case) -> List<Int> {
 
 // Two weighings of an item that disagree, and all that was taken out between them. If that counts a
 // portion as more than its first weight, `later` has the weights that show how heavy it was.
-pub data Change { before: Entry, taken: Weight, now: Entry, basis: Basis, later: List<Entry> = [] }
+// `reported` is how much of the same loss or gain has been flagged at an earlier weighing.
+pub data Change {
+  before: Entry,
+  taken: Weight,
+  now: Entry,
+  basis: Basis,
+  later: List<Entry> = [],
+  reported: Weight = Weight {},
+}
 
-// A change is `at_least` so much if packaging that nobody weighed could make it larger.
-pub type Basis = contents | at_least
+// A change is `at_least` so much if packaging that nobody weighed could make it larger. One of
+// `one_package` compares gross weights as they stand.
+pub type Basis = contents | at_least | one_package
 
-pub fn Change.expected(self) -> Weight { @before.weight.minus(@taken) }
-pub fn Change.is_gain(self) -> Bool { @now.weight.exceeds(@expected()) }
+pub fn Change.is_gain(self) -> Bool { @now.weight.exceeds(@before.weight.minus(@taken)) }
+
+pub fn Change.expected(self) -> Weight {
+  rest = @before.weight.minus(@taken)
+  if @is_gain() { rest.plus(@reported) } else { rest.minus(@reported) }
+}
+
+// What's left of this change once those that were reported since its earlier weighing are allowed
+// for, or none if that's within the scale errors.
+pub fn Change.beyond(self, reported: [Change]) -> Change? {
+  claim if result is some(rest) { rest.before == @before and rest.now == @now }
+
+  same = reported.filter(other => other.is_gain() == @is_gain() and other.now.is_after(@before))
+  amount = total(same.map(other => other.difference()))
+  rest = Change { ..self, reported: Weight { ..amount, includes_packaging: false } }
+  if rest.difference().micrograms > rest.difference().error { rest } else { none }
+}
 
 // The steps at which something could have been taken out between the two weighings.
 pub fn Change.span(self) -> List<Spot> { steps_after(@before, @now.next_step()) }
@@ -94,7 +118,7 @@ pub fn Finding.is_growth_at(self, entry: Entry) -> Bool {
   claim result == grows_at(self, entry)
 
   match @problem {
-    :changed_weight(change) => change.now == entry and change.is_gain()
+    :changed_weight(change) => change.now.is_same_field(entry) and change.is_gain()
     :overweight(_) | :overweight_later(_) => entry.is_taken() and @starts == [entry.at]
     else => false
   }
@@ -130,7 +154,7 @@ pub spec fn is_gain_or_excess(problem: Problem) -> Bool {
 pub spec fn grows_at(finding: Finding, entry: Entry) -> Bool {
   is_gain_or_excess(finding.problem)
     and if finding.problem is :changed_weight(change) {
-      change.now == entry
+      change.now.is_same_field(entry)
     } else {
       entry.is_taken() and finding.starts == [entry.at]
     }

@@ -12,6 +12,11 @@ pub fn Entry.is_taken(self) -> Bool { @source is :portion(_) | :used }
 
 pub fn Entry.is_same_field(self, other: Entry) -> Bool { @at == other.at and @source == other.source }
 
+// Whether this weighing of an item comes later than another.
+pub fn Entry.is_after(self, other: Entry) -> Bool {
+  (@at.position, @source == :left) > (other.at.position, other.source == :left)
+}
+
 // The position of the first step that can take anything out after this weighing.
 pub fn Entry.next_step(self) -> Int {
   @at.position + (if @source == :left { 1 } else { 0 })

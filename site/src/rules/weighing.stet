@@ -136,7 +136,7 @@ fn plain_findings(case: Case, item: Int, recorded: [Weight?]) -> List<Finding> {
   entries = ledger(case, item, recorded)
   found = excesses(entries)
   proof ledger_shows_excesses(entries, found, case, item, recorded)
-  changes(entries) + found.map(excess => Finding(excess.at, :overweight(excess)))
+  changes(case, entries) + found.map(excess => Finding(excess.at, :overweight(excess)))
 }
 
 fn add_late_findings(edit found: List<Finding>, case: Case, implied: [Excess], lasting: [Excess]) {
