@@ -8,7 +8,7 @@ import ./case { Case, Spot }
 import ./excess { accounts_for, excesses, heaviest, heaviest_parts, ledger_shows_excesses }
 import ./finding { Excess, Finding, is_gain_or_excess, is_in_later_portion, is_placed }
 import ./ledger { Entry, first_weights, is_ledger, ledger, surely_taken }
-import ./reach { reach_carries_on, reaches }
+import ./reach { any_reaches, reach_carries_on, reaches }
 import ./shape { holds, is_sound }
 import ./weight { Weight }
 
@@ -146,7 +146,8 @@ fn add_late_findings(edit found: List<Finding>, case: Case, implied: [Excess], l
 
   for excess in implied {
     if found.any(other => other.at == excess.at and other.problem is :overweight(_)) { continue }
-    late = if lasting.any(other => other.at == excess.at) {
+    is_lasting = lasting.any(other => other.at == excess.at)
+    late = if is_lasting or outlasts_package_gains(case, excess, found) {
       Finding(excess.at, :overweight_later(excess))
     } else {
       traced_to_growth(case, excess, found)
@@ -154,6 +155,21 @@ fn add_late_findings(edit found: List<Finding>, case: Case, implied: [Excess], l
 
     if not found.any(other => repeats(late, other)) { found.push(late) }
   }
+}
+
+// A gain in a package says how much was added, but not what it held before. So if that's all the
+// growth there is in the portions, it only explains an excess that's no larger.
+fn outlasts_package_gains(case: Case, excess: Excess, found: [Finding]) -> Bool {
+  portions = excess.portions(case).map(item => Spot { item, position: 0 })
+  var allowed = excess.parent.weight
+  for finding in found {
+    if not finding.problem.is_growth() or not any_reaches(case, portions, finding.at) { continue }
+    :changed_weight(change) = finding.problem else return false
+    if change.basis != :one_package { return false }
+    allowed = allowed.plus(change.difference())
+  }
+
+  excess.total().exceeds(allowed)
 }
 
 pub spec fn is_overweight(found: [Finding], at: Spot) -> Bool {

@@ -1,5 +1,5 @@
 import ./audit { audit }
-import ./helpers { Edit, build_signed, closely_weighed, grams, spot }
+import ./helpers { Edit, build_signed, closely_weighed, grams, gross, spot }
 import ./ledger { Source }
 import ./weight { Written }
 
@@ -176,6 +176,18 @@ test "a gain during a test doesn't clear the parent of what the portion weighed 
   case.step(spot(1, 1)).weighed = grams("20")
   case.step(spot(1, 1)).left = grams("21")
   expect late_doubts(case) == [(spot(0, 1), [spot(0, 1)]), (spot(0, 2), [spot(0, 2)])]
+}
+
+test "a small gain in a portion's package doesn't clear the parent that it outweighs" {
+  var case = two_portions()
+  case.step(spot(1, 0)).weighed = gross("20")
+  case.step(spot(1, 1)).weighed = gross("21")
+  case.step(spot(1, 2)).weighed = grams("15")
+  expect late_doubts(case) == [(spot(0, 1), [spot(0, 1)]), (spot(0, 2), [spot(0, 2)])]
+
+  // A gain of 6 g could be the whole of it.
+  case.step(spot(1, 1)).weighed = gross("26")
+  expect late_doubts(case) == [(spot(0, 1), [spot(1, 1)])]
 }
 
 data Reading { amount: u8, error: u8 }
