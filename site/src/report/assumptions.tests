@@ -1,6 +1,10 @@
-import ../rules/helpers { build_signed, grams, gross, numbered, spot, weighed_along }
+import ../rules/helpers {
+  Edit, Scribble, build_signed, closely_packed, scribbled, grams, gross, numbered, spot,
+  weighed_along,
+}
+import ../rules/weight { Written }
 import ./questions { about_packaging }
-import ./review { review }
+import ./review { Gap, review }
 
 fn gaps_in(case: Case) -> List<(Text, Spot)> {
   review(case).map(gap => (gap.title, gap.finding.at))
@@ -94,4 +98,50 @@ test "just those who recorded the gross weights that are involved are asked" {
         "Item 2 is recorded at 2 g gross (p.\u{a0}4) in your hands. What did the packaging weigh?",
       ),
     ]
+}
+
+// A gap's kind, box and weighing, where each excess is of one kind.
+fn mark_of(gap: Gap) -> Text {
+  weighing = if gap.finding.problem is :changed_weight(change) {
+    change.now.source == :left
+  } else {
+    false
+  }
+
+  kind = gap.title.replace("Too much used up", "Portions outweigh parent")
+  "{kind} {gap.finding.at.item} {gap.finding.at.position} {weighing}"
+}
+
+fn unmark(edit written: Written) {
+  is_given = written.gross?.packaging.to_int() is some(packaging)
+    and written.amount.to_int() is some(amount)
+    and packaging <= amount
+  if not is_given { written.gross = none }
+}
+
+fn lists_what_is_closed(case: Case) {
+  var plain = Case { items: case.items }
+  for at in plain.spots() {
+    unmark(edit plain.step(at).weighed)
+    unmark(edit plain.step(at).left)
+  }
+
+  left = review(case).map(gap => mark_of(gap))
+  closed = review(plain).filter(gap => not left.has(mark_of(gap)))
+  expect assumptions(case).map(it => (it.title, it.finding.at, it.results))
+    == closed.map(gap => (gap.title, gap.finding.at, gap.not_cleared + gap.results))
+}
+
+test "each gap that marks close is an assumption, about which someone is asked" (seed: u32) {
+  for case in closely_packed(seed) {
+    lists_what_is_closed(case)
+    for it in assumptions(case) { expect not about_packaging(case, it.finding).is_empty() }
+  }
+}
+
+test "each gap that a join closes is an assumption" (edits: List<Edit>, scribbles: List<Scribble>) {
+  var case = scribbled(edits, scribbles.map(it => Scribble { ..it, day: it.weighed % 2 }))
+  case.people.join("Ann", "Bo")
+  lists_what_is_closed(case)
+  expect assumptions(case).all(it => it.assumed.contains("“Ann”") and it.assumed.contains("“Bo”"))
 }

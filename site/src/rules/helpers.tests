@@ -200,6 +200,25 @@ pub fn closely_weighed(seed: u32) -> List<Case> {
   cases
 }
 
+// The same cases, with half their weights marked gross, and some of those given a packaging weight.
+pub fn closely_packed(seed: u32) -> List<Case> {
+  var rng = random.new(seed), cases = closely_weighed(seed)
+  for edit case in cases {
+    for at in case.spots() {
+      edit step = case.step(at)
+      step.weighed = maybe_gross(edit rng, step.weighed)
+      if step.kind.uses_up { step.left = maybe_gross(edit rng, step.left) }
+    }
+  }
+
+  cases
+}
+
+fn maybe_gross(edit rng: random.Rng, written: Written) -> Written {
+  if rng.below(2) == 0 { return written }
+  gross(written.amount, written.error, packaging: close_weight(edit rng, 3))
+}
+
 fn close_weight(edit rng: random.Rng, one_in: Int) -> Written {
   if rng.below(one_in) > 0 { return grams("") }
   grams("{rng.below(9)}", "{rng.below(2) * rng.below(5)}")

@@ -1,3 +1,4 @@
+import random
 import ./audit { audit }
 import ./helpers { build_signed, grams, gross, spot, weighed_along }
 import ./step { Kind }
@@ -52,4 +53,70 @@ test "a package ends as it's sampled or tested, and the weight left starts the n
   expect changes_in(case) == []
   (case.step(opened).weighed, case.step(opened).left) = (gross("31"), gross("25"))
   expect changes_in(case) == ["1: -1 g", "2: -5 g"]
+}
+
+// What really happened to an item, which is handed on, resealed and tested at random. Just before
+// the box `changed_at`, its contents change by `change` grams. Each weight is true, and is of the
+// contents, or gross, or gross with its packaging. `is_plain` is whether the receipts must show it.
+data History { case: Case, is_plain: Bool }
+
+fn history(seed: u32, changed_at: Int, change: Int) -> History {
+  var rng = random.new(seed)
+  kinds = [Kind.transfer, :transfer, :lab_test]
+  var case = weighed_along(grams(""), List.filled_by(6, _ => (kinds[rng.below(3)], grams(""))))
+  var contents = 50, packaging = 3, package = 0, seen = List<Seen>()
+  for position in 0..7 {
+    if position == changed_at { contents += change }
+    edit step = case.step(spot(0, position))
+    way = Way.all[rng.below(4)]
+    step.weighed = way.written(contents, packaging)
+    seen.push(Seen { way, package })
+    if step.kind == :lab_test { (step.used, contents) = (grams("1"), contents - 1) }
+    if step.kind == :lab_test or position > 0 and rng.below(4) == 0 {
+      (step.seal_applied, packaging, package) = ("S1", rng.below(9), package + 1)
+    }
+  }
+
+  is_plain =
+    seen[..changed_at].any(before => seen[changed_at..].any(after => before.settles(after)))
+  History { case, is_plain }
+}
+
+type Way = unweighed | net | gross_alone | with_packaging
+data Seen { way: Way, package: Int }
+
+fn Way.written(self, contents: Int, packaging: Int) -> Written {
+  match self {
+    :unweighed => grams("")
+    :net => grams("{contents}")
+    :gross_alone => gross("{contents + packaging}")
+    :with_packaging => packed("{contents + packaging}", "{packaging}")
+  }
+}
+
+// Whether two weighings show exactly how much the contents changed between them.
+fn Seen.settles(self, other: Seen) -> Bool {
+  ways = [@way, other.way]
+  ways.all(way => way is :net | :with_packaging)
+    or @package == other.package and ways.all(way => way is :gross_alone | :with_packaging)
+}
+
+test "true weights show no change, however they were taken" (seed: u32) {
+  expect changes_in(history(seed, 3, 0).case) == []
+}
+
+test "one real change is flagged if two weighings settle it, and never as more than it was" (
+  seed: u32,
+) {
+  for change in [-12, -2, 2, 12] {
+    real = history(seed, 1 + Int(seed % 6), change)
+    var reported = 0
+    for finding in audit(real.case) {
+      :changed_weight(found) = finding.problem else continue
+      expect found.is_gain() == (change > 0)
+      reported += found.difference().micrograms
+    }
+
+    expect reported <= change.abs() * 1_000_000 and (reported > 0 or not real.is_plain)
+  }
 }

@@ -1,5 +1,5 @@
 import ./audit { audit }
-import ./helpers { Edit, build_signed, closely_weighed, grams, gross, spot }
+import ./helpers { Edit, build_signed, closely_packed, closely_weighed, grams, gross, spot }
 import ./ledger { Source }
 import ./weight { Written }
 
@@ -192,26 +192,44 @@ test "a small gain in a portion's package doesn't clear the parent that it outwe
 
 data Reading { amount: u8, error: u8 }
 
+// The least and the most that the contents can be, for weights that are typed in whole grams.
+fn range_of(written: Written) -> (Int, Int)? {
+  (amount, error) = (try written.amount.to_int(), written.error.to_int() else 0)
+  marked = written.gross else return (max(0, amount - error), amount + error)
+  if marked.packaging.to_int() is some(packaging) and packaging <= amount {
+    both = error + (marked.error.to_int() else 0)
+    return (max(0, amount - packaging - both), amount - packaging + both)
+  }
+
+  (0, amount + error)
+}
+
+fn lowest(written: Written) -> Int { range_of(written)?.0 else 0 }
+
+fn is_over(amount: Int, written: Written) -> Bool {
+  range_of(written) is some((_, most)) and amount > most
+}
+
 // The least that has to arrive at a step for every weighing from there on to be right. This works
 // backward along the arrows, and knows nothing of ledgers.
 fn needed(case: Case, at: Spot) -> Int {
   if not case.has(at) { return 0 }
   step = case.step(at)
-  staying = max(step.left.weight()?.least() else 0, needed(case, at.next()))
-  max(step.weighed.weight()?.least() else 0, leaving(case, at) + staying)
+  staying = max(lowest(step.left), needed(case, at.next()))
+  max(lowest(step.weighed), leaving(case, at) + staying)
 }
 
 fn leaving(case: Case, at: Spot) -> Int {
-  used = max(0, case.step(at).used.weight()?.least() else 0)
+  used = lowest(case.step(at).used)
   used + case.portions(at).sum(item => needed(case, spot(item, 0)))
 }
 
 fn gives_out_too_much(case: Case, item: Int) -> Bool {
   var later = 0
   for position, step in reverse case.items[item].steps {
-    if step.left.weight() is some(left) and later > left.most() { return true }
+    if is_over(later, step.left) { return true }
     later += leaving(case, spot(item, position))
-    if step.weighed.weight() is some(weighed) and later > weighed.most() { return true }
+    if is_over(later, step.weighed) { return true }
   }
 
   false
@@ -237,6 +255,15 @@ test "an item is flagged just if it gives out more than it had" (
 
   items = flagged(case).map(((at, _)) => at.item)
   for item in 0..case.items.size { expect items.has(item) == gives_out_too_much(case, item) }
+}
+
+test "an item is flagged just if it gives out too much, whatever its packaging came to" (
+  seed: u32,
+) {
+  for case in closely_packed(seed) {
+    items = flagged(case).map(((at, _)) => at.item)
+    for item in 0..case.items.size { expect items.has(item) == gives_out_too_much(case, item) }
+  }
 }
 
 test "an excess is only found at a box where something with a weight came out" (seed: u32) {
@@ -271,7 +298,7 @@ fn without_doubted(case: Case, found: [Finding]) -> Case {
 }
 
 test "no item gives out too much on the boxes that are left in the clear" (seed: u32) {
-  for case in closely_weighed(seed) {
+  for case in closely_weighed(seed) + closely_packed(seed) {
     rest = without_doubted(case, audit(case))
     for item in 0..case.items.size { expect not gives_out_too_much(rest, item) }
   }
@@ -292,14 +319,13 @@ test "a parent is only in doubt for an excess that's there without its portions'
 
 fn comes_to_more(case: Case, at: Spot) -> Bool {
   step = case.step(at)
-  step.weighed.weight() is some(weighed) and needed(case, at) > weighed.most()
-    or step.left.weight() is some(left) and needed(case, at.next()) > left.most()
+  is_over(needed(case, at), step.weighed) or is_over(needed(case, at.next()), step.left)
 }
 
 test "what's left in the clear of an item and its portions is never more than it once weighed" (
   seed: u32,
 ) {
-  for case in closely_weighed(seed) {
+  for case in closely_weighed(seed) + closely_packed(seed) {
     rest = without_doubted(case, audit(case))
     for at in case.spots() { expect not comes_to_more(rest, at) }
   }
@@ -315,7 +341,7 @@ fn gains_going_forward(case: Case, item: Int, found: [Finding]) -> List<(Spot, S
   for position, step in case.items[item].steps {
     at = spot(item, position)
     for (source, written) in [(Source.weighed, step.weighed), (Source.left, step.left)] {
-      taken = if source == :left { leaving(rest, at) } else { 0 }
+      taken = if source == :left { leaving(rest, at) * 1_000_000 } else { 0 }
       (room, stock) = (room.map(most => most - taken), stock.map(most => most - taken))
 
       // From here on, every box that takes anything out is flagged for an excess.
