@@ -20,6 +20,15 @@ pub data Assumption {
 }
 
 pub fn assumptions(case: Case) -> List<Assumption> {
+  // Every closed gap is listed, once, and nothing else is.
+  claim result.map(assumption => assumption.finding) == closed_gaps(case)
+
+  // Each lists just the results that its gap would have put downstream, or not cleared.
+  claim every assumption in result {
+    finding = assumption.finding
+    assumption.results == not_cleared(case, finding) + results_downstream(case, finding.starts)
+  }
+
   var found = List<Assumption>()
   for index, finding in closed_gaps(case) {
     found.push(Assumption {
@@ -36,6 +45,8 @@ pub fn assumptions(case: Case) -> List<Assumption> {
 }
 
 pub fn cited_by(all: [Assumption], tested: Spot) -> List<Assumption> {
+  claim every assumption in all { result.has(assumption) == assumption.results.has(tested) }
+
   all.filter(assumption => assumption.results.has(tested))
 }
 

@@ -16,8 +16,8 @@ pub fn title(case: Case) -> Text {
 }
 
 pub fn sections(case: Case, gaps: [Gap], assumed: [Assumption]) -> List<Section> {
-  questions =
-    witnesses(case, gaps, assumed).map(it => Passage { heading: it.heading(), lines: it.numbered() })
+  questions = witnesses(case, gaps, assumed)
+    .map(it => Passage { heading: it.heading(), lines: it.numbered() })
   var all: List<Section> = [
     Section { heading: "Gaps in the paperwork", passages: gaps.map(gap => about_gap(case, gap)) },
     Section {

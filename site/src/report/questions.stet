@@ -85,11 +85,13 @@ pub fn questions(case: Case, finding: Finding) -> List<Question> {
 
 // The questions for a gap that's closed by an assumption. Joined names raise none.
 pub fn about_packaging(case: Case, closed: Finding) -> List<Question> {
-  unweighed_in(case, closed).map(weighing => ask(
-    case.step(case.signed_at(weighing.at)).keeper,
-    "{item_name(case.items[weighing.at.item])} is recorded at {cited(case, weighing)} in your "
-      + "hands. What did the packaging weigh?",
-  ))
+  unweighed_in(case, closed).map(
+    weighing => ask(
+      case.step(case.signed_at(weighing.at)).keeper,
+      "{item_name(case.items[weighing.at.item])} is recorded at {cited(case, weighing)} in your "
+        + "hands. What did the packaging weigh?",
+    )
+  )
 }
 
 fn about_order(item: Str, last: Step, step: Step) -> List<Question> {

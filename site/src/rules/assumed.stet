@@ -1,7 +1,7 @@
 // Finds the gaps that are only closed by what someone has assumed.
 import ./audit { audit }
 import ./case { Case, Item, Spot }
-import ./finding { Finding }
+import ./finding { Finding, is_gain_or_excess }
 import ./ledger { Entry, entry_for }
 import ./people { People }
 import ./step { Step }
@@ -10,7 +10,14 @@ import ./weight { Written }
 // The case as it would be if no names were joined, and each gross weight with no packaging weight
 // were unmarked.
 pub fn at_face_value(case: Case) -> Case {
-  items = case.items.map(item => Item { ..item, steps: item.steps.map(step => unmarked_step(step)) })
+  claim result.people.joined.is_empty()
+  claim every spot: Spot { result.has(spot) == case.has(spot) }
+  claim every spot: Spot {
+    if case.has(spot) { is_unmarked(result.step(spot), case.step(spot)) }
+  }
+
+  items =
+    case.items.map(item => Item { ..item, steps: item.steps.map(step => unmarked_step(step)) })
   Case { ..case, items, people: People {} }
 }
 
@@ -24,6 +31,13 @@ fn unmarked(written: Written) -> Written {
 
 // The gaps that the case would have at face value, where it has none of their kind.
 pub fn closed_gaps(case: Case) -> List<Finding> {
+  // The harm would be a gap that's closed by a join or a mark, with nothing to show for it.
+  claim every finding in audit(at_face_value(case)) {
+    result.has(finding) != any other in audit(case) { is_same_gap(finding, other) }
+  }
+
+  claim every finding in result { audit(at_face_value(case)).has(finding) }
+
   plain = at_face_value(case)
   if plain == case { return [] }
   left = audit(case)
@@ -32,6 +46,8 @@ pub fn closed_gaps(case: Case) -> List<Finding> {
 
 // Whether two gaps are of one kind, at one box and weighing. Every excess is of one kind.
 fn are_alike(one: Finding, other: Finding) -> Bool {
+  claim result == is_same_gap(one, other)
+
   one.at == other.at and match one.problem {
     :changed_weight(change) => other.problem is :changed_weight(twin)
       and twin.now.source == change.now.source
@@ -45,11 +61,11 @@ fn are_alike(one: Finding, other: Finding) -> Bool {
 pub fn unweighed_in(case: Case, finding: Finding) -> List<Entry> {
   all = weighings_from(case, finding.at.item).filter(entry => entry.weight.includes_packaging)
   compared = match finding.problem {
-    :changed_weight(change) => [change.before, change.now] + change.later
-      + first_weighings(all, change.portions(case))
+    :changed_weight(change) =>
+      [change.before, change.now] + change.later + first_weighings(all, change.portions(case))
     :overweight(excess) => [excess.parent] + first_weighings(all, excess.portions(case))
-    :overweight_later(excess) => [excess.parent]
-      + excess.portions(case).flat_map(item => weighings_from(case, item))
+    :overweight_later(excess) =>
+      [excess.parent] + excess.portions(case).flat_map(item => weighings_from(case, item))
     else => return []
   }
 
@@ -73,4 +89,24 @@ fn weighings_from(case: Case, item: Int) -> List<Entry> {
   }
 
   found
+}
+
+// Whether two steps differ just in that each gross weight with no packaging weight is unmarked.
+spec fn is_unmarked(plain: Step, step: Step) -> Bool {
+  plain == Step { ..step, weighed: plain.weighed, left: plain.left }
+    and every (now, was) in [(plain.weighed, step.weighed), (plain.left, step.left)] {
+      now.amount == was.amount
+        and now.error == was.error
+        and now.gross == if was.packaging() is none { none } else { was.gross }
+    }
+}
+
+spec fn is_same_gap(one: Finding, other: Finding) -> Bool {
+  if one.at != other.at { return false }
+  match (one.problem, other.problem) {
+    (:changed_weight(a), :changed_weight(b)) => a.now.source == b.now.source
+      and is_gain_or_excess(one.problem) == is_gain_or_excess(other.problem)
+    (:overweight(_) | :overweight_later(_), :overweight(_) | :overweight_later(_)) => true
+    else => one.problem == other.problem
+  }
 }

@@ -13,7 +13,8 @@ import ./weighing
 part proofs/audit
 
 pub fn audit(case: Case) -> List<Finding> {
-  // Whatever else the case holds, a blank on a receipt is in the list that the page shows.
+  // Whatever else the case holds, joins included, a blank on a receipt is in the list that the page
+  // shows.
   claim every spot: Spot {
     if case.has(spot) { flags_blanks(result, spot, case.step(spot)) }
   }
@@ -138,9 +139,11 @@ spec fn is_signature(signer: Signer) -> Bool { signer.has_signed and is_filled_i
 
 spec fn flags_unreadable(found: [Finding], spot: Spot, step: Step) -> Bool {
   every written in [step.weighed, step.used, step.left] {
-    written.amount.is_blank() or written.weight() is not none or any finding in found {
+    (written.amount.is_blank() or written.weight() is not none or any finding in found {
       finding.at == spot and finding.problem is :unreadable_weight(_)
-    }
+    })
+      and (not written.has_unreadable_packaging()
+        or flags(found, spot, :unreadable_packaging(written)))
   }
 }
 

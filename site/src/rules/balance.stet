@@ -8,7 +8,12 @@ import ./one_package { package_change }
 import ./weight { Weight, total }
 
 pub fn changes(case: Case, entries: [Entry]) -> List<Finding> {
-  claim every finding in result { is_change_in(finding, entries) }
+  claim every finding in result {
+    finding.problem is :changed_weight(change)
+      and finding.at == change.now.at
+      and finding.starts == [finding.at]
+      and spans_entries(change, entries)
+  }
 
   var found = List<Change>()
 
@@ -16,6 +21,8 @@ pub fn changes(case: Case, entries: [Entry]) -> List<Finding> {
   // package gives no new weight for its contents, so they're held to the old one and that change.
   var since = 0
   for index, entry in entries {
+    invariant every change in found { spans_entries(change, entries) }
+
     if entry.is_taken() { continue }
     (of_package, of_contents) =
       once(package_change(case, entry, found), change_from(entries[since..index], entry, found))
@@ -35,6 +42,16 @@ fn once(of_package: Change?, of_contents: Change?) -> (Change?, Change?) {
   }
 
   (of_package, of_contents)
+}
+
+// Whether a change is at some entry's box, and is since an earlier entry or an earlier box.
+pub spec fn spans_entries(change: Change, entries: [Entry]) -> Bool {
+  (from, to) = (change.before.at, change.now.at)
+  any last in 0..entries.size {
+    entries[last].at == to
+      and (from.item == to.item and from.position < to.position
+        or any first in 0..last { entries[first].at == from })
+  }
 }
 
 // Whether a finding is a loss or gain since an earlier entry, with its doubt starting at the later.
@@ -168,6 +185,12 @@ pub fn blanks(case: Case, spot: Spot) -> List<Finding> {
   claim every written in [case.step(spot).weighed, case.step(spot).used, case.step(spot).left] {
     if written.is_unreadable() {
       result.any(finding => finding.problem is :unreadable_weight(_))
+    }
+  }
+
+  claim every written in [case.step(spot).weighed, case.step(spot).used, case.step(spot).left] {
+    if written.has_unreadable_packaging() {
+      result.any(finding => finding.problem == :unreadable_packaging(written))
     }
   }
 

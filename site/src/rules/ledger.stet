@@ -10,7 +10,9 @@ pub data Entry { at: Spot, source: Source, weight: Weight }
 
 pub fn Entry.is_taken(self) -> Bool { @source is :portion(_) | :used }
 
-pub fn Entry.is_same_field(self, other: Entry) -> Bool { @at == other.at and @source == other.source }
+pub fn Entry.is_same_field(self, other: Entry) -> Bool {
+  @at == other.at and @source == other.source
+}
 
 // Whether this weighing of an item comes later than another.
 pub fn Entry.is_after(self, other: Entry) -> Bool {

@@ -3,6 +3,9 @@ import json { Json }
 
 const most_digits = 9
 
+// The same limit in micrograms, by which two scale errors can be added with no overflow.
+const too_heavy = 10.pow(most_digits + 6)
+
 // `digits` is the power of ten that turns the unit into micrograms.
 pub table Unit | digits: Int {
   mg           | 3
@@ -97,6 +100,14 @@ pub fn Written.weight(self) -> Weight? {
   claim if result is some(weight) { weight.micrograms >= 0 and weight.error >= 0 }
   claim if @gross is none { result == @reading() }
   claim if result is some(weight) { weight.includes_packaging == @has_unweighed_packaging() }
+  claim (result is none) == (@reading() is none)
+  claim if result is some(weight) and @reading() is some(whole) {
+    wrapping = @packaging() else Weight {}
+    weight.micrograms == whole.micrograms - wrapping.micrograms
+      and weight.error == whole.error + wrapping.error
+  }
+
+  claim never panics
 
   reading = try @reading()
   if @packaging() is some(packaging) { return reading.minus(packaging) }
@@ -121,6 +132,7 @@ pub fn Written.has_unreadable_packaging(self) -> Bool {
 pub fn Written.reading(self) -> Weight? {
   claim if result is some(weight) { weight.micrograms >= 0 and weight.error >= 0 }
   claim if result is some(weight) { not weight.includes_packaging }
+  claim if result is some(weight) { max(weight.micrograms, weight.error) < too_heavy }
   claim never panics
 
   amount = try parse(@amount, :g)
@@ -148,7 +160,7 @@ pub fn Written.outsize_error(self) -> (Text, Text)? {
 
 // Reads "28.40", "28.40 g", "350 mg" or "1.2 kg". A comma is refused, as "1,200" has two meanings.
 fn parse(text: Str, if_bare: Unit) -> Weight? {
-  claim if result is some(weight) { weight.micrograms >= 0 }
+  claim if result is some(weight) { 0 <= weight.micrograms < too_heavy }
 
   lower = text.trim().lower_ascii()
   (number, unit) = split_unit(lower)
@@ -159,7 +171,9 @@ fn parse(text: Str, if_bare: Unit) -> Weight? {
 
   digits = try "{whole}{decimals}".parse_digits(10)
   zeros = unit_digits - decimals.size
-  Weight { micrograms: try digits.checked_mul(10.pow(zeros)), places: max(0, 6 - zeros) }
+  micrograms = try digits.checked_mul(10.pow(zeros))
+  if micrograms >= too_heavy { return none }
+  Weight { micrograms, places: max(0, 6 - zeros) }
 }
 
 fn unit_of(text: Str) -> Unit? { split_unit(text.trim().lower_ascii()).1 }
