@@ -61,7 +61,7 @@ fn change_text(before: Str, after: Str) -> Text {
   if after.is_blank() { before } else { "{before} → {after}" }
 }
 
-fn weight_text(written: Written) -> Text { words.with_packaging(written, "pkg.", words.amount) }
+fn weight_text(written: Written) -> Text { words.with_packaging(written, ", pkg.", words.amount) }
 
 view Name(signer: Signer) {
   <span class.blank={not signer.has_signed or not signer.is_named()}>{words.person(signer)}</span>

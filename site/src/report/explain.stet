@@ -115,7 +115,7 @@ fn changed_weight(case: Case, change: Change) -> Text {
     + if change.basis == :one_package { one_package } else { "" }
 }
 
-const one_package = " No opening or resealing is recorded in between, so the gross weights are compared as they stand."
+const one_package = " No sampling, test or resealing is recorded in between, so the gross weights are compared as they stand."
 
 fn allowed_for(change: Change) -> Text {
   mark = if change.taken.includes_packaging { " gross" } else { "" }

@@ -44,7 +44,7 @@ test "a change in a package is told by its gross weights, and isn't counted agai
     (:transfer, gross("32")), (:transfer, gross("29")), (:lab_test, grams("20")),
   ])
   expect told(case) == [
-    "Unexplained loss: Item 1 weighed 32 g gross (p. 2), but it then weighed 29 g gross (p. 3). That's 3 g less, with no scale error to allow for. No opening or resealing is recorded in between, so the gross weights are compared as they stand.",
+    "Unexplained loss: Item 1 weighed 32 g gross (p. 2), but it then weighed 29 g gross (p. 3). That's 3 g less, with no scale error to allow for. No sampling, test or resealing is recorded in between, so the gross weights are compared as they stand.",
     "Unexplained loss: Item 1 weighed 30 g (p. 1). With the loss of 3 g that's flagged earlier, that leaves 27 g, but it then weighed 20 g (p. 4). That's 7 g less, with no scale error to allow for.",
   ]
   expect asked(case)[1].ends_with("leave 32 g gross. Where is the other 3 g?")

@@ -34,10 +34,9 @@ pub view PeopleList() {
   live columns = [
     column("name", "Name", cell_class: "wrap", also_shows: ["also_typed"]),
     column("pages", "Pages", sortable: false, cell_class: "wrap"),
-    column("person", "Joined as", width: 420, cell_class: "wrap"),
+    column("person", "Joined as", cell_class: "wrap"),
   ]
-  live table =
-    data_table.table(@rows, row => name_key(row.name), @columns, is_paged: false, selectable: true)
+  live table = data_table.table(@rows, row => name_key(row.name), @columns, selectable: true)
   live ticked = @rows.filter(row => @table.selected.has(name_key(row.name))).map(row => row.name)
 
   fn join_ticked() {
@@ -78,6 +77,7 @@ pub view PeopleList() {
           }
         }
       </data_table.Table>
+      <data_table.Footer table={@table}/>
     </div>
   </div>
 }

@@ -148,3 +148,11 @@ test "three names are joined at once, and one Undo parts them" {
   tab.click("Undo")
   expect tab.count(css(".person")) == 0
 }
+
+test "a name can be taken out on a phone" {
+  tab = open_case(misspelled())
+  tab.resize(390, 800)
+  join(tab, ["Ofc. D. Reyes #4471", "Reyes"])
+  button = tab.bounding_box("Take out Reyes")
+  expect button.x + button.width < 390.0
+}

@@ -30,3 +30,11 @@ test "a receipt's row doesn't pass off a blank as a name or a signature" {
   tab.click("Receipts")
   expect tab.has_text(css("tr", showing: "Smudged"), "Ofc. Dana Reyes (unsigned) → [no name]")
 }
+
+test "a page is found by its citation, typed with a plain space" {
+  tab = open_tab("/")
+  tab.click("Receipts")
+  tab.type("Search the receipts", "p. 19")
+  tab.press("enter")
+  expect tab.texts(css("tbody td:first-child")) == ["p. 19"]
+}
