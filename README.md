@@ -17,6 +17,7 @@ It's written in Stet, whose pages are experimental. This one has only been tried
 - A scale error that isn't stated is zero. One with no unit is in its weight's unit, so a bare "5"
   beside "1.2 kg" is 5 kg, and can hide a gap. The form shows which unit it takes.
 - Initials are never matched by guess, so "D. Reyes" isn't "Dana Reyes" until you join them.
+- Packaging can be any part of a gross weight, so 1 kg gross and then 1 g is an assumption, and no gap.
 - Someone called Na needs a first name or a title, or the name counts as blank.
 
 ## Using it
@@ -83,15 +84,16 @@ Joins and marks are saved with the case, and Undo covers them. Older cases open 
 ## The rules it keeps
 
 The proofs run from the boxes to the list of gaps that the page draws, which is proved to hold every
-finding. Start reading at the claims of `audit` and `review`. They cover calls that return, and say
-nothing of a panic, or of what's on the screen.
+finding. Start reading at the claims of `audit`, `review` and `closed_gaps`. They cover calls that
+return, and say nothing of a panic, or of what's on the screen.
 
 **A missing time or signature is never filled in by guesswork.**
 - Proved: every blank date or time is a gap, and so is every signature that lacks a tick or a name,
-  whatever the other receipts say. (A portion is dated and signed for on its sampling's box.) A new
-  box starts with no date, time, name or tick. Two blank names are never the same person. Times are only called out of order if
-  they would be however their blanks were filled. If a box is dated before one that leads to it,
-  then it or a box between them is flagged.
+  whatever the other receipts say and whichever names are joined. (A portion is dated and signed for on
+  its sampling's box.) A new box starts with no date, time, name or tick. A blank name can't be joined,
+  and is never the same person as any other. Times are only called out of order if they would be
+  however their blanks were filled. If a box is dated before one that leads to it, then it or a box
+  between them is flagged.
 - Only tested: which notes, such as "unk", stand for a blank name, and that the form fills nothing in.
 
 **Portions that outweigh their parent, beyond the stated scale error, are always flagged.**
@@ -99,12 +101,15 @@ nothing of a panic, or of what's on the screen.
   item then exceed that weighing, beyond all their errors. No other box is flagged on the portions'
   recorded weights. Nothing on another receipt can hide a portion that's too heavy by itself. If an
   excess only shows in a portion's later weighings or its own portions, the parent is flagged too.
-  A weight that can't be read is a gap.
+  A weight or a packaging weight that can't be read is a gap.
+- In those proofs and the next, a gross weight with no packaging weight counts as nothing for a portion,
+  and in full for its parent. So an excess that holds whatever the packaging came to is flagged.
 - Reading a typed weight is proved never to panic or give a negative number, and to read a bare error
-  in its weight's unit for whole numbers up to 65,535 written as in "100 mg".
-- Only tested: the rest of reading a weight, which all of those proofs rely on; that an excess which
-  only shows later is never a false alarm, and which box it's flagged at; and the figures in a gap's
-  sentence.
+  in its weight's unit for whole numbers up to 65,535 written as in "100 mg". A packaging weight is
+  proved to be taken off, with both errors added.
+- Only tested: the rest of reading a weight, and when a packaging weight counts as given, which all of
+  those proofs rely on; that an excess which only shows later is never a false alarm, and which box
+  it's flagged at; and the figures in a gap's sentence.
 
 **An item and its portions never come to more than it once weighed, beyond the scale errors, without
 a gap.**
@@ -113,6 +118,12 @@ a gap.**
   that came from it.
 - Only tested: which box that's flagged at, that it's flagged once and is never a false alarm, when
   the parent stays clear, and the weights and pages in its sentence.
+
+**A gap that's closed by joined names or unweighed packaging is always listed as an assumption.**
+- Proved: each gap that the case has with nothing joined, and those weights unmarked, is an assumption
+  just if no gap of its kind is left at that box and weighing. Nothing else is one. A result cites an
+  assumption just if its gap would have listed that result, as downstream or as not cleared.
+- Only tested: its letter, what it says is assumed, who's asked, and that the page and the memo show it.
 
 **A result that's downstream of a gap, or not cleared by one, never shows "None found".**
 - Proved: a loss or gain fails to clear exactly the tests between its two weighings, as defined above,
@@ -133,10 +144,11 @@ a gap.**
   explains it, that a Delete takes only what came from its box, and that the forms leave the shape
   alone.
 
-Handovers, changed or unrecorded seals, losses, and where a gain is flagged are only tested, by examples
-and against separate models on generated cases. Broken and unreadable seals, unsealed items, missing
-weights, the wording, the questions, the layout, saving, getting back a case that can't be read, Undo
-and all that's on the screen are only tested too.
+Handovers, changed or unrecorded seals, losses, and where a gain is flagged are only tested, by
+examples and against separate models on generated cases. So are which names a join makes one person,
+the comparison of one package's weights, and that each change is reported once. Broken and unreadable
+seals, unsealed items, missing weights, the wording, the questions, the layout, saving, getting back a
+case that can't be read, Undo and all that's on the screen are only tested too.
 
 ## Where the brief was silent
 
@@ -145,6 +157,19 @@ and all that's on the screen are only tested too.
   unless the weight is zero.
 - Weights are in g, mg or kg, or in g if they have no unit, and are compared as they're written.
   A witness is asked whether any packaging was on the scale for a weight that isn't marked gross.
+- A packaging weight with no unit is in g. Unticking Gross drops it, and Undo brings it back.
+- A weight left at a sampling or a test is of the package that goes on from there, as a seizure's or a
+  portion's weight is. A broken or changed seal isn't a resealing, and an unreadable one is.
+- After a change in one package, later weighings are held to the contents' earlier weight with that
+  change, and only the rest is flagged. So 30 g, 32 g gross, 29 g gross and then 20 g are losses of 3 g
+  and 7 g. If a weighing shows one change both ways, the larger figure is given.
+- If a portion's only growth is in its package, that spares its parent only from an excess that's no
+  larger.
+- For assumptions, a loss and a gain are two kinds of gap, and every excess is of one kind. The grams
+  that are put down to packaging are those of the gap that there would be.
+- A person is called by the first name that was joined, until you choose another. Taking one name out
+  leaves the rest joined. A joined name that's no longer on a receipt stays under People with its
+  person, and is left out of headings.
 - A gap starts at the box where it first shows. A loss or gain compares a weighing with the nearest
   earlier one that it disagrees with. The diagram marks what's downstream, and not what isn't cleared.
 - An item left unsealed is in doubt from its next box. A portion that outgrows its parent only after
@@ -176,6 +201,7 @@ dialog, toasts, tabs, menus, tooltips, shortcuts and combobox. These might have 
 - **sortable** orders lists, and these boxes sit on a branching grid where a drag pans. A box has
   Move up and Move down.
 - **tree_view** would repeat what the diagram shows.
+- **combobox's MultiSelect** could pick names to join, but the People table already lists them to tick.
 
 ## The code
 
