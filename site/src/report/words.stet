@@ -58,11 +58,14 @@ pub fn seals(step: Step) -> Text {
 pub fn weights(step: Step) -> Text {
   parts = [("", step.weighed), ("used ", step.used), ("left ", step.left)]
   labeled(
-    parts.map(((label, written)) => (label, with_packaging(written, ",\npackaging", amount_and_error)))
+    parts.map(
+      ((label, written)) => (label, with_packaging(written, ",\npackaging", amount_and_error))
+    )
   )
 }
 
-// As in "31.2 g gross, packaging 2.0 g", where `label` leads up to the packaging and `quote` writes each of the figures.
+// As in "31.2 g gross, packaging 2.0 g", where `label` leads up to the packaging and `quote` writes
+// each of the figures.
 pub fn with_packaging(written: Written, label: Str, quote: fn(Written) -> Text) -> Text {
   gross = written.gross else return quote(written)
   packaging = quote(gross.written())
