@@ -43,6 +43,7 @@ Each such text stays on offer until you discard it.
 | Missing handover | An item is released, sampled or tested by someone other than whoever last had it. |
 | Missing time, missing signature | A date, time of day, name or signature is blank. |
 | Times out of order | A box is dated before one that leads to it, unless a box between them is dated earlier still. So with a seizure on March 10, a transfer on March 5 and a test on March 7, just the transfer is flagged, and the test is downstream of it. |
+| Late booking | A seized item's first transfer comes more than the booking limit after its seizure. Later transfers, portions and items that are never transferred have no such gap. |
 | Changed, broken or unrecorded seal | The seal that's found isn't the last one recorded, is broken, or isn't given. |
 | Unreadable seal | A transfer's new seal counts as blank, but has a digit, a question mark, "illegible", "not legible", "unreadable", "not readable" or "redacted" in it. The next box isn't held to any earlier number, and isn't flagged if it gives none. Any other blank there, such as "N/A", means that the item wasn't resealed. |
 | No record of sealing | An item goes on with no new seal after it's seized, split off, sampled or tested, unless the same person samples or tests it that day and finds no new seal number on it. |
@@ -54,6 +55,23 @@ A result is **downstream** of a gap if the arrows lead to it from there. It's **
 or gain if it's from a box strictly between the boxes of the two weighings, or from anything that came
 of a portion taken at one, since the receipts don't say when the weight changed. It only shows "None
 found" if it's neither.
+
+## How long an item waited
+
+**An arrow shows the time from one box to the next,** as in "2 d 3 h 15 min", "12 d" or "0 min". Times
+are taken as they're written, to the minute, with no daylight saving. A portion counts from its
+sampling, so the arrow into its box shows nothing. Nor does an arrow to a box that's dated earlier, or
+one with a blank date or time of day at either end.
+
+**The booking limit,** above the list of gaps, is a whole number of hours from 1 to 9999. It's blank at
+first and in older cases, which means no limit. Anything else gets a warning, and means no limit too.
+It's saved with the case, Undo covers it, and the memo states it.
+- A Late booking gives the wait, the limit and both pages, and whoever seized the item is asked where
+  it was kept.
+- If the seizure or the transfer has no time of day, the booking is late just if it would be at any
+  time that day, and the wait is "at least" so long. If either has no date, there's only the Missing
+  time, and no other receipt stands in for it.
+- With no limit there's no Late booking, and setting one never removes a gap or changes an assumption.
 
 ## People, packaging and assumptions
 
