@@ -13,7 +13,8 @@
   user-select: none;
 }
 
-.sheet { position: absolute; transform-origin: 0 0 }
+/* One of the frame's dots would pass for a decimal point, so text on the sheet hides them. */
+.sheet { position: absolute; transform-origin: 0 0; --behind-text: var(--desk) }
 
 .legend {
   display: flex;

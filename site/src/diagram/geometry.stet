@@ -4,7 +4,7 @@ import ./layout { Cell, Layout }
 
 pub const box_width = 228
 const column_pitch = box_width + 24
-const row_gap = 40
+const row_gap = 48  // A wait fits above a flag.
 const line_height = 19
 const margin = 36
 
@@ -33,12 +33,12 @@ pub fn arrowhead(to: Cell, height_of_box: Int) -> Text {
   "M{left(to) + arrow_inset} {top(to, height_of_box)}l-5 -8h10z"
 }
 
-// A box, with room for its flags and its arrows.
+// A box, with room for its flags, its arrows and their waits.
 pub fn surroundings(cell: Cell, height_of_box: Int) -> Rect {
   Rect {
     x: F64(left(cell) - margin),
-    y: F64(top(cell, height_of_box) - margin),
+    y: F64(top(cell, height_of_box) - row_gap),
     width: F64(box_width + 2 * margin),
-    height: F64(height_of_box + row_gap + 2 * margin),
+    height: F64(height_of_box + 2 * row_gap + margin),
   }
 }

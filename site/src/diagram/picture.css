@@ -33,6 +33,19 @@
 .box:hover { outline: 2px solid var(--input) }
 .box[aria-current="true"] { outline: 3px solid var(--ring); outline-offset: 2px }
 
+/* A wait is beside the top of its arrow, clear of the + to its left and of the flags below it. */
+.wait {
+  position: absolute;
+  bottom: calc(100% + 25px);
+  left: 35px;
+  padding: 0 2px;
+  background: var(--behind-text, none);
+  font-size: 15px;
+  line-height: 17px;
+  white-space: nowrap;
+  pointer-events: none;
+}
+
 .flags { position: absolute; right: 6px; bottom: 100%; display: flex; gap: 2px }
 
 .flag {

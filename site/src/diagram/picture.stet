@@ -59,6 +59,7 @@ view StepBox(node: Node, box_height: Int) {
     style.height="{box_height}px"
     on.keyup={if event.key == "Tab" { navigate.bring_into_view(node.id) }}
   >
+    if node.wait is some(minutes) { <span class="wait">{words.duration(minutes)}</span> }
     <div class="flags">
       for gap in node.gaps {
         <button

@@ -1,4 +1,7 @@
-import test_tabs { css, open_tab }
+import test_tabs { BoundingBox, BrowserTab, css, open_blank_tab, open_tab }
+import ../case_file
+import ../rules/case { Case }
+import ../rules/helpers { build_signed, dated, grams, spot }
 
 with test_tabs
 
@@ -22,6 +25,65 @@ test "only the boxes at or after a gap are in doubt" {
 
 test "a portion's arrow comes from its sampling, and a missing handover's is broken" {
   tab = open_tab("/")
-  expect tab.attribute(css("#arrow-7 .shaft"), "d") == "M264 247H298q12 0 12 12V338"
+  expect tab.attribute(css("#arrow-7 .shaft"), "d") == "M264 255H298q12 0 12 12V354"
   expect tab.attribute(css(".arrow.broken"), "id") == "arrow-4"
+}
+
+fn waits_shown(tab: BrowserTab, case: Case) -> List<Text> {
+  tab.store(:unsent, "case", case_file.write(case))
+  tab.texts(css(".wait"))
+}
+
+fn handed_over_twice() -> Case {
+  dated(build_signed([:hand_over(0), :run_test(1), :hand_over(2)]), [
+    "2026-03-03 22:40", "2026-03-04 01:15", "2026-03-16 01:15", "2026-03-16 01:15",
+  ])
+}
+
+test "each arrow shows the time from one box to the next, in the memo too" {
+  tab = open_tab("/")
+  expect waits_shown(tab, handed_over_twice()) == ["2 h 35 min", "12 d", "0 min"]
+  tab.click("Memo")
+  expect tab.texts(css("figure .wait")) == ["2 h 35 min", "12 d", "0 min"]
+}
+
+test "a wait counts a leap day, and no daylight saving, wherever the computer is" {
+  tab = open_blank_tab()
+  tab.set_time_zone(each("America/New_York", "Asia/Tokyo"))
+  tab.visit("/")
+  case = build_signed([:hand_over(0)])
+  expect waits_shown(tab, dated(case, ["2028-02-27 09:00", "2028-03-01 09:05"])) == ["3 d 5 min"]
+  expect waits_shown(tab, dated(case, ["2026-03-07 12:00", "2026-03-08 12:00"])) == ["1 d"]
+  expect waits_shown(tab, dated(case, ["2026-03-10 09:00", "2026-03-05 09:00"])) == []
+}
+
+test "the arrow into a portion shows nothing, and the one out of it counts from the sampling" {
+  case = dated(build_signed([:sample(0), :run_test(2)]), [
+    "2026-03-10 08:00", "2026-03-10 09:00", "", "2026-03-12 14:30",
+  ])
+  tab = open_tab("/")
+  expect waits_shown(tab, case) == ["1 h", "2 d 5 h 30 min"]
+  expect tab.texts(css(".kind-lab_test > .wait")) == ["2 d 5 h 30 min"]
+}
+
+fn are_apart(a: BoundingBox, b: BoundingBox) -> Bool {
+  a.x + a.width <= b.x or b.x + b.width <= a.x or a.y + a.height <= b.y or b.y + b.height <= a.y
+}
+
+test "on a phone, a wait is as large as a box's text, and nothing covers it" {
+  var case = handed_over_twice()
+  case.step(spot(0, 1)).keeper.has_signed = false
+  (case.step(spot(0, 0)).weighed, case.step(spot(0, 2)).used) = (grams("1"), grams("2"))
+  case.step(spot(0, 3)).is_seal_broken = true
+  tab = open_tab("/")
+  tab.resize(390, 800)
+  expect waits_shown(tab, case).size == 3 and tab.count(css(".flag")) == 3
+  for id in 2..=4 {
+    (node, before) = (".node:has(#box-{id})", ".node:has(#box-{id - 1})")
+    label = tab.bounding_box(css("{node} .wait"))
+    expect label.height >= 14.0 and label.x >= 0.0 and label.x + label.width <= 390.0
+    for other in ["{node} .flags", "{node} .box", "{before} .box", "{before} .add"] {
+      expect are_apart(label, tab.bounding_box(css(other)))
+    }
+  }
 }

@@ -3,6 +3,7 @@ import ../report/review { Gap }
 import ../rules/case { Case, Item }
 import ../rules/reach { any_reaches }
 import ../rules/step { Step }
+import ../rules/waiting { wait_before }
 import ./layout { Cell, Layout }
 
 pub data Node {
@@ -11,6 +12,7 @@ pub data Node {
   step: Step,
   cell: Cell,
   from: Cell?,
+  wait: Int?,  // The minutes on the arrow that leads to it.
   gaps: List<Gap>,
   is_last: Bool,
   is_in_doubt: Bool,
@@ -34,6 +36,7 @@ pub fn scene(case: Case, layout: Layout, gaps: [Gap], traced: [Gap]) -> List<Nod
       step: case.step(spot),
       cell: layout.cell(spot),
       from: case.previous(spot).map(previous => layout.cell(previous)),
+      wait: wait_before(case, spot),
       gaps: gaps.filter(gap => gap.finding.at == spot),
       is_last: not case.has(spot.next()),
       is_in_doubt: any_reaches(case, starts, spot),

@@ -44,6 +44,15 @@ pub fn sortable_moment(when: When) -> Text {
   "{day}, {clock(when)}"
 }
 
+// As in "2 d 3 h 15 min", without any part that's zero.
+pub fn duration(minutes: Int) -> Text {
+  require minutes >= 0
+
+  if minutes == 0 { return "0 min" }
+  parts = [(minutes / 60 / 24, "d"), (minutes / 60 % 24, "h"), (minutes % 60, "min")]
+  parts.filter(part => part.0 > 0).map(((count, unit)) => "{count} {unit}").join(" ")
+}
+
 pub fn signers(step: Step) -> Text {
   step.signers()
     .map(it => if it.has_signed { person(it) } else { "{person(it)} (unsigned)" })
@@ -114,3 +123,14 @@ expect listed(["a"]) == "a" and listed(["a", "b", "c"]) == "a, b and c"
 expect page(Step { id: 1, kind: :seizure, page: "DEF-0042" }) == "DEF-0042"
 expect page(Step { id: 1, kind: :seizure, page: each("15", "p. 15") }) == "p.\u{a0}15"
 expect moment(When {}) == "no date, no time"
+
+test duration {
+  0    => "0 min"
+  59   => "59 min"
+  60   => "1 h"
+  1439 => "23 h 59 min"
+  1440 => "1 d"
+  1441 => "1 d 1 min"
+  1500 => "1 d 1 h"
+  3075 => "2 d 3 h 15 min"
+}

@@ -83,6 +83,18 @@ pub fn numbered(take case: Case) -> Case {
   case
 }
 
+// The same case, numbered, with a time such as "2026-03-03 22:40" for each box in turn. Either half
+// may be left out.
+pub fn dated(take case: Case, times: [Str]) -> Case {
+  for index, at in case.spots() {
+    (date, clock) = times[index].cut(' ')
+    case.step(at).when =
+      When { date: time.Date.parse(date), clock: time.TimeOfDay.parse(clock else "") }
+  }
+
+  numbered(case)
+}
+
 // Item 1 is seized, and then goes through transfers and tests that each weigh it as given.
 pub fn weighed_along(seized: Written, steps: [(Kind, Written)]) -> Case {
   var edits = List<Edit>()

@@ -47,7 +47,7 @@ view Figure(item: Int) {
 
   <figure>
     <h3>"Diagram of {words.item_name(desk.case.items[item])}"</h3>
-    <div inert style.zoom="{min(0.68, printed_width / F64(geometry.width(layout)))}">
+    <div inert style.zoom="{min(0.65, printed_width / F64(geometry.width(layout)))}">
       <Picture layout={layout}/>
     </div>
   </figure>
