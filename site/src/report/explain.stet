@@ -1,6 +1,6 @@
 // Says what's wrong, in sentences that cite the receipts.
 import ../rules/case { Case, Spot }
-import ../rules/finding { Change, Excess, Finding, Problem, Role }
+import ../rules/finding { Change, Delay, Excess, Finding, Problem, Role }
 import ../rules/ledger { Entry }
 import ../rules/step { Step, When }
 import ../rules/weight { Weight, Written }
@@ -10,6 +10,7 @@ pub fn title(problem: Problem) -> Text {
   match problem {
     :missing_time => "Missing time"
     :out_of_order(_) => "Times out of order"
+    :late_booking(_) => "Late booking"
     :missing_signature(_) => "Missing signature"
     :missing_handover(_) => "Missing handover"
     :changed_seal(_) => "Changed seal"
@@ -36,6 +37,9 @@ pub fn summary(case: Case, finding: Finding) -> Text {
     :missing_time => "No {missing_part(step.when)} is recorded for {here}."
     :out_of_order(last) => "{item} reaches {here} on {moment(step.when)}, but only after "
       + "{receipt(case.step(last))}, which is dated {moment(case.step(last).when)}."
+    :late_booking(delay) => "{item} waited {waited(delay)} between "
+      + "{receipt(case.step(delay.seizure))} and its first transfer ({page(step)}). "
+      + "The booking limit is {words.hours(delay.limit)}."
     :missing_signature(role) => unsigned(step, role)
     :missing_handover(last) => "{person(case.step(last).keeper)} had {item} after "
       + "{receipt(case.step(last))}, but {person(step.first_holder())} has it at {here}. "
@@ -76,6 +80,11 @@ pub fn why_not_cleared(case: Case, finding: Finding, tested: Spot) -> Text {
 pub fn missing_part(when: When) -> Text {
   if when.date is not none { return "time of day" }
   if when.clock is none { "date or time" } else { "date" }
+}
+
+pub fn waited(delay: Delay) -> Text {
+  wait = words.duration(delay.minutes)
+  if delay.is_at_least { "at least {wait}" } else { wait }
 }
 
 fn unsigned(step: Step, role: Role) -> Text {

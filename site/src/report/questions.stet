@@ -6,7 +6,7 @@ import ../rules/finding { Change, Excess, Finding, Role }
 import ../rules/ledger { Entry }
 import ../rules/step { Signer, Step }
 import ../rules/weight { Weight }
-import ./explain { amounts_taken, cited, expected, missing_part }
+import ./explain { amounts_taken, cited, expected, missing_part, waited }
 import ./words { item_name, moment, page, person, receipt }
 
 // The witness has no name if the receipt gives none.
@@ -26,6 +26,13 @@ pub fn questions(case: Case, finding: Finding) -> List<Question> {
       )
     )
     :out_of_order(last) => about_order(item, case.step(last), step)
+    :late_booking(delay) => [
+      ask(
+        case.step(delay.seizure).keeper,
+        "{item} is recorded as seized ({page(case.step(delay.seizure))}), and as first transferred "
+          + "{waited(delay)} later ({page(step)}). Where was it kept meanwhile?",
+      ),
+    ]
     :missing_signature(role) => about_signature(case, item, step, role)
     :missing_handover(last) => about_handover(item, case.step(last), step)
     :changed_seal(last) => [

@@ -53,6 +53,8 @@ pub fn duration(minutes: Int) -> Text {
   parts.filter(part => part.0 > 0).map(((count, unit)) => "{count} {unit}").join(" ")
 }
 
+pub fn hours(count: Int) -> Text { count.with_noun("hour", "hours") }
+
 pub fn signers(step: Step) -> Text {
   step.signers()
     .map(it => if it.has_signed { person(it) } else { "{person(it)} (unsigned)" })

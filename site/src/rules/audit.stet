@@ -8,6 +8,7 @@ import ./reach { reach_carries_on, reaches }
 import ./seals
 import ./shape { is_sound }
 import ./step { Signer, Step, is_filled_in }
+import ./waiting
 import ./weighing
 
 part proofs/audit
@@ -162,6 +163,7 @@ fn findings_at(case: Case, spot: Spot) -> List<Finding> {
 
   step = case.step(spot)
   var problems = custody.problems(case, spot)
+  if waiting.late_booking(case, spot) is some(delay) { problems.push(:late_booking(delay)) }
 
   // A portion is dated and signed for on its sampling's receipt.
   if step.kind != :portion { problems += custody.blanks(step) }

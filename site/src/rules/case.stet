@@ -17,7 +17,19 @@ pub data Item is Json {
 }
 
 // A portion always comes later in `items` than its parent, so nothing can descend from itself.
-pub data Case is Json { title: Text = "", items: List<Item>, people: People = People {} }
+pub data Case is Json {
+  title: Text = "",
+  items: List<Item>,
+  people: People = People {},
+  booking_limit: Text = "",  // As it was typed.
+}
+
+pub type Hours = Int where 1 <= it <= 9999
+
+// A booking limit that's blank, or can't be read, is no limit.
+pub fn Case.booking_hours(self) -> Hours? {
+  Hours.of(try @booking_limit.trim().bytes.parse_digits(10))
+}
 
 // Where a step is: the index of its item, and its position among that item's steps.
 pub data Spot { item: Int, position: Int }

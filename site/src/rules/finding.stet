@@ -1,5 +1,5 @@
 import ./amounts { at_least }
-import ./case { Case, Spot }
+import ./case { Case, Hours, Spot }
 import ./custody { runs_backward }
 import ./ledger { Entry }
 import ./reach { reaches }
@@ -20,6 +20,7 @@ pub fn Role.label(self, step: Step) -> Text {
 pub type Problem =
   | missing_time
   | out_of_order(last: Spot)
+  | late_booking(Delay)
   | missing_signature(Role)
   | missing_handover(last: Spot)
   | changed_seal(last: Spot)
@@ -41,6 +42,10 @@ pub fn Problem.is_growth(self) -> Bool {
     else => false
   }
 }
+
+// The wait from a seizure to its item's first transfer. It `is_at_least` so long if either has no
+// time of day.
+pub data Delay { seizure: Spot, minutes: Int, is_at_least: Bool, limit: Hours }
 
 // A weighing, and the amounts taken out after it, which by the step `at` come to more. The
 // difference `is_at_least` so much if packaging that nobody weighed could make it larger.
@@ -129,6 +134,7 @@ pub fn Finding.receipts(self) -> List<Spot> {
   earlier = match @problem {
     :out_of_order(last) | :missing_handover(last) => last
     :changed_seal(last) | :unrecorded_seal(last) => last
+    :late_booking(delay) => delay.seizure
     :changed_weight(change) => change.before.at
     :overweight(excess) | :overweight_later(excess) => excess.parent.at
     else => @at

@@ -1,4 +1,6 @@
-import ./helpers { build_signed, dated, spot }
+import ../report/review { review }
+import ../report/witnesses { witnesses }
+import ./helpers { booked_late, build_signed, dated, signed, spot }
 
 fn waits(case: Case) -> List<Int?> { case.spots().map(at => wait_before(case, at)) }
 
@@ -33,4 +35,98 @@ test "no wait is given to a box that's dated earlier, and the next counts from t
 test "a wait can span the whole calendar" {
   case = dated(build_signed([:hand_over(0)]), ["0000-01-01 00:00", "9999-12-31 23:59"])
   expect waits(case) == [none, 3_652_425 * 1440 - 1]
+}
+
+// Each gap's title and box, with a limit of 24 hours.
+fn gaps_in(case: Case) -> List<(Text, Spot)> {
+  review(Case { ..case, booking_limit: "24" }).map(gap => (gap.title, gap.finding.at))
+}
+
+// With a limit of 24 hours, Ann seizes an item and hands it to Bo, who hands it back for a test.
+fn booked(seized: Str, handed_in: Str) -> Case {
+  var case = dated(build_signed([:hand_over(0), :hand_over(1), :run_test(2)]), [
+    seized,
+    handed_in,
+    "2026-04-20 09:00",
+    "2026-04-21 09:00",
+  ])
+  (case.step(spot(0, 1)).keeper, case.step(spot(0, 2)).giver) = (signed("Bo"), signed("Bo"))
+  case.booking_limit = "24"
+  case
+}
+
+test "a first transfer at the limit is in time, and one a minute later is a gap" {
+  expect gaps_in(booked("2026-03-03 22:40", "2026-03-04 22:40")) == []
+  case = booked("2026-03-03 22:40", "2026-03-04 22:41")
+  expect gaps_in(case) == [("Late booking", spot(0, 1))]
+  gap = review(case)[0]
+  expect gap.summary
+    == "Item 1 waited 1 d 1 min between the seizure (p.\u{a0}1) and its first transfer (p.\u{a0}2). "
+      + "The booking limit is 24 hours."
+  expect gap.results == [spot(0, 3)] and gap.finding.receipts() == [spot(0, 0), spot(0, 1)]
+}
+
+test "just whoever seized the item is asked where it was kept" {
+  var case = booked("2026-03-03 22:40", "2026-03-04 22:41")
+  expect witnesses(case, review(case)).map(witness => witness.text()) == [
+    "Ann\n1. Item 1 is recorded as seized (p.\u{a0}1), and as first transferred 1 d 1 min later (p.\u{a0}2). Where was it kept meanwhile?",
+  ]
+  case.step(spot(0, 0)).keeper.name = each("Cy", "")
+  late = review(case).filter(gap => gap.title == "Late booking")
+  expect witnesses(case, late).map(witness => witness.name)
+    == [if case.step(spot(0, 0)).keeper.is_named() { "Cy" } else { "Custodian of records" }]
+}
+
+test "a test before the first transfer neither books the item nor is downstream" {
+  case = booked_late()
+  expect gaps_in(case) == [("Late booking", spot(0, 2))]
+  expect review(case)[0].summary.contains("waited 2 d 9 h 20 min between")
+  expect review(case)[0].results == [spot(0, 3)] and review(case)[0].not_cleared == []
+}
+
+test "a portion is never booked late, and its transfer doesn't book its parent" {
+  case = dated(build_signed([:sample(0), :hand_over(2), :run_test(3), :hand_over(1)]), [
+    "2026-03-03 09:00",
+    "2026-03-03 10:00",
+    "2026-03-09 09:00",
+    "",
+    each("2026-03-03 11:00", "2026-03-08 09:00"),
+    "2026-03-10 09:00",
+  ])
+  expect gaps_in(case) == [("Late booking", spot(0, 2))]
+  expect review(Case { ..case, booking_limit: "24" })[0].results == []
+}
+
+test "a transfer that's dated before its seizure is only out of order" {
+  expect gaps_in(booked("2026-03-10 09:00", "2026-03-05 09:00"))
+    == [("Times out of order", spot(0, 1))]
+}
+
+test "with no time of day, a booking is late just if it would be at any time that day" {
+  (seized, handed_in, wait) = each(
+    ("2026-03-03", "2026-03-04 23:59", ""),
+    ("2026-03-03", "2026-03-05 00:00", "1 d 1 min"),
+    ("2026-03-03 00:00", "2026-03-04", ""),
+    ("2026-03-03 22:40", "2026-03-05", "1 d 1 h 20 min"),
+    ("2026-03-03", "2026-03-04", ""),
+    ("2026-03-03", "2026-03-06", "2 d 1 min"),
+  )
+  late = review(booked(seized, handed_in)).filter(gap => gap.title != "Missing time")
+  expect late.size == if wait == "" { 0 } else { 1 }
+  expect late.all(gap => gap.summary.contains("waited at least {wait} between"))
+}
+
+test "nothing stands in for a missing date, not even a later transfer" {
+  expect gaps_in(booked(" 22:40", "2026-03-09 09:00")) == [("Missing time", spot(0, 0))]
+  expect gaps_in(booked("2026-03-03 22:40", " 09:00")) == [("Missing time", spot(0, 1))]
+}
+
+fn limit_of(typed: Str) -> Int? {
+  Case { items: [], booking_limit: typed }.booking_hours().map(hours => Int(hours))
+}
+
+test "a booking limit is a whole number from 1 to 9999" {
+  expect limit_of("1") == 1 and limit_of(" 24 ") == 24 and limit_of("9999") == 9999
+  expect limit_of(each("", " ", "0", "10000", "-1", "+1", "1.5", "1e3", "24 h", "a day")) is none
+  expect limit_of("18446744073709551640") is none
 }
