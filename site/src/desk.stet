@@ -18,6 +18,7 @@ var history = History<Case>.new(max_steps: 200)
 
 // All that's typed in one visit to a field is one step for Undo.
 var is_typing = false
+var is_erasing_limit = false
 
 live saved = storage.slot(
   storage_key,
@@ -55,6 +56,14 @@ pub fn edit_item(step_id: Int, make_change: fn(edit Item)) {
 }
 
 pub fn rename(title: Str) { type_in(draft => draft.title = title) }
+
+// Starting to erase the limit begins a new step, so Undo brings back even one that was just typed.
+pub fn set_booking_limit(typed: Str) {
+  is_erasing = typed.size < @case.booking_limit.size
+  if is_erasing and not @is_erasing_limit { @is_typing = false }
+  @is_erasing_limit = is_erasing
+  type_in(draft => draft.booking_limit = typed)
+}
 
 pub fn leave_field() { @is_typing = false }
 

@@ -2,6 +2,16 @@ header { padding: 1rem }
 header h2 { font-size: 1.25rem }
 h2, h3, p, ul { margin: 0 }
 
+.limit {
+  display: grid;
+  grid-template-columns: auto 4.5rem minmax(0, 1fr);
+  align-items: center;
+  gap: 0.25rem 0.5rem;
+  margin-block: 0.5rem;
+}
+
+.limit .danger { grid-column: 1 / -1 }
+
 section { border-top: 1px solid var(--edge) }
 
 .gap, .assumption {

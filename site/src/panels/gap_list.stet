@@ -18,6 +18,7 @@ pub view GapList() {
           "{desk.gaps.size.with_noun("gap", "gaps")} in the paperwork"
         }
       </h2>
+      <BookingLimit/>
       <p class="muted">
         if desk.gaps.is_empty() {
           "Missing handovers, changed seals and unexplained weight will be listed here as you add receipts."
@@ -31,6 +32,29 @@ pub view GapList() {
     </header>
     for gap in desk.gaps { <GapRow gap={gap}/> }
     if not desk.assumption_list.is_empty() { <AssumptionList/> }
+  </div>
+}
+
+view BookingLimit() {
+  live is_unreadable = not desk.case.booking_limit.is_blank() and desk.case.booking_hours() is none
+
+  <div class="limit">
+    <label for="booking-limit">"Booking limit"</label>
+    <input
+      id="booking-limit"
+      inputmode="numeric"
+      autocomplete="off"
+      aria-describedby="booking-unit"
+      aria-invalid={@is_unreadable}
+      value={desk.case.booking_limit}
+      on.input={desk.set_booking_limit(value)}
+    />
+    <small id="booking-unit" class="muted">"hours from seizure to first transfer"</small>
+    if @is_unreadable {
+      <small class="danger" role="alert">
+        "This isn't a whole number from 1 to 9999, so there's no limit."
+      </small>
+    }
   </div>
 }
 

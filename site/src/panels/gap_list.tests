@@ -1,4 +1,7 @@
-import test_tabs { css, open_tab }
+import test_tabs { BrowserTab, css, open_tab }
+import ../case_file
+import ../rules/case { Case }
+import ../rules/helpers { booked_late }
 
 with test_tabs
 
@@ -37,4 +40,63 @@ test "an item that's left unsealed is traced past the portion that had just been
   // After this, number 2 is another gap, which nobody asked to trace.
   tab.click("Undo")
   expect tab.count(css(".gap.traced")) == 0
+}
+
+const limit_warning = "This isn't a whole number from 1 to 9999, so there's no limit."
+
+fn open_without_limit() -> BrowserTab {
+  tab = open_tab("/")
+  tab.store(:unsent, "case", case_file.write(Case { ..booked_late(), booking_limit: "" }))
+  tab
+}
+
+fn shows_late_booking(tab: BrowserTab) {
+  expect tab.value("Booking limit") == "24" and tab.is_visible("Gap 1: Late booking")
+  expect tab.texts(css(".gap > p, .gap li")) == [
+    "Item 1 waited 2 d 9 h 20 min between the seizure (p. 1) and its first transfer (p. 3). The booking limit is 24 hours.",
+    "Unnamed test of Item 1: no result (p. 4)",
+  ]
+}
+
+test "a booking limit is blank at first, and is kept by a reload and in a file" {
+  set_time_limit(120s)
+  tab = open_without_limit()
+  expect tab.value("Booking limit") == "" and tab.is_visible("No gaps found")
+  tab.type("Booking limit", "24")
+  shows_late_booking(tab)
+  tab.reload()
+  shows_late_booking(tab)
+
+  tab.click("Save file")
+  saved = tab.downloads()[0]
+  tab.click("New case")
+  tab.click("Replace")
+  expect tab.value("Booking limit") == ""
+  tab.add_file(saved.name, "application/json", saved.body)
+  tab.type(css("[type=file]"), saved.name)
+  shows_late_booking(tab)
+}
+
+test "one Undo brings back a limit that was cleared, even one that was just typed" {
+  tab = open_without_limit()
+  for typed in ["2", "24"] { tab.type("Booking limit", typed) }
+  if each(true, false) { tab.focus("Case name") }
+  for typed in ["2", ""] { tab.type("Booking limit", typed) }
+  expect tab.is_visible("No gaps found") and not tab.is_visible(limit_warning)
+  tab.click("Undo")
+  shows_late_booking(tab)
+  tab.click("Undo")
+  expect tab.value("Booking limit") == "" and tab.is_disabled("Undo")
+}
+
+test "a limit that isn't a whole number from 1 to 9999 gets a warning, and is no limit" {
+  tab = open_without_limit()
+  for typed in ["0", "1.5", "a day", "10000"] {
+    tab.type("Booking limit", typed)
+    expect tab.is_visible(limit_warning) and tab.is_visible("No gaps found")
+  }
+
+  tab.type("Booking limit", "24")
+  expect not tab.is_visible(limit_warning)
+  shows_late_booking(tab)
 }

@@ -15,6 +15,11 @@ pub fn title(case: Case) -> Text {
   "Chain of custody: {words.or_else(case.title, "unnamed case")}"
 }
 
+pub fn booking_limit(case: Case) -> Text {
+  limit = case.booking_hours() else return "Booking limit: none."
+  "Booking limit: {words.hours(limit)} from a seizure to the item's first transfer."
+}
+
 pub fn sections(case: Case, gaps: [Gap], assumed: [Assumption]) -> List<Section> {
   questions = witnesses(case, gaps, assumed)
     .map(it => Passage { heading: it.heading(), lines: it.numbered() })
@@ -78,7 +83,7 @@ fn about_test(case: Case, gaps: [Gap], assumed: [Assumption], spot: Spot) -> Pas
 }
 
 pub fn text(case: Case, gaps: [Gap], assumed: [Assumption]) -> Text {
-  var text = "{title(case)}\n\n{caveat}\n"
+  var text = "{title(case)}\n\n{caveat}\n\n{booking_limit(case)}\n"
   for section in sections(case, gaps, assumed) {
     text += "\n{section.heading.upper_ascii()}\n"
     if section.passages.is_empty() { text += "\nNone.\n" }

@@ -23,6 +23,7 @@ pub view MemoPage() {
     <article class="paper light">
       <h2>{memo.title(desk.case)}</h2>
       <p class="muted">{memo.caveat}</p>
+      <p>{memo.booking_limit(desk.case)}</p>
       for section in memo.sections(desk.case, desk.gaps, desk.assumption_list) {
         <MemoSection section={section}/>
       }

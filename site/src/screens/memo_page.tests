@@ -33,3 +33,18 @@ test "an empty case's memo says that there's nothing" {
   tab.click("Memo")
   expect tab.texts(css(".paper h3 + p")) == ["None.", "None.", "None."]
 }
+
+test "the memo states the booking limit, or that there's none" {
+  (typed, stated) = each(
+    ("9", "Booking limit: 9 hours from a seizure to the item's first transfer."),
+    ("", "Booking limit: none."),
+    ("a day", "Booking limit: none."),
+  )
+  tab = open_tab("/")
+  tab.type("Booking limit", typed)
+  tab.click("Memo")
+  tab.click("Download as text")
+  text = tab.downloads()[0].text()
+  expect tab.is_visible(stated) and text.contains(stated)
+  expect text.contains("5. Late booking, Item 2\nItem 2 waited 9 h 27 min") == (typed == "9")
+}
