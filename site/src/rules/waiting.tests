@@ -1,6 +1,11 @@
-import ../report/review { review }
+import random
+import ../report/assumptions { assumptions }
+import ../report/review { Gap, review }
 import ../report/witnesses { witnesses }
-import ./helpers { booked_late, build_signed, dated, signed, spot }
+import ./helpers {
+  Edit, Scribble, booked_late, build_signed, closely_packed, dated, problems_in, scribbled, signed,
+  spot,
+}
 
 fn waits(case: Case) -> List<Int?> { case.spots().map(at => wait_before(case, at)) }
 
@@ -129,4 +134,92 @@ test "a booking limit is a whole number from 1 to 9999" {
   expect limit_of("1") == 1 and limit_of(" 24 ") == 24 and limit_of("9999") == 9999
   expect limit_of(each("", " ", "0", "10000", "-1", "+1", "1.5", "1e3", "24 h", "a day")) is none
   expect limit_of("18446744073709551640") is none
+}
+
+// The same case, with times around a leap day that are often a whole number of hours apart, or a
+// minute off that. Some have blanks, and some run backward.
+fn redated(take case: Case, seed: u32) -> Case {
+  var rng = random.new(seed)
+  for at in case.spots() {
+    if case.step(at).kind == :portion { continue }
+    date = time.Date.of(2028, 2, 27)?.plus_days(at.position + rng.below(3))
+    clock = time.TimeOfDay.of([0, 12, 23][rng.below(3)], [0, 1, 59][rng.below(3)], 0)
+    case.step(at).when = When {
+      date: if rng.below(8) == 0 { none } else { date },
+      clock: if rng.below(4) == 0 { none } else { clock },
+    }
+  }
+
+  case
+}
+
+// The minutes from one time to another, with a blank time of day put at each end of its day in
+// turn.
+fn possible_waits(from: When, to: When) -> List<Int> {
+  moments(from).flat_map(start => moments(to).map(end => (end - start).ms() / 60_000))
+}
+
+fn moments(when: When) -> List<Moment> {
+  date = when.date else return []
+  clock = when.clock else return [date.start_of_day(), date.start_of_day() + 1439m]
+  [date.at(clock)]
+}
+
+test "waits and late bookings are just what following each item forward gives" (
+  edits: List<Edit>,
+  seed: u32,
+) {
+  limit = each(1, 24, 48)
+  var case = redated(build_signed([:sample(0), :hand_over(2), :hand_over(0)] + edits), seed)
+  case.booking_limit = "{limit}"
+  var expected_waits = List<Int?>(), expected_late = List<(Spot, Int)>()
+  for index, item in case.items {
+    first = case.step(case.find(item.taken_at else item.steps[0].id) else panic("it's there"))
+    var last = first.when, is_awaited = first.kind == :seizure
+    expected_waits.push(none)
+    for offset, step in item.steps[1..] {
+      since_last = possible_waits(last, step.when)
+      expected_waits.push(if since_last is [wait] and wait >= 0 { wait } else { none })
+      last = step.when
+      if step.kind != :transfer or not is_awaited { continue }
+      is_awaited = false
+      least = possible_waits(first.when, step.when).min() else continue
+      if least > limit * 60 { expected_late.push((spot(index, offset + 1), least)) }
+    }
+  }
+
+  expect waits(case) == expected_waits
+  late = problems_in(case).filter_map(((at, problem)) => if problem is :late_booking(delay) {
+    some((at, delay.minutes))
+  } else {
+    none
+  })
+
+  expect late == expected_late
+}
+
+fn limit_only_adds_late_bookings(case: Case) {
+  limited = Case { ..case, booking_limit: "1" }
+  var others = review(limited).filter(gap => gap.title != "Late booking")
+  for index in 0..others.size { others[index].number = index + 1 }
+  expect others == review(case)
+  expect assumptions(limited) == assumptions(case)
+  expect witnesses(limited, others, assumptions(limited))
+    == witnesses(case, review(case), assumptions(case))
+}
+
+test "a limit leaves the other gaps, and what joins assume, as they were" (
+  edits: List<Edit>,
+  scribbles: List<Scribble>,
+  seed: u32,
+) {
+  var case = redated(scribbled(edits, scribbles), seed)
+  case.people.join("Ann", "Bo")
+  limit_only_adds_late_bookings(case)
+}
+
+test "a limit leaves the other gaps, and what's put down to packaging, as they were" (seed: u32) {
+  var case = copy closely_packed(seed)[0]
+  _ = case.add_after(spot(0, 1), :transfer)
+  limit_only_adds_late_bookings(redated(case, seed))
 }
