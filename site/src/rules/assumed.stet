@@ -1,16 +1,17 @@
 // Finds the gaps that are only closed by what someone has assumed.
-import ./audit { audit }
+import ./audit { audit, limit_keeps_other_gaps }
 import ./case { Case, Item, Spot }
 import ./finding { Finding, is_gain_or_excess }
 import ./ledger { Entry, entry_for }
 import ./people { People }
 import ./step { Step }
+import ./waiting { late_booking, same_times_same_delay }
 import ./weight { Written }
 
 // The case as it would be if no names were joined, and each gross weight with no packaging weight
 // were unmarked.
 pub fn at_face_value(case: Case) -> Case {
-  claim result.people.joined.is_empty()
+  claim result.people.joined.is_empty() and result.booking_limit == case.booking_limit
   claim every spot: Spot { result.has(spot) == case.has(spot) }
   claim every spot: Spot {
     if case.has(spot) { is_unmarked(result.step(spot), case.step(spot)) }
@@ -38,10 +39,38 @@ pub fn closed_gaps(case: Case) -> List<Finding> {
 
   claim every finding in result { audit(at_face_value(case)).has(finding) }
 
+  // A late booking is never an assumption.
+  claim every finding in result { finding.problem is not :late_booking(_) }
+
   plain = at_face_value(case)
   if plain == case { return [] }
   left = audit(case)
+  prove every spot: Spot {
+    if plain.has(spot) { late_booking(plain, spot) == late_booking(case, spot) }
+  } by {
+    if plain.has(spot) { same_times_same_delay(plain, case, spot) }
+  }
+
   audit(plain).filter(finding => not left.any(other => are_alike(finding, other)))
+}
+
+// Setting, changing or clearing the limit neither adds nor removes an assumption.
+pub proof fn limit_keeps_assumptions(case: Case, other: Case) {
+  require identical(other, Case { ..case, booking_limit: other.booking_limit })
+  claim if closed_gaps(case) returns before {
+    if closed_gaps(other) returns after {
+      every finding in before { after.has(finding) }
+    }
+  }
+
+  (plain, other_plain) = (at_face_value(case), at_face_value(other))
+  prove identical(other_plain.items, plain.items)
+  limit_keeps_other_gaps(case, other)
+  limit_keeps_other_gaps(plain, other_plain)
+  prove every finding in closed_gaps(case) { audit(other_plain).has(finding) }
+  prove every finding in closed_gaps(case) {
+    every twin in audit(other) { not is_same_gap(finding, twin) }
+  }
 }
 
 // Whether two gaps are of one kind, at one box and weighing. Every excess is of one kind.

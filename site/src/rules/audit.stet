@@ -52,6 +52,22 @@ pub fn audit(case: Case) -> List<Finding> {
     }
   }
 
+  // A booking is flagged just if it's late, so with no limit none is.
+  claim every spot: Spot {
+    (any finding in result { finding.at == spot and finding.problem is :late_booking(_) })
+      == waiting.is_booked_late(case, spot)
+  }
+
+  // The other gaps come from checks that never read the limit.
+  claim every finding: Finding {
+    result.has(finding)
+      == if finding.problem is :late_booking(_) {
+        waiting.findings(case).has(finding)
+      } else {
+        findings_by_box(case).has(finding) or weighing.findings(case).has(finding)
+      }
+  }
+
   // Each gap's doubt starts at its own box, or else at the later ones that `is_placed` allows.
   claim if is_sound(case.items) {
     every finding in result { is_placed(finding, case) }
@@ -59,7 +75,8 @@ pub fn audit(case: Case) -> List<Finding> {
 
   by_box = findings_by_box(case)
   by_weight = weighing.findings(case)
-  found = in_order(by_box, by_weight)
+  by_limit = waiting.findings(case)
+  found = in_order(by_box, by_limit, by_weight)
 
   prove every to: Spot {
     every from: Spot {
@@ -94,14 +111,33 @@ pub proof fn nothing_hides_a_portion(case: Case, weighed_at: Spot, sampling: Spo
   prove amounts.is_overdrawn_since(case, weighed_at.position, sampling, weights)
 }
 
-fn in_order(some_found: [Finding], others: [Finding]) -> List<Finding> {
-  claim every finding in some_found { result.has(finding) }
-  claim every finding in others { result.has(finding) }
-  claim every finding in result { some_found.has(finding) or others.has(finding) }
+// Setting, changing or clearing the limit neither adds nor removes any gap but a late booking.
+pub proof fn limit_keeps_other_gaps(case: Case, other: Case) {
+  require identical(other, Case { ..case, booking_limit: other.booking_limit })
+  claim if audit(case) returns before {
+    if audit(other) returns after {
+      every finding: Finding {
+        finding.problem is :late_booking(_) or after.has(finding) == before.has(finding)
+      }
+    }
+  }
+
+  prove findings_by_box(other) == findings_by_box(case)
+  prove weighing.findings(other) == weighing.findings(case)
+}
+
+fn in_order(first: [Finding], second: [Finding], third: [Finding]) -> List<Finding> {
+  claim every finding in first { result.has(finding) }
+  claim every finding in second { result.has(finding) }
+  claim every finding in third { result.has(finding) }
+  claim every finding in result {
+    first.has(finding) or second.has(finding) or third.has(finding)
+  }
 
   var found = List<Finding>()
-  found.extend(some_found)
-  found.extend(others)
+  found.extend(first)
+  found.extend(second)
+  found.extend(third)
   found.sort_by(finding => (finding.at.item, finding.at.position))
   found
 }
@@ -120,7 +156,7 @@ fn findings_by_box(case: Case) -> List<Finding> {
   }
 
   claim every finding in result {
-    finding.problem is not :overweight(_) and is_placed(finding, case)
+    finding.problem is not :overweight(_) | :late_booking(_) and is_placed(finding, case)
   }
 
   case.spots().flat_map(spot => findings_at(case, spot))
@@ -158,12 +194,11 @@ fn findings_at(case: Case, spot: Spot) -> List<Finding> {
   claim flags_unreadable(result, spot, case.step(spot))
   claim flags_order(result, case, spot)
   claim every finding in result {
-    finding.problem is not :overweight(_) and is_placed(finding, case)
+    finding.problem is not :overweight(_) | :late_booking(_) and is_placed(finding, case)
   }
 
   step = case.step(spot)
   var problems = custody.problems(case, spot)
-  if waiting.late_booking(case, spot) is some(delay) { problems.push(:late_booking(delay)) }
 
   // A portion is dated and signed for on its sampling's receipt.
   if step.kind != :portion { problems += custody.blanks(step) }

@@ -28,6 +28,8 @@ pub type Hours = Int where 1 <= it <= 9999
 
 // A booking limit that's blank, or can't be read, is no limit.
 pub fn Case.booking_hours(self) -> Hours? {
+  claim if @booking_limit.is_empty() { result is none }
+
   Hours.of(try @booking_limit.trim().bytes.parse_digits(10))
 }
 

@@ -88,21 +88,26 @@ pub fn numbered(take case: Case) -> Case {
 pub fn dated(take case: Case, times: [Str]) -> Case {
   for index, at in case.spots() {
     (date, clock) = times[index].cut(' ')
-    case.step(at).when =
-      When { date: time.Date.parse(date), clock: time.TimeOfDay.parse(clock else "") }
+    case.step(at).when = When {
+      date: time.Date.parse(date),
+      clock: time.TimeOfDay.parse(clock else ""),
+    }
   }
 
   numbered(case)
 }
 
-// With a limit of 24 hours, Item 1 is seized, tested and resealed, handed over days later and tested
-// again, on pages 1 to 4. Item 2 is seized with it, and never transferred.
+// With a limit of 24 hours, Item 1 is seized, tested and resealed, handed over days later and
+// tested again, on pages 1 to 4. Item 2 is seized with it, and never transferred.
 pub fn booked_late() -> Case {
   seized = "2026-03-03 22:40"
-  var case = dated(
-    build_signed([:run_test(0), :hand_over(1), :run_test(2), :seize]),
-    [seized, "2026-03-03 23:00", "2026-03-06 08:00", "2026-03-09 09:00", seized],
-  )
+  var case = dated(build_signed([:run_test(0), :hand_over(1), :run_test(2), :seize]), [
+    seized,
+    "2026-03-03 23:00",
+    "2026-03-06 08:00",
+    "2026-03-09 09:00",
+    seized,
+  ])
   case.booking_limit = "24"
   case
 }

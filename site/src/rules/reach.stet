@@ -13,13 +13,22 @@ pub fn reaches(case: Case, gap: Spot, target: Spot) -> Bool {
   claim if target.item != gap.item { result == is_taken_after(case, target.item, gap) }
 
   claim if result { gap.item <= target.item }
-  claim never panics except ["deep recursion"]
+  claim never panics
   claim terminates
-  decreases target.item
 
-  if target.item == gap.item { return target.position >= gap.position }
-  sampling = case.origin(target.item) else return false
-  reaches(case, gap, sampling)
+  // As a recursion, this would hide from the prover that it never reads the booking limit.
+  var at = target
+  while at.item != gap.item {
+    invariant case.has(at) and at.item <= target.item and (at == target or at.item < target.item)
+    invariant at == target
+      or parted_at(case, target.item, gap.item)
+        == if at.item == gap.item { some(at.position) } else { parted_at(case, at.item, gap.item) }
+    decreases at.item
+
+    at = case.origin(at.item) else return false
+  }
+
+  at.position >= gap.position
 }
 
 // The tests that any of these steps puts in doubt.

@@ -29,6 +29,7 @@ pub fn findings(case: Case) -> List<Finding> {
     if amounts.gives_out_too_much(case, item) { has_excess(result, item) }
   }
 
+  claim are_about_weight(result)
   claim if is_sound(case.items) { are_placed(result, case) }
   claim if is_sound(case.items) {
     every item in 0..case.items.size {
@@ -50,6 +51,7 @@ pub fn findings(case: Case) -> List<Finding> {
     // Each item that's done is counted as no less than it has to have weighed.
     invariant implied.size == case.items.size and are_enough(implied, case, item)
     invariant ungrown.size == case.items.size
+    invariant are_about_weight(found)
     invariant if is_sound(case.items) {
       every done in item..case.items.size { is_settled(found, case, done, ungrown[done]) }
     }
@@ -106,6 +108,7 @@ fn check_implied(
 spec fn adds_late_findings(found: [Finding], before: [Finding], case: Case) -> Bool {
   (every finding in before { found.has(finding) })
     and (every spot: Spot { is_overweight(found, spot) == is_overweight(before, spot) })
+    and (are_about_weight(found) or not are_about_weight(before))
     and if is_sound(case.items) and are_placed(before, case) { are_placed(found, case) }
 }
 
@@ -131,7 +134,7 @@ fn plain_findings(case: Case, item: Int, recorded: [Weight?]) -> List<Finding> {
       == (spot.item == item and case.has(spot) and overdraws(case, spot, recorded))
   }
 
-  claim are_placed(result, case)
+  claim are_placed(result, case) and are_about_weight(result)
 
   entries = ledger(case, item, recorded)
   found = excesses(entries)
@@ -236,6 +239,12 @@ fn growth_in(case: Case, portion: Spot, found: [Finding]) -> List<Spot> {
   }
 
   starts
+}
+
+spec fn are_about_weight(found: [Finding]) -> Bool {
+  every finding in found {
+    finding.problem is :changed_weight(_) | :overweight(_) | :overweight_later(_)
+  }
 }
 
 pub spec fn are_placed(found: [Finding], case: Case) -> Bool {
