@@ -122,8 +122,9 @@ pub proof fn limit_keeps_other_gaps(case: Case, other: Case) {
     }
   }
 
+  // Neither of these reads the limit.
   prove findings_by_box(other) == findings_by_box(case)
-  prove weighing.findings(other) == weighing.findings(case)
+    and weighing.findings(other) == weighing.findings(case)
 }
 
 fn in_order(first: [Finding], second: [Finding], third: [Finding]) -> List<Finding> {

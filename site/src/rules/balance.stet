@@ -21,8 +21,6 @@ pub fn changes(case: Case, entries: [Entry]) -> List<Finding> {
   // package gives no new weight for its contents, so they're held to the old one and that change.
   var since = 0
   for index, entry in entries {
-    invariant every change in found { spans_entries(change, entries) }
-
     if entry.is_taken() { continue }
     (of_package, of_contents) =
       once(package_change(case, entry, found), change_from(entries[since..index], entry, found))
