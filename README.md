@@ -29,7 +29,8 @@ The page opens on a made-up case with six gaps. Choose one to trace what depends
 3. Add the next box with the **+** under a box, or from its form. A sampling also offers
    **Portion**, which starts a column of its own.
 4. Tick **Gross** beside a weight that includes packaging, and join one person's names under **People**.
-5. Proofread under **Receipts**, read the **Questions** and **Test results**, and print the **Memo**.
+5. To flag items that were handed in late, set a **Booking limit** above the list of gaps.
+6. Proofread under **Receipts**, read the **Questions** and **Test results**, and print the **Memo**.
 
 Drag or scroll to move around, and pinch or hold Ctrl to zoom. Ctrl+Z undoes, and Escape closes a
 box. The browser keeps one case at a time, unencrypted. **Save file** and **Open file** keep others.
@@ -65,7 +66,8 @@ one with a blank date or time of day at either end.
 
 **The booking limit,** above the list of gaps, is a whole number of hours from 1 to 9999. It's blank at
 first and in older cases, which means no limit. Anything else gets a warning, and means no limit too.
-It's saved with the case, Undo covers it, and the memo states it.
+It's saved with the case, and the memo states it, or that there's none. Undo covers it, and brings back
+a limit that was erased even if it had only just been typed.
 - A Late booking gives the wait, the limit and both pages, and whoever seized the item is asked where
   it was kept.
 - If the seizure or the transfer has no time of day, the booking is late just if it would be at any
@@ -142,6 +144,15 @@ a gap.**
   just if no gap of its kind is left at that box and weighing. Nothing else is one. A result cites an
   assumption just if its gap would have listed that result, as downstream or as not cleared.
 - Only tested: its letter, what it says is assumed, who's asked, and that the page and the memo show it.
+
+**A booking limit only ever adds Late bookings.**
+- Proved: a box has a Late booking just if there's a limit, the box is a seized item's first transfer,
+  both are dated, and the wait is more than the limit at any times of day that they allow. Its figure is
+  the shortest such wait. With a blank limit there's none. Setting, changing or clearing the limit adds
+  or removes no other gap and no assumption, and a Late booking is never an assumption.
+- Proved: an arrow's wait is never below zero, and there's none if either end lacks a date or a time.
+- Only tested: reading the typed limit; that the other gaps and the assumptions keep their order,
+  wording and questions; who's asked; and the figures on the arrows, and which other arrows have one.
 
 **A result that's downstream of a gap, or not cleared by one, never shows "None found".**
 - Proved: a loss or gain fails to clear exactly the tests between its two weighings, as defined above,
