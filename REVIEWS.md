@@ -1,0 +1,69 @@
+# Reviews
+
+## 2027-01-08, of aa1a360
+
+Tried on the built page in Chromium, with real clicks and keys: gross and net weights in many orders;
+waits and the booking limit at their edges, and across a leap day and daylight saving; nine flags on
+one box, also on a phone; half-typed dates; joins; Undo; two tabs on one box; saving, replacing and
+reopening a case; files that are empty, cut short or doubled; and 475 boxes (0.13 s a key). On 250
+drawn cases, missing times and signatures, excesses by first weights, late bookings and their results
+downstream all matched a separate model. 30,000 drawn cases of weights, run natively, gave no panic.
+
+Below, every receipt is complete, no scale error or packaging weight is given, and nothing is resealed
+at a transfer. A weight is of the contents unless it's called gross.
+
+### Bugs
+
+**1. A small loss at a gross weighing hides a large loss after it.**
+- Input: an item is seized at 100 g, and transferred at 99.5 g gross and then at 10 g.
+- Right: a loss of 90 g in all. The first and last weights are both of the contents, so no packaging
+  can explain it, and README.md calls such a difference an Unexplained loss. The page does say 90 g if
+  the middle weight is blank, or is 100.5 g gross.
+- Seen: the only gap is a loss of "at least 0.5 g". An assumption says "89.5 g is put down to
+  packaging". The memo's gaps never compare 100 g with 10 g.
+
+**2. Ctrl+Z erases an earlier field, and leaves the last change in place.**
+- Input: open a seizure, type 28.4 as its Weight, change the month of its Date, and press Ctrl+Z.
+- Right: the date goes back, and the weight stays. README.md says "Ctrl+Z undoes".
+- Seen: the weight is erased, in the stored case too, and the new date stays, however often the key is
+  pressed. In the same way, it put back a Seal found that had just been corrected. And after typing a
+  Case name and choosing Add a seizure, it erases the name and leaves the box. Nothing says so. The
+  Undo button brought the name back.
+
+**3. After a small excess, a gain of any size goes unreported.**
+- Input: an item is seized at 10 g, a portion of 10.1 g is taken, and the item is then transferred at
+  500 g.
+- Right: an Unexplained gain at the transfer, beside the excess. 500 g differs from 10 g less what was
+  taken out, and README.md only excuses a gain that shows in a portion's later weights. With a portion
+  of 10 g, the page does flag 500 g.
+- Seen: the only gap is "0.1 g too much" at the sampling. The transfer has none.
+
+**4. A package's loss that was made up again still excuses a later loss.**
+- Input: an item is seized at 30 g, and transferred at 40 g gross, 37 g gross, 40 g gross and 27 g.
+- Right: a third gap, a loss of 3 g at the last transfer. README.md holds a later weighing to the
+  contents' earlier weight with the package's change, and 30 − 3 + 3 is 30.
+- Seen: only the package's loss and gain are gaps. At the last transfer, "13 g is put down to
+  packaging". A gain is missed in the same way, with 30 g, 40, 43 and 40 g gross, and then 33 g.
+
+### For the owner to decide
+
+Each of these follows README.md, and could still hurt a user.
+
+1. **Should a loss be a gap if it holds for every packaging weight, but not always at the same box?**
+   From 100 g, a portion of 60 g gross is taken, 40 g is left, and the portion is tested at 2 g. So 58 g
+   is missing, and a packaging weight of 0, 30 or 58 g shows it. With none there's no gap, "58 g is put
+   down to packaging", and the result shows "None found" beside that assumption.
+2. **Should the nearest weighing be the only one that's compared?** With 10 g, a test, 50 g gross and
+   then 50.5 g, a gain of 40.5 g is given as "at least 0.5 g". With 30 ± 0.01 g, a test, 29 ± 5 g and
+   then 20 ± 0.01 g, the loss may have come before the test. Both tests show "None found".
+3. **Should an excess put the earlier portion in doubt too?** Two samplings each take 8 g from 10 g.
+   Either weight could be the wrong one, but the first portion's result shows "None found".
+4. **Should a gap that's only narrowed by packaging be an assumption?** From 10 g, a portion of 12 g
+   gross is taken, which then weighs 5 g and 15 g. The parent's later test shows "None found" and cites
+   no assumption, though it's downstream of an excess if Gross is unticked.
+5. **Should these answers pass for seals?** "no" as Sealed as and as Seal found gives no gap. "not
+   resealed" as Resealed as gives a false Changed seal: "Item 1 bore seal not resealed".
+6. **Do the Limits in README.md still stand?** "1.2 kg" with an error of "5", and then 200 g, gives no
+   gap. 1 kg gross and then 1 g is only an assumption. "Officer" on two receipts is one person.
+7. **Should Time take 24-hour times, as the boxes show them?** In a US browser it's a 12-hour field,
+   and typing 2240 over a morning time stores 02:24.
