@@ -103,81 +103,80 @@ Joins and marks are saved with the case, and Undo covers them. Older cases open 
 
 ## The rules it keeps
 
-The proofs run from the boxes to the list of gaps that the page draws, which is proved to hold every
-finding. Start reading at the claims of `audit`, `review` and `closed_gaps`. They cover calls that
-return, and say nothing of a panic, or of what's on the screen.
+Each rule below says which part of it is proved, and which is only tested. The proofs run from the
+boxes to the list of gaps. They don't cover a crash, or what's on the screen.
+
+**It isn't proved that every gap is found, so "None found" is no guarantee.** Finding these is only
+tested: losses of weight, changes in one package's weight, missing weights, missing handovers, and
+every gap about a seal. REVIEWS.md has cases in which a loss or a gain is missed.
+
+These are only tested too, for every rule: the wording and the weights in a gap's sentence, the
+questions and who's asked, which names a join makes one person, the forms, the diagram, the tables, the
+memo, saving, getting back a case that can't be read, and Undo.
 
 **A missing time or signature is never filled in by guesswork.**
 - Proved: every blank date or time is a gap, and so is every signature that lacks a tick or a name,
   whatever the other receipts say and whichever names are joined. (A portion is dated and signed for on
   its sampling's box.) A new box starts with no date, time, name or tick. A blank name can't be joined,
-  and is never the same person as any other. Times are only called out of order if they would be
-  however their blanks were filled. If a box is dated before one that leads to it, then it or a box
-  between them is flagged.
-- Only tested: which notes, such as "unk", stand for a blank name, and that the form fills nothing in.
+  and is never the same person as any other.
+- Proved: times are only called out of order if they would be however their blanks were filled. If a
+  box is dated before one that leads to it, then it or a box between them is flagged.
+- Only tested: which notes, such as "unk", stand for a blank name.
 
-**Portions that outweigh their parent, beyond the stated scale error, are always flagged.**
-- Proved: a box that takes an amount out is flagged if the amounts since any earlier weighing of its
-  item then exceed that weighing, beyond all their errors. No other box is flagged on the portions'
-  recorded weights. Nothing on another receipt can hide a portion that's too heavy by itself. If an
-  excess only shows in a portion's later weighings or its own portions, the parent is flagged too.
-  A weight or a packaging weight that can't be read is a gap.
-- In those proofs and the next, a gross weight with no packaging weight counts as nothing for a portion,
-  and in full for its parent. So an excess that holds whatever the packaging came to is flagged.
-- Reading a typed weight is proved never to panic or give a negative number, and to read a bare error
-  in its weight's unit for whole numbers up to 65,535 written as in "100 mg". A packaging weight is
-  proved to be taken off, with both errors added.
-- Only tested: the rest of reading a weight, and when a packaging weight counts as given, which all of
-  those proofs rely on; that an excess which only shows later is never a false alarm, and which box
-  it's flagged at; and the figures in a gap's sentence.
+**Portions that outweigh their parent, beyond the stated scale error, are always flagged.** This is
+called an excess, and counts what tests used up too.
+- Proved: going by each portion's first weight, a box has an excess just if it takes something out, and
+  all that's been taken since some weighing is then more than that weighing, beyond the scale errors.
+  Nothing on another receipt can hide a portion that's too heavy by itself.
+- Proved: if an excess only shows in a portion's later weighings, or in its own portions, there's an
+  excess on one of the parent's boxes. Which box, and that it's never a false alarm, are only tested.
+- Proved: a weight or a packaging weight that can't be read is a gap. A packaging weight is taken off,
+  with both errors added. Without one, a gross weight counts as nothing for a portion and in full for
+  its parent, so an excess that holds whatever the packaging weighed is flagged.
+- Mostly only tested: reading a typed weight, and when a packaging weight counts as given. Every proof
+  about weight relies on those. It's proved that reading never crashes or gives a negative weight, and
+  that an error with no unit takes its weight's, for whole numbers up to 65,535 written as in "100 mg".
 
 **An item and its portions never come to more than it once weighed, beyond the scale errors, without
 a gap.**
-- Proved: if what stays in an item and what leaves it after a weighing must come to more than that
-  weighing, going by every later receipt, then a gain or an excess puts in doubt the item or something
-  that came from it.
-- Only tested: which box that's flagged at, that it's flagged once and is never a false alarm, when
-  the parent stays clear, and the weights and pages in its sentence.
+- Proved: if the later receipts show that they do, at least one gain or excess puts in doubt the item
+  or something that came from it. That may be a different and much smaller one, so it isn't proved that
+  each gain is reported.
+- Only tested: which box is flagged, that it's flagged once and is never a false alarm, and when the
+  parent stays clear.
 
 **A gap that's closed by joined names or unweighed packaging is always listed as an assumption.**
-- Proved: each gap that the case has with nothing joined, and those weights unmarked, is an assumption
-  just if no gap of its kind is left at that box and weighing. Nothing else is one. A result cites an
-  assumption just if its gap would have listed that result, as downstream or as not cleared.
-- Only tested: its letter, what it says is assumed, who's asked, and that the page and the memo show it.
+- Proved: the assumptions are exactly those defined above. A result cites one just if its gap would
+  have listed that result, as downstream or as not cleared.
+- A gap that's only made smaller, or reaches fewer results, isn't an assumption. So a result can owe its
+  "None found" to a Gross tick, and cite nothing.
 
 **A booking limit only ever adds Late bookings.**
-- Proved: a box has a Late booking just if there's a limit, the box is a seized item's first transfer,
-  both are dated, and the wait is more than the limit at any times of day that they allow. Its figure is
-  the shortest such wait. With a blank limit there's none. Setting, changing or clearing the limit adds
-  or removes no other gap and no assumption, and a Late booking is never an assumption.
+- Proved: a box has a Late booking just if it's a seized item's first transfer, both are dated, and the
+  wait is more than the limit, whatever any blank time of day was. The gap gives the shortest wait that
+  the receipts allow. With a blank limit there's none.
+- Proved: setting, changing or clearing the limit adds or removes no other gap and no assumption. A Late
+  booking is never an assumption.
 - Proved: an arrow's wait is never below zero, and there's none if either end lacks a date or a time.
-- Only tested: reading the typed limit; that the other gaps and the assumptions keep their order,
-  wording and questions; who's asked; and the figures on the arrows, and which other arrows have one.
+- Only tested: reading the typed limit, that the other gaps and the assumptions keep their order, and
+  the rest of what the arrows show.
 
 **A result that's downstream of a gap, or not cleared by one, never shows "None found".**
-- Proved: a loss or gain fails to clear exactly the tests between its two weighings, as defined above,
-  and no other gap fails to clear any. A result is judged clear just if no gap lists it either way.
-- Only tested: that Test results and the memo show that judgment.
+- Proved: a result is judged clear just if no gap lists it either way. A loss or gain fails to clear
+  exactly the tests between its two weighings, as defined above, and no other gap fails to clear any.
+- Only tested: which two weighings a loss or gain compares.
 
 **A gap affects only the item concerned and portions taken from it afterward.**
-- Proved: the results downstream of a gap are exactly the tests that the arrows lead to from where its
-  doubt starts. That's its own box, or the next one for an item that's left unsealed. For an excess
-  that only shows later, it may instead be in portions taken there or afterward. So nothing on an
-  earlier box, the item's parent or another seizure is downstream.
+- Proved: the results downstream of a gap are exactly the tests that the arrows lead to from its box.
+  There are two exceptions, which both list fewer. An item that's left unsealed is in doubt from its
+  next box. An excess that only shows later may put in doubt just portions taken there or afterward.
+  So nothing on an earlier box, the item's parent or another seizure is downstream.
 - Proved: a loss or gain only touches its own item from the box of the earlier weighing on, and
   portions taken there or later. It never lists a result as both downstream and not cleared.
-- That rests on the case's shape, in which each portion's sampling is proved to be found. Any case
-  that's read from a file or from storage is proved to have that shape, and adding, moving or deleting
-  a box to keep it.
-- Only tested: that an excess which only shows later spares the parent just when its portions' growth
-  explains it, that a Delete takes only what came from its box, and that the forms leave the shape
-  alone.
-
-Handovers, changed or unrecorded seals, losses, and where a gain is flagged are only tested, by
-examples and against separate models on generated cases. So are which names a join makes one person,
-the comparison of one package's weights, and that each change is reported once. Broken and unreadable
-seals, unsealed items, missing weights, the wording, the questions, the layout, saving, getting back a
-case that can't be read, Undo and all that's on the screen are only tested too.
+- Proved: each portion can be traced to its sampling, in any case that's opened, and after a box is
+  added, moved or deleted.
+- Only tested: when an excess that only shows later spares the parent, that a Delete takes only what
+  came from its box, and that typing in a form never cuts a portion off from its sampling.
 
 ## Where the brief was silent
 
@@ -237,4 +236,5 @@ dialog, toasts, tabs, menus, tooltips, shortcuts and combobox. These might have 
 In site/src, rules/ has the case and its checks, and report/ puts their findings into words. Neither
 has any state. desk.stet holds the open case, and diagram/, panels/ and screens/ draw it.
 salvage.stet has the stored cases that can't be read. In rules/, amounts.stet and shape.stet only define
-what the claims mean, and proofs/ has the longer lemmas.
+what the claims mean, and proofs/ has the longer lemmas. To read the proofs, start at the claims of
+`audit`, `review` and `closed_gaps`.
