@@ -67,3 +67,66 @@ Each of these follows README.md, and could still hurt a user.
    gap. 1 kg gross and then 1 g is only an assumption. "Officer" on two receipts is one person.
 7. **Should Time take 24-hour times, as the boxes show them?** In a US browser it's a 12-hour field,
    and typing 2240 over a morning time stores 02:24.
+
+## 2027-01-08, second review, of f757b19
+
+This looked where the first didn't, on the built page in Chromium. The code hasn't changed, so the bugs
+and questions above still stand.
+
+Tried: the memo's printed pages, on Letter and A4 and in dark mode; pasted and partly legible names and
+seals; name suggestions; joins across the People table's pages; searching Receipts; short years and
+February 30; Ctrl+Z after a delete, a move, a join and New case; storage that's full or blocked; a
+killed browser; Back, and a frozen tab, after another tab's edit; and 453 boxes with 752 gaps (0.6 s a
+key, and under 2 s for any tab).
+
+Also tried, on seizures drawn from a known true history: 500 with nothing wrong had no gap. 500 with one
+wrong seal or holder had just that kind of gap, with the right results downstream. In 741 with one real
+loss or gain, none was reported twice or the wrong way round. The sums in 1,435 gaps' sentences added up.
+
+Below, every receipt is complete and in order, unless it says otherwise.
+
+### Bugs
+
+**1. A pasted space or hyphen makes a false Changed seal or Missing handover.**
+- Input: an item is sealed as "A 1041", transferred and tested. At the transfer, the same Seal found is
+  pasted in with a no-break space (U+00A0), as text from a document or a web page can have.
+- Right: no gap. README.md says that seals match "whatever their case, spaces, hyphens and #", and that
+  names match word by word.
+- Seen: two Changed seals, with the result downstream of both. One reads "Item 1 bore seal A 1041 after
+  the seizure (p. 1), but A 1041 at the transfer (p. 2)", so proofreading can't find the difference.
+  "A-1041" does the same with the hyphens U+2010 and U+2011. A no-break space in "Ann Lee" under
+  Released by gives a Missing handover from Ann Lee to Ann Lee, and two witnesses of that name.
+
+**2. In the printed memo, boxes overlap where a diagram runs onto a second page.**
+- Input: a seizure and ten transfers, a day apart, with seal A-1 until the last two find B-2. Print the
+  Memo on A4, with the default margins.
+- Right: each box is legible, with its flag and its arrow, as on the screen.
+- Seen: the eleventh box covers the tenth's seal, which is the one that changed. The arrow between them
+  is hidden, and its "1 d" is printed over the receiver's name. The "Changed seal" flag is left on the
+  page before, under the ninth box, which has no gap. On Letter, boxes overlap in the same way with a
+  seizure, a sampling of four portions and 14 transfers. The memo's text is unharmed.
+
+### For the owner to decide
+
+None of these breaks README.md, and each could still hurt a user.
+
+1. **Should a test be a gap when nothing was left to test?** An item of 1 g is tested, with 1 g used up
+   and 0 g left, and is then tested again with no weights. There's no gap, and both show "None found".
+2. **Should an excess leave earlier tests not cleared, as a gain does?** An item is seized at 10 g and
+   tested, and then a portion of 50 g is taken. The extra 40 g may have come before the test, which
+   shows "None found".
+3. **Should a partly legible seal be quoted, as it is when a transfer reseals?** With "A-10?1" as Seal
+   found, the analyst is asked "You recorded no seal number for Item 1 at the test (p. 3), did you?"
+   With it as Sealed as, the officer is told "Nothing shows that you sealed Item 1". The receipt
+   contradicts each question. If that officer tests the item the same day and gives no Seal found,
+   there's no gap at all.
+4. **Should a note beside a real name make it blank?** "Det. Ana Ruiz, Missing Persons" seizes an item
+   and signs, and Cy Diaz releases it. That's a false Missing signature, and no Missing handover. With
+   "Ofc. Reyes (badge illegible)" it's the same, and Reyes gets no questions.
+5. **Should a result be shown in full on its box, and under Receipts?** A "Marquis color test" whose
+   result is "Cocaine not detected" has a box that reads "Marquis color test: Cocaine …", in print too.
+   Receipts, where README.md says to proofread, leaves out Method, Result and Description.
+6. **Should a wide diagram be split for printing?** It's shrunk to one page's width, so with 12 portions
+   its text is about 2 points high.
+7. **Should "O'Neil" and "O’Neil" be one person?** They differ only in a curly apostrophe, and give a
+   Missing handover until they're joined.
