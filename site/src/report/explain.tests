@@ -1,4 +1,5 @@
 import ../rules/helpers { build_signed, grams, gross, numbered, spot, weighed_along }
+import ./assumptions { assumptions }
 import ./questions { questions }
 import ./review { review }
 
@@ -48,6 +49,28 @@ test "a change in a package is told by its gross weights, and isn't counted agai
     "Unexplained loss: Item 1 weighed 30 g (p. 1). With the loss of 3 g that's flagged earlier, that leaves 27 g, but it then weighed 20 g (p. 4). That's 7 g less, with no scale error to allow for.",
   ]
   expect asked(case)[1].ends_with("leave 32 g gross. Where is the other 3 g?")
+}
+
+test "a small loss at a gross weighing doesn't hide a large one after it" {
+  first = "Unexplained loss: Item 1 weighed 100 g (p. 1), but it then weighed 99.5 g gross (p. 2). That's at least 0.5 g less, with no scale error to allow for."
+  var case = weighed_along(grams("100"), [(:transfer, gross("99.5")), (:transfer, grams("10"))])
+  expect told(case) == [
+    first,
+    "Unexplained loss: Item 1 weighed 100 g (p. 1). With the loss of 0.5 g that's flagged earlier, that leaves 99.5 g, but it then weighed 10 g (p. 3). That's 89.5 g less, with no scale error to allow for.",
+  ]
+  expect assumptions(case).is_empty()
+  case.step(spot(0, 2)).weighed = grams("99.5")
+  expect told(case) == [first]
+}
+
+test "a gross weighing doesn't shrink a gain, or clear a test that came before it" {
+  case = weighed_along(grams("10"), [
+    (:lab_test, grams("")), (:transfer, gross("50")), (:transfer, grams("50.5")),
+  ])
+  expect told(case) == [
+    "Unexplained gain: Item 1 weighed 10 g (p. 1), but it then weighed 50.5 g (p. 4). That's 40.5 g more, with no scale error to allow for.",
+  ]
+  expect review(case)[0].not_cleared == [spot(0, 1)]
 }
 
 // Item 1 is seized at 10 g and sampled, and its portions 2 and 3 start as given.

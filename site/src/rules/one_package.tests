@@ -46,6 +46,17 @@ test "a small change in a package doesn't hide a large one in its contents" {
   expect changes_along([grams("30"), gross("32"), packed("33", "13")]) == ["2: +1 g", "2: -10 g"]
 }
 
+test "a change in a package that was made up again excuses no later one" {
+  dipped = [grams("30"), gross("40"), gross("37"), gross("40")]
+  expect changes_along(dipped + [grams("27")]) == ["2: -3 g", "3: +3 g", "4: -3 g"]
+  expect changes_along(dipped + [grams("20")]) == ["2: -3 g", "3: +3 g", "4: -10 g"]
+  expect changes_along(dipped + [grams("30")]) == ["2: -3 g", "3: +3 g"]
+  expect changes_along([grams("30"), gross("40"), gross("43"), gross("40"), grams("33")])
+    == ["2: +3 g", "3: -3 g", "4: +3 g"]
+  expect changes_along([grams("30"), gross("32"), gross("29"), gross("32"), grams("20")])
+    == ["2: -3 g", "3: +3 g", "4: -10 g"]
+}
+
 test "a package ends as it's sampled or tested, and the weight left starts the next" {
   var case = build_signed([each(:run_test(0), :sample(0)), :hand_over(1)])
   (opened, next) = (spot(0, 1), spot(0, 2))
