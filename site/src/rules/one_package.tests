@@ -67,17 +67,18 @@ test "a package ends as it's sampled or tested, and the weight left starts the n
 }
 
 // What really happened to an item, which is handed on, resealed and tested at random. Just before
-// the box `changed_at`, its contents change by `change` grams. Each weight is true, and is of the
-// contents, or gross, or gross with its packaging. `is_plain` is whether the receipts must show it.
+// each of its seven boxes, its contents change by so many grams. Each weight is true, and is of the
+// contents, or gross, or gross with its packaging. `is_plain` is whether the receipts must show the
+// first change, if that's the only one.
 data History { case: Case, is_plain: Bool }
 
-fn history(seed: u32, changed_at: Int, change: Int) -> History {
+fn history(seed: u32, changes: [Int]) -> History {
   var rng = random.new(seed)
   kinds = [Kind.transfer, :transfer, :lab_test]
   var case = weighed_along(grams(""), List.filled_by(6, _ => (kinds[rng.below(3)], grams(""))))
   var contents = 50, packaging = 3, package = 0, seen = List<Seen>()
   for position in 0..7 {
-    if position == changed_at { contents += change }
+    contents += changes[position]
     edit step = case.step(spot(0, position))
     way = Way.all[rng.below(4)]
     step.weighed = way.written(contents, packaging)
@@ -88,6 +89,7 @@ fn history(seed: u32, changed_at: Int, change: Int) -> History {
     }
   }
 
+  changed_at = changes.find_where(change => change != 0) else 0
   is_plain =
     seen[..changed_at].any(before => seen[changed_at..].any(after => before.settles(after)))
   History { case, is_plain }
@@ -113,14 +115,14 @@ fn Seen.settles(self, other: Seen) -> Bool {
 }
 
 test "true weights show no change, however they were taken" (seed: u32) {
-  expect changes_in(history(seed, 3, 0).case) == []
+  expect changes_in(history(seed, [0; 7]).case) == []
 }
 
 test "one real change is flagged if two weighings settle it, and never as more than it was" (
   seed: u32,
 ) {
   for change in [-12, -2, 2, 12] {
-    real = history(seed, 1 + Int(seed % 6), change)
+    real = history(seed, List.filled_by(7, at => if at == 1 + seed % 6 { change } else { 0 }))
     var reported = 0
     for finding in audit(real.case) {
       :changed_weight(found) = finding.problem else continue
@@ -129,5 +131,108 @@ test "one real change is flagged if two weighings settle it, and never as more t
     }
 
     expect reported <= change.abs() * 1_000_000 and (reported > 0 or not real.is_plain)
+  }
+}
+
+// An item that's handed on, resealed and tested at random, with weights that needn't agree. Tests
+// use nothing up. With `has_errors`, some of the scales are rough.
+fn erratic(edit rng: random.Rng, has_errors: Bool) -> Case {
+  kinds = [Kind.transfer, :transfer, :transfer, :transfer, :lab_test]
+  var case = weighed_along(grams(""), List.filled_by(8, _ => (kinds[rng.below(5)], grams(""))))
+  for edit step in case.items[0].steps {
+    way = [Way.net, :with_packaging, :gross_alone, :gross_alone, :gross_alone][rng.below(5)]
+    step.weighed = way.written(20 + rng.below(12), rng.below(6))
+    if has_errors and rng.below(3) == 0 { step.weighed.error = "{rng.below(4)}" }
+    if rng.below(5) == 0 { step.seal_applied = "S1" }
+  }
+
+  case
+}
+
+// The whole grams of each change that's flagged at a box, which are negative for a loss.
+fn flagged_by_box(case: Case) -> List<List<Int>> {
+  var flagged = List.filled(case.items[0].steps.size, List<Int>())
+  for finding in audit(case) {
+    :changed_weight(change) = finding.problem else continue
+    amount = change.difference().micrograms / 1_000_000
+    flagged[finding.at.position].push(if change.is_gain() { amount } else { -amount })
+  }
+
+  flagged
+}
+
+// The contents in whole grams, and the scale error, if the receipt gives them.
+fn contents_of(written: Written) -> (Int, Int)? {
+  packaging = if written.gross is some(marked) { try marked.packaging.to_int() } else { 0 }
+  (try written.amount.to_int() - packaging, written.error.to_int() else 0)
+}
+
+test "a change in the contents is flagged in full, less what's flagged and wasn't made up" (
+  seed: u32,
+) {
+  var rng = random.new(seed)
+  for _ in 0..20 {
+    case = erratic(edit rng, true)
+    flagged = flagged_by_box(case)
+
+    // Each change is counted as positive if it's in this direction.
+    for direction in [-1, 1] {
+      var last: (Int, Int)? = none, standing = 0
+      for position, step in case.items[0].steps {
+        here = flagged[position].map(amount => amount * direction)
+        standing = max(0, standing + here.filter(amount => amount < 0).sum())
+        shown = here.filter(amount => amount > 0).sum()
+        (now, error) = contents_of(step.weighed) else {
+          standing += shown
+          continue
+        }
+
+        if last is some((before, before_error)) {
+          rest = (now - before) * direction - standing
+          expect rest <= error + before_error or shown >= rest
+        }
+
+        (last, standing) = ((now, error), 0)
+      }
+    }
+  }
+}
+
+test "contents are held to their first weight and their package's net change, if it's the same way" (
+  seed: u32,
+) {
+  var rng = random.new(seed)
+  for _ in 0..20 {
+    (between, change) = (List.filled_by(4, _ => 45 + rng.below(8)), rng.below(21) - 10)
+    case = weighed_along(
+      grams("30"),
+      (between.map(it => gross("{it}")) + [grams("{30 + change}")]).map(it => (Kind.transfer, it)),
+    )
+    seen = between[3] - between[0]
+    rest = if change < 0 { min(0, change - min(0, seen)) } else { max(0, change - max(0, seen)) }
+    expect flagged_by_box(case)[5] == if rest == 0 { [] } else { [rest] }
+  }
+}
+
+test "weighing an item again, with the same result, never adds a gap" (seed: u32) {
+  var rng = random.new(seed)
+  for _ in 0..20 {
+    var case = erratic(edit rng, false)
+    at = spot(0, rng.below(9))
+    _ = case.add_after(at, :transfer)
+    case.step(at.next()).weighed = case.step(at).weighed
+    expect flagged_by_box(case)[at.position + 1] == []
+  }
+}
+
+test "several real changes are never flagged as more than was lost, or than was gained" (
+  seed: u32,
+) {
+  var rng = random.new(seed)
+  for _ in 0..20 {
+    real = List.filled_by(7, _ => rng.below(2) * (rng.below(13) - 6))
+    flagged = flagged_by_box(history(u32(rng.below(1_000_000)), real).case).flat_map(it => it)
+    expect flagged.sum(it => min(0, it)) >= real.sum(it => min(0, it))
+    expect flagged.sum(it => max(0, it)) <= real.sum(it => max(0, it))
   }
 }
