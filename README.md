@@ -92,6 +92,10 @@ a name that's retyped as another.
 - Two gross weighings of an item that wasn't sampled, tested or resealed between them are of one
   package. They're also compared as they stand, unless both give a packaging weight. A transfer's
   weighing comes before its resealing. Each change is reported once.
+- A loss or gain between two weighings of the contents is flagged in full, whatever gross weights lie
+  between. All that's taken off is what's flagged in between in the same direction, and wasn't made up
+  again. So 30 g, 32 g gross, 29 g gross and then 20 g are losses of 3 g and 7 g, and if it's back at
+  32 g gross before the 20 g, the last loss is 10 g. The gross weights' scale errors don't count there.
 
 **An assumption** is a gap that the case would have if no names were joined and each gross weight with no
 packaging weight were unmarked, where no gap of its kind is left at that box and weighing. Assumptions
@@ -145,6 +149,9 @@ a gap.**
 - Only tested: which box is flagged, that it's flagged once and is never a false alarm, and when the
   parent stays clear.
 
+**A gross weighing never hides or shrinks a loss or gain between two weighings of the contents.**
+- Only tested, on drawn cases: that the rest is flagged, and that nothing is flagged twice.
+
 **A gap that's closed by joined names or unweighed packaging is always listed as an assumption.**
 - Proved: the assumptions are exactly those defined above. A result cites one just if its gap would
   have listed that result, as downstream or as not cleared.
@@ -188,9 +195,9 @@ a gap.**
 - A packaging weight with no unit is in g. Unticking Gross drops it, and Undo brings it back.
 - A weight left at a sampling or a test is of the package that goes on from there, as a seizure's or a
   portion's weight is. A broken or changed seal isn't a resealing, and an unreadable one is.
-- After a change in one package, later weighings are held to the contents' earlier weight with that
-  change, and only the rest is flagged. So 30 g, 32 g gross, 29 g gross and then 20 g are losses of 3 g
-  and 7 g. If a weighing shows one change both ways, the larger figure is given.
+- A gain and then an equal loss in one package leave nothing to take off a later loss in its contents.
+  A change the other way is never added on. If a weighing shows one change in several ways, the
+  largest figure is given.
 - If a portion's only growth is in its package, that spares its parent only from an excess that's no
   larger.
 - For assumptions, a loss and a gain are two kinds of gap, and every excess is of one kind. The grams
@@ -199,7 +206,8 @@ a gap.**
   leaves the rest joined. A joined name that's no longer on a receipt stays under People with its
   person, and is left out of headings.
 - A gap starts at the box where it first shows. A loss or gain compares a weighing with the nearest
-  earlier one that it disagrees with. The diagram marks what's downstream, and not what isn't cleared.
+  earlier one that it disagrees with, or with a weighing of the contents behind that one, if it's gross
+  and shows less. The diagram marks what's downstream, and not what isn't cleared.
 - An item left unsealed is in doubt from its next box. A portion that outgrows its parent only after
   it's taken is in doubt from where it grew, and its parent isn't. If there would be an excess without
   that growth, the doubt starts at the parent's box.

@@ -17,29 +17,47 @@ pub fn changes(case: Case, entries: [Entry]) -> List<Finding> {
 
   var found = List<Change>()
 
-  // A change is reported once, and the weighings after it are held to the new weight. A change in a
-  // package gives no new weight for its contents, so they're held to the old one and that change.
-  var since = 0
+  // A change is reported once, and the weighings after it are held to the new weight, so they only
+  // look back to `since`. But a gross weighing gives no new weight for the contents. Those are also
+  // followed by themselves, back to `contents_since`, and a gross weighing is held to their last.
+  var since = 0, contents_since = 0, last_contents = 0
   for index, entry in entries {
     if entry.is_taken() { continue }
-    (of_package, of_contents) =
-      once(package_change(case, entry, found), change_from(entries[since..index], entry, found))
-    if of_package is some(change) { found.push(change) }
-    found.push(of_contents else continue)
-    since = index
+    report(edit found, package_change(case, entry, found))
+    of_nearest = change_from(entries[since..index], entry, found)
+    report(edit found, of_nearest)
+
+    // This is the change that there would be if no gross weighing had come before.
+    is_gross = entry.weight.includes_packaging
+    from = if is_gross { last_contents } else { contents_since }
+    of_contents = change_from(without_gross(entries[from..index]), entry, [])
+    rest = of_contents?.beyond(found)
+    report(edit found, rest)
+
+    if of_nearest is not none or rest is not none { since = index }
+    if is_gross { continue }
+    last_contents = index
+    if of_contents is not none { contents_since = index }
   }
 
   found.map(change => Finding(change.now.at, :changed_weight(change)))
 }
 
+fn without_gross(entries: [Entry]) -> List<Entry> {
+  entries.filter(entry => entry.is_taken() or not entry.weight.includes_packaging)
+}
+
 // Two losses or two gains at one weighing are the same change, and the larger shows all of it.
-fn once(of_package: Change?, of_contents: Change?) -> (Change?, Change?) {
-  if of_package is some(one) and of_contents is some(other) and one.is_gain() == other.is_gain() {
-    if other.difference().micrograms > one.difference().micrograms { return (none, other) }
-    return (one, none)
+fn report(edit found: List<Change>, seen: Change?) {
+  change = seen else return
+  is_gain = change.is_gain()
+  same = found.find_last_where(it => it.now.is_same_field(change.now) and it.is_gain() == is_gain)
+  if same is some(twin) {
+    if change.difference().micrograms <= found[twin].difference().micrograms { return }
+    _ = found.remove(twin)
   }
 
-  (of_package, of_contents)
+  found.push(change)
 }
 
 // Whether a change is at some entry's box, and is since an earlier entry or an earlier box.

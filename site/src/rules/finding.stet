@@ -61,7 +61,8 @@ pub fn Excess.portions(self, case: Case) -> List<Int> {
 
 // Two weighings of an item that disagree, and all that was taken out between them. If that counts a
 // portion as more than its first weight, `later` has the weights that show how heavy it was.
-// `reported` is how much of the same loss or gain has been flagged at an earlier weighing.
+// `reported` is how much of the same loss or gain is flagged at an earlier weighing, and still
+// stands.
 pub data Change {
   before: Entry,
   taken: Weight,
@@ -87,10 +88,45 @@ pub fn Change.expected(self) -> Weight {
 pub fn Change.beyond(self, reported: [Change]) -> Change? {
   claim if result is some(rest) { rest.before == @before and rest.now == @now }
 
-  same = reported.filter(other => other.is_gain() == @is_gain() and other.now.is_after(@before))
-  amount = total(same.map(other => other.difference()))
-  rest = Change { ..self, reported: Weight { ..amount, includes_packaging: false } }
+  rest = Change { ..self, reported: @still_standing(reported) }
   if rest.difference().micrograms > rest.difference().error { rest } else { none }
+}
+
+// How much of this change was reported at a weighing in between, and wasn't made up again.
+fn Change.still_standing(self, reported: [Change]) -> Weight {
+  (is_gain, is_of_contents) = (@is_gain(), @is_of_contents())
+  var net = Weight {}, last = @before
+  for other in reported {
+    if not other.now.is_after(@before) { continue }
+    if other.is_gain() != is_gain {
+      // One that's measured from further back may have been over by the earlier weighing. But that
+      // doubt mustn't shrink a change in the contents.
+      is_within = not @before.is_after(other.before)
+      if is_within or is_of_contents and net.micrograms > 0 { net = net.minus(other.difference()) }
+    } else if not other.now.is_same_field(@now) {
+      // Nor must one that only undoes a change the other way, as from 40 g to 43 g and back.
+      undoes = is_of_contents and not last.is_after(other.before)
+      if net.micrograms < 0 and not undoes { net = Weight {} }
+      net = net.plus(other.difference())
+    }
+
+    last = other.now
+  }
+
+  if net.micrograms <= 0 { return Weight {} }
+
+  // Two weighings of the contents settle the total, however rough the scales between them were.
+  if is_of_contents {
+    return Weight { micrograms: net.micrograms, places: net.places }
+  }
+
+  Weight { ..net, includes_packaging: false }
+}
+
+fn Change.is_of_contents(self) -> Bool {
+  @basis != :one_package
+    and not @before.weight.includes_packaging
+    and not @now.weight.includes_packaging
 }
 
 // The steps at which something could have been taken out between the two weighings.

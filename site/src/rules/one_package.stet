@@ -22,10 +22,13 @@ pub fn package_change(case: Case, entry: Entry, reported: [Change]) -> Change? {
 
     // A transfer's weighing comes before its resealing, and so is of the old package.
     if step.kind == :transfer and step.ends_old_seal() { return none }
-    if as_it_stands(case, at, if step.kind.uses_up { :left } else { :weighed }) is some(before)
-        and [before, now].any(it => it.written(case).has_unweighed_packaging()) {
+    if as_it_stands(case, at, if step.kind.uses_up { :left } else { :weighed }) is some(before) {
       change = Change { before, taken: Weight {}, now, basis: :one_package }
-      if change.beyond(reported) is some(rest) { return rest }
+      is_compared = [before, now].any(it => it.written(case).has_unweighed_packaging())
+      if is_compared and change.beyond(reported) is some(rest) { return rest }
+
+      // A change is reported once, and the weighings after it are held to the new weight.
+      if reported.any(other => other.now.is_same_field(before)) { return none }
     }
 
     if step.kind.uses_up { return none }

@@ -57,6 +57,43 @@ test "a change in a package that was made up again excuses no later one" {
     == ["2: -3 g", "3: +3 g", "4: -10 g"]
 }
 
+test "nor does one that only undid an earlier change, or was made up at the same weighing" {
+  expect changes_along([grams("30"), gross("40"), gross("43"), gross("40"), grams("27")])
+    == ["2: +3 g", "3: -3 g", "4: -3 g"]
+  expect changes_along([grams("30"), gross("40"), gross("37"), packed("40", "13")])
+    == ["2: -3 g", "3: +3 g", "3: -3 g"]
+}
+
+test "a change in the contents that was made up again excuses none in their package" {
+  expect changes_along([gross("40"), grams("30"), grams("27"), grams("30"), gross("37")])
+    == ["2: -3 g", "3: +3 g", "4: -3 g"]
+}
+
+test "a rough gross weighing doesn't lend its error to two weighings of the contents" {
+  expect changes_along([grams("100"), gross("50", "45"), grams("10")]) == ["1: -50 g", "2: -40 g"]
+}
+
+test "small changes in the contents add up across a loss at a gross weighing" {
+  expect changes_along([grams("30"), grams("25", "5"), gross("19.9"), grams("21")])
+    == ["2: -5.1 g", "3: +1.1 g", "3: -5.0 g"]
+}
+
+test "a weighing of the contents isn't passed over because its change was flagged already" {
+  weights = [
+    gross("30"), gross("35"), packed("27", "0"), grams("27"), gross("22"), packed("30", "4"),
+  ]
+  var case =
+    weighed_along(gross("21", "2", packaging: grams("1")), weights.map(it => (Kind.transfer, it)))
+  case.step(spot(0, 5)).seal_applied = "S1"
+  expect changes_in(case) == ["1: +9 g", "2: +5 g", "3: -8 g", "5: -5 g", "6: +4 g"]
+}
+
+test "a loss at a gross weighing doesn't hide a larger one in the next package" {
+  var case = weighed_along(grams("100"), [(:transfer, gross("99.5")), (:transfer, gross("50"))])
+  case.step(spot(0, 1)).seal_applied = "S1"
+  expect changes_in(case) == ["1: -0.5 g", "2: -49.5 g"]
+}
+
 test "a package ends as it's sampled or tested, and the weight left starts the next" {
   var case = build_signed([each(:run_test(0), :sample(0)), :hand_over(1)])
   (opened, next) = (spot(0, 1), spot(0, 2))
