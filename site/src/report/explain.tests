@@ -108,3 +108,23 @@ test "portions can outweigh a gross parent" {
   expect told(case).size == 1
     and told(case)[0].ends_with("at least 2 g too much, where the stated scale errors allow 0.5 g.")
 }
+
+// Item 1 is seized at 10 g, a portion of 10.1 g is taken, and it's then handed on twice.
+fn overdrawn(then: Written) -> Case {
+  var case = numbered(build_signed([:sample(0), :hand_over(1), :hand_over(2)]))
+  (case.step(spot(0, 0)).weighed, case.step(spot(1, 0)).weighed) = (grams("10"), grams("10.1"))
+  (case.step(spot(0, 2)).weighed, case.step(spot(0, 3)).weighed) = (then, then)
+  case
+}
+
+test "an excess leaves nothing, so what the item next weighs is a gain, once" {
+  excess = "Portions outweigh parent: Item 1 weighed 10 g (p. 1), but 10.1 g came out of it: 10.1 g as Item 2. That's 0.1 g too much, with no scale error to allow for."
+  expect told(overdrawn(grams("0"))) == [excess] and told(overdrawn(gross("500"))) == [excess]
+  case = overdrawn(grams("500"))
+  expect told(case) == [
+    excess,
+    "Unexplained gain: Item 1 weighed 10 g (p. 1). Less the 10.1 g taken out, that leaves nothing, but it then weighed 500 g (p. 3). That's 500 g more, with no scale error to allow for.",
+  ]
+  expect questions(case, review(case)[1].finding)[1].text
+    .ends_with("the earlier records leave nothing. Where did the extra 500 g come from?")
+}
