@@ -1,7 +1,8 @@
+import random
 import ./audit { audit }
 import ./finding { Problem }
 import ./helpers {
-  Edit, Scribble, build_signed, closely_weighed, grams, scribbled, problems_in, spot,
+  Edit, Scribble, build_signed, closely_weighed, grams, gross, scribbled, problems_in, spot,
 }
 import ./weight { Weight }
 
@@ -77,16 +78,23 @@ test "a note in place of a weight is quoted as unreadable, and isn't passed over
   expect problems_in(weighed_as(["5", note])) == [(spot(0, 1), :unreadable_weight(note))]
 }
 
+// What an item can still weigh by one earlier weighing. `errors` adds up the errors of that
+// weighing, and of each amount since that was surely something.
+data Range { low: Int, high: Int, errors: Int = 1 }
+
 // Follows an item forward, with the range that it can still weigh by each earlier weighing, and
 // lists each weighing that's outside one of them. All the errors are 1 g.
 fn unexplained(case: Case, item: Int) -> List<Spot> {
-  var ranges = List<(Int, Int)>(), found = List<Spot>()
+  var ranges = List<Range>(), found = List<Spot>()
   for position, step in case.items[item].steps {
     at = spot(item, position)
     if not agrees(edit ranges, step.weighed.amount) { found.push(at) }
     portions = case.portions(at).map(portion => case.items[portion].steps[0].weighed.amount)
     for taken in (portions + [step.used.amount]).filter_map(amount => amount.to_int()) {
-      for edit range in ranges { range = (range.0 - taken - 1, range.1 - taken + 1) }
+      for edit range in ranges {
+        (range.low, range.high) = (range.low - taken - 1, range.high - taken + 1)
+        if taken > 1 { range.errors += 1 }
+      }
     }
 
     if not agrees(edit ranges, step.left.amount) { found.push(at) }
@@ -95,14 +103,16 @@ fn unexplained(case: Case, item: Int) -> List<Spot> {
   found
 }
 
-fn agrees(edit ranges: List<(Int, Int)>, amount: Str) -> Bool {
+fn agrees(edit ranges: List<Range>, amount: Str) -> Bool {
   weight = amount.to_int() else return true
 
-  // Once more has come out than a weighing allows, it and those before it say nothing more.
-  usable = ranges[(ranges.find_last_where(range => range.1 < 0) else -1) + 1..]
-  is_possible = usable.all(((low, high)) => low <= weight + 1 and weight - 1 <= high)
+  // Once more has come out than a weighing allows, there's nothing left but the scale errors.
+  is_possible = ranges.all(range => {
+    range.low <= weight + 1 and weight - 1 <= if range.high < 0 { range.errors } else { range.high }
+  })
+
   if not is_possible { ranges.clear() }
-  ranges.push((weight - 1, weight + 1))
+  ranges.push(Range { low: weight - 1, high: weight + 1 })
   is_possible
 }
 
@@ -142,6 +152,27 @@ test "an item that's heavier than it once was is in doubt for its weight" (seed:
       }
     }
   }
+}
+
+test "however much is taken out, what an item then weighs beyond the rest is a gain, once" (
+  seed: u32,
+) {
+  var rng = random.new(seed)
+  (seized, portion, used, later) = (rng.below(20), rng.below(20), rng.below(9), rng.below(30))
+  var case = build_signed([:sample(0), :run_test(1), :hand_over(2), :hand_over(3)])
+  case.step(spot(0, 0)).weighed = each(grams("{seized}"), gross("{seized}"))
+  (case.step(spot(1, 0)).weighed, case.step(spot(0, 2)).used) =
+    (grams("{portion}"), grams("{used}"))
+  case.step(spot(0, 2)).left = each(grams(""), gross("99"))
+  for position in 3..=4 { case.step(spot(0, position)).weighed = grams("{later}") }
+
+  extra = later - max(0, seized - portion - used)
+  gains = audit(case).filter_map(finding => {
+    :changed_weight(change) = finding.problem else return none
+    if change.is_gain() { (finding.at, change.difference().text()) } else { none }
+  })
+
+  expect gains == if extra > 0 { [(spot(0, 3), "{extra} g")] } else { [] }
 }
 
 test "each of a test's three weights is reported if it can't be read, and calls for a first weight" {
