@@ -48,7 +48,7 @@ Each such text stays on offer until you discard it.
 | Changed, broken or unrecorded seal | The seal that's found isn't the last one recorded, is broken, or isn't given. |
 | Unreadable seal | A transfer's new seal counts as blank, but has a digit, a question mark, "illegible", "not legible", "unreadable", "not readable" or "redacted" in it. The next box isn't held to any earlier number, and isn't flagged if it gives none. Any other blank there, such as "N/A", means that the item wasn't resealed. |
 | No record of sealing | An item goes on with no new seal after it's seized, split off, sampled or tested, unless the same person samples or tests it that day and finds no new seal number on it. |
-| Unexplained loss or gain | A weighing differs from an earlier one, less what was taken out, by more than their scale errors together. Small changes add up. An amount that's within its own error doesn't count toward a gain. For a gain, a portion counts as the least that its weighings, its tests and its own portions show it weighed. For a loss, it counts as its first weight. |
+| Unexplained loss or gain | A weighing differs from an earlier one, less what was taken out, by more than their scale errors together. Small changes add up. An amount that's within its own error doesn't count toward a gain. For a gain, a portion counts as the least that its weighings, its tests and its own portions show it weighed. For a loss, it counts as its first weight. An excess leaves nothing, so whatever the item next weighs is a gain as well, beyond the scale errors, unless it's gross with no packaging weight. |
 | Portions outweigh parent, too much used up | The portions, and what tests used, come to more than an earlier weighing. Their later weighings, and portions of portions, count too. |
 | Missing or unreadable weight | A weight can't be read, a packaging weight is more than its gross weight, or an item has no starting weight though it, its parent or a portion is weighed elsewhere. |
 
@@ -198,6 +198,9 @@ a gap.**
 - A gain and then an equal loss in one package leave nothing to take off a later loss in its contents.
   A change the other way is never added on. If a weighing shows one change in several ways, the
   largest figure is given.
+- The scale errors for a gain after an excess are those of both weighings and of what was taken, as for
+  any gain. A gain in the package from before the excess isn't taken off it. But once the contents are
+  flagged as heavier, they're held to that new weight, even if a later box has an excess by the old one.
 - If a portion's only growth is in its package, that spares its parent only from an excess that's no
   larger.
 - For assumptions, a loss and a gain are two kinds of gap, and every excess is of one kind. The grams

@@ -137,6 +137,7 @@ fn allowed_for(change: Change) -> Text {
 
 // What the later weighing should have been.
 pub fn expected(change: Change) -> Text {
+  if change.emptied_by is not none and change.reported.micrograms == 0 { return "nothing" }
   figure = change.expected().text()
   if change.basis == :one_package { return "{figure} gross" }
   if change.is_gain() and change.basis == :at_least { return "at most {figure}" }

@@ -5,7 +5,7 @@ import ./excess { counts, takes_packaging }
 import ./finding { Basis, Change, Finding, grows_at, is_gain_or_excess }
 import ./ledger { Entry, surely_taken }
 import ./one_package { package_change }
-import ./weight { Weight, total }
+import ./weight { Weight }
 
 pub fn changes(case: Case, entries: [Entry]) -> List<Finding> {
   claim every finding in result {
@@ -84,22 +84,30 @@ pub spec fn is_change_in(finding: Finding, entries: [Entry]) -> Bool {
 fn change_from(earlier: [Entry], now: Entry, reported: [Change]) -> Change? {
   claim if result is some(change) { change.now == now and earlier.has(change.before) }
 
+  var sure = Weight {}, all = Weight {}
   for index, before in reverse earlier {
-    if before.is_taken() { continue }
-    amounts = earlier[index..].filter(entry => entry.is_taken())
-    sure = total(amounts.filter(counts).map(entry => entry.weight))
-
-    // That's reported as an excess, and leaves no weight to expect.
-    if sure.exceeds(before.weight) { return none }
+    if before.is_taken() {
+      all = all.plus(before.weight)
+      if counts(before) { sure = sure.plus(before.weight) }
+      continue
+    }
 
     // An amount that may have been nothing can explain a loss, but its error can't explain a gain.
-    basis = basis_of(earlier[index..], now)
-    gain = Change { before, taken: sure, now, basis }
-    if gain.is_gain() and gain.beyond(reported) is some(rest) { return rest }
-    loss = Change { ..gain, taken: total(amounts.map(entry => entry.weight)) }
-    if before.weight.exceeds(now.weight.plus(loss.taken)) and loss.beyond(reported) is some(rest) {
-      return rest
+    var change = Change { before, taken: sure, now, basis: :contents }
+    if sure.exceeds(before.weight) {
+      // That's reported as an excess. It leaves nothing, and a gross weight could be nothing too.
+      if now.weight.includes_packaging or not change.is_gain() { continue }
+      change.emptied_by = earlier.last_where(counts)
+    } else {
+      if not change.is_gain() {
+        if not before.weight.exceeds(now.weight.plus(all)) { continue }
+        change.taken = all
+      }
+
+      change.basis = basis_of(earlier[index..], now)
     }
+
+    if change.beyond(reported) is some(rest) { return rest }
   }
 
   none

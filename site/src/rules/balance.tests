@@ -4,7 +4,7 @@ import ./finding { Problem }
 import ./helpers {
   Edit, Scribble, build_signed, closely_weighed, grams, gross, scribbled, problems_in, spot,
 }
-import ./weight { Weight }
+import ./weight { Weight, Written }
 
 // Each loss or gain by the portions' first weights. weighing.tests has those that only show later.
 fn differences(case: Case) -> List<(Spot, Text)> {
@@ -152,6 +152,31 @@ test "an item that's heavier than it once was is in doubt for its weight" (seed:
       }
     }
   }
+}
+
+// An item that's seized at 10 g and handed on twice, and again three times once 12 g is taken.
+fn overdrawn(weights: [Written]) -> Case {
+  var case = build_signed([
+    :hand_over(0), :hand_over(1), :sample(2), :hand_over(3), :hand_over(4), :hand_over(5),
+  ])
+  (case.step(spot(0, 0)).weighed, case.step(spot(1, 0)).weighed) = (grams("10", "0.1"), grams("12"))
+  for index, position in [1, 2, 4, 5, 6] { case.step(spot(0, position)).weighed = weights[index] }
+  case
+}
+
+test "a gain after an excess is beyond the scale errors together" {
+  blank = grams("")
+  expect differences(overdrawn([blank, blank, grams("0.3", "0.2"), blank, blank])) == []
+  expect differences(overdrawn([blank, blank, grams("0.31", "0.2"), blank, blank]))
+    == [(spot(0, 4), "0.31 g")]
+}
+
+test "a gain in the package is only taken off that one if it came after the excess" {
+  blank = grams("")
+  expect differences(overdrawn([gross("20"), gross("25"), grams("3"), blank, blank]))
+    == [(spot(0, 2), "5 g"), (spot(0, 4), "3 g")]
+  expect differences(overdrawn([blank, blank, gross("20"), gross("25"), grams("8")]))
+    == [(spot(0, 5), "5 g"), (spot(0, 6), "3 g")]
 }
 
 test "however much is taken out, what an item then weighs beyond the rest is a gain, once" (

@@ -62,7 +62,7 @@ pub fn Excess.portions(self, case: Case) -> List<Int> {
 // Two weighings of an item that disagree, and all that was taken out between them. If that counts a
 // portion as more than its first weight, `later` has the weights that show how heavy it was.
 // `reported` is how much of the same loss or gain is flagged at an earlier weighing, and still
-// stands.
+// stands. If an excess left nothing, `emptied_by` is the last amount that was taken.
 pub data Change {
   before: Entry,
   taken: Weight,
@@ -70,6 +70,7 @@ pub data Change {
   basis: Basis,
   later: List<Entry> = [],
   reported: Weight = Weight {},
+  emptied_by: Entry? = none,
 }
 
 // A change is `at_least` so much if packaging that nobody weighed could make it larger. One of
@@ -79,7 +80,8 @@ pub type Basis = contents | at_least | one_package
 pub fn Change.is_gain(self) -> Bool { @now.weight.exceeds(@before.weight.minus(@taken)) }
 
 pub fn Change.expected(self) -> Weight {
-  rest = @before.weight.minus(@taken)
+  var rest = @before.weight.minus(@taken)
+  if @emptied_by is not none { (rest.micrograms, rest.places) = (0, 0) }
   if @is_gain() { rest.plus(@reported) } else { rest.minus(@reported) }
 }
 
@@ -95,13 +97,14 @@ pub fn Change.beyond(self, reported: [Change]) -> Change? {
 // How much of this change was reported at a weighing in between, and wasn't made up again.
 fn Change.still_standing(self, reported: [Change]) -> Weight {
   (is_gain, is_of_contents) = (@is_gain(), @is_of_contents())
-  var net = Weight {}, last = @before
+  start = @emptied_by else @before
+  var net = Weight {}, last = start
   for other in reported {
-    if not other.now.is_after(@before) { continue }
+    if not other.now.is_after(start) { continue }
     if other.is_gain() != is_gain {
       // One that's measured from further back may have been over by the earlier weighing. But that
       // doubt mustn't shrink a change in the contents.
-      is_within = not @before.is_after(other.before)
+      is_within = not start.is_after(other.before)
       if is_within or is_of_contents and net.micrograms > 0 { net = net.minus(other.difference()) }
     } else if not other.now.is_same_field(@now) {
       // Nor must one that only undoes a change the other way, as from 40 g to 43 g and back.
