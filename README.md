@@ -32,8 +32,11 @@ The page opens on a made-up case with six gaps. Choose one to trace what depends
 5. To flag items that were handed in late, set a **Booking limit** above the list of gaps.
 6. Proofread under **Receipts**, read the **Questions** and **Test results**, and print the **Memo**.
 
-Drag or scroll to move around, and pinch or hold Ctrl to zoom. Ctrl+Z undoes, and Escape closes a
-box. The browser keeps one case at a time, unencrypted. **Save file** and **Open file** keep others.
+Drag or scroll to move around, and pinch or hold Ctrl to zoom. Escape closes a box. Ctrl+Z and
+Ctrl+Shift+Z do just what Undo and Redo do, even in a field, where all that's typed in one visit is one
+step. In the search under Receipts, they only change the search.
+
+The browser keeps one case at a time, unencrypted. **Save file** and **Open file** keep others.
 If a stored case can't be read, the page opens the example and offers the stored text as a download.
 Each such text stays on offer until you discard it.
 
@@ -151,6 +154,9 @@ a gap.**
 
 **A gross weighing never hides or shrinks a loss or gain between two weighings of the contents.**
 - Only tested, on drawn cases: that the rest is flagged, and that nothing is flagged twice.
+
+**Ctrl+Z never changes the case in a way that the Undo button wouldn't.**
+- Only tested, in Chromium: the keys against the buttons, in each sort of field.
 
 **A gap that's closed by joined names or unweighed packaging is always listed as an assumption.**
 - Proved: the assumptions are exactly those defined above. A result cites one just if its gap would

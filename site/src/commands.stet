@@ -1,4 +1,5 @@
 // The keyboard's shortcuts.
+import browser
 import widgets/shortcuts { Command }
 import ./desk
 import ./navigate
@@ -14,10 +15,22 @@ const commands = [
 var listener = shortcuts.Listener()
 
 pub fn press(event: KeyEvent) {
-  chosen = @listener.press(event, commands) else return
+  // The listener would leave Ctrl+Z in a field to the browser.
+  chosen = @listener.press(KeyEvent { ..event, in_text_field: false }, commands) else return
   match chosen {
     :undo => desk.undo()
     :redo => desk.redo()
     :deselect => navigate.deselect()
   }
+}
+
+// The browser's own undo goes back to whichever field was last typed in, so it never gets to change
+// one. If it's asked for in that very field, as from a menu, the case's Undo runs instead.
+pub fn replace_browser_undo(handle: EventHandle) {
+  input = browser.event_of(handle)?.as<InputEvent>() else return
+  kind = input.input_type
+  if kind is not "historyUndo" | "historyRedo" { return }
+  input.prevent_default()
+  if input.target?.as<HTMLElement>()?.matches(":focus") != true { return }
+  if kind == "historyUndo" { desk.undo() } else { desk.redo() }
 }

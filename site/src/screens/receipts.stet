@@ -52,7 +52,10 @@ pub view Receipts() {
       <p>"What's been copied in, page by page, to check against the originals."</p>
     </hgroup>
     <div class="table-card">
-      <data_table.Search table={@table} label="Search the receipts"/>
+      // The search isn't part of the case, so it keeps the browser's own undo.
+      <div on.keydown={event.stop_propagation()} on.beforeinput={event.stop_propagation()}>
+        <data_table.Search table={@table} label="Search the receipts"/>
+      </div>
       <data_table.Table table={@table} label="Receipts" empty="No box has been drawn yet.">
         view cell(row, field) {
           match field {
