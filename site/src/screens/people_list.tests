@@ -2,6 +2,7 @@ import test_tabs { BrowserTab, css, open_tab }
 import ../case_file
 import ../rules/case { Case }
 import ../rules/helpers { build_signed, misspelled, spot }
+import ../rules/people { Person }
 
 with test_tabs
 
@@ -155,4 +156,44 @@ test "a name can be taken out on a phone" {
   join(tab, ["Ofc. D. Reyes #4471", "Reyes"])
   button = tab.bounding_box("Take out Reyes")
   expect button.x + button.width < 390.0
+}
+
+// Ann Lee seizes an item and seals it as A-1041, and Pat O'Neil receives and tests it. Some of that
+// is pasted in.
+fn pasted(seal_found: Str) -> Case {
+  var case = build_signed([:hand_over(0), :run_test(1)])
+  edit steps = case.items[0].steps
+  (steps[0].keeper.name, steps[0].seal_applied) = ("Ann Lee", "A-1041")
+  steps[0].weighed.amount = "28.4\u{a0}g"
+  (steps[1].giver.name, steps[1].keeper.name) = ("Ann\u{a0}Lee", "Pat O'Neil")
+  (steps[1].seal_found, steps[2].seal_found) = (seal_found, seal_found)
+  steps[2].keeper.name = "Pat O’Neil"
+  case
+}
+
+test "pasted spaces, hyphens and apostrophes make no gap, and no second person" {
+  hyphen = each("\u{a0}", "\u{2010}", "\u{2011}", "\u{2013}")
+  tab = open_case(pasted("A{hyphen}1041"))
+  expect tab.is_visible("No gaps found") and tab.has_text(css("#box-3"), "Pat O’Neil")
+
+  var case = pasted("A{hyphen}1042")
+  case.step(spot(0, 1)).giver.has_signed = false
+  case.step(spot(0, 2)).when.clock = none
+  tab.store(:unsent, "case", case_file.write(case))
+  expect tab.texts(css(".gap h3 button"))
+    == ["1 Missing signature", "2 Changed seal", "3 Missing time"]
+  tab.click("Questions")
+  expect tab.texts(css(".witness h3")) == ["Ann Lee", "Pat O'Neil"]
+  tab.click("People")
+  expect tab.texts(css("td:nth-child(2)")) == ["Ann Lee", "Pat O'Neil"]
+}
+
+test "a join that was saved with a curly apostrophe still holds, with the same assumption" {
+  var case = build_signed([:run_test(0)])
+  case.step(spot(0, 0)).keeper.name = "P. O’Neil"
+  case.step(spot(0, 1)).keeper.name = "Pat O'Neil"
+  case.people.joined = [Person { names: ["P. O’Neil", "Pat O'Neil"] }]
+  tab = open_case(case)
+  expect tab.texts(css(".gap-list h2")) == ["No gaps found", "1 assumption"]
+  expect tab.texts(css(".assumed")) == ["“P. O’Neil” and “Pat O'Neil” are taken to be one person."]
 }
