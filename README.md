@@ -226,6 +226,10 @@ a gap.**
   weighing can be a loss by the portions' first weights and a gain by their later ones.
 - Names match word by word, whatever their case, periods and commas. So "Paul A. Smith" isn't "Paula
   Smith". Seals match whatever their case, spaces, hyphens and #.
+- In names, seals and weights, every kind of space is a space, every hyphen, dash or minus sign is a
+  hyphen, and a curly apostrophe is a straight one. Zero-width spaces, soft hyphens and other invisible
+  characters are ignored. Boxes, receipts and sentences keep what was typed, and People lists names that
+  look alike once. If an older case joined two such names to different people, those are now one.
 - A name or a seal is blank if it has no letter or digit, or has a question mark or a note such as
   "unk", "none", "not recorded" or "illegible" anywhere in it. "N/A", "nil", "no one", "blank" and
   "TBD" only count by themselves. The lists are in site/src/rules/step.stet, and any other wording

@@ -12,7 +12,8 @@ pub fn example() -> Case {
 pub fn read(text: Str) -> Case? {
   claim if result is some(opened) { is_sound(opened.items) }
 
-  case = try json.try_decode<Case>(text)
+  var case = try json.try_decode<Case>(text)
+  case.people = case.people.rejoined()
   if case.is_well_formed() { case } else { none }
 }
 

@@ -3,6 +3,7 @@ import icons { Icon }
 import ../kinds { KindIcon }
 import ../report/words
 import ../rules/case { Item }
+import ../rules/lookalikes { looks_blank }
 import ../rules/step { Signer, Step }
 import ../rules/weight { Written }
 
@@ -38,7 +39,7 @@ pub view Card(item: Item, step: Step) {
     (before, after) = (weight_text(step.weighed), weight_text(step.left))
     if step.is_weighed_gross() {
       <Fact icon={icons.scale} text={before}/>
-      if not after.is_blank() { <span class="line">"→ {after}"</span> }
+      if not looks_blank(after) { <span class="line">"→ {after}"</span> }
     } else {
       <Fact icon={icons.scale} text={change_text(before, after)}/>
     }
@@ -58,7 +59,7 @@ fn seal_text(step: Step) -> Text {
 }
 
 fn change_text(before: Str, after: Str) -> Text {
-  if after.is_blank() { before } else { "{before} → {after}" }
+  if looks_blank(after) { before } else { "{before} → {after}" }
 }
 
 fn weight_text(written: Written) -> Text { words.with_packaging(written, ", pkg.", words.amount) }
@@ -68,5 +69,5 @@ view Name(signer: Signer) {
 }
 
 view Fact(icon: icons.Drawing, text: Str) {
-  if not text.is_blank() { <span class="line"><Icon name={icon}/>{text}</span> }
+  if not looks_blank(text) { <span class="line"><Icon name={icon}/>{text}</span> }
 }

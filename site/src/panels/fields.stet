@@ -1,6 +1,7 @@
 // The fields of a receipt. Each reports every change as it's made, so there's nothing to submit.
 import widgets/combobox { Combobox }
 import ../desk
+import ../rules/lookalikes { look_alike, looks_blank }
 import ../rules/step { Signer, When, name_key }
 import ../rules/weight { Gross, Written }
 
@@ -33,7 +34,7 @@ pub view WhenFields(when: When, on.change: When) {
 // Names from other receipts are offered, but none is filled in unless it's picked.
 pub view SignerFields(label: Str, signer: Signer, on.change: Signer) {
   live offered = desk.case.names()
-    .filter(name => name != signer.name.trim() and name_key(name).contains(name_key(signer.name)))
+    .filter(name => not look_alike(name, signer.name) and name_key(name).contains(name_key(signer.name)))
 
   <div class="with-tick">
     <label>
@@ -121,7 +122,7 @@ pub view WeightFields(
       <small class="danger">
         "This weight can't be checked. Write it like 28.4, 350 mg or 1.2 kg."
       </small>
-    } else if not written.error.is_blank() and written.stated_error() is none {
+    } else if not looks_blank(written.error) and written.stated_error() is none {
       <small class="danger">"This scale error can't be read, so it counts as zero."</small>
     } else if written.outsize_error() is some((error, weight)) {
       <small class="warning">

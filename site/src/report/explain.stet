@@ -2,6 +2,7 @@
 import ../rules/case { Case, Spot }
 import ../rules/finding { Change, Delay, Excess, Finding, Problem, Role }
 import ../rules/ledger { Entry }
+import ../rules/lookalikes { looks_blank }
 import ../rules/step { Step, When }
 import ../rules/weight { Weight, Written }
 import ./words { item_name, moment, page, person, receipt }
@@ -94,7 +95,7 @@ fn unsigned(step: Step, role: Role) -> Text {
   }
 
   place = "under “{role.label(step)}” on {receipt(step)}"
-  if signer.name.is_blank() { return "Nobody is named {place}." }
+  if looks_blank(signer.name) { return "Nobody is named {place}." }
   "“{signer.name.trim()}” {place} can't be taken for a name."
 }
 

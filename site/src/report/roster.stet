@@ -1,5 +1,6 @@
 // The names on a case's receipts.
 import ../rules/case { Case }
+import ../rules/lookalikes { look_alike }
 import ../rules/people { People }
 import ../rules/step { name_key }
 import ./words
@@ -16,7 +17,10 @@ pub fn Roster.new(case: Case) -> Roster {
     step = case.step(spot)
     for signer in step.signers().filter(it => it.is_named()) {
       edit name = names.get_or_insert(name_key(signer.name), Name {})
-      if not name.typed.has(signer.name.trim()) { name.typed.push(signer.name.trim()) }
+      if not name.typed.any(it => look_alike(it, signer.name)) {
+        name.typed.push(signer.name.trim())
+      }
+
       if not name.pages.has(words.page(step)) { name.pages.push(words.page(step)) }
     }
   }

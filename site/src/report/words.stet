@@ -1,6 +1,7 @@
 // The phrases that the page and the memo use for the parts of a case. A blank is always called one.
 import time
 import ../rules/case { Case, Item, Spot }
+import ../rules/lookalikes { looks_blank }
 import ../rules/step { Signer, Step, When }
 import ../rules/weight { Written }
 
@@ -80,7 +81,7 @@ pub fn weights(step: Step) -> Text {
 pub fn with_packaging(written: Written, label: Str, quote: fn(Written) -> Text) -> Text {
   gross = written.gross else return quote(written)
   packaging = quote(gross.written())
-  "{quote(written)} gross".trim() + if packaging.is_blank() { "" } else { "{label} {packaging}" }
+  "{quote(written)} gross".trim() + if looks_blank(packaging) { "" } else { "{label} {packaging}" }
 }
 
 pub fn amount(written: Written) -> Text { written.reading()?.text() else written.amount }
@@ -90,14 +91,14 @@ fn amount_and_error(written: Written) -> Text {
     return "{known.text()} ± {error.text()}"
   }
 
-  if written.error.is_blank() { return amount(written) }
+  if looks_blank(written.error) { return amount(written) }
   "{amount(written)} ± “{written.error.trim()}”"
 }
 
 // Lists the values that aren't blank, each on a line with its label.
 fn labeled(parts: [(Str, Text)]) -> Text {
   parts
-    .filter(part => not part.1.is_blank())
+    .filter(part => not looks_blank(part.1))
     .map(((label, text)) => "{label}{text.trim()}")
     .join(",\n")
 }

@@ -4,6 +4,7 @@ import ./balance
 import ./case { Case, Spot }
 import ./custody
 import ./finding { Finding, Problem, is_placed }
+import ./lookalikes { looks_blank }
 import ./reach { reach_carries_on, reaches }
 import ./seals
 import ./shape { is_sound }
@@ -177,7 +178,7 @@ spec fn is_signature(signer: Signer) -> Bool { signer.has_signed and is_filled_i
 
 spec fn flags_unreadable(found: [Finding], spot: Spot, step: Step) -> Bool {
   every written in [step.weighed, step.used, step.left] {
-    (written.amount.is_blank() or written.weight() is not none or any finding in found {
+    (looks_blank(written.amount) or written.weight() is not none or any finding in found {
       finding.at == spot and finding.problem is :unreadable_weight(_)
     })
       and (not written.has_unreadable_packaging()

@@ -4,6 +4,7 @@ import ./case { Case, Spot }
 import ./excess { counts, takes_packaging }
 import ./finding { Basis, Change, Finding, grows_at, is_gain_or_excess }
 import ./ledger { Entry, surely_taken }
+import ./lookalikes { looks_blank }
 import ./one_package { package_change }
 import ./weight { Weight }
 
@@ -230,7 +231,7 @@ pub fn blanks(case: Case, spot: Spot) -> List<Finding> {
     }
   }
 
-  if step.kind.is_first and step.weighed.amount.is_blank() and weight_matters(case, spot.item) {
+  if step.kind.is_first and looks_blank(step.weighed.amount) and weight_matters(case, spot.item) {
     found.push(Finding(spot, :missing_weight))
   }
 

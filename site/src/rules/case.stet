@@ -1,6 +1,7 @@
 // A case is a list of items, each with its own steps. A portion is an item that was taken from
 // another at a sampling.
 import json { Json }
+import ./lookalikes { as_it_looks }
 import ./people { People }
 import ./shape {
   has_arrow, has_source, has_unique_ids, holds, is_consistent, is_sound, links_back,
@@ -67,12 +68,14 @@ pub fn Case.seizures(self) -> List<Int> {
 
 pub fn Case.tests(self) -> List<Spot> { @spots().filter(spot => @step(spot).kind == :lab_test) }
 
-// Each name on the receipts, as it's spelled there.
+// Each name on the receipts, as it's first typed there.
 pub fn Case.names(self) -> List<Text> {
   signers = @items.flat_map(item => item.steps.flat_map(step => step.signers()))
-  var names = List<Text>()
+  var names = List<Text>(), seen = Set<Text>()
   for signer in signers {
-    if signer.is_named() and not names.has(signer.name.trim()) { names.push(signer.name.trim()) }
+    if signer.is_named() and seen.add(as_it_looks(signer.name).trim()) {
+      names.push(signer.name.trim())
+    }
   }
 
   names

@@ -45,6 +45,18 @@ pub fn People.join(edit self, a: Str, b: Str) {
   @joined.push(Person { names })
 }
 
+// The same joins, made afresh. An older case may have two names that now match, under one person or
+// under two, who are then one.
+pub fn People.rejoined(self) -> People {
+  var people = People {}
+  for person in @joined {
+    names = person.names.filter(name => is_filled_in(name))
+    for name in names { people.join(names[0], name) }
+  }
+
+  people
+}
+
 pub fn People.call_by(edit self, name: Str) {
   index = @find(name) else return
   @joined[index].names.sort_by(own => name_key(own) != name_key(name))

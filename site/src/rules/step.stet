@@ -2,6 +2,7 @@
 import json { Json }
 import time
 import unicode
+import ./lookalikes { as_it_looks, looks_blank }
 import ./weight { Written }
 
 // A kind that `is_first` begins an item, one that `leaves_open` needs a new seal afterward, and one
@@ -87,7 +88,7 @@ pub fn Step.ends_old_seal(self) -> Bool {
 // Whether a transfer's new seal counts as blank, but shows that there was one.
 pub fn Step.has_unreadable_seal(self) -> Bool {
   if @kind != :transfer or is_filled_in(@seal_applied) { return false }
-  text = unicode.name_key(@seal_applied)
+  text = folded(@seal_applied)
   for letter in text.chars {
     if letter == '?' or unicode.is_digit(letter) { return true }
   }
@@ -98,7 +99,7 @@ pub fn Step.has_unreadable_seal(self) -> Bool {
 }
 
 pub fn Step.gives_a_weight(self) -> Bool {
-  [@weighed, @used, @left].any(written => not written.amount.is_blank())
+  [@weighed, @used, @left].any(written => not looks_blank(written.amount))
 }
 
 pub fn Step.is_weighed_gross(self) -> Bool { @weighed.gross is not none or @left.gross is not none }
@@ -136,8 +137,10 @@ pub spec fn fills_in(full: When, part: When) -> Bool {
 // Names match if their words do, whatever their case and the spaces, periods and commas between
 // them. Initials aren't matched with whole names or run into them, since that would be a guess.
 pub fn name_key(name: Str) -> Text {
-  unicode.name_key(name).replace(".", " ").replace(",", " ").words().list().join(" ")
+  folded(name).replace(".", " ").replace(",", " ").words().list().join(" ")
 }
+
+fn folded(text: Str) -> Text { unicode.name_key(as_it_looks(text)) }
 
 // What people write for a blank, in lower case and with the space left out of two words.
 const notes_for_a_blank = """
@@ -171,7 +174,7 @@ pub fn is_filled_in(text: Str) -> Bool {
 // Each run of letters and digits, in lower case.
 fn plain_words(text: Str) -> List<Text> {
   var plain = ""
-  for letter in unicode.name_key(text).chars {
+  for letter in folded(text).chars {
     plain.push_char(
       if unicode.is_letter(letter) or unicode.is_digit(letter) { letter } else { ' ' }
     )
@@ -192,5 +195,5 @@ pub fn Signer.has_same_name(self, other: Signer) -> Bool {
 pub fn is_same_seal(a: Str, b: Str) -> Bool { seal_key(a) == seal_key(b) }
 
 fn seal_key(seal: Str) -> Text {
-  unicode.name_key(seal).replace("-", "").replace("#", "").replace(" ", "")
+  folded(seal).replace("-", "").replace("#", "").replace(" ", "")
 }

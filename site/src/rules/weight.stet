@@ -1,5 +1,6 @@
 // Weights are whole numbers of micrograms, so that nothing is ever rounded.
 import json { Json }
+import ./lookalikes { as_it_looks, looks_blank }
 
 const most_digits = 9
 
@@ -124,7 +125,7 @@ pub fn Written.packaging(self) -> Weight? {
 pub fn Written.has_unweighed_packaging(self) -> Bool { @gross is not none and @packaging() is none }
 
 pub fn Written.has_unreadable_packaging(self) -> Bool {
-  @gross is some(gross) and not gross.packaging.is_blank() and @packaging() is none
+  @gross is some(gross) and not looks_blank(gross.packaging) and @packaging() is none
 }
 
 // What the scale showed. An error that's blank or unreadable counts as zero, since any other would
@@ -136,19 +137,19 @@ pub fn Written.reading(self) -> Weight? {
   claim never panics
 
   amount = try parse(@amount, :g)
-  error = @stated_error() else return Weight { ..amount, lacks_an_error: not @error.is_blank() }
+  error = @stated_error() else return Weight { ..amount, lacks_an_error: not looks_blank(@error) }
   Weight { ..amount, error: error.micrograms }
 }
 
 pub fn Written.stated_error(self) -> Weight? {
-  error = @error.trim()
+  error = tidied(@error)
   parse(error.strip_prefix("±") else error.strip_prefix("+/-") else error, @error_unit())
 }
 
 // An error that has no unit of its own is in its weight's.
 pub fn Written.error_unit(self) -> Unit { unit_of(@error) else unit_of(@amount) else :g }
 
-pub fn Written.is_unreadable(self) -> Bool { not @amount.is_blank() and @reading() is none }
+pub fn Written.is_unreadable(self) -> Bool { not looks_blank(@amount) and @reading() is none }
 
 // The error and the weight, each in the unit that it's read in, if the error is the larger. That's
 // believed, but may be a slip. An empty bag can rightly weigh 0 g ± 0.01 g.
@@ -162,7 +163,7 @@ pub fn Written.outsize_error(self) -> (Text, Text)? {
 fn parse(text: Str, if_bare: Unit) -> Weight? {
   claim if result is some(weight) { 0 <= weight.micrograms < too_heavy }
 
-  lower = text.trim().lower_ascii()
+  lower = tidied(text)
   (number, unit) = split_unit(lower)
   unit_digits = (unit else if_bare).digits
   (whole, rest) = number.trim().cut('.')
@@ -176,7 +177,8 @@ fn parse(text: Str, if_bare: Unit) -> Weight? {
   Weight { micrograms, places: max(0, 6 - zeros) }
 }
 
-fn unit_of(text: Str) -> Unit? { split_unit(text.trim().lower_ascii()).1 }
+fn unit_of(text: Str) -> Unit? { split_unit(tidied(text)).1 }
+fn tidied(text: Str) -> Text { as_it_looks(text).trim().lower_ascii() }
 
 fn split_unit(text: Str) -> (Str, Unit?) {
   if text.strip_suffix("mg") is some(number) { return (number, :mg) }
