@@ -87,3 +87,27 @@ test "on a phone, a wait is as large as a box's text, and nothing covers it" {
     }
   }
 }
+
+// An item that's seized and tested, with these on the test's receipt.
+fn tested(method: Str, outcome: Str) -> Case {
+  var case = build_signed([:run_test(0)])
+  (case.step(spot(0, 1)).method, case.step(spot(0, 1)).outcome) = (method, outcome)
+  case
+}
+
+test "a box shows a result whole, on a phone and in the memo too" {
+  tab = open_tab("/")
+  tab.store(:unsent, "case", case_file.write(tested("Marquis color test", "Cocaine not detected")))
+  tab.resize(each(1280, 390), 800)
+  tab.click(each("Diagram", "Memo"))
+  line = css("#box-2 .lead", showing: "Cocaine not detected")
+  expect tab.count(line) == 1 and not tab.overflows_horizontally(line)
+}
+
+test "a result that can't fit is left off its box, which says where to read it" {
+  tab = open_tab("/")
+  tab.store(:unsent, "case", case_file.write(tested("FTIR", "Cocaine is not ".repeat(20))))
+  tab.click(each("Diagram", "Memo"))
+  expect not tab.has_text(css("#box-2"), "Cocaine")
+  expect tab.has_text(css("#box-2"), "See Receipts or Test results.")
+}

@@ -38,3 +38,19 @@ test "a page is found by its citation, typed with a plain space" {
   tab.press("enter")
   expect tab.texts(css("tbody td:first-child")) == ["p. 19"]
 }
+
+test "a test's method and result are given in full, on a phone too" {
+  outcome = each("Cocaine not detected", "Cocaine is not. ".repeat(19).trim(), "x".repeat(300))
+  tab = open_tab("/")
+  tab.click(css("#box-8"))
+  tab.paste("Method", " by Marquis")
+  tab.type("Result", "")
+  tab.paste("Result", outcome)
+  method = tab.value("Method")
+  tab.click("Receipts")
+  for width in [1280, 390] {
+    tab.resize(width, 800)
+    expect tab.has_text(css("tr", showing: method), outcome)
+    expect not tab.overflows_horizontally(css("html, [role=tabpanel], .table-card > *, td"))
+  }
+}
