@@ -1,7 +1,8 @@
+import random
 import test_tabs { BoundingBox, BrowserTab, css, open_blank_tab, open_tab }
 import ../case_file
 import ../rules/case { Case }
-import ../rules/helpers { build_signed, dated, grams, spot }
+import ../rules/helpers { build_signed, dated, grams, gross, spot }
 
 with test_tabs
 
@@ -110,4 +111,42 @@ test "a result that can't fit is left off its box, which says where to read it" 
   tab.click(each("Diagram", "Memo"))
   expect not tab.has_text(css("#box-2"), "Cocaine")
   expect tab.has_text(css("#box-2"), "See Receipts or Test results.")
+}
+
+// Narrow letters and wide ones, other scripts, and words that are wider than a box.
+const result_words = [
+  "not", "detected", "Cocaine", "METHAMPHETAMINE", "WWWMMM", "illicit", "98.2%", "—", "未検出",
+  "обнаружен", "3,4-methylenedioxymethamphetamine", "no\u{a0}drug", "\u{fdfd}",
+]
+
+test "whatever a result says, its box shows all of it or none, and cuts off no other line" {
+  set_time_limit(120s)
+  var rng = random.new(1), case = build_signed(List.filled_by(40, index => :run_test(u8(index))))
+  for index, at in case.tests() {
+    edit step = case.step(at)
+    words = List.filled_by(1 + index % 8, _ => result_words[rng.below(result_words.size)])
+    (step.method, step.outcome) = ("Marquis color test ".repeat(index % 3), words.join(" "))
+    step.weighed = if index % 5 == 0 { gross("9") } else { grams("5") }
+    step.left = copy step.weighed
+  }
+
+  tab = open_tab("/")
+  tab.store(:unsent, "case", case_file.write(case))
+  tab.click(each("Diagram", "Memo"))
+  var whole = 0
+  for at in case.tests() {
+    box = "#box-{case.step(at).id}"
+    text = tab.texts(css("{box} .lead"))[0]
+    if text.ends_with(": {case.step(at).outcome.replace("\u{a0}", " ")}") {
+      whole += 1
+    } else {
+      expect text.ends_with(": Too long to show here. See Receipts or Test results.")
+    }
+
+    expect not tab.overflows_horizontally(css("{box} .lead, {box} .outcome"))
+    (outer, last) = (tab.bounding_box(css(box)), tab.bounding_box(css("{box} .facts")))
+    expect last.y + last.height < outer.y + outer.height
+  }
+
+  expect 10 < whole < 40
 }
