@@ -158,6 +158,11 @@ a gap.**
 **Ctrl+Z never changes the case in a way that the Undo button wouldn't.**
 - Only tested, in Chromium: the keys against the buttons, in each sort of field.
 
+**A box never shows just part of a result.** It shortens the method, or gives the result up to three
+lines of its own, which makes every box taller. One that needs more is left off, and the box points to
+Receipts and Test results, which give it in full.
+- Only tested, in Chromium: drawn results, on the diagram and in the memo.
+
 **A gap that's closed by joined names or unweighed packaging is always listed as an assumption.**
 - Proved: the assumptions are exactly those defined above. A result cites one just if its gap would
   have listed that result, as downstream or as not cleared.

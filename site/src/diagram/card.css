@@ -14,7 +14,12 @@
 .lead { font-weight: 600 }
 .blank { color: var(--destructive); font-style: italic; text-decoration: underline dotted }
 .facts { display: flex; font-size: 13px; column-gap: 10px }
-.facts.stacked { flex-direction: column }
+.stacked { flex-direction: column }
+
+/* The method gives way, and the result is never cut short. */
+.finding { display: flex; flex: none; column-gap: 4px }
+.outcome { flex: none; max-width: 100%; overflow-wrap: anywhere; white-space: normal }
+.left-off { color: var(--muted-foreground); font-style: italic; font-weight: 400 }
 
 .facts :global(svg) {
   display: inline;

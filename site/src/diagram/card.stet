@@ -6,6 +6,7 @@ import ../rules/case { Item }
 import ../rules/lookalikes { looks_blank }
 import ../rules/step { Signer, Step }
 import ../rules/weight { Written }
+import ./outcome { Outcome }
 
 pub view Card(item: Item, step: Step) {
   <span class="heading">
@@ -17,7 +18,11 @@ pub view Card(item: Item, step: Step) {
     <span class="line lead">{item.description}</span>
   }
   if step.kind == :lab_test {
-    <span class="line lead">"{words.method(step)}: {words.outcome(step)}"</span>
+    outcome = Outcome(step)
+    <span class="lead finding" class.stacked={outcome.lines > 0}>
+      <span class="line">"{words.method(step)}: "</span>
+      <span class="outcome" class.left-off={outcome.is_left_off}>{outcome.text}</span>
+    </span>
   }
   if step.kind != :portion {
     if step.kind == :transfer { <span class="line"><Name signer={step.giver}/></span> }

@@ -140,7 +140,7 @@ test "whatever a result says, its box shows all of it or none, and cuts off no o
     if text.ends_with(": {case.step(at).outcome.replace("\u{a0}", " ")}") {
       whole += 1
     } else {
-      expect text.ends_with(": Too long to show here. See Receipts or Test results.")
+      expect text.ends_with(": Too long. See Receipts or Test results.")
     }
 
     expect not tab.overflows_horizontally(css("{box} .lead, {box} .outcome"))
@@ -149,4 +149,18 @@ test "whatever a result says, its box shows all of it or none, and cuts off no o
   }
 
   expect 10 < whole < 40
+}
+
+test "a result stays whole in a memo's diagram that's shrunk to fit twelve portions" {
+  var case = tested("GC-MS", "No controlled substances were detected in it")
+  _ = case.add_after(spot(0, 1), :sampling)
+  for _ in 0..12 { _ = case.add_portion(spot(0, 2)) }
+  tab = open_tab("/")
+  tab.store(:unsent, "case", case_file.write(case))
+  tab.click("Memo")
+  tab.set_printing(true)
+  (outer, shown) = (tab.bounding_box(css("#box-2")), tab.bounding_box(css(".outcome")))
+  expect tab.texts(css(".outcome")) == [case.step(spot(0, 1)).outcome]
+  expect shown.x + shown.width < outer.x + outer.width
+  expect shown.y + shown.height < outer.y + outer.height
 }

@@ -16,6 +16,8 @@ data Row is Fields {
   signers: Text,
   seals: Text,
   weights: Text,
+  method: Text,
+  outcome: Text,
   notes: Text,
 }
 
@@ -29,6 +31,8 @@ fn Row.new(item: Item, step: Step) -> Row {
     signers: if step.kind == :portion { "" } else { words.signers(step) },
     seals: words.seals(step),
     weights: words.weights(step),
+    method: if step.kind == :lab_test { words.method(step) } else { "" },
+    outcome: if step.kind == :lab_test { words.outcome(step) } else { "" },
     notes: step.notes,
   }
 }
@@ -43,6 +47,7 @@ pub view Receipts() {
     column("signers", "Signers", cell_class: "wrap", also_shows: ["notes"]),
     column("seals", "Seals", sortable: false, cell_class: "lines"),
     column("weights", "Weights", sortable: false, cell_class: "lines"),
+    column("method", "Test", cell_class: "wrap", also_shows: ["outcome"]),
   ]
   live table = data_table.table(@rows, row => "{row.id}", @columns, default_sort: "page")
 
@@ -61,6 +66,9 @@ pub view Receipts() {
           match field {
             "kind" => <button class="link" on.click={navigate.to_step(row.id)}>{row.kind}</button>
             "signers" => <div>{row.signers}<div class="muted">{row.notes}</div></div>
+            "method" => if not row.method.is_empty() {
+              <div class="finding">"{row.method}: {row.outcome}"</div>
+            }
             else => "{@table.cell_text(row, field)}"
           }
         }

@@ -17,6 +17,7 @@ test "the receipts are in the order of their pages, and can be searched" {
     "Dr. Sam Okafor",
     "found L-2280",
     "0.99 g ± 0.02 g, used 0.10 g ± 0.02 g",
+    "GC-MS: Cocaine",
   ]
 }
 

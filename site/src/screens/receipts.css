@@ -1,0 +1,1 @@
+.finding { overflow-wrap: anywhere }
