@@ -19,6 +19,32 @@ It's written in Stet, whose pages are experimental. This one has only been tried
 - Initials are never matched by guess, so "D. Reyes" isn't "Dana Reyes" until you join them.
 - Packaging can be any part of a gross weight, so 1 kg gross and then 1 g is an assumption, and no gap.
 - Someone called Na needs a first name or a title, or the name counts as blank.
+- A note beside a real name can make it blank, as in "Det. Ana Ruiz, Missing Persons" or "Ofc. Reyes
+  (badge illegible)". That gives a false Missing signature, hides a Missing handover, and the person is
+  asked nothing. Put such words under Notes.
+- "no" and "not resealed" pass for seal numbers, which can hide a gap or make a false Changed seal.
+  Leave the field blank.
+- A partly legible seal such as "A-10?1" counts as blank under Seal found, Sealed as or a new seal after
+  a sampling or a test. The witness is then told that none was recorded, which the receipt contradicts,
+  and if the same person tests the item that day there may be no gap.
+- In a US browser, Time is a 12-hour field, so typing 2240 can store 02:24. Check it on the box.
+- A box cuts a long description, name or seal short, and Receipts leaves out the description.
+
+A result can show "None found" though a weight puts it in doubt:
+- A loss isn't a gap if the box that it's at depends on what the packaging weighed. So if 60 g gross is
+  taken from 100 g, 40 g is left and the portion is tested at 2 g, the 58 g is only an assumption.
+- A rough weighing can stand in for a better one before it. With 30 ± 0.01 g, a test, 29 ± 5 g and then
+  20 ± 0.01 g, the loss is counted from the 29 g, and the test is cleared. Likewise a gain over several
+  gross weights alone is counted from the nearest.
+- An excess casts no doubt on earlier portions or tests. If two samplings each take 8 g from 10 g, the
+  first portion is clear, and so is a test of 10 g from which 50 g is taken later.
+- A gap that a Gross tick only narrows isn't an assumption, so a result that it spares cites nothing.
+- A test with no weights isn't a gap, even if nothing was left to test.
+
+Check the memo's diagrams before you hand it on. Its text has neither of these faults:
+- Where a diagram runs onto a second printed page, boxes can overlap and hide a seal or an arrow, and a
+  flag can be left under the wrong box. Long results and gross weights make a diagram taller.
+- A wide diagram is shrunk to one page's width, so with 12 portions it's too small to read.
 
 ## Using it
 
@@ -115,7 +141,7 @@ boxes to the list of gaps. They don't cover a crash, or what's on the screen.
 
 **It isn't proved that every gap is found, so "None found" is no guarantee.** Finding these is only
 tested: losses of weight, changes in one package's weight, missing weights, missing handovers, and
-every gap about a seal. REVIEWS.md has cases in which a loss or a gain is missed.
+every gap about a seal. Limits has cases in which a loss or a gain is missed.
 
 These are only tested too, for every rule: the wording and the weights in a gap's sentence, the
 questions and who's asked, which names a join makes one person, the forms, the diagram, the tables, the

@@ -1,5 +1,8 @@
 # Reviews
 
+Each review is of the commit that it names. Every bug below has since been fixed, apart from the boxes
+that overlap in print. What still stands is under Limits in README.md.
+
 ## 2027-01-08, of aa1a360
 
 Tried on the built page in Chromium, with real clicks and keys: gross and net weights in many orders;
