@@ -14,7 +14,12 @@ import ./top_bar { TopBar }
 import ./workbench { Workbench }
 
 view Page() {
-  <div class="app" on.keydown={commands.press(event)} on.beforeinput={commands.replace_browser_undo(event.handle)} on.focusin={desk.leave_field()}>
+  <div
+    class="app"
+    on.keydown={commands.press(event)}
+    on.beforeinput={commands.replace_browser_undo(event.handle)}
+    on.focusin={desk.leave_field()}
+  >
     <TopBar/>
     <main>
       <tabs.Tabs

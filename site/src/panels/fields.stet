@@ -33,8 +33,9 @@ pub view WhenFields(when: When, on.change: When) {
 
 // Names from other receipts are offered, but none is filled in unless it's picked.
 pub view SignerFields(label: Str, signer: Signer, on.change: Signer) {
-  live offered = desk.case.names()
-    .filter(name => not look_alike(name, signer.name) and name_key(name).contains(name_key(signer.name)))
+  live offered = desk.case.names().filter(
+    name => not look_alike(name, signer.name) and name_key(name).contains(name_key(signer.name))
+  )
 
   <div class="with-tick">
     <label>

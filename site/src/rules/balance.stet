@@ -23,6 +23,8 @@ pub fn changes(case: Case, entries: [Entry]) -> List<Finding> {
   // followed by themselves, back to `contents_since`, and a gross weighing is held to their last.
   var since = 0, contents_since = 0, last_contents = 0
   for index, entry in entries {
+    invariant every change in found { spans_entries(change, entries) }
+
     if entry.is_taken() { continue }
     report(edit found, package_change(case, entry, found))
     of_nearest = change_from(entries[since..index], entry, found)
@@ -50,6 +52,8 @@ fn without_gross(entries: [Entry]) -> List<Entry> {
 
 // Two losses or two gains at one weighing are the same change, and the larger shows all of it.
 fn report(edit found: List<Change>, seen: Change?) {
+  claim every change in found { (old found).has(change) or seen == change }
+
   change = seen else return
   is_gain = change.is_gain()
   same = found.find_last_where(it => it.now.is_same_field(change.now) and it.is_gain() == is_gain)

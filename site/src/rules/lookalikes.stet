@@ -4,9 +4,16 @@ import unicode
 // The text as a proofreader sees it, with plain spaces, hyphens and apostrophes. Names, seals and
 // weights are compared and read this way, but are kept and shown as they were typed.
 pub fn as_it_looks(text: Str) -> Text {
+  claim if text.bytes.all(byte => byte is ' '..='~') { result == text }
+  claim never panics
+  claim terminates
+
   if text.bytes.all(byte => byte is ' '..='~') { return text }
   var plain = ""
   for letter in text.chars {
+    // It never outgrows the text, so the proofs about weights know that it has room to return.
+    invariant plain.size + _rest.size <= text.size
+
     if not unicode.is_default_ignorable(letter) { plain.push_char(plain_form(letter)) }
   }
 

@@ -98,8 +98,30 @@ proof fn never_comes_to_more(entries: [Entry], case: Case, item: Int, weights: [
           if before.source == :left { position + 1 } else { position },
           weights,
         )
+        prove not is_more(leaving_from(case, item, position), step.weighed.weight())
+        prove not is_more(leaving_from(case, item, position + 1), step.left.weight())
+        if before.source == :left {
+          prove step.left.weight() == before.weight
+          prove entries[..first].sum(surely_taken)
+            == taken_before(case, item, position + 1, weights)
+        } else {
+          prove step.weighed.weight() == before.weight
+          prove entries[..first].sum(surely_taken) == taken_before(case, item, position, weights)
+        }
       }
     }
+
+    // Each of the step's two weighings is one of those entries.
+    prove ledger.lists_step(
+      entries,
+      case,
+      Spot { item, position },
+      taken_before(case, item, position, weights),
+      weights,
+    )
+    takes_all_that_leaves(case, Spot { item, position }, weights)
+    prove not is_more(amounts.needed(case, item, position + 1), step.left.weight())
+    prove not is_more(amounts.needed(case, item, position), step.weighed.weight())
   }
 }
 
@@ -136,6 +158,15 @@ proof fn needs_no_more(
       if now.at.position == position and not now.is_taken() {
         entries[..last].sum(surely_taken) + amounts.at_least(now.weight) <= limit
       }
+    }
+
+    step = case.items[item].steps[position]
+    prove if step.weighed.weight() is some(weight) {
+      taken_before(case, item, position, weights) + amounts.at_least(weight) <= limit
+    }
+
+    prove if step.left.weight() is some(weight) {
+      taken_before(case, item, position + 1, weights) + amounts.at_least(weight) <= limit
     }
   }
 }
