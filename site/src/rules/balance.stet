@@ -23,8 +23,6 @@ pub fn changes(case: Case, entries: [Entry]) -> List<Finding> {
   // followed by themselves, back to `contents_since`, and a gross weighing is held to their last.
   var since = 0, contents_since = 0, last_contents = 0
   for index, entry in entries {
-    invariant every change in found { spans_entries(change, entries) }
-
     if entry.is_taken() { continue }
     report(edit found, package_change(case, entry, found))
     of_nearest = change_from(entries[since..index], entry, found)

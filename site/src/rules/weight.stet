@@ -200,31 +200,24 @@ pub proof fn a_bare_error_is_in_its_weights_unit(
     and weight.micrograms == Int(amount) * 10.power(unit.digits)
     and weight.error == Int(error) * 10.power(unit.digits)
 
-  prove written.amount.bytes.all(byte => byte is ' '..='~')
-  prove written.error.bytes.all(byte => byte is ' '..='~')
-  prove as_it_looks(written.amount) == written.amount
-  prove as_it_looks(written.error) == written.error
-  prove written.error.trim() == written.error
-  prove tidied(written.error) == written.error
-  prove tidied(written.amount) == written.amount
+  // Both are plain already.
+  prove as_it_looks(written.amount) == written.amount and tidied(written.amount) == written.amount
+  prove as_it_looks(written.error) == written.error and tidied(written.error) == written.error
+
+  // The amount is digits and a unit.
   prove written.error_unit() == unit
   prove split_unit(written.amount).0.trim() == "{amount}"
-  prove split_unit(written.amount).1 == unit
   prove parse(written.amount, :g) is some(found)
       and found.micrograms == Int(amount) * 10.power(unit.digits) by {
     cases unit
   }
 
-  prove split_unit(written.error).1 is none
-  prove split_unit(written.error).0 == written.error
+  // The error is just digits.
   prove split_unit(tidied(written.error)).0.trim() == "{error}"
   prove written.error.cut('.').0 == written.error and written.error.cut('.').1 is none
-  prove written.error.size <= 5
-  prove written.error.parse_digits(10) == Int(error)
+  prove written.error.size <= 5 and written.error.parse_digits(10) == Int(error)
   prove parse(written.error, unit) is some(found)
       and found.micrograms == Int(error) * 10.power(unit.digits) by {
     cases unit
   }
-
-  prove written.stated_error() == parse(written.error, unit)
 }

@@ -100,6 +100,8 @@ proof fn never_comes_to_more(entries: [Entry], case: Case, item: Int, weights: [
         )
         prove not is_more(leaving_from(case, item, position), step.weighed.weight())
         prove not is_more(leaving_from(case, item, position + 1), step.left.weight())
+
+        // It's one of the step's two weighings, and comes after just what had been taken by then.
         if before.source == :left {
           prove step.left.weight() == before.weight
           prove entries[..first].sum(surely_taken)
