@@ -69,6 +69,7 @@ pub view Results() {
               <button class="link" on.click={navigate.to_step(row.id)}>{row.method}</button>
               <div class="muted">{row.analyst}</div>
             </div>
+            "outcome" => <div class="outcome">{row.outcome}</div>
             "gaps" => <Standing row={row}/>
             else => "{@table.cell_text(row, field)}"
           }

@@ -127,3 +127,15 @@ test "a result cites what's put down to packaging, and the seizing officer is as
 
     """)
 }
+
+test "a result is given in full, even a word that's wider than its column" {
+  outcome = "No methylenedioxymethamphetaminehydrochloride detected"
+  tab = open_tab("/")
+  tab.click(css("#box-8"))
+  tab.type("Result", outcome)
+  tab.click("Test results")
+  for width in [1280, 390] {
+    tab.resize(width, 800)
+    expect not tab.overflows_horizontally(css("td", showing: outcome))
+  }
+}
