@@ -166,9 +166,10 @@ called an excess, and counts what tests used up too.
 - Proved: a weight or a packaging weight that can't be read is a gap. A packaging weight is taken off,
   with both errors added. Without one, a gross weight counts as nothing for a portion and in full for
   its parent, so an excess that holds whatever the packaging weighed is flagged.
-- Mostly only tested: reading a typed weight, and when a packaging weight counts as given. Every proof
-  about weight relies on those. It's proved that reading never crashes or gives a negative weight, and
-  that an error with no unit takes its weight's, for whole numbers up to 65,535 written as in "100 mg".
+- Mostly only tested: reading a typed weight, when its field counts as blank, and when a packaging
+  weight counts as given. Every proof about weight relies on those. It's proved that reading never
+  crashes or gives a negative weight, and that an error with no unit takes its weight's, for whole
+  numbers up to 65,535 written as in "100 mg".
 
 **An item and its portions never come to more than it once weighed, beyond the scale errors, without
 a gap.**
@@ -179,7 +180,7 @@ a gap.**
   parent stays clear.
 
 **A gross weighing never hides or shrinks a loss or gain between two weighings of the contents.**
-- Only tested, on drawn cases: that the rest is flagged, and that nothing is flagged twice.
+- Only tested, on drawn cases: that the rest of the change is flagged, and that none is flagged twice.
 
 **Ctrl+Z never changes the case in a way that the Undo button wouldn't.**
 - Only tested, in Chromium: the keys against the buttons, in each sort of field.
@@ -232,6 +233,8 @@ Receipts and Test results, which give it in full.
 - A packaging weight with no unit is in g. Unticking Gross drops it, and Undo brings it back.
 - A weight left at a sampling or a test is of the package that goes on from there, as a seizure's or a
   portion's weight is. A broken or changed seal isn't a resealing, and an unreadable one is.
+- Once a change is flagged at a gross weighing, later gross weighings of that package are held to it,
+  and not to those before it.
 - A gain and then an equal loss in one package leave nothing to take off a later loss in its contents.
   A change the other way is never added on. If a weighing shows one change in several ways, the
   largest figure is given.
@@ -246,8 +249,8 @@ Receipts and Test results, which give it in full.
   leaves the rest joined. A joined name that's no longer on a receipt stays under People with its
   person, and is left out of headings.
 - A gap starts at the box where it first shows. A loss or gain compares a weighing with the nearest
-  earlier one that it disagrees with, or with a weighing of the contents behind that one, if it's gross
-  and shows less. The diagram marks what's downstream, and not what isn't cleared.
+  earlier one that it disagrees with. If that one is gross, a weighing of the contents before it is used
+  where it shows a larger change. The diagram marks what's downstream, and not what isn't cleared.
 - An item left unsealed is in doubt from its next box. A portion that outgrows its parent only after
   it's taken is in doubt from where it grew, and its parent isn't. If there would be an excess without
   that growth, the doubt starts at the parent's box.
@@ -265,7 +268,7 @@ Receipts and Test results, which give it in full.
   "unk", "none", "not recorded" or "illegible" anywhere in it. "N/A", "nil", "no one", "blank" and
   "TBD" only count by themselves. The lists are in site/src/rules/step.stet, and any other wording
   passes for a name.
-- A weight is only blank if its field is empty. A dash or "N/A" there is reported as unreadable.
+- A weight is only blank if its field looks empty. A dash or "N/A" there is reported as unreadable.
 - Times are compared as they're written, with no time zones.
 - Questions about a receipt that names nobody go to the "Custodian of records".
 - If another tab changes the case while Delete or Replace is asking, nothing is removed.
