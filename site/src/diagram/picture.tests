@@ -133,19 +133,20 @@ test "whatever a result says, its box shows all of it or none, and cuts off no o
   tab = open_tab("/")
   tab.store(:unsent, "case", case_file.write(case))
   tab.click(each("Diagram", "Memo"))
+  expect not tab.overflows_horizontally(css(".kind-lab_test .lead, .outcome"))
+  texts = tab.texts(css(".kind-lab_test .lead"))
+  boxes = tab.bounding_boxes(css(".kind-lab_test .box"))
+  last_lines = tab.bounding_boxes(css(".kind-lab_test .facts"))
   var whole = 0
-  for at in case.tests() {
-    box = "#box-{case.step(at).id}"
-    text = tab.texts(css("{box} .lead"))[0]
-    if text.ends_with(": {case.step(at).outcome.replace("\u{a0}", " ")}") {
+  for index, at in case.tests() {
+    if texts[index].ends_with(": {case.step(at).outcome.replace("\u{a0}", " ")}") {
       whole += 1
     } else {
-      expect text.ends_with(": Too long. See Receipts or Test results.")
+      expect texts[index].ends_with(": Too long. See Receipts or Test results.")
     }
 
-    expect not tab.overflows_horizontally(css("{box} .lead, {box} .outcome"))
-    (outer, last) = (tab.bounding_box(css(box)), tab.bounding_box(css("{box} .facts")))
-    expect last.y + last.height < outer.y + outer.height
+    (box, last) = (boxes[index], last_lines[index])
+    expect last.y + last.height < box.y + box.height
   }
 
   expect 10 < whole < 40
