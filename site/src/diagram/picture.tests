@@ -16,6 +16,19 @@ test "a box shows what its receipt says, and calls a blank a blank" {
   expect tab.texts(css(".box .blank")) == ["no time", "Dr. Sam Okafor"]
 }
 
+test "an item with no number is called unlabeled, and one with a name isn't called Item" {
+  tab = open_tab("/")
+  for (box, label) in [("#box-1", ""), ("#box-7", ""), ("#box-12", "Exhibit B")] {
+    tab.click(css(box))
+    tab.type("Item number", label)
+  }
+
+  tab.click("Done")
+  expect tab.texts(css("#box-1 strong, #box-7 strong, #box-12 strong"))
+    == ["[unlabeled item] · Seizure", "[unlabeled portion] · Portion", "Exhibit B · Seizure"]
+  expect tab.texts(css("#gap-5 p"))[0].starts_with("Exhibit B weighed 4.1 g (p. 3)")
+}
+
 test "only the boxes at or after a gap are in doubt" {
   tab = open_tab("/")
   for id in 1..=19 {

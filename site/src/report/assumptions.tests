@@ -74,6 +74,16 @@ test "a gross portion's excess is an assumption until a later weighing bears it 
   expect assumed_in(case) == [("Unexplained loss", tested, "1 g is put down to packaging.")]
 }
 
+test "a loss whose box depends on what the packaging weighed is only an assumption" {
+  var case = numbered(build_signed([:sample(0), :run_test(2)]))
+  tested = spot(1, 1)
+  (case.step(spot(0, 0)).weighed, case.step(spot(0, 1)).left) = (grams("100"), grams("40"))
+  (case.step(spot(1, 0)).weighed, case.step(tested).weighed) = (gross("60"), grams("2"))
+  expect gaps_in(case) == []
+  expect assumed_in(case) == [("Unexplained loss", tested, "58 g is put down to packaging.")]
+  expect cited_by(assumptions(case), tested) == assumptions(case)
+}
+
 test "a gap at a box's other weighing doesn't stand in for the one that's closed" {
   var case = weighed_along(gross("31.2"), [(:lab_test, grams("27.9"))])
   case.step(spot(0, 1)).left = grams("20")

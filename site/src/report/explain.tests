@@ -128,3 +128,15 @@ test "an excess leaves nothing, so what the item next weighs is a gain, once" {
   expect questions(case, review(case)[1].finding)[1].text
     .ends_with("the earlier records leave nothing. Where did the extra 500 g come from?")
 }
+
+test "one sampling can show both a gain and an excess, each with its own scale errors" {
+  var case = numbered(build_signed([:sample(0)]))
+  (case.step(spot(0, 0)).weighed, case.step(spot(0, 1)).left) =
+    (gross("10", "0.1"), grams("3", "0.1"))
+  case.step(spot(1, 0)).weighed = grams("12", "0.1")
+  expect review(case).map(gap => gap.finding.at) == [spot(0, 1), spot(0, 1)]
+  expect told(case) == [
+    "Unexplained gain: Item 1 weighed 10 g gross (p. 1). Less the 12 g taken out, that leaves nothing, but it then weighed 3 g (p. 2). That's 3 g more, where the stated scale errors allow 0.3 g.",
+    "Portions outweigh parent: Item 1 weighed 10 g gross (p. 1), but 12 g came out of it: 12 g as Item 2. That's at least 2 g too much, where the stated scale errors allow 0.2 g.",
+  ]
+}

@@ -1,5 +1,5 @@
 import ../case_file { example }
-import ../rules/helpers { build_signed, closely_weighed, grams, spot }
+import ../rules/helpers { build_signed, closely_weighed, grams, gross, spot, weighed_along }
 import ../rules/step { Kind, Step }
 import ../rules/weight { Written }
 import ./questions { questions }
@@ -114,6 +114,39 @@ test "a gain is called a gain" {
 // Each gap, with its box and the results downstream of it.
 fn outline(case: Case) -> List<(Text, Spot, List<Spot>)> {
   review(case).map(gap => (gap.title, gap.finding.at, gap.results))
+}
+
+test "a test that uses up too much is downstream of that, and isn't cleared by a gain after it" {
+  var case = weighed_along(grams("1"), [
+    (:lab_test, grams("")),
+    (:transfer, gross("7", packaging: grams("2"))),
+  ])
+  tested = spot(0, 1)
+  case.step(tested).used = grams("2")
+  expect outline(case)
+    == [("Too much used up", tested, [tested]), ("Unexplained gain", spot(0, 2), [])]
+  gaps = review(case)
+  expect gaps[0].summary.contains("That's 1 g too much") and gaps[0].not_cleared == []
+  expect gaps[1].summary.contains("That's 5 g more") and gaps[1].not_cleared == [tested]
+}
+
+test "a loss is counted from the nearest weighing, even a rough one, which clears a test before it" {
+  case = weighed_along(grams("30", "0.01"), [
+    (:lab_test, grams("")), (:transfer, grams("29", "5")), (:transfer, grams("20", "0.01")),
+  ])
+  expect outline(case) == [("Unexplained loss", spot(0, 3), [])]
+  expect review(case)[0].summary
+    .ends_with("That's 9 g less, where the stated scale errors allow 5.01 g.")
+  expect is_clear(review(case), spot(0, 1))
+}
+
+test "an excess at a second sampling casts no doubt on the first portion" {
+  var case = build_signed([:sample(0), :sample(1), :run_test(4), :run_test(3)])
+  case.step(spot(0, 0)).weighed = grams("10")
+  for portion in 1..=2 { case.step(spot(portion, 0)).weighed = grams("8") }
+  expect outline(case) == [("Portions outweigh parent", spot(0, 2), [spot(2, 1)])]
+  expect review(case)[0].summary.contains("That's 6 g too much")
+  expect is_clear(review(case), spot(1, 1))
 }
 
 // Item 1 is seized at 10 g (p.\u{a0}1), sampled (p.\u{a0}2) and tested. Its portion 1-A is put down

@@ -153,6 +153,18 @@ test "a new seal that's not legible or not readable is an unreadable seal" {
   expect problems_in(case) == [(spot(0, 1), :unreadable_seal)]
 }
 
+test "“notlegible” is an unreadable seal, but “not resealed” passes for a seal number" {
+  var case = build_signed([:hand_over(0), :run_test(1)])
+  (seized, handed_over, tested) = (spot(0, 0), spot(0, 1), spot(0, 2))
+  for edit step in case.items[0].steps { step.keeper.name = "Ann Lee" }
+  (case.step(seized).seal_applied, case.step(handed_over).giver.name) = ("A-1", "Ann Lee")
+  for at in [handed_over, tested] { case.step(at).seal_found = "A-1" }
+  case.step(handed_over).seal_applied = "notlegible"
+  expect problems_in(case) == [(handed_over, :unreadable_seal)]
+  case.step(handed_over).seal_applied = "not resealed"
+  expect problems_in(case) == [(tested, :changed_seal(handed_over))]
+}
+
 test "a blank with no such hint, or one that isn't a transfer's new seal, isn't an unreadable seal" {
   var case = build_signed([:hand_over(0), :run_test(1), :hand_over(2)])
   case.step(spot(0, 1)).seal_applied = each("", "-", "N/A", "none", "unknown", "not recorded")
