@@ -17,7 +17,7 @@
 .stacked { flex-direction: column }
 
 /* The method gives way, and the result is never cut short. */
-.finding { display: flex; flex: none; column-gap: 4px }
+.test-result { display: flex; flex: none; column-gap: 4px }
 .outcome { flex: none; max-width: 100%; overflow-wrap: anywhere; white-space: normal }
 .left-off { color: var(--muted-foreground); font-style: italic; font-weight: 400 }
 

@@ -19,7 +19,7 @@ pub view Card(item: Item, step: Step) {
   }
   if step.kind == :lab_test {
     outcome = Outcome(step)
-    <span class="lead finding" class.stacked={outcome.lines > 0}>
+    <span class="lead test-result" class.stacked={outcome.lines > 0}>
       <span class="line">"{words.method(step)}: "</span>
       <span class="outcome" class.left-off={outcome.is_left_off}>{outcome.text}</span>
     </span>

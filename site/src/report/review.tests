@@ -149,8 +149,8 @@ test "an excess at a second sampling casts no doubt on the first portion" {
   expect is_clear(review(case), spot(1, 1))
 }
 
-// Item 1 is seized at 10 g (p.\u{a0}1), sampled (p.\u{a0}2) and tested. Its portion 1-A is put down
-// as `first`, and weighs 8 g at its own test (p.\u{a0}5).
+// Item 1 is seized at 10 g (p. 1), sampled (p. 2) and tested. Its portion 1-A is put down as
+// `first`, and weighs 8 g at its own test (p. 5).
 fn sampled_case(first: Written, left: Str) -> Case {
   var case = build_signed([:sample(0), :run_test(1), :run_test(3)])
   (case.items[0].label, case.items[1].label) = ("1", "1-A")
@@ -245,7 +245,7 @@ test "dates out of order and lapses in the seal cite the right receipts" {
   ]
 }
 
-// Item 7 is sealed as A-1001, resealed as Ann hands it to Bo (p.\u{a0}2), and then tested.
+// Item 7 is sealed as A-1001, resealed as Ann hands it to Bo (p. 2), and then tested.
 fn resealed_case(new_seal: Str, found_at_test: Str) -> Case {
   var case = build_signed([:hand_over(0), :run_test(1)])
   case.items[0].label = "7"

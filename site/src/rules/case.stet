@@ -4,8 +4,7 @@ import json { Json }
 import ./lookalikes { as_it_looks }
 import ./people { People }
 import ./shape {
-  has_arrow, has_source, has_unique_ids, holds, is_consistent, is_sound, links_back,
-  starts_properly,
+  has_source, has_unique_ids, holds, is_consistent, is_sound, links_back, starts_properly,
 }
 import ./step { Kind, Step }
 

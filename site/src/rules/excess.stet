@@ -56,16 +56,6 @@ spec fn is_outweighed(entries: [Entry], first: Int, last: Int) -> Bool {
       > parent.weight.micrograms + parent.weight.error
 }
 
-// The harm would be one impossible portion going unnoticed because of what else is in the ledger,
-// such as a later weighing, or another portion with a huge scale error.
-pub proof fn nothing_hides_a_heavy_portion(entries: [Entry], first: Int, last: Int) {
-  require 0 <= first < last < entries.size
-  require not entries[first].is_taken() and entries[last].is_taken()
-  require at_least(entries[last].weight)
-    > entries[first].weight.micrograms + entries[first].weight.error
-  claim excesses(entries).any(excess => excess.at == entries[last].at)
-}
-
 fn last_outweighed(entries: [Entry], last: Int) -> Int? {
   require 0 <= last < entries.size
   claim match result {

@@ -1,1 +1,1 @@
-.finding { overflow-wrap: anywhere }
+.test-result { overflow-wrap: anywhere }

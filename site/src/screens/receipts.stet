@@ -67,7 +67,7 @@ pub view Receipts() {
             "kind" => <button class="link" on.click={navigate.to_step(row.id)}>{row.kind}</button>
             "signers" => <div>{row.signers}<div class="muted">{row.notes}</div></div>
             "method" => if not row.method.is_empty() {
-              <div class="finding">"{row.method}: {row.outcome}"</div>
+              <div class="test-result">"{row.method}: {row.outcome}"</div>
             }
             else => "{@table.cell_text(row, field)}"
           }
