@@ -1,5 +1,6 @@
 import test_tabs { css, open_tab }
 import ./case_file
+import ./page_helpers { open_case }
 import ./rules/case { Case }
 
 with test_tabs
@@ -21,8 +22,7 @@ fn copies_of_example(count: Int) -> Case {
 
 test "a case of 475 boxes can be edited" {
   set_time_limit(120s)
-  tab = open_tab("/")
-  tab.store(:unsent, "case", case_file.write(copies_of_example(25)))
+  tab = open_case(copies_of_example(25))
   expect tab.is_visible("150 gaps in the paperwork")
   tab.click(css("#box-3"))
   for key in ["2", "8", ".", "2"] { tab.press_in("Weight", key) }

@@ -1,6 +1,6 @@
 import random
-import test_tabs { BoundingBox, BrowserTab, css, open_blank_tab, open_tab }
-import ../case_file
+import test_tabs { BoundingBox, css, open_blank_tab, open_tab }
+import ../page_helpers { open_case, store_case }
 import ../rules/case { Case }
 import ../rules/helpers { build_signed, dated, grams, gross, spot }
 
@@ -43,11 +43,6 @@ test "a portion's arrow comes from its sampling, and a missing handover's is bro
   expect tab.attribute(css(".arrow.broken"), "id") == "arrow-4"
 }
 
-fn waits_shown(tab: BrowserTab, case: Case) -> List<Text> {
-  tab.store(:unsent, "case", case_file.write(case))
-  tab.texts(css(".wait"))
-}
-
 fn handed_over_twice() -> Case {
   dated(build_signed([:hand_over(0), :run_test(1), :hand_over(2)]), [
     "2026-03-03 22:40", "2026-03-04 01:15", "2026-03-16 01:15", "2026-03-16 01:15",
@@ -55,8 +50,8 @@ fn handed_over_twice() -> Case {
 }
 
 test "each arrow shows the time from one box to the next, in the memo too" {
-  tab = open_tab("/")
-  expect waits_shown(tab, handed_over_twice()) == ["2 h 35 min", "12 d", "0 min"]
+  tab = open_case(handed_over_twice())
+  expect tab.texts(css(".wait")) == ["2 h 35 min", "12 d", "0 min"]
   tab.click("Memo")
   expect tab.texts(css("figure .wait")) == ["2 h 35 min", "12 d", "0 min"]
 }
@@ -66,17 +61,20 @@ test "a wait counts a leap day, and no daylight saving, wherever the computer is
   tab.set_time_zone(each("America/New_York", "Asia/Tokyo"))
   tab.visit("/")
   case = build_signed([:hand_over(0)])
-  expect waits_shown(tab, dated(case, ["2028-02-27 09:00", "2028-03-01 09:05"])) == ["3 d 5 min"]
-  expect waits_shown(tab, dated(case, ["2026-03-07 12:00", "2026-03-08 12:00"])) == ["1 d"]
-  expect waits_shown(tab, dated(case, ["2026-03-10 09:00", "2026-03-05 09:00"])) == []
+  store_case(tab, dated(case, ["2028-02-27 09:00", "2028-03-01 09:05"]))
+  expect tab.texts(css(".wait")) == ["3 d 5 min"]
+  store_case(tab, dated(case, ["2026-03-07 12:00", "2026-03-08 12:00"]))
+  expect tab.texts(css(".wait")) == ["1 d"]
+  store_case(tab, dated(case, ["2026-03-10 09:00", "2026-03-05 09:00"]))
+  expect tab.texts(css(".wait")) == []
 }
 
 test "the arrow into a portion shows nothing, and the one out of it counts from the sampling" {
   case = dated(build_signed([:sample(0), :run_test(2)]), [
     "2026-03-10 08:00", "2026-03-10 09:00", "", "2026-03-12 14:30",
   ])
-  tab = open_tab("/")
-  expect waits_shown(tab, case) == ["1 h", "2 d 5 h 30 min"]
+  tab = open_case(case)
+  expect tab.texts(css(".wait")) == ["1 h", "2 d 5 h 30 min"]
   expect tab.texts(css(".kind-lab_test > .wait")) == ["2 d 5 h 30 min"]
 }
 
@@ -91,7 +89,8 @@ test "on a phone, a wait is as large as a box's text, and nothing covers it" {
   case.step(spot(0, 3)).is_seal_broken = true
   tab = open_tab("/")
   tab.resize(390, 800)
-  expect waits_shown(tab, case).size == 3 and tab.count(css(".flag")) == 3
+  store_case(tab, case)
+  expect tab.count(css(".wait")) == 3 and tab.count(css(".flag")) == 3
   for id in 2..=4 {
     (node, before) = (".node:has(#box-{id})", ".node:has(#box-{id - 1})")
     label = tab.bounding_box(css("{node} .wait"))
@@ -110,8 +109,7 @@ fn tested(method: Str, outcome: Str) -> Case {
 }
 
 test "a box shows a result whole, on a phone and in the memo too" {
-  tab = open_tab("/")
-  tab.store(:unsent, "case", case_file.write(tested("Marquis color test", "Cocaine not detected")))
+  tab = open_case(tested("Marquis color test", "Cocaine not detected"))
   tab.resize(each(1280, 390), 800)
   tab.click(each("Diagram", "Memo"))
   line = css("#box-2 .lead", showing: "Cocaine not detected")
@@ -119,8 +117,7 @@ test "a box shows a result whole, on a phone and in the memo too" {
 }
 
 test "a result that can't fit is left off its box, which says where to read it" {
-  tab = open_tab("/")
-  tab.store(:unsent, "case", case_file.write(tested("FTIR", "Cocaine is not ".repeat(20))))
+  tab = open_case(tested("FTIR", "Cocaine is not ".repeat(20)))
   tab.click(each("Diagram", "Memo"))
   expect not tab.has_text(css("#box-2"), "Cocaine")
   expect tab.has_text(css("#box-2"), "See Receipts or Test results.")
@@ -143,8 +140,7 @@ test "whatever a result says, its box shows all of it or none, and cuts off no o
     step.left = copy step.weighed
   }
 
-  tab = open_tab("/")
-  tab.store(:unsent, "case", case_file.write(case))
+  tab = open_case(case)
   tab.click(each("Diagram", "Memo"))
   expect not tab.overflows_horizontally(css(".kind-lab_test .lead, .outcome"))
   texts = tab.texts(css(".kind-lab_test .lead"))
@@ -169,8 +165,7 @@ test "a result stays whole in a memo's diagram that's shrunk to fit twelve porti
   var case = tested("GC-MS", "No controlled substances were detected in it")
   _ = case.add_after(spot(0, 1), :sampling)
   for _ in 0..12 { _ = case.add_portion(spot(0, 2)) }
-  tab = open_tab("/")
-  tab.store(:unsent, "case", case_file.write(case))
+  tab = open_case(case)
   tab.click("Memo")
   tab.set_printing(true)
   (outer, shown) = (tab.bounding_box(css("#box-2")), tab.bounding_box(css(".outcome")))

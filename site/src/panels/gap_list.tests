@@ -1,6 +1,5 @@
 import test_tabs { BrowserTab, css, open_tab }
-import ../case_file
-import ../rules/case { Case }
+import ../page_helpers { open_case }
 import ../rules/helpers { booked_late }
 
 with test_tabs
@@ -44,12 +43,6 @@ test "an item that's left unsealed is traced past the portion that had just been
 
 const limit_warning = "This isn't a whole number from 1 to 9999, so there's no limit."
 
-fn open_without_limit() -> BrowserTab {
-  tab = open_tab("/")
-  tab.store(:unsent, "case", case_file.write(Case { ..booked_late(), booking_limit: "" }))
-  tab
-}
-
 fn shows_late_booking(tab: BrowserTab) {
   expect tab.value("Booking limit") == "24" and tab.is_visible("Gap 1: Late booking")
   expect tab.texts(css(".gap > p, .gap li")) == [
@@ -60,7 +53,7 @@ fn shows_late_booking(tab: BrowserTab) {
 
 test "a booking limit is blank at first, and is kept by a reload and in a file" {
   set_time_limit(120s)
-  tab = open_without_limit()
+  tab = open_case(booked_late(limit: ""))
   expect tab.value("Booking limit") == "" and tab.is_visible("No gaps found")
   tab.type("Booking limit", "24")
   shows_late_booking(tab)
@@ -78,7 +71,7 @@ test "a booking limit is blank at first, and is kept by a reload and in a file" 
 }
 
 test "one Undo brings back a limit that was cleared, even one that was just typed" {
-  tab = open_without_limit()
+  tab = open_case(booked_late(limit: ""))
   for typed in ["2", "24"] { tab.type("Booking limit", typed) }
   if each(true, false) { tab.focus("Case name") }
   for typed in ["2", ""] { tab.type("Booking limit", typed) }
@@ -90,7 +83,7 @@ test "one Undo brings back a limit that was cleared, even one that was just type
 }
 
 test "a limit that isn't a whole number from 1 to 9999 gets a warning, and is no limit" {
-  tab = open_without_limit()
+  tab = open_case(booked_late(limit: ""))
   for typed in ["0", "1.5", "a day", "10000"] {
     tab.type("Booking limit", typed)
     expect tab.is_visible(limit_warning) and tab.is_visible("No gaps found")

@@ -97,9 +97,9 @@ pub fn dated(take case: Case, times: [Str]) -> Case {
   numbered(case)
 }
 
-// With a limit of 24 hours, Item 1 is seized, tested and resealed, handed over days later and
-// tested again, on pages 1 to 4. Item 2 is seized with it, and never transferred.
-pub fn booked_late() -> Case {
+// Item 1 is seized, tested and resealed, handed over days later and tested again, on pages 1 to 4.
+// Item 2 is seized with it, and never transferred.
+pub fn booked_late(limit: Str = "24") -> Case {
   seized = "2026-03-03 22:40"
   var case = dated(build_signed([:run_test(0), :hand_over(1), :run_test(2), :seize]), [
     seized,
@@ -108,7 +108,7 @@ pub fn booked_late() -> Case {
     "2026-03-09 09:00",
     seized,
   ])
-  case.booking_limit = "24"
+  case.booking_limit = limit
   case
 }
 

@@ -1,16 +1,11 @@
 import test_tabs { BrowserTab, css, open_tab }
 import ../case_file
+import ../page_helpers { open_case, store_case }
 import ../rules/case { Case }
 import ../rules/helpers { build_signed, misspelled, spot }
 import ../rules/people { Person }
 
 with test_tabs
-
-fn open_case(case: Case) -> BrowserTab {
-  tab = open_tab("/")
-  tab.store(:unsent, "case", case_file.write(case))
-  tab
-}
 
 fn join(tab: BrowserTab, names: [Str]) {
   tab.click("People")
@@ -179,7 +174,7 @@ test "pasted spaces, hyphens and apostrophes make no gap, and no second person" 
   var case = pasted("A{hyphen}1042")
   case.step(spot(0, 1)).giver.has_signed = false
   case.step(spot(0, 2)).when.clock = none
-  tab.store(:unsent, "case", case_file.write(case))
+  store_case(tab, case)
   expect tab.texts(css(".gap h3 button"))
     == ["1 Missing signature", "2 Changed seal", "3 Missing time"]
   tab.click("Questions")

@@ -1,6 +1,5 @@
-import test_tabs { BrowserTab, css, in_row, open_tab }
-import ../case_file
-import ../rules/case { Case }
+import test_tabs { css, in_row, open_tab }
+import ../page_helpers { open_case }
 import ../rules/helpers { grams, gross, spot, tested_on_the_way, weighed_along }
 
 with test_tabs
@@ -15,17 +14,11 @@ test "each result lists the gaps upstream, and a sample taken before the loss sh
   expect tab.value("Page") == "21"
 }
 
-fn open_results(case: Case) -> BrowserTab {
-  tab = open_tab("/")
-  tab.store(:unsent, "case", case_file.write(case))
-  tab.click("Test results")
-  tab
-}
-
 test "a result between two weighings that disagree isn't cleared, on screen or in the memo" {
   var case = tested_on_the_way()
   case.step(spot(0, 3)).weighed = grams("50")
-  tab = open_results(case)
+  tab = open_case(case)
+  tab.click("Test results")
   expect tab.texts(css("td .link, td .gap-number, td .status")).join(" ")
     == "Field test Not cleared 1 GC-MS 1 FTIR Not cleared 1"
   expect tab.is_visible("Downstream of a gap: 1 of 3.")
@@ -77,7 +70,8 @@ test "a result is clear if no box lies between the two weighings" {
   case.step(spot(0, 1)).left = grams("9")
   case.step(spot(0, 2)).weighed = grams("9")
   case.step(spot(0, 3)).weighed = grams("5")
-  tab = open_results(case)
+  tab = open_case(case)
+  tab.click("Test results")
   expect tab.texts(css("td .link, td .gap-number, td .status")).join(" ")
     == "Field test None found FTIR None found"
   expect not tab.screen().contains("Not cleared")
@@ -93,7 +87,8 @@ test "a result can be downstream of one gap and not cleared by another" {
   var case = tested_on_the_way()
   case.step(spot(0, 1)).is_seal_broken = true
   case.step(spot(0, 3)).weighed = grams("5")
-  tab = open_results(case)
+  tab = open_case(case)
+  tab.click("Test results")
   expect tab.texts(css("td .link, td .gap-number, td .status")).join(" ")
     == "Field test 1 Not cleared 2 GC-MS 1 2 FTIR 1 Not cleared 2"
   expect tab.texts(css(".not-cleared .gap-number")) == ["2", "2"]
@@ -102,7 +97,8 @@ test "a result can be downstream of one gap and not cleared by another" {
 }
 
 test "a result cites what's put down to packaging, and the seizing officer is asked about it" {
-  tab = open_results(weighed_along(gross("31.2"), [(:lab_test, grams("27.9"))]))
+  tab = open_case(weighed_along(gross("31.2"), [(:lab_test, grams("27.9"))]))
+  tab.click("Test results")
   expect tab.texts(css("td .status, td .assumption-letter")) == ["None found", "A"]
   tab.click("Questions")
   question =
