@@ -8,7 +8,7 @@ fn told(case: Case) -> List<Text> {
   review(case).map(gap => "{gap.title}: {gap.summary}".replace("\u{a0}", " "))
 }
 
-fn asked(case: Case) -> List<Text> {
+fn first_gaps_questions(case: Case) -> List<Text> {
   questions(case, review(case)[0].finding).map(question => question.text.replace("\u{a0}", " "))
 }
 
@@ -18,7 +18,7 @@ test "a gross weight with no packaging weight can show a gain, but no loss" {
   expect told(case) == [
     "Unexplained gain: Item 1 weighed 31.2 g gross (p. 1), but it then weighed 32 g (p. 2). That's at least 0.8 g more, with no scale error to allow for.",
   ]
-  expect asked(case) == [
+  expect first_gaps_questions(case) == [
     "Item 1 is recorded at 31.2 g gross (p. 1) in your hands. Which scale was used, when was it last calibrated, and what did the packaging weigh?",
     "Item 1 is recorded at 32 g (p. 2) in your hands, where the earlier records leave at most 31.2 g. Where did the extra weight, at least 0.8 g, come from?",
   ]
@@ -37,7 +37,7 @@ test "a later gross weight can show a loss, which doesn't clear a test on the wa
   gaps = review(case)
   expect gaps.size == 1 and gaps[0].not_cleared == [spot(0, 1)]
   expect gaps[0].summary.contains("That's at least 2.9 g less")
-  expect asked(case)[1].ends_with("leave 27.9 g. Where is the rest, at least 2.9 g?")
+  expect first_gaps_questions(case)[1].ends_with("leave 27.9 g. Where is the rest, at least 2.9 g?")
 }
 
 test "a change in a package is told by its gross weights, and isn't counted again" {
@@ -48,7 +48,7 @@ test "a change in a package is told by its gross weights, and isn't counted agai
     "Unexplained loss: Item 1 weighed 32 g gross (p. 2), but it then weighed 29 g gross (p. 3). That's 3 g less, with no scale error to allow for. No sampling, test or resealing is recorded in between, so the gross weights are compared as they stand.",
     "Unexplained loss: Item 1 weighed 30 g (p. 1). With the loss of 3 g that's flagged earlier, that leaves 27 g, but it then weighed 20 g (p. 4). That's 7 g less, with no scale error to allow for.",
   ]
-  expect asked(case)[1].ends_with("leave 32 g gross. Where is the other 3 g?")
+  expect first_gaps_questions(case)[1].ends_with("leave 32 g gross. Where is the other 3 g?")
 }
 
 test "a small loss at a gross weighing doesn't hide a large one after it" {
@@ -110,7 +110,7 @@ test "portions can outweigh a gross parent" {
 }
 
 // Item 1 is seized at 10 g, a portion of 10.1 g is taken, and it's then handed on twice.
-fn overdrawn(then: Written) -> Case {
+fn handed_on_after_an_excess(then: Written) -> Case {
   var case = numbered(build_signed([:sample(0), :hand_over(1), :hand_over(2)]))
   (case.step(spot(0, 0)).weighed, case.step(spot(1, 0)).weighed) = (grams("10"), grams("10.1"))
   (case.step(spot(0, 2)).weighed, case.step(spot(0, 3)).weighed) = (then, then)
@@ -119,8 +119,9 @@ fn overdrawn(then: Written) -> Case {
 
 test "an excess leaves nothing, so what the item next weighs is a gain, once" {
   excess = "Portions outweigh parent: Item 1 weighed 10 g (p. 1), but 10.1 g came out of it: 10.1 g as Item 2. That's 0.1 g too much, with no scale error to allow for."
-  expect told(overdrawn(grams("0"))) == [excess] and told(overdrawn(gross("500"))) == [excess]
-  case = overdrawn(grams("500"))
+  expect told(handed_on_after_an_excess(grams("0"))) == [excess]
+    and told(handed_on_after_an_excess(gross("500"))) == [excess]
+  case = handed_on_after_an_excess(grams("500"))
   expect told(case) == [
     excess,
     "Unexplained gain: Item 1 weighed 10 g (p. 1). Less the 10.1 g taken out, that leaves nothing, but it then weighed 500 g (p. 3). That's 500 g more, with no scale error to allow for.",

@@ -4,13 +4,13 @@ import ../rules/helpers { Edit, Scribble, build_signed, grams, scribble_on, sign
 import ../rules/weight { Gross }
 import ./review { review }
 
-fn asked(case: Case) -> List<(Text, List<Int>)> {
+fn gaps_by_witness(case: Case) -> List<(Text, List<Int>)> {
   witnesses(case, review(case))
     .map(witness => (witness.name, witness.lines.flat_map(line => line.gaps)))
 }
 
 test "each witness is asked about the gaps on either side of them" {
-  expect asked(example()) == [
+  expect gaps_by_witness(example()) == [
     ("Tom Whitlock", [1, 3]),
     ("Det. Luis Ortega", [1]),
     ("Ofc. Dana Reyes", [2, 5]),
@@ -22,7 +22,7 @@ test "each witness is asked about the gaps on either side of them" {
 test "a witness whose name is typed two ways is listed once" {
   var case = example()
   case.step(spot(0, 5)).keeper.name = "TOM  WHITLOCK"
-  expect asked(case) == asked(example())
+  expect gaps_by_witness(case) == gaps_by_witness(example())
 }
 
 test "joined names share a heading, which only gives names that are on the receipts" {
@@ -32,7 +32,7 @@ test "joined names share a heading, which only gives names that are on the recei
   case.people.join("Whitlock", "Tom Whitlock")
   first = witnesses(case, review(case))[0]
   expect first.heading() == "Whitlock (also written “Tom Whitlock”)"
-  expect first.lines.flat_map(line => line.gaps) == [1, 3] and asked(case).size == 5
+  expect first.lines.flat_map(line => line.gaps) == [1, 3] and gaps_by_witness(case).size == 5
 }
 
 test "nobody is picked to answer for a receipt that has no name" {
@@ -49,7 +49,7 @@ test "every gap raises a question, and only people on the receipts are asked" (
 ) {
   var case = build_signed(edits + [:sample(0)])
   for scribble in scribbles { _ = scribble_on(edit case, scribble) }
-  found = asked(case)
+  found = gaps_by_witness(case)
   expect Set.of(found.flat_map(((_, numbers)) => numbers)).size == review(case).size
   expect found.all(((name, _)) => name is "Ann" | "Bo" or name == stand_in)
 }
@@ -65,22 +65,22 @@ fn portion_for_bo() -> Case {
 test "whoever took a portion answers for what its box says" {
   var case = portion_for_bo()
   case.step(spot(1, 0)).seal_applied = "S2"
-  expect asked(case) == [("Ann", [1]), ("Bo", [1])]
+  expect gaps_by_witness(case) == [("Ann", [1]), ("Bo", [1])]
 
   case.step(spot(1, 0)).seal_applied = ""
-  expect asked(case) == [("Ann", [1])]
+  expect gaps_by_witness(case) == [("Ann", [1])]
 
   case = portion_for_bo()
   case.step(spot(0, 0)).weighed = grams("10")
   case.step(spot(1, 0)).weighed = grams("2")
   case.step(spot(1, 2)).weighed = grams("1")
-  expect asked(case) == [("Ann", [1]), ("Bo", [1])]
+  expect gaps_by_witness(case) == [("Ann", [1]), ("Bo", [1])]
 }
 
 test "both receipts' keepers are asked about dates that are out of order" {
   var case = portion_for_bo()
   case.step(spot(1, 1)).when = case.step(spot(0, 0)).when
-  expect asked(case) == [("Ann", [1]), ("Bo", [1])]
+  expect gaps_by_witness(case) == [("Ann", [1]), ("Bo", [1])]
 }
 
 const spaces =
@@ -156,7 +156,7 @@ test "pasting over any name, seal or weight changes no gap, witness or row under
   }
 
   expect review(pasted).map(gap => gap.finding) == review(typed).map(gap => gap.finding)
-  expect asked(pasted).map(it => it.1) == asked(typed).map(it => it.1)
+  expect gaps_by_witness(pasted).map(it => it.1) == gaps_by_witness(typed).map(it => it.1)
   expect Roster(pasted).names.values().map(name => (name.typed.size, name.pages))
     == Roster(typed).names.values().map(name => (name.typed.size, name.pages))
   expect pasted.names().size == typed.names().size

@@ -2,32 +2,16 @@ import random
 import ./audit { audit }
 import ./finding { Problem }
 import ./helpers {
-  Edit, Scribble, build_signed, closely_weighed, grams, gross, scribbled, problems_in, spot,
+  Edit, Scribble, build_signed, changes_in, closely_weighed, grams, gross, handed_on,
+  losses_and_gains, problems_in, scribbled, spot,
 }
 import ./weight { Weight, Written }
 
-// Each loss or gain by the portions' first weights. weighing.tests has those that only show later.
-fn differences(case: Case) -> List<(Spot, Text)> {
-  var found = List<(Spot, Text)>()
-  for finding in audit(case) {
-    if finding.problem is :changed_weight(change) and change.later.is_empty() {
-      found.push((finding.at, change.difference().text()))
-    }
-  }
-
-  found
-}
-
-fn weighed_as(amounts: [Str]) -> Case {
-  var case = build_signed([:hand_over(0), :hand_over(0), :hand_over(0)])
-  for position, amount in amounts { case.step(spot(0, position)).weighed = grams(amount, "0.1") }
-  case
-}
-
 test "a change is flagged once, and only beyond both scales' errors" {
-  expect differences(weighed_as(["10", "9.8"])) == []
-  expect differences(weighed_as(["10", "", "9.79", "9.79"])) == [(spot(0, 2), "0.21 g")]
-  expect differences(weighed_as(["10", "10.3"])) == [(spot(0, 1), "0.3 g")]
+  expect changes_in(handed_on(["10", "9.8", "", ""].map(it => grams(it, "0.1")))) == []
+  expect changes_in(handed_on(["10", "", "9.79", "9.79"].map(it => grams(it, "0.1"))))
+    == ["2: -0.21 g"]
+  expect changes_in(handed_on(["10", "10.3", "", ""].map(it => grams(it, "0.1")))) == ["1: +0.3 g"]
 }
 
 test "a bare scale error beside kilograms allows for that many kilograms" {
@@ -36,11 +20,12 @@ test "a bare scale error beside kilograms allows for that many kilograms" {
   case.step(spot(0, 1)).weighed = grams(each("1.195 kg", "1.18 kg"), "0.01")
   expect problems_in(case) == []
   case.step(spot(0, 1)).weighed.amount = "1.179 kg"
-  expect differences(case) == [(spot(0, 1), "21 g")]
+  expect changes_in(case) == ["1: -21 g"]
 }
 
 test "small losses add up" {
-  expect differences(weighed_as(["10", "9.9", "9.8", "9.7"])) == [(spot(0, 3), "0.3 g")]
+  expect changes_in(handed_on(["10", "9.9", "9.8", "9.7"].map(it => grams(it, "0.1"))))
+    == ["3: -0.3 g"]
 }
 
 test "portions and what a test used explain a loss, but only if they were weighed" {
@@ -52,7 +37,7 @@ test "portions and what a test used explain a loss, but only if they were weighe
   expect problems_in(case) == []
 
   case.step(spot(1, 0)).weighed = grams("")
-  expect differences(case) == [(spot(0, 2), "3 g")]
+  expect changes_in(case) == ["2: -3 g"]
   expect problems_in(case).has((spot(1, 0), :missing_weight))
 }
 
@@ -61,21 +46,24 @@ test "a sample that was weighed on a rough scale doesn't hide a gain" {
   case.step(spot(0, 0)).weighed = grams("28.00", "0.01")
   case.step(spot(1, 0)).weighed = grams("0.1", "1")
   case.step(spot(0, 2)).weighed = grams("28.90", "0.01")
-  expect differences(case) == [(spot(0, 2), "0.90 g")]
+  expect changes_in(case) == ["2: +0.90 g"]
 
   // It can still explain a loss.
   case.step(spot(0, 2)).weighed.amount = "26.90"
-  expect differences(case) == []
+  expect changes_in(case) == []
 }
 
 test "a seizure needs a weight once there's a later one to check" {
-  expect problems_in(weighed_as(["", "5"])) == [(spot(0, 0), :missing_weight)]
-  expect problems_in(weighed_as(["1 oz", "5"])) == [(spot(0, 0), :unreadable_weight("1 oz"))]
+  expect problems_in(handed_on(["", "5", "", ""].map(it => grams(it, "0.1"))))
+    == [(spot(0, 0), :missing_weight)]
+  expect problems_in(handed_on(["1 oz", "5", "", ""].map(it => grams(it, "0.1"))))
+    == [(spot(0, 0), :unreadable_weight("1 oz"))]
 }
 
 test "a note in place of a weight is quoted as unreadable, and isn't passed over as a blank" {
   note = each("-", "N/A", "illegible")
-  expect problems_in(weighed_as(["5", note])) == [(spot(0, 1), :unreadable_weight(note))]
+  expect problems_in(handed_on(["5", note, "", ""].map(it => grams(it, "0.1"))))
+    == [(spot(0, 1), :unreadable_weight(note))]
 }
 
 // What an item can still weigh by one earlier weighing. `errors` adds up the errors of that
@@ -130,7 +118,10 @@ test "weight is unexplained just where following each item forward says" (
 
   var expected = List<Spot>()
   for item in 0..case.items.size { expected += unexplained(case, item) }
-  expect differences(case).map(((at, _)) => at) == expected
+
+  // The model goes by the portions' first weights.
+  found = losses_and_gains(case).filter(change => change.later.is_empty())
+  expect found.map(change => change.now.at) == expected
 }
 
 // Nothing is ever put into an item, so nothing that's taken out of it can excuse this.
@@ -155,7 +146,7 @@ test "an item that's heavier than it once was is in doubt for its weight" (seed:
 }
 
 // An item that's seized at 10 g and handed on twice, and again three times once 12 g is taken.
-fn overdrawn(weights: [Written]) -> Case {
+fn weighed_around_an_excess(weights: [Written]) -> Case {
   var case = build_signed([
     :hand_over(0), :hand_over(1), :sample(2), :hand_over(3), :hand_over(4), :hand_over(5),
   ])
@@ -166,17 +157,18 @@ fn overdrawn(weights: [Written]) -> Case {
 
 test "a gain after an excess is beyond the scale errors together" {
   blank = grams("")
-  expect differences(overdrawn([blank, blank, grams("0.3", "0.2"), blank, blank])) == []
-  expect differences(overdrawn([blank, blank, grams("0.31", "0.2"), blank, blank]))
-    == [(spot(0, 4), "0.31 g")]
+  expect changes_in(weighed_around_an_excess([blank, blank, grams("0.3", "0.2"), blank, blank]))
+    == []
+  expect changes_in(weighed_around_an_excess([blank, blank, grams("0.31", "0.2"), blank, blank]))
+    == ["4: +0.31 g"]
 }
 
 test "a gain in the package is only taken off that one if it came after the excess" {
   blank = grams("")
-  expect differences(overdrawn([gross("20"), gross("25"), grams("3"), blank, blank]))
-    == [(spot(0, 2), "5 g"), (spot(0, 4), "3 g")]
-  expect differences(overdrawn([blank, blank, gross("20"), gross("25"), grams("8")]))
-    == [(spot(0, 5), "5 g"), (spot(0, 6), "3 g")]
+  expect changes_in(weighed_around_an_excess([gross("20"), gross("25"), grams("3"), blank, blank]))
+    == ["2: +5 g", "4: +3 g"]
+  expect changes_in(weighed_around_an_excess([blank, blank, gross("20"), gross("25"), grams("8")]))
+    == ["5: +5 g", "6: +3 g"]
 }
 
 test "however much is taken out, what an item then weighs beyond the rest is a gain, once" (
@@ -192,12 +184,8 @@ test "however much is taken out, what an item then weighs beyond the rest is a g
   for position in 3..=4 { case.step(spot(0, position)).weighed = grams("{later}") }
 
   extra = later - max(0, seized - portion - used)
-  gains = audit(case).filter_map(finding => {
-    :changed_weight(change) = finding.problem else return none
-    if change.is_gain() { (finding.at, change.difference().text()) } else { none }
-  })
-
-  expect gains == if extra > 0 { [(spot(0, 3), "{extra} g")] } else { [] }
+  gains = changes_in(case).filter(change => change.has('+'))
+  expect gains == if extra > 0 { ["3: +{extra} g"] } else { [] }
 }
 
 test "each of a test's three weights is reported if it can't be read, and calls for a first weight" {

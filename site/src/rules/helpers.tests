@@ -2,7 +2,7 @@ import random
 import time
 import ./audit { audit }
 import ./case { Case, Spot }
-import ./finding { Problem }
+import ./finding { Change, Problem }
 import ./step { Kind, Signer, When }
 import ./weight { Gross, Written }
 
@@ -70,11 +70,30 @@ pub fn problems_in(case: Case) -> List<(Spot, Problem)> {
   audit(case).map(finding => (finding.at, finding.problem))
 }
 
+pub fn losses_and_gains(case: Case) -> List<Change> {
+  audit(case).filter_map(finding => {
+    :changed_weight(change) = finding.problem else return none
+    change
+  })
+}
+
+// Each of those as its box's position and its amount, as in "2: -0.3 g". It names the item if that
+// isn't the first.
+pub fn changes_in(case: Case) -> List<Text> {
+  losses_and_gains(case).map(change => {
+    at = change.now.at
+    item = if at.item == 0 { "" } else { " of item {at.item}" }
+    "{at.position}{item}: {if change.is_gain() { "+" } else { "-" }}{change.difference().text()}"
+  })
+}
+
 pub fn grams(amount: Str, error: Str = "") -> Written { Written { amount, error } }
 
 pub fn gross(amount: Str, error: Str = "", packaging: Written = Written {}) -> Written {
   Written { amount, error, gross: Gross { packaging: packaging.amount, error: packaging.error } }
 }
+
+pub fn packed(amount: Str, packaging: Str) -> Written { gross(amount, packaging: grams(packaging)) }
 
 // The same case, with its items and its pages numbered from 1.
 pub fn numbered(take case: Case) -> Case {
@@ -123,6 +142,11 @@ pub fn weighed_along(seized: Written, steps: [(Kind, Written)]) -> Case {
   case.step(spot(0, 0)).weighed = seized
   for index, (_, written) in steps { case.step(spot(0, index + 1)).weighed = written }
   case
+}
+
+// Item 1 is seized at the first weight, and is handed on unopened at each of the others.
+pub fn handed_on(weights: [Written]) -> Case {
+  weighed_along(weights[0], weights[1..].map(it => (Kind.transfer, it)))
 }
 
 // Item 1 is seized at 10 g, sampled, tested, handed over and tested again, on pages 1 to 5. Its

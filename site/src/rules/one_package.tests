@@ -1,23 +1,11 @@
 import random
-import ./audit { audit }
-import ./helpers { build_signed, grams, gross, spot, weighed_along }
+import ./helpers {
+  build_signed, changes_in, grams, gross, handed_on, losses_and_gains, packed, spot, weighed_along,
+}
 import ./step { Kind }
 import ./weight { Written }
 
-// Each loss or gain, as its box's position and how much it is.
-fn changes_in(case: Case) -> List<Text> {
-  audit(case).filter_map(finding => {
-    :changed_weight(change) = finding.problem else return none
-    "{finding.at.position}: {if change.is_gain() { "+" } else { "-" }}{change.difference().text()}"
-  })
-}
-
-// The changes if an item is seized and then handed on unopened, with these weights.
-fn changes_along(weights: [Written]) -> List<Text> {
-  changes_in(weighed_along(weights[0], weights[1..].map(it => (Kind.transfer, it))))
-}
-
-fn packed(amount: Str, packaging: Str) -> Written { gross(amount, packaging: grams(packaging)) }
+fn changes_along(weights: [Written]) -> List<Text> { changes_in(handed_on(weights)) }
 
 test "gross weights of one package are compared beyond their errors, and small changes add up" {
   expect changes_along(["32", "31.8", "31.7", "31.7", "33"].map(it => gross(it, "0.1")))
@@ -82,14 +70,13 @@ test "a weighing of the contents isn't passed over because its change was flagge
   weights = [
     gross("30"), gross("35"), packed("27", "0"), grams("27"), gross("22"), packed("30", "4"),
   ]
-  var case =
-    weighed_along(gross("21", "2", packaging: grams("1")), weights.map(it => (Kind.transfer, it)))
+  var case = handed_on([gross("21", "2", packaging: grams("1"))] + weights)
   case.step(spot(0, 5)).seal_applied = "S1"
   expect changes_in(case) == ["1: +9 g", "2: +5 g", "3: -8 g", "5: -5 g", "6: +4 g"]
 }
 
 test "a loss at a gross weighing doesn't hide a larger one in the next package" {
-  var case = weighed_along(grams("100"), [(:transfer, gross("99.5")), (:transfer, gross("50"))])
+  var case = handed_on([grams("100"), gross("99.5"), gross("50")])
   case.step(spot(0, 1)).seal_applied = "S1"
   expect changes_in(case) == ["1: -0.5 g", "2: -49.5 g"]
 }
@@ -161,8 +148,7 @@ test "one real change is flagged if two weighings settle it, and never as more t
   for change in [-12, -2, 2, 12] {
     real = history(seed, List.filled_by(7, at => if at == 1 + seed % 6 { change } else { 0 }))
     var reported = 0
-    for finding in audit(real.case) {
-      :changed_weight(found) = finding.problem else continue
+    for found in losses_and_gains(real.case) {
       expect found.is_gain() == (change > 0)
       reported += found.difference().micrograms
     }
@@ -189,10 +175,9 @@ fn erratic(edit rng: random.Rng, has_errors: Bool) -> Case {
 // The whole grams of each change that's flagged at a box, which are negative for a loss.
 fn flagged_by_box(case: Case) -> List<List<Int>> {
   var flagged = List.filled(case.items[0].steps.size, List<Int>())
-  for finding in audit(case) {
-    :changed_weight(change) = finding.problem else continue
+  for change in losses_and_gains(case) {
     amount = change.difference().micrograms / 1_000_000
-    flagged[finding.at.position].push(if change.is_gain() { amount } else { -amount })
+    flagged[change.now.at.position].push(if change.is_gain() { amount } else { -amount })
   }
 
   flagged
@@ -241,10 +226,7 @@ test "contents are held to their first weight and their package's net change, if
   var rng = random.new(seed)
   for _ in 0..20 {
     (between, change) = (List.filled_by(4, _ => 45 + rng.below(8)), rng.below(21) - 10)
-    case = weighed_along(
-      grams("30"),
-      (between.map(it => gross("{it}")) + [grams("{30 + change}")]).map(it => (Kind.transfer, it)),
-    )
+    case = handed_on([grams("30")] + between.map(it => gross("{it}")) + [grams("{30 + change}")])
     seen = between[3] - between[0]
     rest = if change < 0 { min(0, change - min(0, seen)) } else { max(0, change - max(0, seen)) }
     expect flagged_by_box(case)[5] == if rest == 0 { [] } else { [rest] }

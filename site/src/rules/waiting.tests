@@ -43,7 +43,7 @@ test "a wait can span the whole calendar" {
 }
 
 // Each gap's title and box, with a limit of 24 hours.
-fn gaps_in(case: Case) -> List<(Text, Spot)> {
+fn gaps_with_day_limit(case: Case) -> List<(Text, Spot)> {
   review(Case { ..case, booking_limit: "24" }).map(gap => (gap.title, gap.finding.at))
 }
 
@@ -61,9 +61,9 @@ fn booked(seized: Str, handed_in: Str) -> Case {
 }
 
 test "a first transfer at the limit is in time, and one a minute later is a gap" {
-  expect gaps_in(booked("2026-03-03 22:40", "2026-03-04 22:40")) == []
+  expect gaps_with_day_limit(booked("2026-03-03 22:40", "2026-03-04 22:40")) == []
   case = booked("2026-03-03 22:40", "2026-03-04 22:41")
-  expect gaps_in(case) == [("Late booking", spot(0, 1))]
+  expect gaps_with_day_limit(case) == [("Late booking", spot(0, 1))]
   gap = review(case)[0]
   expect gap.summary
     == "Item 1 waited 1 d 1 min between the seizure (p.\u{a0}1) and its first transfer (p.\u{a0}2). "
@@ -84,7 +84,7 @@ test "just whoever seized the item is asked where it was kept" {
 
 test "a test before the first transfer neither books the item nor is downstream" {
   case = booked_late()
-  expect gaps_in(case) == [("Late booking", spot(0, 2))]
+  expect gaps_with_day_limit(case) == [("Late booking", spot(0, 2))]
   expect review(case)[0].summary.contains("waited 2 d 9 h 20 min between")
   expect review(case)[0].results == [spot(0, 3)] and review(case)[0].not_cleared == []
 }
@@ -98,12 +98,12 @@ test "a portion is never booked late, and its transfer doesn't book its parent" 
     each("2026-03-03 11:00", "2026-03-08 09:00"),
     "2026-03-10 09:00",
   ])
-  expect gaps_in(case) == [("Late booking", spot(0, 2))]
+  expect gaps_with_day_limit(case) == [("Late booking", spot(0, 2))]
   expect review(Case { ..case, booking_limit: "24" })[0].results == []
 }
 
 test "a transfer that's dated before its seizure is only out of order" {
-  expect gaps_in(booked("2026-03-10 09:00", "2026-03-05 09:00"))
+  expect gaps_with_day_limit(booked("2026-03-10 09:00", "2026-03-05 09:00"))
     == [("Times out of order", spot(0, 1))]
 }
 
@@ -122,8 +122,8 @@ test "with no time of day, a booking is late just if it would be at any time tha
 }
 
 test "nothing stands in for a missing date, not even a later transfer" {
-  expect gaps_in(booked(" 22:40", "2026-03-09 09:00")) == [("Missing time", spot(0, 0))]
-  expect gaps_in(booked("2026-03-03 22:40", " 09:00")) == [("Missing time", spot(0, 1))]
+  expect gaps_with_day_limit(booked(" 22:40", "2026-03-09 09:00")) == [("Missing time", spot(0, 0))]
+  expect gaps_with_day_limit(booked("2026-03-03 22:40", " 09:00")) == [("Missing time", spot(0, 1))]
 }
 
 fn limit_of(typed: Str) -> Int? {

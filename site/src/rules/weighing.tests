@@ -1,5 +1,7 @@
 import ./audit { audit }
-import ./helpers { Edit, build_signed, closely_packed, closely_weighed, grams, gross, spot }
+import ./helpers {
+  Edit, build_signed, closely_packed, closely_weighed, grams, gross, losses_and_gains, spot,
+}
 import ./ledger { Source }
 import ./weight { Written }
 
@@ -370,14 +372,9 @@ fn gains_going_forward(case: Case, item: Int, found: [Finding]) -> List<(Spot, S
 test "a gain shows later just where following each item forward says" (seed: u32) {
   for case in closely_weighed(seed) {
     found = audit(case)
-    var expected = List<(Spot, Source)>(), gains = List<(Spot, Source)>()
+    var expected = List<(Spot, Source)>()
     for item in 0..case.items.size { expected += gains_going_forward(case, item, found) }
-    for finding in found {
-      if finding.problem is :changed_weight(change) and not change.later.is_empty() {
-        gains.push((finding.at, change.now.source))
-      }
-    }
-
-    expect gains == expected
+    gains = losses_and_gains(case).filter(change => not change.later.is_empty())
+    expect gains.map(gain => (gain.now.at, gain.now.source)) == expected
   }
 }

@@ -61,18 +61,20 @@ test "no text gives a negative weight" (written: Written) {
   expect weight.micrograms >= 0 and weight.error >= 0
 }
 
-fn packed(packaging: Str, error: Str = "") -> Written {
+// A gross weight of 31.2 g, with this as its packaging weight.
+fn bag_with(packaging: Str, error: Str = "") -> Written {
   Written { amount: "31.2", error: "0.1", gross: Gross { packaging, error } }
 }
 
 test "a packaging weight is taken off, and both errors are added" {
-  contents = packed("2000 mg", "50").weight()
+  contents = bag_with("2000 mg", "50").weight()
   expect contents?.micrograms == 29_200_000 and contents?.error == 150_000
-  expect packed("31.2").weight()?.micrograms == 0 and not packed("31.2").has_unreadable_packaging()
+  expect bag_with("31.2").weight()?.micrograms == 0
+    and not bag_with("31.2").has_unreadable_packaging()
 }
 
 test "a packaging weight that can't be read, or is more than the gross, counts as not given" {
-  written = packed(each("a bag", "-", "31.200001"), "5")
-  expect written.has_unreadable_packaging() and written.weight() == packed("").weight()
-  expect not packed(" ").has_unreadable_packaging()
+  written = bag_with(each("a bag", "-", "31.200001"), "5")
+  expect written.has_unreadable_packaging() and written.weight() == bag_with("").weight()
+  expect not bag_with(" ").has_unreadable_packaging()
 }
