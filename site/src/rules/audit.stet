@@ -1,16 +1,16 @@
 // Runs every check on every step.
-import ./amounts { as_recorded, comes_to_more, gives_out_too_much, overdraws }
-import ./balance
 import ./case { Case, Spot }
 import ./custody
 import ./finding { Finding, Problem, is_placed }
 import ./lookalikes { looks_blank }
+import ./missing_weight
 import ./reach { reach_carries_on, reaches }
 import ./seals
 import ./shape { is_sound }
 import ./step { Signer, Step, is_filled_in }
 import ./waiting
-import ./weighing
+import ./weight_checks
+import ./weight_specs { as_recorded, comes_to_more, gives_out_too_much, overdraws }
 
 part proofs/audit
 
@@ -34,13 +34,13 @@ pub fn audit(case: Case) -> List<Finding> {
 
   // An item is flagged even if its excess only shows in its portions' later weighings, or theirs.
   claim every item in 0..case.items.size {
-    if gives_out_too_much(case, item) { weighing.has_excess(result, item) }
+    if gives_out_too_much(case, item) { weight_checks.has_excess(result, item) }
   }
 
   // An item and its portions never come to more than it once weighed, with no gap for that.
   claim if is_sound(case.items) {
     every item in 0..case.items.size {
-      if comes_to_more(case, item) { weighing.has_growth(result, case, item) }
+      if comes_to_more(case, item) { weight_checks.has_growth(result, case, item) }
     }
   }
 
@@ -65,7 +65,7 @@ pub fn audit(case: Case) -> List<Finding> {
       == if finding.problem is :late_booking(_) {
         waiting.findings(case).has(finding)
       } else {
-        findings_by_box(case).has(finding) or weighing.findings(case).has(finding)
+        findings_by_box(case).has(finding) or weight_checks.findings(case).has(finding)
       }
   }
 
@@ -75,7 +75,7 @@ pub fn audit(case: Case) -> List<Finding> {
   }
 
   by_box = findings_by_box(case)
-  by_weight = weighing.findings(case)
+  by_weight = weight_checks.findings(case)
   by_limit = waiting.findings(case)
   found = in_order(by_box, by_limit, by_weight)
 
@@ -103,13 +103,16 @@ pub proof fn nothing_hides_a_portion(case: Case, weighed_at: Spot, sampling: Spo
     and case.items[portion].steps[0].weighed.weight() is some(piece)
     and not piece.includes_packaging
     and piece.micrograms - whole.micrograms > piece.error + whole.error
-  claim if audit(case) returns found { weighing.is_overweight(found, sampling) }
+  claim if audit(case) returns found { weight_checks.is_overweight(found, sampling) }
 
   weights = as_recorded(case)
-  amounts.taken_only_grows(case, sampling.item, weighed_at.position, sampling.position, weights)
-  prove amounts.portions_of(case, sampling).has(portion)
-  prove amounts.portions_taken(case, sampling, weights) >= amounts.surely(weights[portion])
-  prove amounts.is_overdrawn_since(case, weighed_at.position, sampling, weights)
+  weight_specs.taken_only_grows(
+    case, sampling.item, weighed_at.position, sampling.position, weights,
+  )
+  prove weight_specs.portions_of(case, sampling).has(portion)
+  prove weight_specs.portions_taken(case, sampling, weights)
+    >= weight_specs.surely(weights[portion])
+  prove weight_specs.is_overdrawn_since(case, weighed_at.position, sampling, weights)
 }
 
 // Setting, changing or clearing the limit neither adds nor removes any gap but a late booking.
@@ -125,7 +128,7 @@ pub proof fn limit_keeps_other_gaps(case: Case, other: Case) {
 
   // Neither of these reads the limit.
   prove findings_by_box(other) == findings_by_box(case)
-    and weighing.findings(other) == weighing.findings(case)
+    and weight_checks.findings(other) == weight_checks.findings(case)
 }
 
 fn in_order(first: [Finding], second: [Finding], third: [Finding]) -> List<Finding> {
@@ -206,7 +209,7 @@ fn findings_at(case: Case, spot: Spot) -> List<Finding> {
   if step.kind != :portion { problems += custody.blanks(step) }
   problems.map(problem => Finding(spot, problem))
     + seals.findings(case, spot)
-    + balance.blanks(case, spot)
+    + missing_weight.findings(case, spot)
 }
 
 spec fn flags_order_between(found: [Finding], case: Case, from: Spot, to: Spot) -> Bool {

@@ -1,12 +1,12 @@
 // Checks that no more was taken out of an item than it weighed.
-import ./amounts {
-  at_least, is_more, is_overdrawn_since, overdraws, portions_of, surely, taken_before,
-  takes_an_amount,
-}
 import ./case { Case, Spot }
 import ./finding { Excess }
 import ./ledger { Entry, is_ledger, lists_taking, lists_weighing, surely_taken }
 import ./weight { Weight, total }
+import ./weight_specs {
+  at_least, is_more, is_overdrawn_since, overdraws, portions_of, surely, taken_before,
+  takes_an_amount,
+}
 
 part proofs/excess
 

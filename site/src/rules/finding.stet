@@ -1,10 +1,10 @@
-import ./amounts { at_least }
 import ./case { Case, Hours, Spot }
 import ./custody { runs_backward }
 import ./ledger { Entry }
 import ./reach { reaches }
 import ./step { Signer, Step }
 import ./weight { Weight, Written, total }
+import ./weight_specs { at_least }
 
 pub type Role = giver | keeper
 

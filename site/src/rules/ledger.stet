@@ -1,7 +1,9 @@
 // An item's ledger lists, in order, each time it was weighed and each amount that was taken out.
-import ./amounts { portions_of, portions_taken, surely, taken_at, taken_before, takes_an_amount }
 import ./case { Case, Spot }
 import ./weight { Weight, Written }
+import ./weight_specs {
+  portions_of, portions_taken, surely, taken_at, taken_before, takes_an_amount,
+}
 
 part proofs/ledger
 
@@ -40,7 +42,7 @@ pub spec fn surely_taken(entry: Entry) -> Int {
 
 // Each item's weight on its first receipt.
 pub fn first_weights(case: Case) -> List<Weight?> {
-  claim result == amounts.as_recorded(case)
+  claim result == weight_specs.as_recorded(case)
 
   case.items.map(item => item.steps[0].weighed.weight())
 }

@@ -1,13 +1,14 @@
 // The lemmas by which an item with no gain or excess, nor any in its portions, is never heavier
 // than it once was.
-part of weighing
+part of weight_checks
 
 // Whether an item either has growth flagged, or else is in order and weighed at least `least`.
 spec fn is_settled(found: [Finding], case: Case, item: Int, least: Weight?) -> Bool {
   require 0 <= item < case.items.size
 
   has_growth(found, case, item)
-    or not amounts.comes_to_more(case, item) and surely(least) >= amounts.needed(case, item, 0)
+    or not weight_specs.comes_to_more(case, item)
+      and surely(least) >= weight_specs.needed(case, item, 0)
 }
 
 proof fn settles(
@@ -25,7 +26,7 @@ proof fn settles(
     is_settled(found, case, later, weights[later])
   }
 
-  require if amounts.gives_out_too_much(case, item) { has_excess(found, item) }
+  require if weight_specs.gives_out_too_much(case, item) { has_excess(found, item) }
   require shows_growth(entries, found)
     or never_gains(entries) and accounts_for(surely(least), entries)
   claim is_settled(found, case, item, least)
@@ -76,17 +77,17 @@ proof fn never_comes_to_more(entries: [Entry], case: Case, item: Int, weights: [
   require 0 <= item < case.items.size and weights.size == case.items.size
   require is_ledger(entries, case, item, case.items[item].steps.size, weights)
     and never_gains(entries)
-  require are_enough_for(weights, case, item) and not amounts.gives_out_too_much(case, item)
-  claim not amounts.comes_to_more(case, item)
+  require are_enough_for(weights, case, item) and not weight_specs.gives_out_too_much(case, item)
+  claim not weight_specs.comes_to_more(case, item)
 
   prove every position, step in case.items[item].steps {
-    not is_more(amounts.needed(case, item, position), step.weighed.weight())
-      and not is_more(amounts.needed(case, item, position + 1), step.left.weight())
+    not is_more(weight_specs.needed(case, item, position), step.weighed.weight())
+      and not is_more(weight_specs.needed(case, item, position + 1), step.left.weight())
   } by {
     prove every first, before in entries {
       if before.at.position == position and not before.is_taken() {
         from = if before.source == :left { position + 1 } else { position }
-        not is_more(amounts.needed(case, item, from), before.weight)
+        not is_more(weight_specs.needed(case, item, from), before.weight)
       }
     } by {
       if before.at.position == position and not before.is_taken() {
@@ -122,8 +123,8 @@ proof fn never_comes_to_more(entries: [Entry], case: Case, item: Int, weights: [
       weights,
     )
     takes_all_that_leaves(case, Spot { item, position }, weights)
-    prove not is_more(amounts.needed(case, item, position + 1), step.left.weight())
-    prove not is_more(amounts.needed(case, item, position), step.weighed.weight())
+    prove not is_more(weight_specs.needed(case, item, position + 1), step.left.weight())
+    prove not is_more(weight_specs.needed(case, item, position), step.weighed.weight())
   }
 }
 
@@ -148,7 +149,7 @@ proof fn needs_no_more(
   spec limit = entries[..first].sum(surely_taken)
     + entries[first].weight.micrograms
     + entries[first].weight.error
-  claim amounts.needed(case, item, position)
+  claim weight_specs.needed(case, item, position)
     <= max(leaving_from(case, item, position), limit - taken_before(case, item, position, weights))
 
   decreases case.items[item].steps.size - position
@@ -158,17 +159,17 @@ proof fn needs_no_more(
     needs_no_more(entries, first, case, item, position + 1, weights)
     prove every last, now in entries {
       if now.at.position == position and not now.is_taken() {
-        entries[..last].sum(surely_taken) + amounts.at_least(now.weight) <= limit
+        entries[..last].sum(surely_taken) + weight_specs.at_least(now.weight) <= limit
       }
     }
 
     step = case.items[item].steps[position]
     prove if step.weighed.weight() is some(weight) {
-      taken_before(case, item, position, weights) + amounts.at_least(weight) <= limit
+      taken_before(case, item, position, weights) + weight_specs.at_least(weight) <= limit
     }
 
     prove if step.left.weight() is some(weight) {
-      taken_before(case, item, position + 1, weights) + amounts.at_least(weight) <= limit
+      taken_before(case, item, position + 1, weights) + weight_specs.at_least(weight) <= limit
     }
   }
 }

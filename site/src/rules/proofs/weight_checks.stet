@@ -1,11 +1,13 @@
 // The lemmas by which the weights that are implied for an item's portions lead to its own.
-part of weighing
+part of weight_checks
 
 // Whether each item from `first` on is counted as at least what it has to have weighed.
 spec fn are_enough(weights: [Weight?], case: Case, first: Int) -> Bool {
   require 0 <= first and weights.size == case.items.size
 
-  every item in first..case.items.size { surely(weights[item]) >= amounts.needed(case, item, 0) }
+  every item in first..case.items.size {
+    surely(weights[item]) >= weight_specs.needed(case, item, 0)
+  }
 }
 
 // The same, of just one item's portions.
@@ -14,7 +16,7 @@ spec fn are_enough_for(weights: [Weight?], case: Case, item: Int) -> Bool {
 
   every portion in item + 1..case.items.size {
     if case.items[portion].taken_at is some(id) and holds(case.items[item], id) {
-      surely(weights[portion]) >= amounts.needed(case, portion, 0)
+      surely(weights[portion]) >= weight_specs.needed(case, portion, 0)
     }
   }
 }
@@ -23,7 +25,7 @@ proof fn takes_all_that_leaves(case: Case, at: Spot, weights: [Weight?]) {
   require case.has(at)
     and weights.size == case.items.size
     and are_enough_for(weights, case, at.item)
-  claim amounts.leaving(case, at) <= taken_at(case, at, weights)
+  claim weight_specs.leaving(case, at) <= taken_at(case, at, weights)
 }
 
 proof fn leaving_is_taken(case: Case, item: Int, position: Int, weights: [Weight?]) {
@@ -54,7 +56,8 @@ proof fn heaviest_is_enough(
   require weights.size == case.items.size and are_enough_for(weights, case, item)
   require is_ledger(entries, case, item, case.items[item].steps.size, weights)
   require accounts_for(least, entries)
-  claim taken_before(case, item, position, weights) + amounts.needed(case, item, position) <= least
+  claim taken_before(case, item, position, weights) + weight_specs.needed(case, item, position)
+    <= least
   decreases case.items[item].steps.size - position
 
   if position < case.items[item].steps.size {
@@ -87,7 +90,7 @@ proof fn some_step_overdraws(case: Case, from: Int, at: Spot, weights: [Weight?]
 proof fn too_much_overdraws(case: Case, item: Int, weights: [Weight?]) {
   require 0 <= item < case.items.size
   require weights.size == case.items.size and are_enough(weights, case, item + 1)
-  claim if amounts.gives_out_too_much(case, item) { is_ever_overdrawn(case, item, weights) }
+  claim if weight_specs.gives_out_too_much(case, item) { is_ever_overdrawn(case, item, weights) }
 
   prove every position, step in case.items[item].steps {
     if is_more(leaving_from(case, item, position), step.weighed.weight())

@@ -1,5 +1,5 @@
-// What the receipts say came out of an item. These define the rules about weight straight from the
-// boxes, and know nothing of ledgers.
+// What the claims about weight mean. Nothing here runs. These go straight by the boxes, and know
+// nothing of the ledgers that the checks use.
 import ./case { Case, Spot }
 import ./weight { Weight }
 

@@ -1,19 +1,19 @@
 // Runs the checks of weight over a whole case.
-import ./amounts {
-  is_more, is_overdrawn_since, leaving_from, overdraws, surely, taken_at, taken_before,
-  takes_an_amount,
-}
-import ./balance { changes, late_gains, never_gains, shows_growth }
 import ./case { Case, Spot }
 import ./excess { accounts_for, excesses, heaviest, heaviest_parts, ledger_shows_excesses }
 import ./finding { Excess, Finding, is_gain_or_excess, is_in_later_portion, is_placed }
 import ./ledger { Entry, first_weights, is_ledger, ledger, surely_taken }
+import ./loss_or_gain { changes, late_gains, never_gains, shows_growth }
 import ./reach { any_reaches, reach_carries_on, reaches }
 import ./shape { holds, is_sound }
 import ./weight { Weight }
+import ./weight_specs {
+  is_more, is_overdrawn_since, leaving_from, overdraws, surely, taken_at, taken_before,
+  takes_an_amount,
+}
 
 part proofs/growth
-part proofs/weighing
+part proofs/weight_checks
 
 // Portions are held against their parent as they were recorded when they were taken, and as heavy
 // as any later weighing of them, or of their own portions, implies that they were. `ungrown` is
@@ -22,18 +22,18 @@ part proofs/weighing
 pub fn findings(case: Case) -> List<Finding> {
   claim every spot: Spot {
     is_overweight(result, spot)
-      == (case.has(spot) and overdraws(case, spot, amounts.as_recorded(case)))
+      == (case.has(spot) and overdraws(case, spot, weight_specs.as_recorded(case)))
   }
 
   claim every item in 0..case.items.size {
-    if amounts.gives_out_too_much(case, item) { has_excess(result, item) }
+    if weight_specs.gives_out_too_much(case, item) { has_excess(result, item) }
   }
 
   claim are_about_weight(result)
   claim if is_sound(case.items) { are_placed(result, case) }
   claim if is_sound(case.items) {
     every item in 0..case.items.size {
-      if amounts.comes_to_more(case, item) { has_growth(result, case, item) }
+      if weight_specs.comes_to_more(case, item) { has_growth(result, case, item) }
     }
   }
 
@@ -91,8 +91,8 @@ fn check_implied(
 ) -> Weight? {
   require 0 <= item < case.items.size and implied.size == case.items.size
   proved require are_enough(implied, case, item + 1)
-  claim surely(result) >= amounts.needed(case, item, 0)
-  claim if amounts.gives_out_too_much(case, item) { has_excess(found, item) }
+  claim surely(result) >= weight_specs.needed(case, item, 0)
+  claim if weight_specs.gives_out_too_much(case, item) { has_excess(found, item) }
   claim adds_late_findings(found, old found, case)
 
   entries = ledger(case, item, implied)

@@ -1,12 +1,11 @@
 // Checks that each weighing of an item agrees with the earlier ones, less what was taken out.
-import ./amounts { at_least }
 import ./case { Case, Spot }
 import ./excess { counts, takes_packaging }
 import ./finding { Basis, Change, Finding, grows_at, is_gain_or_excess }
 import ./ledger { Entry, surely_taken }
-import ./lookalikes { looks_blank }
 import ./one_package { package_change }
 import ./weight { Weight }
+import ./weight_specs { at_least }
 
 pub fn changes(case: Case, entries: [Entry]) -> List<Finding> {
   claim every finding in result {
@@ -200,53 +199,4 @@ spec fn holds_steady(entries: [Entry], last: Int) -> Bool {
 spec fn is_gain(before: Entry, taken: Int, now: Entry) -> Bool {
   not before.is_taken()
     and taken + at_least(now.weight) > before.weight.micrograms + before.weight.error
-}
-
-pub fn blanks(case: Case, spot: Spot) -> List<Finding> {
-  claim every finding in result {
-    finding.at == spot
-      and finding.starts == [spot]
-      and finding.problem is :unreadable_weight(_) | :unreadable_packaging(_) | :missing_weight
-  }
-
-  claim every written in [case.step(spot).weighed, case.step(spot).used, case.step(spot).left] {
-    if written.is_unreadable() {
-      result.any(finding => finding.problem is :unreadable_weight(_))
-    }
-  }
-
-  claim every written in [case.step(spot).weighed, case.step(spot).used, case.step(spot).left] {
-    if written.has_unreadable_packaging() {
-      result.any(finding => finding.problem == :unreadable_packaging(written))
-    }
-  }
-
-  step = case.step(spot)
-  var found = List<Finding>()
-  for written in [step.weighed, step.used, step.left] {
-    if written.is_unreadable() {
-      found.push(Finding(spot, :unreadable_weight(written.amount.trim())))
-    }
-
-    if written.has_unreadable_packaging() {
-      found.push(Finding(spot, :unreadable_packaging(written)))
-    }
-  }
-
-  if step.kind.is_first and looks_blank(step.weighed.amount) and weight_matters(case, spot.item) {
-    found.push(Finding(spot, :missing_weight))
-  }
-
-  found
-}
-
-// A phone or a knife needs no weight. An item does if it, its parent or a portion was ever weighed.
-fn weight_matters(case: Case, item: Int) -> Bool {
-  var relatives: List<Int> = [item]
-  if case.origin(item) is some(sampling) { relatives.push(sampling.item) }
-  for position in 0..case.items[item].steps.size {
-    relatives += case.portions(Spot { item, position })
-  }
-
-  relatives.any(relative => case.items[relative].steps.any(step => step.gives_a_weight()))
 }
