@@ -112,7 +112,7 @@ fn unreadable_packaging(written: Written, here: Str) -> Text {
 
 fn changed_weight(case: Case, change: Change) -> Text {
   var text = "{item_name(case.items[change.now.at.item])} weighed {cited(case, change.before)}"
-  if change.taken.micrograms > 0 or change.reported.micrograms > 0 {
+  if change.taken.micrograms > 0 or change.already_flagged.micrograms > 0 {
     text += ". {allowed_for(change)}, that leaves {expected(change)}"
   }
 
@@ -130,15 +130,15 @@ const one_package = " No sampling, test or resealing is recorded in between, so 
 fn allowed_for(change: Change) -> Text {
   mark = if change.taken.includes_packaging { " gross" } else { "" }
   taken = "Less the {change.taken.text()}{mark} taken out"
-  if change.reported.micrograms == 0 { return taken }
+  if change.already_flagged.micrograms == 0 { return taken }
   direction = if change.is_gain() { "gain" } else { "loss" }
-  reported = "the {direction} of {change.reported.text()} that's flagged earlier"
-  if change.taken.micrograms > 0 { "{taken}, and with {reported}" } else { "With {reported}" }
+  earlier = "the {direction} of {change.already_flagged.text()} that's flagged earlier"
+  if change.taken.micrograms > 0 { "{taken}, and with {earlier}" } else { "With {earlier}" }
 }
 
 // What the later weighing should have been.
 pub fn expected(change: Change) -> Text {
-  if change.emptied_by is not none and change.reported.micrograms == 0 { return "nothing" }
+  if change.basis == :after_excess and change.already_flagged.micrograms == 0 { return "nothing" }
   figure = change.expected().text()
   if change.basis == :one_package { return "{figure} gross" }
   if change.is_gain() and change.basis == :at_least { return "at most {figure}" }

@@ -59,77 +59,38 @@ pub fn Excess.portions(self, case: Case) -> List<Int> {
   steps_after(@parent, @at.position + 1).flat_map(spot => case.portions(spot))
 }
 
-// Two weighings of an item that disagree, and all that was taken out between them. If that counts a
-// portion as more than its first weight, `later` has the weights that show how heavy it was.
-// `reported` is how much of the same loss or gain is flagged at an earlier weighing, and still
-// stands. If an excess left nothing, `emptied_by` is the last amount that was taken.
+// Two weighings of an item that disagree, and all that was taken out between them.
+// loss_or_gain.stet has the rule that finds one.
 pub data Change {
   before: Entry,
   taken: Weight,
   now: Entry,
   basis: Basis,
-  later: List<Entry> = [],
-  reported: Weight = Weight {},
-  emptied_by: Entry? = none,
+  start: Entry,  // Only the gaps after this can be part of the same change.
+  remainder: Weight,  // What there should be once `taken` is out.
+  already_flagged: Weight = Weight {},  // The part of the change that's an earlier gap.
+  later: List<Entry> = [],  // The weights that show a portion to be more than its first.
 }
 
 // A change is `at_least` so much if packaging that nobody weighed could make it larger. One of
-// `one_package` compares gross weights as they stand.
-pub type Basis = contents | at_least | one_package
+// `one_package` compares gross weights as they stand, and one `after_excess` is a gain from
+// nothing.
+pub type Basis = contents | at_least | one_package | after_excess
+
+pub fn Change.new(before: Entry, taken: Weight, now: Entry, basis: Basis) -> Change {
+  Change { before, taken, now, basis, start: before, remainder: before.weight.minus(taken) }
+}
 
 pub fn Change.is_gain(self) -> Bool { @now.weight.exceeds(@before.weight.minus(@taken)) }
 
+// What the later weighing should have been.
 pub fn Change.expected(self) -> Weight {
-  var rest = @before.weight.minus(@taken)
-  if @emptied_by is not none { (rest.micrograms, rest.places) = (0, 0) }
-  if @is_gain() { rest.plus(@reported) } else { rest.minus(@reported) }
+  if @is_gain() { @remainder.plus(@already_flagged) } else { @remainder.minus(@already_flagged) }
 }
 
-// What's left of this change once those that were reported since its earlier weighing are allowed
-// for, or none if that's within the scale errors.
-pub fn Change.beyond(self, reported: [Change]) -> Change? {
-  claim if result is some(rest) { rest.before == @before and rest.now == @now }
-
-  rest = Change { ..self, reported: @still_standing(reported) }
-  if rest.difference().micrograms > rest.difference().error { rest } else { none }
-}
-
-// How much of this change was reported at a weighing in between, and wasn't made up again.
-fn Change.still_standing(self, reported: [Change]) -> Weight {
-  (is_gain, is_of_contents) = (@is_gain(), @is_of_contents())
-  start = @emptied_by else @before
-  var net = Weight {}, last = start
-  for other in reported {
-    if not other.now.is_after(start) { continue }
-    if other.is_gain() != is_gain {
-      // One that's measured from further back may have been over by the earlier weighing. But that
-      // doubt mustn't shrink a change in the contents.
-      is_within = not start.is_after(other.before)
-      if is_within or is_of_contents and net.micrograms > 0 { net = net.minus(other.difference()) }
-    } else if not other.now.is_same_field(@now) {
-      // Nor must one that only undoes a change the other way, as from 40 g to 43 g and back.
-      undoes = is_of_contents and not last.is_after(other.before)
-      if net.micrograms < 0 and not undoes { net = Weight {} }
-      net = net.plus(other.difference())
-    }
-
-    last = other.now
-  }
-
-  if net.micrograms <= 0 { return Weight {} }
-
-  // Two weighings of the contents settle the total, however rough the scales between them were.
-  if is_of_contents {
-    return Weight { micrograms: net.micrograms, places: net.places }
-  }
-
-  Weight { ..net, includes_packaging: false }
-}
-
-fn Change.is_of_contents(self) -> Bool {
-  @basis != :one_package
-    and not @before.weight.includes_packaging
-    and not @now.weight.includes_packaging
+// How much was gained or lost.
+pub fn Change.difference(self) -> Weight {
+  if @is_gain() { @now.weight.minus(@expected()) } else { @expected().minus(@now.weight) }
 }
 
 // The steps at which something could have been taken out between the two weighings.
@@ -143,11 +104,6 @@ pub fn Change.portions(self, case: Case) -> List<Int> {
 fn steps_after(weighing: Entry, end: Int) -> List<Spot> {
   first = weighing.next_step()
   List.filled_by(end - first, offset => Spot { ..weighing.at, position: first + offset })
-}
-
-// How much was gained or lost.
-pub fn Change.difference(self) -> Weight {
-  if @is_gain() { @now.weight.minus(@expected()) } else { @expected().minus(@now.weight) }
 }
 
 // A gap in the paperwork. It shows on the receipt `at`, and its doubt spreads from `starts`.

@@ -1,4 +1,5 @@
 import random
+import ./case { Case }
 import ./helpers {
   build_signed, changes_in, grams, gross, handed_on, losses_and_gains, packed, spot, weighed_along,
 }

@@ -3,7 +3,7 @@ import ./case { Case, Spot }
 import ./excess { accounts_for, excesses, heaviest, heaviest_parts, ledger_shows_excesses }
 import ./finding { Excess, Finding, is_gain_or_excess, is_in_later_portion, is_placed }
 import ./ledger { Entry, first_weights, is_ledger, ledger, surely_taken }
-import ./loss_or_gain { changes, late_gains, never_gains, shows_growth }
+import ./loss_or_gain { never_gains, shows_growth }
 import ./reach { any_reaches, reach_carries_on, reaches }
 import ./shape { holds, is_sound }
 import ./weight { Weight }
@@ -59,7 +59,7 @@ pub fn findings(case: Case) -> List<Finding> {
     found += plain_findings(case, item, recorded)
     entries = ledger(case, item, ungrown)
     implied[item] = check_implied(edit found, case, item, implied, excesses(entries))
-    found += late_gains(entries, grounds, found)
+    found += loss_or_gain.by_later_weights(entries, grounds, found)
 
     trusted = before_growth(entries, found)
     least = heaviest(trusted)
@@ -139,7 +139,8 @@ fn plain_findings(case: Case, item: Int, recorded: [Weight?]) -> List<Finding> {
   entries = ledger(case, item, recorded)
   found = excesses(entries)
   proof ledger_shows_excesses(entries, found, case, item, recorded)
-  changes(case, entries) + found.map(excess => Finding(excess.at, :overweight(excess)))
+  loss_or_gain.by_first_weights(case, entries)
+    + found.map(excess => Finding(excess.at, :overweight(excess)))
 }
 
 fn add_late_findings(edit found: List<Finding>, case: Case, implied: [Excess], lasting: [Excess]) {
