@@ -149,6 +149,8 @@ pub fn handed_on(weights: [Written]) -> Case {
   weighed_along(weights[0], weights[1..].map(it => (Kind.transfer, it)))
 }
 
+pub fn changes_along(weights: [Written]) -> List<Text> { changes_in(handed_on(weights)) }
+
 // Item 1 is seized at 10 g, sampled, tested, handed over and tested again, on pages 1 to 5. Its
 // portion 1-A starts at 1 g, and is tested (p. 7).
 pub fn tested_on_the_way() -> Case {

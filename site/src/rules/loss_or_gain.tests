@@ -1,16 +1,15 @@
 import random
 import ./audit { audit }
 import ./helpers {
-  Edit, Scribble, build_signed, changes_in, closely_weighed, grams, gross, handed_on,
+  Edit, Scribble, build_signed, changes_along, changes_in, closely_weighed, grams, gross,
   losses_and_gains, problems_in, scribbled, spot,
 }
 import ./weight { Weight, Written }
 
 test "a change is flagged once, and only beyond both scales' errors" {
-  expect changes_in(handed_on(["10", "9.8", "", ""].map(it => grams(it, "0.1")))) == []
-  expect changes_in(handed_on(["10", "", "9.79", "9.79"].map(it => grams(it, "0.1"))))
-    == ["2: -0.21 g"]
-  expect changes_in(handed_on(["10", "10.3", "", ""].map(it => grams(it, "0.1")))) == ["1: +0.3 g"]
+  expect changes_along(["10", "9.8", "", ""].map(it => grams(it, "0.1"))) == []
+  expect changes_along(["10", "", "9.79", "9.79"].map(it => grams(it, "0.1"))) == ["2: -0.21 g"]
+  expect changes_along(["10", "10.3", "", ""].map(it => grams(it, "0.1"))) == ["1: +0.3 g"]
 }
 
 test "a bare scale error beside kilograms allows for that many kilograms" {
@@ -23,8 +22,7 @@ test "a bare scale error beside kilograms allows for that many kilograms" {
 }
 
 test "small losses add up" {
-  expect changes_in(handed_on(["10", "9.9", "9.8", "9.7"].map(it => grams(it, "0.1"))))
-    == ["3: -0.3 g"]
+  expect changes_along(["10", "9.9", "9.8", "9.7"].map(it => grams(it, "0.1"))) == ["3: -0.3 g"]
 }
 
 test "portions and what a test used explain a loss, but only if they were weighed" {
