@@ -4,6 +4,7 @@ import ./case { Case, Spot }
 import ./excess { counts, takes_packaging }
 import ./finding { Basis, Change, Finding, grows_at, is_gain_or_excess }
 import ./ledger { Entry, Source, surely_taken }
+import ./ungrown { Ungrown }
 import ./weight { Weight }
 import ./weight_specs { at_least }
 
@@ -258,14 +259,10 @@ fn is_in_contents(change: Change) -> Bool {
     and not change.now.weight.includes_packaging
 }
 
-// Finds the gains that only show in portions' later weights. `entries` counts each portion as the
-// sum of its `grounds`. No weighing is held to one from before a gain or an excess, which covers
-// it.
-pub fn by_later_weights(
-  entries: [Entry],
-  grounds: [List<Entry>],
-  found: [Finding],
-) -> List<Finding> {
+// Finds the gains that only show in portions' later weights, in a ledger that counts each portion
+// as its `ungrown` weight. No weighing is held to one from before a gain or an excess that's
+// `found`, which covers it.
+pub fn by_later_weights(entries: [Entry], ungrown: Ungrown, found: [Finding]) -> List<Finding> {
   claim every finding in result { is_change_in(finding, entries) }
   claim never_gains(entries) or shows_growth(entries, found) or shows_growth(entries, result)
 
@@ -278,7 +275,7 @@ pub fn by_later_weights(
     if found.any(finding => finding.is_growth_at(entry)) {
       since = index
     } else if not entry.is_taken()
-        and nearest_gain(entries[since..index], entry, grounds) is some(change) {
+        and nearest_gain(entries[since..index], entry, ungrown) is some(change) {
       gains.push(Finding(entry.at, :changed_weight(change)))
       since = index
     }
@@ -289,7 +286,7 @@ pub fn by_later_weights(
 
 // Unlike `nearest_change`, this looks for no loss, since those go by first weights. And `earlier`
 // never goes back past a gain or an excess, so it has neither of those to allow for.
-fn nearest_gain(earlier: [Entry], now: Entry, grounds: [List<Entry>]) -> Change? {
+fn nearest_gain(earlier: [Entry], now: Entry, ungrown: Ungrown) -> Change? {
   claim match result {
     some(change) => change.now == now
       and earlier.has(change.before)
@@ -301,12 +298,6 @@ fn nearest_gain(earlier: [Entry], now: Entry, grounds: [List<Entry>]) -> Change?
 
   look_back(earlier, (since, taken) => {
     change = try gain(since, taken.sure, now)
-    Change { ..change, later: since.flat_map(entry => later_weights(entry, grounds)) }
+    Change { ..change, later: since.flat_map(entry => ungrown.later_weights(entry)) }
   })
-}
-
-// The weights that a portion is counted by, unless that's just its first.
-fn later_weights(entry: Entry, grounds: [List<Entry>]) -> List<Entry> {
-  :portion(item) = entry.source else return []
-  grounds[item].filter(ground => ground.at != Spot { item, position: 0 })
 }

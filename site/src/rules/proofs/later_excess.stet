@@ -1,5 +1,25 @@
-// The lemmas by which the weights that are implied for an item's portions lead to its own.
-part of weight_checks
+// The lemmas by which the heaviest weights of an item's portions lead to its own.
+part of later_excess
+
+// Whether these are an item's own excesses, and it has one if it gives out too much.
+pub spec fn shows_too_much(found: [Excess], case: Case, item: Int) -> Bool {
+  require 0 <= item < case.items.size
+
+  (every excess in found { excess.at.item == item and is_from_case(excess, case) })
+    and if weight_specs.gives_out_too_much(case, item) { found.size > 0 }
+}
+
+// Whether an excess is at a box, and its portions were taken from that box's item.
+pub spec fn is_from_case(excess: Excess, case: Case) -> Bool {
+  case.has(excess.at) and every entry in excess.taken {
+    case.has(entry.at)
+      and entry.at.item == excess.at.item
+      and if entry.source is :portion(item) {
+        entry.at.item < item < case.items.size
+          and case.items[item].taken_at == case.step(entry.at).id
+      }
+  }
+}
 
 // Whether each item from `first` on is counted as at least what it has to have weighed.
 spec fn are_enough(weights: [Weight?], case: Case, first: Int) -> Bool {
@@ -11,7 +31,7 @@ spec fn are_enough(weights: [Weight?], case: Case, first: Int) -> Bool {
 }
 
 // The same, of just one item's portions.
-spec fn are_enough_for(weights: [Weight?], case: Case, item: Int) -> Bool {
+pub spec fn are_enough_for(weights: [Weight?], case: Case, item: Int) -> Bool {
   require 0 <= item < case.items.size and weights.size == case.items.size
 
   every portion in item + 1..case.items.size {
@@ -21,7 +41,7 @@ spec fn are_enough_for(weights: [Weight?], case: Case, item: Int) -> Bool {
   }
 }
 
-proof fn takes_all_that_leaves(case: Case, at: Spot, weights: [Weight?]) {
+pub proof fn takes_all_that_leaves(case: Case, at: Spot, weights: [Weight?]) {
   require case.has(at)
     and weights.size == case.items.size
     and are_enough_for(weights, case, at.item)
@@ -44,7 +64,7 @@ proof fn leaving_is_taken(case: Case, item: Int, position: Int, weights: [Weight
   }
 }
 
-proof fn heaviest_is_enough(
+pub proof fn heaviest_is_enough(
   entries: [Entry],
   least: Int,
   case: Case,
