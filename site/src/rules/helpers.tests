@@ -87,6 +87,18 @@ pub fn changes_in(case: Case) -> List<Text> {
   })
 }
 
+// Each excess, as the step that it's at, the weight taken and the parent's weight.
+pub fn excesses_in(case: Case) -> List<(Spot, Text)> {
+  var found = List<(Spot, Text)>()
+  for finding in audit(case) {
+    if finding.problem is :overweight(excess) | :overweight_later(excess) {
+      found.push((finding.at, "{excess.total().text()} of {excess.parent.weight.text()}"))
+    }
+  }
+
+  found
+}
+
 pub fn grams(amount: Str, error: Str = "") -> Written { Written { amount, error } }
 
 pub fn gross(amount: Str, error: Str = "", packaging: Written = Written {}) -> Written {
@@ -163,6 +175,17 @@ pub fn tested_on_the_way() -> Case {
 
   case.step(spot(0, 0)).weighed = grams("10")
   case.step(spot(1, 0)).weighed = grams("1")
+  case
+}
+
+// A seizure of 10 g, with a portion of 1 g from each of two samplings. Each portion is tested
+// twice.
+pub fn two_portions() -> Case {
+  var case =
+    build_signed([:sample(0), :sample(1), :run_test(4), :run_test(5), :run_test(3), :run_test(4)])
+  case.step(spot(0, 0)).weighed = grams("10")
+  case.step(spot(1, 0)).weighed = grams("1")
+  case.step(spot(2, 0)).weighed = grams("1")
   case
 }
 

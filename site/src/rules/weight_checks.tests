@@ -1,196 +1,10 @@
+// These hold the checks, all together, to slow models that go straight by the boxes.
 import ./audit { audit }
 import ./helpers {
-  Edit, build_signed, closely_packed, closely_weighed, grams, gross, losses_and_gains, spot,
+  Edit, build_signed, closely_packed, closely_weighed, excesses_in, grams, losses_and_gains, spot,
 }
 import ./ledger { Source }
 import ./weight { Written }
-
-// Each excess, as the step that it's at, the weight taken and the parent's weight.
-fn flagged(case: Case) -> List<(Spot, Text)> {
-  var found = List<(Spot, Text)>()
-  for finding in audit(case) {
-    if finding.problem is :overweight(excess) | :overweight_later(excess) {
-      found.push((finding.at, "{excess.total().text()} of {excess.parent.weight.text()}"))
-    }
-  }
-
-  found
-}
-
-test "two portions are added up, and allowed all three scale errors and no more" {
-  var case = build_signed([:sample(0), :add_portion(2)])
-  case.step(spot(0, 0)).weighed = grams("10", "0.1")
-  case.step(spot(1, 0)).weighed = grams("5", "0.01")
-  case.step(spot(2, 0)).weighed = grams("5.12", "0.01")
-  expect flagged(case) == []
-  case.step(spot(2, 0)).weighed.amount = "5.120001"
-  expect flagged(case) == [(spot(0, 1), "10.120001 g of 10 g")]
-}
-
-test "a bare scale error beside milligrams doesn't hide a heavy portion" {
-  var case = build_signed([:sample(0)])
-  case.step(spot(0, 0)).weighed = grams("100 mg", "1")
-  case.step(spot(1, 0)).weighed = grams("350 mg", "1")
-  expect flagged(case) == [(spot(0, 1), "0.350 g of 0.100 g")]
-}
-
-test "portions from different samplings are added up, with what a test used" {
-  var case = build_signed([:sample(0), :run_test(1), :sample(2)])
-  case.step(spot(0, 0)).weighed = grams("10")
-  case.step(spot(1, 0)).weighed = grams("4")
-  case.step(spot(0, 2)).used = grams("3")
-  case.step(spot(2, 0)).weighed = grams("4")
-  expect flagged(case) == [(spot(0, 3), "11 g of 10 g")]
-}
-
-test "an unweighed portion doesn't hide a portion of it that outweighs the seizure" {
-  var case = build_signed([:sample(0), :sample(2)])
-  case.step(spot(0, 0)).weighed = grams("10")
-  case.step(spot(2, 0)).weighed = grams("20")
-  expect flagged(case) == [(spot(0, 1), "20 g of 10 g")]
-}
-
-test "a portion that outgrows its parent later is flagged, and casts no doubt on its twin" {
-  var case = build_signed([:sample(0), :add_portion(2), :run_test(2)])
-  case.step(spot(0, 0)).weighed = grams("10")
-  case.step(spot(1, 0)).weighed = grams("1")
-  case.step(spot(2, 0)).weighed = grams("1")
-  case.step(spot(1, 1)).weighed = grams("50")
-  expect flagged(case) == [(spot(0, 1), "51 g of 10 g")]
-  expect audit(case).all(finding => finding.starts == [spot(1, 1)])
-}
-
-test "a portion that grew is flagged where it was taken, and not at a later sampling" {
-  var case = build_signed([:sample(0), :sample(1), :run_test(3)])
-  case.step(spot(0, 0)).weighed = grams("10")
-  case.step(spot(1, 0)).weighed = grams("1")
-  case.step(spot(2, 0)).weighed = grams("2")
-
-  // At 9 g it's only too heavy with the later portion, and at 50 g it is by itself.
-  grown = each(9, 50)
-  case.step(spot(1, 1)).weighed = grams("{grown}")
-  expect flagged(case) == [(spot(0, 1), "{grown + 2} g of 10 g")]
-  expect audit(case).all(finding => finding.starts == [spot(1, 1)])
-}
-
-// A seizure of 10 g, with a portion of 1 g from each of two samplings. Each portion is tested
-// twice.
-fn two_portions() -> Case {
-  var case =
-    build_signed([:sample(0), :sample(1), :run_test(4), :run_test(5), :run_test(3), :run_test(4)])
-  case.step(spot(0, 0)).weighed = grams("10")
-  case.step(spot(1, 0)).weighed = grams("1")
-  case.step(spot(2, 0)).weighed = grams("1")
-  case
-}
-
-// Where each excess that only shows later is flagged, and where its doubt starts.
-fn late_doubts(case: Case) -> List<(Spot, List<Spot>)> {
-  audit(case)
-    .filter(finding => finding.problem is :overweight_later(_))
-    .map(finding => (finding.at, finding.starts.sorted_by(start => start.item)))
-}
-
-test "two portions that only outgrow their parent together are both in doubt from where they grew" {
-  var case = two_portions()
-  case.step(spot(1, 1)).weighed = grams("6")
-  case.step(spot(2, 2)).weighed = grams("6")
-  expect late_doubts(case) == [(spot(0, 1), [spot(1, 1), spot(2, 2)])]
-}
-
-test "a portion that outgrew its parent by itself doesn't hide another that grew" {
-  var case = two_portions()
-  case.step(spot(1, 1)).weighed = grams("50")
-  case.step(spot(2, 2)).weighed = grams("6")
-  expect late_doubts(case).sorted_by(((_, starts)) => starts.size)
-    == [(spot(0, 1), [spot(1, 1)]), (spot(0, 1), [spot(1, 1), spot(2, 2)])]
-}
-
-test "a portion that lost weight isn't blamed for another's growth" {
-  var case = two_portions()
-  case.step(spot(1, 1)).weighed = grams("0.5")
-  case.step(spot(2, 2)).weighed = grams("50")
-  expect late_doubts(case) == [(spot(0, 2), [spot(2, 2)])]
-}
-
-test "a portion that wasn't weighed when it was taken is in doubt from its sampling" {
-  var case = two_portions()
-  case.step(spot(2, 0)).weighed = grams("")
-  case.step(spot(2, 1)).weighed = grams("20")
-  case.step(spot(2, 2)).weighed = grams("50")
-  expect late_doubts(case) == [(spot(0, 2), [spot(0, 2)])]
-}
-
-test "an excess in a portion's own portion spares the seizure" {
-  // Item 1 is 1 g of a seizure of 10 g, and item 2 is taken from item 1 and tested.
-  var case = build_signed([:sample(0), :sample(2), :run_test(4)])
-  case.step(spot(0, 0)).weighed = grams("10")
-  case.step(spot(1, 0)).weighed = grams("1")
-  (seizures_sampling, portions_sampling, tested) = (spot(0, 1), spot(1, 1), spot(2, 1))
-
-  case.step(spot(2, 0)).weighed = grams("50")
-  expect late_doubts(case) == [(seizures_sampling, [portions_sampling])]
-
-  case.step(spot(2, 0)).weighed = grams("")
-  case.step(tested).weighed = grams("50")
-  expect late_doubts(case)
-    == [(seizures_sampling, [portions_sampling]), (portions_sampling, [portions_sampling])]
-
-  case.step(spot(2, 0)).weighed = grams("0.5")
-  expect late_doubts(case) == [(seizures_sampling, [tested]), (portions_sampling, [tested])]
-}
-
-test "a portion that's within its own scale error isn't quoted as part of an excess" {
-  var case = two_portions()
-  case.step(spot(1, 0)).weighed = grams("1", "99")
-  case.step(spot(2, 0)).weighed = grams("11")
-  expect flagged(case) == [(spot(0, 2), "11 g of 10 g")]
-}
-
-test "an excess isn't flagged again at a sampling whose portion was never weighed" {
-  var case = two_portions()
-  case.step(spot(1, 0)).weighed = grams("11")
-  case.step(spot(2, 0)).weighed = grams("")
-  expect flagged(case) == [(spot(0, 1), "11 g of 10 g")]
-}
-
-test "a twin's small gain doesn't clear a portion that outweighs its parent" {
-  var case = build_signed([:sample(0), :add_portion(2), :run_test(3), :run_test(2)])
-  case.step(spot(0, 0)).weighed = grams("10")
-  case.step(spot(1, 0)).weighed = grams("9", "2")
-  case.step(spot(1, 1)).weighed = grams("10.5")
-  case.step(spot(2, 0)).weighed = grams("0.1")
-  case.step(spot(2, 1)).weighed = grams("0.2")
-  expect late_doubts(case) == [(spot(0, 1), [spot(0, 1)])]
-}
-
-test "a portion's growth spares its parent even if another portion was only weighed later" {
-  var case = two_portions()
-  case.step(spot(1, 1)).weighed = grams("50")
-  case.step(spot(2, 0)).weighed = grams("")
-  case.step(spot(2, 1)).weighed = grams("1")
-  expect late_doubts(case) == [(spot(0, 1), [spot(1, 1)])]
-}
-
-test "a gain during a test doesn't clear the parent of what the portion weighed before it" {
-  var case = two_portions()
-  case.step(spot(1, 0)).weighed = grams("")
-  case.step(spot(1, 1)).weighed = grams("20")
-  case.step(spot(1, 1)).left = grams("21")
-  expect late_doubts(case) == [(spot(0, 1), [spot(0, 1)]), (spot(0, 2), [spot(0, 2)])]
-}
-
-test "a small gain in a portion's package doesn't clear the parent that it outweighs" {
-  var case = two_portions()
-  case.step(spot(1, 0)).weighed = gross("20")
-  case.step(spot(1, 1)).weighed = gross("21")
-  case.step(spot(1, 2)).weighed = grams("15")
-  expect late_doubts(case) == [(spot(0, 1), [spot(0, 1)]), (spot(0, 2), [spot(0, 2)])]
-
-  // A gain of 6 g could be the whole of it.
-  case.step(spot(1, 1)).weighed = gross("26")
-  expect late_doubts(case) == [(spot(0, 1), [spot(1, 1)])]
-}
 
 data Reading { amount: u8, error: u8 }
 
@@ -255,7 +69,7 @@ test "an item is flagged just if it gives out more than it had" (
     if step.kind == :lab_test { step.used = written[(index * 5 + 2) % written.size] }
   }
 
-  items = flagged(case).map(((at, _)) => at.item)
+  items = excesses_in(case).map(((at, _)) => at.item)
   for item in 0..case.items.size { expect items.has(item) == gives_out_too_much(case, item) }
 }
 
@@ -263,7 +77,7 @@ test "an item is flagged just if it gives out too much, whatever its packaging c
   seed: u32,
 ) {
   for case in closely_packed(seed) {
-    items = flagged(case).map(((at, _)) => at.item)
+    items = excesses_in(case).map(((at, _)) => at.item)
     for item in 0..case.items.size { expect items.has(item) == gives_out_too_much(case, item) }
   }
 }
