@@ -3,8 +3,8 @@ import icons { Icon }
 import ../kinds { KindIcon }
 import ../report/words
 import ../rules/case { Item }
-import ../rules/lookalikes { looks_blank }
 import ../rules/step { Signer, Step }
+import ../rules/typed_text { looks_blank }
 import ../rules/weight { Written }
 import ./outcome { Outcome }
 

@@ -1,8 +1,8 @@
 // The fields of a receipt. Each reports every change as it's made, so there's nothing to submit.
 import widgets/combobox { Combobox }
 import ../desk
-import ../rules/lookalikes { look_alike, looks_blank }
-import ../rules/step { Signer, When, name_key }
+import ../rules/step { Signer, When }
+import ../rules/typed_text { look_alike, looks_blank, name_key }
 import ../rules/weight { Gross, Written }
 
 pub view TextField(label: Str, text: Str, on.change: Text, ...input) {

@@ -2,8 +2,8 @@
 import ../rules/case { Case, Spot }
 import ../rules/finding { Change, Delay, Excess, Finding, Problem, Role }
 import ../rules/ledger { Entry }
-import ../rules/lookalikes { looks_blank }
 import ../rules/step { Step, When }
+import ../rules/typed_text { looks_blank }
 import ../rules/weight { Weight, Written }
 import ./words { item_name, moment, page, person, receipt }
 

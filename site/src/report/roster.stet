@@ -1,8 +1,7 @@
 // The names on a case's receipts.
 import ../rules/case { Case }
-import ../rules/lookalikes { look_alike }
 import ../rules/people { People }
-import ../rules/step { name_key }
+import ../rules/typed_text { look_alike, name_key }
 import ./words
 
 // `typed` has each way that it's typed, which differ only in case or punctuation.

@@ -1,6 +1,7 @@
 // Gathers the questions by the witness who can answer them.
 import ../rules/case { Case }
-import ../rules/step { Signer, name_key }
+import ../rules/step { Signer }
+import ../rules/typed_text { name_key }
 import ./assumptions { Assumption }
 import ./questions { Question, about_packaging, questions }
 import ./review { Gap }

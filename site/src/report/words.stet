@@ -1,8 +1,8 @@
 // The phrases that the page and the memo use for the parts of a case. A blank is always called one.
 import time
 import ../rules/case { Case, Item, Spot }
-import ../rules/lookalikes { looks_blank }
 import ../rules/step { Signer, Step, When }
+import ../rules/typed_text { looks_blank }
 import ../rules/weight { Written }
 
 pub fn item_name(item: Item) -> Text {

@@ -2,12 +2,12 @@
 import ./case { Case, Spot }
 import ./custody
 import ./finding { Finding, Problem, is_placed }
-import ./lookalikes { looks_blank }
 import ./missing_weight
 import ./reach { reach_carries_on, reaches }
 import ./seals
 import ./shape { is_sound }
-import ./step { Signer, Step, is_filled_in }
+import ./step { Signer, Step }
+import ./typed_text { is_filled_in, looks_blank }
 import ./waiting
 import ./weight_checks
 import ./weight_specs { as_recorded, comes_to_more, gives_out_too_much, overdraws }

@@ -1,12 +1,12 @@
 // A case is a list of items, each with its own steps. A portion is an item that was taken from
 // another at a sampling.
 import json { Json }
-import ./lookalikes { as_it_looks }
 import ./people { People }
 import ./shape {
   has_source, has_unique_ids, holds, is_consistent, is_sound, links_back, starts_properly,
 }
 import ./step { Kind, Step }
+import ./typed_text { as_it_looks }
 
 // The first step is a seizure or a portion, and `taken_at` is the id of a portion's sampling.
 pub data Item is Json {

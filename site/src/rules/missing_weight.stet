@@ -1,7 +1,7 @@
 // Checks that a receipt's weights can be read, and that an item starts with one if it needs to.
 import ./case { Case, Spot }
 import ./finding { Finding }
-import ./lookalikes { looks_blank }
+import ./typed_text { looks_blank }
 
 pub fn findings(case: Case, spot: Spot) -> List<Finding> {
   claim every finding in result {

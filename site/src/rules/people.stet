@@ -1,6 +1,7 @@
 // The names that someone has joined as one person. Nothing here joins any by guess.
 import json { Json }
-import ./step { Signer, is_filled_in, name_key }
+import ./step { Signer }
+import ./typed_text { is_filled_in, name_key }
 
 // They're called by the first of their names. A name stays here even if no receipt has it any more,
 // since a join belongs to the spelling.

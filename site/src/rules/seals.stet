@@ -2,7 +2,8 @@
 import ./case { Case, Spot }
 import ./finding { Finding, is_placed }
 import ./people { People }
-import ./step { Step, is_filled_in, is_same_seal }
+import ./step { Step }
+import ./typed_text { is_filled_in, is_same_seal }
 
 pub fn findings(case: Case, spot: Spot) -> List<Finding> {
   require case.has(spot)

@@ -1,8 +1,7 @@
 // A step is one box of the diagram, and holds what one receipt says and no more.
 import json { Json }
 import time
-import unicode
-import ./lookalikes { as_it_looks, looks_blank }
+import ./typed_text { is_filled_in, is_unreadable, looks_blank, name_key }
 import ./weight { Written }
 
 // A kind that `is_first` begins an item, one that `leaves_open` needs a new seal afterward, and one
@@ -87,15 +86,7 @@ pub fn Step.ends_old_seal(self) -> Bool {
 
 // Whether a transfer's new seal counts as blank, but shows that there was one.
 pub fn Step.has_unreadable_seal(self) -> Bool {
-  if @kind != :transfer or is_filled_in(@seal_applied) { return false }
-  text = folded(@seal_applied)
-  for letter in text.chars {
-    if letter == '?' or unicode.is_digit(letter) { return true }
-  }
-
-  run_together = plain_words(text).join("")
-  ["illegible", "unreadable", "redacted"].any(note => text.contains(note))
-    or ["notlegible", "notreadable"].any(note => run_together.contains(note))
+  @kind == :transfer and is_unreadable(@seal_applied)
 }
 
 pub fn Step.gives_a_weight(self) -> Bool {
@@ -134,55 +125,6 @@ pub spec fn fills_in(full: When, part: When) -> Bool {
   (part.date is none or part.date == full.date) and (part.clock is none or part.clock == full.clock)
 }
 
-// Names match if their words do, whatever their case and the spaces, periods and commas between
-// them. Initials aren't matched with whole names or run into them, since that would be a guess.
-pub fn name_key(name: Str) -> Text {
-  folded(name).replace(".", " ").replace(",", " ").words().list().join(" ")
-}
-
-fn folded(text: Str) -> Text { unicode.name_key(as_it_looks(text)) }
-
-// What people write for a blank, in lower case and with the space left out of two words.
-const notes_for_a_blank = """
-  unk unkn unknown notknown none nobody noname noseal nonumber leftblank empty missing illegible
-  notlegible unreadable notreadable redacted unsigned notsigned nosignature unsealed notsealed
-  unrecorded notrecorded nonerecorded norecord notgiven nonegiven notstated notlisted nonelisted
-  notnoted notshown notprovided notspecified unspecified notavailable unavailable notapplicable
-  unnamed notnamed unidentified
-  """
-
-const notes: Set<Text> = Set.of(notes_for_a_blank.words().list().map(word => Text(word)))
-
-// These could be part of a real name or seal, so they only stand for a blank by themselves.
-const lone_notes: List<Text> = ["na", "nil", "noone", "blank", "tbd"]
-
-// A dash stands for a blank, and so does anything with a question mark or a note such as
-// "illegible" in it. So two of them never make a match.
-pub fn is_filled_in(text: Str) -> Bool {
-  claim if text.is_empty() { not result }
-
-  if text.is_empty() or text.has('?') { return false }
-  words = plain_words(text)
-  for index, word in words {
-    if notes.has(word) or index > 0 and notes.has(words[index - 1] + word) { return false }
-  }
-
-  whole = words.join("")
-  not whole.is_empty() and not notes.has(whole) and not lone_notes.has(whole)
-}
-
-// Each run of letters and digits, in lower case.
-fn plain_words(text: Str) -> List<Text> {
-  var plain = ""
-  for letter in folded(text).chars {
-    plain.push_char(
-      if unicode.is_letter(letter) or unicode.is_digit(letter) { letter } else { ' ' }
-    )
-  }
-
-  plain.words().list().map(word => Text(word))
-}
-
 pub fn Signer.is_named(self) -> Bool { is_filled_in(@name) }
 
 // Two blanks never match.
@@ -190,10 +132,4 @@ pub fn Signer.has_same_name(self, other: Signer) -> Bool {
   claim if result { @is_named() and other.is_named() }
 
   @is_named() and other.is_named() and name_key(@name) == name_key(other.name)
-}
-
-pub fn is_same_seal(a: Str, b: Str) -> Bool { seal_key(a) == seal_key(b) }
-
-fn seal_key(seal: Str) -> Text {
-  folded(seal).replace("-", "").replace("#", "").replace(" ", "")
 }

@@ -1,6 +1,6 @@
 // Weights are whole numbers of micrograms, so that nothing is ever rounded.
 import json { Json }
-import ./lookalikes { as_it_looks, looks_blank }
+import ./typed_text { as_it_looks, looks_blank }
 
 const most_digits = 9
 

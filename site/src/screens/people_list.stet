@@ -4,7 +4,7 @@ import extra/data_table { column }
 import extra/text_order
 import ../desk
 import ../report/roster { Name, Roster }
-import ../rules/step { name_key }
+import ../rules/typed_text { name_key }
 
 // `person` is the name to call them by, if this one is joined to any other.
 data Row is Fields { name: Text, also_typed: Text, pages: Text, person: Text? }
