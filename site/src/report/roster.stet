@@ -1,7 +1,7 @@
 // The names on a case's receipts.
 import ../rules/case { Case }
 import ../rules/people { People }
-import ../rules/typed_text { look_alike, name_key }
+import ../rules/typed_text { look_key, name_key }
 import ./words
 
 // `typed` has each way that it's typed, which differ only in case or punctuation.
@@ -11,16 +11,17 @@ pub data Name { typed: List<Text> = [], pages: List<Text> = [] }
 pub data Roster { names: Map<Text, Name>, people: People }
 
 pub fn Roster.new(case: Case) -> Roster {
-  var names = Map<Text, Name>()
+  var names = Map<Text, Name>(), key_by_look = Map<Text, Text>()
+  for typed in case.names() {
+    names.get_or_insert(name_key(typed), Name {}).typed.push(typed)
+    key_by_look[look_key(typed)] = name_key(typed)
+  }
+
   for spot in case.spots() {
     step = case.step(spot)
-    for signer in step.signers().filter(it => it.is_named()) {
-      edit name = names.get_or_insert(name_key(signer.name), Name {})
-      if not name.typed.any(it => look_alike(it, signer.name)) {
-        name.typed.push(signer.name.trim())
-      }
-
-      if not name.pages.has(words.page(step)) { name.pages.push(words.page(step)) }
+    for signer in step.signers() {
+      key = key_by_look.get(look_key(signer.name)) else continue
+      if not names[key].pages.has(words.page(step)) { names[key].pages.push(words.page(step)) }
     }
   }
 

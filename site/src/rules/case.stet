@@ -6,7 +6,7 @@ import ./shape {
   has_source, has_unique_ids, holds, is_consistent, is_sound, links_back, starts_properly,
 }
 import ./step { Kind, Step }
-import ./typed_text { as_it_looks }
+import ./typed_text { look_key }
 
 // The first step is a seizure or a portion, and `taken_at` is the id of a portion's sampling.
 pub data Item is Json {
@@ -67,14 +67,13 @@ pub fn Case.seizures(self) -> List<Int> {
 
 pub fn Case.tests(self) -> List<Spot> { @spots().filter(spot => @step(spot).kind == :lab_test) }
 
-// Each name on the receipts, as it's first typed there.
+// Each name on the receipts, as it's first typed there. Those that look alike are listed once, and
+// those that count as blank are left out.
 pub fn Case.names(self) -> List<Text> {
   signers = @items.flat_map(item => item.steps.flat_map(step => step.signers()))
   var names = List<Text>(), seen = Set<Text>()
   for signer in signers {
-    if signer.is_named() and seen.add(as_it_looks(signer.name).trim()) {
-      names.push(signer.name.trim())
-    }
+    if seen.add(look_key(signer.name)) and signer.is_named() { names.push(signer.name.trim()) }
   }
 
   names

@@ -23,7 +23,8 @@ pub fn as_it_looks(text: Str) -> Text {
 }
 
 pub fn looks_blank(text: Str) -> Bool { as_it_looks(text).is_blank() }
-pub fn look_alike(a: Str, b: Str) -> Bool { as_it_looks(a).trim() == as_it_looks(b).trim() }
+pub fn look_alike(a: Str, b: Str) -> Bool { look_key(a) == look_key(b) }
+pub fn look_key(text: Str) -> Text { as_it_looks(text).trim() }
 
 fn plain_form(letter: Char) -> Char {
   if letter.is_space() { return ' ' }
