@@ -42,11 +42,11 @@ pub fn excesses_at_heaviest(case: Case) -> List<List<Excess>> {
 }
 
 // Flags each of an item's excesses `at_heaviest` that isn't `found` already. The item is in doubt
-// for one that's there even `without_growth` in its portions, and otherwise just they are.
+// for one that's there even in its `ungrown` ledger, and otherwise just the portions that grew are.
 pub fn findings(
   case: Case,
   at_heaviest: [Excess],
-  without_growth: [Excess],
+  ungrown: [Entry],
   found: [Finding],
 ) -> List<Finding> {
   proved require every excess in at_heaviest { is_from_case(excess, case) }
@@ -56,6 +56,8 @@ pub fn findings(
     has_excess(found, excess.at.item) or has_excess(result, excess.at.item)
   }
 
+  if at_heaviest.is_empty() { return [] }
+  without_growth = excesses(ungrown)
   var added = List<Finding>()
   for excess in at_heaviest {
     if found.any(other => other.at == excess.at and other.problem is :overweight(_)) { continue }

@@ -93,7 +93,7 @@ pub fn is_filled_in(text: Str) -> Bool {
 // already, no real name or seal can be mistaken here, so a note counts even inside a longer word.
 // Only a phrase is found however it's spaced, so "not-readable" counts and "un-readable" doesn't.
 pub fn is_unreadable(text: Str) -> Bool {
-  if is_filled_in(text) { return false }
+  if text.is_empty() or is_filled_in(text) { return false }
   plain = folded(text)
   for letter in plain.chars {
     if letter == '?' or unicode.is_digit(letter) { return true }

@@ -56,7 +56,7 @@ pub fn findings(case: Case) -> List<Finding> {
 
     found += by_first_weights(case, item, first)
     entries = ledger(case, item, ungrown.weights)
-    found += later_excess.findings(case, at_heaviest[item], excesses(entries), found)
+    found += later_excess.findings(case, at_heaviest[item], entries, found)
     prove if weight_specs.gives_out_too_much(case, item) {
       at_heaviest[item][0].at.item == item and has_excess(found, item)
     }
