@@ -18,7 +18,7 @@ view Page() {
     class="app"
     on.keydown={commands.press(event)}
     on.beforeinput={commands.replace_browser_undo(event.handle)}
-    on.focusin={desk.leave_field()}
+    on.focusin={desk.end_undo_step()}
   >
     <TopBar/>
     <main>

@@ -16,9 +16,18 @@ pub type Selection = nothing | gap(number: Int) | assumption(letter: Text) | ste
 pub var selection = Selection.nothing
 var history = History<Case>.new(max_steps: 200)
 
-// All that's typed in one visit to a field is one step for Undo.
-var is_typing = false
-var is_erasing_limit = false
+// The last keystroke of Undo's latest step, if more typing can still join that step.
+var last_keystroke: Keystroke? = none
+
+type Keystroke = typing | erasing_limit
+
+// All that's typed in one visit to a field is one step for Undo. But starting to erase the booking
+// limit begins another, so that Undo brings back even a limit that was just typed.
+table begins_undo_step(last: Keystroke?, next: Keystroke) -> Bool {
+  none          | _              => true
+  some(:typing) | :erasing_limit => true
+  _             | _              => false
+}
 
 live saved = storage.slot(
   storage_key,
@@ -47,34 +56,36 @@ pub fn select(chosen: Selection) { @selection = chosen }
 
 pub fn edit_step(id: Int, make_change: fn(edit Step)) {
   spot = @case.find(id) else return
-  type_in(draft => make_change(edit draft.step(spot)))
+  type_in(:typing, draft => make_change(edit draft.step(spot)))
 }
 
 pub fn edit_item(step_id: Int, make_change: fn(edit Item)) {
   spot = @case.find(step_id) else return
-  type_in(draft => make_change(edit draft.items[spot.item]))
+  type_in(:typing, draft => make_change(edit draft.items[spot.item]))
 }
 
-pub fn rename(title: Str) { type_in(draft => draft.title = title) }
+pub fn rename(title: Str) { type_in(:typing, draft => draft.title = title) }
 
-// Starting to erase the limit begins a new step, so Undo brings back even one that was just typed.
 pub fn set_booking_limit(typed: Str) {
   is_erasing = typed.size < @case.booking_limit.size
-  if is_erasing and not @is_erasing_limit { @is_typing = false }
-  @is_erasing_limit = is_erasing
-  type_in(draft => draft.booking_limit = typed)
+  type_in(if is_erasing { :erasing_limit } else { :typing }, draft => draft.booking_limit = typed)
 }
 
-pub fn leave_field() { @is_typing = false }
-
-fn type_in(make_change: fn(edit Case)) {
+fn type_in(keystroke: Keystroke, make_change: fn(edit Case)) {
   var draft = copy @case
   make_change(edit draft)
-  if draft == @case { return }
-  if not @is_typing { @history.record(@case) }
-  save(draft)
-  @is_typing = true
+  if draft != @case {
+    if begins_undo_step(@last_keystroke, keystroke) { @history.record(@case) }
+    save(draft)
+  } else if @last_keystroke is none {
+    return  // A keystroke that changes nothing can join a step, but can't begin one.
+  }
+
+  @last_keystroke = keystroke
 }
+
+// A step ends when the focus moves, and when anything but typing changes the case.
+pub fn end_undo_step() { @last_keystroke = none }
 
 pub fn change(make_change: fn(edit Case)) {
   var draft = copy @case
@@ -94,14 +105,14 @@ pub fn redo() {
 
 pub fn save(draft: Case) {
   @saved.set(draft)
-  @is_typing = false
+  end_undo_step()
   drop_stale_selection()
 }
 
 // An Undo here would now erase the other tab's work.
 fn follow_other_tab() {
   @history.clear()
-  @is_typing = false
+  end_undo_step()
   drop_stale_selection()
 }
 

@@ -16,6 +16,23 @@ test "Undo takes back one field at a time, and Redo brings it back" {
   expect tab.value("Weight") == "123" and tab.is_disabled("Redo")
 }
 
+test "each run of erasing in the booking limit begins a step, and what's typed next is part of it" {
+  tab = open_tab("/")
+  for key in ["1", "2", "3", "backspace", "backspace", "4", "backspace"] {
+    tab.press_in("Booking limit", key)
+  }
+
+  // Typing over the 1 changes nothing, but does end that run.
+  tab.type("Booking limit", "1")
+  tab.press_in("Booking limit", "backspace")
+  for limit in ["1", "14", "123", ""] {
+    tab.click("Undo")
+    expect tab.value("Booking limit") == limit
+  }
+
+  expect tab.is_disabled("Undo")
+}
+
 test "undoing a new box closes its form" {
   tab = open_tab("/")
   tab.click("Add a seizure")
