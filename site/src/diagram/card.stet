@@ -1,12 +1,33 @@
-// What a box shows of its receipt.
+// What a box shows of its receipt, and how many lines that takes.
 import icons { Icon }
 import ../kinds { KindIcon }
 import ../report/words
 import ../rules/case { Item }
-import ../rules/step { Signer, Step }
+import ../rules/step { Kind, Signer, Step }
 import ../rules/typed_text { looks_blank }
 import ../rules/weight { Written }
 import ./outcome { Outcome }
+
+// The lines to allow under a box's heading. A box doesn't grow to fit, but gets its height from
+// this, so a line that's added to `Card` has to be counted here.
+pub fn line_count(step: Step) -> Int {
+  above_facts = match step.kind {
+    :seizure => 3                         // What, who and when.
+    :portion => 3                         // It only shows what, but has as much room as a seizure.
+    :transfer => 3                        // From whom, to whom and when.
+    :sampling => 2                        // Who and when.
+    :lab_test => 3 + Outcome(step).lines  // The method, any lines for the result, who and when.
+  }
+
+  above_facts + fact_lines(step.kind, step.is_weighed_gross())
+}
+
+table fact_lines(kind: Kind, is_weighed_gross: Bool) -> Int {
+  :sampling or :lab_test | true  => 3  // The seals, the weight before and the weight left.
+  _                      | true  => 2  // The seals, and then the weight.
+  :sampling              | false => 2  // The seals, and then both weights.
+  _                      | false => 1
+}
 
 pub view Card(item: Item, step: Step) {
   <span class="heading">
@@ -36,7 +57,7 @@ pub view Card(item: Item, step: Step) {
       <span class.blank={step.when.clock is none}>{words.clock(step.when)}</span>
     </span>
   }
-  <span class="facts muted" class.stacked={step.kind == :sampling or step.is_weighed_gross()}>
+  <span class="facts muted" class.stacked={fact_lines(step.kind, step.is_weighed_gross()) > 1}>
     <Fact
       icon={if step.is_seal_broken { icons.lock_open } else { icons.lock }}
       text={seal_text(step)}

@@ -5,13 +5,17 @@ import ./layout { Cell, Layout }
 pub const box_width = 228
 const column_pitch = box_width + 24
 const row_gap = 48  // A wait fits above a flag.
-const line_height = 19
 const margin = 36
+
+// These go with `.box` in picture.css and `.heading` in card.css.
+const line_height = 19
+const heading_height = line_height + 13  // With its padding and its margin.
+const box_edges = 6  // Both borders, and some room under the last line.
 
 // Arrows run near a box's left edge, which leaves the rest of its top for flags.
 const arrow_inset = 22
 
-pub fn box_height(layout: Layout) -> Int { 114 + layout.extra_lines * line_height }
+pub fn box_height(layout: Layout) -> Int { heading_height + layout.lines * line_height + box_edges }
 
 pub fn left(cell: Cell) -> Int { margin + cell.column * column_pitch }
 pub fn top(cell: Cell, height_of_box: Int) -> Int { margin + cell.row * (height_of_box + row_gap) }

@@ -1,19 +1,12 @@
 // Places the boxes on a grid. An item runs down a column, and its portions branch off to the right.
 import ../rules/case { Case, Spot }
-import ../rules/step { Step }
-import ./outcome { Outcome }
+import ./card
 
 pub data Cell { column: Int = 0, row: Int = 0 }
 
-// `heads` has the cell of the first box of each item that's drawn. Every box has room for
-// `extra_lines`, since one with a gross weight gives each of its weights a line, and a long
-// result goes under its method.
-pub data Layout {
-  heads: Map<Int, Cell> = Map(),
-  columns: Int = 0,
-  rows: Int = 0,
-  extra_lines: Int = 0,
-}
+// `heads` has the cell of the first box of each item that's drawn. The boxes are all one height,
+// with room for the `lines` of the fullest.
+pub data Layout { heads: Map<Int, Cell> = Map(), columns: Int = 0, rows: Int = 0, lines: Int = 0 }
 
 pub fn Layout.cell(self, spot: Spot) -> Cell {
   head = @heads.get(spot.item) else panic("only a step that's drawn has a cell")
@@ -30,17 +23,10 @@ pub fn Layout.of_seizures(case: Case, seizures: [Int]) -> Layout {
   }
 
   for item, _ in layout.heads {
-    for step in case.items[item].steps {
-      layout.extra_lines = max(layout.extra_lines, extra_lines(step))
-    }
+    for step in case.items[item].steps { layout.lines = max(layout.lines, card.line_count(step)) }
   }
 
   layout
-}
-
-fn extra_lines(step: Step) -> Int {
-  for_gross = if step.is_weighed_gross() { 1 } else { 0 }
-  if step.kind == :lab_test { 2 * for_gross + Outcome(step).lines } else { for_gross }
 }
 
 // The cells that one sampling's portions take up, from the row of their arrow downward.
