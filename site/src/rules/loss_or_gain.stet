@@ -135,11 +135,11 @@ fn changes_in_contents(entries: [Entry]) -> Map<Int, Change> {
 fn nearest_change(earlier: [Entry], now: Entry, flagged: [Change]) -> Change? {
   claim if result is some(change) { change.now == now and earlier.has(change.before) }
 
-  look_back(earlier, (since, taken) => {
-    change = if taken.sure.exceeds(since[0].weight) {
-      gain_after_excess(since, taken.sure, now)
+  look_back(earlier, (stretch, taken) => {
+    change = if taken.sure.exceeds(stretch[0].weight) {
+      gain_after_excess(stretch, taken.sure, now)
     } else {
-      gain(since, taken.sure, now) else loss(since, taken.all, now)
+      gain(stretch, taken.sure, now) else loss(stretch, taken.all, now)
     }
 
     unflagged(try change, flagged)
@@ -152,7 +152,7 @@ data Taken { all: Weight = Weight {}, sure: Weight = Weight {} }
 
 // Compares with each earlier weighing, from the nearest, until one shows a change. They're all
 // tried, since changes that are each within the scale errors can add up. `compare` is given the
-// entries from that weighing on, which the functions below call `since`.
+// entries from that weighing on, which the functions below call `stretch`.
 fn look_back(earlier: [Entry], compare: fn([Entry], Taken) -> Change?) -> Change? {
   var taken = Taken {}
   for index, entry in reverse earlier {
@@ -169,31 +169,31 @@ fn look_back(earlier: [Entry], compare: fn([Entry], Taken) -> Change?) -> Change
   none
 }
 
-fn gain(since: [Entry], taken: Weight, now: Entry) -> Change? {
-  if not now.weight.exceeds(since[0].weight.minus(taken)) { return none }
-  Change(since[0], taken, now, basis_of(since, now))
+fn gain(stretch: [Entry], taken: Weight, now: Entry) -> Change? {
+  if not now.weight.exceeds(stretch[0].weight.minus(taken)) { return none }
+  Change(stretch[0], taken, now, basis_of(stretch, now))
 }
 
-fn loss(since: [Entry], taken: Weight, now: Entry) -> Change? {
-  if not since[0].weight.exceeds(now.weight.plus(taken)) { return none }
-  Change(since[0], taken, now, basis_of(since, now))
+fn loss(stretch: [Entry], taken: Weight, now: Entry) -> Change? {
+  if not stretch[0].weight.exceeds(now.weight.plus(taken)) { return none }
+  Change(stretch[0], taken, now, basis_of(stretch, now))
 }
 
-fn basis_of(since: [Entry], now: Entry) -> Basis {
-  is_gross = since[0].weight.includes_packaging or now.weight.includes_packaging
-  if is_gross or takes_packaging(since) { :at_least } else { :contents }
+fn basis_of(stretch: [Entry], now: Entry) -> Basis {
+  is_gross = stretch[0].weight.includes_packaging or now.weight.includes_packaging
+  if is_gross or takes_packaging(stretch) { :at_least } else { :contents }
 }
 
 // More was taken than there was, which is flagged as an excess. That leaves nothing, so all that
 // the item now weighs has come since the last amount was taken. A gross weight could be nothing
 // too.
-fn gain_after_excess(since: [Entry], taken: Weight, now: Entry) -> Change? {
+fn gain_after_excess(stretch: [Entry], taken: Weight, now: Entry) -> Change? {
   if now.weight.includes_packaging { return none }
-  change = try gain(since, taken, now)
+  change = try gain(stretch, taken, now)
   Change {
     ..change,
     basis: :after_excess,
-    start: since.last_where(counts) else panic("an excess takes something out"),
+    start: stretch.last_where(counts) else panic("an excess takes something out"),
     remainder: Weight { ..change.remainder, micrograms: 0, places: 0 },
   }
 }
@@ -208,7 +208,7 @@ fn unflagged(change: Change, flagged: [Change]) -> Change? {
 }
 
 // How much of a change is flagged at the weighings on the way, and wasn't made up again. The
-// comments from here on speak of a loss, and all of it goes the other way round for a gain.
+// comments here and on its helpers speak of a loss, and it all goes the other way round for a gain.
 fn already_flagged(change: Change, flagged: [Change]) -> Weight {
   // `net` is the losses so far less the gains, so it's negative while more has been gained.
   var net = Weight {}, previous = change.start
@@ -296,8 +296,8 @@ fn nearest_gain(earlier: [Entry], now: Entry, ungrown: Ungrown) -> Change? {
     }
   }
 
-  look_back(earlier, (since, taken) => {
-    change = try gain(since, taken.sure, now)
-    Change { ..change, later: since.flat_map(entry => ungrown.later_weights(entry)) }
+  look_back(earlier, (stretch, taken) => {
+    change = try gain(stretch, taken.sure, now)
+    Change { ..change, later: stretch.flat_map(entry => ungrown.later_weights(entry)) }
   })
 }
