@@ -10,7 +10,7 @@ const margin = 36
 // These go with `.box` in picture.css and `.heading` in card.css.
 const line_height = 19
 const heading_height = line_height + 13  // With its padding and its margin.
-const box_edges = 6  // Both borders, and some room under the last line.
+const box_edges = 6                      // Both borders, and some room under the last line.
 
 // Arrows run near a box's left edge, which leaves the rest of its top for flags.
 const arrow_inset = 22

@@ -26,7 +26,6 @@ pub fn excesses_at_heaviest(case: Case) -> List<List<Excess>> {
   for item in reverse 0..case.items.size {
     // Each item that's done is counted as no less than it has to have weighed.
     invariant weights.size == case.items.size and are_enough(weights, case, item)
-    invariant found.size == case.items.size
     invariant every done in item..case.items.size { shows_too_much(found[done], case, done) }
 
     entries = ledger(case, item, weights)

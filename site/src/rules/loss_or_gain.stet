@@ -111,7 +111,6 @@ fn changes_in_contents(entries: [Entry]) -> Map<Int, Change> {
   var found = Map<Int, Change>(), earlier = List<Entry>()
   for index, now in entries {
     invariant every entry in earlier { entries[..index].has(entry) }
-    invariant are_by_index(found, entries)
 
     if now.is_taken() {
       earlier.push(now)

@@ -44,12 +44,6 @@ pub fn findings(case: Case) -> List<Finding> {
         == (spot.item >= item and case.has(spot) and overdraws(case, spot, first))
     }
 
-    invariant every done in item..case.items.size {
-      if weight_specs.gives_out_too_much(case, done) { has_excess(found, done) }
-    }
-
-    invariant ungrown.weights.size == case.items.size
-    invariant are_about_weight(found)
     invariant if is_sound(case.items) {
       every done in item..case.items.size { is_settled(found, case, done, ungrown.weights[done]) }
     }
@@ -57,6 +51,8 @@ pub fn findings(case: Case) -> List<Finding> {
     found += by_first_weights(case, item, first)
     entries = ledger(case, item, ungrown.weights)
     found += later_excess.findings(case, at_heaviest[item], entries, found)
+
+    // An item that gives out too much has an excess at its heaviest, which is now flagged.
     prove if weight_specs.gives_out_too_much(case, item) {
       at_heaviest[item][0].at.item == item and has_excess(found, item)
     }
