@@ -2,9 +2,7 @@
 // another at a sampling.
 import json { Json }
 import ./people { People }
-import ./shape {
-  has_source, has_unique_ids, holds, is_consistent, is_sound, links_back, starts_properly,
-}
+import ./shape { has_source, has_unique_ids, holds, is_consistent, is_sound, links_back }
 import ./step { Kind, Step }
 import ./typed_text { look_key }
 

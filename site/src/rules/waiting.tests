@@ -1,6 +1,6 @@
 import random
 import ../report/assumptions { assumptions }
-import ../report/review { Gap, review }
+import ../report/review { review }
 import ../report/witnesses { witnesses }
 import ./helpers {
   Edit, Scribble, booked_late, build_signed, closely_packed, dated, problems_in, scribbled, signed,
